@@ -1,0 +1,3 @@
+# Eight Fingers, Eight Wishes
+
+A terminal game about making wishes to a lazy devil. SPEC.md has the brief.

@@ -1,0 +1,50 @@
+// The tables that `look` prints.
+import ./village { Building, Person, Quality, Village, hatred, indifference, liking, love }
+
+pub fn feeling(fondness: Int) -> Str {
+  if fondness >= love { return "loves you" }
+  if fondness >= liking { return "likes you" }
+  if fondness >= indifference { return "nods to you" }
+  if fondness > hatred { "dislikes you" } else { "hates you" }
+}
+
+fn remarks(village: Village, person: Person) -> Text {
+  var remarks = List<Text>()
+  fate = village.fate(person)
+  fondness = village.amount(person, :fondness)
+  if person != :you and fate != :dead { remarks.push("{feeling(fondness)} ({fondness})") }
+  if fate != :resident { remarks.push(fate.name) }
+  if village.mayor == person { remarks.push("mayor") }
+  if village.spouse == person { remarks.push("your spouse") }
+  remarks.join(", ")
+}
+
+// Pads each cell to the width of its column.
+fn columns(rows: [List<Text>]) -> List<Text> {
+  rows.map(row => {
+    var line = "  "
+    for at, cell in row {
+      line.add(cell.pad_end((rows.map(r => r[at].size).max() else 0) + 1))
+    }
+
+    Text(line.trim_end())
+  })
+}
+
+pub fn survey(village: Village) -> List<Text> {
+  shown = Quality.all.filter(quality => quality != :fondness)
+  var people: List<List<Text>> = [[""] + shown.map(quality => "{quality.name}") + [""]]
+  for person in Person.all {
+    label = if person is :you { "you" } else { "{person.title}, {person.role}" }
+    amounts = shown.map(quality => village.amount(person, quality).with_commas())
+    people.push([label] + amounts + [remarks(village, person)])
+  }
+
+  var buildings: List<List<Text>> = [["", "rooms", "owner"]]
+  for building in Building.all {
+    rooms = village.rooms(building).with_commas()
+    buildings.push(["the {building.name}", rooms, village.owner(building).title])
+  }
+
+  columns(people) + [""] + columns(buildings)
+}
