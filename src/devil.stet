@@ -1,0 +1,84 @@
+// The devil's search for a way to make wishes true, and his choice of the laziest.
+import ./changes { Change }
+import ./ideas
+import ./village { Village }
+import ./wishes { Wish }
+
+pub const max_changes = 4
+
+pub data Method { changes: List<Change> }
+
+pub fn Method.effort(self) -> Int { @changes.sum(change => change.effort()) }
+
+// The village after all of the changes, or none if one of them can't be made.
+pub fn Method.outcome(self, village: Village) -> Village? {
+  var after = village
+  for change in @changes { after = try change.applied_to(after) }
+  after
+}
+
+pub fn Method.grants(self, wishes: [Wish], village: Village) -> Bool {
+  @outcome(village) is some(after) and wishes.all(wish => wish.is_true(after))
+}
+
+// Tries combinations of changes, and returns each that makes all of the wishes true.
+pub fn methods_found(wishes: [Wish], village: Village) -> List<Method> {
+  var found = List<Method>(), changes = List<Change>()
+  explore(wishes, village, edit changes, edit found)
+  found
+}
+
+fn explore(wishes: [Wish], now: Village, edit changes: List<Change>, edit found: List<Method>) {
+  // The newest wish is the likeliest to be false.
+  if wishes.last_where(wish => not wish.is_true(now)) is none {
+    found.push(Method { changes })
+    return
+  }
+
+  if changes.size == max_changes { return }
+  for change in next_ideas(wishes, now) {
+    after = change.applied_to(now) else continue
+    changes.push(change)
+    explore(wishes, after, edit changes, edit found)
+    _ = changes.pop()
+  }
+}
+
+// Every false condition has to be met sooner or later, so he starts with the one that he has the
+// fewest ideas for. That gives up early on a hopeless combination.
+fn next_ideas(wishes: [Wish], now: Village) -> List<Change> {
+  var fewest: List<Change>? = none
+  for wish in wishes {
+    for condition in wish.conditions {
+      if condition.holds(wish.then, now) { continue }
+      thought = ideas.for_condition(condition, wish.then, now)
+      if fewest is some(best) and best.size <= thought.size { continue }
+      fewest = thought
+    }
+  }
+
+  fewest else []
+}
+
+// Judges each method afresh, so that no slip in the search can make a false wish count as granted.
+// Between equal efforts, he takes the first.
+pub fn cheapest(methods: [Method], wishes: [Wish], village: Village) -> Method? {
+  claim (result is none) == every method in methods { not method.grants(wishes, village) }
+  claim if result is some(chosen) {
+    chosen.grants(wishes, village) and any method in methods { method == chosen }
+  }
+
+  claim if result is some(chosen) {
+    every method in methods {
+      if method.grants(wishes, village) { chosen.effort() <= method.effort() }
+    }
+  }
+
+  var best: Method? = none
+  for method in methods {
+    if best is some(known) and known.effort() <= method.effort() { continue }
+    if method.grants(wishes, village) { best = method }
+  }
+
+  best
+}
