@@ -1,0 +1,42 @@
+// The state of a game, and the one way to change it.
+import ./devil { Method }
+import ./village { Village }
+import ./wishes { Condition, Wish }
+
+pub const fingers = 8
+
+pub type Game { pub readonly village: Village, pub readonly granted: List<Wish> }
+  // Every wish that was ever granted is true now.
+  claim every wish in @granted { wish.is_true(@village) }
+  claim @granted.size <= 8
+
+pub fn Game.new() -> Game { Game { village: Village.new(), granted: [] } }
+
+pub fn Game.fingers_left(self) -> Int {
+  claim result == 8 - @granted.size
+
+  fingers - @granted.size
+}
+
+// Returns how the devil granted the wish, or none if he couldn't.
+pub fn Game.wish(edit self, conditions: List<Condition>) -> Method? {
+  // A refusal costs no finger, and changes nothing.
+  claim if result is none { identical(self, old self) }
+
+  // A grant costs one finger, forgets no earlier wish, and does just what its method says.
+  claim if result is some(method) {
+    @granted == old @granted + [Wish { conditions, then: old @village }]
+      and method.outcome(old @village) == @village
+  }
+
+  claim if result is not none {
+    every condition in conditions { condition.holds(old @village, @village) }
+  }
+
+  if @fingers_left() == 0 { return none }
+  wishes = @granted + [Wish { conditions, then: @village }]
+  method = try devil.cheapest(devil.methods_found(wishes, @village), wishes, @village)
+  @village = method.outcome(@village) else panic("the chosen method was judged by its outcome")
+  @granted = wishes
+  method
+}
