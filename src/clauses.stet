@@ -1,0 +1,131 @@
+// Cuts a line into clauses, and each clause into tokens. No word is passed over, apart from the
+// vocabulary's fillers.
+import ./village { Amount, Way, max_amount }
+import ./vocabulary { Joiner, Token, max_phrase_words, phrases }
+
+// Why a line wasn't understood.
+pub type Confusion =
+  | not_a_wish
+  | unfinished
+  | unknown_word(Text)
+  | too_large
+  | too_vague(Text)
+  | unclear(Text)
+  | offers_a_choice
+
+// `joiner` is what came before the clause.
+pub data Clause { joiner: Joiner, tokens: List<Token> = [], words: List<Text> = [] }
+
+pub fn Clause.text(self) -> Text { @words.join(" ") }
+
+// Lower-case words, with "," for any mark that ends a clause.
+fn words_of(line: Str) -> List<Text> {
+  var words = List<Text>()
+  plain = line.lower_ascii().replace("’", "'").replace("“", "").replace("”", "").replace("\"", "")
+  for chunk in plain.words() {
+    word = chunk.trim_end_chars(ascii_set(",.;:!?"))
+    if word.bytes.any(byte => byte.is_digit()) {
+      words.push(word)  // It keeps its marks, so that 1.5 and -3 aren't misread.
+    } else {
+      for part in word.replace("-", " ").replace(",", " , ").words() { words.push(part) }
+    }
+
+    if word.size < chunk.size { words.push(",") }
+  }
+
+  words
+}
+
+fn number_in(word: Str) -> Amount? {
+  groups = word.split(',').list()
+  if not groups.all(group => not group.is_empty() and group.bytes.all(byte => byte.is_digit())) {
+    return none
+  }
+
+  if groups[1..].any(group => group.size != 3) { return none }
+  number = groups.join("").to_int() else fail Confusion.too_large
+  Amount.of(number) else fail Confusion.too_large
+}
+
+// The longest phrase that the words begin with, and how many words it has.
+fn first_token(words: [Text]) -> (Token, Int) {
+  for count in reverse 1..=min(max_phrase_words, words.size) {
+    phrase = words[..count].join(" ")
+    if (phrases.get(phrase) else phrases.get(phrase.trim_suffix("'s"))) is some(token) {
+      return (token, count)
+    }
+  }
+
+  number = number_in(words[0]) else fail Confusion.unknown_word(words[0])
+  (:number(number), 1)
+}
+
+fn product(first: Way, second: Way) -> Way {
+  if first == second { :up } else { :down }
+}
+
+// The one token that two in a row amount to, as "most" and "beautiful" do.
+fn fused(first: Token, second: Token) -> Token? {
+  match (first, second) {
+    (:amount(degree, way), :adjective(quality, :plain, sense)) =>
+      :adjective(quality, degree, product(way, sense))
+    (:amount(degree, way), :noun(quality)) => :adjective(quality, degree, way)
+    (:amount(degree, way), :rooms) => :size(degree, way)
+    (:adjective(_, _, _), :person) => first
+    (:their, :adjective(_, :superlative, _)) => second
+    (:who(:just(person)), :house) if person != :you => :place(:home(person))
+    (:who(:just(person)), :place(:named(_))) if person != :you => second
+    (:number(count), :scale(scale)) if count < 1000 => {
+      if count * scale > max_amount { fail Confusion.too_large }
+      :number(count * scale)
+    }
+    (:number(high), :number(low)) if is_continued_by(high, low) => :number(high + low)
+    else => none
+  }
+}
+
+// As in "twenty five" and "two hundred fifty".
+fn is_continued_by(high: Int, low: Int) -> Bool {
+  20 <= high < 1000 and ((high % 10 == 0 and low < 10) or (high % 100 == 0 and low < 100))
+}
+
+fn Clause.add(edit self, token: Token) {
+  if @tokens.last() is some(last) and fused(last, token) is some(both) {
+    _ = @tokens.pop()
+    @add(both)
+  } else {
+    @tokens.push(if token is :scale(scale) { :number(scale) } else { token })
+  }
+}
+
+pub fn clauses_of(line: Str) -> List<Clause> {
+  words = words_of(line)
+  if words.is_empty()
+      or (first_token(words) catch _ { fail Confusion.not_a_wish }).0 != :joiner(:afresh) {
+    fail Confusion.not_a_wish
+  }
+
+  var clauses = List<Clause>(), clause = Clause { joiner: :afresh }, at = 0
+  while at < words.size {
+    (token, count) = first_token(words[at..])
+    if token is :vague { fail Confusion.too_vague(words[at..at + count].join(" ")) }
+    if token is :joiner(joiner) {
+      if not clause.tokens.is_empty() {
+        clauses.push(replace(edit clause, Clause { joiner }))
+      } else if joiner != :comma {
+        // Of two in a row, as in "and without", the second counts, unless that would drop a denial.
+        if clause.joiner is :without | :either { fail Confusion.unfinished }
+        if clause.joiner != :afresh or joiner is :without { clause.joiner = joiner }
+      }
+    } else {
+      clause.words.extend(words[at..at + count])
+      if token != :filler { clause.add(token) }
+    }
+
+    at += count
+  }
+
+  if not clause.tokens.is_empty() { return clauses + [clause] }
+  if clause.joiner != :comma or clauses.is_empty() { fail Confusion.unfinished }
+  clauses
+}

@@ -1,0 +1,34 @@
+fn tokens(line: Str) -> List<Token> { clauses_of(line).flat_map(clause => clause.tokens) }
+
+test "a line is cut at its joiners" {
+  clauses = clauses_of("I wish I were rich, wise, and without debt or theft.")
+  expect clauses.map(clause => clause.joiner) == [:afresh, :comma, :without, :either]
+  expect clauses.map(clause => clause.text()) == ["i were rich", "wise", "debt", "theft"]
+}
+
+test "phrases and possessives are single tokens" {
+  expect tokens("I wish to be its least ugly resident") == [:adjective(:looks, :superlative, :up)]
+  expect tokens("I wish the squire’s house") == [:place(:home(:crane))]
+  expect tokens("I wish no one else") == [:none_of(:others)]
+}
+
+test tokens {
+  "I wish 1,000"                      => [:number(1000)]
+  "I wish a million"                  => [:number(1_000_000)]
+  "I wish twenty-five"                => [:number(25)]
+  "I wish two hundred fifty thousand" => [:number(250_000)]
+}
+
+test "what isn't understood is refused" {
+  expect tokens("am I rich?") fails :not_a_wish
+  expect tokens("xyzzy") fails :not_a_wish
+  expect tokens("I wish") fails :unfinished
+  expect tokens("I wish I were rich without") fails :unfinished
+  expect tokens("I wish I were rich without and stealing") fails :unfinished
+  expect tokens("I wish I were a teapot") fails :unknown_word("teapot")
+  expect tokens("I wish for 1.5 million coins") fails :unknown_word("1.5")
+  expect tokens("I wish for -3 coins") fails :unknown_word("-3")
+  expect tokens("I wish nobody were worse off") fails :too_vague("worse off")
+  expect tokens("I wish for 99999999999999999999 coins") fails :too_large
+  expect tokens("I wish for two trillion coins") fails :too_large
+}
