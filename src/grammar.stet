@@ -1,0 +1,191 @@
+// Reads a whole wish: finds each clause's subject, and carries subjects and denials from one
+// clause to the next, as in "nobody dies or leaves".
+import ./clauses { Clause, Confusion }
+import ./predicates { Buildings, People }
+import ./village { Village }
+import ./vocabulary { Token }
+import ./wishes { Condition, Places, Who }
+
+type Subject = people(Who) | buildings(Places) | somebody
+
+// How a clause was read. `is_nobody` is for a subject that denies, such as nobody or nothing.
+data Reading { subject: Subject, is_nobody: Bool = false, has_not: Bool = false }
+
+const player = Reading { subject: :people(:just(:you)) }
+
+pub fn read_wish(line: Str, village: Village) -> List<Condition> {
+  var conditions = List<Condition>(), main = player, is_without = false, was_denied = false
+  all = with_lists_spelled_out(clauses.clauses_of(line))
+  for at, clause in all {
+    if clause.joiner is :afresh { main = player }
+    if clause.joiner is :either and not was_denied { fail Confusion.offers_a_choice }
+    is_without = clause.joiner is :without or (is_without and continues_without(clause))
+
+    (named, predicate) = take_subject(clause.tokens)
+    rest = predicate.filter(token => token != :negation)
+    var reading = named else if is_without { implied_by_without(rest, main) } else { main }
+
+    // "I am not poor, ill or ugly" denies all three.
+    shares_not = subject_of(clause.tokens[0]) is none and main.has_not and leads_to_or(all[at..])
+    reading.has_not = rest.size < predicate.size or (shares_not and not is_without)
+    denials = [is_without, reading.is_nobody, reading.has_not].count(denial => denial)
+    is_plain = denials <= 1 and predicate.size - rest.size <= 1 and is_not_in_place(predicate)
+    was_denied = denials == 1
+    if clause.joiner is :either and not was_denied { fail Confusion.offers_a_choice }
+
+    // "Anyone" has no meaning unless it's denied, and "not everyone" doesn't say who.
+    is_definite = was_denied or not (clause.tokens[0] is :any_of(_) | :any_building)
+    if not is_plain or not is_definite { fail Confusion.unclear(clause.text()) }
+    said = conditions_of(reading.subject, was_denied, rest, village)
+      else fail Confusion.unclear(clause.text())
+    for condition in said { conditions.push_unique(condition) }
+    if not is_without { main = reading }
+  }
+
+  conditions
+}
+
+// A "not" has to come before what it denies, as in "isn't rich" or "have no debt".
+fn is_not_in_place(predicate: [Token]) -> Bool {
+  at = predicate.find(:negation) else return true
+  at < predicate.size - 1 and predicate[..at].all(token => token is :have | :gain | :keep | :lose)
+}
+
+fn leads_to_or(rest: [Clause]) -> Bool {
+  rest.first_where(clause => clause.joiner != :comma)?.joiner == :either
+}
+
+// "without theft, killing anyone or debt" is one list, and "without theft, and I am rich" isn't.
+fn continues_without(clause: Clause) -> Bool {
+  if clause.joiner is :either { return true }
+  if clause.joiner is :afresh { return false }
+  clause.tokens
+      is [:theft | :harm | :event(_) | :noun(:debt) | :adjective(:debt, :comparative, :up)]
+    or clause.words.any(word => is_gerund(word))
+}
+
+fn is_gerund(word: Str) -> Bool {
+  word.ends_with("ing") and not word.ends_with("thing") and word != "building" and word != "looking"
+}
+
+// "without killing" spares everyone, but "without borrowing" is about whoever the wish is about.
+fn implied_by_without(predicate: [Token], main: Reading) -> Reading {
+  match predicate {
+    [:event(_) | :harm | :theft, ..] => Reading { subject: :people(:everyone) }
+    [:size(_, _) | :ruined] => Reading { subject: :buildings(:every_building) }
+    else => if main.subject is :people(_) and not predicate.has(:my) {
+      Reading { subject: main.subject }
+    } else {
+      player
+    }
+  }
+}
+
+fn subject_of(token: Token) -> Reading? {
+  match token {
+    :who(who) | :any_of(who) => Reading { subject: :people(who) }
+    :none_of(who) => Reading { subject: :people(who), is_nobody: true }
+    :somebody => Reading { subject: :somebody }
+    :place(place) => Reading { subject: :buildings(:one(place)) }
+    :all_buildings | :any_building => Reading { subject: :buildings(:every_building) }
+    :no_building => Reading { subject: :buildings(:every_building), is_nobody: true }
+    else => none
+  }
+}
+
+// The subject comes first, or else after a verb that's done to it: "killing anyone" is read as
+// "anyone is killed".
+fn take_subject(tokens: [Token]) -> (Reading?, List<Token>) {
+  if tokens.size > 1 and subject_of(tokens[0]) is some(reading) { return (reading, tokens[1..]) }
+  if tokens is [:place(_)] { return (none, [:have] + tokens) }  // "I wish for the mill."
+  verb_at = if tokens[0] is :negation { 1 } else { 0 }
+  if tokens.size == verb_at + 2
+      and is_done_to_someone(tokens[verb_at])
+      and subject_of(tokens[verb_at + 1]) is some(reading) {
+    return (reading, tokens[..=verb_at])
+  }
+
+  (none, tokens)
+}
+
+fn is_done_to_someone(token: Token) -> Bool {
+  token is :event(_)
+    | :harm
+    | :theft
+    | :ruined
+    | :altered
+    | :size(:comparative, _)
+    | :adjective(_, :comparative, _)
+}
+
+fn conditions_of(
+  subject: Subject,
+  denied: Bool,
+  tokens: [Token],
+  village: Village,
+) -> List<Condition>? {
+  if denied
+      and tokens is [:theft]
+        | [:gain, :theft]
+        | [:theft, :any_building]
+        | [:theft, :from, :who(_) | :any_of(_)] {
+    return [:no_theft]
+  }
+
+  match subject {
+    :people(who) => predicates.about_people(People { who, denied }, tokens, village)
+    :buildings(places) => predicates.about_buildings(Buildings { places, denied }, tokens, village)
+    :somebody => if not denied and tokens is [:feels(:loves), :who(:just(:you))] {
+      [:loved]
+    } else {
+      none
+    }
+  }
+}
+
+fn are_alike(first: Token, second: Token) -> Bool {
+  match (first, second) {
+    (:who(:just(_)), :who(:just(_))) | (:place(_), :place(_)) => true
+    else => false
+  }
+}
+
+// A name by itself shares the clause before it, as in "richer than Agnes and Dora", or else the one
+// after it, as in "Agnes and Dora love me".
+fn with_lists_spelled_out(take all: List<Clause>) -> List<Clause> {
+  for at in 1..all.size {
+    [name] = all[at].tokens else continue
+    before = all[at - 1]
+    last = before.tokens[before.tokens.size - 1]
+    if before.tokens.size == 1 or last == :who(:just(:you)) or not are_alike(last, name) {
+      continue
+    }
+
+    if all[at].joiner is :afresh | :without { continue }
+
+    // A gerund among the earlier words still marks the clause as part of a "without".
+    all[at] = Clause {
+      joiner: all[at].joiner,
+      tokens: before.tokens[..before.tokens.size - 1] + [name],
+      words: before.words + ["/"] + all[at].words,
+    }
+  }
+
+  for at in reverse 1..all.size {
+    [name] = all[at - 1].tokens else continue
+    after = all[at]
+    if after.tokens.size == 1
+        or after.joiner is :afresh | :without
+        or not are_alike(name, after.tokens[0]) {
+      continue
+    }
+
+    all[at - 1] = Clause {
+      joiner: all[at - 1].joiner,
+      tokens: [name] + after.tokens[1..],
+      words: all[at - 1].words + ["/"] + after.words,
+    }
+  }
+
+  all
+}
