@@ -1,5 +1,3 @@
-import ./village { Building }
-
 const outgrows_mill: Condition = :measures(:one(:home(:you)), :above, :rival(:named(:mill)))
 
 test "he works around an earlier wish" {

@@ -163,11 +163,11 @@ fn with_lists_spelled_out(take all: List<Clause>) -> List<Clause> {
 
     if all[at].joiner is :afresh | :without { continue }
 
-    // A gerund among the earlier words still marks the clause as part of a "without".
+    // It borrows the words too, since a gerund among them marks it as part of a "without".
     all[at] = Clause {
       joiner: all[at].joiner,
       tokens: before.tokens[..before.tokens.size - 1] + [name],
-      words: before.words + ["/"] + all[at].words,
+      words: before.words,
     }
   }
 
@@ -183,7 +183,7 @@ fn with_lists_spelled_out(take all: List<Clause>) -> List<Clause> {
     all[at - 1] = Clause {
       joiner: all[at - 1].joiner,
       tokens: [name] + after.tokens[1..],
-      words: all[at - 1].words + ["/"] + after.words,
+      words: after.words,
     }
   }
 

@@ -1,12 +1,37 @@
 // These tests run the real main on a simulated machine.
-import server/scenarios { run_command }
+import server/scenarios { becomes_true, run_command, start_command }
 
-test "it shows the village" with scenarios {
-  scenarios.run(main, autostart: false, () => {
-    shown = run_command("").stdout
-    expect shown.contains(
+fn with_game(scene: fn()) { scenarios.run(main, autostart: false, scene) }
+
+test "it shows the village, and ends with its input" with scenarios {
+  with_game(() => {
+    played = run_command("")
+    expect played.exit_code == 0 and played.stderr == ""
+    expect played.stdout.contains(
       "  Crane, squire   240   0    71  3      2        6    2     hates you (2), mayor\n"
     )
-    expect shown.contains("  the mill    6     Agnes\n")
+    expect played.stdout.contains("  the mill    6     Agnes\n")
+  })
+}
+
+test "it stops at the eighth grant, or at quit" with scenarios {
+  with_game(() => {
+    expect run_command("", input: "I wish I were richer\n".repeat(9)).stdout
+        .count("A finger uncurls")
+      == 8
+    expect run_command("", input: "I wish I were mayor\r\nquit\nI wish I were rich\n").stdout
+        .count("A finger uncurls")
+      == 1
+  })
+}
+
+test "each line is answered before the next is typed" with scenarios {
+  with_game(() => {
+    game = start_command("", has_terminal: true)
+    expect becomes_true(1s, () => game.terminal_output().contains("8 fingers still curled"))
+    game.type_text("I wish I were mayor\n")
+    expect becomes_true(1s, () => game.terminal_output().contains("7 fingers still curled"))
+    game.type_text("quit\n")
+    expect game.wait_for_exit(1s) == 0
   })
 }

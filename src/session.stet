@@ -1,0 +1,126 @@
+// The conversation: takes each line that the player types, and returns the lines to print.
+import printf
+import ./clauses { Confusion }
+import ./devil
+import ./english { counted }
+import ./game { Game }
+import ./grammar
+import ./page { Page }
+import ./readback
+import ./survey
+import ./village { max_amount }
+
+pub type Session { game: Game, has_quit: Bool = false }
+
+pub fn Session.new() -> Session { Session { game: Game.new() } }
+
+pub fn Session.is_over(self) -> Bool { @has_quit or @game.fingers_left() == 0 }
+
+pub fn Session.opening(self) -> Page {
+  var page = Page.new()
+  page.say("EIGHT FINGERS, EIGHT WISHES")
+  page.say(
+    "Behind your cottage in Nether Mallow, something has split the leaf mold: a wet red fungus, curled like a fist, with eight fingers. It smells of old meat. Inside it, a small devil is putting off being born."
+  )
+  page.say(
+    `"One wish a finger," he yawns. "Whatever you say will be true, word for word, and it will stay true. But I won't do a stroke more than I have to."`
+  )
+  page.verbatim(survey.survey(@game.village))
+  page.say(`Try "I wish I were the richest in the village", or type help.`)
+  page
+}
+
+pub fn Session.prompt(self) -> Page {
+  var page = Page.new()
+  left = @game.fingers_left()
+  hand = "|".repeat(game.fingers - left) + "o".repeat(left)
+  page.say("[{hand}] {counted(left, "finger")} still curled. What do you wish?")
+  page
+}
+
+pub fn Session.answer(edit self, line: Str) -> Page {
+  var page = Page.new()
+  match line.trim().lower_ascii()[..] {
+    "" => {}
+    "help" | "?" => help(edit page)
+    "look" | "l" => page.verbatim(survey.survey(@game.village))
+    "wishes" => @list_wishes(edit page)
+    "quit" | "exit" | "q" => @has_quit = true
+    else => @hear_wish(line, edit page)
+  }
+
+  page
+}
+
+fn Session.hear_wish(edit self, line: Str, edit page: Page) {
+  conditions = grammar.read_wish(line, @game.village) catch confusion {
+    page.say("{puzzlement(confusion)} No finger moves.")
+    return
+  }
+
+  page.say("He repeats it back, as he means to take it:")
+  for term in readback.terms(conditions) { page.item(term) }
+  method = @game.wish(conditions) else {
+    page.say(`"Can't be done," he says, with relief. No finger moves.`)
+    return
+  }
+
+  page.say("A finger uncurls. It takes him {counted(method.effort(), "yawn")}.")
+}
+
+fn puzzlement(confusion: Confusion) -> Text {
+  match confusion {
+    :not_a_wish => `He pretends to be asleep. Begin with "I wish", or type help.`
+    :unfinished => `"Go on," he says, but the wish isn't finished.`
+    :unknown_word(word) => "He doesn't know the word {quoted(word)}, and won't be looking it up. Type help to see what he does know."
+    :too_large => "He can't count past {max_amount.with_commas()}."
+    :too_vague(words) => "He only deals in particulars, and {quoted(words)} isn't one. Name the coins, health, looks or whatever it is that you mean."
+    :unclear(words) =>
+      "He knows the words, but can't make sense of {quoted(words)}. Type help for some examples."
+    :offers_a_choice => `"Or? Choosing is work. Make up your own mind."`
+  }
+}
+
+fn quoted(words: Str) -> Text { "\"{printf.replace_control_chars(words)}\"" }
+
+fn Session.list_wishes(self, edit page: Page) {
+  if @game.granted.is_empty() { page.say("You haven't been granted anything yet.") }
+  for at, wish in @game.granted {
+    page.say("Wish {at + 1}, which still holds:")
+    for term in readback.terms(wish.conditions) { page.item(term) }
+  }
+}
+
+const example_wishes: List<Text> = [
+  "I wish I were the richest in the village",
+  "I wish I owned a house bigger than the mill",
+  "I wish I were wiser than Dora and ten years younger",
+  "I wish I had 500 coins and my house had 9 rooms",
+  "I wish everyone loved me",
+  "I wish I were married to Wren",
+  "I wish I were mayor and owned the manor",
+  "I wish Bram had no debt",
+]
+
+const example_conditions: List<Text> = [
+  "without anyone leaving or dying",
+  "without stealing, borrowing or losing my looks",
+  "and nobody gets poorer",
+  "but the mill stays the same size",
+  "and nobody is harmed or likes me less",
+]
+
+fn help(edit page: Page) {
+  page.say(
+    "Wish about coins, debt, age, health, strength, wits, looks, love, marriage, the mayor, who lives here, or the buildings and who owns them:"
+  )
+  for wish in example_wishes { page.item(wish) }
+  page.say(
+    "He makes up to {devil.max_changes} changes, in whichever way is the least effort. Close his loopholes by adding conditions, which bind him for the rest of the game:"
+  )
+  for condition in example_conditions { page.item("... {condition}") }
+  page.say("These cost no finger, and nor does a wish that he can't grant:")
+  page.item("look: the village as it is now")
+  page.item("wishes: all that he's bound by")
+  page.item("quit: walk away")
+}
