@@ -1,6 +1,7 @@
 // The conversation: takes each line that the player types, and returns the lines to print.
 import printf
 import ./clauses { Confusion }
+import ./deeds
 import ./devil
 import ./english { counted }
 import ./game { Game }
@@ -60,12 +61,16 @@ fn Session.hear_wish(edit self, line: Str, edit page: Page) {
 
   page.say("He repeats it back, as he means to take it:")
   for term in readback.terms(conditions) { page.item(term) }
+  before = @game.village
   method = @game.wish(conditions) else {
     page.say(`"Can't be done," he says, with relief. No finger moves.`)
     return
   }
 
-  page.say("A finger uncurls. It takes him {counted(method.effort(), "yawn")}.")
+  page.say(
+    "A finger uncurls. {deeds.account(method, before)} (Effort: {counted(method.effort(), "yawn")}.)"
+  )
+  for entry in deeds.ledger(before, @game.village) { page.item(entry) }
 }
 
 fn puzzlement(confusion: Confusion) -> Text {
