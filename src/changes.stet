@@ -48,7 +48,13 @@ table handful(quality: Quality) -> Int {
 
 fn handfuls(quality: Quality, amount: Amount) -> Int { amount.ceil_div(handful(quality)) }
 
-// Bartering is easier than stealing for some qualities, so that he has more than one habit.
+// What it takes him to start on a theft or a barter. Which is easier depends on the quality, so
+// that he has more than one habit.
+table sneaking(quality: Quality) -> Int {
+  :wits or :looks => 4
+  else            => 2
+}
+
 table haggling(quality: Quality) -> Int {
   :coins or :health or :strength => 3
   else                           => 1
@@ -66,7 +72,7 @@ table wedding_effort(person: Person) -> Int {
 pub fn Change.effort(self) -> Int {
   match self {
     :spoil(quality, shares) => 2 + shares.sum(share => handfuls(quality, share))
-    :steal(quality, _, _, amount) => 2 + 2 * handfuls(quality, amount)
+    :steal(quality, _, _, amount) => sneaking(quality) + 2 * handfuls(quality, amount)
     :barter(quality, _, amount) => haggling(quality) + 2 * handfuls(quality, amount)
     :conjure(quality, shares) => 6 + 5 * shares.sum(share => handfuls(quality, share))
     :remove(_, :exile) => 5

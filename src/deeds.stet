@@ -1,5 +1,5 @@
 // Tells what the devil does, and what came of it.
-import ./changes { Change, Shares, coins_per_room, price }
+import ./changes { Change, Removal, Shares, coins_per_room, price }
 import ./devil { Method }
 import ./english { capitalized, counted, does, listed, quantity, whose }
 import ./village { Building, Person, Quality, Village }
@@ -11,12 +11,39 @@ pub fn account(method: Method, village: Village) -> Text {
   }
 
   var sentences = List<Text>(), now = village
-  for change in method.changes {
-    sentences.push(deed(change, now))
-    now = change.applied_to(now) else panic("only a method that works is told")
+  for run in method.changes.chunks_by(change => removal_in(change)) {
+    // Neighbors who meet the same fate one after another share a sentence.
+    shared = removal_in(run[0])
+    if shared is some(removal) {
+      sentences.push(removing(removal, run.filter_map(change => removed_by(change))))
+    }
+
+    for change in run {
+      if shared is none { sentences.push(deed(change, now)) }
+      now = change.applied_to(now) else panic("only a method that works is told")
+    }
   }
 
   sentences.join(" ")
+}
+
+fn removal_in(change: Change) -> Removal? {
+  if change is :remove(_, removal) { removal } else { none }
+}
+
+fn removed_by(change: Change) -> Person? {
+  if change is :remove(person, _) { person } else { none }
+}
+
+fn removing(removal: Removal, people: [Person]) -> Text {
+  names = listed(people.map(person => Text(person.title)))
+  (are, spaniels) = if people.size == 1 { ("is", "a spaniel") } else { ("are", "spaniels") }
+  match removal {
+    :exile =>
+      "He forges a letter about an inheritance overseas, and {names} {are} on the road by noon."
+    :transform => "He sneezes in the direction of {names}, who {are} {spaniels} from then on."
+    :kill => "He loosens one roof slate, and waits for {names} to walk under it."
+  }
 }
 
 pub fn people_in(shares: Shares) -> Text {
@@ -37,12 +64,7 @@ fn deed(change: Change, now: Village) -> Text {
     :steal(quality, from, to, amount) => stealing(quality, from, to, amount)
     :barter(quality, person, amount) => bartering(quality, person, amount)
     :conjure(quality, shares) => conjuring(quality, people_in(shares))
-    :remove(person, :exile) =>
-      "He forges a letter about an inheritance overseas, and {person.title} is on the road by noon."
-    :remove(person, :transform) =>
-      "He sneezes in the direction of {person.title}, who is a spaniel from then on."
-    :remove(person, :kill) =>
-      "He loosens one roof slate, and waits for {person.title} to walk under it."
+    :remove(person, removal) => removing(removal, [person])
     :restore(person) => if now.fate(person) is :spaniel {
       "He works out how to sneeze backward, and {person.title} stands up on two legs."
     } else {
@@ -100,8 +122,10 @@ fn stealing(quality: Quality, from: Person, to: Person, amount: Int) -> Text {
     :age =>
       "He peels {loot} off {to.title} and, having nowhere to put them, puts them on {from.title}."
     :fondness => "He scoops {loot} out of {whose(from)} heart, and pats it into {whose(to)}."
-    :health | :strength | :wits | :looks =>
-      "With a length of reed, he siphons {loot} out of {from.title} and into {to.title}."
+    :health => "With a length of reed, he siphons {loot} out of {from.title} and into {to.title}."
+    :strength => "He unpicks {loot} from {whose(from)} arms, and sews the lot into {whose(to)} own."
+    :wits => "He taps {whose(from)} head like a boiled egg, and spoons {loot} over to {to.title}."
+    :looks => "He steams {loot} off {whose(from)} face, and irons the lot onto {to.title}."
   }
 }
 

@@ -23,3 +23,9 @@ test "the ledger is empty only if nothing changed" (change: Change) {
   expect ledger(start, after).is_empty() == (Village { ..after, thefts: 0 } == start)
   expect not account(Method { changes: [change] }, start).is_empty()
 }
+
+test "neighbors who meet the same fate share a sentence" {
+  method = Method { changes: [:remove(:crane, :transform), :remove(:dora, :transform)] }
+  expect account(method, start)
+    == "He sneezes in the direction of Crane and Dora, who are spaniels from then on."
+}
