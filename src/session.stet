@@ -7,6 +7,7 @@ import ./english { counted }
 import ./game { Game }
 import ./grammar
 import ./page { Page }
+import ./reactions
 import ./readback
 import ./survey
 import ./village { max_amount }
@@ -71,6 +72,7 @@ fn Session.hear_wish(edit self, line: Str, edit page: Page) {
     "A finger uncurls. {deeds.account(method, before)} (Effort: {counted(method.effort(), "yawn")}.)"
   )
   for entry in deeds.ledger(before, @game.village) { page.item(entry) }
+  page.say(reactions.reactions(before, @game.village, @game.granted.size).join(" "))
 }
 
 fn puzzlement(confusion: Confusion) -> Text {
