@@ -21,6 +21,8 @@ fn play() {
     line = input.read_line() else break
     show(session.answer(line.utf8_lossy()))
   }
+
+  show(session.closing())
 }
 
 fn main() -> u8 {

@@ -35,3 +35,12 @@ test "each line is answered before the next is typed" with scenarios {
     expect game.wait_for_exit(1s) == 0
   })
 }
+
+test "the devil hatches only after eight grants" with scenarios {
+  with_game(() => {
+    wish = "I wish I were richer\n"
+    expect run_command("", input: wish.repeat(8)).stdout.contains("the devil climbs out")
+    expect run_command("", input: wish.repeat(7)).stdout
+      .ends_with("You walk away with 1 finger still curled. Behind you, he snores.\n")
+  })
+}

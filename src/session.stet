@@ -2,17 +2,19 @@
 import printf
 import ./clauses { Confusion }
 import ./deeds
-import ./devil
+import ./devil { Method }
 import ./english { counted }
 import ./game { Game }
 import ./grammar
+import ./life
 import ./page { Page }
 import ./reactions
 import ./readback
 import ./survey
-import ./village { max_amount }
+import ./village { Village, max_amount }
 
-pub type Session { game: Game, has_quit: Bool = false }
+// `methods` has how each of the game's wishes was granted.
+pub type Session { game: Game, methods: List<Method> = [], has_quit: Bool = false }
 
 pub fn Session.new() -> Session { Session { game: Game.new() } }
 
@@ -45,7 +47,10 @@ pub fn Session.answer(edit self, line: Str) -> Page {
   match line.trim().lower_ascii()[..] {
     "" => {}
     "help" | "?" => help(edit page)
-    "look" | "l" => page.verbatim(survey.survey(@game.village))
+    "look" | "l" => {
+      page.verbatim(survey.survey(@game.village))
+      page.say("Your life: {life.describe(@game.village)}")
+    }
     "wishes" => @list_wishes(edit page)
     "quit" | "exit" | "q" => @has_quit = true
     else => @hear_wish(line, edit page)
@@ -68,11 +73,31 @@ fn Session.hear_wish(edit self, line: Str, edit page: Page) {
     return
   }
 
-  page.say(
-    "A finger uncurls. {deeds.account(method, before)} (Effort: {counted(method.effort(), "yawn")}.)"
-  )
-  for entry in deeds.ledger(before, @game.village) { page.item(entry) }
-  page.say(reactions.reactions(before, @game.village, @game.granted.size).join(" "))
+  @methods.push(method)
+  @tell_grant(method, before, edit page)
+}
+
+fn Session.tell_grant(self, method: Method, before: Village, edit page: Page) {
+  after = @game.village
+  effort = counted(method.effort(), "yawn")
+  page.say("A finger uncurls. {deeds.account(method, before)} (Effort: {effort}.)")
+  for entry in deeds.ledger(before, after) { page.item(entry) }
+  page.say(reactions.reactions(before, after, @game.granted.size).join(" "))
+  page.say("Your life: {life.describe(after)}")
+}
+
+pub fn Session.closing(self) -> Page {
+  var page = Page.new()
+  left = @game.fingers_left()
+  if left > 0 {
+    page.say("You walk away with {counted(left, "finger")} still curled. Behind you, he snores.")
+    return page
+  }
+
+  page.verbatim(survey.survey(@game.village))
+  effort = @methods.sum(method => method.effort())
+  for paragraph in life.epilogue(@game.village, effort) { page.say(paragraph) }
+  page
 }
 
 fn puzzlement(confusion: Confusion) -> Text {

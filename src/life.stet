@@ -1,0 +1,147 @@
+// The state of the player's life, after each grant and at the end.
+import ./english { capitalized, counted, listed }
+import ./reactions { progress }
+import ./survey { feeling }
+import ./village { Building, Person, Quality, Village, hatred, liking }
+
+pub fn describe(village: Village) -> Text {
+  [body(village), lodging(village), purse(village), company(village)].join(" ")
+}
+
+// A middling score isn't worth a word.
+table epithet(quality: Quality, score: Int) -> Text? {
+  :health   | 0..=2  => "coughing"
+  :health   | 8..=10 => "hale"
+  :strength | 0..=2  => "weak as a kitten"
+  :strength | 7..=10 => "strong as an ox"
+  :wits     | 0..=2  => "puzzled by gates"
+  :wits     | 8..=10 => "sharp as a billhook"
+  :looks    | 0..=2  => "hard to look at"
+  :looks    | 8..=10 => "lovely to look at"
+  _         | _      => none
+}
+
+fn body(village: Village) -> Text {
+  var traits = ["{village.amount(:you, :age)}"]
+    + Quality.all.filter_map(quality => epithet(quality, village.amount(:you, quality)))
+  if village.mayor == :you { traits.push("mayor") }
+  "You are {listed(traits)}."
+}
+
+fn lodging(village: Village) -> Text {
+  home = village.home(:you) else return "You sleep under a hedge that you laid yourself."
+  rooms = village.rooms(home)
+  others = Building.all.filter(building => building != home and village.owner(building) == :you)
+  also = if others.is_empty() {
+    ""
+  } else {
+    ", and own {listed(others.map(building => "the {building.name}"))} too"
+  }
+
+  if rooms == 0 {
+    "You sleep in the rubble of the {home.name}{also}."
+  } else {
+    "You have {counted(rooms, "room")} at the {home.name}{also}."
+  }
+}
+
+fn purse(village: Village) -> Text {
+  (coins, debt) = (village.amount(:you, :coins), village.amount(:you, :debt))
+  holding = if coins == 0 {
+    "Your purse is empty"
+  } else {
+    "Your purse holds {counted(coins, "coin")}"
+  }
+
+  if debt == 0 { return "{holding}." }
+  "{holding}, and you owe {debt.with_commas()}{if debt > coins { ": a bailiff has moved into your garden" } else { "" }}."
+}
+
+fn company(village: Village) -> Text {
+  var sentences = List<Text>()
+  if village.spouse is some(spouse) {
+    how = match village.fate(spouse) {
+      :spaniel => "is a spaniel"
+      :exiled => "lives overseas"
+      :resident | :dead => feeling(village.amount(spouse, :fondness))
+    }
+
+    sentences.push("You are married to {spouse.title}, who {how}.")
+  }
+
+  neighbors = village.neighbors()
+  friends = neighbors.filter(person => village.amount(person, :fondness) >= liking)
+  enemies = neighbors.filter(person => village.amount(person, :fondness) <= hatred)
+  dogs = Person.all.filter(person => village.fate(person) is :spaniel and village.spouse != person)
+  if neighbors.is_empty() {
+    sentences.push("Yours is the only human voice in the village.")
+  } else if friends.is_empty() {
+    sentences.push("No neighbor calls you a friend.")
+  } else {
+    sentences.push(they(friends, "is glad to see you.", "are glad to see you."))
+  }
+
+  if not enemies.is_empty() {
+    sentences.push(they(enemies, "spits when you pass.", "spit when you pass."))
+  }
+
+  if not dogs.is_empty() {
+    sentences.push(they(dogs, "sleeps on your feet.", "sleep on your feet."))
+  }
+
+  sentences.join(" ")
+}
+
+fn they(people: [Person], one_does: Str, several_do: Str) -> Text {
+  "{listed(people.map(person => Text(person.title)))} {if people.size == 1 { one_does } else { several_do }}"
+}
+
+fn rooms_owned(person: Person, village: Village) -> Int {
+  Building.all
+    .filter(building => village.owner(building) == person)
+    .sum(building => village.rooms(building))
+}
+
+// How each part of someone's lot has gone since the start. Positive is for the better.
+fn fortunes(person: Person, village: Village) -> List<Int> {
+  start = Village.new()
+  qualities = Quality.all.filter(quality => quality != :fondness)
+  qualities.map(quality => progress(person, quality, start, village))
+    + [rooms_owned(person, village) - rooms_owned(person, start)]
+}
+
+fn is_worse_off(person: Person, village: Village) -> Bool {
+  not village.is_resident(person) or fortunes(person, village).any(change => change < 0)
+}
+
+fn has_gained(village: Village) -> Bool {
+  fortunes(:you, village).any(change => change > 0)
+    or village.mayor == :you
+    or village.neighbors().sum(person => progress(person, :fondness, Village.new(), village)) > 0
+}
+
+table verdict(has_gained: Bool, has_paid: Bool, others_paid: Bool) -> Str {
+  true  | false | false => `"You got what you wanted, and nobody paid for it but me," he says, rubbing his back. "I hope we never meet again." You have beaten the devil.`
+  true  | false | true  => `"You did nicely," he says, "and it was all on the neighbors. If you ever want a job, look me up."`
+  true  | true  | false => `"You paid your own way," he says. "Very decent. I never know what to say to decent people."`
+  true  | true  | true  => `"A bit of you, a bit of them," he says. "That's how it usually goes. I hardly had to sit up."`
+  false | _     | true  => `"Nothing for yourself, and the neighbors suffered anyway," he says. "I do admire an amateur."`
+  false | true  | false => `"Eight wishes, and you're worse off than when you came," he says. "I'll be dining out on this."`
+  false | false | false => `"Eight wishes, and nothing for yourself," he says. "I don't understand it, but it was restful."`
+}
+
+// The paragraphs that end a game in which all eight wishes were granted.
+pub fn epilogue(village: Village, effort: Int) -> List<Text> {
+  victims = Person.all.filter(person => person != :you and is_worse_off(person, village))
+  toll = if victims.is_empty() {
+    "No neighbor is the worse for it."
+  } else {
+    they(victims, "is the worse for it.", "are the worse for it.")
+  }
+
+  [
+    "The last finger lies flat, and the devil climbs out, red and damp, about the size of a plum. In all, you cost him {counted(effort, "yawn")}. {toll}",
+    verdict(has_gained(village), is_worse_off(:you, village), not victims.is_empty()),
+    "He is asleep before he reaches the hedge. Every word you wished is still true.",
+  ]
+}
