@@ -21,10 +21,12 @@ pub fn Method.grants(self, wishes: [Wish], village: Village) -> Bool {
   @outcome(village) is some(after) and wishes.all(wish => wish.is_true(after))
 }
 
-// Tries combinations of changes, and returns each that makes all of the wishes true.
+// Tries combinations of changes, and returns each that makes all of the wishes true. The shorter
+// ones come first, so that they win a tie.
 pub fn methods_found(wishes: [Wish], village: Village) -> List<Method> {
   var found = List<Method>(), changes = List<Change>()
   explore(wishes, village, edit changes, edit found)
+  found.sort_by_int(method => method.changes.size)
   found
 }
 

@@ -3,15 +3,17 @@ import printf
 import ./clauses { Confusion }
 import ./deeds
 import ./devil { Method }
-import ./english { counted }
+import ./english { counted, listed }
 import ./game { Game }
 import ./grammar
 import ./life
+import ./loopholes
 import ./page { Page }
 import ./reactions
 import ./readback
 import ./survey
 import ./village { Village, max_amount }
+import ./wishes { Wish }
 
 // `methods` has how each of the game's wishes was granted.
 pub type Session { game: Game, methods: List<Method> = [], has_quit: Bool = false }
@@ -51,6 +53,7 @@ pub fn Session.answer(edit self, line: Str) -> Page {
       page.verbatim(survey.survey(@game.village))
       page.say("Your life: {life.describe(@game.village)}")
     }
+    "why" | "why?" => @explain(edit page)
     "wishes" => @list_wishes(edit page)
     "quit" | "exit" | "q" => @has_quit = true
     else => @hear_wish(line, edit page)
@@ -69,7 +72,8 @@ fn Session.hear_wish(edit self, line: Str, edit page: Page) {
   for term in readback.terms(conditions) { page.item(term) }
   before = @game.village
   method = @game.wish(conditions) else {
-    page.say(`"Can't be done," he says, with relief. No finger moves.`)
+    obstacles = loopholes.obstacles(@game.granted + [Wish { conditions, then: before }])
+    page.say("{refusal(obstacles)} No finger moves.")
     return
   }
 
@@ -84,6 +88,27 @@ fn Session.tell_grant(self, method: Method, before: Village, edit page: Page) {
   for entry in deeds.ledger(before, after) { page.item(entry) }
   page.say(reactions.reactions(before, after, @game.granted.size).join(" "))
   page.say("Your life: {life.describe(after)}")
+  if loopholes.hint(method, @game.granted) is some(words) {
+    page.say("He catches your eye. \"You never said 'and {words}'.\"")
+  }
+}
+
+fn refusal(obstacles: [Int]) -> Text {
+  if obstacles.is_empty() {
+    return "He tries up to {devil.max_changes} changes at a time, and finds no way to make all of that true. He looks relieved."
+  }
+
+  numbers = listed(obstacles.map(number => "{number}"))
+  "\"The easy way would break {if obstacles.size == 1 { "wish" } else { "wishes" }} {numbers},\" he says, \"and I can't find a hard one.\""
+}
+
+fn Session.explain(self, edit page: Page) {
+  if @game.granted.is_empty() {
+    return page.say("He hasn't done anything yet, and is proud of it.")
+  }
+
+  page.say("For your last wish he took the first of these, the laziest ways that he found:")
+  for line in loopholes.shortlist(@game.granted, 5) { page.item(line) }
 }
 
 pub fn Session.closing(self) -> Page {
@@ -154,5 +179,6 @@ fn help(edit page: Page) {
   page.say("These cost no finger, and nor does a wish that he can't grant:")
   page.item("look: the village as it is now")
   page.item("wishes: all that he's bound by")
+  page.item("why: the ways that he weighed for your last wish")
   page.item("quit: walk away")
 }

@@ -39,3 +39,12 @@ test "the player's control characters aren't printed back" {
   var session = Session.new()
   expect not session.reply("I wish \u{1b}[2J").contains("\u{1b}")
 }
+
+test "he points out the loophole, explains himself, and names a wish that's in the way" {
+  var session = Session.new()
+  expect session.reply("why").contains("hasn't done anything")
+  expect session.reply("I wish I owned a house bigger than the mill")
+    .ends_with("'and nothing shrinks'.\"")
+  expect session.reply("why").contains("- 6 yawns: shrink the mill - 8 yawns:")
+  expect session.reply("I wish the mill were the biggest").contains("would break wish 1,")
+}

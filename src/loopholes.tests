@@ -1,0 +1,42 @@
+import ./village { Village }
+
+const start = Village.new()
+
+fn wish(words: Str) -> Wish {
+  Wish { conditions: grammar.read_wish("I wish {words}", start), then: start }
+}
+
+// Adds each hint to the wish in turn, until there are no more.
+fn all_hints(words: Str) -> List<Text> {
+  var hints = List<Text>()
+  loop {
+    wishes = [wish(([Text(words)] + hints).join(" and "))]
+    hints.push(
+      hint(laziest(wishes) else panic("a hint keeps the wish possible"), wishes) else return hints
+    )
+  }
+}
+
+test all_hints {
+  "I owned a house bigger than the mill" => ["nothing shrinks", "nobody loses their house", "nobody goes into debt"]
+  "I were the richest"                   => ["nobody leaves", "nobody turns into a dog", "nothing is stolen", "nobody dies", "nobody gets poorer", "nobody goes into debt", "nobody likes me less"]
+  "Crane were dead"                      => []
+}
+
+test "he understands every objection" (change: Change) {
+  if objection(change) is some(words) { expect not wish(words).conditions.is_empty() }
+}
+
+test "a refusal names the earlier wishes that are in the way" {
+  earlier = [wish("I owned my cottage"), wish("nobody dies")]
+  expect obstacles(earlier + [wish("Crane were dead")]) == [2]
+  expect obstacles(earlier + [wish("I were richer than me")]) == []
+}
+
+test "the shortlist begins with what he chose" {
+  expect shortlist([wish("I owned a house bigger than the mill")], 3) == [
+    "6 yawns: shrink the mill",
+    "8 yawns: move rooms from the mill to the cottage",
+    "9 yawns: swap your house for the inn",
+  ]
+}
