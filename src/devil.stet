@@ -2,7 +2,7 @@
 import ./changes { Change }
 import ./ideas
 import ./village { Village }
-import ./wishes { Wish }
+import ./wishes { Wish, demands }
 
 pub const max_changes = 4
 
@@ -83,4 +83,10 @@ pub fn cheapest(methods: [Method], wishes: [Wish], village: Village) -> Method? 
   }
 
   best
+}
+
+// How he grants a wish that follows the earlier ones, if he can.
+pub fn laziest(earlier: [Wish], wish: Wish) -> Method? {
+  demanded = demands(earlier, wish)
+  cheapest(methods_found(demanded, wish.then), demanded, wish.then)
 }

@@ -33,10 +33,19 @@ pub fn Game.wish(edit self, conditions: List<Condition>) -> Method? {
     every condition in conditions { condition.holds(old @village, @village) }
   }
 
+  // What an earlier wish banned doesn't happen in this grant either.
+  claim if result is not none {
+    every earlier in old @granted {
+      every condition in earlier.conditions {
+        if condition.is_ban() { condition.holds(old @village, @village) }
+      }
+    }
+  }
+
   if @fingers_left() == 0 { return none }
-  wishes = @granted + [Wish { conditions, then: @village }]
-  method = try devil.cheapest(devil.methods_found(wishes, @village), wishes, @village)
+  wish = Wish { conditions, then: @village }
+  method = try devil.laziest(@granted, wish)
   @village = method.outcome(@village) else panic("the chosen method was judged by its outcome")
-  @granted = wishes
+  @granted.push(wish)
   method
 }

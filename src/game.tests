@@ -22,3 +22,11 @@ test "there's no ninth wish" {
   for _ in 0..8 { expect game.wish([outgrows_mill]) is not none }
   expect game.wish([outgrows_mill]) is none
 }
+
+test "a ban also guards what was gained after it" {
+  var game = Game.new()
+  _ = game.wish([:never_goes(:everyone, :coins, :down)])
+  _ = game.wish([:compares(:just(:wren), :coins, :at_least, :number(50))])
+  expect game.village.amount(:wren, :coins) == 50
+  expect game.wish([:compares(:just(:wren), :coins, :at_most, :number(40))]) is none
+}

@@ -27,11 +27,6 @@ pub fn for_condition(condition: Condition, then: Village, now: Village) -> List<
     :measures(places, relation, standard) => for_size(places, relation, standard, then, now)
     :has_fate(person, fate) => for_fate(person, fate, now)
     :lacks_fate(person, _) => removals(person) + [:restore(person)]
-    :spared(who, fate) => Person.all
-      .filter(
-        person => who.covers(person) and now.fate(person) == fate and then.fate(person) != fate
-      )
-      .map(person => Change.restore(person))
     :owns(person, building) => acquisitions(person, building)
     :married(partner) => for_wedding(partner, now)
     :unmarried(_) => if now.spouse is some(spouse) { [:annul, :remove(spouse, :kill)] } else { [] }
@@ -43,8 +38,8 @@ pub fn for_condition(condition: Condition, then: Village, now: Village) -> List<
     :not_mayor(person) =>
       removals(person) + [:depose] + Person.all.map(other => Change.rig_election(other))
     :loved => for_love(then, now)
-    // He doesn't take a thing only to hand it back.
-    :keeps_property(_) | :no_theft => []
+    // He doesn't take a person or a thing away only to bring them back.
+    :spared(_, _) | :keeps_property(_) | :no_theft => []
   }
 }
 

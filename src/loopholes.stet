@@ -1,17 +1,11 @@
-// Explains the devil's choices, so that the player can word the next wish better. In each function,
-// the last of `wishes` is the one in question, and the others were granted before it.
+// Explains the devil's choices, so that the player can word the next wish better.
 import ./changes { Change, price }
 import ./deeds { buildings_in, people_in }
 import ./devil { Method }
 import ./english { counted, listed, whose }
 import ./grammar
 import ./village { Quality }
-import ./wishes { Wish }
-
-fn laziest(wishes: [Wish]) -> Method? {
-  village = wishes[wishes.size - 1].then
-  devil.cheapest(devil.methods_found(wishes, village), wishes, village)
-}
+import ./wishes { Wish, demands }
 
 table against_loss(quality: Quality) -> Text {
   :coins    => "nobody gets poorer"
@@ -41,31 +35,27 @@ fn objection(change: Change) -> Text? {
 }
 
 // A condition that would have stopped this method, and with which the wish could still be granted.
-pub fn hint(method: Method, wishes: [Wish]) -> Text? {
-  wish = wishes[wishes.size - 1]
+pub fn hint(method: Method, earlier: [Wish], wish: Wish) -> Text? {
   for change in method.changes {
     words = objection(change) else continue
     added = grammar.read_wish("I wish {words}", wish.then) catch _ {
       panic("he knows his own words")
     }
 
-    stricter =
-      wishes[..wishes.size - 1] + [Wish { ..wish, conditions: copy wish.conditions + added }]
-    if not method.grants(stricter, wish.then) and laziest(stricter) is not none { return words }
+    stricter = Wish { ..wish, conditions: copy wish.conditions + added }
+    if method.grants([stricter], wish.then) { continue }
+    if devil.laziest(earlier, stricter) is not none { return words }
   }
 
   none
 }
 
 // The numbers of the earlier wishes that he would have broken, if he had been free to.
-pub fn obstacles(wishes: [Wish]) -> List<Int> {
-  last = wishes.size - 1
-  method = laziest(wishes[last..]) else return []
-  after =
-    method.outcome(wishes[last].then) else panic("the chosen method was judged by its outcome")
+pub fn obstacles(earlier: [Wish], wish: Wish) -> List<Int> {
+  method = devil.laziest([], wish) else return []
   var numbers = List<Int>()
-  for at, wish in wishes[..last] {
-    if not wish.is_true(after) { numbers.push(at + 1) }
+  for at, kept in earlier {
+    if not method.grants(demands([kept], wish), wish.then) { numbers.push(at + 1) }
   }
 
   numbers
@@ -73,10 +63,10 @@ pub fn obstacles(wishes: [Wish]) -> List<Int> {
 
 // The cheapest few methods that he found, in order. The same tricks in another order, or by other
 // amounts, are listed once.
-pub fn shortlist(wishes: [Wish], most: Size) -> List<Text> {
+pub fn shortlist(earlier: [Wish], wish: Wish, most: Size) -> List<Text> {
   var lines = List<Text>(), seen = Set<List<Text>>()
-  for method in devil.methods_found(wishes, wishes[wishes.size - 1].then)
-      .sorted_by(each => each.effort()) {
+  found = devil.methods_found(demands(earlier, wish), wish.then)
+  for method in found.sorted_by(each => each.effort()) {
     if lines.size == most { break }
     tricks = method.changes.map(change => summary(change))
     if seen.has(tricks.sorted()) { continue }

@@ -10,10 +10,9 @@ fn wish(words: Str) -> Wish {
 fn all_hints(words: Str) -> List<Text> {
   var hints = List<Text>()
   loop {
-    wishes = [wish(([Text(words)] + hints).join(" and "))]
-    hints.push(
-      hint(laziest(wishes) else panic("a hint keeps the wish possible"), wishes) else return hints
-    )
+    wished = wish(([Text(words)] + hints).join(" and "))
+    method = devil.laziest([], wished) else panic("a hint keeps the wish possible")
+    hints.push(hint(method, [], wished) else return hints)
   }
 }
 
@@ -29,12 +28,12 @@ test "he understands every objection" (change: Change) {
 
 test "a refusal names the earlier wishes that are in the way" {
   earlier = [wish("I owned my cottage"), wish("nobody dies")]
-  expect obstacles(earlier + [wish("Crane were dead")]) == [2]
-  expect obstacles(earlier + [wish("I were richer than me")]) == []
+  expect obstacles(earlier, wish("Crane were dead")) == [2]
+  expect obstacles(earlier, wish("I were richer than me")) == []
 }
 
 test "the shortlist begins with what he chose" {
-  expect shortlist([wish("I owned a house bigger than the mill")], 3) == [
+  expect shortlist([], wish("I owned a house bigger than the mill"), 3) == [
     "6 yawns: shrink the mill",
     "8 yawns: move rooms from the mill to the cottage",
     "9 yawns: swap your house for the inn",

@@ -72,7 +72,7 @@ fn Session.hear_wish(edit self, line: Str, edit page: Page) {
   for term in readback.terms(conditions) { page.item(term) }
   before = @game.village
   method = @game.wish(conditions) else {
-    obstacles = loopholes.obstacles(@game.granted + [Wish { conditions, then: before }])
+    obstacles = loopholes.obstacles(@game.granted, Wish { conditions, then: before })
     page.say("{refusal(obstacles)} No finger moves.")
     return
   }
@@ -88,7 +88,8 @@ fn Session.tell_grant(self, method: Method, before: Village, edit page: Page) {
   for entry in deeds.ledger(before, after) { page.item(entry) }
   page.say(reactions.reactions(before, after, @game.granted.size).join(" "))
   page.say("Your life: {life.describe(after)}")
-  if loopholes.hint(method, @game.granted) is some(words) {
+  last = @game.granted.size - 1
+  if loopholes.hint(method, @game.granted[..last], @game.granted[last]) is some(words) {
     page.say("He catches your eye. \"You never said 'and {words}'.\"")
   }
 }
@@ -108,7 +109,8 @@ fn Session.explain(self, edit page: Page) {
   }
 
   page.say("For your last wish he took the first of these, the laziest ways that he found:")
-  for line in loopholes.shortlist(@game.granted, 5) { page.item(line) }
+  last = @game.granted.size - 1
+  for line in loopholes.shortlist(@game.granted[..last], @game.granted[last], 5) { page.item(line) }
 }
 
 pub fn Session.closing(self) -> Page {

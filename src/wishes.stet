@@ -156,3 +156,24 @@ pub data Wish { conditions: List<Condition>, then: Village }
 pub fn Wish.is_true(self, now: Village) -> Bool {
   @conditions.all(condition => condition.holds(@then, now))
 }
+
+// A ban forbids a kind of event, such as getting poorer, and so has to hold across every later
+// grant. Otherwise the devil could take back whatever someone had gained since the wish.
+pub fn Condition.is_ban(self) -> Bool {
+  match self {
+    :never_goes(_, _, _) | :spared(_, _) | :keeps_property(_) | :no_theft => true
+    :measures(_, relation, standard) => standard == :before(0) and relation is not :above | :below
+    :compares(_, _, _, _) | :has_fate(_, _) | :lacks_fate(_, _) | :owns(_, _) | :loved => false
+    :married(_) | :unmarried(_) | :is_mayor(_) | :not_mayor(_) => false
+  }
+}
+
+// The wish's bans, as if they were wished again in this village.
+pub fn Wish.renewed(self, village: Village) -> Wish {
+  Wish { conditions: @conditions.filter(condition => condition.is_ban()), then: village }
+}
+
+// All that has to be true after granting a wish that follows the earlier ones.
+pub fn demands(earlier: [Wish], wish: Wish) -> List<Wish> {
+  earlier.map(each => each.renewed(wish.then)) + earlier + [wish]
+}
