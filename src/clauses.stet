@@ -98,6 +98,18 @@ fn Clause.add(edit self, token: Token) {
   }
 }
 
+// A pronoun is understood only if there's just one neighbor, or one building, that it could mean.
+fn antecedent(pronoun: Token, earlier: [Clause]) -> Token? {
+  var candidates = List<Token>()
+  for token in earlier.flat_map(clause => clause.tokens) {
+    is_neighbor = token is :who(:just(person)) and person != :you
+    fits = if pronoun is :he_or_she { is_neighbor } else { token is :place(_) | :house }
+    if fits { candidates.push_unique(token) }
+  }
+
+  if candidates is [only] and only != :house { only } else { none }
+}
+
 pub fn clauses_of(line: Str) -> List<Clause> {
   words = words_of(line)
   if words.is_empty()
@@ -119,7 +131,11 @@ pub fn clauses_of(line: Str) -> List<Clause> {
       }
     } else {
       clause.words.extend(words[at..at + count])
-      if token != :filler { clause.add(token) }
+      if token is :he_or_she | :that_building {
+        clause.add(antecedent(token, clauses + [clause]) else fail Confusion.unclear(words[at]))
+      } else if token != :filler {
+        clause.add(token)
+      }
     }
 
     at += count

@@ -118,20 +118,22 @@ fn is_done_to_someone(token: Token) -> Bool {
     | :adjective(_, :comparative, _)
 }
 
+// He gives up all theft, whatever was to be stolen and from whom.
+fn is_stealing(tokens: [Token]) -> Bool {
+  match tokens {
+    [:gain, :theft] | [:theft] | [:theft, :any_building | :noun(_) | :rooms] => true
+    [.., :from, :who(_) | :any_of(_)] => is_stealing(tokens[..tokens.size - 2])
+    else => false
+  }
+}
+
 fn conditions_of(
   subject: Subject,
   denied: Bool,
   tokens: [Token],
   village: Village,
 ) -> List<Condition>? {
-  if denied
-      and tokens is [:theft]
-        | [:gain, :theft]
-        | [:theft, :any_building]
-        | [:theft, :from, :who(_) | :any_of(_)] {
-    return [:no_theft]
-  }
-
+  if denied and is_stealing(tokens) { return [:no_theft] }
   match subject {
     :people(who) => predicates.about_people(People { who, denied }, tokens, village)
     :buildings(places) => predicates.about_buildings(Buildings { places, denied }, tokens, village)

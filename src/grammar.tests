@@ -33,6 +33,12 @@ const shorthands: List<(Text, Text)> = [
   ("I were wiser than Agnes and Dora", "I were wiser than Agnes and I were wiser than Dora"),
   ("Agnes, Bram and Wren loved me", "Agnes loved me and Bram loved me and Wren loved me"),
   ("I owned the mill and the inn", "I owned the mill and I owned the inn"),
+  ("I were married to Wren and she loved me", "I were married to Wren and Wren loved me"),
+  ("I owned the mill and it had 9 rooms", "I owned the mill and the mill had 9 rooms"),
+  ("the mill was the biggest building", "the mill was the biggest"),
+  ("the village loved me", "everyone loved me"),
+  ("Bram was my friend", "Bram liked me"),
+  ("I had lots of money without stealing money from Dora", "I were rich without theft"),
   ("for the mill", "I owned the mill"),
   (
     "I were rich without killing Agnes or Bram",
@@ -66,6 +72,8 @@ test "a clause that isn't understood spoils the whole wish" {
       "I wish I were rich without nobody dying",
       "I wish everyone owned everything",
       "I wish Agnes",
+      "I wish Agnes were richer than Dora and she loved me",
+      "I wish I owned a house bigger than the mill and it had 9 rooms",
     )
   ) fails :unclear(_)
 }

@@ -154,6 +154,7 @@ fn about_feelings(people: People, tokens: [Token]) -> List<Condition>? {
     [:feels(feeling), :from, :who(who)] if is_you => People { ..people, who }.feel(feeling)
     [:feels(:loves)] if is_you and not people.denied => [:loved]
     [:feels(feeling)] if is_you => People { ..people, who: :others }.feel(feeling)
+    [:friend] => people.feel(:likes)
     [:popular] if is_you => people.only_if_affirmed(People { ..people, who: :others }.feel(:likes))
     else => none
   }
@@ -280,6 +281,9 @@ fn about_size(buildings: Buildings, tokens: [Token]) -> List<Condition>? {
       buildings.measure(beyond(way), try rival_building(rival))
     [:like, :size(:plain, way), :like, rival] =>
       buildings.measure(reaching(way), try rival_building(rival))
+    [:same, :like, rival] => buildings.measure(:exactly, try rival_building(rival))
+    [:size(degree, way), :house] if degree != :comparative =>
+      about_size(buildings, [:size(degree, way)])
     [:number(count), :rooms] => buildings.measure(:at_least, :number(count))
     [:bound(relation), :number(count), :rooms] => buildings.measure(relation, :number(count))
     [:number(count), :size(:comparative, way)] if not denied =>

@@ -18,6 +18,8 @@ pub type Token =
   | any_of(Who)
   | somebody
   | person  // as in "the richest man"
+  | he_or_she
+  | that_building
   | my
   | their
   | place(Place)
@@ -47,6 +49,7 @@ pub type Token =
   | belong
   | feels(Feeling)
   | popular
+  | friend
   | marry
   | single
   | mayor
@@ -84,7 +87,10 @@ const entries: List<(Text, Token)> = [
   ("crane|squire|squire crane|crane the squire", :who(:just(:crane))),
   ("dora|innkeeper|dora the innkeeper", :who(:just(:dora))),
   ("wren|shepherd|shepherdess|wren the shepherd", :who(:just(:wren))),
-  ("everyone|everybody|whole village|every villager|every resident|we|we all", :who(:everyone)),
+  (
+    "everyone|everybody|village|whole village|every villager|every resident|we|we all",
+    :who(:everyone),
+  ),
   ("everyone else|everybody else|everyone but me|everyone except me|others", :who(:others)),
   (
     "neighbors|neighbours|my neighbors|my neighbours|all my neighbors|all my neighbours",
@@ -96,6 +102,8 @@ const entries: List<(Text, Token)> = [
   ("anyone else|anybody else|any neighbor|any neighbour", :any_of(:others)),
   ("someone|somebody", :somebody),
   ("person|man|woman|resident|villager|soul", :person),
+  ("he|she|him", :he_or_she),
+  ("it", :that_building),
   ("my|my own", :my),
   ("his|her|their|its", :their),
 
@@ -138,7 +146,10 @@ const entries: List<(Text, Token)> = [
   ("most", :amount(:superlative, :up)),
   ("least|fewest", :amount(:superlative, :down)),
 
-  ("coin|coins|gold|gold coins|money|wealth|riches|fortune", :noun(:coins)),
+  (
+    "coin|coins|gold|gold coins|money|wealth|riches|fortune|lots of money|lot of money",
+    :noun(:coins),
+  ),
   ("rich|wealthy", :adjective(:coins, :plain, :up)),
   ("richer|wealthier", :adjective(:coins, :comparative, :up)),
   ("richest|wealthiest", :adjective(:coins, :superlative, :up)),
@@ -202,13 +213,13 @@ const entries: List<(Text, Token)> = [
   ("small|tiny|little", :size(:plain, :down)),
   ("smaller|any smaller|shrink|shrinks|shrank|shrunk|shrinking", :size(:comparative, :down)),
   ("smallest|tiniest", :size(:superlative, :down)),
-  ("room|rooms", :rooms),
+  ("room|rooms|size", :rooms),
   (
     "destroy|destroyed|destroying|in ruins|rubble|fell down|falls down|burned down|burnt down|burns down",
     :ruined,
   ),
   ("same|same size|unchanged|untouched", :same),
-  ("change|changes|changed|changing|touch|touched|touching", :altered),
+  ("change|changes|changed|changing|change size|changes size|touch|touched|touching", :altered),
   ("belong|belongs|belonged", :belong),
 
   (
@@ -218,6 +229,7 @@ const entries: List<(Text, Token)> = [
   ("like|likes|liked|liking|friends with", :feels(:likes)),
   ("dislike|dislikes|disliked|disliking", :feels(:dislikes)),
   ("hate|hates|hated|hating", :feels(:hates)),
+  ("my friend|my friends", :friend),
   ("popular|well liked", :popular),
   ("marry|marries|married|marrying|wed|wife|husband|spouse|my wife|my husband|my spouse", :marry),
   ("single|unmarried|divorced", :single),
@@ -248,6 +260,7 @@ const entries: List<(Text, Token)> = [
   ("harm|harms|harmed|harming|hurt|hurting|injured", :harm),
   ("steal|steals|stole|stolen|stealing|stealing it|theft|rob|robbed|robbing|robbery", :theft),
   ("happy|happier|happiest|happiness|worse off|better off|suffer|suffers|suffering", :vague),
+  ("lose anything|loses anything|losing anything", :vague),
   ("catch|tricks|loopholes|side effects|consequences|downside|downsides", :vague),
 ]
 
