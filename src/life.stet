@@ -24,7 +24,7 @@ table epithet(quality: Quality, score: Int) -> Text? {
 fn body(village: Village) -> Text {
   var traits = ["{village.amount(:you, :age)}"]
     + Quality.all.filter_map(quality => epithet(quality, village.amount(:you, quality)))
-  if village.mayor == :you { traits.push("mayor") }
+  if village.mayor == :you { traits.push("the mayor") }
   "You are {listed(traits)}."
 }
 

@@ -8,9 +8,10 @@ test "it shows the village, and ends with its input" with scenarios {
     played = run_command("")
     expect played.exit_code == 0 and played.stderr == ""
     expect played.stdout.contains(
-      "  Crane, squire   240   0    71  3      2        6    2     hates you (2), mayor\n"
+      "  Crane, squire   240   0    71  3      2        6    2     hates you (2)\n"
     )
     expect played.stdout.contains("  the mill    6     Agnes\n")
+    expect played.stdout.contains("  Mayor: Crane. Your spouse: nobody.\n")
   })
 }
 

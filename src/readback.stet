@@ -1,6 +1,7 @@
 // Says a wish back to the player, as exactly as the devil will hold them to it.
 import ./english { counted, does, listed, quantity, whose }
-import ./village { Fate, Quality, Way }
+import ./survey
+import ./village { Fate, Person, Quality, Way }
 import ./wishes { Condition, Place, Places, Relation, Standard, Who }
 
 // Returns a line for each condition. Things that must never happen to the same people share one.
@@ -92,7 +93,7 @@ table bound(relation: Relation) -> Str {
 
 // "more coins than", "no fewer rooms than" and so on.
 fn compared(relation: Relation, noun: Str) -> Text {
-  less = if noun is "coins" | "years" | "rooms" | "wits" { "fewer" } else { "less" }
+  less = if noun is "coins" | "rooms" | "wits" { "fewer" } else { "less" }
   match relation {
     :above => "more {noun} than"
     :at_least => "no {less} {noun} than"
@@ -102,33 +103,64 @@ fn compared(relation: Relation, noun: Str) -> Text {
   }
 }
 
+fn subject(who: Who, for_you: Str, for_others: Str) -> Text {
+  match who {
+    :just(person) => does(person, for_you, for_others)
+    :everyone => "everyone in the village {for_others}"
+    :others => "each neighbor in the village {for_others}"
+  }
+}
+
+table compared_in_age(relation: Relation) -> Str {
+  :above    => "older than"
+  :at_least => "no younger than"
+  :exactly  => "the same age as"
+  :at_most  => "no older than"
+  :below    => "younger than"
+}
+
+fn comparison(who: Who, quality: Quality, relation: Relation, standard: Standard<Person>) -> Text {
+  if quality is :age {
+    return "{subject(who, "are", "is")} {age(relation, standard)}"
+  }
+
+  if quality is :fondness and standard is :number(fondness) {
+    return "{subject(who, "", attitude(relation, fondness))} (fondness {bound(relation)} {fondness})"
+  }
+
+  has = subject(who, "have", "has")
+  than = compared(relation, substance(quality))
+  match standard {
+    :number(0) if relation is :at_most => "{has} no {substance(quality)}"
+    :number(number) => "{has} {bound(relation)} {quantity(quality, number)}"
+    :rival(rival) => "{has} {than} {rival.title}"
+    :rest => "{has} {than} anyone else in the village"
+    :before(0) => "{has} {than} before"
+    :before(offset) => "{has} at least {quantity(quality, offset.abs())} {if offset > 0 { "more" } else { "less" }} than before"
+  }
+}
+
 table substance(quality: Quality) -> Str {
-  :age      => "years"
   :looks    => "beauty"
   :fondness => "fondness for you"
   else      => quality.name
 }
 
-fn comparison(
-  who: Who,
-  quality: Quality,
-  relation: Relation,
-  standard: Standard<village.Person>,
-) -> Text {
-  subject = match who {
-    :just(person) => does(person, "have", "has")
-    :everyone => "everyone in the village has"
-    :others => "each neighbor in the village has"
-  }
-
-  than = compared(relation, substance(quality))
+fn age(relation: Relation, standard: Standard<Person>) -> Text {
+  than = compared_in_age(relation)
   match standard {
-    :number(number) => "{subject} {bound(relation)} {quantity(quality, number)}"
-    :rival(rival) => "{subject} {than} {rival.title}"
-    :rest => "{subject} {than} anyone else in the village"
-    :before(0) => "{subject} {than} before"
-    :before(offset) => "{subject} at least {quantity(quality, offset.abs())} {if offset > 0 { "more" } else { "less" }} than before"
+    :number(years) => "{bound(relation)} {counted(years, "year")} old"
+    :rival(rival) => "{than} {rival.title}"
+    :rest => "{than} anyone else in the village"
+    :before(0) => "{than} before"
+    :before(offset) => "at least {counted(offset.abs(), "year")} {if offset > 0 { "older" } else { "younger" }} than before"
   }
+}
+
+// "loves you", or for a bound that rules a feeling out, "doesn't hate you".
+fn attitude(relation: Relation, fondness: Int) -> Text {
+  held = survey.feeling(fondness)
+  if relation is :above | :below { "doesn't {held.replace("s you", " you")}" } else { held }
 }
 
 fn place_name(place: Place) -> Text {
@@ -139,13 +171,13 @@ fn place_name(place: Place) -> Text {
 }
 
 fn measurement(places: Places, relation: Relation, standard: Standard<Place>) -> Text {
-  subject = if places is :one(place) { "{place_name(place)} has" } else { "every building has" }
+  has = if places is :one(place) { "{place_name(place)} has" } else { "every building has" }
   than = compared(relation, "rooms")
   match standard {
-    :number(number) => "{subject} {bound(relation)} {counted(number, "room")}"
-    :rival(rival) => "{subject} {than} {place_name(rival)}"
-    :rest => "{subject} {than} any other building"
-    :before(0) => "{subject} {than} before"
-    :before(offset) => "{subject} at least {counted(offset.abs(), "room")} {if offset > 0 { "more" } else { "fewer" }} than before"
+    :number(number) => "{has} {bound(relation)} {counted(number, "room")}"
+    :rival(rival) => "{has} {than} {place_name(rival)}"
+    :rest => "{has} {than} any other building"
+    :before(0) => "{has} {than} before"
+    :before(offset) => "{has} at least {counted(offset.abs(), "room")} {if offset > 0 { "more" } else { "fewer" }} than before"
   }
 }

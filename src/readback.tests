@@ -8,9 +8,11 @@ fn heard(wish: Str) -> Text {
 test heard {
   "I were the richest"                        => "you have more coins than anyone else in the village"
   "I were rich"                               => "you have at least 200 coins"
-  "I were 5 years younger"                    => "you have at least 5 years less than before"
+  "I were 5 years younger"                    => "you are at least 5 years younger than before"
   "nobody were prettier than me"              => "everyone in the village has no more beauty than you"
-  "Wren loved me"                             => "Wren has at least 9 points of fondness for you"
+  "Wren loved me"                             => "Wren loves you (fondness at least 9)"
+  "Crane didn't hate me"                      => "Crane doesn't hate you (fondness more than 2)"
+  "I were young and had no debt"              => "you are at most 25 years old; you have no debt"
   "I owned a house bigger than the mill"      => "your house has more rooms than the mill"
   "nothing shrinks"                           => "every building has no fewer rooms than before"
   "I were mayor and Crane were a dog"         => "you are mayor; Crane is a spaniel"

@@ -9,14 +9,13 @@ pub fn feeling(fondness: Int) -> Str {
 }
 
 fn remarks(village: Village, person: Person) -> Text {
-  var remarks = List<Text>()
-  fate = village.fate(person)
   fondness = village.amount(person, :fondness)
-  if person != :you and fate != :dead { remarks.push("{feeling(fondness)} ({fondness})") }
-  if fate != :resident { remarks.push(fate.name) }
-  if village.mayor == person { remarks.push("mayor") }
-  if village.spouse == person { remarks.push("your spouse") }
-  remarks.join(", ")
+  match village.fate(person) {
+    :resident => if person is :you { "" } else { "{feeling(fondness)} ({fondness})" }
+    :exiled => "overseas ({fondness})"
+    :spaniel => "a spaniel ({fondness})"
+    :dead => "dead"
+  }
 }
 
 // Pads each cell to the width of its column.
@@ -33,7 +32,7 @@ fn columns(rows: [List<Text>]) -> List<Text> {
 
 pub fn survey(village: Village) -> List<Text> {
   shown = Quality.all.filter(quality => quality != :fondness)
-  var people: List<List<Text>> = [[""] + shown.map(quality => "{quality.name}") + [""]]
+  var people: List<List<Text>> = [[""] + shown.map(quality => "{quality.name}") + ["fondness"]]
   for person in Person.all {
     label = if person is :you { "you" } else { "{person.title}, {person.role}" }
     amounts = shown.map(quality => village.amount(person, quality).with_commas())
@@ -46,5 +45,6 @@ pub fn survey(village: Village) -> List<Text> {
     buildings.push(["the {building.name}", rooms, village.owner(building).title])
   }
 
-  columns(people) + [""] + columns(buildings)
+  posts = "  Mayor: {village.mayor?.title else "nobody"}. Your spouse: {village.spouse?.title else "nobody"}."
+  columns(people) + [""] + columns(buildings) + ["", posts]
 }
