@@ -99,13 +99,11 @@ fn Clause.add(edit self, token: Token) {
 }
 
 // A pronoun is understood only if there's just one neighbor, or one building, that it could mean.
-fn antecedent(pronoun: Token, earlier: [Clause]) -> Token? {
-  var candidates = List<Token>()
-  for token in earlier.flat_map(clause => clause.tokens) {
+fn antecedent(pronoun: Token, mentioned: [Token]) -> Token? {
+  candidates = mentioned.filter(token => {
     is_neighbor = token is :who(:just(person)) and person != :you
-    fits = if pronoun is :he_or_she { is_neighbor } else { token is :place(_) | :house }
-    if fits { candidates.push_unique(token) }
-  }
+    if pronoun is :he_or_she { is_neighbor } else { token is :place(_) | :house }
+  })
 
   if candidates is [only] and only != :house { only } else { none }
 }
@@ -118,6 +116,7 @@ pub fn clauses_of(line: Str) -> List<Clause> {
   }
 
   var clauses = List<Clause>(), clause = Clause { joiner: :afresh }, at = 0
+  var mentioned = List<Token>()
   while at < words.size {
     (token, count) = first_token(words[at..])
     if token is :vague { fail Confusion.too_vague(words[at..at + count].join(" ")) }
@@ -132,9 +131,12 @@ pub fn clauses_of(line: Str) -> List<Clause> {
     } else {
       clause.words.extend(words[at..at + count])
       if token is :he_or_she | :that_building {
-        clause.add(antecedent(token, clauses + [clause]) else fail Confusion.unclear(words[at]))
+        clause.add(antecedent(token, mentioned) else fail Confusion.unclear(words[at]))
       } else if token != :filler {
         clause.add(token)
+        if clause.tokens.last() is some(name) and name is :who(_) | :place(_) | :house {
+          mentioned.push_unique(name)
+        }
       }
     }
 
