@@ -87,6 +87,13 @@ pub fn cheapest(methods: [Method], wishes: [Wish], village: Village) -> Method? 
 
 // How he grants a wish that follows the earlier ones, if he can.
 pub fn laziest(earlier: [Wish], wish: Wish) -> Method? {
+  // He passes over no method that he found and that works, except for one that's no more effort.
+  claim every method in methods_found(demands(earlier, wish), wish.then) {
+    if method.grants(demands(earlier, wish), wish.then) {
+      result is some(chosen) and chosen.effort() <= method.effort()
+    }
+  }
+
   demanded = demands(earlier, wish)
   cheapest(methods_found(demanded, wish.then), demanded, wish.then)
 }

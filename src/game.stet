@@ -33,6 +33,11 @@ pub fn Game.wish(edit self, conditions: List<Condition>) -> Method? {
     every condition in conditions { condition.holds(old @village, @village) }
   }
 
+  // While a finger is left, the answer is the devil's choice, and so he can't refuse at will.
+  claim if old @granted.size < 8 {
+    result == devil.laziest(old @granted, Wish { conditions, then: old @village })
+  }
+
   // What an earlier wish banned doesn't happen in this grant either.
   claim if result is not none {
     every earlier in old @granted {
