@@ -1,0 +1,150 @@
+// Plays whole games in English, and judges them by a model that shares no code with the devil.
+import ./game { Game }
+import ./grammar
+import ./session { Session }
+import ./village { Building, Person, Quality, Village }
+
+table Goal      | words: Str {
+  richest       | "I were the richest in the village"
+  wisest        | "I were the wisest"
+  youngest      | "I were the youngest"
+  prettier      | "I were prettier than Wren"
+  hundred_coins | "I had 100 coins"
+  big_house     | "I owned a house bigger than the mill"
+  big_mill      | "the mill had at least 8 rooms"
+  own_inn       | "I owned the inn"
+  loved_by_all  | "everyone loved me"
+  loved_by_dora | "Dora loved me"
+  marry_bram    | "I were married to Bram"
+  mayor         | "I were mayor"
+  crane_poor    | "Crane had less than 20 coins"
+  crane_dead    | "Crane were dead"
+  crane_back    | "Crane came back"
+  agnes_rich    | "Agnes were richer than Dora"
+  no_debts      | "nobody had any debt"
+}
+
+table Ban   | words: Str {
+  leaving   | "without anyone leaving"
+  dying     | "and nobody dies"
+  dogs      | "without turning anyone into a dog"
+  poverty   | "but nobody gets poorer"
+  borrowing | "without anyone borrowing"
+  theft     | "without stealing"
+  shrinking | "and nothing shrinks"
+  eviction  | "and nobody loses their house"
+  harm      | "without hurting anyone"
+  dislike   | "and nobody likes me less"
+}
+
+data Worded { goal: Goal, bans: List<Ban> }
+
+fn Worded.line(self) -> Text {
+  "I wish {@goal.words} {@bans.map(ban => ban.words).join(" ")}"
+}
+
+fn value(village: Village, person: Person, quality: Quality) -> Int {
+  village.villagers[Int(person)].amounts[Int(quality)]
+}
+
+fn is_reached(goal: Goal, village: Village) -> Bool {
+  residents = Person.all.filter(person => village.villagers[Int(person)].fate == :resident)
+  rivals = residents.filter(person => person != :you)
+  mill = village.properties[Int(Building.mill)]
+  match goal {
+    :richest => rivals.all(rival => value(village, rival, :coins) < value(village, :you, :coins))
+    :wisest => rivals.all(rival => value(village, rival, :wits) < value(village, :you, :wits))
+    :youngest => rivals.all(rival => value(village, rival, :age) > value(village, :you, :age))
+    :prettier => value(village, :you, :looks) > value(village, :wren, :looks)
+    :hundred_coins => value(village, :you, :coins) >= 100
+    :big_house => village.properties.any(house => house.owner == :you and house.rooms > mill.rooms)
+    :big_mill => mill.rooms >= 8
+    :own_inn => village.properties[Int(Building.inn)].owner == :you
+    :loved_by_all => rivals.all(rival => value(village, rival, :fondness) >= 9)
+    :loved_by_dora => value(village, :dora, :fondness) >= 9
+    :marry_bram => village.spouse == :bram
+    :mayor => village.mayor == :you
+    :crane_poor => value(village, :crane, :coins) < 20
+    :crane_dead => village.villagers[Int(Person.crane)].fate == :dead
+    :crane_back => residents.has(:crane)
+    :agnes_rich => value(village, :agnes, :coins) > value(village, :dora, :coins)
+    :no_debts => residents.all(person => value(village, person, :debt) == 0)
+  }
+}
+
+// Whether the banned thing happened in one grant.
+fn has_happened(ban: Ban, before: Village, after: Village) -> Bool {
+  fates = Person.all
+    .filter(person => before.villagers[Int(person)].fate != after.villagers[Int(person)].fate)
+    .map(person => after.villagers[Int(person)].fate)
+  fell = Quality.all.filter(quality => {
+    Person.all.any(person => value(after, person, quality) < value(before, person, quality))
+  })
+
+  rose = Quality.all.filter(quality => {
+    Person.all.any(person => value(after, person, quality) > value(before, person, quality))
+  })
+
+  deeds = Building.all.map(each => (before.properties[Int(each)], after.properties[Int(each)]))
+  match ban {
+    :leaving => fates.has(:exiled)
+    :dying => fates.has(:dead)
+    :dogs => fates.has(:spaniel)
+    :poverty => fell.has(:coins)
+    :borrowing => rose.has(:debt)
+    :theft => after.thefts > before.thefts
+    :shrinking => deeds.any(((was, now)) => now.rooms < was.rooms)
+    :eviction => deeds.any(((was, now)) => now.owner != was.owner)
+    :harm => fates.has(:dead)
+      or fates.has(:spaniel)
+      or rose.has(:age)
+      or fell.any(quality => quality is :health | :strength | :wits | :looks)
+    :dislike => fell.has(:fondness)
+  }
+}
+
+type Script = List<Worded> where it.size <= 12
+
+test "every granted wish stays true, and a refusal changes nothing" (script: Script) {
+  set_time_limit(120s)
+  var game = Game.new(), granted = List<Worded>()
+  for wish in script {
+    before = game.village
+    if game.wish(grammar.read_wish(wish.line(), before)) is none {
+      expect game.village == before
+    } else {
+      granted.push(wish)
+      for kept in granted {
+        expect is_reached(kept.goal, game.village)
+        expect not kept.bans.any(ban => has_happened(ban, before, game.village))
+      }
+    }
+
+    expect game.fingers_left() == 8 - granted.size >= 0
+  }
+}
+
+test "in a fresh village, each goal is granted despite any one ban that leaves a way" {
+  wish = Worded { goal: each(Goal.all), bans: [each(Ban.all)] }
+  is_hopeless = match wish.goal {
+    :crane_dead => wish.bans[0] is :dying | :harm | :poverty
+    :crane_poor => wish.bans[0] is :poverty
+    :own_inn => wish.bans[0] is :eviction
+    else => false
+  }
+
+  var game = Game.new()
+  expect (game.wish(grammar.read_wish(wish.line(), game.village)) is none) == is_hopeless
+}
+
+test "any game can be told, in lines that fit a terminal" (script: Script) {
+  set_time_limit(120s)
+  var session = Session.new(), lines = session.opening().lines
+  for wish in script {
+    if session.is_over() { break }
+    for line in [wish.line(), "why", "look", "wishes"] { lines += session.answer(line).lines }
+  }
+
+  lines += session.closing().lines
+  expect lines.all(line => line.size <= 80)
+}
