@@ -35,7 +35,10 @@ pub fn read_wish(line: Str, village: Village) -> List<Condition> {
 
     // "Anyone" has no meaning unless it's denied, and "not everyone" doesn't say who.
     is_definite = was_denied or not (clause.tokens[0] is :any_of(_) | :any_building)
-    if not is_plain or not is_definite { fail Confusion.unclear(clause.text()) }
+    if not is_plain or not is_definite or lacks_a_unit(clause) {
+      fail Confusion.unclear(clause.text())
+    }
+
     said = conditions_of(reading.subject, was_denied, rest, village)
       else fail Confusion.unclear(clause.text())
     for condition in said { conditions.push_unique(condition) }
@@ -43,6 +46,11 @@ pub fn read_wish(line: Str, village: Village) -> List<Condition> {
   }
 
   conditions
+}
+
+// A number by itself is an age in "I wish to be 25", but not in "I wish for 100".
+fn lacks_a_unit(clause: Clause) -> Bool {
+  clause.tokens is [:number(_)] and clause.words.has("for")
 }
 
 // A "not" has to come before what it denies, as in "isn't rich" or "have no debt".
@@ -120,11 +128,9 @@ fn is_done_to_someone(token: Token) -> Bool {
 
 // He gives up all theft, whatever was to be stolen and from whom.
 fn is_stealing(tokens: [Token]) -> Bool {
-  match tokens {
-    [:gain, :theft] | [:theft] | [:theft, :any_building | :noun(_) | :rooms] => true
-    [.., :from, :who(_) | :any_of(_)] => is_stealing(tokens[..tokens.size - 2])
-    else => false
-  }
+  has_victim = tokens is [.., :from, :who(_) | :any_of(_)]
+  deed = if has_victim { tokens[..tokens.size - 2] } else { tokens }
+  deed is [:gain, :theft] | [:theft] | [:theft, :any_building | :noun(_) | :rooms]
 }
 
 fn conditions_of(

@@ -39,6 +39,7 @@ const shorthands: List<(Text, Text)> = [
   ("the village loved me", "everyone loved me"),
   ("Bram was my friend", "Bram liked me"),
   ("I had lots of money without stealing money from Dora", "I were rich without theft"),
+  ("to be 25", "I were 25 years old"),
   ("for the mill", "I owned the mill"),
   (
     "I were rich without killing Agnes or Bram",
@@ -72,6 +73,7 @@ test "a clause that isn't understood spoils the whole wish" {
       "I wish I were rich without nobody dying",
       "I wish everyone owned everything",
       "I wish Agnes",
+      "I wish for 100",
       "I wish Agnes were richer than Dora and she loved me",
       "I wish I owned a house bigger than the mill and it had 9 rooms",
     )
