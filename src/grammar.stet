@@ -15,15 +15,19 @@ const player = Reading { subject: :people(:just(:you)) }
 
 pub fn read_wish(line: Str, village: Village) -> List<Condition> {
   var conditions = List<Condition>(), main = player, is_without = false, was_denied = false
+  var doer: Subject? = none  // the "anyone" of "without anyone leaving or getting poorer"
   all = with_lists_spelled_out(clauses.clauses_of(line))
   for at, clause in all {
     if clause.joiner is :afresh { main = player }
     if clause.joiner is :either and not was_denied { fail Confusion.offers_a_choice }
     is_without = clause.joiner is :without or (is_without and continues_without(clause))
 
+    if clause.joiner is :without { doer = none }
+    if is_without and subject_of(clause.tokens[0]) is some(leading) { doer = leading.subject }
+
     (named, predicate) = take_subject(clause.tokens)
     rest = predicate.filter(token => token != :negation)
-    var reading = named else if is_without { implied_by_without(rest, main) } else { main }
+    var reading = named else if is_without { implied_by_without(rest, doer, main) } else { main }
 
     // "I am not poor, ill or ugly" denies all three.
     shares_not = subject_of(clause.tokens[0]) is none and main.has_not and leads_to_or(all[at..])
@@ -76,17 +80,22 @@ fn is_gerund(word: Str) -> Bool {
   word.ends_with("ing") and not word.ends_with("thing") and word != "building" and word != "looking"
 }
 
-// "without killing" spares everyone, but "without borrowing" is about whoever the wish is about.
-fn implied_by_without(predicate: [Token], main: Reading) -> Reading {
-  match predicate {
-    [:event(_) | :harm | :theft, ..] => Reading { subject: :people(:everyone) }
-    [:size(_, _) | :ruined] => Reading { subject: :buildings(:every_building) }
-    else => if main.subject is :people(_) and not predicate.has(:my) {
-      Reading { subject: main.subject }
-    } else {
-      player
-    }
+// A clause of a "without" that names nobody keeps the subject of an earlier one, where that makes
+// sense. Otherwise "killing" spares everyone, and "borrowing" is about whoever the wish is about.
+fn implied_by_without(predicate: [Token], doer: Subject?, main: Reading) -> Reading {
+  if predicate.has(:my) { return player }
+  owner = if main.subject is :people(_) { main.subject } else { player.subject }
+  subject: Subject = match (predicate, doer) {
+    ([:size(_, _) | :ruined | :altered] | [_, :rooms], some(:buildings(places))) =>
+      :buildings(places)
+    ([:size(_, _) | :ruined], _) => :buildings(:every_building)
+    ([:noun(_)], _) => owner
+    (_, some(:people(who))) => :people(who)
+    ([:event(_) | :harm | :theft, ..], _) => :people(:everyone)
+    else => owner
   }
+
+  Reading { subject }
 }
 
 fn subject_of(token: Token) -> Reading? {

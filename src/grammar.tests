@@ -40,6 +40,15 @@ const shorthands: List<(Text, Text)> = [
   ("Bram was my friend", "Bram liked me"),
   ("I had lots of money without stealing money from Dora", "I were rich without theft"),
   ("to be 25", "I were 25 years old"),
+  (
+    "I were rich without anyone leaving, getting poorer or debt",
+    "I were rich and nobody leaves or gets poorer and I had no debt",
+  ),
+  ("I were rich without Wren leaving or dying", "I were rich and Wren doesn't leave or die"),
+  (
+    "I were rich without the mill growing or shrinking or borrowing",
+    "I were rich and the mill doesn't grow or shrink and I don't borrow",
+  ),
   ("for the mill", "I owned the mill"),
   (
     "I were rich without killing Agnes or Bram",
