@@ -94,6 +94,32 @@ pub fn Change.effort(self) -> Int {
   }
 }
 
+// The one change that does the work of both, if they're the same trick.
+pub fn Change.joined_with(self, other: Change) -> Change? {
+  match (self, other) {
+    (:spoil(quality, a), :spoil(same, b)) if quality == same => :spoil(quality, try total(a, b))
+    (:conjure(quality, a), :conjure(same, b)) if quality == same =>
+      :conjure(quality, try total(a, b))
+    (:shrink(a), :shrink(b)) => :shrink(try total(a, b))
+    (:build(a), :build(b)) => :build(try total(a, b))
+    (:steal(quality, from, to, a), :steal(_, _, _, b)) if other == :steal(quality, from, to, b) =>
+      :steal(quality, from, to, try Amount.of(a + b))
+    (:barter(quality, person, a), :barter(_, _, b)) if other == :barter(quality, person, b) =>
+      :barter(quality, person, try Amount.of(a + b))
+    (:steal_rooms(from, to, a), :steal_rooms(_, _, b)) if other == :steal_rooms(from, to, b) =>
+      :steal_rooms(from, to, try Amount.of(a + b))
+    (:mortgage(building, a), :mortgage(same, b)) if building == same =>
+      :mortgage(building, try Amount.of(a + b))
+    else => none
+  }
+}
+
+fn total(first: Shares, second: Shares) -> Shares? {
+  var sums = first
+  for at, share in second { sums[at] = try Amount.of(sums[at] + share) }
+  sums
+}
+
 // The payer's quality gets worse by this amount.
 pub data Price { payer: Person, quality: Quality, amount: Int }
 

@@ -26,6 +26,11 @@ pub fn Method.grants(self, wishes: [Wish], village: Village) -> Bool {
 pub fn methods_found(wishes: [Wish], village: Village) -> List<Method> {
   var found = List<Method>(), changes = List<Change>()
   explore(wishes, village, edit changes, edit found)
+  for edit method in found {
+    shorter = method.without_repeats()
+    if shorter != method and shorter.grants(wishes, village) { method = shorter }
+  }
+
   found.sort_by_int(method => method.changes.size)
   found
 }
@@ -46,20 +51,47 @@ fn explore(wishes: [Wish], now: Village, edit changes: List<Change>, edit found:
   }
 }
 
-// Every false condition has to be met sooner or later, so he starts with the one that he has the
-// fewest ideas for. That gives up early on a hopeless combination.
+// Every false condition has to be met sooner or later. He starts with the one that's furthest from
+// true, since meeting it may meet the others. If he has no idea for one, the combination is
+// hopeless.
 fn next_ideas(wishes: [Wish], now: Village) -> List<Change> {
-  var fewest: List<Change>? = none
+  var chosen = List<Change>(), furthest = (0, 0)
   for wish in wishes {
     for condition in wish.conditions {
       if condition.holds(wish.then, now) { continue }
       thought = ideas.for_condition(condition, wish.then, now)
-      if fewest is some(best) and best.size <= thought.size { continue }
-      fewest = thought
+      distance = thought.map(change => weight(change)).max() else return []
+      if distance > furthest { (chosen, furthest) = (thought, distance) }
     }
   }
 
-  fewest else []
+  chosen
+}
+
+// Effort is rounded to handfuls of coins or years, so the exact amount breaks a tie.
+fn weight(change: Change) -> (Int, Int) {
+  (
+    change.effort(),
+    if change is :spoil(_, shares) | :conjure(_, shares) { shares.sum() } else { 0 },
+  )
+}
+
+// A combination may play the same trick twice, when a side effect has undone part of it. This plays
+// it once, at the later point, which is less effort.
+fn Method.without_repeats(self) -> Method {
+  var changes = List<Change>()
+  for change in @changes {
+    var whole = change
+    for at, earlier in changes {
+      whole = earlier.joined_with(change) else continue
+      changes.remove(at)
+      break
+    }
+
+    changes.push(whole)
+  }
+
+  Method { changes }
 }
 
 // Judges each method afresh, so that no slip in the search can make a false wish count as granted.

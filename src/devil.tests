@@ -77,3 +77,23 @@ test "no single change of any size beats what he picks" {
     expect not rival.grants(wished, start) or rival.effort() >= chosen.effort()
   }
 }
+
+test "he doesn't play the same trick twice" {
+  expect choice([
+    :married(:wren),
+    :compares(:just(:wren), :fondness, :at_least, :number(9)),
+    :never_goes(:everyone, :fondness, :down),
+    :never_goes(:everyone, :coins, :down),
+    :spared(:everyone, :spaniel),
+  ]) == [:wed(:wren), :conjure(:fondness, [0, 0, 0, 0, 0, 5])]
+}
+
+test "one change meets many conditions, in whichever order they come" {
+  var conditions = List<Condition>()
+  for coins in 13..=30 {
+    conditions.push(:compares(:just(:you), :coins, :at_least, :number(coins)))
+  }
+
+  if each(false, true) { conditions.reverse() }
+  expect choice(conditions) == [:steal(:coins, :crane, :you, 18)]
+}
