@@ -174,11 +174,11 @@ fn for_comparison(
     }
   }
 
-  widest = gaps.max_by(gap => gap.size) else return []
   var ideas = close_personal_gaps(gaps, quality, now)
-  ideas += riddance(Person.all[widest.at], quality, is_named: who is :just(_))
-  if widest.rival is some(rival) {
-    ideas += riddance(Person.all[rival], quality, is_named: standard is :rival(_))
+  for side, each in sides(gaps) {
+    is_named = if side == 0 { who is :just(_) } else { standard is :rival(_) }
+    worst = each.first_where(gap => gap.at != Int(Person.you)) else continue
+    ideas += riddance(Person.all[worst.at], quality, is_named)
   }
 
   ideas

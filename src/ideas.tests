@@ -26,3 +26,10 @@ test "a house can outgrow the mill from either end, or be exchanged" {
   expect ideas.has(:swap_deeds(:you, :inn))
   expect not ideas.has(:swap_deeds(:you, :hut))
 }
+
+test "if the player is furthest behind, he thinks of losing the next furthest" {
+  var village = start
+  village.set_amount(:you, :coins, 0)
+  everyone_rich = Condition.compares(:everyone, :coins, :at_least, :number(200))
+  expect for_condition(everyone_rich, village, village).has(:remove(:wren, :exile))
+}
