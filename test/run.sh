@@ -2,5 +2,44 @@
 # Plays the built program, $PROGRAM. It runs in an empty folder.
 set -e
 
-"$PROGRAM" < /dev/null > out
-grep -q 'the mill' out
+# Looks for the text in the last game's output, however its lines were wrapped.
+expect_text() {
+  tr -s '\n ' '  ' < out | grep -qF -- "$1" || { echo "expected '$1' in:"; tail -n 40 out; exit 1; }
+}
+
+# A careless wish shrinks the mill.
+echo 'I wish I owned a house bigger than the mill' | "$PROGRAM" > out
+expect_text 'the mill: rooms 6 -> 1'
+expect_text 'You walk away with 7 fingers still curled.'
+
+# A careful player can win.
+"$PROGRAM" > out <<'WISHES'
+I wish I owned a house bigger than the mill, and nothing shrinks, and nobody loses their house or borrows
+I wish I were the richest without anyone leaving, getting poorer or being harmed
+I wish I were the wisest
+I wish I were healthy and strong
+I wish I were ten years younger
+I wish Bram had no debt
+I wish I were mayor and everyone liked me
+I wish I were married to Wren and she loved me, and nobody likes me less
+WISHES
+expect_text 'You have beaten the devil.'
+
+# The largest numbers that he can count, and one more.
+"$PROGRAM" > out <<'WISHES'
+I wish my house had 1,000,000,000,000 rooms
+I wish everyone had a trillion coins
+I wish for 1,000,000,000,001 coins
+WISHES
+expect_text 'You have 1,000,000,000,000 rooms at the manor.'
+expect_text "He can't count past 1,000,000,000,000."
+expect_text 'You walk away with 6 fingers still curled.'
+
+# A wish with thousands of different conditions, and a line that isn't UTF-8.
+{
+  printf 'I wish \377\376\nI wish nobody dies'
+  seq 2000 | sed 's/.*/ and I had & coins/' | tr -d '\n'
+  echo
+} | "$PROGRAM" > out
+expect_text "He doesn't know the word"
+expect_text 'you: coins 12 -> 2,000'
