@@ -1,9 +1,9 @@
 # Notes
 
 ## Open questions about the spec
-- **How long does a condition last?** The spec says that later grants never break earlier ones, and counts conditions as part of a wish. So a condition lasts for good: after "without anyone getting poorer", nobody may ever have fewer coins than they had at that wish.
+- **How long does a condition last?** The spec says that later grants never break earlier ones, and counts conditions as part of a wish. So a condition lasts for good: after "without anyone getting poorer", no later grant may leave anyone with fewer coins than they had before it. One careful early wish can therefore close many loopholes for the whole game.
 - **Does a wish that's already true cost a finger?** Yes. The devil can satisfy it, by doing nothing, and it binds him from then on.
-- **How short is a short combination?** Up to four changes.
+- **How short is a short combination?** Up to four changes. A wish that needs more is one that he can't satisfy.
 
 ## Rules that must always hold
 1. A granted wish is literally true afterward, with all of its conditions.
@@ -13,3 +13,21 @@
 5. Each granted wish costs exactly one finger, and there are only eight.
 6. He never skips a part of my wish that he didn't understand.
 7. The story tells me what really happened.
+
+## Other rules
+- A wish begins with "I wish", "wish", "I want", "I'd like", "I would like", "make" or "let". It's granted as soon as it's typed.
+- The village is the same in every game, nothing is random, and nothing is saved.
+- A wish is judged after all of a method's changes, and the neighbors' reactions. So he may rob Crane and borrow the sum back in Crane's name, and nobody has got poorer. "Without stealing" forbids the theft itself.
+- Between equal efforts, he takes the method with fewer changes.
+- In a comparison, "everyone", "nobody" and "the richest" count only residents, and not exiles, spaniels or the dead. A named person counts wherever they are. A ban such as "nobody gets poorer" protects them all.
+- "I have 100 coins" and "10 rooms" mean at least that many, unless the wish says "exactly", "only", "at most" or the like. An age is exact.
+- Rich is 200 coins or more, and poor is 5 or fewer. Young is 25 or under, and old is 70 or over. Healthy, strong, wise and beautiful are 8 or more out of 10, and their opposites 2 or less. A big building has 10 rooms or more, and a small one at most 1.
+- A neighbor's fondness for the player runs from 0 to 10: 9 is love, 7 liking, 4 or less dislike, and 2 or less hatred.
+- Ages run from 18 to 120, and no other number goes above a trillion.
+- Someone's house is the biggest building that they own.
+- Harm is what's done to a body: lost health, strength, wits or looks, added years, becoming a spaniel, or death. He refuses words as vague as "happy" or "worse off".
+- "Or" is understood only in a denial, as in "nobody leaves or dies". "He", "she" and "it" are understood only if there's just one thing that they could mean.
+- Only the player can marry. The player is never exiled, transformed or killed. Exiles and spaniels can be brought back, but the dead can't, and they have nothing but their age and their deeds.
+- After a grant he names a condition that would have stopped his method, if the wish could still have been granted with it.
+- The game ends at the eighth grant, at `quit` or at the end of the input. Only the first gets a verdict.
+- The verdict compares the end with the start. Someone has paid if they're no longer a resident, own fewer rooms, or are worse off in coins, debt, age, health, strength, wits or looks. Lost fondness isn't counted.
