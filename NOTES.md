@@ -27,6 +27,7 @@
 - Someone's house is the biggest building that they own.
 - Harm is what's done to a body: lost health, strength, wits or looks, added years, becoming a spaniel, or death. He refuses words as vague as "happy" or "worse off".
 - "Or" is understood only in a denial, as in "nobody leaves or dies". "He", "she" and "it" are understood only if there's just one thing that they could mean.
+- To be "human" or "not gone", someone has to be alive.
 - Only the player can marry. The player is never exiled, transformed or killed. Exiles and spaniels can be brought back, but the dead can't, and they have nothing but their age and their deeds.
 - After a grant he names a condition that would have stopped his method, if the wish could still have been granted with it.
 - The game ends at the eighth grant, at `quit` or at the end of the input. Only the first gets a verdict.

@@ -1,4 +1,5 @@
 // Plays whole games in English, and judges them by a model that shares no code with the devil.
+import ./deeds
 import ./game { Game }
 import ./grammar
 import ./session { Session }
@@ -147,4 +148,32 @@ test "any game can be told, in lines that fit a terminal" (script: Script) {
 
   lines += session.closing().lines
   expect lines.all(line => line.size <= 80)
+}
+
+// Grants both wishes, and returns the ledger of the second.
+fn undoing(first: Str, second: Str) -> Text {
+  var game = Game.new()
+  _ = game.wish(grammar.read_wish("I wish {first}", game.village)) else panic("it can be granted")
+  before = game.village
+  _ = game.wish(grammar.read_wish("I wish {second}", before)) else return "refused"
+  deeds.ledger(before, game.village).join("; ")
+}
+
+test "death isn't a way to be human again, or not gone" {
+  expect undoing("Wren loved me", "Wren were human")
+    == "you: coins 12 -> 2; Bram: fondness 7 -> 0; Wren: resident, fondness 10 -> 9"
+  expect undoing("I were the richest", "Crane were not gone") == "Crane: spaniel, fondness 0 -> 10"
+}
+
+test "the less common wishes" {
+  expect undoing("I were the richest", "Crane were mayor").ends_with("mayor: nobody -> Crane")
+  expect undoing("I were married", "I were single") == "refused"
+  expect undoing("I were married and nobody dies", "I were not married to Crane")
+    == "Crane: fondness 1 -> 0; Dora: fondness 4 -> 3; your spouse: Crane -> Dora"
+  expect undoing("nobody leaves or likes me less", "Crane were not mayor")
+    == "Crane: spaniel, fondness 2 -> 10; mayor: Crane -> nobody"
+  expect undoing("nobody turns into a dog", "someone loved me")
+    == "you: coins 12 -> 2; Bram: fondness 7 -> 9"
+  expect undoing("Wren owned the hut and my cottage", "my house had more rooms")
+    == "Bram: fondness 7 -> 3; the forge: owner Bram -> you"
 }

@@ -77,6 +77,11 @@ fn People.each(self, condition: fn(Person) -> Condition) -> List<Condition> {
   Person.all.filter(person => @who.covers(person)).map(condition)
 }
 
+// A corpse doesn't count as "human again" or "not gone".
+fn People.alive_and_not(self, fate: Fate) -> List<Condition> {
+  @each(person => :lacks_fate(person, fate)) + @each(person => :lacks_fate(person, :dead))
+}
+
 fn rival_of(token: Token) -> Standard<Person>? {
   match token {
     :who(:just(person)) => :rival(person)
@@ -170,10 +175,11 @@ fn about_fates(people: People, tokens: [Token]) -> List<Condition>? {
   match tokens {
     [:gain, :event(_) | :harm] => about_fates(people, tokens[1..])
     [:event(fate)] if denied => [:spared(who, fate)]
+    [:state(:exiled)] if denied => people.alive_and_not(:exiled)
     [:state(fate)] if denied => people.each(person => :lacks_fate(person, fate))
     [:event(fate) | :state(fate)] => people.each(person => :has_fate(person, fate))
-    [:free_of(fate)] if not denied => people.each(person => :lacks_fate(person, fate))
-    [:keep, :free_of(fate)] if not denied => [:spared(who, fate)]
+    [:free_of(fate)] if not denied => people.alive_and_not(fate)
+    [:keep, :free_of(fate)] if not denied => [:spared(who, fate), :spared(who, :dead)]
     [:keep] if not denied => [:spared(who, :exiled), :spared(who, :dead)]
     // To him, harm is what's done to a body.
     [:harm] if denied => {
