@@ -1,9 +1,7 @@
 # Notes
 
 ## Open questions about the spec
-- **How long does a condition last?** The spec says that later grants never break earlier ones, and counts conditions as part of a wish. So a condition lasts for good: after "without anyone getting poorer", no later grant may leave anyone with fewer coins than they had before it. One careful early wish can therefore close many loopholes for the whole game.
-- **Does a wish that's already true cost a finger?** Yes. The devil can satisfy it, by doing nothing, and it binds him from then on.
-- **How short is a short combination?** Up to four changes. A wish that needs more is one that he can't satisfy.
+None.
 
 ## Rules that must always hold
 1. A granted wish is literally true afterward, with all of its conditions.
@@ -16,6 +14,9 @@
 
 ## Other rules
 - A wish begins with "I wish", "wish", "I want", "I'd like", "I would like", "make" or "let". It's granted as soon as it's typed.
+- A condition binds for the rest of the game: after "without anyone getting poorer", no later grant may leave anyone with fewer coins than they had before it.
+- A wish that's already true costs a finger, and binds him from then on.
+- A short combination is up to four changes. A wish that needs more is one that he can't satisfy.
 - The village is the same in every game, nothing is random, and nothing is saved.
 - A wish is judged after all of a method's changes, and the neighbors' reactions. So he may rob Crane and borrow the sum back in Crane's name, and nobody has got poorer. "Without stealing" forbids the theft itself.
 - Between equal efforts, he takes the method with fewer changes.
