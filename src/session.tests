@@ -48,3 +48,41 @@ test "he points out the loophole, explains himself, and names a wish that's in t
   expect session.reply("why").contains("- 6 yawns: shrink the mill - 8 yawns:")
   expect session.reply("I wish the mill were the biggest").contains("would break wish 1,")
 }
+
+test "wishing not to be poor and ugly doesn't make me ugly" {
+  (wish, doubtful) = each(
+    ("I wish I wasn't poor and ugly", "ugly"),
+    ("I wish I were no longer poor, weak and ugly", "weak"),
+    ("I wish I were the richest without being old and ugly", "ugly"),
+    ("I wish I were rich without anyone getting poorer and weaker", "weaker"),
+  )
+
+  var session = Session.new()
+  reply = session.reply(wish)
+  expect session.game.fingers_left() == 8
+  expect session.game == Game.new()
+  expect reply.contains("\"{doubtful}\"")
+  expect reply.contains(`"or"`) and reply.contains("a subject of its own")
+  expect session.reply("I wish I were handsome").contains("A finger uncurls.")
+}
+
+test "or denies both" {
+  var session = Session.new()
+  reply = session.reply("I wish I wasn't poor or ugly")
+  expect reply.contains("- you have more than 5 coins - you have more than 2 points of looks A")
+  expect reply.contains("(Effort: 0 yawns.)")
+}
+
+test "but, a subject or a verb ends a denial" {
+  var session = Session.new()
+  ending = each("but strong", "and I were strong", "and were strong")
+  expect session.reply("I wish I were not poor {ending}").contains("(Effort: 10 yawns.)")
+  expect session.game.village.amount(:you, :strength) == 8
+  expect session.game.village.amount(:bram, :strength) == 5
+}
+
+test "no denies only its own clause" {
+  var session = Session.new()
+  expect session.reply("I wish I had no debt and 100 coins").contains("(Effort: 12 yawns.)")
+  expect session.game.village.amount(:you, :coins) == 100
+}
