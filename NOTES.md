@@ -1,7 +1,7 @@
 # Notes
 
 ## Open questions about the spec
-None.
+- **Should a verb after a denial be doubtful too?** A verb of its own ends a denial, so "I wish Wren didn't leave and die" wishes her dead, and "I wish I wasn't old and getting weaker" wishes me weaker.
 
 ## Rules that must always hold
 1. A granted wish is literally true afterward, with all of its conditions.
@@ -11,6 +11,7 @@ None.
 5. Each granted wish costs exactly one finger, and there are only eight.
 6. He never skips a part of my wish that he didn't understand.
 7. The story tells me what really happened.
+8. A bare description that follows a denial by "and" or a comma is never granted as something that I wished for.
 
 ## Other rules
 - A wish begins with "I wish", "wish", "I want", "I'd like", "I would like", "make" or "let". It's granted as soon as it's typed.
@@ -28,6 +29,8 @@ None.
 - Someone's house is the biggest building that they own.
 - Harm is what's done to a body: lost health, strength, wits or looks, added years, becoming a spaniel, or death. He refuses words as vague as "happy" or "worse off".
 - "Or" is understood only in a denial, as in "nobody leaves or dies". "He", "she" and "it" are understood only if there's just one thing that they could mean.
+- A description is bare if it has no subject, verb or denial of its own. That takes in things ("100 coins", "the mill") and words that may or may not be verbs ("exiled", "dying", "married to Wren"), unless they have an object ("married Wren"). He refuses the whole wish, and quotes the first such description.
+- "No" doesn't put what follows in doubt, so "no debt and 100 coins" wishes for the coins. "But", "yet", "while", "with" and the like end a denial. "Not poor, weak or ugly", "nobody were poor and sick" and "without stealing and debt" are denied throughout.
 - To be "human" or "not gone", someone has to be alive.
 - Only the player can marry. The player is never exiled, transformed or killed. Exiles and spaniels can be brought back, but the dead can't, and they have nothing but their age and their deeds.
 - After a grant he names a condition that would have stopped his method, if the wish could still have been granted with it.

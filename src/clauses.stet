@@ -1,7 +1,7 @@
 // Cuts a line into clauses, and each clause into tokens. No word is passed over, apart from the
 // vocabulary's fillers.
 import ./village { Amount, Way, max_amount }
-import ./vocabulary { Joiner, Token, max_phrase_words, phrases }
+import ./vocabulary { Joiner, Token, is_verb, max_phrase_words, phrases }
 
 // Why a line wasn't understood.
 pub type Confusion =
@@ -11,10 +11,16 @@ pub type Confusion =
   | too_large
   | too_vague(Text)
   | unclear(Text)
+  | maybe_denied(Text)
   | offers_a_choice
 
 // `joiner` is what came before the clause.
-pub data Clause { joiner: Joiner, tokens: List<Token> = [], words: List<Text> = [] }
+pub data Clause {
+  joiner: Joiner,
+  tokens: List<Token> = [],
+  words: List<Text> = [],
+  has_verb: Bool = false,
+}
 
 pub fn Clause.text(self) -> Text { @words.join(" ") }
 
@@ -119,7 +125,8 @@ pub fn clauses_of(line: Str) -> List<Clause> {
   var mentioned = List<Token>()
   while at < words.size {
     (token, count) = first_token(words[at..])
-    if token is :vague { fail Confusion.too_vague(words[at..at + count].join(" ")) }
+    phrase = words[at..at + count].join(" ")
+    if token is :vague { fail Confusion.too_vague(phrase) }
     if token is :joiner(joiner) {
       if not clause.tokens.is_empty() {
         clauses.push(replace(edit clause, Clause { joiner }))
@@ -130,6 +137,7 @@ pub fn clauses_of(line: Str) -> List<Clause> {
       }
     } else {
       clause.words.extend(words[at..at + count])
+      if is_verb(phrase) { clause.has_verb = true }
       if token is :he_or_she | :that_building {
         clause.add(antecedent(token, mentioned) else fail Confusion.unclear(words[at]))
       } else if token != :filler {

@@ -3,20 +3,22 @@
 import ./clauses { Clause, Confusion }
 import ./predicates { Buildings, People }
 import ./village { Village }
-import ./vocabulary { Token }
+import ./vocabulary { Reach, Token, phrases }
 import ./wishes { Condition, Places, Who }
 
 type Subject = people(Who) | buildings(Places) | somebody
 
 // How a clause was read. `is_nobody` is for a subject that denies, such as nobody or nothing.
-data Reading { subject: Subject, is_nobody: Bool = false, has_not: Bool = false }
+data Reading { subject: Subject, is_nobody: Bool = false, negation: Reach? = none }
 
 const player = Reading { subject: :people(:just(:you)) }
 
 pub fn read_wish(line: Str, village: Village) -> List<Condition> {
   var conditions = List<Condition>(), main = player, is_without = false, was_denied = false
   var doer: Subject? = none  // the "anyone" of "without anyone leaving or getting poorer"
-  all = with_lists_spelled_out(clauses.clauses_of(line))
+  var denial_may_go_on = false
+  typed = clauses.clauses_of(line)
+  all = with_lists_spelled_out(typed)
   for at, clause in all {
     if clause.joiner is :afresh { main = player }
     if clause.joiner is :either and not was_denied { fail Confusion.offers_a_choice }
@@ -26,16 +28,26 @@ pub fn read_wish(line: Str, village: Village) -> List<Condition> {
     if is_without and subject_of(clause.tokens[0]) is some(leading) { doer = leading.subject }
 
     (named, predicate) = take_subject(clause.tokens)
-    rest = predicate.filter(token => token != :negation)
+    rest = predicate.filter(token => token is not :negation(_))
     var reading = named else if is_without { implied_by_without(rest, doer, main) } else { main }
 
     // "I am not poor, ill or ugly" denies all three.
-    shares_not = subject_of(clause.tokens[0]) is none and main.has_not and leads_to_or(all[at..])
-    reading.has_not = rest.size < predicate.size or (shares_not and not is_without)
-    denials = [is_without, reading.is_nobody, reading.has_not].count(denial => denial)
+    shares_not =
+      subject_of(clause.tokens[0]) is none and main.negation is not none and leads_to_or(all[at..])
+    reading.negation = negation_in(predicate)
+      else if shares_not and not is_without { main.negation } else { none }
+    denials = [is_without, reading.is_nobody, reading.negation is not none].count(denial => denial)
     is_plain = denials <= 1 and predicate.size - rest.size <= 1 and is_not_in_place(predicate)
     was_denied = denials == 1
     if clause.joiner is :either and not was_denied { fail Confusion.offers_a_choice }
+
+    // "I am not poor and ugly" doesn't say whether I'm to be ugly.
+    may_be_denied = denial_may_go_on and clause.joiner is :also | :comma and denials == 0
+    if may_be_denied and is_bare_description(typed[at], clause) {
+      fail Confusion.maybe_denied(typed[at].text())
+    }
+
+    denial_may_go_on = is_without or reading.negation == :unsettled
 
     // "Anyone" has no meaning unless it's denied, and "not everyone" doesn't say who.
     is_definite = was_denied or not (clause.tokens[0] is :any_of(_) | :any_building)
@@ -57,9 +69,46 @@ fn lacks_a_unit(clause: Clause) -> Bool {
   clause.tokens is [:number(_)] and clause.words.has("for")
 }
 
+// Whether a clause was typed with no subject or verb of its own. Only the spelled-out list shows
+// whether a name by itself is a subject.
+fn is_bare_description(typed: Clause, spelled_out: Clause) -> Bool {
+  has_subject = spelled_out.tokens is [first, _, ..]
+    and first == typed.tokens[0]
+    and subject_of(first) is not none
+    and not is_someones_spouse(typed)
+
+  // "For the mill" goes back to "I wish".
+  is_asked_for = typed.words is ["for", next, ..] and next != "ever"
+  not (has_subject or is_asked_for or typed.has_verb or has_object(typed))
+}
+
+// "Wren's husband" begins with a name, but describes someone else.
+fn is_someones_spouse(clause: Clause) -> Bool {
+  ["'s wife", "'s husband", "'s spouse"].any(words => clause.text().contains(words))
+}
+
+// An object makes a verb of "married Wren" and "to love me", but "married to Wren" and "in love
+// with me" are descriptions.
+fn has_object(clause: Clause) -> Bool {
+  [deed, object, ..] = clause.tokens else return false
+  start = clause.words.find_where(word => phrases.get(word) is not some(:filler))
+    else panic("a filler makes no token")
+  (is_done_to_someone(deed) or deed is :feels(_) | :marry)
+    and subject_of(object) is not none
+    and not clause.words[start..].any(word => word is "to" | "with")
+}
+
+fn negation_in(predicate: [Token]) -> Reach? {
+  for token in predicate {
+    if token is :negation(reach) { return reach }
+  }
+
+  none
+}
+
 // A "not" has to come before what it denies, as in "isn't rich" or "have no debt".
 fn is_not_in_place(predicate: [Token]) -> Bool {
-  at = predicate.find(:negation) else return true
+  at = predicate.find_where(token => token is :negation(_)) else return true
   at < predicate.size - 1 and predicate[..at].all(token => token is :have | :gain | :keep | :lose)
 }
 
@@ -115,7 +164,7 @@ fn subject_of(token: Token) -> Reading? {
 fn take_subject(tokens: [Token]) -> (Reading?, List<Token>) {
   if tokens.size > 1 and subject_of(tokens[0]) is some(reading) { return (reading, tokens[1..]) }
   if tokens is [:place(_)] { return (none, [:have] + tokens) }  // "I wish for the mill."
-  verb_at = if tokens[0] is :negation { 1 } else { 0 }
+  verb_at = if tokens[0] is :negation(_) { 1 } else { 0 }
   if tokens.size == verb_at + 2
       and is_done_to_someone(tokens[verb_at])
       and subject_of(tokens[verb_at + 1]) is some(reading) {

@@ -54,7 +54,7 @@ const shorthands: List<(Text, Text)> = [
     "I were rich without killing Agnes or Bram",
     "I were rich and Agnes doesn't die and Bram doesn't die",
   ),
-  ("I were rich without stealing and wise", "I were rich and nothing is stolen and I were wise"),
+  ("I were rich without stealing but wise", "I were rich and nothing is stolen and I were wise"),
   (
     "I were wise without debt or losing my looks",
     "I were wise and I had no debt and I keep my looks",
@@ -119,6 +119,7 @@ const denials: List<Text> = [
   "my neighbors were not poor",
   "the mill wasn't small",
   "I were rich without being old",
+  "I were rich without stealing",
   "I were rich without stealing and debt",
   "I were rich without anyone leaving or getting poorer",
   "my house were big without the mill shrinking",
@@ -126,6 +127,7 @@ const denials: List<Text> = [
 
 const descriptions: List<Text> = [
   "ugly",
+  "wise",
   "very ugly too",
   "weaker",
   "the richest",
@@ -139,8 +141,6 @@ const descriptions: List<Text> = [
   "mayor",
   "a dog",
   "dead",
-  "dying",
-  "exiled",
   "made ugly",
   "married",
   "married to the squire",
@@ -157,11 +157,24 @@ const descriptions: List<Text> = [
   "destroyed",
 ]
 
-test "a bare description after a denial is refused" {
+test "a bare description after a denial is refused, and quoted" {
   denial = each(denials)
   for joiner in [" and", ",", ", and", ";"] {
-    for words in descriptions { expect read("I wish {denial}{joiner} {words}") fails _ }
+    for words in descriptions {
+      expect read("I wish {denial}{joiner} {words}") fails :maybe_denied(words.lower_ascii())
+    }
   }
+}
+
+test "a name isn't wished for at the end of a denied list" {
+  expect read(
+    each(
+      "I wish I were not poor or weaker than Agnes and Dora",
+      "I wish I were rich without being old or weaker than Agnes and Dora",
+      "I wish I were rich without Crane richer than Agnes and Dora",
+      "Make me rich and don't banish Crane or kill Agnes and Dora",
+    )
+  ) fails :maybe_denied("dora")
 }
 
 // This covers words that are added to the vocabulary later.
@@ -175,6 +188,7 @@ test "of all his phrases, only a verb is wished for after a denial" {
   }
 
   verbs = [
+    "keep|keeps|kept|keeping|stay|stays|stayed|staying|remain|remains|remained|remaining",
     "borrow|borrows|borrowed|go into debt|goes into debt|going into debt",
     "ages|grow older|grows older|growing older|sicken|sickens",
     "grow|grows|grew|shrink|shrinks|shrank|fell down|falls down|burns down",
@@ -191,6 +205,8 @@ test "of all his phrases, only a verb is wished for after a denial" {
 const settled: List<(Text, Text)> = [
   ("nobody were poor and sick", "nobody were poor and nobody were sick"),
   ("I were rich without stealing and debt", "I were rich without stealing or debt"),
+  ("I were rich without being old and dying", "I were rich without being old or dying"),
+  ("Bram were rich without being old and exiled", "Bram were rich without being old or exiled"),
   ("I were not weaker than Agnes and Dora", "I were not weaker than Agnes or Dora"),
   ("I were not poor and not ugly", "I were not poor or ugly"),
   ("I were not poor and no uglier", "I were not poor or uglier"),

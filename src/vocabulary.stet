@@ -2,8 +2,11 @@
 import ./village { Amount, Fate, Quality, Way }
 import ./wishes { Place, Relation, Who }
 
-// `afresh` begins a wish, as "I wish" does.
-pub type Joiner = afresh | comma | also | either | without
+// `afresh` begins a wish, as "I wish" does. `but` sets a clause apart from the one before it.
+pub type Joiner = afresh | comma | also | but | either | without
+
+// How far a denial reaches. "No" stops at its own clause, while "not" may go on past an "and".
+pub type Reach = own_clause | unsettled
 
 // As in rich, richer and richest.
 pub type Degree = plain | comparative | superlative
@@ -30,7 +33,7 @@ pub type Token =
   | number(Amount)
   | scale(Amount)
   | bound(Relation)
-  | negation
+  | negation(Reach)
   | have
   | gain
   | lose
@@ -77,7 +80,8 @@ const entries: List<(Text, Token)> = [
   ),
   ("i wish|wish|i want|i would like|i'd like|make|let", :joiner(:afresh)),
   (",", :joiner(:comma)),
-  ("and|but|yet|while|with|so long as|as long as|provided|on condition", :joiner(:also)),
+  ("and", :joiner(:also)),
+  ("but|yet|while|with|so long as|as long as|provided|on condition", :joiner(:but)),
   ("or|nor", :joiner(:either)),
   ("without", :joiner(:without)),
 
@@ -130,9 +134,10 @@ const entries: List<(Text, Token)> = [
   ("at most", :bound(:at_most)),
   ("less than|fewer than|under", :bound(:below)),
 
+  ("no", :negation(:own_clause)),
   (
-    "not|no|never|no longer|don't|doesn't|didn't|isn't|aren't|wasn't|weren't|won't|wouldn't",
-    :negation,
+    "not|never|no longer|don't|doesn't|didn't|isn't|aren't|wasn't|weren't|won't|wouldn't",
+    :negation(:unsettled),
   ),
   ("have|has|had|having|own|owns|owned|owning|live in|lives in|lived in|living in", :have),
   ("get|gets|got|getting|gain|gains|gained|gaining", :gain),
@@ -264,6 +269,26 @@ const entries: List<(Text, Token)> = [
   ("catch|tricks|loopholes|side effects|consequences|downside|downsides", :vague),
 ]
 
+// The phrases above that are verbs, although their tokens don't say so. Those that can also be a
+// description, such as "married", "dying" or "love", are left out.
+const verb_spellings: List<Text> = [
+  "be|am|is|are|was|were|been|being|become|becomes|became|becoming|making",
+  "do|does|did|would|will|could|can|shall|should|may|must|has to|having to|turns|turning",
+  "borrow|borrows|borrowed|go into debt|goes into debt|going into debt",
+  "ages|grow older|grows older|growing older|sicken|sickens",
+  "grow|grows|grew|shrink|shrinks|shrank|fell down|falls down|burns down",
+  "fell in love with|falls in love with|marry|marries|die|dies|died|lives",
+  "leave|leaves|left|leave the village|leaves the village|left the village|leaving the village",
+  "move away|moves away|moved away|moving away",
+  "come back|comes back|came back|return|returns|returned|came home|comes home",
+]
+
+const verbs = Set.of(verb_spellings.join("|").split('|').map(phrase => "{phrase}"))
+
+pub fn is_verb(phrase: Str) -> Bool {
+  verbs.has(phrase) or phrases.get(phrase) is some(:have | :gain | :lose | :keep | :belong)
+}
+
 const small_numbers = "zero one two three four five six seven eight nine ten eleven twelve thirteen fourteen fifteen sixteen seventeen eighteen nineteen"
 const tens = "twenty thirty forty fifty sixty seventy eighty ninety"
 
@@ -289,4 +314,8 @@ test "no phrase has two meanings, or is too long to be found" {
       seen.add(phrase)
     }
   }
+}
+
+test "each verb is a phrase that he knows" {
+  for verb in verbs { expect phrases.has(verb) }
 }
