@@ -86,3 +86,31 @@ test "no denies only its own clause" {
   expect session.reply("I wish I had no debt and 100 coins").contains("(Effort: 12 yawns.)")
   expect session.game.village.amount(:you, :coins) == 100
 }
+
+test "wishing that nothing changes doesn't rob Crane" {
+  condition = each(
+    "and everything stays the same",
+    "and nothing changes",
+    "and nothing is touched",
+    "without changing anything",
+  )
+
+  var session = Session.new()
+  reply = session.reply("I wish I were {each("rich", "the richest")} {condition}")
+  expect session.game.village.amount(:crane, :coins) == 240
+  expect session.game == Game.new()
+  expect reply.starts_with("He only deals in particulars")
+}
+
+test "buildings can be kept as they are" {
+  condition = each(
+    "and no building changes",
+    "and nothing changes size",
+    "and everything stays the same size",
+  )
+
+  var session = Session.new()
+  reply = session.reply("I wish I were rich {condition}")
+  expect reply.contains("- every building has the same rooms as before")
+  expect reply.contains("(Effort: 22 yawns.)")
+}
