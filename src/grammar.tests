@@ -234,3 +234,46 @@ const settled: List<(Text, Text)> = [
 test "a wish is read if its words settle how far a denial reaches" {
   for (short, full) in settled { expect read("I wish {short}") == read("I wish {full}") }
 }
+
+test "nothing, everything and anything are taken for sizes only with a word of size" {
+  thing = each("nothing", "everything", "anything", "nothing's", "everything in the village")
+  for phrase, token in vocabulary.phrases {
+    if token is :size(_, _) | :ruined | :rooms or phrase.contains("size") { continue }
+    for wish in [
+      "{thing} {phrase}",
+      "{thing} stays {phrase}",
+      "{thing} isn't {phrase}",
+      "{thing} is stolen or {phrase}",
+      "not to {phrase} {thing}",
+      "I were rich without {phrase} {thing}",
+      "I were rich without {thing} being {phrase}",
+      "I were rich without {thing} being stolen or {phrase}",
+    ] {
+      conditions = read("I wish {wish}") catch _ { continue }
+      expect conditions.filter(condition => condition is :measures(_, _, _)) == []
+    }
+  }
+}
+
+test "a clause that names buildings or size is about their rooms" {
+  expect read(
+    each(
+      "I wish every house stays the same",
+      "I wish all buildings were untouched",
+      "I wish not to change any building",
+      "I wish everything's the same size",
+    )
+  ) == [:measures(:every_building, :exactly, :before(0))]
+  for (short, full) in [
+    ("nothing shrinks or changes size", "no building shrinks or changes"),
+    ("nothing is destroyed", "no building is destroyed"),
+    ("everything were the same as the mill", "every building were the same size as the mill"),
+    ("the hut were bigger than anything", "the hut were the biggest"),
+    ("the hut were bigger than everything", "the hut were the biggest"),
+    ("I owned everything", "I owned every building"),
+    ("I were rich without stealing anything", "I were rich and nothing is stolen"),
+    ("for gold without anything growing or losing rooms", "for gold and nothing grows or shrinks"),
+  ] {
+    expect read("I wish {short}") == read("I wish {full}")
+  }
+}
