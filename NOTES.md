@@ -28,6 +28,7 @@
 - Ages run from 18 to 120, and no other number goes above a trillion.
 - Someone's house is the biggest building that they own.
 - Harm is what's done to a body: lost health, strength, wits or looks, added years, becoming a spaniel, or death. He refuses words as vague as "happy" or "worse off".
+- "Nothing", "everything" or "anything" that's said to change, be touched or stay the same is too vague, unless that same clause names a building, buildings, houses or size. So "nothing shrinks or changes" is refused, and "nothing shrinks", "nothing is stolen" and "I owned everything" aren't.
 - "Or" is understood only in a denial, as in "nobody leaves or dies". "He", "she" and "it" are understood only if there's just one thing that they could mean.
 - A description is bare if it has no subject, verb or denial of its own. That takes in things ("100 coins", "the mill") and words that may or may not be verbs ("exiled", "dying", "married to Wren"), unless they have an object ("married Wren"). He refuses the whole wish, and quotes the first such description.
 - "No" doesn't put what follows in doubt, so "no debt and 100 coins" wishes for the coins. "But", "yet", "while", "with" and the like end a denial. "Not poor, weak or ugly", "nobody were poor and sick" and "without stealing and debt" are denied throughout.

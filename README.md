@@ -23,6 +23,8 @@ You can wish about coins, debt, age, health, strength, wits, looks, love, marria
 
 After "not", "n't", "never", "no longer" or "without", he won't take a bare description that follows "and" or a comma as wished for. "I wish I wasn't poor and ugly" is refused: say "poor or ugly" to deny both, or "and I were ugly" to wish for it.
 
+"Nothing changes", "everything stays the same" and "without touching anything" are refused as too vague. Name buildings or size, as in "no building changes" or "nothing changes size".
+
 ## What's proved
 These are about a wish as the devil has understood it. Getting there from your words is only tested.
 - After a grant, each condition of that wish holds, and so does every earlier wish. Nothing that an earlier wish banned has come about in the grant. He makes sure by checking each method before he picks it, and it's proved that no grant escapes that check.
@@ -31,7 +33,7 @@ These are about a wish as the devil has understood it. Getting there from your w
 - The check means what you would by four kinds of wish: the richest (or wisest, and so on) has strictly more than every other resident; a house bigger than the mill is yours, and has more rooms; "nobody gets poorer" (or weaker, and so on) leaves nobody with less; and "nobody dies" (or leaves, or turns into a dog) spares everyone.
 
 ## What's only tested
-- Reading English, including that an unknown word is refused and not skipped, and that a bare description after a denial is never wished for.
+- Reading English, including that an unknown word is refused and not skipped, that a bare description after a denial is never wished for, and that "nothing changes" is refused.
 - The meaning of the other kinds of wish. Generated games are judged by a separate plain model.
 - That his search finds good methods. It follows what the wish lacks and isn't exhaustive, so a cheaper combination may exist. For a range of wishes, it's compared with every single change to one person.
 - What each change does and costs, the story that's told of it, and that no input crashes the game.

@@ -6,7 +6,8 @@ import ./village { Village }
 import ./vocabulary { Reach, Token, phrases }
 import ./wishes { Condition, Places, Who }
 
-type Subject = people(Who) | buildings(Places) | somebody
+// `things` is "everything", "nothing" or "anything", which may cover more than the buildings.
+type Subject = people(Who) | buildings(Places) | things | somebody
 
 // How a clause was read. `is_nobody` is for a subject that denies, such as nobody or nothing.
 data Reading { subject: Subject, is_nobody: Bool = false, negation: Reach? = none }
@@ -31,6 +32,8 @@ pub fn read_wish(line: Str, village: Village) -> List<Condition> {
     rest = predicate.filter(token => token is not :negation(_))
     var reading = named else if is_without { implied_by_without(rest, doer, main) } else { main }
 
+    if is_too_vague(clause, reading.subject) { fail Confusion.too_vague(clause.text()) }
+
     // "I am not poor, ill or ugly" denies all three.
     shares_not =
       subject_of(clause.tokens[0]) is none and main.negation is not none and leads_to_or(all[at..])
@@ -50,7 +53,7 @@ pub fn read_wish(line: Str, village: Village) -> List<Condition> {
     denial_may_go_on = is_without or reading.negation == :unsettled
 
     // "Anyone" has no meaning unless it's denied, and "not everyone" doesn't say who.
-    is_definite = was_denied or not (clause.tokens[0] is :any_of(_) | :any_building)
+    is_definite = was_denied or not (clause.tokens[0] is :any_of(_) | :any_building | :anything)
     if not is_plain or not is_definite or lacks_a_unit(clause) {
       fail Confusion.unclear(clause.text())
     }
@@ -67,6 +70,20 @@ pub fn read_wish(line: Str, village: Village) -> List<Condition> {
 // A number by itself is an age in "I wish to be 25", but not in "I wish for 100".
 fn lacks_a_unit(clause: Clause) -> Bool {
   clause.tokens is [:number(_)] and clause.words.has("for")
+}
+
+// "Nothing changes" says far more than that the buildings keep their size.
+fn is_too_vague(clause: Clause, subject: Subject) -> Bool {
+  is_about_things =
+    subject is :things or clause.tokens.any(token => token is :everything | :nothing | :anything)
+  names_a_building = subject is :buildings(_) or clause.tokens.any(token => {
+    token is :place(_) | :house | :all_buildings | :no_building | :any_building
+  })
+
+  names_size = clause.words.has("size") or clause.tokens.any(token => token is :rooms | :size(_, _))
+  is_about_things
+    and clause.tokens.any(token => token is :altered | :same)
+    and not (names_a_building or names_size)
 }
 
 // Whether a clause was typed with no subject or verb of its own. Only the spelled-out list shows
@@ -135,8 +152,8 @@ fn implied_by_without(predicate: [Token], doer: Subject?, main: Reading) -> Read
   if predicate.has(:my) { return player }
   owner = if main.subject is :people(_) { main.subject } else { player.subject }
   subject: Subject = match (predicate, doer) {
-    ([:size(_, _) | :ruined | :altered] | [_, :rooms], some(:buildings(places))) =>
-      :buildings(places)
+    ([:size(_, _) | :ruined | :altered] | [_, :rooms], some(earlier))
+      if earlier is :buildings(_) | :things => earlier
     ([:size(_, _) | :ruined], _) => :buildings(:every_building)
     ([:noun(_)], _) => owner
     (_, some(:people(who))) => :people(who)
@@ -155,6 +172,8 @@ fn subject_of(token: Token) -> Reading? {
     :place(place) => Reading { subject: :buildings(:one(place)) }
     :all_buildings | :any_building => Reading { subject: :buildings(:every_building) }
     :no_building => Reading { subject: :buildings(:every_building), is_nobody: true }
+    :everything | :anything => Reading { subject: :things }
+    :nothing => Reading { subject: :things, is_nobody: true }
     else => none
   }
 }
@@ -188,7 +207,7 @@ fn is_done_to_someone(token: Token) -> Bool {
 fn is_stealing(tokens: [Token]) -> Bool {
   has_victim = tokens is [.., :from, :who(_) | :any_of(_)]
   deed = if has_victim { tokens[..tokens.size - 2] } else { tokens }
-  deed is [:gain, :theft] | [:theft] | [:theft, :any_building | :noun(_) | :rooms]
+  deed is [:gain, :theft] | [:theft] | [:theft, :any_building | :anything | :noun(_) | :rooms]
 }
 
 fn conditions_of(
@@ -201,6 +220,7 @@ fn conditions_of(
   match subject {
     :people(who) => predicates.about_people(People { who, denied }, tokens, village)
     :buildings(places) => predicates.about_buildings(Buildings { places, denied }, tokens, village)
+    :things => conditions_of(:buildings(:every_building), denied, tokens, village)
     :somebody => if not denied and tokens is [:feels(:loves), :who(:just(:you))] {
       [:loved]
     } else {

@@ -255,6 +255,22 @@ test "nothing, everything and anything are taken for sizes only with a word of s
   }
 }
 
+test "however it's put, that nothing changes is too vague" {
+  expect read("I wish I were rich and nothing changes") fails :too_vague("nothing changes")
+  expect read(
+    each(
+      "I wish nothing shrinks or changes",
+      "I wish nothing changes or shrinks",
+      "I wish I were rich without anything shrinking or being touched",
+      "I wish my house were big and everything were unchanged",
+      "I wish I were rich and nobody changes anything",
+      "Make me rich and keep everything the same",
+      "I wish everything changed",
+      "I wish nothing stayed the same",
+    )
+  ) fails :too_vague(_)
+}
+
 test "a clause that names buildings or size is about their rooms" {
   expect read(
     each(

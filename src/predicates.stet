@@ -219,7 +219,7 @@ fn about_property(people: People, tokens: [Token], village: Village) -> List<Con
     [:keep, :house] if not denied => [:keeps_property(who)]
     [:have | :gain | :keep, :place(place)] if not denied => owning(who, place, village)
     [:lose, :place(place)] if denied => owning(who, place, village)
-    [:have | :gain, :all_buildings] if not denied and who is :just(person) =>
+    [:have | :gain, :all_buildings | :everything] if not denied and who is :just(person) =>
       Building.all.map(building => Condition.owns(person, building))
     else => {
       // "I own a house bigger than the mill" says that my house is bigger than the mill.
@@ -251,7 +251,7 @@ fn Buildings.measure(self, relation: Relation, standard: Standard<Place>) -> Lis
 fn rival_building(token: Token) -> Standard<Place>? {
   match token {
     :place(place) => :rival(place)
-    :any_building | :all_buildings => :rest
+    :any_building | :all_buildings | :anything | :everything => :rest
     else => none
   }
 }

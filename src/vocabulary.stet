@@ -30,6 +30,9 @@ pub type Token =
   | all_buildings
   | no_building
   | any_building
+  | everything
+  | nothing
+  | anything
   | number(Amount)
   | scale(Amount)
   | bound(Relation)
@@ -119,9 +122,12 @@ const entries: List<(Text, Token)> = [
   ("hut", :place(:named(:hut))),
   ("my house|my home|mine", :place(:home(:you))),
   ("house|home|building|property|house with|house of|home with", :house),
-  ("everything|every building|every house|all buildings|all houses", :all_buildings),
-  ("nothing|no building|no house", :no_building),
-  ("anything|any building|any house|any other|any other building|any other house", :any_building),
+  ("every building|every house|all buildings|all houses", :all_buildings),
+  ("no building|no house", :no_building),
+  ("any building|any house|any other|any other building|any other house", :any_building),
+  ("everything", :everything),
+  ("nothing", :nothing),
+  ("anything", :anything),
 
   ("hundred", :scale(100)),
   ("thousand", :scale(1000)),
