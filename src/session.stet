@@ -17,6 +17,25 @@ import ./wishes { Wish }
 
 // `methods` has how each of the game's wishes was granted.
 pub type Session { game: Game, methods: List<Method> = [], has_quit: Bool = false }
+  claim @methods.size == @game.granted.size
+
+  // Nothing that the player can do changes the game, except for one grant that costs one finger.
+  claim every method {
+    is_untouched(old self, self) or is_one_grant_later(old self, self)
+  }
+
+spec fn is_untouched(before: Session, after: Session) -> Bool {
+  identical(after.game, before.game) and identical(after.methods, before.methods)
+}
+
+spec fn is_one_grant_later(before: Session, after: Session) -> Bool {
+  after.game.granted.last() is some(wish)
+    and after.methods.last() is some(method)
+    and wish.then == before.game.village
+    and after.game.granted == before.game.granted + [wish]
+    and after.methods == before.methods + [method]
+    and method.outcome(before.game.village) == after.game.village
+}
 
 pub fn Session.new() -> Session { Session { game: Game.new() } }
 
@@ -44,19 +63,59 @@ pub fn Session.prompt(self) -> Page {
   page
 }
 
-pub fn Session.answer(edit self, line: Str) -> Page {
-  var page = Page.new()
+type Command = blank | help | look | why | wishes | quit
+
+fn command_in(line: Str) -> Command? {
   match line.trim().lower_ascii()[..] {
-    "" => {}
-    "help" | "?" => help(edit page)
-    "look" | "l" => {
+    "" => :blank
+    "help" | "?" => :help
+    "look" | "l" => :look
+    "why" | "why?" => :why
+    "wishes" => :wishes
+    "quit" | "exit" | "q" => :quit
+    else => none
+  }
+}
+
+pub fn Session.answer(edit self, line: Str) -> Page {
+  // A command is free, and only `quit` walks away.
+  claim if command_in(line) is not none { is_untouched(old self, self) }
+  claim @has_quit == (old @has_quit or command_in(line) == :quit)
+
+  // A wish that he can't understand costs no finger, and changes nothing.
+  claim if grammar.read_wish(line, old @game.village) fails _ { is_untouched(old self, self) }
+
+  // One that he understands is granted whole, in the way that he chose. If he finds no way, it
+  // changes nothing either.
+  claim if command_in(line) is none and old @game.granted.size < 8 {
+    if grammar.read_wish(line, old @game.village) returns conditions {
+      spec wish = Wish { conditions, then: old @game.village }
+      if devil.laziest(old @game.granted, wish) is some(method) {
+        @game.granted == old @game.granted + [wish] and @methods == old @methods + [method]
+      } else {
+        is_untouched(old self, self)
+      }
+    }
+  }
+
+  // Nobody pays a finger without getting all that he read in the line.
+  claim if @game.fingers_left() != old @game.fingers_left() {
+    grammar.read_wish(line, old @game.village) returns conditions
+      and every condition in conditions { condition.holds(old @game.village, @game.village) }
+  }
+
+  var page = Page.new()
+  match command_in(line) {
+    none => @hear_wish(line, edit page)
+    some(:blank) => {}
+    some(:help) => help(edit page)
+    some(:look) => {
       page.verbatim(survey.survey(@game.village))
       page.say("Your life: {life.describe(@game.village)}")
     }
-    "why" | "why?" => @explain(edit page)
-    "wishes" => @list_wishes(edit page)
-    "quit" | "exit" | "q" => @has_quit = true
-    else => @hear_wish(line, edit page)
+    some(:why) => @explain(edit page)
+    some(:wishes) => @list_wishes(edit page)
+    some(:quit) => @has_quit = true
   }
 
   page

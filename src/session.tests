@@ -114,3 +114,35 @@ test "buildings can be kept as they are" {
   expect reply.contains("- every building has the same rooms as before")
   expect reply.contains("(Effort: 22 yawns.)")
 }
+
+// A line for each way of not being granted anything, and how its answer begins.
+const idle_lines: List<(Text, Text)> = [
+  ("dance", "He pretends to be asleep."),
+  ("I wish I were rich and", `"Go on," he says`),
+  ("I wish I were rich and could fly", `He doesn't know the word "fly"`),
+  ("I wish I were wise and had 2,000,000,000,000 coins", "He can't count past"),
+  ("I wish I were rich and happy", `He only deals in particulars, and "happy"`),
+  ("I wish I were rich and the mill loved me", "He knows the words, but"),
+  ("I wish I wasn't poor and ugly", "He can't tell whether"),
+  ("I wish I were rich or wise", `"Or? Choosing is work.`),
+  ("I wish I were rich and richer than me", "He repeats it back"),
+  ("I wish I were rich and Crane were mayor", "He repeats it back"),
+]
+
+test "in the middle of a game, a refusal says that no finger moves, and none does" {
+  (line, opening) = each(idle_lines)
+  var session = Session.new()
+  _ = session.answer("I wish I were mayor")
+  before = session
+  reply = session.reply(line)
+  expect reply.starts_with(opening) and reply.ends_with("No finger moves.")
+  expect session == before
+}
+
+// The claims on `answer` leave it to `command_in` to say what's a command.
+test "no wish is taken for a command, whatever word it ends with" {
+  word = each("help", "?", "look", "l", "why", "why?", "wishes", "quit", "exit", "q")
+  expect command_in(" {word.upper_ascii()} ") is not none
+  expect grammar.read_wish(word, Village.new()) fails :not_a_wish
+  expect command_in("I wish I were rich {word}") is none
+}
