@@ -140,16 +140,67 @@ pub const coins_per_room = 30
 
 type Impossible {}
 
+// What "without stealing" forbids. Each change is named, so that a new one has to be placed.
+pub spec fn is_theft(change: Change) -> Bool {
+  match change {
+    :steal(_, _, _, _) | :steal_rooms(_, _, _) | :seize(_, _) => true
+    :spoil(_, _) | :barter(_, _, _) | :conjure(_, _) | :remove(_, _) | :restore(_) => false
+    :shrink(_) | :mortgage(_, _) | :build(_) | :swap_deeds(_, _) | :buy(_, _) => false
+    :wed(_) | :annul | :rig_election(_) | :elect(_) | :depose => false
+  }
+}
+
+// Whether somebody looks robbed, judging by the two villages alone. Feelings are left out, since
+// the same change can warm one neighbor and cool another.
+spec fn shows_a_theft(before: Village, after: Village) -> Bool {
+  is_carried_off = any quality: Quality {
+    quality != :fondness
+      and (any loser: Person { after.amount(loser, quality) < before.amount(loser, quality) })
+      and (any gainer: Person {
+        after.amount(gainer, quality) > before.amount(gainer, quality)
+      })
+  }
+
+  are_rooms_moved = (any building: Building { after.rooms(building) < before.rooms(building) })
+    and (any building: Building { after.rooms(building) > before.rooms(building) })
+  is_taken_for_nothing = any building: Building {
+    after.owner(building) != before.owner(building) and not is_paid_for(building, before, after)
+  }
+
+  is_carried_off or are_rooms_moved or is_taken_for_nothing
+}
+
+// The old owner has got 30 coins for each room, or another building.
+spec fn is_paid_for(building: Building, before: Village, after: Village) -> Bool {
+  seller = before.owner(building)
+  after.amount(seller, :coins) == before.amount(seller, :coins) + 30 * before.rooms(building)
+    or any other: Building {
+      before.owner(other) != seller and after.owner(other) == seller
+    }
+}
+
 // Returns the village after the change, or none if the change can't be made there.
 pub fn Change.applied_to(self, village: Village) -> Village? {
+  // Every theft is counted, and nothing else is.
+  claim if result is some(after) {
+    after.thefts == village.thefts + if is_theft(self) { 1 } else { 0 }
+  }
+
+  // No change robs anyone under another name.
+  claim if result is some(after) and shows_a_theft(village, after) { is_theft(self) }
+
   var after = village
   apply(edit after, self) catch _ { return none }
   after
 }
 
 fn apply(edit village: Village, change: Change) {
+  claim if succeeds and shows_a_theft(old village, village) { is_theft(change) }
+
   match change {
     :spoil(quality, shares) => for person in Person.all {
+      invariant all_moved(quality, quality.better.opposite(), old village, village)
+
       if shares[Int(person)] == 0 { continue }
       improve(edit village, person, quality, -shares[Int(person)])
       if quality != :fondness { react(edit village, person, -2) }
@@ -168,6 +219,8 @@ fn apply(edit village: Village, change: Change) {
     }
     :conjure(quality, shares) => {
       for person in Person.all {
+        invariant all_moved(quality, quality.better, old village, village)
+
         if shares[Int(person)] == 0 { continue }
         improve(edit village, person, quality, shares[Int(person)])
         if quality != :fondness { react(edit village, person, 1) }
@@ -183,6 +236,8 @@ fn apply(edit village: Village, change: Change) {
       if was_spaniel { village.set_amount(person, :fondness, 0) }
     }
     :shrink(shares) => for building in Building.all {
+      invariant all_resized(:down, old village, village)
+
       if shares[Int(building)] == 0 { continue }
       add_rooms(edit village, building, -shares[Int(building)])
       react(edit village, village.owner(building), -2)
@@ -199,6 +254,8 @@ fn apply(edit village: Village, change: Change) {
       improve(edit village, village.owner(building), :debt, -coins_per_room * rooms)
     }
     :build(shares) => for building in Building.all {
+      invariant all_resized(:up, old village, village)
+
       if shares[Int(building)] == 0 { continue }
       add_rooms(edit village, building, shares[Int(building)])
       react(edit village, village.owner(building), 1)
@@ -268,6 +325,31 @@ fn improve(edit village: Village, person: Person, quality: Quality, amount: Int)
   )
 }
 
+spec fn only_feelings_differ(before: Village, after: Village) -> Bool {
+  after == Village { ..before, villagers: after.villagers }
+    and (every person: Person { after.fate(person) == before.fate(person) })
+    and every person: Person, quality: Quality {
+      quality == :fondness or after.amount(person, quality) == before.amount(person, quality)
+    }
+}
+
+// Nobody's amounts have changed, except for their feelings and for one quality that went one way.
+spec fn all_moved(quality: Quality, way: Way, before: Village, after: Village) -> Bool {
+  every person: Person, other: Quality {
+    was = before.amount(person, other)
+    now = after.amount(person, other)
+    other == :fondness or now == was or (other == quality and (now > was) == (way == :up))
+  }
+}
+
+spec fn all_resized(way: Way, before: Village, after: Village) -> Bool {
+  only_feelings_differ(Village { ..before, properties: after.properties }, after)
+    and every building: Building {
+      after.owner(building) == before.owner(building)
+        and (after.rooms(building) - before.rooms(building)) * way.sign() >= 0
+    }
+}
+
 // Feelings go no further than the ends of their scale.
 fn react(edit village: Village, person: Person, warmth: Int) {
   if person is :you or village.fate(person) is :spaniel | :dead { return }
@@ -280,6 +362,8 @@ fn react(edit village: Village, person: Person, warmth: Int) {
 }
 
 fn gossip(edit village: Village, warmth: Int) {
+  claim only_feelings_differ(old village, village)
+
   for person in Person.all {
     if village.is_resident(person) { react(edit village, person, warmth) }
   }
@@ -287,6 +371,11 @@ fn gossip(edit village: Village, warmth: Int) {
 
 // He never removes the player, who has wishes left to make.
 fn remove(edit village: Village, person: Person, removal: Removal) {
+  claim village.properties == old village.properties
+  claim every other: Person, quality: Quality {
+    quality == :fondness or village.amount(other, quality) <= old village.amount(other, quality)
+  }
+
   demand(person != :you and village.fate(person) != :dead)
   demand(removal is :kill or village.is_resident(person))
   village.villagers[Int(person)].fate = removal_fate(removal)

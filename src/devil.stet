@@ -1,5 +1,5 @@
 // The devil's search for a way to make wishes true, and his choice of the laziest.
-import ./changes { Change }
+import ./changes { Change, is_theft }
 import ./ideas
 import ./village { Village }
 import ./wishes { Wish, demands }
@@ -12,6 +12,10 @@ pub fn Method.effort(self) -> Int { @changes.sum(change => change.effort()) }
 
 // The village after all of the changes, or none if one of them can't be made.
 pub fn Method.outcome(self, village: Village) -> Village? {
+  claim if result is some(end) {
+    end.thefts == village.thefts + @changes.count(change => is_theft(change))
+  }
+
   var after = village
   for change in @changes { after = try change.applied_to(after) }
   after

@@ -1,5 +1,7 @@
 // Plays whole games in English, and judges them by a model that shares no code with the devil.
+import ./changes { Change }
 import ./deeds
+import ./devil { Method }
 import ./game { Game }
 import ./grammar
 import ./session { Session }
@@ -73,19 +75,76 @@ fn is_reached(goal: Goal, village: Village) -> Bool {
   }
 }
 
+// Whether one change took something from its owner and handed it to another, with nothing in
+// return. This looks at neither the name of the change nor the game's count of thefts.
+fn is_robbery(before: Village, after: Village) -> Bool {
+  fell = Quality.all.filter(quality => has_fallen(quality, before, after))
+  rose = Quality.all.filter(quality => has_fallen(quality, after, before))
+  deeds = Building.all.map(each => (before.properties[Int(each)], after.properties[Int(each)]))
+  if deeds.filter(((was, now)) => was.owner != now.owner) is [(sold, _)] {
+    payment = value(after, sold.owner, :coins) - value(before, sold.owner, :coins)
+    return payment < 30 * sold.rooms
+  }
+
+  if deeds.any(((was, now)) => was.rooms != now.rooms) {
+    return deeds.any(((was, now)) => now.rooms < was.rooms)
+      and deeds.any(((was, now)) => now.rooms > was.rooms)
+  }
+
+  // Feelings also rise and fall by themselves, when something else has happened.
+  if fell == [:fondness] and rose == [:fondness] {
+    return Person.all.all(person => before.fate(person) == after.fate(person))
+  }
+
+  fell.any(quality => quality != :fondness and rose.has(quality))
+}
+
+fn has_fallen(quality: Quality, before: Village, after: Village) -> Bool {
+  Person.all.any(person => value(after, person, quality) < value(before, person, quality))
+}
+
+// Looks at each change by itself, since a later one may make up for what was taken.
+fn has_robbed(method: Method, start: Village) -> Bool {
+  var before = start
+  for change in method.changes {
+    after = change.applied_to(before) else panic("the method was carried out")
+    if is_robbery(before, after) { return true }
+    before = after
+  }
+
+  false
+}
+
+test "the model tells a theft from any other change" {
+  thefts: List<Change> = [
+    :steal(:coins, :crane, :you, 1),
+    :steal(:age, :wren, :you, 1),
+    :steal(:fondness, :bram, :dora, 1),
+    :steal_rooms(:manor, :cottage, 1),
+    :seize(:you, :hut),
+  ]
+
+  others: List<Change> = [
+    :spoil(:coins, [0, 0, 0, 9, 0, 0]),
+    :barter(:coins, :you, 9),
+    :barter(:fondness, :bram, 1),
+    :remove(:crane, :kill),
+    :shrink([0, 1, 0, 0, 0, 0]),
+    :swap_deeds(:you, :manor),
+    :buy(:you, :manor),
+  ]
+
+  expect thefts.all(change => has_robbed(Method { changes: [change] }, Village.new()))
+  expect not others.any(change => has_robbed(Method { changes: [change] }, Village.new()))
+}
+
 // Whether the banned thing happened in one grant.
-fn has_happened(ban: Ban, before: Village, after: Village) -> Bool {
+fn has_happened(ban: Ban, method: Method, before: Village, after: Village) -> Bool {
   fates = Person.all
     .filter(person => before.villagers[Int(person)].fate != after.villagers[Int(person)].fate)
     .map(person => after.villagers[Int(person)].fate)
-  fell = Quality.all.filter(quality => {
-    Person.all.any(person => value(after, person, quality) < value(before, person, quality))
-  })
-
-  rose = Quality.all.filter(quality => {
-    Person.all.any(person => value(after, person, quality) > value(before, person, quality))
-  })
-
+  fell = Quality.all.filter(quality => has_fallen(quality, before, after))
+  rose = Quality.all.filter(quality => has_fallen(quality, after, before))
   deeds = Building.all.map(each => (before.properties[Int(each)], after.properties[Int(each)]))
   match ban {
     :leaving => fates.has(:exiled)
@@ -93,7 +152,7 @@ fn has_happened(ban: Ban, before: Village, after: Village) -> Bool {
     :dogs => fates.has(:spaniel)
     :poverty => fell.has(:coins)
     :borrowing => rose.has(:debt)
-    :theft => after.thefts > before.thefts
+    :theft => has_robbed(method, before)
     :shrinking => deeds.any(((was, now)) => now.rooms < was.rooms)
     :eviction => deeds.any(((was, now)) => now.owner != was.owner)
     :harm => fates.has(:dead)
@@ -111,14 +170,14 @@ test "every granted wish stays true, and a refusal changes nothing" (script: Scr
   var game = Game.new(), granted = List<Worded>()
   for wish in script {
     before = game.village
-    if game.wish(grammar.read_wish(wish.line(), before)) is none {
-      expect game.village == before
-    } else {
+    if game.wish(grammar.read_wish(wish.line(), before)) is some(method) {
       granted.push(wish)
       for kept in granted {
         expect is_reached(kept.goal, game.village)
-        expect not kept.bans.any(ban => has_happened(ban, before, game.village))
+        expect not kept.bans.any(ban => has_happened(ban, method, before, game.village))
       }
+    } else {
+      expect game.village == before
     }
 
     expect game.fingers_left() == 8 - granted.size >= 0
@@ -136,6 +195,16 @@ test "in a fresh village, each goal is granted despite any one ban that leaves a
 
   var game = Game.new()
   expect (game.wish(grammar.read_wish(wish.line(), game.village)) is none) == is_hopeless
+}
+
+// With the other bans, a theft is the easiest way that's left to most of the goals.
+test "he steals for no goal once stealing is banned, however few ways are left" {
+  goal = each(Goal.all)
+  bans = each<List<Ban>>([], [:leaving, :dying, :dogs, :borrowing], [:harm, :borrowing, :shrinking])
+  var game = Game.new()
+  _ = game.wish(grammar.read_wish("I wish nothing is stolen", game.village))
+  method = game.wish(grammar.read_wish(Worded { goal, bans }.line(), game.village)) else return
+  expect not has_robbed(method, Village.new())
 }
 
 test "any game can be told, in lines that fit a terminal" (script: Script) {
