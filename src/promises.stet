@@ -1,7 +1,7 @@
 // What the commonest wishes guarantee, in the player's terms. A game's claims say that its wishes
 // hold, and these say that holding is what a player would mean by it.
 import ./village { Building, Fate, Person, Quality, Village, Way }
-import ./wishes { Condition, Who }
+import ./wishes { Condition, Places, Relation, Who }
 
 // "The richest", "the wisest" and so on allow no tie with any other resident.
 pub proof fn the_most_is_strictly_the_most(
@@ -41,7 +41,18 @@ pub proof fn nobody_meets_a_banned_fate(person: Person, fate: Fate, then: Villag
   claim now.villagers[Int(person)].fate != fate
 }
 
-// Both of those count as bans, which a game holds to across every later grant.
-pub proof fn protections_are_bans(who: Who, quality: Quality, way: Way, fate: Fate) {
+// Every protection counts as a ban, which a game holds to across every later grant. What that comes
+// to is in protections.stet.
+pub proof fn protections_are_bans(
+  who: Who,
+  quality: Quality,
+  way: Way,
+  fate: Fate,
+  places: Places,
+) {
   claim Condition.never_goes(who, quality, way).is_ban() and Condition.spared(who, fate).is_ban()
+  claim Condition.no_theft.is_ban() and Condition.keeps_property(who).is_ban()
+  claim every relation in [Relation.at_least, :at_most, :exactly] {
+    Condition.measures(places, relation, :before(0)).is_ban()
+  }
 }

@@ -99,8 +99,19 @@ pub fn Village.rooms(self, building: Building) -> Amount { @properties[Int(build
 
 pub fn Village.owner(self, building: Building) -> Person { @properties[Int(building)].owner }
 
+pub spec fn Village.is_biggest_of(self, person: Person, building: Building) -> Bool {
+  @owner(building) == person
+    and every other: Building { @owner(other) != person or @rooms(other) <= @rooms(building) }
+}
+
 // A person's house is the biggest building that they own.
 pub fn Village.home(self, person: Person) -> Building? {
+  claim if result is some(house) {
+    @is_biggest_of(person, house)
+  } else {
+    every building: Building { @owner(building) != person }
+  }
+
   var home: Building? = none
   for building in Building.all {
     if @owner(building) != person { continue }

@@ -1,0 +1,45 @@
+// The lemmas are about conditions. These tests show that a player's words become those conditions.
+import ./grammar
+import ./wishes { Places }
+
+const mill: Places = :one(:named(:mill))
+
+fn read(words: Str) -> List<Condition> {
+  grammar.read_wish("I wish I were mayor {words}", Village.new())[1..]
+}
+
+test read {
+  "and Wren doesn't get poorer"         => [:never_goes(:just(:wren), :coins, :down)]
+  "without getting older"               => [:never_goes(:just(:you), :age, :up)]
+  "and nobody else goes into debt"      => [:never_goes(:others, :debt, :up)]
+  "and I keep my wits"                  => [:never_goes(:just(:you), :wits, :down)]
+  "and nobody likes me less"            => [:never_goes(:everyone, :fondness, :down)]
+  "without killing Agnes"               => [:spared(:just(:agnes), :dead)]
+  "and Bram stays"                      => [:spared(:just(:bram), :exiled), :spared(:just(:bram), :dead)]
+  "without stealing"                    => [:no_theft]
+  "and nobody is robbed"                => [:no_theft]
+  "and nobody loses their house"        => [:keeps_property(:everyone)]
+  "and Wren keeps her house"            => [:keeps_property(:just(:wren))]
+  "without shrinking the mill"          => [:measures(mill, :at_least, :before(0))]
+  "and the mill doesn't lose any rooms" => [:measures(mill, :at_least, :before(0))]
+  "and the mill keeps its rooms"        => [:measures(mill, :at_least, :before(0))]
+  "and the mill doesn't grow"           => [:measures(mill, :at_most, :before(0))]
+  "but the mill stays the same size"    => [:measures(mill, :exactly, :before(0))]
+  "and nothing shrinks"                 => [:measures(:every_building, :at_least, :before(0))]
+  "and my house doesn't shrink"         => [:measures(:one(:home(:you)), :at_least, :before(0))]
+}
+
+// Grants each wish in turn.
+fn after(wishes: [Text]) -> Game {
+  var game = Game.new()
+  for words in wishes {
+    _ = game.wish(grammar.read_wish("I wish {words}", game.village)) else panic("it can be granted")
+  }
+
+  game
+}
+
+test "a ban on shrinking guards a house that came after it" {
+  game = after(["Wren's house doesn't shrink", "Wren owned the inn", "the inn had at most 2 rooms"])
+  expect game.village.rooms(:inn) == 2 and game.village.home(:wren) == :manor
+}
