@@ -13,7 +13,7 @@ table epithet(quality: Quality, score: Int) -> Text? {
   :health   | 0..=2  => "coughing"
   :health   | 8..=10 => "hale"
   :strength | 0..=2  => "weak as a kitten"
-  :strength | 7..=10 => "strong as an ox"
+  :strength | 8..=10 => "strong as an ox"
   :wits     | 0..=2  => "puzzled by gates"
   :wits     | 8..=10 => "sharp as a billhook"
   :looks    | 0..=2  => "hard to look at"

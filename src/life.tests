@@ -1,5 +1,6 @@
 import ./changes { Change }
 import ./devil { Method }
+import ./grammar
 
 fn after(changes: List<Change>) -> Village {
   Method { changes }.outcome(Village.new()) else panic("it's possible")
@@ -24,6 +25,44 @@ test "life shows what the wishes cost" {
   )
   expect life.contains("112 coins, and you owe 200: a bailiff")
   expect life.contains("You are married to Wren, who is a spaniel.")
+}
+
+// Whether he'd take the words to be true already.
+fn is_so(words: Str, village: Village) -> Bool {
+  grammar.read_wish("I wish {words}", village).all(condition => condition.holds(village, village))
+}
+
+test "my life calls me strong, wise and so on just when a wish would" {
+  (quality, word, telling) = each(
+    (Quality.health, "healthy", "hale"),
+    (Quality.health, "sick", "coughing"),
+    (Quality.strength, "strong", "strong as an ox"),
+    (Quality.strength, "weak", "weak as a kitten"),
+    (Quality.wits, "wise", "sharp as a billhook"),
+    (Quality.wits, "stupid", "puzzled by gates"),
+    (Quality.looks, "beautiful", "lovely to look at"),
+    (Quality.looks, "ugly", "hard to look at"),
+  )
+
+  var village = Village.new()
+  village.set_amount(:you, quality, each(0..=10))
+  expect describe(village).contains(telling) == is_so("I were {word}", village)
+}
+
+test "my life tells of Wren's feelings just as a wish would" {
+  var village = Village.new()
+  village.set_amount(:bram, :fondness, 5)
+  village.set_amount(:crane, :fondness, 5)
+  village.set_amount(:wren, :fondness, each(0..=10))
+  village.spouse = :wren
+  life = describe(village)
+  expect life.contains("Wren is glad to see you.") == is_so("Wren liked me", village)
+  expect life.contains("No neighbor calls you a friend.") != is_so("Wren liked me", village)
+  expect life.contains("Wren spits when you pass.") == is_so("Wren hated me", village)
+  expect life.contains("who loves you") == is_so("Wren loved me", village)
+  expect life.contains("who likes you") == is_so("Wren liked me but didn't love me", village)
+  expect life.contains("who dislikes you") == is_so("Wren disliked me but didn't hate me", village)
+  expect life.contains("who hates you") == is_so("Wren hated me", village)
 }
 
 test "the devil is beaten only if the player gains and nobody pays" {
