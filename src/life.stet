@@ -110,18 +110,59 @@ fn fortunes(person: Person, village: Village) -> List<Int> {
     + [rooms_owned(person, village) - rooms_owned(person, start)]
 }
 
+// The claims below restate the rules of the verdict from NOTES.md, and share no helper with its
+// code.
+spec fn rooms_of(person: Person, village: Village) -> Int {
+  village.properties.sum(house => if house.owner == person { house.rooms } else { 0 })
+}
+
+// Whether any part of someone's lot is better in `good` than in `bad`.
+spec fn is_partly_better(person: Person, good: Village, bad: Village) -> Bool {
+  rooms_of(person, good) > rooms_of(person, bad)
+    or good.amount(person, :debt) < bad.amount(person, :debt)
+    or good.amount(person, :age) < bad.amount(person, :age)
+    or any quality in [Quality.coins, :health, :strength, :wits, :looks] {
+      good.amount(person, quality) > bad.amount(person, quality)
+    }
+}
+
+spec fn paid(person: Person, village: Village) -> Bool {
+  village.fate(person) != :resident or is_partly_better(person, Village.new(), village)
+}
+
+spec fn a_neighbor_paid(village: Village) -> Bool {
+  any person: Person { person != :you and paid(person, village) }
+}
+
+spec fn warming(person: Person, village: Village) -> Int {
+  if person == :you or village.fate(person) != :resident { return 0 }
+  village.amount(person, :fondness) - Village.new().amount(person, :fondness)
+}
+
+spec fn gained(village: Village) -> Bool {
+  is_partly_better(:you, village, Village.new())
+    or village.mayor == :you
+    or Person.all.sum(person => warming(person, village)) > 0
+}
+
 fn is_worse_off(person: Person, village: Village) -> Bool {
+  claim result == paid(person, village)
+
   not village.is_resident(person) or fortunes(person, village).any(change => change < 0)
 }
 
 fn has_gained(village: Village) -> Bool {
+  claim result == gained(village)
+
   fortunes(:you, village).any(change => change > 0)
     or village.mayor == :you
     or village.neighbors().sum(person => progress(person, :fondness, Village.new(), village)) > 0
 }
 
+const victory: Str = `"You got what you wanted, and nobody paid for it but me," he says, rubbing his back. "I hope we never meet again." You have beaten the devil.`
+
 table verdict(has_gained: Bool, has_paid: Bool, others_paid: Bool) -> Str {
-  true  | false | false => `"You got what you wanted, and nobody paid for it but me," he says, rubbing his back. "I hope we never meet again." You have beaten the devil.`
+  true  | false | false => victory
   true  | false | true  => `"You did nicely," he says, "and it was all on the neighbors. If you ever want a job, look me up."`
   true  | true  | false => `"You paid your own way," he says. "Very decent. I never know what to say to decent people."`
   true  | true  | true  => `"A bit of you, a bit of them," he says. "That's how it usually goes. I hardly had to sit up."`
@@ -130,9 +171,25 @@ table verdict(has_gained: Bool, has_paid: Bool, others_paid: Bool) -> Str {
   false | false | false => `"Eight wishes, and nothing for yourself," he says. "I don't understand it, but it was restful."`
 }
 
+// The neighbors who have paid for the wishes.
+fn victims_in(village: Village) -> List<Person> {
+  claim every person: Person {
+    result.has(person) == (person != :you and paid(person, village))
+  }
+
+  Person.all.filter(person => person != :you and is_worse_off(person, village))
+}
+
 // The paragraphs that end a game in which all eight wishes were granted.
 pub fn epilogue(village: Village, effort: Int) -> List<Text> {
-  victims = Person.all.filter(person => person != :you and is_worse_off(person, village))
+  claim result.size == 3
+    and result[1] == verdict(gained(village), paid(:you, village), a_neighbor_paid(village))
+
+  // The player is told that they've won if, and only if, they gained and nobody at all paid.
+  claim (result[1] == victory)
+    == (gained(village) and every person: Person { not paid(person, village) })
+
+  victims = victims_in(village)
   toll = if victims.is_empty() {
     "No neighbor is the worse for it."
   } else {

@@ -75,3 +75,36 @@ test "the devil is beaten only if the player gains and nobody pays" {
   expect robbery[0].ends_with("12 yawns. Crane is the worse for it.")
   expect robbery[1].contains("all on the neighbors")
 }
+
+// The words of each verdict, for a game in which I gained or not, paid or not, and Crane did or
+// not.
+test "each verdict says who gained and who paid" {
+  (is_gain, is_paid, has_crane_paid) = (each(false, true), each(false, true), each(false, true))
+  var village = Village.new()
+  if is_gain { village.set_amount(:you, :coins, 13) }
+  if is_paid { village.set_amount(:you, :age, 35) }
+  if has_crane_paid { village.set_amount(:crane, :debt, 1) }
+  words = match (is_gain, is_paid, has_crane_paid) {
+    (true, false, false) => "You have beaten the devil."
+    (true, false, true) => "it was all on the neighbors"
+    (true, true, false) => "You paid your own way"
+    (true, true, true) => "A bit of you, a bit of them"
+    (false, _, true) => "Nothing for yourself, and the neighbors suffered"
+    (false, true, false) => "you're worse off than when you came"
+    (false, false, false) => "it was restful"
+  }
+
+  expect epilogue(village, 1)[1].contains(words)
+}
+
+test "the toll names each neighbor who paid, and nobody else" (has_paid: [Bool; 6]) {
+  var village = Village.new()
+  for person in Person.all {
+    if has_paid[Int(person)] { village.set_amount(person, :wits, 0) }
+  }
+
+  toll = epilogue(village, 1)[0]
+  neighbors = Person.all[1..]
+  expect neighbors.all(person => toll.contains(person.title) == has_paid[Int(person)])
+  expect toll.ends_with("No neighbor is the worse for it.") != has_paid[1..].has(true)
+}

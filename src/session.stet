@@ -173,6 +173,12 @@ fn Session.explain(self, edit page: Page) {
 }
 
 pub fn Session.closing(self) -> Page {
+  // A verdict comes with the eighth grant and no sooner, and is about the village as it ended.
+  claim life.epilogue.calls.size == if @game.granted.size == 8 { 1 } else { 0 }
+  claim before life.epilogue(village, effort) {
+    village == @game.village and effort == @methods.sum(method => method.effort())
+  }
+
   var page = Page.new()
   left = @game.fingers_left()
   if left > 0 {
