@@ -24,7 +24,55 @@ type News =
   | warmer
   | colder
 
+spec fn has_lost(person: Person, quality: Quality, before: Village, after: Village) -> Bool {
+  (was, now) = (before.amount(person, quality), after.amount(person, quality))
+  if quality is :debt | :age { now > was } else { now < was }
+}
+
+// Whether they've lost nothing but their fondness for the player.
+spec fn is_unharmed(person: Person, before: Village, after: Village) -> Bool {
+  after.fate(person) == before.fate(person)
+    and (every quality: Quality {
+      quality == :fondness or not has_lost(person, quality, before, after)
+    })
+    and every building: Building {
+      before.owner(building) != person
+        or (after.owner(building) == person and after.rooms(building) >= before.rooms(building))
+    }
+}
+
+// Whether nothing has happened to them, apart from their feelings.
+spec fn is_bystander(person: Person, before: Village, after: Village) -> Bool {
+  is_unharmed(person, before, after)
+    and is_unharmed(person, after, before)
+    and (before.spouse == person) == (after.spouse == person)
+}
+
+spec fn is_so(news: News, person: Person, before: Village, after: Village) -> Bool {
+  match news {
+    :met(fate) => before.fate(person) != fate and after.fate(person) == fate
+    :wedded => before.spouse != person and after.spouse == person
+    :jilted => before.spouse == person and after.spouse != person
+    :evicted => any building: Building {
+      before.owner(building) == person and after.owner(building) != person
+    }
+    :cramped => any building: Building {
+      after.owner(building) == person and after.rooms(building) < before.rooms(building)
+    }
+    :lost(quality) => quality != :fondness and has_lost(person, quality, before, after)
+    :lucky => is_unharmed(person, before, after) and not is_unharmed(person, after, before)
+    :warmer => is_bystander(person, before, after) and has_lost(person, :fondness, after, before)
+    :colder => is_bystander(person, before, after) and has_lost(person, :fondness, before, after)
+  }
+}
+
 fn news_for(person: Person, before: Village, after: Village) -> News? {
+  claim if result is some(news) { is_so(news, person, before, after) }
+  claim if result is none {
+    is_bystander(person, before, after)
+      and after.amount(person, :fondness) == before.amount(person, :fondness)
+  }
+
   if after.fate(person) != before.fate(person) { return :met(after.fate(person)) }
   if after.spouse == person and before.spouse != person { return :wedded }
   if before.spouse == person and after.spouse != person { return :jilted }
@@ -57,6 +105,31 @@ pub fn progress(person: Person, quality: Quality, before: Village, after: Villag
 
 // Everyone who was touched speaks, and so does one onlooker. `turn` varies who that is.
 pub fn reactions(before: Village, after: Village, turn: Size) -> List<Text> {
+  // Nobody tells of something that didn't happen to them.
+  claim before voice(neighbor, news) { is_so(news, person_of(neighbor), before, after) }
+
+  // Someone who has left, died or become a spaniel is heard from once, and then never as a
+  // resident.
+  claim before voice(neighbor, news) { news is :met(_) or after.is_resident(person_of(neighbor)) }
+  claim before remark(onlooker, _, _, _) { after.is_resident(person_of(onlooker)) }
+
+  // Nobody is mourned or missed, unless they have just gone in that way.
+  claim before about_a_departure(_, fate, name) {
+    any person: Person {
+      person.title == name
+        and before.is_resident(person)
+        and is_so(:met(fate), person, before, after)
+    }
+  }
+
+  // Nobody to whom something happened is left out.
+  claim every neighbor: Neighbor {
+    spec person = person_of(neighbor)
+    is_bystander(person, before, after)
+      or (news_for(person, before, after) is some(news)
+        and result.has(reaction(neighbor, news, after.fate(person))))
+  }
+
   var lines = List<Text>(), onlookers = List<Neighbor>()
   for neighbor in Neighbor.all {
     person = person_of(neighbor)

@@ -37,3 +37,21 @@ test "every grant gets a reaction, even in an empty village" {
   expect reactions(empty, empty, 3) == ["There's nobody in the village to remark on it."]
   expect reactions(start, start, 3) == ["Dora doesn't notice a thing."]
 }
+
+// A missing row would fall through to another piece of news, which didn't happen.
+test "each piece of news has a line of its own" {
+  neighbor = each(Neighbor.all)
+  all = Fate.all.map(fate => News.met(fate))
+    + Quality.all.filter(quality => quality != :fondness).map(quality => News.lost(quality))
+    + [:wedded, :jilted, :evicted, :cramped, :lucky, :warmer, :colder]
+  expect Set.of(all.map(news => voice(neighbor, news))).size == all.size
+}
+
+test "a departure is mourned, barked at or waved off, as it happened" {
+  neighbor = each(Neighbor.all)
+  lines = [Fate.dead, :spaniel, :exiled].map(fate => about_a_departure(neighbor, fate, "Nemo"))
+  expect lines.all(line => line.contains("Nemo") and line.contains(person_of(neighbor).title))
+  expect ["funeral", "coffin", "died", "wake", "grave"].any(word => lines[0].contains(word))
+  expect ["dog", "ears", "improved", "bowl", "sheep"].any(word => lines[1].contains(word))
+  expect ["overseas", "waves", "roll", "left", "letter"].any(word => lines[2].contains(word))
+}
