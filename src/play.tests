@@ -7,7 +7,7 @@ import ./grammar
 import ./session { Session }
 import ./village { Building, Person, Quality, Village }
 
-table Goal      | words: Str {
+pub table Goal  | words: Str {
   richest       | "I were the richest in the village"
   wisest        | "I were the wisest"
   youngest      | "I were the youngest"
@@ -27,22 +27,22 @@ table Goal      | words: Str {
   no_debts      | "nobody had any debt"
 }
 
-table Ban   | words: Str {
-  leaving   | "without anyone leaving"
-  dying     | "and nobody dies"
-  dogs      | "without turning anyone into a dog"
-  poverty   | "but nobody gets poorer"
-  borrowing | "without anyone borrowing"
-  theft     | "without stealing"
-  shrinking | "and nothing shrinks"
-  eviction  | "and nobody loses their house"
-  harm      | "without hurting anyone"
-  dislike   | "and nobody likes me less"
+pub table Ban | words: Str {
+  leaving     | "without anyone leaving"
+  dying       | "and nobody dies"
+  dogs        | "without turning anyone into a dog"
+  poverty     | "but nobody gets poorer"
+  borrowing   | "without anyone borrowing"
+  theft       | "without stealing"
+  shrinking   | "and nothing shrinks"
+  eviction    | "and nobody loses their house"
+  harm        | "without hurting anyone"
+  dislike     | "and nobody likes me less"
 }
 
-data Worded { goal: Goal, bans: List<Ban> }
+pub data Worded { goal: Goal, bans: List<Ban> }
 
-fn Worded.line(self) -> Text {
+pub fn Worded.line(self) -> Text {
   "I wish {@goal.words} {@bans.map(ban => ban.words).join(" ")}"
 }
 

@@ -1,0 +1,70 @@
+// Rule 7: the story tells what really happened. These tests read it as a player would.
+import ./deeds
+import ./game { Game }
+import ./grammar
+import ./life
+import ./play { Worded }
+import ./reactions
+import ./reader { is_shown, paragraphs, read_ledger_line }
+import ./session { Session }
+import ./survey
+import ./village { Village }
+
+test "the ledger has every difference between any two villages, and nothing else" (
+  before: Village,
+  after: Village,
+) {
+  var believed = before
+  for line in deeds.ledger(before, after) { expect read_ledger_line(edit believed, line) }
+  expect Village { ..believed, thefts: after.thefts } == after
+}
+
+test "look shows any village as it is" (village: Village) {
+  expect is_shown(village, survey.survey(village))
+}
+
+// A wish, and whether a word that he doesn't know spoils it.
+type Lines = List<(Worded, Bool)> where it.size <= 12
+
+// `game` is played beside the session, and the reader never sees it.
+test "a reader of any game knows the village, the fingers and the effort" (lines: Lines) {
+  set_time_limit(120s)
+  var session = Session.new(), game = Game.new(), believed = Village.new(), effort = 0
+  expect is_shown(believed, session.opening().lines)
+
+  // The last wishes are true already, and see that every game gets as far as its verdict.
+  typed =
+    lines.map(((wish, is_spoiled)) => "{wish.line()}{if is_spoiled { " by magic" } else { "" }}")
+  for line in typed + List.filled(8, "I wish I were alive") {
+    if session.is_over() { break }
+    before = game.village
+    told = paragraphs(session.answer(line).lines)
+    method = game.wish(grammar.read_wish(line, before)) catch _ { none }
+    if method is some(taken) {
+      effort += taken.effort()
+      yawns = taken.effort().with_noun("yawn", "yawns")
+      expect told[1].text == "A finger uncurls. {deeds.account(taken, before)} (Effort: {yawns}.)"
+      for entry in told[1].items { expect read_ledger_line(edit believed, entry) }
+      expect told[2].text == reactions.reactions(before, game.village, game.granted.size).join(" ")
+      expect told[3].text == "Your life: {life.describe(game.village)}"
+
+      // The first way that he lists is the one that he took.
+      weighed = paragraphs(session.answer("why").lines)[0].items
+      expect weighed[0].starts_with("{yawns}: ")
+      expect weighed.map(way => reader.number(way.cut(' ').0)).is_sorted()
+    } else {
+      expect told[told.size - 1].text.ends_with("No finger moves.")
+    }
+
+    expect Village { ..believed, thefts: game.village.thefts } == game.village
+    expect is_shown(believed, session.answer("look").lines)
+    expect paragraphs(session.answer("wishes").lines).count(each => not each.items.is_empty())
+      == game.granted.size
+    expect session.prompt().lines[1].contains("] {8 - game.granted.size} finger")
+  }
+
+  closing = session.closing().lines
+  expect game.granted.size == 8 and is_shown(believed, closing)
+  expect paragraphs(closing).last_items(3).map(each => each.text) == life.epilogue(believed, effort)
+  expect paragraphs(closing).last_items(3)[0].text.contains("cost him {effort.with_commas()} yawn")
+}
