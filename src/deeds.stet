@@ -138,7 +138,7 @@ fn bartering(quality: Quality, person: Person, amount: Int) -> Text {
     :debt => "He settles {gained} for {person.title}, out of {person.their} own purse."
     :age => "He rubs out {gained} of {whose(person)} life, and the {paid} picked up along the way."
     :wits => "Wisdom comes with age, so he gives {person.title} {paid}, and {gained} with them."
-    :fondness => "He takes {paid} from your purse, and pays {person.title} to like you."
+    :fondness => "He takes {paid} from your purse, and spends the lot on treats for {person.title}."
     :health | :strength | :looks =>
       "He melts down {paid} that {does(person, "weren't", "wasn't")} using, and casts {gained}."
   }
