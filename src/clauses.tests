@@ -15,8 +15,22 @@ test "phrases and possessives are single tokens" {
 test tokens {
   "I wish 1,000"                      => [:number(1000)]
   "I wish a million"                  => [:number(1_000_000)]
+  "I wish one trillion"               => [:number(1_000_000_000_000)]
   "I wish twenty-five"                => [:number(25)]
   "I wish two hundred fifty thousand" => [:number(250_000)]
+}
+
+test "two numbers in a row are one only where English makes them so" {
+  (high, low) =
+    (each(0, 10, 19, 20, 25, 90, 100, 105, 120, 900, 1000), each(0, 1, 9, 10, 11, 99, 100))
+  is_one = match high {
+    20 | 90 | 120 => low <= 9
+    100 | 900 => low <= 99
+    else => false
+  }
+
+  expect tokens("I wish {high} {low}")
+    == if is_one { [:number(high + low)] } else { [:number(high), :number(low)] }
 }
 
 test "what isn't understood is refused" {
@@ -30,5 +44,7 @@ test "what isn't understood is refused" {
   expect tokens("I wish for -3 coins") fails :unknown_word("-3")
   expect tokens("I wish nobody were worse off") fails :too_vague("worse off")
   expect tokens("I wish for 99999999999999999999 coins") fails :too_large
+  expect tokens("I wish for 1,000,000,000,001 coins") fails :too_large
+  expect tokens("I wish for 1,5 coins") fails :unknown_word("1,5")
   expect tokens("I wish for two trillion coins") fails :too_large
 }

@@ -67,6 +67,16 @@ test "a shorthand means what it says in full" {
   for (short, full) in shorthands { expect read("I wish {short}") == read("I wish {full}") }
 }
 
+test "of two wishes on one line, neither loses a condition" {
+  (first, _) = each(shorthands)
+  for (second, _) in shorthands {
+    // A pronoun could then mean someone in the first wish, and would be refused.
+    if second.contains(" she ") or second.contains(" it ") { continue }
+    expect Set.of(read("I wish {first}, and I wish {second}"))
+      == Set.of(read("I wish {first}") + read("I wish {second}"))
+  }
+}
+
 test "a clause that isn't understood spoils the whole wish" {
   expect read("I wish I were rich and the mill loved me") fails :unclear("the mill loved me")
   expect read("I wish I were rich or wise") fails :offers_a_choice
