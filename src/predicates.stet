@@ -101,10 +101,21 @@ pub fn about_people(people: People, tokens: [Token], village: Village) -> List<C
     else about_property(people, rest, village)
 }
 
+// "Gains more than 5" is "gains 6". He has no condition that puts a limit on a gain.
+fn least_gain(relation: Relation, count: Amount) -> Amount? {
+  match relation {
+    :at_least => count
+    :above => Amount.of(count + 1)
+    :exactly | :at_most | :below => none
+  }
+}
+
 fn about_amounts(people: People, tokens: [Token]) -> List<Condition>? {
   match tokens {
     [:gain, :number(count), :noun(quality)] =>
       people.only_if_affirmed(people.compares(quality, :at_least, :before(count)))
+    [:gain, :bound(relation), :number(count), :noun(quality)] =>
+      about_amounts(people, [:gain, :number(try least_gain(relation, count)), :noun(quality)])
     [:lose, :number(count), :noun(quality)] =>
       people.only_if_affirmed(people.compares(quality, :at_most, :before(-count)))
     [:gain, :noun(quality)] => people.goes(quality, :up)
@@ -263,7 +274,10 @@ pub fn about_buildings(
 ) -> List<Condition>? {
   Buildings { places, denied } = buildings
   match tokens {
-    [:gain, :number(count), :rooms] if not denied => buildings.measure(:at_least, :before(count))
+    [:gain, :number(_), :rooms] if denied => none
+    [:gain, :number(count), :rooms] => buildings.measure(:at_least, :before(count))
+    [:gain, :bound(relation), :number(count), :rooms] =>
+      about_buildings(buildings, [:gain, :number(try least_gain(relation, count)), :rooms], village)
     [:lose, :number(count), :rooms] if not denied => buildings.measure(:at_most, :before(-count))
     [:gain, :rooms] => buildings.measure(:above, :before(0))
     [:lose, :rooms] => buildings.measure(:below, :before(0))

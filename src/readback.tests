@@ -150,3 +150,20 @@ test "a form that he only knows the other way round, or of someone else, is refu
     )
   ) fails :unclear(_)
 }
+
+test "a gain is never taken for a total" {
+  (subject, unit) = each(("I", "coins"), ("Bram", "strength"), ("the mill", "rooms"))
+  expect heard("{subject} gained at least 3 {unit}") == heard("{subject} gained 3 {unit}")
+  expect heard("{subject} got more than 3 {unit}") == heard("{subject} gained 4 {unit}")
+  for words in [
+    "gained exactly 3",
+    "got at most 3",
+    "got fewer than 3",
+    "gained no more than 3",
+    "didn't gain 3",
+    "didn't get at least 3",
+    "gained more than a trillion",
+  ] {
+    expect heard("{subject} {words} {unit}") fails :unclear(_)
+  }
+}
