@@ -122,7 +122,7 @@ pub fn clauses_of(line: Str) -> List<Clause> {
   }
 
   var clauses = List<Clause>(), clause = Clause { joiner: :afresh }, at = 0
-  var mentioned = List<Token>()
+  var mentioned = List<Token>(), is_after_filler = false
   while at < words.size {
     (token, count) = first_token(words[at..])
     phrase = words[at..at + count].join(" ")
@@ -141,13 +141,16 @@ pub fn clauses_of(line: Str) -> List<Clause> {
       if token is :he_or_she | :that_building {
         clause.add(antecedent(token, mentioned) else fail Confusion.unclear(words[at]))
       } else if token != :filler {
-        clause.add(token)
+        // "I wish Wren the manor" doesn't speak of Wren's manor.
+        is_apart = is_after_filler and token is :place(_) | :house
+        if is_apart { clause.tokens.push(token) } else { clause.add(token) }
         if clause.tokens.last() is some(name) and name is :who(_) | :place(_) | :house {
           mentioned.push_unique(name)
         }
       }
     }
 
+    is_after_filler = token is :filler
     at += count
   }
 

@@ -303,3 +303,18 @@ test "a clause that names buildings or size is about their rooms" {
     expect read("I wish {short}") == read("I wish {full}")
   }
 }
+
+test "a neighbor's name before a building isn't skipped" {
+  expect read(
+    each(
+      "I wish Wren the manor",
+      "I wish for Wren a house",
+      "I wish Crane were the mill",
+      "I wish I had Wren for the mill",
+    )
+  ) fails :unclear(_)
+  expect read("I wish Wren a house bigger than the mill")
+    == read("I wish Wren's house were bigger than the mill")
+  expect read("I wish I owned Crane's manor") == [:owns(:you, :manor)]
+  expect read("I wish for the shepherd's house") == [:owns(:you, :hut)]
+}
