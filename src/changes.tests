@@ -63,3 +63,72 @@ test "no changes lead to a village that makes no sense" (changes: List<Change>) 
     }
   }
 }
+
+// What the change does to each neighbor's fondness, from Agnes to Wren.
+fn feelings(change: Change) -> List<Int> {
+  var before = start
+  for person in start.neighbors() { before.set_amount(person, :fondness, 5) }
+  now = change.applied_to(before) else panic("it's possible")
+  start.neighbors().map(person => now.amount(person, :fondness) - 5)
+}
+
+// "Nobody likes me less" is judged by these.
+test feelings {
+  :spoil(:wits, [0, 1, 0, 0, 1, 0])     => [-2, 0, 0, -2, 0]
+  :spoil(:fondness, [0, 1, 0, 0, 0, 0]) => [-1, 0, 0, 0, 0]
+  :steal(:coins, :bram, :wren, 1)       => [0, -2, 0, 0, 0]
+  :steal(:fondness, :bram, :wren, 1)    => [0, -1, 0, 0, 1]
+  :shrink([0, 1, 0, 1, 0, 0])           => [-2, 0, -2, 0, 0]
+  :steal_rooms(:inn, :hut, 1)           => [0, 0, 0, -2, 0]
+  :build([0, 0, 1, 0, 0, 0])            => [0, 1, 0, 0, 0]
+  :swap_deeds(:you, :inn)               => [0, 0, 0, -2, 0]
+  :seize(:you, :inn)                    => [0, 0, 0, -4, 0]
+  :buy(:you, :inn)                      => [0, 0, 0, 0, 0]
+  :remove(:bram, :exile)                => [0, -3, 0, 0, 0]
+  :remove(:bram, :transform)            => [0, 5, 0, 0, 0]
+  :remove(:bram, :kill)                 => [-1, 0, -1, -1, -1]
+  :wed(:wren)                           => [0, 0, 0, 0, -1]
+  :rig_election(:you)                   => [-2, -2, -2, -2, -2]
+  :elect(:you)                          => [0, 0, 0, 0, 0]
+  :depose                               => [0, 0, -2, 0, 0]
+}
+
+test "an exile can be given a building, and the dead can't" {
+  expect after([:remove(:wren, :exile), :buy(:wren, :inn)]) is not none
+  expect after([:remove(:wren, :kill), :buy(:wren, :inn)]) is none
+}
+
+// Each is a different trick from all of the others, by `amount`.
+fn tricks(amount: Amount) -> List<Change> {
+  shares = one_share(1, amount)
+  [
+    :spoil(:coins, shares),
+    :spoil(:wits, shares),
+    :conjure(:coins, shares),
+    :conjure(:wits, shares),
+    :steal(:coins, :crane, :you, amount),
+    :steal(:coins, :dora, :you, amount),
+    :steal(:coins, :crane, :wren, amount),
+    :steal(:wits, :crane, :you, amount),
+    :barter(:coins, :you, amount),
+    :barter(:coins, :wren, amount),
+    :barter(:wits, :you, amount),
+    :shrink(shares),
+    :build(shares),
+    :steal_rooms(:manor, :hut, amount),
+    :steal_rooms(:inn, :hut, amount),
+    :steal_rooms(:manor, :inn, amount),
+    :mortgage(:hut, amount),
+    :mortgage(:inn, amount),
+  ]
+}
+
+test "only the same trick is joined, and that's less effort" {
+  for at, first in tricks(1) {
+    for other, second in tricks(2) {
+      expect first.joined_with(second) == if at == other { tricks(3)[at] } else { none }
+    }
+
+    expect tricks(3)[at].effort() < first.effort() + tricks(2)[at].effort()
+  }
+}

@@ -1,3 +1,4 @@
+import ./grammar
 import ./village { Person, Quality }
 import ./wishes { Condition }
 
@@ -86,6 +87,22 @@ test "he doesn't play the same trick twice" {
     :never_goes(:everyone, :coins, :down),
     :spared(:everyone, :spaniel),
   ]) == [:wed(:wren), :conjure(:fondness, [0, 0, 0, 0, 0, 5])]
+}
+
+// Joining two changes moves the first to a later point, and halves the neighbors' reaction.
+test "every method that he finds works, so that he loses none by tidying it" {
+  line = each(
+    "I were the richest",
+    "I were married to Wren and she loved me",
+    "I were the richest and the wisest and everyone liked me",
+    "Agnes had less than 40 coins and less than 30 coins and hated me",
+    "I owned a house bigger than the mill and Agnes hated me",
+    "I had more wits than Dora and more looks than Wren",
+  )
+
+  wished = [Wish { conditions: grammar.read_wish("I wish {line}", start), then: start }]
+  found = methods_found(wished, start)
+  expect not found.is_empty() and found.all(method => method.grants(wished, start))
 }
 
 test "one change meets many conditions, in whichever order they come" {
