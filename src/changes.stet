@@ -179,12 +179,20 @@ spec fn is_paid_for(building: Building, before: Village, after: Village) -> Bool
     }
 }
 
+// The player is never removed, and the dead never come back.
+pub spec fn are_fates_lawful(before: Village, after: Village) -> Bool {
+  (after.is_resident(:you) or not before.is_resident(:you))
+    and every person: Person { before.fate(person) != :dead or after.fate(person) == :dead }
+}
+
 // Returns the village after the change, or none if the change can't be made there.
 pub fn Change.applied_to(self, village: Village) -> Village? {
   // Every theft is counted, and nothing else is.
   claim if result is some(after) {
     after.thefts == village.thefts + if is_theft(self) { 1 } else { 0 }
   }
+
+  claim if result is some(after) { are_fates_lawful(village, after) }
 
   // No change robs anyone under another name.
   claim if result is some(after) and shows_a_theft(village, after) { is_theft(self) }
@@ -196,6 +204,7 @@ pub fn Change.applied_to(self, village: Village) -> Village? {
 
 fn apply(edit village: Village, change: Change) {
   claim if succeeds and shows_a_theft(old village, village) { is_theft(change) }
+  claim are_fates_lawful(old village, village)
 
   match change {
     :spoil(quality, shares) => for person in Person.all {

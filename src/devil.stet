@@ -1,5 +1,5 @@
 // The devil's search for a way to make wishes true, and his choice of the laziest.
-import ./changes { Change, is_theft }
+import ./changes { Change, are_fates_lawful, is_theft }
 import ./ideas
 import ./village { Village }
 import ./wishes { Wish, demands }
@@ -15,6 +15,8 @@ pub fn Method.outcome(self, village: Village) -> Village? {
   claim if result is some(end) {
     end.thefts == village.thefts + @changes.count(change => is_theft(change))
   }
+
+  claim if result is some(end) { are_fates_lawful(village, end) }
 
   var after = village
   for change in @changes { after = try change.applied_to(after) }

@@ -1,4 +1,5 @@
 // The state of a game, and the one way to change it.
+import ./changes { are_fates_lawful }
 import ./devil { Method }
 import ./village { Village }
 import ./wishes { Condition, Wish }
@@ -9,6 +10,10 @@ pub type Game { pub readonly village: Village, pub readonly granted: List<Wish> 
   // Every wish that was ever granted is true now.
   claim every wish in @granted { wish.is_true(@village) }
   claim @granted.size <= 8
+
+  // The player is never exiled, transformed or killed, and nobody comes back from the dead.
+  claim @village.is_resident(:you)
+  claim every method { are_fates_lawful(old @village, @village) }
 
 pub fn Game.new() -> Game { Game { village: Village.new(), granted: [] } }
 
