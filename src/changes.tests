@@ -93,6 +93,11 @@ test feelings {
   :depose                               => [0, 0, -2, 0, 0]
 }
 
+test "an exile can be killed, and the dead can't" {
+  expect after([:remove(:wren, :exile), :remove(:wren, :kill)]) is not none
+  expect after([:remove(:wren, :kill), :remove(:wren, :kill)]) is none
+}
+
 test "an exile can be given a building, and the dead can't" {
   expect after([:remove(:wren, :exile), :buy(:wren, :inn)]) is not none
   expect after([:remove(:wren, :kill), :buy(:wren, :inn)]) is none

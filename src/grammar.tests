@@ -51,6 +51,11 @@ const shorthands: List<(Text, Text)> = [
   ),
   ("for the mill", "I owned the mill"),
   (
+    "Agnes loved me and Bram and Dora were rich",
+    "Agnes loved me and Bram were rich and Dora were rich",
+  ),
+  ("I were rich without stealing, loans", "I were rich without stealing or borrowing"),
+  (
     "I were rich without killing Agnes or Bram",
     "I were rich and Agnes doesn't die and Bram doesn't die",
   ),

@@ -1,6 +1,7 @@
 import ./changes { Change }
 import ./devil { Method }
 import ./grammar
+import ./village { Fate }
 
 fn after(changes: List<Change>) -> Village {
   Method { changes }.outcome(Village.new()) else panic("it's possible")
@@ -63,6 +64,42 @@ test "my life tells of Wren's feelings just as a wish would" {
   expect life.contains("who likes you") == is_so("Wren liked me but didn't love me", village)
   expect life.contains("who dislikes you") == is_so("Wren disliked me but didn't hate me", village)
   expect life.contains("who hates you") == is_so("Wren hated me", village)
+}
+
+test "my life has only residents for company, and spaniels at my feet" (fates: [Fate; 5]) {
+  var village = Village.new()
+  for at, fate in fates {
+    village.villagers[at + 1].fate = fate
+    village.set_amount(Person.all[at + 1], :fondness, 10)
+  }
+
+  sentences = describe(village).split('.').map(sentence => Text(sentence))
+  for at, fate in fates {
+    told = sentences.first_where(sentence => sentence.contains(Person.all[at + 1].title)) else ""
+    expect told.ends_with("glad to see you") == (fate is :resident)
+    expect told.ends_with("on your feet") == (fate is :spaniel)
+    expect told.is_empty() == (fate is :exiled | :dead)
+  }
+
+  expect describe(village).contains("the only human voice") != fates.has(:resident)
+}
+
+test "my life gives my age, rooms, coins and debt as they are" (village: Village) {
+  life = describe(village)
+  (coins, debt) = (village.amount(:you, :coins), village.amount(:you, :debt))
+  expect life.starts_with("You are {village.amount(:you, :age)}")
+  expect life.contains(
+    if coins == 0 { "purse is empty" } else { "holds {coins.with_commas()} coin" }
+  )
+  expect life.contains("you owe {debt.with_commas()}") == (debt > 0)
+  expect life.contains("the mayor") == (village.mayor == :you)
+  for building in Building.all {
+    expect life.contains("the {building.name}") == (village.owner(building) == :you)
+  }
+
+  if village.home(:you) is some(home) and village.rooms(home) > 0 {
+    expect life.contains("You have {village.rooms(home).with_commas()} room")
+  }
 }
 
 test "the devil is beaten only if the player gains and nobody pays" {

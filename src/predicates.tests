@@ -42,3 +42,18 @@ test "a building can be held to its size" {
   expect about_buildings(mill, tokens("is touched"), start)
     == [:measures(mill.places, :exactly, :before(0))]
 }
+
+// These are all read back as "at least so much more, or less", whatever their relation.
+test "a gain or a loss is of at least that much" {
+  mill = Buildings { places: :one(:named(:mill)), denied: false }
+  (words, relation, offset) = each(
+    ("gained 2", Relation.at_least, 2),
+    ("lost 2", Relation.at_most, -2),
+    ("had 2 more", Relation.at_least, 2),
+    ("had 2 fewer", Relation.at_most, -2),
+  )
+
+  expect said(me, "{words} coins") == [:compares(me.who, :coins, relation, :before(offset))]
+  expect about_buildings(mill, tokens("{words} rooms"), start)
+    == [:measures(mill.places, relation, :before(offset))]
+}

@@ -125,3 +125,11 @@ pub proof fn protections_are_bans(
     Condition.measures(places, relation, :before(0)).is_ban()
   }
 }
+
+// A ban is met by doing nothing. Were "the mill is bigger" taken for one, it would have to grow
+// again in every later grant.
+pub proof fn a_ban_asks_for_no_change(ban: Condition, then: Village, now: Village) {
+  require ban.is_ban(), ban.holds(then, now)
+
+  claim ban.holds(now, now)
+}

@@ -43,3 +43,10 @@ test "a ban on shrinking guards a house that came after it" {
   game = after(["Wren's house doesn't shrink", "Wren owned the inn", "the inn had at most 2 rooms"])
   expect game.village.rooms(:inn) == 2 and game.village.home(:wren) == :manor
 }
+
+test "harm is all that's done to a body" {
+  expect read("and nobody is harmed")
+    == [Quality.health, :strength, :wits, :looks].map(
+      each => Condition.never_goes(:everyone, each, :down)
+    ) + [:never_goes(:everyone, :age, :up), :spared(:everyone, :spaniel), :spared(:everyone, :dead)]
+}
