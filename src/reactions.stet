@@ -107,6 +107,9 @@ pub fn progress(person: Person, quality: Quality, before: Village, after: Villag
 pub fn reactions(before: Village, after: Village, turn: Size) -> List<Text> {
   // Nobody tells of something that didn't happen to them.
   claim before voice(neighbor, news) { is_so(news, person_of(neighbor), before, after) }
+  claim before reaction(neighbor, news, fate) {
+    is_so(news, person_of(neighbor), before, after) and fate == after.fate(person_of(neighbor))
+  }
 
   // Someone who has left, died or become a spaniel is heard from once, and then never as a
   // resident.
