@@ -26,17 +26,38 @@ After "not", "n't", "never", "no longer" or "without", he won't take a bare desc
 "Nothing changes", "everything stays the same" and "without touching anything" are refused as too vague. Name buildings or size, as in "no building changes" or "nothing changes size".
 
 ## What's proved
-These are about a wish as the devil has understood it. Getting there from your words is only tested.
-- After a grant, each condition of that wish holds, and so does every earlier wish. Nothing that an earlier wish banned has come about in the grant. He makes sure by checking each method before he picks it, and it's proved that no grant escapes that check.
+These are about a wish as the devil has understood it. Whether he understands your words rightly is only tested. They say nothing of a crash, or of a search that never ends.
+
+**A line that you type**
+- A command, a wish that he can't understand and a wish that he can't grant cost no finger, and change nothing in the game. Any other line is granted with every condition that he read in it.
+- A grant costs exactly one finger, and there are never more than eight. Nothing else changes the village.
+
+**A grant**
+- Afterward each condition of that wish holds, and so does every earlier wish. He makes sure by checking each method as the game runs, and it's proved that no grant escapes that check.
 - Of the methods that he found, he takes one that works and costs the least effort. While a finger is left, he refuses only if none of them works.
-- A refusal changes nothing. A grant costs exactly one finger, and there are never more than eight.
-- The check means what you would by four kinds of wish: the richest (or wisest, and so on) has strictly more than every other resident; a house bigger than the mill is yours, and has more rooms; "nobody gets poorer" (or weaker, and so on) leaves nobody with less; and "nobody dies" (or leaves, or turns into a dog) spares everyone.
+- You are never exiled, transformed or killed, and the dead stay dead.
+
+**Protections** hold in the grant that asks for them, and in every later one. Theft is judged change by change, and the others by the village before and after the whole grant.
+- "Nobody gets poorer" (or weaker, and so on) leaves nobody with less, "nobody gets older" (or goes into debt) leaves nobody with more, and "nobody dies" (or leaves, or turns into a dog) spares everyone. The same goes for one person, or for all of the neighbors.
+- After "nobody loses their house", no building changes hands. After "Wren keeps her house", none of hers does.
+- A building that mustn't shrink, grow or change doesn't. Nor does someone's house, which is the biggest building that they own at the time.
+- After "without stealing", no change is a theft. Any change counts as one if it leaves one person with less of something other than fondness and another with more of it, moves rooms between buildings, or takes a building with neither its price nor another building in return. Stealing fondness counts too.
+
+**What a wish means**
+- The richest (or wisest, and so on) has strictly more than every other resident. A house bigger than the mill is yours, and has more rooms.
+- One person's amount is compared with a number, with another person's or with their own before the wish, just as you would compare them. So are a named building's rooms with a number.
+- "Somebody loves me" takes a living neighbor whose fondness is 9 or more.
+
+**The story.** These are about what he chooses to tell. Putting it into words and printing it are only tested.
+- A neighbor tells only of something that happened to them, and everyone to whom more happened than a change of feelings gets a line. Only residents speak as onlookers, and they miss or mourn only someone who has just gone in that way.
+- A verdict comes after the eighth grant and no sooner, and is about the village as it ended. It says that you've beaten him exactly when you gained and nobody paid. The other verdicts, and the choice of who is the worse for it, follow the same rules, which are in NOTES.md.
 
 ## What's only tested
-- Reading English, including that an unknown word is refused and not skipped, that a bare description after a denial is never wished for, and that "nothing changes" is refused.
-- The meaning of the other kinds of wish. Generated games are judged by a separate plain model.
+- Reading English: each form of clause, that an unknown word is refused and not skipped, that a bare description after a denial is never wished for, and that "nothing changes" is refused. So is telling a command from a wish, and passing your lines to him.
+- The meaning of the other kinds of wish, such as those about a whole group. Generated games are judged by a separate plain model, which sees a theft by what was taken, and not by the game's count.
 - That his search finds good methods. It follows what the wish lacks and isn't exhaustive, so a cheaper combination may exist. For a range of wishes, it's compared with every single change to one person.
-- What each change does and costs, the story that's told of it, and that no input crashes the game.
+- The words of the story. A reader who sees only what's printed follows generated games, and has to end up with the real village. Each kind of deed is compared with what it did, for its names, amounts and direction, and the description of your life is compared with the village. The hints, `why` and the wishes named in a refusal rest mostly on examples.
+- What each change does and costs, apart from the above, and that no input crashes the game.
 
 ## The code
-A line goes through `clauses`, `grammar` and `predicates` to become the conditions in `wishes`. `devil` searches the `changes` that `ideas` suggests, and `game` keeps the result. `session` holds the conversation, with `readback`, `deeds`, `reactions`, `life` and `loopholes` for its words. To teach him a synonym, add it to `vocabulary`.
+A line goes through `clauses`, `grammar` and `predicates` to become the conditions in `wishes`. `devil` searches the `changes` that `ideas` suggests, and `game` keeps the result. `session` holds the conversation, with `readback`, `deeds`, `reactions`, `life` and `loopholes` for its words. `promises` and `protections` hold the proofs of what wishes mean. To teach him a synonym, add it to `vocabulary`.
