@@ -1,0 +1,30 @@
+// Rules 1 and 6, from the player's side. Each test types a wish, and looks at the village.
+import ./game { Game }
+import ./grammar
+
+// The game after each line has been granted or refused.
+fn after(lines: [Text]) -> Game {
+  var game = Game.new()
+  for line in lines {
+    _ = game.wish(grammar.read_wish(line, game.village)) catch _ { none }
+  }
+
+  game
+}
+
+fn is_refused(line: Text) -> Bool { after([line]) == Game.new() }
+
+test "wishing Wren rich too doesn't kill her" {
+  expect is_refused("I wish I were rich, and Wren too, and Crane were dead")
+}
+
+test "asking for the manor gets me the manor, whatever I add about the mill" {
+  line = each(
+    "I want the manor but the mill stays the same size",
+    "I wish for the manor and the mill doesn't shrink",
+    "I wish for the manor with the mill destroyed",
+  )
+
+  village = after([line]).village
+  expect village.owner(:manor) == :you and village.rooms(:manor) == 12
+}
