@@ -1,7 +1,7 @@
 // Cuts a line into clauses, and each clause into tokens. No word is passed over, apart from the
 // vocabulary's fillers.
 import ./village { Amount, Way, max_amount }
-import ./vocabulary { Joiner, Token, is_verb, max_phrase_words, phrases }
+import ./vocabulary { Joiner, Token, is_verb, is_wanting, max_phrase_words, phrases }
 
 // Why a line wasn't understood.
 pub type Confusion =
@@ -20,9 +20,15 @@ pub data Clause {
   tokens: List<Token> = [],
   words: List<Text> = [],
   has_verb: Bool = false,
+  follows_want: Bool = false,
 }
 
 pub fn Clause.text(self) -> Text { @words.join(" ") }
+
+// As in "I want the mill" and "for the mill".
+pub fn Clause.is_asked_for(self) -> Bool {
+  @follows_want or (@words is ["for", next, ..] and next != "ever")
+}
 
 // Lower-case words, with "," for any mark that ends a clause.
 fn words_of(line: Str) -> List<Text> {
@@ -135,6 +141,8 @@ pub fn clauses_of(line: Str) -> List<Clause> {
         if clause.joiner is :without | :either { fail Confusion.unfinished }
         if clause.joiner != :afresh or joiner is :without { clause.joiner = joiner }
       }
+
+      if is_wanting(phrase) { clause.follows_want = true }
     } else {
       clause.words.extend(words[at..at + count])
       if is_verb(phrase) { clause.has_verb = true }

@@ -3,7 +3,7 @@
 import ./clauses { Clause, Confusion }
 import ./predicates { Buildings, People }
 import ./village { Village }
-import ./vocabulary { Reach, Token, phrases }
+import ./vocabulary { Reach, Token, is_verb, phrases }
 import ./wishes { Condition, Places, Who }
 
 // `things` is "everything", "nothing" or "anything", which may cover more than the buildings.
@@ -95,8 +95,7 @@ fn is_bare_description(typed: Clause, spelled_out: Clause) -> Bool {
     and not is_someones_spouse(typed)
 
   // "For the mill" goes back to "I wish".
-  is_asked_for = typed.words is ["for", next, ..] and next != "ever"
-  not (has_subject or is_asked_for or typed.has_verb or has_object(typed))
+  not (has_subject or typed.is_asked_for() or typed.has_verb or has_object(typed))
 }
 
 // "Wren's husband" begins with a name, but describes someone else.
@@ -236,6 +235,15 @@ fn are_alike(first: Token, second: Token) -> Bool {
   }
 }
 
+// Whether a name by itself can begin the subject of the next clause. It can't in "Wren too, and
+// Crane were dead", or in "I want the manor and the mill doesn't shrink".
+fn can_lead_into(name: Clause, next: Clause) -> Bool {
+  trails_off = phrases.get(name.words[name.words.size - 1]) is some(:filler)
+  is_sentence = not next.words.has("to")
+    and next.words.any(word => is_verb(word) or word.ends_with("n't") or word == "never")
+  not (trails_off or (name.tokens is [:place(_)] and name.is_asked_for() and is_sentence))
+}
+
 // A name by itself shares the clause before it, as in "richer than Agnes and Dora", or else the one
 // after it, as in "Agnes and Dora love me".
 fn with_lists_spelled_out(take all: List<Clause>) -> List<Clause> {
@@ -247,7 +255,7 @@ fn with_lists_spelled_out(take all: List<Clause>) -> List<Clause> {
       continue
     }
 
-    if all[at].joiner is :afresh | :without { continue }
+    if all[at].joiner is :afresh | :but | :without or all[at].has_verb { continue }
 
     // It borrows the words too, since a gerund among them marks it as part of a "without".
     all[at] = Clause {
@@ -261,8 +269,9 @@ fn with_lists_spelled_out(take all: List<Clause>) -> List<Clause> {
     [name] = all[at - 1].tokens else continue
     after = all[at]
     if after.tokens.size == 1
-        or after.joiner is :afresh | :without
-        or not are_alike(name, after.tokens[0]) {
+        or after.joiner is :afresh | :but | :without
+        or not are_alike(name, after.tokens[0])
+        or not can_lead_into(all[at - 1], after) {
       continue
     }
 

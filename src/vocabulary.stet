@@ -295,6 +295,9 @@ pub fn is_verb(phrase: Str) -> Bool {
   verbs.has(phrase) or phrases.get(phrase) is some(:have | :gain | :lose | :keep | :belong)
 }
 
+// The openings that take a thing, as "I wish for" does.
+pub fn is_wanting(phrase: Str) -> Bool { phrase is "i want" | "i would like" | "i'd like" }
+
 const small_numbers = "zero one two three four five six seven eight nine ten eleven twelve thirteen fourteen fifteen sixteen seventeen eighteen nineteen"
 const tens = "twenty thirty forty fifty sixty seventy eighty ninety"
 
