@@ -28,3 +28,13 @@ test "asking for the manor gets me the manor, whatever I add about the mill" {
   village = after([line]).village
   expect village.owner(:manor) == :you and village.rooms(:manor) == 12
 }
+
+test "wishing to stay young without stealing doesn't bind me to be over 25" {
+  village = after(["I wish I were rich without stealing while staying young"]).village
+  expect village.amount(:you, :age) == 25
+}
+
+test "wishing for Bram's liking without stealing doesn't lose it" {
+  village = after(["I wish I were rich without stealing, with Bram liking me"]).village
+  expect village.amount(:you, :coins) == 200 and village.amount(:bram, :fondness) == 7
+}
