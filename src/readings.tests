@@ -2,6 +2,7 @@
 // granted with every proof intact. Each test crosses a whole kind of wording with what it means.
 import ./grammar
 import ./village { Village }
+import ./vocabulary { phrases }
 import ./wishes { Condition }
 
 const start = Village.new()
@@ -55,4 +56,38 @@ test "names that are only joined share a clause" {
       "Make the mill and the inn bigger",
     )
   ) == both
+}
+
+test "but, while, with and their like end a without" {
+  (denial, banned) = each(("stealing", "nothing is stolen"), ("Wren dying", "Wren doesn't die"))
+  for joiner, token in phrases {
+    if token != :joiner(:but) { continue }
+    for next in [
+      "staying young",
+      "being wise",
+      "keeping my looks",
+      "borrowing",
+      "Bram liking me",
+      "nobody leaving",
+      "the mill growing",
+    ] {
+      expect heard("I wish I were rich without {denial} {joiner} {next}")
+        == apart(["I were rich", banned, next])
+    }
+  }
+}
+
+test "a whole sentence ends a without, whatever words it has" {
+  subject = each("I am", "I'm", "I were getting", "Crane is", "Crane keeps", "the mill was")
+  for phrase, token in phrases {
+    if token is :joiner(_) or heard("I wish {subject} {phrase}") is none { continue }
+    expect heard("I wish I were rich without stealing and {subject} {phrase}")
+      == apart(["I were rich without stealing", "{subject} {phrase}"])
+  }
+}
+
+test "a without goes on over a verb that a gerund governs" {
+  next = each("having to be old", "losing my own looks", "anyone being made to get poorer")
+  expect heard("I wish I were rich without stealing and {next}")
+    == apart(["I were rich without stealing", "I were rich without {next}"])
 }
