@@ -3,7 +3,7 @@
 import ./clauses { Clause, Confusion }
 import ./predicates { Buildings, People }
 import ./village { Village }
-import ./vocabulary { Reach, Token, is_verb, phrases }
+import ./vocabulary { Reach, Token, is_auxiliary, is_verb, phrases }
 import ./wishes { Condition, Places, Who }
 
 // `things` is "everything", "nothing" or "anything", which may cover more than the buildings.
@@ -132,13 +132,15 @@ fn leads_to_or(rest: [Clause]) -> Bool {
   rest.first_where(clause => clause.joiner != :comma)?.joiner == :either
 }
 
-// "without theft, killing anyone or debt" is one list, and "without theft, and I am rich" isn't.
+// "without theft, killing anyone or debt" is one list, and "without theft, and I am getting
+// rich" isn't.
 fn continues_without(clause: Clause) -> Bool {
   if clause.joiner is :either { return true }
-  if clause.joiner is :afresh { return false }
+  if clause.joiner is :afresh | :but { return false }
+  verb = clause.words.first_where(word => is_auxiliary(word) or is_gerund(word))
+  if verb is some(word) { return is_gerund(word) }
   clause.tokens
-      is [:theft | :harm | :event(_) | :noun(:debt) | :adjective(:debt, :comparative, :up)]
-    or clause.words.any(word => is_gerund(word))
+    is [:theft | :harm | :event(_) | :noun(:debt) | :adjective(:debt, :comparative, :up)]
 }
 
 fn is_gerund(word: Str) -> Bool {

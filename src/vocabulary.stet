@@ -295,6 +295,12 @@ pub fn is_verb(phrase: Str) -> Bool {
   verbs.has(phrase) or phrases.get(phrase) is some(:have | :gain | :lose | :keep | :belong)
 }
 
+// The words that make a sentence of a gerund or a participle, as in "Wren is leaving".
+pub fn is_auxiliary(word: Str) -> Bool {
+  word is "am" | "i'm" | "is" | "are" | "was" | "were" | "will" | "would"
+    or word is "get" | "gets" | "got" | "keep" | "keeps" | "kept"
+}
+
 // The openings that take a thing, as "I wish for" does.
 pub fn is_wanting(phrase: Str) -> Bool { phrase is "i want" | "i would like" | "i'd like" }
 
