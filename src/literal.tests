@@ -38,3 +38,14 @@ test "wishing for Bram's liking without stealing doesn't lose it" {
   village = after(["I wish I were rich without stealing, with Bram liking me"]).village
   expect village.amount(:you, :coins) == 200 and village.amount(:bram, :fondness) == 7
 }
+
+test "wishing to banish Crane and own the mill doesn't give Crane the mill" {
+  village = after(["I wish to banish Crane and own the mill"]).village
+  expect village.fate(:crane) == :exiled and village.owner(:mill) == :you
+}
+
+test "what I ask for after a wish about Wren is for me" {
+  expect after(["I wish Wren loved me and for the manor"]).village.owner(:manor) == :you
+}
+
+test "wishing to die for Wren doesn't kill her" { expect is_refused("I wish to die for Wren") }
