@@ -91,3 +91,51 @@ test "a without goes on over a verb that a gerund governs" {
   expect heard("I wish I were rich without stealing and {next}")
     == apart(["I were rich without stealing", "I were rich without {next}"])
 }
+
+test "whoever a deed is done to isn't the subject of what follows" {
+  victim = each("Crane", "my neighbors", "nobody")
+  (next, meant) = each(("be rich", "I were rich"), ("own the mill", "I owned the mill"))
+  for deed, token in phrases {
+    if token is :joiner(_) or heard("I wish to {deed} {victim}") is none { continue }
+    expect heard("I wish to {deed} {victim} and {next}") == apart(["to {deed} {victim}", meant])
+  }
+}
+
+test "what I go on to ask for is for me, whoever came before" {
+  first = each(
+    "Wren loved me",
+    "Wren were married to me",
+    "nobody dies",
+    "for Crane's death",
+    "everyone were wise",
+    "the mill were small",
+  )
+
+  joiner = each("and", ",")
+  for next in ["for the manor", "for 100 coins", "to be young", "not to be old", "a big house"] {
+    expect heard("I wish {first} {joiner} {next}") == apart([first, next])
+  }
+}
+
+test "a neighbor stays the subject of a clause that goes on from hers" {
+  expect heard(
+    each(
+      "I wish Wren owned the mill and had 100 coins",
+      "I wish Wren had the mill and 100 coins",
+      "I wish Wren had 100 coins and the mill",
+      "I wish Wren owned the mill, with 100 coins",
+      "I want Wren to own the mill and to have 100 coins",
+    )
+  ) == apart(["Wren owned the mill", "Wren had 100 coins"])
+  expect heard("I wish Wren were mayor with gold") == apart(["Wren were mayor and rich"])
+  expect heard("I wish Wren good health and wealth") == apart(["Wren were healthy and rich"])
+}
+
+test "nobody is the object of dying or leaving" {
+  for phrase, token in phrases {
+    if token is not :event(:dead | :exiled) { continue }
+    takes_object =
+      ["kill", "murder", "death", "exil", "banish"].any(stem => phrase.starts_with(stem))
+    expect (heard("I wish to {phrase} Wren") is not none) == takes_object
+  }
+}
