@@ -3,14 +3,20 @@
 import ./clauses { Clause, Confusion }
 import ./predicates { Buildings, People }
 import ./village { Village }
-import ./vocabulary { Reach, Token, is_auxiliary, is_verb, phrases }
+import ./vocabulary { Reach, Token, is_auxiliary, is_verb, phrases, takes_no_object }
 import ./wishes { Condition, Places, Who }
 
 // `things` is "everything", "nothing" or "anything", which may cover more than the buildings.
 type Subject = people(Who) | buildings(Places) | things | somebody
 
 // How a clause was read. `is_nobody` is for a subject that denies, such as nobody or nothing.
-data Reading { subject: Subject, is_nobody: Bool = false, negation: Reach? = none }
+data Reading {
+  subject: Subject,
+  is_nobody: Bool = false,
+  negation: Reach? = none,
+  is_object: Bool = false,       // the Crane of "banish Crane"
+  has_infinitive: Bool = false,  // the Wren of "I want Wren to be rich"
+}
 
 const player = Reading { subject: :people(:just(:you)) }
 
@@ -21,14 +27,16 @@ pub fn read_wish(line: Str, village: Village) -> List<Condition> {
   typed = clauses.clauses_of(line)
   all = with_lists_spelled_out(typed)
   for at, clause in all {
-    if clause.joiner is :afresh { main = player }
     if clause.joiner is :either and not was_denied { fail Confusion.offers_a_choice }
     is_without = clause.joiner is :without or (is_without and continues_without(clause))
+    if clause.joiner is :afresh or (not is_without and turns_to_me(all[at - 1], clause, main)) {
+      main = player
+    }
 
     if clause.joiner is :without { doer = none }
     if is_without and subject_of(clause.tokens[0]) is some(leading) { doer = leading.subject }
 
-    (named, predicate) = take_subject(clause.tokens)
+    (named, predicate) = take_subject(clause)
     rest = predicate.filter(token => token is not :negation(_))
     var reading = named else if is_without { implied_by_without(rest, doer, main) } else { main }
 
@@ -61,10 +69,35 @@ pub fn read_wish(line: Str, village: Village) -> List<Condition> {
     said = conditions_of(reading.subject, was_denied, rest, village)
       else fail Confusion.unclear(clause.text())
     for condition in said { conditions.push_unique(condition) }
-    if not is_without { main = reading }
+    if not is_without { main = carried_on(main, reading) }
   }
 
   conditions
+}
+
+// What the next clause inherits. "Banish Crane and own the mill" doesn't go on about Crane, though
+// "a bigger mill with 9 rooms" does go on about the mill.
+fn carried_on(main: Reading, take reading: Reading) -> Reading {
+  is_victim = reading.is_object and reading.subject is :people(_)
+  if is_victim { Reading { ..main, negation: reading.negation } } else { reading }
+}
+
+// Whether a clause goes back to "I wish", and not to the subject before it, as "for the manor",
+// "to be rich" and "100 coins" each do after "Wren loved me and".
+fn turns_to_me(before: Clause, clause: Clause, main: Reading) -> Bool {
+  if main.subject == player.subject or clause.joiner is :either { return false }
+  if clause.is_asked_for() { return true }
+  if clause.words is ["to", ..] | ["not" | "never", "to", ..] { return not main.has_infinitive }
+  is_thing = not clause.has_verb
+    and clause.tokens is [:noun(_)] | [:number(_), :noun(_)] | [:place(_)] | [:size(_, _), :house]
+  is_thing and clause.joiner is :also | :comma and not lists_things(before)
+}
+
+// Whether another thing could be added, as it can to "Wren had the mill" or "Wren good health".
+fn lists_things(clause: Clause) -> Bool {
+  clause.tokens is [:place(_)] or clause.tokens.any(token => {
+    token is :have | :gain | :keep | :lose | :noun(_) | :house | :adjective(:health, :plain, :up)
+  })
 }
 
 // A number by itself is an age in "I wish to be 25", but not in "I wish for 100".
@@ -181,14 +214,21 @@ fn subject_of(token: Token) -> Reading? {
 
 // The subject comes first, or else after a verb that's done to it: "killing anyone" is read as
 // "anyone is killed".
-fn take_subject(tokens: [Token]) -> (Reading?, List<Token>) {
-  if tokens.size > 1 and subject_of(tokens[0]) is some(reading) { return (reading, tokens[1..]) }
+fn take_subject(clause: Clause) -> (Reading?, List<Token>) {
+  tokens = clause.tokens[..]
+  if tokens.size > 1 and subject_of(tokens[0]) is some(reading) {
+    has_infinitive =
+      clause.words.find("to") is some(at) and clause.words[at + 1..] is not ["me", ..]
+    return (Reading { ..reading, has_infinitive }, tokens[1..])
+  }
+
   if tokens is [:place(_)] { return (none, [:have] + tokens) }  // "I wish for the mill."
   verb_at = if tokens[0] is :negation(_) { 1 } else { 0 }
   if tokens.size == verb_at + 2
       and is_done_to_someone(tokens[verb_at])
+      and not clause.words.any(word => takes_no_object(word))
       and subject_of(tokens[verb_at + 1]) is some(reading) {
-    return (reading, tokens[..=verb_at])
+    return (Reading { ..reading, is_object: true }, tokens[..=verb_at])
   }
 
   (none, tokens)

@@ -301,6 +301,11 @@ pub fn is_auxiliary(word: Str) -> Bool {
     or word is "get" | "gets" | "got" | "keep" | "keeps" | "kept"
 }
 
+// Dying and leaving share their tokens with killing and banishing, but aren't done to anyone.
+pub fn takes_no_object(word: Str) -> Bool {
+  word is "die" | "dies" | "died" | "dying" | "leave" | "leaves" | "left" | "leaving" | "away"
+}
+
 // The openings that take a thing, as "I wish for" does.
 pub fn is_wanting(phrase: Str) -> Bool { phrase is "i want" | "i would like" | "i'd like" }
 
