@@ -49,3 +49,13 @@ test "what I ask for after a wish about Wren is for me" {
 }
 
 test "wishing to die for Wren doesn't kill her" { expect is_refused("I wish to die for Wren") }
+
+test "Crane isn't exiled by the wish that he's in the village" {
+  line = each(
+    "I wish Crane were alive and still in the village, and I were the richest",
+    "I wish I were the richest with Crane alive in the village",
+  )
+
+  game = after([line])
+  expect game.fingers_left() == 7 and game.village.is_resident(:crane)
+}
