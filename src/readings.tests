@@ -1,5 +1,6 @@
 // Laws of how English is read. The claims begin where the reading ends, so a wish that's misread is
 // granted with every proof intact. Each test crosses a whole kind of wording with what it means.
+import ./changes { Change, Removal }
 import ./grammar
 import ./village { Village }
 import ./vocabulary { phrases }
@@ -138,4 +139,37 @@ test "nobody is the object of dying or leaving" {
       ["kill", "murder", "death", "exil", "banish"].any(stem => phrase.starts_with(stem))
     expect (heard("I wish to {phrase} Wren") is not none) == takes_object
   }
+}
+
+fn with_crane_removed(removal: Removal) -> Village {
+  Change.remove(:crane, removal).applied_to(start) else panic("it's possible")
+}
+
+test "no wish that puts Crane in the village is true once he's gone" {
+  place = each("in the village", "in town", "in Nether Mallow")
+  gone = with_crane_removed(each(Removal.all))
+  for words in ["", "still", "alive", "human", "rich", "old and", "old, still", "staying alive"] {
+    for ending in ["", ".", " and Dora were wise", ", but I were alive"] {
+      conditions = grammar.read_wish("I wish Crane were {words} {place}{ending}", start)
+      expect conditions.all(condition => condition.holds(start, start))
+      expect not conditions.all(condition => condition.holds(start, gone))
+    }
+  }
+}
+
+test "in the village adds nothing where it only says among whom" {
+  for wish in [
+    "I were the richest man",
+    "Wren were wiser than anyone",
+    "Wren had the biggest house",
+    "I were loved by everyone",
+    "I were popular",
+    "nobody dies",
+    "Crane were back",
+    "Crane stays",
+  ] {
+    expect heard("I wish {wish} in the village") == apart([wish])
+  }
+
+  expect heard("I wish someone in the village loved me") is none
 }
