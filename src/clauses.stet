@@ -101,7 +101,21 @@ fn is_continued_by(high: Int, low: Int) -> Bool {
   20 <= high < 1000 and ((high % 10 == 0 and low < 10) or (high % 100 == 0 and low < 100))
 }
 
+// Whether "in the village" would say where someone is, as it does after "Wren were alive". After
+// "the richest" or "everyone", it adds nothing.
+fn awaits_a_place(tokens: [Token]) -> Bool {
+  tokens is not [.., :keep] and tokens.all(token => {
+    token is :who(:just(_))
+      | :somebody
+      | :negation(_)
+      | :keep
+      | :free_of(_)
+      | :adjective(_, :plain, _)
+  })
+}
+
 fn Clause.add(edit self, token: Token) {
+  if token is :here and not awaits_a_place(@tokens) { return }
   if @tokens.last() is some(last) and fused(last, token) is some(both) {
     _ = @tokens.pop()
     @add(both)

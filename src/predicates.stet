@@ -91,6 +91,13 @@ fn rival_of(token: Token) -> Standard<Person>? {
 }
 
 pub fn about_people(people: People, tokens: [Token], village: Village) -> List<Condition>? {
+  if tokens is [.., :here] {
+    resides = try people.only_if_affirmed(people.each(person => :has_fate(person, :resident)))
+    said = tokens.filter(token => token != :here)
+    if said.is_empty() { return resides }
+    return (try about_people(people, said, village)) + resides
+  }
+
   // "my" and "their" add nothing if they agree with the subject.
   possessive: Token = if people.who == :just(:you) { :my } else { :their }
   rest = tokens.filter(token => token != possessive)

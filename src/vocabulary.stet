@@ -62,6 +62,7 @@ pub type Token =
   | state(Fate)    // being dead
   | event(Fate)    // dying
   | free_of(Fate)  // being alive
+  | here           // in the village
   | harm
   | theft
   | vague
@@ -77,10 +78,8 @@ const entries: List<(Text, Token)> = [
     "do|does|did|would|will|could|can|shall|should|may|must|has to|having to|turned|turns|turning",
     :filler,
   ),
-  (
-    "in the village|in the whole village|of the village|in town|in nether mallow|village's|of all",
-    :filler,
-  ),
+  ("of the village|village's|of all", :filler),
+  ("in the village|in the whole village|in town|in nether mallow", :here),
   ("i wish|wish|i want|i would like|i'd like|make|let", :joiner(:afresh)),
   (",", :joiner(:comma)),
   ("and", :joiner(:also)),
