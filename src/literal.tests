@@ -59,3 +59,13 @@ test "Crane isn't exiled by the wish that he's in the village" {
   game = after([line])
   expect game.fingers_left() == 7 and game.village.is_resident(:crane)
 }
+
+test "wishing for no killing doesn't get Crane killed" {
+  game = after(["I wish I were richer than Crane {each("with no killing", "but don't kill")}"])
+  expect game.fingers_left() == 7 and game.village.fate(:crane) != :dead
+}
+
+test "the mill is a building" {
+  game = after(["I wish I owned a house bigger than the mill without shrinking a building"])
+  expect game.village.rooms(:mill) == 6
+}
