@@ -173,3 +173,45 @@ test "in the village adds nothing where it only says among whom" {
 
   expect heard("I wish someone in the village loved me") is none
 }
+
+test "no to a deed that names no victim protects all that a without does" {
+  wish = each("I were rich", "Wren were rich", "my house were big")
+  for deed, token in phrases {
+    is_noun = deed.words().any(word => word.ends_with("ing"))
+      or deed is "death" | "deaths" | "murder" | "exile" | "harm" | "dogs" | "spaniels"
+    if not is_noun or token is not :event(_) | :harm | :size(_, _) | :ruined { continue }
+    for no in ["with no", "and no", ", no"] {
+      expect heard("I wish {wish} {no} {deed}") == apart(["{wish} without {deed}"])
+    }
+  }
+}
+
+test "what I'm not to do protects everyone, and what's not to befall me protects me" {
+  for (words, meant) in [
+    ("but don't kill", "nobody dies"),
+    ("and I never murder", "nobody dies"),
+    ("without me banishing", "nobody leaves"),
+    ("and do no harm", "nobody is harmed"),
+    ("with no killing or leaving", "nobody dies or leaves"),
+    ("and never die", "I don't die"),
+    ("and I am not killed", "I don't die"),
+    ("without killing me", "I don't die"),
+    ("without Wren's murder", "Wren doesn't die"),
+  ] {
+    expect heard("I wish I were rich {words}") == apart(["I were rich", meant])
+  }
+}
+
+test "a building that mustn't be altered is never just mine" {
+  for deed, token in phrases {
+    if token is not :size(:comparative, _) | :ruined | :altered { continue }
+    for words in [
+      "without {deed} X building",
+      "without X house {deed}",
+      "but don't {deed} X house",
+    ] {
+      conditions = heard("I wish I were rich {words.replace("X", "a")}") else continue
+      expect heard("I wish I were rich {words.replace("X", "any")}") == conditions
+    }
+  }
+}
