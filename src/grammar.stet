@@ -3,7 +3,7 @@
 import ./clauses { Clause, Confusion }
 import ./predicates { Buildings, People }
 import ./village { Village }
-import ./vocabulary { Reach, Token, is_auxiliary, is_verb, phrases, takes_no_object }
+import ./vocabulary { Reach, Token, is_auxiliary, is_deed, is_verb, phrases, takes_no_object }
 import ./wishes { Condition, Places, Who }
 
 // `things` is "everything", "nothing" or "anything", which may cover more than the buildings.
@@ -66,7 +66,8 @@ pub fn read_wish(line: Str, village: Village) -> List<Condition> {
       fail Confusion.unclear(clause.text())
     }
 
-    said = conditions_of(reading.subject, was_denied, rest, village)
+    victims = if was_denied { unnamed_victims(clause, reading) } else { none }
+    said = conditions_of(victims else reading.subject, was_denied, rest, village)
       else fail Confusion.unclear(clause.text())
     for condition in said { conditions.push_unique(condition) }
     if not is_without { main = carried_on(main, reading) }
@@ -196,6 +197,21 @@ fn implied_by_without(predicate: [Token], doer: Subject?, main: Reading) -> Read
   }
 
   Reading { subject }
+}
+
+// "No killing" and "I don't kill" name no victim, and so protect everyone.
+fn unnamed_victims(clause: Clause, reading: Reading) -> Subject? {
+  is_open = clause.words.any(word => {
+    is_deed(word) or (is_gerund(word) and reading.negation == :own_clause)
+  })
+
+  doer = clause.tokens[..clause.tokens.size - 1]
+  if not is_open or not doer.all(token => token is :negation(_) | :who(:just(:you))) { return none }
+  match clause.tokens[doer.size] {
+    :event(_) | :harm => :people(:everyone)
+    :size(_, _) | :ruined => :buildings(:every_building)
+    else => none
+  }
 }
 
 fn subject_of(token: Token) -> Reading? {

@@ -239,6 +239,8 @@ fn about_property(people: People, tokens: [Token], village: Village) -> List<Con
     [:lose, :place(place)] if denied => owning(who, place, village)
     [:have | :gain, :all_buildings | :everything] if not denied and who is :just(person) =>
       Building.all.map(building => Condition.owns(person, building))
+    // "Without shrinking a building" isn't about the subject's own.
+    [:size(:comparative, _) | :ruined | :altered, :house] | [:house, ..] if denied => none
     else => {
       // "I own a house bigger than the mill" says that my house is bigger than the mill.
       at = try tokens.find(:house)

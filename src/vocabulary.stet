@@ -305,6 +305,13 @@ pub fn takes_no_object(word: Str) -> Bool {
   word is "die" | "dies" | "died" | "dying" | "leave" | "leaves" | "left" | "leaving" | "away"
 }
 
+// These tell of a deed and leave its victim open, where "killed" or "dies" makes it the subject.
+pub fn is_deed(word: Str) -> Bool {
+  word is "kill" | "killing" | "murder" | "murdering" | "death" | "deaths" | "dogs" | "spaniels"
+    or word is "exile" | "exiling" | "banish" | "banishing" | "transforming"
+    or word is "harm" | "harming" | "hurting" | "destroy" | "destroying"
+}
+
 // The openings that take a thing, as "I wish for" does.
 pub fn is_wanting(phrase: Str) -> Bool { phrase is "i want" | "i would like" | "i'd like" }
 
