@@ -69,3 +69,12 @@ test "the mill is a building" {
   game = after(["I wish I owned a house bigger than the mill without shrinking a building"])
   expect game.village.rooms(:mill) == 6
 }
+
+test "nobody else, after a wish about Wren, doesn't leave me to be robbed" {
+  game = after(["I wish Wren had 10 coins and nobody else gets poorer"])
+  expect game.village.amount(:you, :coins) == 12
+}
+
+test "wishing her the richest doesn't make me the richest" {
+  expect is_refused("I wish Wren loved me and I want her to be the richest")
+}
