@@ -215,3 +215,31 @@ test "a building that mustn't be altered is never just mine" {
     }
   }
 }
+
+test "else and we are read only where they can't mean a neighbor who came before" {
+  for group, token in phrases {
+    if token is not :who(_) | :none_of(_) | :any_of(_) { continue }
+    joiner = if token is :any_of(_) { "without" } else { "and" }
+    depends = group.ends_with(" else") or group == "we"
+    expect heard("I wish I were wise {joiner} {group} getting poorer") is not none
+    for first in ["Wren were wise", "Wren and I were wise", "to banish Crane"] {
+      expect (heard("I wish {first} {joiner} {group} getting poorer") is none) == depends
+    }
+  }
+}
+
+test "his, her and their are never skipped" {
+  pronoun = each("his", "her", "their")
+  for phrase, _ in phrases {
+    expect heard("I wish Wren loved me and make {pronoun} the {phrase}") is none
+  }
+}
+
+test "he is never a woman, and she is never a man" {
+  (name, is_man) =
+    each(("Agnes", false), ("Bram", true), ("Crane", true), ("Dora", false), ("Wren", false))
+  for pronoun in ["he", "him", "she"] {
+    expect heard("I wish {name} were poor and {pronoun} gone")
+      == if is_man == (pronoun != "she") { apart(["{name} were poor and gone"]) } else { none }
+  }
+}
