@@ -84,7 +84,7 @@ fn fused(first: Token, second: Token) -> Token? {
     (:amount(degree, way), :noun(quality)) => :adjective(quality, degree, way)
     (:amount(degree, way), :rooms) => :size(degree, way)
     (:adjective(_, _, _), :person) => first
-    (:their, :adjective(_, :superlative, _)) => second
+    (:its, :adjective(_, :superlative, _)) => second
     (:who(:just(person)), :house) if person != :you => :place(:home(person))
     (:who(:just(person)), :place(:named(_))) if person != :you => second
     (:number(count), :scale(scale)) if count < 1000 => {
@@ -127,12 +127,15 @@ fn Clause.add(edit self, token: Token) {
 // A pronoun is understood only if there's just one neighbor, or one building, that it could mean.
 fn antecedent(pronoun: Token, mentioned: [Token]) -> Token? {
   candidates = mentioned.filter(token => {
-    is_neighbor = token is :who(:just(person)) and person != :you
-    if pronoun is :he_or_she { is_neighbor } else { token is :place(_) | :house }
+    if pronoun is :he | :she { is_neighbor(token) } else { token is :place(_) | :house }
   })
 
-  if candidates is [only] and only != :house { only } else { none }
+  [only] = candidates else return none
+  if only is :who(:just(person)) and (person.them == "her") != (pronoun is :she) { return none }
+  if only != :house { only } else { none }
 }
+
+fn is_neighbor(token: Token) -> Bool { token is :who(:just(person)) and person != :you }
 
 pub fn clauses_of(line: Str) -> List<Clause> {
   words = words_of(line)
@@ -147,6 +150,12 @@ pub fn clauses_of(line: Str) -> List<Clause> {
     (token, count) = first_token(words[at..])
     phrase = words[at..at + count].join(" ")
     if token is :vague { fail Confusion.too_vague(phrase) }
+
+    // "We" is the whole village, unless it could be just me and a neighbor.
+    if phrase == "we" and mentioned.any(name => is_neighbor(name)) {
+      fail Confusion.unclear(phrase)
+    }
+
     if token is :joiner(joiner) {
       if not clause.tokens.is_empty() {
         clauses.push(replace(edit clause, Clause { joiner }))
@@ -160,7 +169,7 @@ pub fn clauses_of(line: Str) -> List<Clause> {
     } else {
       clause.words.extend(words[at..at + count])
       if is_verb(phrase) { clause.has_verb = true }
-      if token is :he_or_she | :that_building {
+      if token is :he | :she | :that_building {
         clause.add(antecedent(token, mentioned) else fail Confusion.unclear(words[at]))
       } else if token != :filler {
         // "I wish Wren the manor" doesn't speak of Wren's manor.

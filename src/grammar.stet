@@ -23,7 +23,7 @@ const player = Reading { subject: :people(:just(:you)) }
 pub fn read_wish(line: Str, village: Village) -> List<Condition> {
   var conditions = List<Condition>(), main = player, is_without = false, was_denied = false
   var doer: Subject? = none  // the "anyone" of "without anyone leaving or getting poorer"
-  var denial_may_go_on = false
+  var denial_may_go_on = false, was_about_a_neighbor = false
   typed = clauses.clauses_of(line)
   all = with_lists_spelled_out(typed)
   for at, clause in all {
@@ -66,6 +66,12 @@ pub fn read_wish(line: Str, village: Village) -> List<Condition> {
       fail Confusion.unclear(clause.text())
     }
 
+    // "Nobody else" leaves me out, which is wrong after "Wren were rich and".
+    if reading.subject is :people(:others) and clause.words.has("else") and was_about_a_neighbor {
+      fail Confusion.unclear(clause.text())
+    }
+
+    if reading.subject is :people(:just(person)) and person != :you { was_about_a_neighbor = true }
     victims = if was_denied { unnamed_victims(clause, reading) } else { none }
     said = conditions_of(victims else reading.subject, was_denied, rest, village)
       else fail Confusion.unclear(clause.text())

@@ -290,7 +290,7 @@ pub fn about_buildings(
     [:lose, :number(count), :rooms] if not denied => buildings.measure(:at_most, :before(-count))
     [:gain, :rooms] => buildings.measure(:above, :before(0))
     [:lose, :rooms] => buildings.measure(:below, :before(0))
-    [:keep, :rooms] | [:keep, :their, :rooms] if not denied =>
+    [:keep, :rooms] | [:keep, :its | :their, :rooms] if not denied =>
       buildings.measure(:at_least, :before(0))
     [:have | :gain | :keep, ..] => about_size(buildings, tokens[1..])
     [:place(:home(:you))] | [:belong, :who(:just(:you))] if not denied and places is :one(place) =>

@@ -21,10 +21,12 @@ pub type Token =
   | any_of(Who)
   | somebody
   | person  // as in "the richest man"
-  | he_or_she
+  | he
+  | she
   | that_building
   | my
   | their
+  | its
   | place(Place)
   | house
   | all_buildings
@@ -108,10 +110,12 @@ const entries: List<(Text, Token)> = [
   ("anyone else|anybody else|any neighbor|any neighbour", :any_of(:others)),
   ("someone|somebody", :somebody),
   ("person|man|woman|resident|villager|soul", :person),
-  ("he|she|him", :he_or_she),
+  ("he|him", :he),
+  ("she", :she),
   ("it", :that_building),
   ("my|my own", :my),
-  ("his|her|their|its", :their),
+  ("his|her|their", :their),
+  ("its", :its),
 
   ("cottage|my cottage", :place(:named(:cottage))),
   ("mill", :place(:named(:mill))),
