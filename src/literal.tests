@@ -78,3 +78,21 @@ test "nobody else, after a wish about Wren, doesn't leave me to be robbed" {
 test "wishing her the richest doesn't make me the richest" {
   expect is_refused("I wish Wren loved me and I want her to be the richest")
 }
+
+test "wishing to keep my age doesn't age me" {
+  expect after(["I wish I were wise and kept my age"]).village.amount(:you, :age) == 34
+}
+
+test "a mill that keeps its size doesn't grow later" {
+  game = after(["I wish the mill keeps its size", "I wish the mill were bigger"])
+  expect game.village.rooms(:mill) == 6 and game.fingers_left() == 7
+}
+
+test "wishing that nobody else comes back sends nobody away" {
+  game = after(["I wish I were the richest", "I wish nobody else comes back"])
+  expect game.village.neighbors() == [:agnes, :bram, :dora, :wren]
+}
+
+test "wishing not to lose the mill doesn't take it from Agnes" {
+  expect after(["I wish I were rich and I don't lose the mill"]).village.owner(:mill) == :agnes
+}
