@@ -243,3 +243,41 @@ test "he is never a woman, and she is never a man" {
       == if is_man == (pronoun != "she") { apart(["{name} were poor and gone"]) } else { none }
   }
 }
+
+// Whether the line would be true if he did nothing.
+fn is_true_already(line: Str, village: Village = start) -> Bool? {
+  (try heard(line, village)).all(condition => condition.holds(village, village))
+}
+
+test "to keep something is never to have it change" {
+  keeper = each("I keep my", "Bram keeps his", "the mill keeps its", "all houses keep their")
+  for phrase, _ in phrases {
+    conditions = heard("I wish {keeper} {phrase}") else continue
+    for condition in conditions {
+      if condition is :compares(_, _, _, :before(_)) | :measures(_, _, :before(_)) {
+        expect condition.holds(start, start)
+      }
+    }
+  }
+}
+
+test "a size is kept both ways" {
+  expect heard("I wish the mill keeps its size") == apart(["the mill doesn't change"])
+  expect heard("I wish all houses kept their size") == apart(["no building changes"])
+}
+
+test "a wish that something isn't lost, or doesn't befall anyone, is met by doing nothing" {
+  for phrase, token in phrases {
+    for loser in ["I don't lose", "I don't lose my", "Wren doesn't lose", "nobody loses their"] {
+      expect is_true_already("I wish {loser} {phrase}") != false
+    }
+
+    if vocabulary.is_verb(phrase) or token is :event(_) {
+      for group in ["nobody", "no neighbor"] {
+        expect is_true_already("I wish {group} {phrase}") != false
+      }
+    }
+  }
+
+  expect heard("I wish I owned the mill and never lost it") == apart(["I owned the mill"])
+}
