@@ -75,7 +75,19 @@ pub fn read_wish(line: Str, village: Village) -> List<Condition> {
     victims = if was_denied { unnamed_victims(clause, reading) } else { none }
     said = conditions_of(victims else reading.subject, was_denied, rest, village)
       else fail Confusion.unclear(clause.text())
-    for condition in said { conditions.push_unique(condition) }
+    for condition in said {
+      // Nobody can be kept from losing a building that they neither own nor have wished for.
+      is_new = not conditions.has(condition)
+      if is_new
+          and was_denied
+          and condition is :owns(_, _)
+          and not condition.holds(village, village) {
+        fail Confusion.unclear(clause.text())
+      }
+
+      if is_new { conditions.push(condition) }
+    }
+
     if not is_without { main = carried_on(main, reading) }
   }
 

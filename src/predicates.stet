@@ -128,6 +128,7 @@ fn about_amounts(people: People, tokens: [Token]) -> List<Condition>? {
     [:gain, :noun(quality)] => people.goes(quality, :up)
     [:lose, :noun(quality)] => people.goes(quality, :down)
     [:keep, :noun(quality)] => people.only_if_affirmed([:never_goes(people.who, quality, :down)])
+    [:keep, :adjective(_, :comparative, _)] => none  // "Keep my age" isn't "age".
     [:number(years)] => people.compares(:age, :exactly, :number(years))
     [:have | :gain | :keep, ..] => about_a_quality(people, tokens[1..])
     else => about_a_quality(people, tokens)
@@ -194,6 +195,7 @@ fn about_fates(people: People, tokens: [Token]) -> List<Condition>? {
     [:gain, :event(_) | :harm] => about_fates(people, tokens[1..])
     [:event(fate)] if denied => [:spared(who, fate)]
     [:state(:exiled)] if denied => people.alive_and_not(:exiled)
+    [:state(:resident)] if denied and who is not :just(_) => [:spared(who, :resident)]
     [:state(fate)] if denied => people.each(person => :lacks_fate(person, fate))
     [:event(fate) | :state(fate)] => people.each(person => :has_fate(person, fate))
     [:free_of(fate)] if not denied => people.alive_and_not(fate)
@@ -292,6 +294,7 @@ pub fn about_buildings(
     [:lose, :rooms] => buildings.measure(:below, :before(0))
     [:keep, :rooms] | [:keep, :its | :their, :rooms] if not denied =>
       buildings.measure(:at_least, :before(0))
+    [:keep, :size(:comparative, _)] => none
     [:have | :gain | :keep, ..] => about_size(buildings, tokens[1..])
     [:place(:home(:you))] | [:belong, :who(:just(:you))] if not denied and places is :one(place) =>
       owning(:just(:you), place, village)

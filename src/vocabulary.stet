@@ -232,7 +232,7 @@ const entries: List<(Text, Token)> = [
     "destroy|destroyed|destroying|in ruins|rubble|fell down|falls down|burned down|burnt down|burns down",
     :ruined,
   ),
-  ("same|same size|unchanged|untouched", :same),
+  ("same|same size|its size|their size|unchanged|untouched", :same),
   ("change|changes|changed|changing|change size|changes size|touch|touched|touching", :altered),
   ("belong|belongs|belonged", :belong),
 
