@@ -96,3 +96,12 @@ test "wishing that nobody else comes back sends nobody away" {
 test "wishing not to lose the mill doesn't take it from Agnes" {
   expect after(["I wish I were rich and I don't lose the mill"]).village.owner(:mill) == :agnes
 }
+
+test "wishing that Crane weren't exiled doesn't leave him in exile" {
+  game = after(["I wish I were the richest", "I wish Crane weren't exiled"])
+  expect game.fingers_left() == 6 and game.village.fate(:crane) != :exiled
+}
+
+test "no finger goes on a Crane who still hates me" {
+  expect is_refused("I wish Crane didn't hate me any more")
+}
