@@ -281,3 +281,31 @@ test "a wish that something isn't lost, or doesn't befall anyone, is met by doin
 
   expect heard("I wish I owned the mill and never lost it") == apart(["I owned the mill"])
 }
+
+test "a wish against the fate that Crane has met is never true already" {
+  gone = with_crane_removed(each(Removal.all))
+  for phrase, token in phrases {
+    if token is :event(fate) | :state(fate) and fate == gone.fate(:crane) {
+      expect is_true_already("I wish Crane weren't {phrase}", gone) == false
+      expect is_true_already("I wish Crane weren't {phrase}") == true
+      expect is_true_already("I wish Wren weren't {phrase}", gone) == true
+    }
+
+    if token is :free_of(fate) and gone.fate(:crane) == fate {
+      expect is_true_already("I wish Crane stayed {phrase}", gone) == false
+    }
+  }
+
+  expect is_true_already("I wish Crane stayed", gone) == (gone.fate(:crane) is :spaniel)
+}
+
+test "what's true isn't also so no more" {
+  for phrase, _ in phrases {
+    for name in ["Bram", "Crane", "the mill"] {
+      for words in [phrase, "{phrase} me"] {
+        if is_true_already("I wish {name} {words}") != true { continue }
+        expect is_true_already("I wish {name} didn't {words} any more") != true
+      }
+    }
+  }
+}
