@@ -62,7 +62,7 @@ pub fn read_wish(line: Str, village: Village) -> List<Condition> {
 
     // "Anyone" has no meaning unless it's denied, and "not everyone" doesn't say who.
     is_definite = was_denied or not (clause.tokens[0] is :any_of(_) | :any_building | :anything)
-    if not is_plain or not is_definite or lacks_a_unit(clause) {
+    if not is_plain or not is_definite or has_two_meanings(clause) {
       fail Confusion.unclear(clause.text())
     }
 
@@ -119,9 +119,15 @@ fn lists_things(clause: Clause) -> Bool {
   })
 }
 
-// A number by itself is an age in "I wish to be 25", but not in "I wish for 100".
-fn lacks_a_unit(clause: Clause) -> Bool {
-  clause.tokens is [:number(_)] and clause.words.has("for")
+// Wordings whose tokens say one thing, when the player may well mean another.
+fn has_two_meanings(clause: Clause) -> Bool {
+  match clause.tokens {
+    // A number by itself is an age in "I wish to be 25", but not in "I wish for 100".
+    [:number(_)] => clause.words.has("for")
+    // "Doesn't hate me any more" is "no longer" as well as "no more than now".
+    [.., :amount(_, _)] => clause.text().contains("any more")
+    else => false
+  }
 }
 
 // "Nothing changes" says far more than that the buildings keep their size.

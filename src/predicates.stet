@@ -82,6 +82,13 @@ fn People.alive_and_not(self, fate: Fate) -> List<Condition> {
   @each(person => :lacks_fate(person, fate)) + @each(person => :lacks_fate(person, :dead))
 }
 
+// A ban does nothing for someone who has met that fate already, so a named one has it undone.
+fn People.spared(self, fate: Fate, village: Village) -> List<Condition> {
+  is_too_late = @who is :just(person) and village.fate(person) == fate
+  undoing: List<Condition> = if is_too_late { @alive_and_not(fate) } else { [] }
+  undoing + [:spared(@who, fate)]
+}
+
 fn rival_of(token: Token) -> Standard<Person>? {
   match token {
     :who(:just(person)) => :rival(person)
@@ -103,7 +110,7 @@ pub fn about_people(people: People, tokens: [Token], village: Village) -> List<C
   rest = tokens.filter(token => token != possessive)
   about_amounts(people, rest)
     else about_feelings(people, rest)
-    else about_fates(people, rest)
+    else about_fates(people, rest, village)
     else about_standing(people, rest)
     else about_property(people, rest, village)
 }
@@ -189,18 +196,19 @@ fn People.feel(self, feeling: Feeling) -> List<Condition>? {
   @compares(:fondness, reaching(way), :number(fondness))
 }
 
-fn about_fates(people: People, tokens: [Token]) -> List<Condition>? {
+fn about_fates(people: People, tokens: [Token], village: Village) -> List<Condition>? {
   People { who, denied } = people
   match tokens {
-    [:gain, :event(_) | :harm] => about_fates(people, tokens[1..])
-    [:event(fate)] if denied => [:spared(who, fate)]
+    [:gain, :event(_) | :harm] => about_fates(people, tokens[1..], village)
+    [:event(fate)] if denied => people.spared(fate, village)
     [:state(:exiled)] if denied => people.alive_and_not(:exiled)
     [:state(:resident)] if denied and who is not :just(_) => [:spared(who, :resident)]
     [:state(fate)] if denied => people.each(person => :lacks_fate(person, fate))
     [:event(fate) | :state(fate)] => people.each(person => :has_fate(person, fate))
     [:free_of(fate)] if not denied => people.alive_and_not(fate)
-    [:keep, :free_of(fate)] if not denied => [:spared(who, fate), :spared(who, :dead)]
-    [:keep] if not denied => [:spared(who, :exiled), :spared(who, :dead)]
+    [:keep, :free_of(fate)] if not denied =>
+      people.spared(fate, village) + people.spared(:dead, village)
+    [:keep] if not denied => people.spared(:exiled, village) + people.spared(:dead, village)
     // To him, harm is what's done to a body.
     [:harm] if denied => {
       bodily = [Quality.health, :strength, :wits, :looks, :age]
