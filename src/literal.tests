@@ -105,3 +105,8 @@ test "wishing that Crane weren't exiled doesn't leave him in exile" {
 test "no finger goes on a Crane who still hates me" {
   expect is_refused("I wish Crane didn't hate me any more")
 }
+
+test "Crane isn't killed once he has to like me more" {
+  game = after(["I wish Crane liked me more", "I wish I were richer than Crane"])
+  expect game.fingers_left() == 6 and game.village.fate(:crane) != :dead
+}
