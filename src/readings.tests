@@ -309,3 +309,15 @@ test "what's true isn't also so no more" {
     }
   }
 }
+
+test "no wish for a neighbor's feelings is true of their corpse" {
+  person = each(start.neighbors())
+  buried = Change.remove(person, :kill).applied_to(start) else panic("it's possible")
+  for phrase, token in phrases {
+    if token is not :feels(_) | :friend | :adjective(:fondness, _, _) { continue }
+    for ending in ["", "me", "me more", "me less"] {
+      conditions = heard("I wish {person.title} {phrase} {ending}") else continue
+      expect not conditions.all(condition => condition.holds(start, buried))
+    }
+  }
+}
