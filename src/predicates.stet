@@ -62,11 +62,12 @@ fn People.compares(
 }
 
 fn People.goes(self, quality: Quality, way: Way) -> List<Condition>? {
-  if @denied {
-    [:never_goes(@who, quality, way)]
-  } else {
-    @compares(quality, beyond(way), :before(0))
-  }
+  if @denied { return [:never_goes(@who, quality, way)] }
+  var conditions = try @compares(quality, beyond(way), :before(0))
+
+  // Death moves fondness to indifference, which isn't a change of heart.
+  if quality is :fondness and @who is :just(person) { conditions.push(:lacks_fate(person, :dead)) }
+  conditions
 }
 
 fn People.only_if_affirmed(self, conditions: List<Condition>?) -> List<Condition>? {

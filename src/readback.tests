@@ -70,9 +70,9 @@ test heard {
   "Bram didn't like me"    => "Bram doesn't like you (fondness less than 7)"
   "Wren didn't love me"    => "Wren doesn't love you (fondness less than 9)"
   "Dora hated me"          => "Dora hates you (fondness at most 2)"
-  "Dora liked me more"     => "Dora has more fondness for you than before"
-  "Dora hated me less"     => "Dora has more fondness for you than before"
-  "Dora hated me more"     => "Dora has less fondness for you than before"
+  "Dora liked me more"     => "Dora has more fondness for you than before; Dora is not dead"
+  "Dora hated me less"     => "Dora has more fondness for you than before; Dora is not dead"
+  "Dora hated me more"     => "Dora has less fondness for you than before; Dora is not dead"
   "Dora kept loving me"    => "Dora loves you (fondness at least 9)"
   "Dora were my friend"    => "Dora likes you (fondness at least 7)"
 }
