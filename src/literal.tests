@@ -110,3 +110,10 @@ test "Crane isn't killed once he has to like me more" {
   game = after(["I wish Crane liked me more", "I wish I were richer than Crane"])
   expect game.fingers_left() == 6 and game.village.fate(:crane) != :dead
 }
+
+test "a hundred and fifty coins doesn't make me a hundred" {
+  village = after(["I want a hundred and fifty coins"]).village
+  expect village.amount(:you, :age) == 34 and village.amount(:you, :coins) == 150
+}
+
+test "100 000 coins aren't 100" { expect is_refused("I wish I had 100 000 coins") }
