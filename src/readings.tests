@@ -321,3 +321,22 @@ test "no wish for a neighbor's feelings is true of their corpse" {
     }
   }
 }
+
+test "a number is read whole, or refused" (thousands: u8, units: u8) {
+  count = 1000 * (Int(thousands) + 1) + Int(units)
+  for mark in ["", ",", " ", ", ", "."] {
+    conditions = heard("I want {count.with_commas().replace(",", mark)} coins")
+    expect conditions == if mark is "" | "," { apart(["I had {count} coins"]) } else { none }
+  }
+}
+
+test "the and of a number is no joiner" {
+  opening = each("I want", "I'd like", "I wish for", "I wish I had")
+  expect heard("{opening} a hundred") is none
+  for word, token in phrases {
+    :number(count) = token else continue
+    expect heard("{opening} a hundred and {word} coins") == apart(["I had {100 + count} coins"])
+  }
+
+  expect heard("I want to be a hundred and rich") == apart(["I were 100", "I were rich"])
+}
