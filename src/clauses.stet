@@ -54,13 +54,21 @@ fn number_in(word: Str) -> Amount? {
     return none
   }
 
-  if groups[1..].any(group => group.size != 3) { return none }
+  // The "000" of "100 000" is no number by itself.
+  if groups[1..].any(group => group.size != 3) or (word.starts_with("0") and word != "0") {
+    return none
+  }
+
   number = groups.join("").to_int() else fail Confusion.too_large
   Amount.of(number) else fail Confusion.too_large
 }
 
 // The longest phrase that the words begin with, and how many words it has.
 fn first_token(words: [Text]) -> (Token, Int) {
+  if words is ["hundred", "and", next, ..] and phrases.get(next) is some(:number(_)) {
+    return (:scale(100), 2)
+  }
+
   for count in reverse 1..=min(max_phrase_words, words.size) {
     phrase = words[..count].join(" ")
     if (phrases.get(phrase) else phrases.get(phrase.trim_suffix("'s"))) is some(token) {

@@ -123,7 +123,7 @@ fn lists_things(clause: Clause) -> Bool {
 fn has_two_meanings(clause: Clause) -> Bool {
   match clause.tokens {
     // A number by itself is an age in "I wish to be 25", but not in "I wish for 100".
-    [:number(_)] => clause.words.has("for")
+    [:number(_)] => clause.words.has("for") or (clause.follows_want and not clause.has_verb)
     // "Doesn't hate me any more" is "no longer" as well as "no more than now".
     [.., :amount(_, _)] => clause.text().contains("any more")
     else => false
