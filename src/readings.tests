@@ -210,8 +210,9 @@ test "a building that mustn't be altered is never just mine" {
       "without X house {deed}",
       "but don't {deed} X house",
     ] {
-      conditions = heard("I wish I were rich {words.replace("X", "a")}") else continue
-      expect heard("I wish I were rich {words.replace("X", "any")}") == conditions
+      expect heard("I wish I were rich {words.replace("X", "a")}") is none
+      conditions = grammar.read_wish("I wish I were rich {words.replace("X", "any")}", start)
+      expect conditions is [_, :measures(:every_building, _, _)]
     }
   }
 }
