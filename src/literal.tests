@@ -117,3 +117,9 @@ test "a hundred and fifty coins doesn't make me a hundred" {
 }
 
 test "100 000 coins aren't 100" { expect is_refused("I wish I had 100 000 coins") }
+
+test "wanting Crane's money doesn't keep him rich" { expect is_refused("I want Crane's money") }
+
+test "wishing that Wren had a dog doesn't make her one" {
+  expect is_refused("I wish Wren had 100 coins and a dog")
+}
