@@ -341,3 +341,28 @@ test "the and of a number is no joiner" {
 
   expect heard("I want to be a hundred and rich") == apart(["I were 100", "I were rich"])
 }
+
+test "what's someone's isn't wished on them" {
+  owner = each("Crane's", "the smith’s", "everyone's", "anyone else's")
+  for thing, token in phrases {
+    if token is not :noun(_) { continue }
+    for opening in ["I want", "I wish for", "I wish I had the mill and", "Make me rich without"] {
+      expect heard("{opening} {owner} {thing}") is none
+      expect heard("{opening} {owner} 9 {thing}") is none
+    }
+  }
+
+  expect heard("I wish Wren's got money and Bram's wise")
+    == apart(["Wren got money", "Bram were wise"])
+}
+
+test "nobody is made what they're wished to have" {
+  beast = each("a dog", "a spaniel", "an animal")
+  for words in ["had", "had the mill and", "got 5 coins,", "were rich with", "had wits, gold and"] {
+    expect heard("I wish Wren {words} {beast}") is none
+  }
+
+  for words in ["were rich and", "had gold and were"] {
+    expect heard("I wish Wren {words} {beast}") == apart(["Wren were rich", "Wren were a dog"])
+  }
+}
