@@ -62,7 +62,7 @@ pub fn read_wish(line: Str, village: Village) -> List<Condition> {
 
     // "Anyone" has no meaning unless it's denied, and "not everyone" doesn't say who.
     is_definite = was_denied or not (clause.tokens[0] is :any_of(_) | :any_building | :anything)
-    if not is_plain or not is_definite or has_two_meanings(clause) {
+    if not is_plain or not is_definite or has_two_meanings(clause, all[..at]) {
       fail Confusion.unclear(clause.text())
     }
 
@@ -120,12 +120,18 @@ fn lists_things(clause: Clause) -> Bool {
 }
 
 // Wordings whose tokens say one thing, when the player may well mean another.
-fn has_two_meanings(clause: Clause) -> Bool {
+fn has_two_meanings(clause: Clause, earlier: [Clause]) -> Bool {
   match clause.tokens {
     // A number by itself is an age in "I wish to be 25", but not in "I wish for 100".
     [:number(_)] => clause.words.has("for") or (clause.follows_want and not clause.has_verb)
     // "Doesn't hate me any more" is "no longer" as well as "no more than now".
     [.., :amount(_, _)] => clause.text().contains("any more")
+    // "I want Crane's money" isn't a wish that he has some.
+    [owner, :noun(_)] | [owner, :number(_), :noun(_)] =>
+      subject_of(owner) is not none and clause.words.any(word => word.ends_with("'s"))
+    // "Wren had gold and a dog" isn't a wish that she is one.
+    [:state(:spaniel)] if not clause.has_verb =>
+      clause.joiner is :but or (earlier.last() is some(before) and lists_things(before))
     else => false
   }
 }
