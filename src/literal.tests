@@ -123,3 +123,12 @@ test "wanting Crane's money doesn't keep him rich" { expect is_refused("I want C
 test "wishing that Wren had a dog doesn't make her one" {
   expect is_refused("I wish Wren had 100 coins and a dog")
 }
+
+test "Crane needn't die to be without lots of money" {
+  village = after(["I wish Crane didn't have lots of money"]).village
+  expect village.is_resident(:crane) and village.amount(:crane, :coins) == 199
+}
+
+test "Crane needn't be the poorest to stop being richer than everyone" {
+  expect is_refused("I wish Crane weren't richer than everyone")
+}
