@@ -366,3 +366,34 @@ test "nobody is made what they're wished to have" {
     expect heard("I wish Wren {words} {beast}") == apart(["Wren were rich", "Wren were a dog"])
   }
 }
+
+test "of a description and its denial, just one is true" {
+  subject = each("I", "Agnes", "Crane", "Wren", "the mill", "the manor")
+  var descriptions: List<Text> = ["having lots of money", "having a lot of money"]
+  for phrase, token in phrases {
+    if token is :adjective(_, :plain, _) | :size(:plain, _) { descriptions.push(phrase) }
+
+    // "Any" is left out, since a denial turns it from all to even one.
+    if token is :who(_) | :place(_) | :all_buildings | :everything {
+      for than in ["richer than", "as young as", "bigger than", "as small as"] {
+        descriptions.push("{than} {phrase}")
+      }
+    }
+  }
+
+  for words in descriptions {
+    is_so = is_true_already("I wish {subject} were {words}") else continue
+    expect is_true_already("I wish {subject} weren't {words}") != is_so
+  }
+}
+
+test "a neighbor isn't compared with me as one of a group that leaves me out" {
+  var village = start
+  village.set_amount(:you, :coins, 500)
+  for group, token in phrases {
+    if token is not :who(:others) | :any_of(:others) { continue }
+    if group.ends_with(" else") or group == "others" { continue }  // These leave Crane out.
+    expect is_true_already("I wish Crane were richer than {group}", village) != false
+    expect is_true_already("I wish I were richer than {group}", village) == true
+  }
+}
