@@ -66,6 +66,8 @@ pub fn read_wish(line: Str, village: Village) -> List<Condition> {
       fail Confusion.unclear(clause.text())
     }
 
+    if overreaches(clause, reading.subject, was_denied) { fail Confusion.unclear(clause.text()) }
+
     // "Nobody else" leaves me out, which is wrong after "Wren were rich and".
     if reading.subject is :people(:others) and clause.words.has("else") and was_about_a_neighbor {
       fail Confusion.unclear(clause.text())
@@ -134,6 +136,16 @@ fn has_two_meanings(clause: Clause, earlier: [Clause]) -> Bool {
       clause.joiner is :but or (earlier.last() is some(before) and lists_things(before))
     else => false
   }
+}
+
+// He compares with a group only by comparing with each other resident or building. That's too much
+// for "not richer than everyone", and for "Wren were richer than everyone but me".
+fn overreaches(clause: Clause, subject: Subject, is_denied: Bool) -> Bool {
+  [.., :than | :like, rival] = clause.tokens else return false
+  is_all = rival is :who(:everyone | :others) | :all_buildings | :everything
+  leaves_me_out = rival is :who(:others) | :any_of(:others)
+    and not clause.words.any(word => word is "else" | "others")
+  (is_denied and is_all) or (leaves_me_out and subject != player.subject)
 }
 
 // "Nothing changes" says far more than that the buildings keep their size.

@@ -160,11 +160,8 @@ const entries: List<(Text, Token)> = [
   ("most", :amount(:superlative, :up)),
   ("least|fewest", :amount(:superlative, :down)),
 
-  (
-    "coin|coins|gold|gold coins|money|wealth|riches|fortune|lots of money|lot of money",
-    :noun(:coins),
-  ),
-  ("rich|wealthy", :adjective(:coins, :plain, :up)),
+  ("coin|coins|gold|gold coins|money|wealth|riches|fortune", :noun(:coins)),
+  ("rich|wealthy|lots of money|lot of money", :adjective(:coins, :plain, :up)),
   ("richer|wealthier", :adjective(:coins, :comparative, :up)),
   ("richest|wealthiest", :adjective(:coins, :superlative, :up)),
   ("poor|broke", :adjective(:coins, :plain, :down)),
