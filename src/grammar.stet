@@ -110,6 +110,7 @@ fn turns_to_me(before: Clause, clause: Clause, main: Reading) -> Bool {
   if clause.is_asked_for() { return true }
   if clause.words is ["to", ..] | ["not" | "never", "to", ..] { return not main.has_infinitive }
   is_thing = not clause.has_verb
+    and clause.tokens != [:noun(:debt)]
     and clause.tokens is [:noun(_)] | [:number(_), :noun(_)] | [:place(_)] | [:size(_, _), :house]
   is_thing and clause.joiner is :also | :comma and not lists_things(before)
 }

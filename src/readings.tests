@@ -397,3 +397,7 @@ test "a neighbor isn't compared with me as one of a group that leaves me out" {
     expect is_true_already("I wish I were richer than {group}", village) == true
   }
 }
+
+test "debt isn't wished on me by being listed after somebody else" {
+  expect heard("I wish nobody were poor and debt") == apart(["nobody were poor", "nobody had debt"])
+}
