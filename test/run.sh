@@ -43,3 +43,11 @@ expect_text 'You walk away with 6 fingers still curled.'
 } | "$PROGRAM" > out
 expect_text "He doesn't know the word"
 expect_text 'you: coins 12 -> 2,000'
+
+# A million words that all fuse into one.
+{
+  printf 'I wish I were'
+  seq 1000000 | sed 's/.*/ its/' | tr -d '\n'
+  echo ' richest'
+} | "$PROGRAM" > out
+expect_text 'You walk away with 7 fingers still curled.'
