@@ -123,6 +123,7 @@ fn awaits_a_place(tokens: [Token]) -> Bool {
 }
 
 fn Clause.add(edit self, token: Token) {
+  claim never panics
   if token is :here and not awaits_a_place(@tokens) { return }
   if @tokens.last() is some(last) and fused(last, token) is some(both) {
     _ = @tokens.pop()
