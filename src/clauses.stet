@@ -124,13 +124,15 @@ fn awaits_a_place(tokens: [Token]) -> Bool {
 
 fn Clause.add(edit self, token: Token) {
   claim never panics
+
   if token is :here and not awaits_a_place(@tokens) { return }
-  if @tokens.last() is some(last) and fused(last, token) is some(both) {
+  var whole = token
+  while @tokens.last() is some(last) and fused(last, whole) is some(both) {
     _ = @tokens.pop()
-    @add(both)
-  } else {
-    @tokens.push(if token is :scale(scale) { :number(scale) } else { token })
+    whole = both
   }
+
+  @tokens.push(if whole is :scale(scale) { :number(scale) } else { whole })
 }
 
 // A pronoun is understood only if there's just one neighbor, or one building, that it could mean.
