@@ -3,18 +3,22 @@
 import ./village { Amount, Building, Fate, Person, Quality, Village, Way }
 import ./wishes { Condition, Offset, Places, Relation, Who }
 
-// "The richest", "the wisest" and so on allow no tie with any other resident.
+// "The richest", "the youngest" and so on are residents, and tie with no other resident.
 pub proof fn the_most_is_strictly_the_most(
+  person: Person,
   quality: Quality,
-  other: Person,
+  relation: Relation,
   then: Village,
   now: Village,
 ) {
-  require Condition.compares(:just(:you), quality, :above, :rest).holds(then, now)
-  require other != :you, now.villagers[Int(other)].fate == :resident
-
-  claim now.villagers[Int(other)].amounts[Int(quality)]
-    < now.villagers[Int(Person.you)].amounts[Int(quality)]
+  spec own = now.villagers[Int(person)]
+  claim Condition.compares(:just(person), quality, relation, :rest).holds(then, now)
+    == (own.fate == :resident and every other: Person {
+      spec rival = now.villagers[Int(other)]
+      other == person
+        or rival.fate != :resident
+        or stands(own.amounts[Int(quality)], relation, rival.amounts[Int(quality)])
+    })
 }
 
 pub proof fn a_bigger_house_is_mine_and_bigger(rival: Building, then: Village, now: Village) {
