@@ -62,34 +62,23 @@ pub fn read_wish(line: Str, village: Village) -> List<Condition> {
 
     // "Anyone" has no meaning unless it's denied, and "not everyone" doesn't say who.
     is_definite = was_denied or not (clause.tokens[0] is :any_of(_) | :any_building | :anything)
-    if not is_plain or not is_definite or has_two_meanings(clause, all[..at]) {
-      fail Confusion.unclear(clause.text())
-    }
-
-    if overreaches(clause, reading.subject, was_denied) { fail Confusion.unclear(clause.text()) }
 
     // "Nobody else" leaves me out, which is wrong after "Wren were rich and".
-    if reading.subject is :people(:others) and clause.words.has("else") and was_about_a_neighbor {
-      fail Confusion.unclear(clause.text())
-    }
+    says_else = reading.subject is :people(:others) and clause.words.has("else")
+    is_doubtful = (says_else and was_about_a_neighbor)
+      or has_two_meanings(clause, all[..at])
+      or overreaches(clause, reading.subject, was_denied)
+    if not is_plain or not is_definite or is_doubtful { fail Confusion.unclear(clause.text()) }
 
-    if reading.subject is :people(:just(person)) and person != :you { was_about_a_neighbor = true }
     victims = if was_denied { unnamed_victims(clause, reading) } else { none }
     said = conditions_of(victims else reading.subject, was_denied, rest, village)
       else fail Confusion.unclear(clause.text())
-    for condition in said {
-      // Nobody can be kept from losing a building that they neither own nor have wished for.
-      is_new = not conditions.has(condition)
-      if is_new
-          and was_denied
-          and condition is :owns(_, _)
-          and not condition.holds(village, village) {
-        fail Confusion.unclear(clause.text())
-      }
-
-      if is_new { conditions.push(condition) }
+    if was_denied and takes_a_building(said, conditions, village) {
+      fail Confusion.unclear(clause.text())
     }
 
+    for condition in said { conditions.push_unique(condition) }
+    if reading.subject is :people(:just(person)) and person != :you { was_about_a_neighbor = true }
     if not is_without { main = carried_on(main, reading) }
   }
 
@@ -147,6 +136,13 @@ fn overreaches(clause: Clause, subject: Subject, is_denied: Bool) -> Bool {
   leaves_me_out = rival is :who(:others) | :any_of(:others)
     and not clause.words.any(word => word is "else" | "others")
   (is_denied and is_all) or (leaves_me_out and subject != player.subject)
+}
+
+// "I don't lose the mill" is read as owning it, which is right only if it's mine or wished for.
+fn takes_a_building(said: [Condition], wished: [Condition], village: Village) -> Bool {
+  said is [:owns(person, building)]
+    and village.owner(building) != person
+    and not wished.has(said[0])
 }
 
 // "Nothing changes" says far more than that the buildings keep their size.
