@@ -1,9 +1,16 @@
 # Notes
 
 ## Open questions about the spec
-- **Should a verb after a denial be doubtful too?** A verb of its own ends a denial, so "I wish Wren didn't leave and die" wishes her dead, and "I wish I wasn't old and getting weaker" wishes me weaker.
+- **Should a verb after a denial be doubtful too?** A verb of its own ends a denial, so "I wish Wren didn't leave and die" wishes her dead, and "I wish I wasn't old and getting weaker" wishes me weaker. He could refuse those as he does a bare description, and still grant "not poor and were strong".
 - **Is a swap of deeds a theft?** Today it isn't, so "without stealing" lets him give Crane my cottage for the manor. "Nobody loses their house" stops it.
-- **Should a marriage count as a gain in the verdict?** Today it doesn't, so a player who only married is told "nothing for yourself".
+- **Should a marriage count as a gain in the verdict?** Today it doesn't, so a player who only married is told "nothing for yourself". Nor has Crane paid if he only lost his office.
+- **Should he ask before a finger goes?** Today a wish is granted as it's read back, so a misreading can't be undone.
+- **Should a name between two clauses be refused?** Today it joins the earlier one, so "I wish I were richer than Crane and Wren and I were married" makes me richer than Wren, and married to anyone.
+- **Should "nobody were exiled" bring an exile back?** Today it only bans new exiles. "Nobody gets old" goes the other way, and makes Crane under 70.
+- **Should "Wren and I weren't married" mean to each other?** Today it's said of each, and so binds me to marry nobody.
+- **Should "Bram lost his debt" mean all of it?** Today one coin less will do.
+- **May a swap of deeds give the dead a building?** Today it may, though they can't be given one in any other way.
+- **Should a neighbor speak on becoming mayor, or on losing the office?** Today neither has a line for it.
 
 ## Rules that must always hold
 1. A granted wish is literally true afterward, with all of its conditions.
@@ -27,14 +34,22 @@
 - In a comparison, "everyone", "nobody" and "the richest" count only residents, and not exiles, spaniels or the dead. A named person counts wherever they are. A ban such as "nobody gets poorer" protects them all.
 - "I have 100 coins" and "10 rooms" mean at least that many, unless the wish says "exactly", "only", "at most" or the like. An age is exact.
 - "I gain 5 coins" means at least 5 more than now, and may be said with "at least" or "more than". A limit on a gain, as in "gained exactly 5 coins" or "doesn't gain 2 rooms", is refused.
+- "A hundred and fifty" is one number. Digits that begin with a zero, as in "100 000", are refused, and so is "I want 100" with no unit.
+- A clause with no subject goes on about the subject before it, which is never the victim in "banish Crane". It's about me if it begins with "for", or with a "to" that the other subject didn't have, or is a bare thing outside a list of things, as in "Wren loved me and 100 coins".
+- Names make a list only by "and", "or" or commas. "And Wren too" is refused unless it ends such a list. In "I want the manor and the mill doesn't shrink", I'm asking for the manor.
+- "Crane's money" is refused, and so are a dog that someone is to have, and an object after dying or leaving. "I own Crane's house" means the building that's his when I wish.
+- "In the village" wishes someone a resident, if it stands alone or follows their name or a plain description. There, it can't be denied or said of "someone". Anywhere else it adds nothing.
+- A ban on a deed with no victim, such as "no killing" or "do no harm", protects everyone. Any ban on stealing forbids all theft. A ban about "a building" is refused.
+- If a named neighbor has met a fate already, a wish against it ("Crane weren't exiled", "Crane stays alive") has to undo it as well as ban it.
+- "Keeps its size" forbids growing too. These are refused: "keep my age", "stays richer", a clause that ends in "any more", "not richer than everyone" (but not "than anyone"), and comparing a neighbor with "everyone but me" or "my neighbors".
 - A name owns only the building that comes straight after it, as in "Wren's house". "I wish Wren the manor" is refused.
-- Rich is 200 coins or more, and poor is 5 or fewer. Young is 25 or under, and old is 70 or over. Healthy, strong, wise and beautiful are 8 or more out of 10, and their opposites 2 or less. A big building has 10 rooms or more, and a small one at most 1.
-- A neighbor's fondness for the player runs from 0 to 10: 9 is love, 7 liking, 4 or less dislike, and 2 or less hatred.
+- Rich, or "lots of money", is 200 coins or more, and poor is 5 or fewer. Young is 25 or under, and old is 70 or over. Healthy, strong, wise and beautiful are 8 or more out of 10, and their opposites 2 or less. A big building has 10 rooms or more, and a small one at most 1.
+- A neighbor's fondness for the player runs from 0 to 10: 9 is love, 7 liking, 4 or less dislike, and 2 or less hatred. To like me more or less, they have to be alive.
 - Ages run from 18 to 120, and no other number goes above a trillion.
-- Someone's house is the biggest building that they own. "I keep my house" and "I don't lose the mill" wish that I own that one building, while "Wren keeps her house" protects all that she ever owns.
+- Someone's house is the biggest building that they own. "I keep my house" and "I don't lose the mill" wish that I own that one building, while "Wren keeps her house" protects all that she ever owns. Not losing a building is refused, unless it's owned already or wished for earlier in the line.
 - Harm is what's done to a body: lost health, strength, wits or looks, added years, becoming a spaniel, or death. He refuses words as vague as "happy" or "worse off".
 - "Nothing", "everything" or "anything" that's said to change, be touched or stay the same is too vague, unless that same clause names a building, buildings, houses or size. So "nothing shrinks or changes" is refused, and "nothing shrinks", "nothing is stolen" and "I owned everything" aren't.
-- "Or" is understood only in a denial, as in "nobody leaves or dies". "He", "she" and "it" are understood only if there's just one thing that they could mean.
+- "Or" is understood only in a denial, as in "nobody leaves or dies". "He", "she" and "it" are understood only if there's just one thing that they could mean. "We" is the whole village, and is refused once a neighbor has been named. "Nobody else" and "everyone else" leave out only me, and are refused as subjects after a clause about a neighbor.
 - A description is bare if it has no subject, verb or denial of its own. That takes in things ("100 coins", "the mill") and words that may or may not be verbs ("exiled", "dying", "married to Wren"), unless they have an object ("married Wren"). He refuses the whole wish, and quotes the first such description.
 - "No" doesn't put what follows in doubt, so "no debt and 100 coins" wishes for the coins. "But", "yet", "while", "with" and the like end a denial. "Not poor, weak or ugly", "nobody were poor and sick" and "without stealing and debt" are denied throughout.
 - To be "human" or "not gone", someone has to be alive.

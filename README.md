@@ -44,20 +44,20 @@ These are about a wish as the devil has understood it. Whether he understands yo
 - After "without stealing", no change is a theft. Any change counts as one if it leaves one person with less of something other than fondness and another with more of it, moves rooms between buildings, or takes a building with neither its price nor another building in return. Stealing fondness counts too.
 
 **What a wish means**
-- The richest (or wisest, and so on) has strictly more than every other resident. A house bigger than the mill is yours, and has more rooms.
+- The richest (or wisest, and so on) is a resident with strictly more than every other, and the poorest or youngest has strictly less. If your house is to be bigger than the mill, you own a building with more rooms.
 - One person's amount is compared with a number, with another person's or with their own before the wish, just as you would compare them. So are a named building's rooms with a number.
 - "Somebody loves me" takes a living neighbor whose fondness is 9 or more.
 
 **The story.** These are about what he chooses to tell. Putting it into words and printing it are only tested.
-- A neighbor tells only of something that happened to them, and everyone to whom more happened than a change of feelings gets a line. Only residents speak as onlookers, and they miss or mourn only someone who has just gone in that way.
+- A neighbor tells only of something that happened to them, and everyone to whom more happened than a change of feelings or of the mayor's office gets a line. Only residents speak as onlookers, and they miss or mourn only someone who has just gone in that way.
 - A verdict comes after the eighth grant and no sooner, and is about the village as it ended. It says that you've beaten him exactly when you gained and nobody paid. The other verdicts, and the choice of who is the worse for it, follow the same rules, which are in NOTES.md.
 
 ## What's only tested
-- Reading English: each form of clause, that an unknown word is refused and not skipped, that a bare description after a denial is never wished for, and that "nothing changes" is refused. So is telling a command from a wish, and passing your lines to him.
+- Reading English: each form of clause, that an unknown word is refused and not skipped, that a bare description after a denial is never wished for, and that "nothing changes" is refused. So are whom a clause is about, where a list or a "without" ends, and that a number is read whole. Other wordings may still be misread. Telling a command from a wish, and passing your lines to him, are only tested too.
 - The meaning of the other kinds of wish, such as those about a whole group. Generated games are judged by a separate plain model, which sees a theft by what was taken, and not by the game's count.
 - That his search finds good methods. It follows what the wish lacks and isn't exhaustive, so a cheaper combination may exist. For a range of wishes, it's compared with every single change to one person.
 - The words of the story. A reader who sees only what's printed follows generated games, and has to end up with the real village. Each kind of deed is compared with what it did, for its names, amounts and direction, and the description of your life is compared with the village. The hints, `why` and the wishes named in a refusal rest mostly on examples.
 - What each change does and costs, apart from the above, and that no input crashes the game.
 
 ## The code
-A line goes through `clauses`, `grammar` and `predicates` to become the conditions in `wishes`. `devil` searches the `changes` that `ideas` suggests, and `game` keeps the result. `session` holds the conversation, with `readback`, `deeds`, `reactions`, `life` and `loopholes` for its words. `promises` and `protections` hold the proofs of what wishes mean. To teach him a synonym, add it to `vocabulary`.
+A line goes through `clauses`, `grammar` and `predicates` to become the conditions in `wishes`. `devil` searches the `changes` that `ideas` suggests, and `game` keeps the result. `session` holds the conversation, with `readback`, `deeds`, `reactions`, `life` and `loopholes` for its words. `promises` and `protections` hold the proofs of what wishes mean. To teach him a synonym, add it to `vocabulary`. Many of the laws in readings.tests try every phrase there, and so will try yours.
