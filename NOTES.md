@@ -1,16 +1,7 @@
 # Notes
 
 ## Open questions about the spec
-- **Should a verb after a denial be doubtful too?** A verb of its own ends a denial, so "I wish Wren didn't leave and die" wishes her dead, and "I wish I wasn't old and getting weaker" wishes me weaker. He could refuse those as he does a bare description, and still grant "not poor and were strong".
-- **Is a swap of deeds a theft?** Today it isn't, so "without stealing" lets him give Crane my cottage for the manor. "Nobody loses their house" stops it.
-- **Should a marriage count as a gain in the verdict?** Today it doesn't, so a player who only married is told "nothing for yourself". Nor has Crane paid if he only lost his office.
-- **Should he ask before a finger goes?** Today a wish is granted as it's read back, so a misreading can't be undone.
-- **Should a name between two clauses be refused?** Today it joins the earlier one, so "I wish I were richer than Crane and Wren and I were married" makes me richer than Wren, and married to anyone.
-- **Should "nobody were exiled" bring an exile back?** Today it only bans new exiles. "Nobody gets old" goes the other way, and makes Crane under 70.
-- **Should "Wren and I weren't married" mean to each other?** Today it's said of each, and so binds me to marry nobody.
 - **Should "Bram lost his debt" mean all of it?** Today one coin less will do.
-- **May a swap of deeds give the dead a building?** Today it may, though they can't be given one in any other way.
-- **Should a neighbor speak on becoming mayor, or on losing the office?** Today neither has a line for it.
 
 ## Rules that must always hold
 1. A granted wish is literally true afterward, with all of its conditions.
@@ -21,15 +12,20 @@
 6. He never skips a part of my wish that he didn't understand.
 7. The story tells me what really happened.
 8. A bare description that follows a denial by "and" or a comma is never granted as something that I wished for.
+9. A finger goes only when I say yes, and only for the wish that he last read back, with exactly those conditions.
+10. A wish that I don't agree to changes nothing and binds him to nothing.
 
 ## Other rules
-- A wish begins with "I wish", "wish", "I want", "I'd like", "I would like", "make" or "let". It's granted as soon as it's typed.
+- A wish begins with "I wish", "wish", "I want", "I'd like", "I would like", "make" or "let".
+- He reads back a wish that he can grant, even one that's true already, and asks whether it's my wish. He shows nothing yet of his method or its effort. A refusal comes at once.
+- "Yes" or "y" grants the waiting wish, and "no" or "n" drops it. With no wish waiting they cost nothing, and he says that he hasn't asked anything. Capitals and outer spaces don't matter, but "yes." and "yes please" aren't answers.
+- A blank line, `help`, `look`, `wishes` and `why` leave a wish waiting, and show nothing of it. `quit` and the end of the input drop it without a word. Any other line drops it, even one that he then refuses, and he says so before he answers that line.
 - A condition binds for the rest of the game: after "without anyone getting poorer", no later grant may leave anyone with fewer coins than they had before it.
 - A wish that's already true costs a finger, and binds him from then on.
 - A short combination is up to four changes. A wish that needs more is one that he can't satisfy.
 - The village is the same in every game, nothing is random, and nothing is saved.
 - A wish is judged after all of a method's changes, and the neighbors' reactions. So he may rob Crane and borrow the sum back in Crane's name, and nobody has got poorer. "Without stealing" forbids the theft itself.
-- A theft is moving a quality or rooms from one owner to another, or seizing a building. Spoiling, buying and swapping deeds aren't thefts.
+- A theft is moving a quality or rooms from one owner to another, or seizing a building. Spoiling, buying and swapping deeds aren't thefts. A swap may give the dead a building, though nothing else can.
 - Between equal efforts, he takes the method with fewer changes.
 - In a comparison, "everyone", "nobody" and "the richest" count only residents, and not exiles, spaniels or the dead. A named person counts wherever they are. A ban such as "nobody gets poorer" protects them all.
 - "I have 100 coins" and "10 rooms" mean at least that many, unless the wish says "exactly", "only", "at most" or the like. An age is exact.
@@ -37,10 +33,12 @@
 - "A hundred and fifty" is one number. Digits that begin with a zero, as in "100 000", are refused, and so is "I want 100" with no unit.
 - A clause with no subject goes on about the subject before it, which is never the victim in "banish Crane". It's about me if it begins with "for", or with a "to" that the other subject didn't have, or is a bare thing outside a list of things, as in "Wren loved me and 100 coins".
 - Names make a list only by "and", "or" or commas. "And Wren too" is refused unless it ends such a list. In "I want the manor and the mill doesn't shrink", I'm asking for the manor.
+- A name between two clauses joins the earlier one, so "I were richer than Crane and Wren and I were married" makes me richer than Wren, and married to anyone.
+- "Wren and I weren't married" is said of each of us, and so binds me to marry nobody.
 - "Crane's money" is refused, and so are a dog that someone is to have, and an object after dying or leaving. "I own Crane's house" means the building that's his when I wish.
 - "In the village" wishes someone a resident, if it stands alone or follows their name or a plain description. There, it can't be denied or said of "someone". Anywhere else it adds nothing.
 - A ban on a deed with no victim, such as "no killing" or "do no harm", protects everyone. Any ban on stealing forbids all theft. A ban about "a building" is refused.
-- If a named neighbor has met a fate already, a wish against it ("Crane weren't exiled", "Crane stays alive") has to undo it as well as ban it.
+- If a named neighbor has met a fate already, a wish against it ("Crane weren't exiled", "Crane stays alive") has to undo it as well as ban it. "Nobody were exiled" only bans new exiles, while "nobody gets old" makes every resident under 70.
 - "Keeps its size" forbids growing too. These are refused: "keep my age", "stays richer", a clause that ends in "any more", "not richer than everyone" (but not "than anyone"), and comparing a neighbor with "everyone but me" or "my neighbors".
 - A name owns only the building that comes straight after it, as in "Wren's house". "I wish Wren the manor" is refused.
 - Rich, or "lots of money", is 200 coins or more, and poor is 5 or fewer. Young is 25 or under, and old is 70 or over. Healthy, strong, wise and beautiful are 8 or more out of 10, and their opposites 2 or less. A big building has 10 rooms or more, and a small one at most 1.
@@ -51,10 +49,11 @@
 - "Nothing", "everything" or "anything" that's said to change, be touched or stay the same is too vague, unless that same clause names a building, buildings, houses or size. So "nothing shrinks or changes" is refused, and "nothing shrinks", "nothing is stolen" and "I owned everything" aren't.
 - "Or" is understood only in a denial, as in "nobody leaves or dies". "He", "she" and "it" are understood only if there's just one thing that they could mean. "We" is the whole village, and is refused once a neighbor has been named. "Nobody else" and "everyone else" leave out only me, and are refused as subjects after a clause about a neighbor.
 - A description is bare if it has no subject, verb or denial of its own. That takes in things ("100 coins", "the mill") and words that may or may not be verbs ("exiled", "dying", "married to Wren"), unless they have an object ("married Wren"). He refuses the whole wish, and quotes the first such description.
+- A verb of its own ends a denial, so "Wren didn't leave and die" wishes her dead, and "I wasn't old and getting weaker" wishes me weaker.
 - "No" doesn't put what follows in doubt, so "no debt and 100 coins" wishes for the coins. "But", "yet", "while", "with" and the like end a denial. "Not poor, weak or ugly", "nobody were poor and sick" and "without stealing and debt" are denied throughout.
 - To be "human" or "not gone", someone has to be alive.
 - Only the player can marry. The player is never exiled, transformed or killed. Exiles and spaniels can be brought back, but the dead can't, and they have nothing but their age and their deeds.
 - After a grant he names a condition that would have stopped his method, if the wish could still have been granted with it.
 - `why` is about the last wish that was granted.
 - The game ends at the eighth grant, at `quit` or at the end of the input. Only the first gets a verdict.
-- The verdict compares the end with the start. Someone has paid if they're no longer a resident, own fewer rooms, or are worse off in coins, debt, age, health, strength, wits or looks. Lost fondness isn't counted. The player has gained if they're better off in any of those, are mayor, or are liked more by the remaining neighbors in all.
+- The verdict compares the end with the start. Someone has paid if they're no longer a resident, own fewer rooms, or are worse off in coins, debt, age, health, strength, wits or looks. Losing fondness or the mayor's office isn't paying. The player has gained if they're better off in any of those amounts or in rooms, are mayor, are married to a resident who loves them, or are liked more by the remaining neighbors in all. No other marriage counts.
