@@ -132,3 +132,13 @@ test "Crane needn't die to be without lots of money" {
 test "Crane needn't be the poorest to stop being richer than everyone" {
   expect is_refused("I wish Crane weren't richer than everyone")
 }
+
+test "Bram owes nothing once he has lost his debt" {
+  village = after(["I wish Bram lost his debt"]).village
+  expect village.amount(:bram, :debt) == 0
+  expect village.amount(:you, :debt) == 30
+}
+
+test "Crane has nothing once he has lost his fortune" {
+  expect after(["I wish Crane lost his fortune"]).village.amount(:crane, :coins) == 0
+}
