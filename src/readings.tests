@@ -401,3 +401,38 @@ test "a neighbor isn't compared with me as one of a group that leaves me out" {
 test "debt isn't wished on me by being listed after somebody else" {
   expect heard("I wish nobody were poor and debt") == apart(["nobody were poor", "nobody had debt"])
 }
+
+// Each kind of subject, with its word for what's its own.
+const owners: List<(Text, Text)> = [
+  ("I", "my"),
+  ("I", "my own"),
+  ("Bram", "his"),
+  ("Dora", "her"),
+  ("Bram and Crane", "their"),
+  ("everyone", "their"),
+  ("my neighbors", "their"),
+]
+
+test "to lose one's own debt or money is to have none, and any other loss is to have less" {
+  (owner, own) = each(owners)
+  verb = each("lose", "loses", "lost", "were losing")
+  for thing, token in phrases {
+    :noun(quality) = token else continue
+    less = apart(["{owner} had less {thing}"])
+    expect heard("I wish {owner} {verb} {thing}") == less
+    expect heard("I wish {owner} {verb} {own} {thing}")
+      == if quality is :coins | :debt { apart(["{owner} had no {thing}"]) } else { less }
+    expect heard("I wish {owner} {verb} {own} 5 {thing}") == apart(["{owner} had 5 fewer {thing}"])
+  }
+}
+
+test "not to lose what's one's own is to keep all of it" {
+  (owner, own) = each(owners)
+  for thing, token in phrases {
+    if token is not :noun(_) { continue }
+    for denial in ["{owner} didn't lose", "{owner} never lost", "without {owner} losing"] {
+      expect heard("I wish I were wise, {denial} {own} {thing}")
+        == apart(["I were wise", "{owner} kept {own} {thing}"])
+    }
+  }
+}
