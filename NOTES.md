@@ -1,7 +1,8 @@
 # Notes
 
 ## Open questions about the spec
-- **Should "Bram lost his debt" mean all of it?** Today one coin less will do.
+- **Should "lose" and "keep" carry along a list?** Today they stop at the first thing, and the next is read as a thing to have. So "Bram lost his debt and his money" is read back with "at least 200 coins", and "Crane doesn't lose his looks or his money" with "Crane has no coins". Both are the opposite of what's meant. He could carry the verb on, or refuse them.
+- **Should "his" and "her" have to fit the person?** Today either means the subject's own, so "Crane lost her money" leaves Crane with none.
 
 ## Rules that must always hold
 1. A granted wish is literally true afterward, with all of its conditions.
@@ -30,6 +31,7 @@
 - In a comparison, "everyone", "nobody" and "the richest" count only residents, and not exiles, spaniels or the dead. A named person counts wherever they are. A ban such as "nobody gets poorer" protects them all.
 - "I have 100 coins" and "10 rooms" mean at least that many, unless the wish says "exactly", "only", "at most" or the like. An age is exact.
 - "I gain 5 coins" means at least 5 more than now, and may be said with "at least" or "more than". A limit on a gain, as in "gained exactly 5 coins" or "doesn't gain 2 rooms", is refused.
+- To lose one's own debt or money ("his", "her", "my" or "their") is to have none. Denied, it bans any loss. "Lost money" and "lost her looks" mean less than now, and "lost 5 coins" at least 5 fewer.
 - "A hundred and fifty" is one number. Digits that begin with a zero, as in "100 000", are refused, and so is "I want 100" with no unit.
 - A clause with no subject goes on about the subject before it, which is never the victim in "banish Crane". It's about me if it begins with "for", or with a "to" that the other subject didn't have, or is a bare thing outside a list of things, as in "Wren loved me and 100 coins".
 - Names make a list only by "and", "or" or commas. "And Wren too" is refused unless it ends such a list. In "I want the manor and the mill doesn't shrink", I'm asking for the manor.

@@ -106,8 +106,16 @@ pub fn about_people(people: People, tokens: [Token], village: Village) -> List<C
     return (try about_people(people, said, village)) + resides
   }
 
-  // "my" and "their" add nothing if they agree with the subject.
+  // To lose one's own debt or money is to lose all of it, though not to lose it is to lose none.
   possessive: Token = if people.who == :just(:you) { :my } else { :their }
+  if tokens is [:lose, owner, :noun(quality)]
+      and owner == possessive
+      and quality is :coins | :debt
+      and not people.denied {
+    return people.compares(quality, :at_most, :number(0))
+  }
+
+  // Elsewhere "my" and "their" add nothing, if they agree with the subject.
   rest = tokens.filter(token => token != possessive)
   about_amounts(people, rest)
     else about_feelings(people, rest)
