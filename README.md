@@ -11,7 +11,13 @@ Type a wish on each line:
     I wish I were the richest in the village without anyone leaving or being harmed
     I wish I were married to Wren and she loved me, and nobody turns into a dog
 
-You can wish about coins, debt, age, health, strength, wits, looks, love, marriage, the mayor, who lives in the village, and the size and ownership of its buildings. He reads each wish back as he understands it. A wish that he can't understand or can't grant costs no finger, and nor do these:
+You can wish about coins, debt, age, health, strength, wits, looks, love, marriage, the mayor, who lives in the village, and the size and ownership of its buildings. He reads each wish back as he understands it, and if he can grant it, he asks:
+
+    [oooooooo] 8 fingers still curled. Is that your wish? (yes or no)
+
+`yes` or `y` spends the finger, and only then do you learn his method. `no` or `n` drops the wish. So does any line that isn't blank or a command, so you can simply type a better wording. Quitting grants nothing.
+
+A wish that you drop, or that he can't understand or can't grant, costs no finger, and nor do these:
 
 | Type | For |
 |-|-|
@@ -29,7 +35,9 @@ After "not", "n't", "never", "no longer" or "without", he won't take a bare desc
 These are about a wish as the devil has understood it. Whether he understands your words rightly is only tested. They say nothing of a crash, or of a search that never ends.
 
 **A line that you type**
-- A command, a wish that he can't understand and a wish that he can't grant cost no finger, and change nothing in the game. Any other line is granted with every condition that he read in it.
+- Only a yes to a waiting wish costs a finger, changes the village or binds him to anything. It grants that wish with exactly its conditions, and then no wish is waiting.
+- A wish waits just when he understands it and can grant it. Its conditions are all those that he read in your line, and are the ones that he reads back. The words of the readback and of his question, and printing them, are only tested.
+- A blank line, `help`, `look`, `wishes` and `why` leave the same wish waiting. A no, `quit` or any other line drops it.
 - A grant costs exactly one finger, and there are never more than eight. Nothing else changes the village.
 
 **A grant**

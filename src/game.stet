@@ -23,6 +23,12 @@ pub fn Game.fingers_left(self) -> Int {
   fingers - @granted.size
 }
 
+// Returns how the devil would grant the wish, or none if he can't.
+pub fn Game.method_for(self, conditions: List<Condition>) -> Method? {
+  if @fingers_left() == 0 { return none }
+  devil.laziest(@granted, Wish { conditions, then: @village })
+}
+
 // Returns how the devil granted the wish, or none if he couldn't.
 pub fn Game.wish(edit self, conditions: List<Condition>) -> Method? {
   // A refusal costs no finger, and changes nothing.
@@ -52,9 +58,8 @@ pub fn Game.wish(edit self, conditions: List<Condition>) -> Method? {
     }
   }
 
-  if @fingers_left() == 0 { return none }
+  method = try @method_for(conditions)
   wish = Wish { conditions, then: @village }
-  method = try devil.laziest(@granted, wish)
   @village = method.outcome(@village) else panic("the chosen method was judged by its outcome")
   @granted.push(wish)
   method

@@ -17,12 +17,13 @@ test "it shows the village, and ends with its input" with scenarios {
 
 test "it stops at the eighth grant, or at quit" with scenarios {
   with_game(() => {
-    expect run_command("", input: "I wish I were richer\n".repeat(9)).stdout
+    expect run_command("", input: "I wish I were richer\nyes\n".repeat(9)).stdout
         .count("A finger uncurls")
       == 8
-    expect run_command("", input: "I wish I were mayor\r\nquit\nI wish I were rich\n").stdout
-        .count("A finger uncurls")
-      == 1
+    expect run_command(
+      "",
+      input: "I wish I were mayor\r\nyes\r\nquit\nI wish I were rich\nyes\n",
+    ).stdout.count("A finger uncurls") == 1
   })
 }
 
@@ -31,6 +32,8 @@ test "each line is answered before the next is typed" with scenarios {
     game = start_command("", has_terminal: true)
     expect becomes_true(1s, () => game.terminal_output().contains("8 fingers still curled"))
     game.type_text("I wish I were mayor\n")
+    expect becomes_true(1s, () => game.terminal_output().contains("Is that your wish?"))
+    game.type_text("yes\n")
     expect becomes_true(1s, () => game.terminal_output().contains("7 fingers still curled"))
     game.type_text("quit\n")
     expect game.wait_for_exit(1s) == 0
@@ -39,9 +42,18 @@ test "each line is answered before the next is typed" with scenarios {
 
 test "the devil hatches only after eight grants" with scenarios {
   with_game(() => {
-    wish = "I wish I were richer\n"
+    wish = "I wish I were richer\nyes\n"
     expect run_command("", input: wish.repeat(8)).stdout.contains("the devil climbs out")
     expect run_command("", input: wish.repeat(7)).stdout
       .ends_with("You walk away with 1 finger still curled. Behind you, he snores.\n")
+  })
+}
+
+test "quitting, or the end of the input, grants nothing" with scenarios {
+  ending = each("", "\n", "\nquit\nyes\n")
+  with_game(() => {
+    expect run_command("", input: "I wish Crane were dead{ending}").stdout.ends_with(
+      "(yes or no)\n\nYou walk away with 8 fingers still curled. Behind you, he snores.\n"
+    )
   })
 }

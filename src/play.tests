@@ -212,7 +212,9 @@ test "any game can be told, in lines that fit a terminal" (script: Script) {
   var session = Session.new(), lines = session.opening().lines
   for wish in script {
     if session.is_over() { break }
-    for line in [wish.line(), "why", "look", "wishes"] { lines += session.answer(line).lines }
+    for line in [wish.line(), "yes", "why", "look", "wishes"] {
+      lines += session.answer(line).lines
+    }
   }
 
   lines += session.closing().lines

@@ -13,13 +13,21 @@ import ./reactions
 import ./readback
 import ./survey
 import ./village { Village, max_amount }
-import ./wishes { Wish }
+import ./wishes { Condition, Wish }
 
-// `methods` has how each of the game's wishes was granted.
-pub type Session { game: Game, methods: List<Method> = [], has_quit: Bool = false }
+pub type Session {
+  game: Game,
+  methods: List<Method> = [],        // how each of the game's wishes was granted
+  waiting: List<Condition>? = none,  // the wish that he has read back, and is asking about
+  has_quit: Bool = false,
+}
   claim @methods.size == @game.granted.size
 
-  // Nothing that the player can do changes the game, except for one grant that costs one finger.
+  // He asks only about a wish that he can grant.
+  claim if @waiting is some(conditions) { @game.method_for(conditions) is not none }
+
+  // Nothing that the player can do changes the game, except for one grant that costs one finger, of
+  // just the wish that was waiting.
   claim every method {
     is_untouched(old self, self) or is_one_grant_later(old self, self)
   }
@@ -31,6 +39,7 @@ spec fn is_untouched(before: Session, after: Session) -> Bool {
 spec fn is_one_grant_later(before: Session, after: Session) -> Bool {
   after.game.granted.last() is some(wish)
     and after.methods.last() is some(method)
+    and before.waiting == wish.conditions
     and wish.then == before.game.village
     and after.game.granted == before.game.granted + [wish]
     and after.methods == before.methods + [method]
@@ -59,14 +68,17 @@ pub fn Session.prompt(self) -> Page {
   var page = Page.new()
   left = @game.fingers_left()
   hand = "|".repeat(game.fingers - left) + "o".repeat(left)
-  page.say("[{hand}] {counted(left, "finger")} still curled. What do you wish?")
+  question = if @waiting is none { "What do you wish?" } else { "Is that your wish? (yes or no)" }
+  page.say("[{hand}] {counted(left, "finger")} still curled. {question}")
   page
 }
 
-type Command = blank | help | look | why | wishes | quit
+type Command = yes | no | blank | help | look | why | wishes | quit
 
 fn command_in(line: Str) -> Command? {
   match line.trim().lower_ascii()[..] {
+    "yes" | "y" => :yes
+    "no" | "n" => :no
     "" => :blank
     "help" | "?" => :help
     "look" | "l" => :look
@@ -78,35 +90,60 @@ fn command_in(line: Str) -> Command? {
 }
 
 pub fn Session.answer(edit self, line: Str) -> Page {
-  // A command is free, and only `quit` walks away.
-  claim if command_in(line) is not none { is_untouched(old self, self) }
+  // Only a yes to a waiting wish changes the game, and only `quit` walks away.
+  claim if command_in(line) != :yes or old @waiting is none { is_untouched(old self, self) }
   claim @has_quit == (old @has_quit or command_in(line) == :quit)
 
-  // A wish that he can't understand costs no finger, and changes nothing.
-  claim if grammar.read_wish(line, old @game.village) fails _ { is_untouched(old self, self) }
+  // A yes grants the waiting wish whole, in the way that he chose.
+  claim if command_in(line) == :yes and old @waiting is some(conditions) {
+    spec wish = Wish { conditions, then: old @game.village }
+    devil.laziest(old @game.granted, wish) is some(method)
+      and @game.granted == old @game.granted + [wish]
+      and @methods == old @methods + [method]
+  }
 
-  // One that he understands is granted whole, in the way that he chose. If he finds no way, it
-  // changes nothing either.
+  // Nobody pays a finger without saying yes, or without getting all that they agreed to.
+  claim if @game.fingers_left() != old @game.fingers_left() {
+    command_in(line) == :yes
+      and old @waiting is some(conditions)
+      and every condition in conditions { condition.holds(old @game.village, @game.village) }
+  }
+
+  // An answer or `quit` ends the wait, and the other commands leave the same wish waiting.
+  claim if command_in(line) is some(command) {
+    if command is :yes | :no | :quit { @waiting is none } else { @waiting == old @waiting }
+  }
+
+  // Any other line takes the waiting wish's place. It waits in turn, with every condition that he
+  // read in it, unless he can't understand it or finds no way to grant it.
+  claim if command_in(line) is none and grammar.read_wish(line, old @game.village) fails _ {
+    @waiting is none
+  }
+
   claim if command_in(line) is none and old @game.granted.size < 8 {
     if grammar.read_wish(line, old @game.village) returns conditions {
       spec wish = Wish { conditions, then: old @game.village }
-      if devil.laziest(old @game.granted, wish) is some(method) {
-        @game.granted == old @game.granted + [wish] and @methods == old @methods + [method]
+      if devil.laziest(old @game.granted, wish) is none {
+        @waiting is none
       } else {
-        is_untouched(old self, self)
+        @waiting == conditions
       }
     }
   }
 
-  // Nobody pays a finger without getting all that he read in the line.
-  claim if @game.fingers_left() != old @game.fingers_left() {
-    grammar.read_wish(line, old @game.village) returns conditions
-      and every condition in conditions { condition.holds(old @game.village, @game.village) }
+  // No wish begins to wait without being read back.
+  claim if command_in(line) is none and @waiting is some(conditions) {
+    readback.terms(conditions) returned _
   }
 
   var page = Page.new()
   match command_in(line) {
-    none => @hear_wish(line, edit page)
+    none => {
+      if @waiting.take() is not none { page.say("He drops the wish that he was asking about.") }
+      @hear_wish(line, edit page)
+    }
+    some(:yes) => @grant_waiting_wish(edit page)
+    some(:no) => @drop_waiting_wish(edit page)
     some(:blank) => {}
     some(:help) => help(edit page)
     some(:look) => {
@@ -115,7 +152,10 @@ pub fn Session.answer(edit self, line: Str) -> Page {
     }
     some(:why) => @explain(edit page)
     some(:wishes) => @list_wishes(edit page)
-    some(:quit) => @has_quit = true
+    some(:quit) => {
+      @waiting = none
+      @has_quit = true
+    }
   }
 
   page
@@ -129,13 +169,26 @@ fn Session.hear_wish(edit self, line: Str, edit page: Page) {
 
   page.say("He repeats it back, as he means to take it:")
   for term in readback.terms(conditions) { page.item(term) }
-  before = @game.village
-  method = @game.wish(conditions) else {
-    obstacles = loopholes.obstacles(@game.granted, Wish { conditions, then: before })
+  if @game.method_for(conditions) is none {
+    obstacles = loopholes.obstacles(@game.granted, Wish { conditions, then: @game.village })
     page.say("{refusal(obstacles)} No finger moves.")
     return
   }
 
+  @waiting = conditions
+}
+
+const nothing_asked: Str = "He hasn't asked anything. No finger moves."
+
+fn Session.drop_waiting_wish(edit self, edit page: Page) {
+  if @waiting.take() is none { return page.say(nothing_asked) }
+  page.say("He drops it gladly. No finger moves.")
+}
+
+fn Session.grant_waiting_wish(edit self, edit page: Page) {
+  conditions = @waiting.take() else return page.say(nothing_asked)
+  before = @game.village
+  method = @game.wish(conditions) else panic("he asks only about a wish that he can grant")
   @methods.push(method)
   @tell_grant(method, before, edit page)
 }
@@ -244,6 +297,9 @@ fn help(edit page: Page) {
     "He makes up to {devil.max_changes} changes, in whichever way is the least effort. Close his loopholes by adding conditions, which bind him for the rest of the game:"
   )
   for condition in example_conditions { page.item("... {condition}") }
+  page.say(
+    "Before a finger goes, he reads your wish back and asks about it. What he reads back is what binds him. Say yes (or y) to have it, or no (or n) to drop it. Typing another wish drops it too."
+  )
   page.say("These cost no finger, and nor does a wish that he can't grant:")
   page.item("look: the village as it is now")
   page.item("wishes: all that he's bound by")

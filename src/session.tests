@@ -3,16 +3,22 @@ fn Session.reply(edit self, line: Str) -> Text {
   @answer(line).lines.join(" ").words().list().join(" ")
 }
 
+// The answers to a wish, and to the yes that follows it.
+fn Session.agree_to(edit self, wish: Str) -> Text {
+  read_back = @reply(wish)
+  "{read_back} {@reply("yes")}"
+}
+
 test "every example in the help is granted" {
   var session = Session.new()
   wish = example_wishes[each(0..example_wishes.size)]
-  expect session.reply(wish).contains("A finger uncurls.")
+  expect session.agree_to(wish).contains("A finger uncurls.")
 }
 
 test "every condition in the help is understood" {
   var session = Session.new()
   condition = example_conditions[each(0..example_conditions.size)]
-  expect session.reply("I wish I were strong {condition}").contains("A finger uncurls.")
+  expect session.agree_to("I wish I were strong {condition}").contains("A finger uncurls.")
 }
 
 test "only a granted wish costs a finger" {
@@ -30,7 +36,7 @@ test "only a granted wish costs a finger" {
     expect session.game == Game.new()
   }
 
-  _ = session.answer("I wish I were mayor")
+  _ = session.agree_to("I wish I were mayor")
   expect session.prompt().lines == ["", "[|ooooooo] 7 fingers still curled. What do you wish?"]
   expect session.reply("wishes") == "Wish 1, which still holds: - you are mayor"
 }
@@ -43,7 +49,7 @@ test "the player's control characters aren't printed back" {
 test "he points out the loophole, explains himself, and names a wish that's in the way" {
   var session = Session.new()
   expect session.reply("why").contains("hasn't done anything")
-  expect session.reply("I wish I owned a house bigger than the mill")
+  expect session.agree_to("I wish I owned a house bigger than the mill")
     .ends_with("'and nothing shrinks'.\"")
   expect session.reply("why").contains("- 6 yawns: shrink the mill - 8 yawns:")
   expect session.reply("I wish the mill were the biggest").contains("would break wish 1,")
@@ -63,12 +69,12 @@ test "wishing not to be poor and ugly doesn't make me ugly" {
   expect session.game == Game.new()
   expect reply.contains("\"{doubtful}\"")
   expect reply.contains(`"or"`) and reply.contains("a subject of its own")
-  expect session.reply("I wish I were handsome").contains("A finger uncurls.")
+  expect session.agree_to("I wish I were handsome").contains("A finger uncurls.")
 }
 
 test "or denies both" {
   var session = Session.new()
-  reply = session.reply("I wish I wasn't poor or ugly")
+  reply = session.agree_to("I wish I wasn't poor or ugly")
   expect reply.contains("- you have more than 5 coins - you have more than 2 points of looks A")
   expect reply.contains("(Effort: 0 yawns.)")
 }
@@ -76,14 +82,14 @@ test "or denies both" {
 test "but, a subject or a verb ends a denial" {
   var session = Session.new()
   ending = each("but strong", "and I were strong", "and were strong")
-  expect session.reply("I wish I were not poor {ending}").contains("(Effort: 10 yawns.)")
+  expect session.agree_to("I wish I were not poor {ending}").contains("(Effort: 10 yawns.)")
   expect session.game.village.amount(:you, :strength) == 8
   expect session.game.village.amount(:bram, :strength) == 5
 }
 
 test "no denies only its own clause" {
   var session = Session.new()
-  expect session.reply("I wish I had no debt and 100 coins").contains("(Effort: 12 yawns.)")
+  expect session.agree_to("I wish I had no debt and 100 coins").contains("(Effort: 12 yawns.)")
   expect session.game.village.amount(:you, :coins) == 100
 }
 
@@ -110,7 +116,7 @@ test "buildings can be kept as they are" {
   )
 
   var session = Session.new()
-  reply = session.reply("I wish I were rich {condition}")
+  reply = session.agree_to("I wish I were rich {condition}")
   expect reply.contains("- every building has the same rooms as before")
   expect reply.contains("(Effort: 22 yawns.)")
 }
@@ -132,7 +138,7 @@ const idle_lines: List<(Text, Text)> = [
 test "in the middle of a game, a refusal says that no finger moves, and none does" {
   (line, opening) = each(idle_lines)
   var session = Session.new()
-  _ = session.answer("I wish I were mayor")
+  _ = session.agree_to("I wish I were mayor")
   before = session
   reply = session.reply(line)
   expect reply.starts_with(opening) and reply.ends_with("No finger moves.")
@@ -141,8 +147,96 @@ test "in the middle of a game, a refusal says that no finger moves, and none doe
 
 // The claims on `answer` leave it to `command_in` to say what's a command.
 test "no wish is taken for a command, whatever word it ends with" {
-  word = each("help", "?", "look", "l", "why", "why?", "wishes", "quit", "exit", "q")
+  word = each(
+    "yes",
+    "y",
+    "no",
+    "n",
+    "help",
+    "?",
+    "look",
+    "l",
+    "why",
+    "why?",
+    "wishes",
+    "quit",
+    "exit",
+    "q",
+  )
   expect command_in(" {word.upper_ascii()} ") is not none
   expect grammar.read_wish(word, Village.new()) fails :not_a_wish
   expect command_in("I wish I were rich {word}") is none
+}
+
+fn Session.is_asking(self) -> Bool {
+  @prompt().lines[1].ends_with("Is that your wish? (yes or no)")
+}
+
+test "he reads a wish back and asks, and a no drops it" {
+  var session = Session.new()
+  expect session.reply("I wish Wren didn't leave and die")
+    == "He repeats it back, as he means to take it: - Wren will never leave the village - Wren is dead"
+  expect session.prompt().lines
+    == ["", "[oooooooo] 8 fingers still curled. Is that your wish? (yes or no)"]
+  expect session.reply(each("no", "n", " NO ")) == "He drops it gladly. No finger moves."
+  expect session == Session.new()
+  expect session.reply("wishes") == "You haven't been granted anything yet."
+  expect session.reply(each("yes", "y", "no", "n")) == "He hasn't asked anything. No finger moves."
+  expect session == Session.new()
+}
+
+test "he asks about a wish that's true already" {
+  var session = Session.new()
+  _ = session.answer("I wish I were alive")
+  expect session.is_asking() and session.game == Game.new()
+}
+
+test "a wish waits unseen through the commands, and one yes grants it once" {
+  var session = Session.new(), unasked = Session.new()
+  _ = session.answer("I wish I were the richest")
+  for command in ["look", "wishes", "why", "help", "", " "] {
+    expect session.reply(command) == unasked.reply(command)
+    expect session.is_asking() and session.game == Game.new()
+  }
+
+  expect session.reply(each(" YES ", "y")).contains("(Effort: 11 yawns.)")
+  expect session.game.village.fate(:crane) == :exiled
+  expect session.game.village.amount(:you, :coins) == 46
+  expect session.game.fingers_left() == 7 and not session.is_asking()
+  _ = session.answer("yes")
+  expect session.game.fingers_left() == 7
+}
+
+test "a better wording takes the waiting wish's place" {
+  var session = Session.new()
+  _ = session.answer("I wish Crane were dead")
+  expect session.reply("I wish I were mayor")
+    == "He drops the wish that he was asking about. He repeats it back, as he means to take it: - you are mayor"
+  story = session.reply("y")
+  expect story.contains("(Effort: 4 yawns.)")
+  expect session.game.village.mayor == :you and session.game.village.is_resident(:crane)
+  expect session.game.fingers_left() == 7
+  expect session.reply("wishes") == "Wish 1, which still holds: - you are mayor"
+}
+
+test "a line that he refuses drops the waiting wish too" {
+  line =
+    each(idle_lines.map(idle => idle.0) + ["I wish I were a wizard", "yes please", "yes, but no"])
+  var session = Session.new()
+  _ = session.agree_to("I wish I were mayor")
+  before = session
+  usual = session.reply(line)
+  _ = session.answer("I wish Crane were dead")
+  expect session.reply(line) == "He drops the wish that he was asking about. {usual}"
+  expect session.reply("yes").starts_with("He hasn't asked anything.")
+  expect session == before
+}
+
+test "a lost debt or fortune is read back as none" {
+  var session = Session.new()
+  expect session.reply("I wish Crane lost his fortune").ends_with(": - Crane has no coins")
+  expect session.reply("I wish I were rich and Crane doesn't lose his money")
+    .ends_with("- Crane will never get poorer")
+  expect session.reply("I wish Bram lost his debt").ends_with(": - Bram has no debt")
+  expect session.reply("yes").contains("(Effort: 6 yawns.)")
 }

@@ -38,9 +38,10 @@ test "a reader of any game knows the village, the fingers and the effort" (lines
   for line in typed + List.filled(8, "I wish I were alive") {
     if session.is_over() { break }
     before = game.village
-    told = paragraphs(session.answer(line).lines)
+    var told = paragraphs(session.answer(line).lines)
     method = game.wish(grammar.read_wish(line, before)) catch _ { none }
     if method is some(taken) {
+      told += paragraphs(session.answer("yes").lines)
       effort += taken.effort()
       yawns = taken.effort().with_noun("yawn", "yawns")
       expect told[1].text == "A finger uncurls. {deeds.account(taken, before)} (Effort: {yawns}.)"

@@ -7,13 +7,18 @@ expect_text() {
   tr -s '\n ' '  ' < out | grep -qF -- "$1" || { echo "expected '$1' in:"; tail -n 40 out; exit 1; }
 }
 
+# Plays the wishes on standard input, and says yes to each.
+agree_to_all() {
+  LC_ALL=C awk '{ print; print "yes" }' | "$PROGRAM" > out
+}
+
 # A careless wish shrinks the mill.
-echo 'I wish I owned a house bigger than the mill' | "$PROGRAM" > out
+echo 'I wish I owned a house bigger than the mill' | agree_to_all
 expect_text 'the mill: rooms 6 -> 1'
 expect_text 'You walk away with 7 fingers still curled.'
 
 # A careful player can win.
-"$PROGRAM" > out <<'WISHES'
+agree_to_all <<'WISHES'
 I wish I owned a house bigger than the mill, and nothing shrinks, and nobody loses their house or borrows
 I wish I were the richest without anyone leaving, getting poorer or being harmed
 I wish I were the wisest
@@ -26,7 +31,7 @@ WISHES
 expect_text 'You have beaten the devil.'
 
 # The largest numbers that he can count, and one more.
-"$PROGRAM" > out <<'WISHES'
+agree_to_all <<'WISHES'
 I wish my house had 1,000,000,000,000 rooms
 I wish everyone had a trillion coins
 I wish for 1,000,000,000,001 coins
@@ -40,7 +45,7 @@ expect_text 'You walk away with 6 fingers still curled.'
   printf 'I wish \377\376\nI wish nobody dies'
   seq 2000 | sed 's/.*/ and I had & coins/' | tr -d '\n'
   echo
-} | "$PROGRAM" > out
+} | agree_to_all
 expect_text "He doesn't know the word"
 expect_text 'you: coins 12 -> 2,000'
 
@@ -49,5 +54,5 @@ expect_text 'you: coins 12 -> 2,000'
   printf 'I wish I were'
   seq 1000000 | sed 's/.*/ its/' | tr -d '\n'
   echo ' richest'
-} | "$PROGRAM" > out
+} | agree_to_all
 expect_text 'You walk away with 7 fingers still curled.'
