@@ -69,3 +69,51 @@ test "a reader of any game knows the village, the fingers and the effort" (lines
   expect paragraphs(closing).last_items(3).map(each => each.text) == life.epilogue(believed, effort)
   expect paragraphs(closing).last_items(3)[0].text.contains("cost him {effort.with_commas()} yawn")
 }
+
+type Aside = help | look | wishes | why
+type Turn = wish(Worded) | yes | no | blank | aside(Aside) | nonsense
+type Turns = List<Turn> where it.size <= 40
+
+fn Turn.line(self) -> Text {
+  match self {
+    :wish(worded) => worded.line()
+    :yes => "yes"
+    :no => "no"
+    :blank => ""
+    :aside(command) => command.name
+    :nonsense => "I wish I were a wizard"
+  }
+}
+
+// Rules 9 and 10. `agreed` hears only the wishes that the player says yes to, and `bound_by` has
+// the words in which they were read back.
+test "in any conversation, he's bound by just what I saw and agreed to" (turns: Turns) {
+  set_time_limit(120s)
+  var session = Session.new(), agreed = Session.new(), bound_by = List<List<Text>>()
+  var asked: (Text, List<Text>)? = none
+  for turn in turns {
+    if session.is_over() { break }
+    line = turn.line()
+    told = paragraphs(session.answer(line).lines)
+    match turn {
+      :wish(_) => {
+        last = told[told.size - 1]
+        asked = if last.text.starts_with("He repeats it back") { (line, last.items) } else { none }
+      }
+      :yes => if asked.take() is some((wish, terms)) {
+        _ = agreed.answer(wish)
+        expect told == paragraphs(agreed.answer("yes").lines)
+        bound_by.push(terms)
+      }
+      :no | :nonsense => asked = none
+      :blank | :aside(_) => expect told == paragraphs(agreed.answer(line).lines)
+    }
+
+    question = if asked is none { "What do you wish?" } else { "Is that your wish? (yes or no)" }
+    fingers = (8 - bound_by.size).with_noun("finger", "fingers")
+    expect session.prompt().lines[1].ends_with("] {fingers} still curled. {question}")
+    expect session.answer("look").lines == agreed.answer("look").lines
+    listed = paragraphs(session.answer("wishes").lines).map(each => each.items)
+    expect listed.filter(terms => not terms.is_empty()) == bound_by
+  }
+}
