@@ -57,7 +57,7 @@ These are about a wish as the devil has understood it. Whether he understands yo
 - "Somebody loves me" takes a living neighbor whose fondness is 9 or more.
 
 **The story.** These are about what he chooses to tell. Putting it into words and printing it are only tested.
-- A neighbor tells only of something that happened to them, and everyone to whom more happened than a change of feelings or of the mayor's office gets a line. Only residents speak as onlookers, and they miss or mourn only someone who has just gone in that way.
+- A neighbor tells only of something that happened to them, and everyone to whom more happened than a change of feelings gets a line. That takes in gaining or losing the mayor's office. Only residents speak as onlookers, and they miss or mourn only someone who has just gone in that way.
 - A verdict comes after the eighth grant and no sooner, and is about the village as it ended. It says that you've beaten him exactly when you gained and nobody paid. The other verdicts, and the choice of who is the worse for it, follow the same rules, which are in NOTES.md.
 
 ## What's only tested

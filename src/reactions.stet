@@ -17,6 +17,8 @@ type News =
   | met(Fate)
   | wedded
   | jilted
+  | elected
+  | unseated
   | evicted
   | cramped
   | lost(Quality)
@@ -46,6 +48,7 @@ spec fn is_bystander(person: Person, before: Village, after: Village) -> Bool {
   is_unharmed(person, before, after)
     and is_unharmed(person, after, before)
     and (before.spouse == person) == (after.spouse == person)
+    and (before.mayor == person) == (after.mayor == person)
 }
 
 spec fn is_so(news: News, person: Person, before: Village, after: Village) -> Bool {
@@ -53,6 +56,8 @@ spec fn is_so(news: News, person: Person, before: Village, after: Village) -> Bo
     :met(fate) => before.fate(person) != fate and after.fate(person) == fate
     :wedded => before.spouse != person and after.spouse == person
     :jilted => before.spouse == person and after.spouse != person
+    :elected => before.mayor != person and after.mayor == person
+    :unseated => before.mayor == person and after.mayor != person
     :evicted => any building: Building {
       before.owner(building) == person and after.owner(building) != person
     }
@@ -76,6 +81,8 @@ fn news_for(person: Person, before: Village, after: Village) -> News? {
   if after.fate(person) != before.fate(person) { return :met(after.fate(person)) }
   if after.spouse == person and before.spouse != person { return :wedded }
   if before.spouse == person and after.spouse != person { return :jilted }
+  if after.mayor == person and before.mayor != person { return :elected }
+  if before.mayor == person and after.mayor != person { return :unseated }
   owned = Building.all.filter(building => before.owner(building) == person)
   if owned.any(building => after.owner(building) != person) { return :evicted }
   if owned.any(building => after.rooms(building) < before.rooms(building)) { return :cramped }
@@ -216,6 +223,8 @@ table voice(neighbor: Neighbor, news: News) -> Text {
   :agnes | :met(:resident)  => "\"Look at the state of this place,\" says Agnes, rolling up her sleeves."
   :agnes | :wedded          => "\"Married, is it?\" says Agnes. \"Then you're up at four.\""
   :agnes | :jilted          => "Agnes sends you an itemized bill for the marriage."
+  :agnes | :elected         => "\"Mayor, is it?\" says Agnes. \"Then the whole village is up at four.\""
+  :agnes | :unseated        => "Agnes is no longer mayor, and hands over the accounts, correct to the farthing."
   :agnes | :evicted         => "Agnes hands over her keys one at a time, looking you in the eye."
   :agnes | :cramped         => "\"I had stairs,\" says Agnes, from very near her own ceiling. \"I remember stairs.\""
   :agnes | :lost(:coins)    => "Agnes counts her savings three times, then starts weighing your flour twice."
@@ -235,6 +244,8 @@ table voice(neighbor: Neighbor, news: News) -> Text {
   :bram  | :met(:resident)  => "Bram hugs the village pump."
   :bram  | :wedded          => "Bram forges the rings himself. They weigh a pound each."
   :bram  | :jilted          => "Bram beats his ring back into a nail."
+  :bram  | :elected         => "Bram is told that he's mayor, and asks who he should see about it."
+  :bram  | :unseated        => "Bram is no longer mayor, and mends the chain of office before he gives it back."
   :bram  | :evicted         => "\"I expect it's for the best,\" says Bram, in the lane, holding his tongs."
   :bram  | :cramped         => "Bram now sleeps with his feet out of the window."
   :bram  | :lost(:coins)    => "Bram shakes his money jar, and listens for a long time."
@@ -254,6 +265,8 @@ table voice(neighbor: Neighbor, news: News) -> Text {
   :crane | :met(:resident)  => "Crane is back, and wants to know who has been sitting in his pew."
   :crane | :wedded          => "\"I signed WHAT?\" says Crane. He takes the side of the bed by the wall."
   :crane | :jilted          => "Crane wants the ring back. There never was a ring."
+  :crane | :elected         => "Crane is mayor again, and counts the links in the chain of office."
+  :crane | :unseated        => "Crane is no longer mayor, and has to be cut out of the chain of office."
   :crane | :evicted         => "Crane has to be carried off his property, still in the chair."
   :crane | :cramped         => "Crane opens a door of his, and steps out into a flower bed."
   :crane | :lost(:coins)    => "Crane screams. He knew each of those coins by name."
@@ -273,6 +286,8 @@ table voice(neighbor: Neighbor, news: News) -> Text {
   :dora  | :met(:resident)  => "\"Tell me everything,\" says Dora. \"No, I'll tell you.\""
   :dora  | :wedded          => "Dora is furious to be the last to hear of her own wedding."
   :dora  | :jilted          => "Dora's side of the story reaches the next county by Tuesday."
+  :dora  | :elected         => "Dora is mayor now, and the council meets wherever she happens to be pouring."
+  :dora  | :unseated        => "Dora is no longer mayor, and feels free to repeat all that she heard in office."
   :dora  | :evicted         => "Dora takes the doorknobs with her."
   :dora  | :cramped         => "\"There was a man asleep in there,\" says Dora, pointing at some air."
   :dora  | :lost(:coins)    => "Dora finds her takings short, and puts the price of your beer up."
@@ -292,6 +307,8 @@ table voice(neighbor: Neighbor, news: News) -> Text {
   :wren  | :met(:resident)  => "Wren counts her sheep, and doesn't say a word about it."
   :wren  | :wedded          => "\"I thought it was for sheep dip,\" says Wren, looking at the ring."
   :wren  | :jilted          => "Wren names a ewe after you. It's the one that bites."
+  :wren  | :elected         => "\"Mayor,\" says Wren. \"It can't be very different from sheep.\""
+  :wren  | :unseated        => "Wren is no longer mayor, and goes back to a flock that listens."
   :wren  | :evicted         => "Wren shrugs, and carries her blanket out of the door."
   :wren  | :cramped         => "Wren says that she always liked being able to see the stars."
   :wren  | :lost(:coins)    => "Wren turns her pocket inside out. It doesn't take long."

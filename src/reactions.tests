@@ -43,7 +43,7 @@ test "each piece of news has a line of its own" {
   neighbor = each(Neighbor.all)
   all = Fate.all.map(fate => News.met(fate))
     + Quality.all.filter(quality => quality != :fondness).map(quality => News.lost(quality))
-    + [:wedded, :jilted, :evicted, :cramped, :lucky, :warmer, :colder]
+    + [:wedded, :jilted, :elected, :unseated, :evicted, :cramped, :lucky, :warmer, :colder]
   expect Set.of(all.map(news => voice(neighbor, news))).size == all.size
 }
 
@@ -54,4 +54,19 @@ test "a departure is mourned, barked at or waved off, as it happened" {
   expect ["funeral", "coffin", "died", "wake", "grave"].any(word => lines[0].contains(word))
   expect ["dog", "ears", "improved", "bowl", "sheep"].any(word => lines[1].contains(word))
   expect ["overseas", "waves", "roll", "left", "letter"].any(word => lines[2].contains(word))
+}
+
+test "whoever gains or loses the mayor's office has a line about it, and nobody else does" {
+  before = Village { ..start, mayor: each(Person.all) }
+  for winner in Person.all {
+    for change in [Change.rig_election(winner), :elect(winner), :depose] {
+      village = change.applied_to(before) else continue
+      lines = reactions(before, village, 0).filter(line => line.lower_ascii().contains("mayor"))
+      for person in start.neighbors() {
+        line = lines.first_where(told => told.contains(person.title)) else ""
+        expect line.is_empty() == (before.mayor != person and village.mayor != person)
+        expect line.contains("no longer mayor") == (before.mayor == person)
+      }
+    }
+  }
 }

@@ -213,7 +213,7 @@ test "a better wording takes the waiting wish's place" {
   expect session.reply("I wish I were mayor")
     == "He drops the wish that he was asking about. He repeats it back, as he means to take it: - you are mayor"
   story = session.reply("y")
-  expect story.contains("(Effort: 4 yawns.)")
+  expect story.contains("(Effort: 4 yawns.)") and story.contains("Crane is no longer mayor")
   expect session.game.village.mayor == :you and session.game.village.is_resident(:crane)
   expect session.game.fingers_left() == 7
   expect session.reply("wishes") == "Wish 1, which still holds: - you are mayor"
@@ -239,4 +239,11 @@ test "a lost debt or fortune is read back as none" {
     .ends_with("- Crane will never get poorer")
   expect session.reply("I wish Bram lost his debt").ends_with(": - Bram has no debt")
   expect session.reply("yes").contains("(Effort: 6 yawns.)")
+}
+
+test "the new mayor and the old each have a line" {
+  var session = Session.new()
+  story = session.agree_to("I wish Dora were mayor and nobody likes me less")
+  expect story.contains("(Effort: 20 yawns.)")
+  expect story.contains("Dora is mayor now") and story.contains("Crane is no longer mayor")
 }
