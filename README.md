@@ -1,6 +1,6 @@
 # Eight Fingers, Eight Wishes
 
-A red fungus behind your cottage has eight fingers, and a lazy devil inside. He grants each wish by the least effort that makes your words literally true. Wish for a house bigger than the mill, and he shrinks the mill. Add conditions to close his loopholes. You beat him if you end up better off, and neither you nor a neighbor has paid for it.
+A red fungus behind your cottage has eight fingers, and a lazy devil inside. He grants each wish by the least effort that makes your words literally true. Wish for a house bigger than the mill, and he shrinks the mill. Add conditions to close his loopholes. You beat him if you end up better off, and neither you nor a neighbor has paid for it. Marriage to a resident who loves you counts as better off.
 
     stet build    # writes tmp/main
     tmp/main

@@ -2,7 +2,7 @@
 import ./english { capitalized, counted, listed }
 import ./reactions { progress }
 import ./survey { feeling }
-import ./village { Building, Person, Quality, Village, hatred, liking }
+import ./village { Building, Person, Quality, Village, hatred, liking, love }
 
 pub fn describe(village: Village) -> Text {
   [body(village), lodging(village), purse(village), company(village)].join(" ")
@@ -142,6 +142,11 @@ spec fn warming(person: Person, village: Village) -> Int {
 spec fn gained(village: Village) -> Bool {
   is_partly_better(:you, village, Village.new())
     or village.mayor == :you
+    or (any person: Person {
+      village.spouse == person
+        and village.fate(person) == :resident
+        and village.amount(person, :fondness) >= 9
+    })
     or Person.all.sum(person => warming(person, village)) > 0
 }
 
@@ -151,11 +156,17 @@ fn is_worse_off(person: Person, village: Village) -> Bool {
   not village.is_resident(person) or fortunes(person, village).any(change => change < 0)
 }
 
+fn is_happily_married(village: Village) -> Bool {
+  spouse = village.spouse else return false
+  village.is_resident(spouse) and village.amount(spouse, :fondness) >= love
+}
+
 fn has_gained(village: Village) -> Bool {
   claim result == gained(village)
 
   fortunes(:you, village).any(change => change > 0)
     or village.mayor == :you
+    or is_happily_married(village)
     or village.neighbors().sum(person => progress(person, :fondness, Village.new(), village)) > 0
 }
 

@@ -145,3 +145,19 @@ test "the toll names each neighbor who paid, and nobody else" (has_paid: [Bool; 
   expect neighbors.all(person => toll.contains(person.title) == has_paid[Int(person)])
   expect toll.ends_with("No neighbor is the worse for it.") != has_paid[1..].has(true)
 }
+
+test "a marriage is a gain only if it's to a resident who loves me" {
+  (spouse, fate) = (each<Person?>(none, :bram, :wren), each(Fate.all))
+  var village = Village { ..Village.new(), spouse }
+  village.villagers[Int(Person.bram)].fate = fate
+  village.set_amount(:agnes, :fondness, 0)  // so that I'm not liked more in all
+  for fondness in 0..=10 {
+    village.set_amount(:bram, :fondness, fondness)
+    is_gain = spouse == :bram and fate is :resident and fondness >= 9
+    expect epilogue(village, 1)[1].lower_ascii().contains("nothing for yourself") != is_gain
+  }
+}
+
+test "losing the mayor's office isn't paying" {
+  expect epilogue(after([:elect(:you)]), 20)[1].ends_with("You have beaten the devil.")
+}

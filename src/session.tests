@@ -247,3 +247,23 @@ test "the new mayor and the old each have a line" {
   expect story.contains("(Effort: 20 yawns.)")
   expect story.contains("Dora is mayor now") and story.contains("Crane is no longer mayor")
 }
+
+test "a happy marriage beats the devil at the eighth yes, and a loveless one doesn't" {
+  (wish, effort, verdict) = each(
+    ("married to Bram and he loved me and nobody turns into a dog", 13, "beaten the devil"),
+    ("married to Wren", 6, "nothing for yourself"),
+  )
+
+  var session = Session.new()
+  for _ in 0..8 {
+    _ = session.answer("I wish I were {wish}")
+    expect not session.is_over() and session.closing().lines[1].starts_with("You walk away")
+    _ = session.answer("yes")
+  }
+
+  ending = session.closing().lines.join(" ")
+  expect session.is_over()
+  expect ending.contains("you cost him {effort} yawns") and ending.contains(verdict)
+  village = session.game.village
+  if village.spouse == :wren { expect village.amount(:wren, :fondness) == 4 }
+}
