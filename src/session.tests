@@ -267,3 +267,62 @@ test "a happy marriage beats the devil at the eighth yes, and a loveless one doe
   village = session.game.village
   if village.spouse == :wren { expect village.amount(:wren, :fondness) == 4 }
 }
+
+// What he reads back in a new game, which is nothing if he doesn't understand.
+fn terms_of(wish: Str) -> List<Text> {
+  readback.terms(grammar.read_wish("I wish {wish}", Village.new())) catch _ { [] }
+}
+
+test "listing my health as not to be lost doesn't take it" {
+  (wish, terms, effort) = each(
+    (
+      "rich without losing my looks or my health",
+      "- you have at least 200 coins - you will never lose looks or lose health",
+      22,
+    ),
+    ("strong and nobody loses money or health", "- nobody will ever get poorer or lose health", 10),
+    (
+      "young without losing my wits, health or looks",
+      "- you will never lose wits, lose health or lose looks",
+      8,
+    ),
+  )
+
+  var session = Session.new()
+  reply = session.agree_to("I wish I were {wish}")
+  expect session.game.village.amount(:you, :health) == 5
+  expect session.game.village.neighbors().size == 5
+  expect reply.contains("{terms} A finger uncurls.") and reply.contains("(Effort: {effort} yawns.)")
+}
+
+test "a verb is read back with each thing in its list" {
+  strong = "you have at least 8 points of strength"
+  expect terms_of("I were strong without anyone losing strength or looks")
+    == [strong, "nobody will ever lose strength or lose looks"]
+  expect terms_of("I were strong and everyone keeps their house and their money")
+    == [strong, "nobody will ever lose a building or get poorer"]
+  expect terms_of("I were strong without stealing strength or looks")
+    == [strong, "nothing will ever be stolen"]
+  expect terms_of("Bram lost his debt and his money") == ["Bram has no debt", "Bram has no coins"]
+  expect terms_of("I gained health and strength")
+    == ["you have more health than before", "you have more strength than before"]
+}
+
+test "a list is refused at no cost if he can't lose one of its things, or if and joins a denial" {
+  wish = each(
+    "Crane lost the manor",
+    "Crane lost his money and the manor",
+    "I were rich without losing my looks and my health",
+    "Crane doesn't lose his looks and his money",
+  )
+
+  var session = Session.new()
+  expect session.reply("I wish {wish}").ends_with("No finger moves.")
+  expect session == Session.new()
+}
+
+test "a verb isn't said of a denied debt, or of a sentence" {
+  expect terms_of("I were rich without losing my looks or debt").has("you have no debt")
+  expect terms_of("I were rich and I keep my looks and my house had 5 rooms")
+    .has("your house has at least 5 rooms")
+}
