@@ -1,7 +1,8 @@
 # Notes
 
 ## Open questions about the spec
-- **Should "lose" and "keep" carry along a list?** Today they stop at the first thing, and the next is read as a thing to have. So "Bram lost his debt and his money" is read back with "at least 200 coins", and "Crane doesn't lose his looks or his money" with "Crane has no coins". Both are the opposite of what's meant. He could carry the verb on, or refuse them.
+- **Whose is a building between a list and a sentence about another building?** In "I keep my looks and the mill and the inn were bigger", the mill is to be bigger. It joins the list only after "or", if it and the thing before it both say "my", if the next verb is singular ("the inn doesn't shrink"), or if the list so far is all named buildings. He could refuse the others.
+- **Is "get" a form of "gain"?** He hears "get", "stay", "remain" and "rob" as "gain", "keep" and "steal", so they go on along a list too. "I got the mill and 100 coins" wishes for 100 more than now, as "I got 100 coins" does.
 - **Should "his" and "her" have to fit the person?** Today either means the subject's own, so "Crane lost her money" leaves Crane with none.
 
 ## Rules that must always hold
@@ -15,6 +16,8 @@
 8. A bare description that follows a denial by "and" or a comma is never granted as something that I wished for.
 9. A finger goes only when I say yes, and only for the wish that he last read back, with exactly those conditions.
 10. A wish that I don't agree to changes nothing and binds him to nothing.
+11. A thing that I list as not to be lost or stolen is never read as a wish to have none of it, apart from debt.
+12. Each thing in a list means what it would mean if it came first, apart from debt.
 
 ## Other rules
 - A wish begins with "I wish", "wish", "I want", "I'd like", "I would like", "make" or "let".
@@ -32,6 +35,11 @@
 - "I have 100 coins" and "10 rooms" mean at least that many, unless the wish says "exactly", "only", "at most" or the like. An age is exact.
 - "I gain 5 coins" means at least 5 more than now, and may be said with "at least" or "more than". A limit on a gain, as in "gained exactly 5 coins" or "doesn't gain 2 rooms", is refused.
 - To lose one's own debt or money ("his", "her", "my" or "their") is to have none. Denied, it bans any loss. "Lost money" and "lost her looks" mean less than now, and "lost 5 coins" at least 5 fewer.
+- After "lose", "keep", "gain" or "steal" with a thing, the verb is said of each further thing, with the same subjects and the same denial. If he can't understand it of one, he refuses the wish. A thing is a quality, a number of one, a house or a building, with or without an owner or "the". "Good health", "lots of money", "his big house" and "my wife" count too.
+- Such a list ends at a subject, a verb, a "no", "more" or "less", or at "for", "but", "with", "without" and the like. It goes on past a description, as in "I keep my looks, a bigger house and my money".
+- In a denied list, "debt", "any debt" or "the debt" means having none, while "his debt" takes the verb. A plain "age" there is the verb, and bans getting older.
+- After "not", "never" or "without", a list of things needs "or" or "nor", which commas may lead up to. With "and" it's refused, unless it's all named buildings. After "nobody" or "no", "and" denies each thing too.
+- After a "without" with no subject, "my" or "her" says whose a thing is, so "Wren were rich without losing her looks or my health" protects both of us.
 - "A hundred and fifty" is one number. Digits that begin with a zero, as in "100 000", are refused, and so is "I want 100" with no unit.
 - A clause with no subject goes on about the subject before it, which is never the victim in "banish Crane". It's about me if it begins with "for", or with a "to" that the other subject didn't have, or is a bare thing outside a list of things, as in "Wren loved me and 100 coins".
 - Names make a list only by "and", "or" or commas. "And Wren too" is refused unless it ends such a list. In "I want the manor and the mill doesn't shrink", I'm asking for the manor.
@@ -52,7 +60,7 @@
 - "Or" is understood only in a denial, as in "nobody leaves or dies". "He", "she" and "it" are understood only if there's just one thing that they could mean. "We" is the whole village, and is refused once a neighbor has been named. "Nobody else" and "everyone else" leave out only me, and are refused as subjects after a clause about a neighbor.
 - A description is bare if it has no subject, verb or denial of its own. That takes in things ("100 coins", "the mill") and words that may or may not be verbs ("exiled", "dying", "married to Wren"), unless they have an object ("married Wren"). He refuses the whole wish, and quotes the first such description.
 - A verb of its own ends a denial, so "Wren didn't leave and die" wishes her dead, and "I wasn't old and getting weaker" wishes me weaker.
-- "No" doesn't put what follows in doubt, so "no debt and 100 coins" wishes for the coins. "But", "yet", "while", "with" and the like end a denial. "Not poor, weak or ugly", "nobody were poor and sick" and "without stealing and debt" are denied throughout.
+- "No" doesn't put what follows in doubt, so "no debt and 100 coins" wishes for the coins, unless they're in a list after a verb. "But", "yet", "while", "with" and the like end a denial. "Not poor, weak or ugly", "nobody were poor and sick" and "without stealing and debt" are denied throughout.
 - To be "human" or "not gone", someone has to be alive.
 - Only the player can marry. The player is never exiled, transformed or killed. Exiles and spaniels can be brought back, but the dead can't, and they have nothing but their age and their deeds.
 - After a grant he names a condition that would have stopped his method, if the wish could still have been granted with it.

@@ -1,9 +1,13 @@
 // Reads a whole wish: finds each clause's subject, and carries subjects and denials from one
 // clause to the next, as in "nobody dies or leaves".
+part lists
+
 import ./clauses { Clause, Confusion }
 import ./predicates { Buildings, People }
 import ./village { Village }
-import ./vocabulary { Reach, Token, is_auxiliary, is_deed, is_verb, phrases, takes_no_object }
+import ./vocabulary {
+  Reach, Token, is_auxiliary, is_deed, is_singular_verb, is_verb, phrases, takes_no_object,
+}
 import ./wishes { Condition, Places, Who }
 
 // `things` is "everything", "nothing" or "anything", which may cover more than the buildings.
@@ -24,10 +28,28 @@ pub fn read_wish(line: Str, village: Village) -> List<Condition> {
   var conditions = List<Condition>(), main = player, is_without = false, was_denied = false
   var doer: Subject? = none  // the "anyone" of "without anyone leaving or getting poorer"
   var denial_may_go_on = false, was_about_a_neighbor = false
+  var subjects = List<Subject>()  // those so far who share this clause, as Bram and Dora may
+  var list: ThingList? = none
   typed = clauses.clauses_of(line)
   all = with_lists_spelled_out(typed)
   for at, clause in all {
     if clause.joiner is :either and not was_denied { fail Confusion.offers_a_choice }
+    if list is not none and ends_a_list(typed[at - 1], typed[at], all[at..]) { list = none }
+    if edit list is some(open) and open.takes(typed[at], clause, is_without) {
+      thing = typed[at]
+      if denial_may_go_on and not leads_to_or(all[at..]) {
+        fail Confusion.maybe_denied(thing.text())
+      }
+
+      // "Wren were rich without losing her looks or my health" speaks of two of us.
+      if open.is_subject_implied and thing.tokens[0] is :my | :their {
+        open.subjects = [implied_by_without(thing.tokens, doer, main).subject]
+      }
+
+      for condition in open.read(thing, conditions, village) { conditions.push_unique(condition) }
+      continue
+    }
+
     is_without = clause.joiner is :without or (is_without and continues_without(clause))
     if clause.joiner is :afresh or (not is_without and turns_to_me(all[at - 1], clause, main)) {
       main = player
@@ -39,6 +61,9 @@ pub fn read_wish(line: Str, village: Village) -> List<Condition> {
     (named, predicate) = take_subject(clause)
     rest = predicate.filter(token => token is not :negation(_))
     var reading = named else if is_without { implied_by_without(rest, doer, main) } else { main }
+
+    if at > 0 and not leads_into_next(typed[at - 1], all[at - 1]) { subjects.clear() }
+    subjects.push_unique(reading.subject)
 
     if is_too_vague(clause, reading.subject) { fail Confusion.too_vague(clause.text()) }
 
@@ -71,15 +96,16 @@ pub fn read_wish(line: Str, village: Village) -> List<Condition> {
     if not is_plain or not is_definite or is_doubtful { fail Confusion.unclear(clause.text()) }
 
     victims = if was_denied { unnamed_victims(clause, reading) } else { none }
-    said = conditions_of(victims else reading.subject, was_denied, rest, village)
+    said = meaning(victims else reading.subject, was_denied, rest, conditions, village)
       else fail Confusion.unclear(clause.text())
-    if was_denied and takes_a_building(said, conditions, village) {
-      fail Confusion.unclear(clause.text())
-    }
-
     for condition in said { conditions.push_unique(condition) }
     if reading.subject is :people(:just(person)) and person != :you { was_about_a_neighbor = true }
     if not is_without { main = carried_on(main, reading) }
+
+    if lead_of(clause, all[at + 1..]) is some((lead, word)) {
+      is_subject_implied = is_without and named is none
+      list = ThingList { lead, word, subjects, is_denied: was_denied, is_subject_implied }
+    }
   }
 
   conditions
@@ -136,6 +162,18 @@ fn overreaches(clause: Clause, subject: Subject, is_denied: Bool) -> Bool {
   leaves_me_out = rival is :who(:others) | :any_of(:others)
     and not clause.words.any(word => word is "else" | "others")
   (is_denied and is_all) or (leaves_me_out and subject != player.subject)
+}
+
+// `wished` is the conditions that came earlier in the line.
+fn meaning(
+  subject: Subject,
+  denied: Bool,
+  tokens: [Token],
+  wished: [Condition],
+  village: Village,
+) -> List<Condition>? {
+  said = try conditions_of(subject, denied, tokens, village)
+  if denied and takes_a_building(said, wished, village) { none } else { said }
 }
 
 // "I don't lose the mill" is read as owning it, which is right only if it's mine or wished for.
@@ -301,9 +339,13 @@ fn is_done_to_someone(token: Token) -> Bool {
 
 // He gives up all theft, whatever was to be stolen and from whom.
 fn is_stealing(tokens: [Token]) -> Bool {
-  has_victim = tokens is [.., :from, :who(_) | :any_of(_)]
-  deed = if has_victim { tokens[..tokens.size - 2] } else { tokens }
-  deed is [:gain, :theft] | [:theft] | [:theft, :any_building | :anything | :noun(_) | :rooms]
+  without_victim(tokens) is [:gain, :theft]
+    | [:theft]
+    | [:theft, :any_building | :anything | :noun(_) | :rooms]
+}
+
+fn without_victim(tokens: [Token]) -> [Token] {
+  if tokens is [.., :from, :who(_) | :any_of(_)] { tokens[..tokens.size - 2] } else { tokens }
 }
 
 fn conditions_of(

@@ -295,6 +295,12 @@ pub fn is_verb(phrase: Str) -> Bool {
   verbs.has(phrase) or phrases.get(phrase) is some(:have | :gain | :lose | :keep | :belong)
 }
 
+// As in "is", "doesn't" and "shrinks", whose subject can't be a list.
+pub fn is_singular_verb(word: Str) -> Bool {
+  verb = word.trim_suffix("n't")
+  (verb.ends_with("s") and is_verb(verb)) or verb is "changes" | "falls" | "burns"
+}
+
 // The words that make a sentence of a gerund or a participle, as in "Wren is leaving".
 pub fn is_auxiliary(word: Str) -> Bool {
   word is "am" | "i'm" | "is" | "are" | "was" | "were" | "will" | "would"

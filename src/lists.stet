@@ -1,0 +1,113 @@
+// Lists of things that share a verb, as in "nobody loses money or health".
+part of grammar
+
+// A list that the next clause may add a thing to.
+data ThingList {
+  lead: List<Token>,        // its first clause, as far as the verb
+  word: Text,               // the verb as it was typed
+  subjects: List<Subject>,  // there are two in "Bram and Dora lost"
+  is_denied: Bool,
+  is_subject_implied: Bool,  // as it is in "without losing"
+}
+
+// A clause as far as its verb, if that can be said of more things. `later` is what follows it.
+fn lead_of(clause: Clause, later: [Clause]) -> (List<Token>, Text)? {
+  at = try clause.tokens.find_last_where(token => token is :lose | :keep | :gain | :theft)
+  verb = clause.tokens[at]
+  object = without_victim(clause.tokens[at + 1..]).filter(token => token is not :negation(_))
+
+  // These begin a list only before an "or", since "nobody steals anything and 100 coins" isn't one.
+  is_loose = verb is :lose | :theft and object is [:rooms | :any_building | :anything]
+  if not (names_a_thing(object, clause.words) or (is_loose and leads_to_or(later))) { return none }
+  word = clause.words.last_where(typed => phrases.get(typed.trim_suffix("'s")) == verb)
+    else panic("each of these verbs begins with a word that means the same")
+  (clause.tokens[..=at], word)
+}
+
+// A quality, a number of one, a house or a building, whoever it's said to belong to.
+fn names_a_thing(tokens: [Token], words: [Text]) -> Bool {
+  match tokens {
+    [:their, :have, ..] => words.has("own") and is_a_thing(tokens[2..], words)
+    [:my | :their, ..] => is_a_thing(tokens[1..], words)
+    else => is_a_thing(tokens, words)
+  }
+}
+
+fn is_a_thing(tokens: [Token], words: [Text]) -> Bool {
+  match tokens {
+    [:noun(_)] | [:number(_), :noun(_)] | [:bound(_), :number(_), :noun(_)] => true
+    [:house] | [:size(:plain, _), :house] | [:place(_)] => true
+    // "Age", "good health", "lots of money" and "my wife" share their tokens with descriptions.
+    [:adjective(_, _, _)] => words.any(word => word is "age" | "health" | "money")
+      and not words.has("in")
+      and not says_more_or_less(words)
+    [:marry] => has_possessive(words)
+    else => false
+  }
+}
+
+fn has_possessive(words: [Text]) -> Bool {
+  words.any(word => phrases.get(word) is some(:my | :their))
+}
+
+// This takes in "the most" and "the least", but not "at most" or "at least".
+fn says_more_or_less(words: [Text]) -> Bool {
+  words.any(word => phrases.get(word) is some(:amount(_, _))) and not words.has("at")
+}
+
+// Whether a clause has a subject, a verb, or a "no", "more" or "less" of its own.
+fn ends_a_list(before: Clause, typed: Clause, spelled_out: [Clause]) -> Bool {
+  has_subject = if typed.tokens is [:place(_)] {
+    begins_next_subject(before, typed, spelled_out)
+  } else {
+    subject_of(typed.tokens[0]) is not none
+  }
+
+  is_his_own = typed.tokens is [:their, :have, ..] and typed.words.has("own")
+  has_verb = (typed.has_verb and not is_his_own)
+    or has_object(typed)
+    or typed.words.any(word => is_gerund(word) or word is "made" | "turned")
+  has_subject
+    or has_verb
+    or typed.joiner is :afresh | :but | :without
+    or typed.is_asked_for()
+    or negation_in(typed.tokens) is not none
+    or says_more_or_less(typed.words)
+}
+
+// In "I keep my looks and the mill and the inn don't shrink", I'm not asking to keep the mill. An
+// "or", a second "my" or a singular verb shows that a building is in the list after all.
+fn begins_next_subject(before: Clause, building: Clause, spelled_out: [Clause]) -> Bool {
+  leads_into_next(building, spelled_out[0])
+    and not leads_to_or(spelled_out)
+    and not (before.words.has("my") and building.words.has("my"))
+    and not spelled_out[0].words.any(word => is_singular_verb(word))
+}
+
+// Whether a name by itself was spelled out with the clause after it.
+fn leads_into_next(typed: Clause, spelled_out: Clause) -> Bool {
+  typed.tokens is [name] and spelled_out.tokens is [first, _, ..] and first == name
+}
+
+// In a denial, "or debt" means having none and "or age" means getting no older, whatever the verb.
+fn ThingList.needs_no_lead(self, thing: Clause) -> Bool {
+  @is_denied and thing.tokens is [:noun(:debt) | :adjective(:age, _, _)]
+}
+
+// What it doesn't take is read as any other clause.
+fn ThingList.takes(self, typed: Clause, spelled_out: Clause, is_without: Bool) -> Bool {
+  has_the_verb = spelled_out.tokens != typed.tokens and not leads_into_next(typed, spelled_out)
+  names_a_thing(typed.tokens, typed.words)
+    and not has_the_verb
+    and not (is_without and @needs_no_lead(typed))
+}
+
+// What's wished of one more thing. `wished` is the conditions that came before it.
+fn ThingList.read(self, thing: Clause, wished: [Condition], village: Village) -> List<Condition> {
+  whole = Clause { ..thing, tokens: @lead + thing.tokens, words: [@word] + thing.words }
+  (_, predicate) = take_subject(if @needs_no_lead(thing) { thing } else { whole })
+  rest = predicate.filter(token => token is not :negation(_))
+  @subjects.flat_map(subject => {
+    meaning(subject, @is_denied, rest, wished, village) else fail Confusion.unclear(whole.text())
+  })
+}
