@@ -326,3 +326,13 @@ test "a verb isn't said of a denied debt, or of a sentence" {
   expect terms_of("I were rich and I keep my looks and my house had 5 rooms")
     .has("your house has at least 5 rooms")
 }
+
+test "wishing Crane less money and health doesn't heal him" {
+  var session = Session.new()
+  reply = session.agree_to("I wish Crane had less money and health")
+  expect session.game.village.amount(:crane, :health) == 2
+  expect session.game.village.amount(:crane, :coins) == 239
+  expect reply.contains("(Effort: 6 yawns.)")
+  expect terms_of("I had more health and strength")
+    == ["you have more health than before", "you have more strength than before"]
+}
