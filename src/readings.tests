@@ -596,3 +596,49 @@ test "a building that plainly ends a list is no part of the next subject" {
     expect heard("I wish {list} and {next}") == apart([list, next])
   }
 }
+
+test "more and its like are said of each bare quality in a list" {
+  (opening, joiner) = each(
+    ("I had", "and"),
+    ("for", ","),
+    ("Bram and Dora gained", "and"),
+    ("nobody has", "and"),
+    ("I had no", "or"),
+    ("Crane doesn't have", ", wits nor"),
+    ("I were wise without anyone having", ", wits or"),
+  )
+
+  for amount in ["more", "less", "fewer", "the most", "the least", "the fewest"] {
+    for quality, token in phrases {
+      if token is not :noun(_) or token is :noun(:debt) { continue }
+      listed: List<Text> = ["money", quality] + if joiner.contains("wits") { ["wits"] } else { [] }
+      line = "I wish {opening} {amount} money {joiner} {quality}"
+      expect (line, heard(line))
+        == (line, all_or_none(listed.map(name => "{opening} {amount} {name}")))
+    }
+  }
+}
+
+test "more goes on to nothing but the bare name of a quality" {
+  first = each("I had more money", "I gained less money", "I had the most money")
+  for next in [
+    "the mill", "100 coins", "good health", "my health", "a fortune", "no debt", "wise",
+  ] {
+    expect heard("I wish {first} and {next} and looks") == apart([first, "for {next}", "for looks"])
+  }
+}
+
+test "more goes on without its number, and not from an adjective or a comparison" {
+  expect heard("I wish I had 5 fewer coins and health")
+    == apart(["I had 5 fewer coins", "I had less health"])
+  for first in ["I were more beautiful", "I were richer", "I had more money than Crane"] {
+    expect heard("I wish {first} and health") == apart([first, "I had health"])
+  }
+}
+
+test "a debt that's listed after less is none only in a denial" {
+  expect heard("I wish Bram had less money and debt")
+    == apart(["Bram had less money", "Bram had less debt"])
+  expect heard("I wish Bram had no less money or debt")
+    == apart(["Bram had no less money", "Bram had no debt"])
+}
