@@ -37,6 +37,7 @@
 - To lose one's own debt or money ("his", "her", "my" or "their") is to have none. Denied, it bans any loss. "Lost money" and "lost her looks" mean less than now, and "lost 5 coins" at least 5 fewer.
 - After "lose", "keep", "gain" or "steal" with a thing, the verb is said of each further thing, with the same subjects and the same denial. If he can't understand it of one, he refuses the wish. A thing is a quality, a number of one, a house or a building, with or without an owner or "the". "Good health", "lots of money", "his big house" and "my wife" count too.
 - Such a list ends at a subject, a verb, a "no", "more" or "less", or at "for", "but", "with", "without" and the like. It goes on past a description, as in "I keep my looks, a bigger house and my money".
+- "More", "less", "fewer", "the most", "the least" and "the fewest" go on in the same way, for as long as each thing is the bare name of a quality. A number doesn't go with them, so "5 fewer coins and health" is just less health.
 - In a denied list, "debt", "any debt" or "the debt" means having none, while "his debt" takes the verb. A plain "age" there is the verb, and bans getting older.
 - After "not", "never" or "without", a list of things needs "or" or "nor", which commas may lead up to. With "and" it's refused, unless it's all named buildings. After "nobody" or "no", "and" denies each thing too.
 - After a "without" with no subject, "my" or "her" says whose a thing is, so "Wren were rich without losing her looks or my health" protects both of us.
@@ -60,7 +61,7 @@
 - "Or" is understood only in a denial, as in "nobody leaves or dies". "He", "she" and "it" are understood only if there's just one thing that they could mean. "We" is the whole village, and is refused once a neighbor has been named. "Nobody else" and "everyone else" leave out only me, and are refused as subjects after a clause about a neighbor.
 - A description is bare if it has no subject, verb or denial of its own. That takes in things ("100 coins", "the mill") and words that may or may not be verbs ("exiled", "dying", "married to Wren"), unless they have an object ("married Wren"). He refuses the whole wish, and quotes the first such description.
 - A verb of its own ends a denial, so "Wren didn't leave and die" wishes her dead, and "I wasn't old and getting weaker" wishes me weaker.
-- "No" doesn't put what follows in doubt, so "no debt and 100 coins" wishes for the coins, unless they're in a list after a verb. "But", "yet", "while", "with" and the like end a denial. "Not poor, weak or ugly", "nobody were poor and sick" and "without stealing and debt" are denied throughout.
+- "No" doesn't put what follows in doubt, so "no debt and 100 coins" wishes for the coins, unless they're in a list after a verb. "No more debt and money" bans more of either. "But", "yet", "while", "with" and the like end a denial. "Not poor, weak or ugly", "nobody were poor and sick" and "without stealing and debt" are denied throughout.
 - To be "human" or "not gone", someone has to be alive.
 - Only the player can marry. The player is never exiled, transformed or killed. Exiles and spaniels can be brought back, but the dead can't, and they have nothing but their age and their deeds.
 - After a grant he names a condition that would have stopped his method, if the wish could still have been granted with it.

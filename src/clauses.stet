@@ -122,7 +122,7 @@ fn awaits_a_place(tokens: [Token]) -> Bool {
   })
 }
 
-fn Clause.add(edit self, token: Token) {
+pub fn Clause.add(edit self, token: Token) {
   claim never panics
 
   if token is :here and not awaits_a_place(@tokens) { return }

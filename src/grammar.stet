@@ -34,7 +34,7 @@ pub fn read_wish(line: Str, village: Village) -> List<Condition> {
   all = with_lists_spelled_out(typed)
   for at, clause in all {
     if clause.joiner is :either and not was_denied { fail Confusion.offers_a_choice }
-    if list is not none and ends_a_list(typed[at - 1], typed[at], all[at..]) { list = none }
+    if list is some(open) and open.ends_at(typed[at - 1], typed[at], all[at..]) { list = none }
     if edit list is some(open) and open.takes(typed[at], clause, is_without) {
       thing = typed[at]
       if denial_may_go_on and not leads_to_or(all[at..]) {

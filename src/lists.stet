@@ -1,17 +1,30 @@
-// Lists of things that share a verb, as in "nobody loses money or health".
+// Lists of things that share a verb or a "more", as in "nobody loses money or health" and "less
+// money and health".
 part of grammar
 
 // A list that the next clause may add a thing to.
 data ThingList {
-  lead: List<Token>,        // its first clause, as far as the verb
-  word: Text,               // the verb as it was typed
+  lead: List<Token>,        // what goes before each thing: a clause as far as its verb, or "more"
+  word: Text,               // the verb or the "more", as it was typed
   subjects: List<Subject>,  // there are two in "Bram and Dora lost"
   is_denied: Bool,
   is_subject_implied: Bool,  // as it is in "without losing"
 }
 
-// A clause as far as its verb, if that can be said of more things. `later` is what follows it.
+// The lead and the word of the list that a clause begins, if any. `later` is what follows it.
 fn lead_of(clause: Clause, later: [Clause]) -> (List<Token>, Text)? {
+  amount_lead(clause) else verb_lead(clause, later)
+}
+
+// "More money" has the same token as "richer", so only the words tell them apart.
+fn amount_lead(clause: Clause) -> (List<Token>, Text)? {
+  [.., :adjective(_, degree, way)] = clause.tokens else return none
+  at = try clause.words.find_last_where(word => phrases.get(word) is some(:amount(_, _)))
+  if phrases.get(try clause.words.get(at + 1)) is not some(:noun(_)) { return none }
+  ([:amount(degree, way)], clause.words[at])
+}
+
+fn verb_lead(clause: Clause, later: [Clause]) -> (List<Token>, Text)? {
   at = try clause.tokens.find_last_where(token => token is :lose | :keep | :gain | :theft)
   verb = clause.tokens[at]
   object = without_victim(clause.tokens[at + 1..]).filter(token => token is not :negation(_))
@@ -55,8 +68,16 @@ fn says_more_or_less(words: [Text]) -> Bool {
   words.any(word => phrases.get(word) is some(:amount(_, _))) and not words.has("at")
 }
 
-// Whether a clause has a subject, a verb, or a "no", "more" or "less" of its own.
-fn ends_a_list(before: Clause, typed: Clause, spelled_out: [Clause]) -> Bool {
+fn is_bare_quality(clause: Clause) -> Bool {
+  is_age = clause.tokens is [_] and clause.words.has("age")
+  (clause.tokens is [:noun(_)] or is_age)
+    and not clause.words.any(word => word is "a" | "an" | "the")
+}
+
+// A list ends at a clause that has a subject, a verb, or a "no", "more" or "less" of its own.
+// `spelled_out` begins with that clause.
+fn ThingList.ends_at(self, before: Clause, typed: Clause, spelled_out: [Clause]) -> Bool {
+  if @lead is [:amount(_, _)] and not is_bare_quality(typed) { return true }
   has_subject = if typed.tokens is [:place(_)] {
     begins_next_subject(before, typed, spelled_out)
   } else {
@@ -94,7 +115,8 @@ fn ThingList.needs_no_lead(self, thing: Clause) -> Bool {
   @is_denied and thing.tokens is [:noun(:debt) | :adjective(:age, _, _)]
 }
 
-// What it doesn't take is read as any other clause.
+// What a list doesn't take is read as any other clause. So is a building that was spelled out with
+// the one before it, and a debt in a "without", which is about whoever the wish is about.
 fn ThingList.takes(self, typed: Clause, spelled_out: Clause, is_without: Bool) -> Bool {
   has_the_verb = spelled_out.tokens != typed.tokens and not leads_into_next(typed, spelled_out)
   names_a_thing(typed.tokens, typed.words)
@@ -104,7 +126,8 @@ fn ThingList.takes(self, typed: Clause, spelled_out: Clause, is_without: Bool) -
 
 // What's wished of one more thing. `wished` is the conditions that came before it.
 fn ThingList.read(self, thing: Clause, wished: [Condition], village: Village) -> List<Condition> {
-  whole = Clause { ..thing, tokens: @lead + thing.tokens, words: [@word] + thing.words }
+  var whole = Clause { ..thing, tokens: @lead, words: [@word] + thing.words }
+  for token in thing.tokens { whole.add(token) }
   (_, predicate) = take_subject(if @needs_no_lead(thing) { thing } else { whole })
   rest = predicate.filter(token => token is not :negation(_))
   @subjects.flat_map(subject => {
