@@ -336,3 +336,11 @@ test "wishing Crane less money and health doesn't heal him" {
   expect terms_of("I had more health and strength")
     == ["you have more health than before", "you have more strength than before"]
 }
+
+test "Crane doesn't lose his money for hers" {
+  wish = each("Crane lost her money", "I were rich and Wren keeps his house")
+  var session = Session.new()
+  expect session.reply("I wish {wish}").ends_with("No finger moves.")
+  expect session == Session.new()
+  expect terms_of("Crane lost their money") == ["Crane has no coins"]
+}
