@@ -642,3 +642,47 @@ test "a debt that's listed after less is none only in a denial" {
   expect heard("I wish Bram had no less money or debt")
     == apart(["Bram had no less money", "Bram had no debt"])
 }
+
+test "his and her have to fit one named neighbor, and a group takes either" {
+  (owner, fitting) = each(
+    ("Agnes", "her"),
+    ("Bram", "his"),
+    ("the squire", "his"),
+    ("Dora", "her"),
+    ("Wren", "her"),
+    ("everyone", "his her"),
+    ("my neighbors", "his her"),
+    ("Bram and Wren", "his her"),
+  )
+
+  for wish in [
+    "{owner} lost X money",
+    "{owner} keeps X house",
+    "{owner} had X health",
+    "{owner} lost their debt and X looks",
+    "{owner} didn't lose X wits, health or X house",
+    "Crane and Dora were wise and {owner} lost X money",
+    "I were rich without {owner} losing X looks",
+    "I were rich without {owner} losing wits or X looks",
+  ] {
+    theirs = apart([wish.replace("X", "their")])
+    for word in ["his", "her"] {
+      line = "I wish {wish.replace("X", word)}"
+      expect (line, heard(line)) == (line, if fitting.contains(word) { theirs } else { none })
+    }
+  }
+}
+
+test "his and her have to fit a neighbor who was named in an earlier clause" {
+  wish = each(
+    "Wren were rich and kept X looks",
+    "Wren were rich and X house were big",
+    "Wren were rich without losing X looks",
+    "Wren were rich without losing my looks or X health",
+    "Bram were rich without Wren dying or losing X looks",
+    "I married Wren and she kept X looks",
+  )
+
+  expect heard("I wish {wish.replace("X", "her")}") == apart([wish.replace("X", "their")])
+  expect heard("I wish {wish.replace("X", "his")}") is none
+}
