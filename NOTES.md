@@ -3,7 +3,7 @@
 ## Open questions about the spec
 - **Whose is a building between a list and a sentence about another building?** In "I keep my looks and the mill and the inn were bigger", the mill is to be bigger. It joins the list only after "or", if it and the thing before it both say "my", if the next verb is singular ("the inn doesn't shrink"), or if the list so far is all named buildings. He could refuse the others.
 - **Is "get" a form of "gain"?** He hears "get", "stay", "remain" and "rob" as "gain", "keep" and "steal", so they go on along a list too. "I got the mill and 100 coins" wishes for 100 more than now, as "I got 100 coins" does.
-- **Should "his" and "her" have to fit the person?** Today either means the subject's own, so "Crane lost her money" leaves Crane with none.
+- **Are two names a group?** They're taken as one for "his" and "her", so "Bram and Wren lost his money" leaves both with none. He could make the word fit each of them.
 
 ## Rules that must always hold
 1. A granted wish is literally true afterward, with all of its conditions.
@@ -51,6 +51,7 @@
 - A ban on a deed with no victim, such as "no killing" or "do no harm", protects everyone. Any ban on stealing forbids all theft. A ban about "a building" is refused.
 - If a named neighbor has met a fate already, a wish against it ("Crane weren't exiled", "Crane stays alive") has to undo it as well as ban it. "Nobody were exiled" only bans new exiles, while "nobody gets old" makes every resident under 70.
 - "Keeps its size" forbids growing too. These are refused: "keep my age", "stays richer", a clause that ends in "any more", "not richer than everyone" (but not "than anyone"), and comparing a neighbor with "everyone but me" or "my neighbors".
+- Said of one named neighbor, "his" has to be Bram's or Crane's, and "her" Agnes's, Dora's or Wren's, or he refuses the wish. "Their" fits any neighbor, and a group takes any of the three.
 - A name owns only the building that comes straight after it, as in "Wren's house". "I wish Wren the manor" is refused.
 - Rich, or "lots of money", is 200 coins or more, and poor is 5 or fewer. Young is 25 or under, and old is 70 or over. Healthy, strong, wise and beautiful are 8 or more out of 10, and their opposites 2 or less. A big building has 10 rooms or more, and a small one at most 1.
 - A neighbor's fondness for the player runs from 0 to 10: 9 is love, 7 liking, 4 or less dislike, and 2 or less hatred. To like me more or less, they have to be alive.

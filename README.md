@@ -33,6 +33,8 @@ After "not", "n't", "never", "no longer" or "without", he won't take a bare desc
 
 A verb ends a denial, so "I wish Wren didn't leave and die" wishes her dead, and "no" denies just its own clause, so "no debt and 100 coins" wishes for the coins. What he reads back is what binds him, so read it before you say yes.
 
+"His" and "her" have to fit the neighbor that they're said of, so "I wish Crane lost her money" is refused. "Their" fits any neighbor.
+
 "Nothing changes", "everything stays the same" and "without touching anything" are refused as too vague. Name buildings or size, as in "no building changes" or "nothing changes size".
 
 ## What's proved
@@ -65,7 +67,7 @@ These are about a wish as the devil has understood it. Whether he understands yo
 - A verdict comes after the eighth grant and no sooner, and is about the village as it ended. It says that you've beaten him exactly when you gained and nobody paid. The other verdicts, and the choice of who is the worse for it, follow the same rules, which are in NOTES.md.
 
 ## What's only tested
-- Reading English: each form of clause, that an unknown word is refused and not skipped, that a bare description after a denial is never wished for, and that "nothing changes" is refused. So are whom a clause is about, where a list or a "without" ends, that each thing in a list means what it would if it came first, that what you list as not to be lost or stolen isn't wished away, and that a number is read whole. Other wordings may still be misread. Telling a command, a yes or a no from a wish, and passing your lines to him, are only tested too.
+- Reading English: each form of clause, that an unknown word is refused and not skipped, that a bare description after a denial is never wished for, and that "nothing changes" is refused. So are whom a clause is about, that "his" or "her" fits them, where a list or a "without" ends, that each thing in a list means what it would if it came first, that what you list as not to be lost or stolen isn't wished away, and that a number is read whole. Other wordings may still be misread. Telling a command, a yes or a no from a wish, and passing your lines to him, are only tested too.
 - The meaning of the other kinds of wish, such as those about a whole group. Generated games are judged by a separate plain model, which sees a theft by what was taken, and not by the game's count.
 - That his search finds good methods. It follows what the wish lacks and isn't exhaustive, so a cheaper combination may exist. For a range of wishes, it's compared with every single change to one person.
 - The words of the story. A reader who sees only what's printed follows generated games, and has to end up with the real village. Each kind of deed is compared with what it did, for its names, amounts and direction, and the description of your life is compared with the village. The hints, `why` and the wishes named in a refusal rest mostly on examples.

@@ -93,6 +93,7 @@ pub fn read_wish(line: Str, village: Village) -> List<Condition> {
     is_doubtful = (says_else and was_about_a_neighbor)
       or has_two_meanings(clause, all[..at])
       or overreaches(clause, reading.subject, was_denied)
+      or (has_wrong_owner(clause, subjects) and not leads_into_next(typed[at], clause))
     if not is_plain or not is_definite or is_doubtful { fail Confusion.unclear(clause.text()) }
 
     victims = if was_denied { unnamed_victims(clause, reading) } else { none }
@@ -162,6 +163,12 @@ fn overreaches(clause: Clause, subject: Subject, is_denied: Bool) -> Bool {
   leaves_me_out = rival is :who(:others) | :any_of(:others)
     and not clause.words.any(word => word is "else" | "others")
   (is_denied and is_all) or (leaves_me_out and subject != player.subject)
+}
+
+// "Crane lost her money" doesn't say whose money is meant.
+fn has_wrong_owner(clause: Clause, subjects: [Subject]) -> Bool {
+  subjects is [:people(:just(person))]
+    and clause.words.any(word => word is "his" | "her" and word != person.their)
 }
 
 // `wished` is the conditions that came earlier in the line.
