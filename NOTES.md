@@ -62,7 +62,7 @@
 - "Or" is understood only in a denial, as in "nobody leaves or dies". "He", "she" and "it" are understood only if there's just one thing that they could mean. "We" is the whole village, and is refused once a neighbor has been named. "Nobody else" and "everyone else" leave out only me, and are refused as subjects after a clause about a neighbor.
 - A description is bare if it has no subject, verb or denial of its own. That takes in things ("100 coins", "the mill") and words that may or may not be verbs ("exiled", "dying", "married to Wren"), unless they have an object ("married Wren"). He refuses the whole wish, and quotes the first such description.
 - A verb of its own ends a denial, so "Wren didn't leave and die" wishes her dead, and "I wasn't old and getting weaker" wishes me weaker.
-- "No" doesn't put what follows in doubt, so "no debt and 100 coins" wishes for the coins, unless they're in a list after a verb. "No more debt and money" bans more of either. "But", "yet", "while", "with" and the like end a denial. "Not poor, weak or ugly", "nobody were poor and sick" and "without stealing and debt" are denied throughout.
+- "No" doesn't put what follows in doubt, so "no debt and 100 coins" wishes for the coins, unless they're in a list after a verb. "No more debt and money" bans more of either. "But", "yet", "while", "with" and the like end a denial. "Not poor, weak or ugly", "without being old, weak or ugly", "nobody were poor and sick" and "without stealing and debt" are denied throughout.
 - To be "human" or "not gone", someone has to be alive.
 - Only the player can marry. The player is never exiled, transformed or killed. Exiles and spaniels can be brought back, but the dead can't, and they have nothing but their age and their deeds.
 - After a grant he names a condition that would have stopped his method, if the wish could still have been granted with it.

@@ -29,7 +29,7 @@ A wish that you drop, or that he can't understand or can't grant, costs no finge
 
 "Lose", "keep", "gain" and "steal" go on along a list of things, so "without losing my wits, health or looks" protects all three, and "Bram lost his debt and his money" leaves him neither. If he can't understand the verb with one of the things, he refuses the whole wish. "More", "less", "fewer", "the most" and "the least" go on too, but only to the bare name of a quality, as in "more money and health". In a denial, a plain "or debt" means having none.
 
-After "not", "n't", "never", "no longer" or "without", he won't take a bare description that follows "and" or a comma as wished for. "I wish I wasn't poor and ugly" is refused: say "poor or ugly" to deny both, or "and I were ugly" to wish for it.
+After "not", "n't", "never", "no longer" or "without", he won't take a bare description that follows "and" or a comma as wished for. "I wish I wasn't poor and ugly" is refused: say "poor or ugly" to deny both, or "and I were ugly" to wish for it. A list with commas that ends in "or" or "nor" is denied throughout.
 
 A verb ends a denial, so "I wish Wren didn't leave and die" wishes her dead, and "no" denies just its own clause, so "no debt and 100 coins" wishes for the coins. What he reads back is what binds him, so read it before you say yes.
 

@@ -32,6 +32,7 @@ pub fn read_wish(line: Str, village: Village) -> List<Condition> {
   var list: ThingList? = none
   typed = clauses.clauses_of(line)
   all = with_lists_spelled_out(typed)
+  is_before_or = listed_before_or(typed, all)
   for at, clause in all {
     if clause.joiner is :either and not was_denied { fail Confusion.offers_a_choice }
     if list is some(open) and open.ends_at(typed[at - 1], typed[at], all[at..]) { list = none }
@@ -50,7 +51,8 @@ pub fn read_wish(line: Str, village: Village) -> List<Condition> {
       continue
     }
 
-    is_without = clause.joiner is :without or (is_without and continues_without(clause))
+    is_without =
+      clause.joiner is :without or (is_without and (continues_without(clause) or is_before_or[at]))
     if clause.joiner is :afresh or (not is_without and turns_to_me(all[at - 1], clause, main)) {
       main = player
     }
@@ -259,6 +261,21 @@ fn continues_without(clause: Clause) -> Bool {
   if verb is some(word) { return is_gerund(word) }
   clause.tokens
     is [:theft | :harm | :event(_) | :noun(:debt) | :adjective(:debt, :comparative, :up)]
+}
+
+// For each clause, whether commas list it before an "or" with no new sentence or denial on the way,
+// as they do "weak" in "without being old, weak or ugly".
+fn listed_before_or(typed: [Clause], all: [Clause]) -> List<Bool> {
+  var is_listed = List.filled(all.size, false)
+  for at in reverse 0..all.size - 1 {
+    clause = all[at]
+    is_listed[at] = clause.joiner is :comma
+      and (all[at + 1].joiner is :either or is_listed[at + 1])
+      and negation_in(clause.tokens) is none
+      and (is_bare_description(typed[at], clause) or continues_without(clause))
+  }
+
+  is_listed
 }
 
 fn is_gerund(word: Str) -> Bool {

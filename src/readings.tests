@@ -686,3 +686,30 @@ test "his and her have to fit a neighbor who was named in an earlier clause" {
   expect heard("I wish {wish.replace("X", "her")}") == apart([wish.replace("X", "their")])
   expect heard("I wish {wish.replace("X", "his")}") is none
 }
+
+test "commas that lead up to an or carry a without as far as ors would" {
+  (opening, last) = each(
+    ("I were rich without being old", "ugly"),
+    ("I were rich without anyone getting poorer", "dying"),
+    ("I were rich without the mill shrinking", "being destroyed"),
+  )
+
+  for phrase, token in phrases {
+    if token is not :adjective(_, _, _) | :size(_, _) or vocabulary.is_verb(phrase) { continue }
+    for (ending, ors) in [("or", "or"), (", nor", "or"), (", borrowing or", "or borrowing or")] {
+      line = "I wish {opening}, {phrase} {ending} {last}"
+      with_ors = "I wish {opening} or {phrase} {ors} {last}"
+      expect (line, heard(line)) == (line, heard(with_ors))
+    }
+  }
+
+  expect heard("I wish I were rich without being old, weak or ugly")
+    == apart(["I were rich", "I weren't old", "I weren't weak", "I weren't ugly"])
+}
+
+test "the or of a later denial doesn't carry a without" {
+  later = each("nobody dies or leaves", "not weak or ugly", "no debt or loans")
+  expect heard("I wish I were rich without stealing, young, {later}") is none
+  expect heard("I wish I were rich without stealing, {later}")
+    == apart(["I were rich without stealing", later])
+}
