@@ -17,7 +17,7 @@
 9. A finger goes only when I say yes, and only for the wish that he last read back, with exactly those conditions.
 10. A wish that I don't agree to changes nothing and binds him to nothing.
 11. A thing that I list as not to be lost or stolen is never read as a wish to have none of it, apart from debt.
-12. Each thing in a list means what it would mean if it came first, apart from debt.
+12. Each thing in a list after "lose", "keep", "gain", "steal" or "more" means what it would mean if it came first, apart from debt.
 
 ## Other rules
 - A wish begins with "I wish", "wish", "I want", "I'd like", "I would like", "make" or "let".
@@ -40,7 +40,7 @@
 - "More", "less", "fewer", "the most", "the least" and "the fewest" go on in the same way, for as long as each thing is the bare name of a quality. A number doesn't go with them, so "5 fewer coins and health" is just less health.
 - In a denied list, "debt", "any debt" or "the debt" means having none, while "his debt" takes the verb. A plain "age" there is the verb, and bans getting older.
 - After "not", "never" or "without", a list of things needs "or" or "nor", which commas may lead up to. With "and" it's refused, unless it's all named buildings. After "nobody" or "no", "and" denies each thing too.
-- After a "without" with no subject, "my" or "her" says whose a thing is, so "Wren were rich without losing her looks or my health" protects both of us.
+- After a "without" with no subject, "my" or "her" says whose a thing is, so "Wren were rich without losing her looks or my health" protects both of us. A thing with no owner goes with the one before it.
 - "A hundred and fifty" is one number. Digits that begin with a zero, as in "100 000", are refused, and so is "I want 100" with no unit.
 - A clause with no subject goes on about the subject before it, which is never the victim in "banish Crane". It's about me if it begins with "for", or with a "to" that the other subject didn't have, or is a bare thing outside a list of things, as in "Wren loved me and 100 coins".
 - Names make a list only by "and", "or" or commas. "And Wren too" is refused unless it ends such a list. In "I want the manor and the mill doesn't shrink", I'm asking for the manor.

@@ -713,3 +713,22 @@ test "the or of a later denial doesn't carry a without" {
   expect heard("I wish I were rich without stealing, {later}")
     == apart(["I were rich without stealing", later])
 }
+
+test "in a without that names nobody, a thing with no owner goes with the one before it" {
+  expect heard("I wish Wren were rich without losing her looks, wits, my health or strength")
+    == apart([
+      "Wren were rich",
+      "Wren keeps her looks",
+      "Wren keeps her wits",
+      "I keep my health",
+      "I keep my strength",
+    ])
+}
+
+test "a longer name for what I'm not to lose is refused, and not wished away" {
+  thing = each("my wife", "my good health", "lots of money", "my big house", "2 strength")
+  expect grammar.read_wish(
+    "I wish I were rich without losing my looks or {thing}",
+    start,
+  ) fails :unclear("losing {thing}")
+}

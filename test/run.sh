@@ -56,3 +56,12 @@ expect_text 'you: coins 12 -> 2,000'
   echo ' richest'
 } | agree_to_all
 expect_text 'You walk away with 7 fingers still curled.'
+
+# A list of thousands of things that share one verb.
+{
+  printf 'I wish I were rich without losing my looks'
+  seq 30000 | sed 's/.*/, health/' | tr -d '\n'
+  echo ' or wits'
+} | agree_to_all
+expect_text 'you will never lose looks, lose health or lose wits'
+expect_text 'You walk away with 7 fingers still curled.'
