@@ -4,6 +4,7 @@
 - **Whose is a building between a list and a sentence about another building?** In "I keep my looks and the mill and the inn were bigger", the mill is to be bigger. It joins the list only after "or", if it and the thing before it both say "my", if the next verb is singular ("the inn doesn't shrink"), or if the list so far is all named buildings. He could refuse the others.
 - **Is "get" a form of "gain"?** He hears "get", "stay", "remain" and "rob" as "gain", "keep" and "steal", so they go on along a list too. "I got the mill and 100 coins" wishes for 100 more than now, as "I got 100 coins" does.
 - **Are two names a group?** They're taken as one for "his" and "her", so "Bram and Wren lost his money" leaves both with none. He could make the word fit each of them.
+- **Should two names share what follows their clause?** They share a list after a verb or "more", but anything else is said only of the last, so "Bram and Wren were rich and wise" makes only Wren wise.
 
 ## Rules that must always hold
 1. A granted wish is literally true afterward, with all of its conditions.
