@@ -21,6 +21,7 @@ pub data Clause {
   words: List<Text> = [],
   has_verb: Bool = false,
   follows_want: Bool = false,
+  is_echo: Bool = false,  // a name that was spelled out with the clause before it
 }
 
 pub fn Clause.text(self) -> Text { @words.join(" ") }

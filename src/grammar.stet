@@ -15,20 +15,20 @@ type Subject = people(Who) | buildings(Places) | things | somebody
 
 // How a clause was read. `is_nobody` is for a subject that denies, such as nobody or nothing.
 data Reading {
-  subject: Subject,
+  subjects: List<Subject>,  // there are two in "Bram and Dora were rich"
   is_nobody: Bool = false,
   negation: Reach? = none,
   is_object: Bool = false,       // the Crane of "banish Crane"
   has_infinitive: Bool = false,  // the Wren of "I want Wren to be rich"
 }
 
-const player = Reading { subject: :people(:just(:you)) }
+const player = Reading { subjects: [:people(:just(:you))] }
 
 pub fn read_wish(line: Str, village: Village) -> List<Condition> {
   var conditions = List<Condition>(), main = player, is_without = false, was_denied = false
-  var doer: Subject? = none  // the "anyone" of "without anyone leaving or getting poorer"
+  var doers = List<Subject>()  // the "anyone" of "without anyone leaving or getting poorer"
   var denial_may_go_on = false, was_about_a_neighbor = false
-  var subjects = List<Subject>()  // those so far who share this clause, as Bram and Dora may
+  var sharers = List<Subject>()  // the names that are listed with the next clause's own
   var list: ThingList? = none
   typed = clauses.clauses_of(line)
   all = with_lists_spelled_out(typed)
@@ -44,7 +44,7 @@ pub fn read_wish(line: Str, village: Village) -> List<Condition> {
 
       // "Wren were rich without losing her looks or my health" speaks of two of us.
       if open.is_subject_implied and thing.tokens[0] is :my | :their {
-        open.subjects = [implied_by_without(thing.tokens, doer, main).subject]
+        open.subjects = implied_by_without(thing.tokens, doers, main).subjects
       }
 
       for condition in open.read(thing, conditions, village) { conditions.push_unique(condition) }
@@ -57,17 +57,21 @@ pub fn read_wish(line: Str, village: Village) -> List<Condition> {
       main = player
     }
 
-    if clause.joiner is :without { doer = none }
-    if is_without and subject_of(clause.tokens[0]) is some(leading) { doer = leading.subject }
+    if clause.joiner is :without { doers.clear() }
+    if is_without and leading_subject(clause, sharers) is some(leading) { doers = leading.subjects }
 
-    (named, predicate) = take_subject(clause)
+    (named, predicate) = take_subject(clause, sharers)
     rest = predicate.filter(token => token is not :negation(_))
-    var reading = named else if is_without { implied_by_without(rest, doer, main) } else { main }
+    var reading = named else if is_without { implied_by_without(rest, doers, main) } else { main }
+    subjects = reading.subjects
 
-    if at > 0 and not leads_into_next(typed[at - 1], all[at - 1]) { subjects.clear() }
-    subjects.push_unique(reading.subject)
+    // "Bram and Wren were richer than Dora and Agnes" is three clauses with one subject.
+    is_shared = leads_into_next(typed[at], clause) or all.get(at + 1)?.is_echo == true
+    sharers = if is_shared { subjects } else { [] }
 
-    if is_too_vague(clause, reading.subject) { fail Confusion.too_vague(clause.text()) }
+    if subjects.any(subject => is_too_vague(clause, subject)) {
+      fail Confusion.too_vague(clause.text())
+    }
 
     // "I am not poor, ill or ugly" denies all three.
     shares_not =
@@ -91,18 +95,21 @@ pub fn read_wish(line: Str, village: Village) -> List<Condition> {
     is_definite = was_denied or not (clause.tokens[0] is :any_of(_) | :any_building | :anything)
 
     // "Nobody else" leaves me out, which is wrong after "Wren were rich and".
-    says_else = reading.subject is :people(:others) and clause.words.has("else")
+    says_else = subjects is [:people(:others)] and clause.words.has("else")
     is_doubtful = (says_else and was_about_a_neighbor)
       or has_two_meanings(clause, all[..at])
-      or overreaches(clause, reading.subject, was_denied)
+      or subjects.any(subject => overreaches(clause, subject, was_denied))
       or (has_wrong_owner(clause, subjects) and not leads_into_next(typed[at], clause))
     if not is_plain or not is_definite or is_doubtful { fail Confusion.unclear(clause.text()) }
 
     victims = if was_denied { unnamed_victims(clause, reading) } else { none }
-    said = meaning(victims else reading.subject, was_denied, rest, conditions, village)
-      else fail Confusion.unclear(clause.text())
-    for condition in said { conditions.push_unique(condition) }
-    if reading.subject is :people(:just(person)) and person != :you { was_about_a_neighbor = true }
+    for subject in subjects {
+      said = meaning(victims else subject, was_denied, rest, conditions, village)
+        else fail Confusion.unclear(clause.text())
+      for condition in said { conditions.push_unique(condition) }
+      if subject is :people(:just(person)) and person != :you { was_about_a_neighbor = true }
+    }
+
     if not is_without { main = carried_on(main, reading) }
 
     if lead_of(clause, all[at + 1..]) is some((lead, word)) {
@@ -116,15 +123,15 @@ pub fn read_wish(line: Str, village: Village) -> List<Condition> {
 
 // What the next clause inherits. "Banish Crane and own the mill" doesn't go on about Crane, though
 // "a bigger mill with 9 rooms" does go on about the mill.
-fn carried_on(main: Reading, take reading: Reading) -> Reading {
-  is_victim = reading.is_object and reading.subject is :people(_)
+fn carried_on(take main: Reading, take reading: Reading) -> Reading {
+  is_victim = reading.is_object and reading.subjects is [:people(_)]
   if is_victim { Reading { ..main, negation: reading.negation } } else { reading }
 }
 
 // Whether a clause goes back to "I wish", and not to the subject before it, as "for the manor",
 // "to be rich" and "100 coins" each do after "Wren loved me and".
 fn turns_to_me(before: Clause, clause: Clause, main: Reading) -> Bool {
-  if main.subject == player.subject or clause.joiner is :either { return false }
+  if main.subjects == player.subjects or clause.joiner is :either { return false }
   if clause.is_asked_for() { return true }
   if clause.words is ["to", ..] | ["not" | "never", "to", ..] { return not main.has_infinitive }
   is_thing = not clause.has_verb
@@ -164,7 +171,7 @@ fn overreaches(clause: Clause, subject: Subject, is_denied: Bool) -> Bool {
   is_all = rival is :who(:everyone | :others) | :all_buildings | :everything
   leaves_me_out = rival is :who(:others) | :any_of(:others)
     and not clause.words.any(word => word is "else" | "others")
-  (is_denied and is_all) or (leaves_me_out and subject != player.subject)
+  (is_denied and is_all) or (leaves_me_out and subject != :people(:just(:you)))
 }
 
 // "Crane lost her money" doesn't say whose money is meant.
@@ -284,20 +291,19 @@ fn is_gerund(word: Str) -> Bool {
 
 // A clause of a "without" that names nobody keeps the subject of an earlier one, where that makes
 // sense. Otherwise "killing" spares everyone, and "borrowing" is about whoever the wish is about.
-fn implied_by_without(predicate: [Token], doer: Subject?, main: Reading) -> Reading {
+fn implied_by_without(predicate: [Token], doers: [Subject], main: Reading) -> Reading {
   if predicate.has(:my) { return player }
-  owner = if main.subject is :people(_) { main.subject } else { player.subject }
-  subject: Subject = match (predicate, doer) {
-    ([:size(_, _) | :ruined | :altered] | [_, :rooms], some(earlier))
-      if earlier is :buildings(_) | :things => earlier
-    ([:size(_, _) | :ruined], _) => :buildings(:every_building)
-    ([:noun(_)], _) => owner
-    (_, some(:people(who))) => :people(who)
-    ([:event(_) | :harm | :theft, ..], _) => :people(:everyone)
-    else => owner
+  owners = if main.subjects is [:people(_), ..] { main.subjects } else { player.subjects }
+  subjects: List<Subject> = match (predicate, doers) {
+    ([:size(_, _) | :ruined | :altered] | [_, :rooms], [:buildings(_) | :things, ..]) => doers
+    ([:size(_, _) | :ruined], _) => [:buildings(:every_building)]
+    ([:noun(_)], _) => owners
+    (_, [:people(_), ..]) => doers
+    ([:event(_) | :harm | :theft, ..], _) => [:people(:everyone)]
+    else => owners
   }
 
-  Reading { subject }
+  Reading { subjects }
 }
 
 // "No killing" and "I don't kill" name no victim, and so protect everyone.
@@ -317,23 +323,29 @@ fn unnamed_victims(clause: Clause, reading: Reading) -> Subject? {
 
 fn subject_of(token: Token) -> Reading? {
   match token {
-    :who(who) | :any_of(who) => Reading { subject: :people(who) }
-    :none_of(who) => Reading { subject: :people(who), is_nobody: true }
-    :somebody => Reading { subject: :somebody }
-    :place(place) => Reading { subject: :buildings(:one(place)) }
-    :all_buildings | :any_building => Reading { subject: :buildings(:every_building) }
-    :no_building => Reading { subject: :buildings(:every_building), is_nobody: true }
-    :everything | :anything => Reading { subject: :things }
-    :nothing => Reading { subject: :things, is_nobody: true }
+    :who(who) | :any_of(who) => Reading { subjects: [:people(who)] }
+    :none_of(who) => Reading { subjects: [:people(who)], is_nobody: true }
+    :somebody => Reading { subjects: [:somebody] }
+    :place(place) => Reading { subjects: [:buildings(:one(place))] }
+    :all_buildings | :any_building => Reading { subjects: [:buildings(:every_building)] }
+    :no_building => Reading { subjects: [:buildings(:every_building)], is_nobody: true }
+    :everything | :anything => Reading { subjects: [:things] }
+    :nothing => Reading { subjects: [:things], is_nobody: true }
     else => none
   }
 }
 
+// The subject that a clause begins with, after any names that were listed with it.
+fn leading_subject(clause: Clause, sharers: [Subject]) -> Reading? {
+  own = try subject_of(clause.tokens[0])
+  Reading { ..own, subjects: sharers + own.subjects.filter(subject => not sharers.has(subject)) }
+}
+
 // The subject comes first, or else after a verb that's done to it: "killing anyone" is read as
 // "anyone is killed".
-fn take_subject(clause: Clause) -> (Reading?, List<Token>) {
+fn take_subject(clause: Clause, sharers: [Subject] = []) -> (Reading?, List<Token>) {
   tokens = clause.tokens[..]
-  if tokens.size > 1 and subject_of(tokens[0]) is some(reading) {
+  if tokens.size > 1 and leading_subject(clause, sharers) is some(reading) {
     has_infinitive =
       clause.words.find("to") is some(at) and clause.words[at + 1..] is not ["me", ..]
     return (Reading { ..reading, has_infinitive }, tokens[1..])
@@ -425,6 +437,7 @@ fn with_lists_spelled_out(take all: List<Clause>) -> List<Clause> {
       joiner: all[at].joiner,
       tokens: before.tokens[..before.tokens.size - 1] + [name],
       words: before.words,
+      is_echo: true,
     }
   }
 

@@ -107,7 +107,10 @@ fn begins_next_subject(before: Clause, building: Clause, spelled_out: [Clause]) 
 
 // Whether a name by itself was spelled out with the clause after it.
 fn leads_into_next(typed: Clause, spelled_out: Clause) -> Bool {
-  typed.tokens is [name] and spelled_out.tokens is [first, _, ..] and first == name
+  typed.tokens is [name]
+    and spelled_out.tokens is [first, _, ..]
+    and first == name
+    and not spelled_out.is_echo
 }
 
 // In a denial, "or debt" means having none and "or age" means getting no older, whatever the verb.

@@ -1,6 +1,7 @@
 // Laws of how English is read. The claims begin where the reading ends, so a wish that's misread is
 // granted with every proof intact. Each test crosses a whole kind of wording with what it means.
 import ./changes { Change, Removal }
+import ./english { listed }
 import ./grammar
 import ./village { Village }
 import ./vocabulary { phrases }
@@ -731,4 +732,82 @@ test "a longer name for what I'm not to lose is refused, and not wished away" {
     "I wish I were rich without losing my looks or {thing}",
     start,
   ) fails :unclear("losing {thing}")
+}
+
+// A wish about several names, which stand for its X, has to mean what it does of each by itself.
+fn expect_shared(wish: Str, names: [Text]) {
+  line = "I wish {wish.replace("X", listed(names))}"
+  expect (line, heard(line)) == (line, all_or_none(names.map(name => wish.replace("X", name))))
+}
+
+test "people who are one subject share each clause that goes on about it" {
+  names = each<List<Text>>(["Bram", "Wren"], ["Wren", "I"], ["I", "Wren"], ["Bram", "I", "Wren"])
+  for wish in [
+    "X were rich, wise and strong, with no debt",
+    "X were rich but not ugly or old",
+    "X don't leave or die",
+    "X were rich and lost money and health",
+    "X were rich and had more wits and health",
+    "X were rich and kept their looks",
+    "X were rich without borrowing or debt",
+    "X were rich without losing their looks, my wits or their health",
+    "X were rich without Crane dying, but wise",
+    "X were rich and banished Crane and were wise",
+    "X were richer than Dora and Agnes and Crane and wise",
+    "X were rich and wiser than Dora and Agnes",
+    "for X to be rich and to be wise",
+    "Dora were rich without X leaving, dying or losing wits or health",
+    // These go on to somebody else.
+    "X were rich and for the manor and wise",
+    "X were rich and to be wise",
+    "X were wise and 100 coins",
+    "X were rich and Wren were wise and strong",
+    "X were rich and Dora and Agnes were wise and strong",
+    "X were rich and I wish to be wise",
+    "X were rich without Dora leaving or dying",
+    "Dora were rich without X leaving, but wise",
+    "Dora were rich without X leaving and without borrowing",
+  ] {
+    expect heard("I wish {wish.replace("X", "Wren")}") is not none
+    expect_shared(wish, names)
+  }
+}
+
+test "buildings that are one subject share each clause that goes on about it" {
+  wish = each(
+    "X were bigger and had 9 rooms",
+    "X don't shrink or grow",
+    "X were bigger than the forge and the hut, but not big",
+    "X were bigger without borrowing",
+    "I were rich without X shrinking or growing",
+    "I keep my looks and X were bigger and had 9 rooms",
+  )
+
+  expect heard("I wish {wish.replace("X", "the inn")}") is not none
+  expect_shared(wish, [each("the mill", "Crane's house"), "the inn"])
+}
+
+test "any phrase that follows two names is said of both, or refused" {
+  opening = each("X were rich and", "X weren't poor or", "X were rich without")
+  for phrase, _ in phrases {
+    if phrase is "his" | "her" { continue }  // Two names take either, where one doesn't.
+    for ending in ["", "me", "looks"] {
+      expect_shared("Agnes and Crane were wise and {opening} {phrase} {ending}", ["Bram", "Wren"])
+    }
+  }
+}
+
+test "two names are still a group for a later his or her" {
+  expect heard("I wish Bram and Wren were rich {each("and kept his", "without losing her")} looks")
+    == apart(["Bram and Wren were rich", "Bram kept his looks", "Wren kept her looks"])
+}
+
+test "a name that went with the clause before it shares nothing of the next" {
+  for (first, next) in [
+    ("I keep my looks and my house", "the mill were bigger and had 9 rooms"),
+    ("Dora were richer than Crane and Bram", "Wren were wise and strong"),
+    ("Bram were as rich as Crane and Bram", "Wren were wise and strong"),
+  ] {
+    expect heard("I wish {first} and {next}") == apart([first, next])
+  }
 }

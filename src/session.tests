@@ -344,3 +344,11 @@ test "Crane doesn't lose his money for hers" {
   expect session == Session.new()
   expect terms_of("Crane lost their money") == ["Crane has no coins"]
 }
+
+test "two names share what follows their clause" {
+  rich: List<Text> = ["Bram has at least 200 coins", "Wren has at least 200 coins"]
+  expect terms_of("Bram and Wren were rich and wise")
+    == rich + ["Bram has at least 8 points of wits", "Wren has at least 8 points of wits"]
+  expect terms_of("Bram and Wren were rich without losing their looks")
+    == rich + ["Bram will never lose looks", "Wren will never lose looks"]
+}
