@@ -13,6 +13,7 @@ import ./reactions
 import ./readback
 import ./survey
 import ./village { Village, max_amount }
+import ./wagers
 import ./wishes { Condition, Wish }
 
 pub type Session {
@@ -73,7 +74,7 @@ pub fn Session.prompt(self) -> Page {
   page
 }
 
-type Command = yes | no | blank | help | look | why | wishes | quit
+type Command = yes | no | blank | help | look | why | wishes | wagers | quit
 
 fn command_in(line: Str) -> Command? {
   match line.trim().lower_ascii()[..] {
@@ -84,6 +85,7 @@ fn command_in(line: Str) -> Command? {
     "look" | "l" => :look
     "why" | "why?" => :why
     "wishes" => :wishes
+    "wagers" => :wagers
     "quit" | "exit" | "q" => :quit
     else => none
   }
@@ -152,6 +154,7 @@ pub fn Session.answer(edit self, line: Str) -> Page {
     }
     some(:why) => @explain(edit page)
     some(:wishes) => @list_wishes(edit page)
+    some(:wagers) => wagers.list(edit page)
     some(:quit) => {
       @waiting = none
       @has_quit = true
@@ -304,5 +307,6 @@ fn help(edit page: Page) {
   page.item("look: the village as it is now")
   page.item("wishes: all that he's bound by")
   page.item("why: the ways that he weighed for your last wish")
+  page.item("wagers: three sets of aims to play for, in wishes of a few words")
   page.item("quit: walk away")
 }

@@ -159,6 +159,7 @@ test "no wish is taken for a command, whatever word it ends with" {
     "why",
     "why?",
     "wishes",
+    "wagers",
     "quit",
     "exit",
     "q",
@@ -194,7 +195,7 @@ test "he asks about a wish that's true already" {
 test "a wish waits unseen through the commands, and one yes grants it once" {
   var session = Session.new(), unasked = Session.new()
   _ = session.answer("I wish I were the richest")
-  for command in ["look", "wishes", "why", "help", "", " "] {
+  for command in ["look", "wishes", "why", "help", "wagers", "", " "] {
     expect session.reply(command) == unasked.reply(command)
     expect session.is_asking() and session.game == Game.new()
   }
@@ -351,4 +352,21 @@ test "two names share what follows their clause" {
     == rich + ["Bram has at least 8 points of wits", "Wren has at least 8 points of wits"]
   expect terms_of("Bram and Wren were rich without losing their looks")
     == rich + ["Bram will never lose looks", "Wren will never lose looks"]
+}
+
+test "wagers lists all three, and says how one is won" {
+  var session = Session.new()
+  expect session.reply("wagers").starts_with(
+    [
+      "Wager 1, The Upstart, in wishes of at most 16 words:",
+      "- you are the richest - your house is bigger than the mill - you are mayor",
+      "Wager 2, The Good Neighbor, in wishes of at most 12 words:",
+      "- Bram has no debt - Crane is healthy - Wren's house has at least 3 rooms",
+      "- the mill is bigger than the inn - Dora is mayor",
+      "Wager 3, The Paragon, in wishes of at most 9 words:",
+      "- you are the richest - you are the strongest - you are the youngest",
+      "- your house is bigger than the manor - you are married to Wren - Wren loves you",
+      "You win at the first grant after which every aim is met and nobody has paid",
+    ].join(" ")
+  )
 }

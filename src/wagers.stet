@@ -1,0 +1,33 @@
+// The three wagers: their terms, and what he says of them.
+import ./aims { Aim }
+import ./page { Page }
+
+pub table Wager | title: Str          | word_limit: Int {
+  upstart       | "The Upstart"       | 16
+  good_neighbor | "The Good Neighbor" | 12
+  paragon       | "The Paragon"       | 9
+}
+
+table aims_of(wager: Wager) -> List<Aim> {
+  :upstart       => [:richest, :house_over_mill, :mayor]
+  :good_neighbor => [:bram_solvent, :crane_healthy, :wren_housed, :mill_over_inn, :dora_mayor]
+  :paragon       => [:richest, :strongest, :youngest, :house_over_manor, :married_to_wren, :loved_by_wren]
+}
+
+fn Wager.number(self) -> Int { Int(self) + 1 }
+
+pub fn list(edit page: Page) {
+  for wager in Wager.all {
+    page.say(
+      "Wager {wager.number()}, {wager.title}, in wishes of at most {wager.word_limit} words:"
+    )
+    for aim in aims_of(wager) { page.item(aim.words) }
+  }
+
+  page.say(
+    "You win at the first grant after which every aim is met and nobody has paid, not even you. You lose if a neighbor dies, or if the eighth grant doesn't win. Someone has paid if they're no longer a resident, or are worse off than at the start in rooms, coins, debt, age, health, strength, wits or looks."
+  )
+  page.say(
+    `An aim doesn't bind him, so one that's met may come undone. He refuses a wish that's wholly true already. To take a wager, type "wager 1", "wager 2" or "wager 3" before a finger has gone.`
+  )
+}
