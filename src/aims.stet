@@ -1,6 +1,9 @@
-// What a wager may ask for.
-import ./village { Village, love }
+// What a wager may ask for, and how the village stands against it.
+import ./english { counted, does, quantity, whose }
+import ./village { Building, Quality, Village, love }
 import ./wishes { Condition }
+
+const good_health = 8
 
 pub table Aim      | words: Str {
   richest          | "you are the richest"
@@ -29,10 +32,57 @@ table condition(aim: Aim) -> Condition {
   :married_to_wren  => :married(:wren)
   :loved_by_wren    => :compares(:just(:wren), :fondness, :at_least, :number(love))
   :bram_solvent     => :compares(:just(:bram), :debt, :at_most, :number(0))
-  :crane_healthy    => :compares(:just(:crane), :health, :at_least, :number(8))
+  :crane_healthy    => :compares(:just(:crane), :health, :at_least, :number(good_health))
   :wren_housed      => :measures(:one(:home(:wren)), :at_least, :number(3))
   :mill_over_inn    => :measures(:one(:named(:mill)), :above, :rival(:named(:inn)))
   :dora_mayor       => :is_mayor(:dora)
 }
 
 pub fn Aim.is_met(self, village: Village) -> Bool { condition(self).holds(village, village) }
+
+// The present facts, for an aim that isn't met.
+pub fn Aim.facts(self, village: Village) -> Text {
+  match self {
+    :richest => against_best_neighbor(:coins, village)
+    :strongest => against_best_neighbor(:strength, village)
+    :youngest => against_best_neighbor(:age, village)
+    :house_over_mill => house_against(:mill, village)
+    :house_over_manor => house_against(:manor, village)
+    :mayor | :dora_mayor => if village.mayor is some(mayor) {
+      "{does(mayor, "are", "is")} mayor"
+    } else {
+      "nobody is mayor"
+    }
+    :married_to_wren => "you are married to {village.spouse?.title else "nobody"}"
+    :loved_by_wren => "her fondness is {village.amount(:wren, :fondness)}, and needs to be {love}"
+    :bram_solvent => "he owes {counted(village.amount(:bram, :debt), "coin")}"
+    :crane_healthy =>
+      "his health is {village.amount(:crane, :health)}, and needs to be {good_health}"
+    :wren_housed => if village.home(:wren) is some(home) {
+      "it has {counted(village.rooms(home), "room")}"
+    } else {
+      "she has no house"
+    }
+    :mill_over_inn => "the mill's {rooms_against(:mill, :inn, village)}"
+  }
+}
+
+fn against_best_neighbor(quality: Quality, village: Village) -> Text {
+  rival = village.neighbors()
+      .max_by(person => village.amount(person, quality) * quality.better.sign())
+    else panic("with no neighbor left, the aim is met")
+  theirs = village.amount(rival, quality).with_commas()
+  "your {quantity(quality, village.amount(:you, quality))} against {whose(rival)} {theirs}"
+}
+
+fn house_against(rival: Building, village: Village) -> Text {
+  rooms = counted(village.rooms(rival), "room")
+  home = village.home(:you) else return "you have no house, and the {rival.name} has {rooms}"
+  if home == rival { return "your house is the {rival.name} itself, with {rooms}" }
+  "your {rooms_against(home, rival, village)}"
+}
+
+fn rooms_against(building: Building, rival: Building, village: Village) -> Text {
+  theirs = village.rooms(rival).with_commas()
+  "{counted(village.rooms(building), "room")} against the {rival.name}'s {theirs}"
+}

@@ -13,13 +13,14 @@ import ./reactions
 import ./readback
 import ./survey
 import ./village { Village, max_amount }
-import ./wagers
+import ./wagers { Wager }
 import ./wishes { Condition, Wish }
 
 pub type Session {
   game: Game,
   methods: List<Method> = [],        // how each of the game's wishes was granted
   waiting: List<Condition>? = none,  // the wish that he has read back, and is asking about
+  wager: Wager? = none,
   has_quit: Bool = false,
 }
   claim @methods.size == @game.granted.size
@@ -62,6 +63,7 @@ pub fn Session.opening(self) -> Page {
   )
   page.verbatim(survey.survey(@game.village))
   page.say(`Try "I wish I were the richest in the village", or type help.`)
+  page.say("For something to play for, type wagers. He has three to offer.")
   page
 }
 
@@ -74,19 +76,35 @@ pub fn Session.prompt(self) -> Page {
   page
 }
 
-type Command = yes | no | blank | help | look | why | wishes | wagers | quit
+// `take_wager` holds none if what follows the word names no wager.
+type Command =
+  | yes
+  | no
+  | blank
+  | help
+  | look
+  | why
+  | wishes
+  | wagers
+  | standing
+  | take_wager(Wager?)
+  | quit
 
 fn command_in(line: Str) -> Command? {
-  match line.trim().lower_ascii()[..] {
-    "yes" | "y" => :yes
-    "no" | "n" => :no
-    "" => :blank
-    "help" | "?" => :help
-    "look" | "l" => :look
-    "why" | "why?" => :why
-    "wishes" => :wishes
-    "wagers" => :wagers
-    "quit" | "exit" | "q" => :quit
+  plain = line.lower_ascii()
+  match plain.words().list() {
+    ["yes" | "y"] => :yes
+    ["no" | "n"] => :no
+    [] => :blank
+    ["help" | "?"] => :help
+    ["look" | "l"] => :look
+    ["why" | "why?"] => :why
+    ["wishes"] => :wishes
+    ["wagers"] => :wagers
+    ["wager"] => :standing
+    ["wager", number] => :take_wager(wagers.numbered(number))
+    ["wager", ..] => :take_wager(none)
+    ["quit" | "exit" | "q"] => :quit
     else => none
   }
 }
@@ -111,9 +129,14 @@ pub fn Session.answer(edit self, line: Str) -> Page {
       and every condition in conditions { condition.holds(old @game.village, @game.village) }
   }
 
-  // An answer or `quit` ends the wait, and the other commands leave the same wish waiting.
+  // An answer, `quit` or asking for a wager ends the wait, and the other commands leave the same
+  // wish waiting.
   claim if command_in(line) is some(command) {
-    if command is :yes | :no | :quit { @waiting is none } else { @waiting == old @waiting }
+    if command is :yes | :no | :quit | :take_wager(_) {
+      @waiting is none
+    } else {
+      @waiting == old @waiting
+    }
   }
 
   // Any other line takes the waiting wish's place. It waits in turn, with every condition that he
@@ -141,7 +164,7 @@ pub fn Session.answer(edit self, line: Str) -> Page {
   var page = Page.new()
   match command_in(line) {
     none => {
-      if @waiting.take() is not none { page.say("He drops the wish that he was asking about.") }
+      @change_the_subject(edit page)
       @hear_wish(line, edit page)
     }
     some(:yes) => @grant_waiting_wish(edit page)
@@ -155,6 +178,15 @@ pub fn Session.answer(edit self, line: Str) -> Page {
     some(:why) => @explain(edit page)
     some(:wishes) => @list_wishes(edit page)
     some(:wagers) => wagers.list(edit page)
+    some(:standing) => if @wager is some(wager) {
+      wager.show_standing(@game.village, edit page)
+    } else {
+      wagers.list(edit page)
+    }
+    some(:take_wager(asked)) => {
+      @change_the_subject(edit page)
+      @take_wager(asked, edit page)
+    }
     some(:quit) => {
       @waiting = none
       @has_quit = true
@@ -162,6 +194,27 @@ pub fn Session.answer(edit self, line: Str) -> Page {
   }
 
   page
+}
+
+fn Session.change_the_subject(edit self, edit page: Page) {
+  if @waiting.take() is not none { page.say("He drops the wish that he was asking about.") }
+}
+
+fn Session.take_wager(edit self, asked: Wager?, edit page: Page) {
+  if not @game.granted.is_empty() {
+    return page.say(
+      `"Too late," he says. "A finger has gone already, and I only take a wager on a whole hand." No finger moves.`
+    )
+  }
+
+  wager = asked else return page.say(
+    `"There's no such wager," he says. "It's 1, 2 or 3, in figures." Type wagers to see them. No finger moves.`
+  )
+  @wager = wager
+  page.say(
+    "He opens one eye. \"{wager.title}? Done. {wager.word_limit} words to a wish, and not one more. I could win this lying down, and I mean to.\""
+  )
+  wager.show_standing(@game.village, edit page)
 }
 
 fn Session.hear_wish(edit self, line: Str, edit page: Page) {
@@ -207,6 +260,8 @@ fn Session.tell_grant(self, method: Method, before: Village, edit page: Page) {
   if loopholes.hint(method, @game.granted[..last], @game.granted[last]) is some(words) {
     page.say("He catches your eye. \"You never said 'and {words}'.\"")
   }
+
+  if @wager is some(wager) { wager.show_standing(after, edit page) }
 }
 
 fn refusal(obstacles: [Int]) -> Text {
@@ -308,5 +363,7 @@ fn help(edit page: Page) {
   page.item("wishes: all that he's bound by")
   page.item("why: the ways that he weighed for your last wish")
   page.item("wagers: three sets of aims to play for, in wishes of a few words")
+  page.item("wager 1, wager 2 or wager 3: take that one, before a finger has gone")
+  page.item("wager: your standing in the one that you took")
   page.item("quit: walk away")
 }

@@ -160,6 +160,8 @@ test "no wish is taken for a command, whatever word it ends with" {
     "why?",
     "wishes",
     "wagers",
+    "wager",
+    "wager 2",
     "quit",
     "exit",
     "q",
@@ -369,4 +371,75 @@ test "wagers lists all three, and says how one is won" {
       "You win at the first grant after which every aim is met and nobody has paid",
     ].join(" ")
   )
+}
+
+test "the opening and the help tell of wagers" {
+  var session = Session.new()
+  expect session.opening().lines.join(" ").contains("type wagers")
+  expect session.reply("help").contains(each("- wagers:", "- wager 1,", "- wager:"))
+}
+
+fn in_wager(number: Int) -> Session {
+  var session = Session.new()
+  _ = session.answer("wager {number}")
+  session
+}
+
+test "he accepts a wager, and shows the standing then, on request and after a grant" {
+  var session = Session.new()
+  accepted = session.reply("wager 1")
+  standing = session.reply(" Wager ")
+  expect accepted.starts_with(`He opens one eye. "The Upstart? Done.`)
+  expect accepted.ends_with(standing)
+  expect standing
+    == [
+      "Your standing in wager 1, The Upstart:",
+      "- not met: you are the richest (your 12 coins against Crane's 240)",
+      "- not met: your house is bigger than the mill (your 2 rooms against the mill's 6)",
+      "- not met: you are mayor (Crane is mayor)",
+    ].join(" ")
+
+  story = session.agree_to("I wish I were mayor")
+  expect story.contains("- met: you are mayor") and story.ends_with(session.reply("wager"))
+}
+
+test "an aim doesn't bind him, and may come undone" {
+  var session = in_wager(1)
+  expect session.agree_to("I wish my house had 7 rooms").contains("- met: your house")
+  expect session.agree_to("I wish the mill had 20 rooms").contains("- not met: your house")
+}
+
+test "a wager takes another's place, but only if it's 1, 2 or 3" {
+  var session = in_wager(3)
+  expect session.reply("WAGER  2").contains("The Good Neighbor? Done.")
+  for words in ["4", "two", "0", "-1", "+1", "01", "1.", "1 2", "1 please"] {
+    expect session.reply("wager {words}").starts_with(`"There's no such wager,"`)
+    expect session == Session { ..Session.new(), wager: :good_neighbor }
+  }
+}
+
+test "once a finger has gone, no wager is taken" {
+  var session = Session { ..Session.new(), wager: each<Wager?>(none, :upstart, :good_neighbor) }
+  _ = session.agree_to("I wish Dora were mayor and nobody borrows or is harmed")
+  before = session
+  expect session.reply("wager 1").contains("A finger has gone already")
+  expect session == before
+}
+
+test "asking about wagers leaves a wish waiting" {
+  var session = Session.new()
+  _ = session.answer("I wish I owned a house bigger than the mill")
+  list = session.reply("wagers")
+  expect session.reply("wager") == list
+  story = session.reply("yes")
+  expect story.starts_with("A finger uncurls.") and not story.contains("wager")
+}
+
+test "asking for a wager drops a waiting wish, whether he takes it or not" {
+  (line, wager) = each<(Text, Wager?)>(("wager 3", :paragon), ("wager 4", none))
+  var session = Session.new()
+  _ = session.answer("I wish I owned a house bigger than the mill")
+  expect session.reply(line).starts_with("He drops the wish that he was asking about.")
+  expect session.reply("yes") == nothing_asked
+  expect session == Session { ..Session.new(), wager }
 }

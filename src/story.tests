@@ -70,7 +70,7 @@ test "a reader of any game knows the village, the fingers and the effort" (lines
   expect paragraphs(closing).last_items(3)[0].text.contains("cost him {effort.with_commas()} yawn")
 }
 
-type Aside = help | look | wishes | why | wagers
+type Aside = help | look | wishes | why | wagers | wager
 type Turn = wish(Worded) | yes | no | blank | aside(Aside) | nonsense
 type Turns = List<Turn> where it.size <= 40
 

@@ -1,6 +1,7 @@
 // The three wagers: their terms, and what he says of them.
 import ./aims { Aim }
 import ./page { Page }
+import ./village { Village }
 
 pub table Wager | title: Str          | word_limit: Int {
   upstart       | "The Upstart"       | 16
@@ -16,6 +17,8 @@ table aims_of(wager: Wager) -> List<Aim> {
 
 fn Wager.number(self) -> Int { Int(self) + 1 }
 
+pub fn numbered(word: Str) -> Wager? { Wager.all.first_where(wager => word == "{wager.number()}") }
+
 pub fn list(edit page: Page) {
   for wager in Wager.all {
     page.say(
@@ -30,4 +33,15 @@ pub fn list(edit page: Page) {
   page.say(
     `An aim doesn't bind him, so one that's met may come undone. He refuses a wish that's wholly true already. To take a wager, type "wager 1", "wager 2" or "wager 3" before a finger has gone.`
   )
+}
+
+pub fn Wager.show_standing(self, village: Village, edit page: Page) {
+  page.say("Your standing in wager {@number()}, {@title}:")
+  for aim in aims_of(self) {
+    if aim.is_met(village) {
+      page.item("met: {aim.words}")
+    } else {
+      page.item("not met: {aim.words} ({aim.facts(village)})")
+    }
+  }
 }
