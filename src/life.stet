@@ -156,6 +156,29 @@ fn is_worse_off(person: Person, village: Village) -> Bool {
   not village.is_resident(person) or fortunes(person, village).any(change => change < 0)
 }
 
+// Everyone who has paid for the wishes, the player included.
+pub fn payers(village: Village) -> List<Person> {
+  Person.all.filter(person => is_worse_off(person, village))
+}
+
+// What someone has paid since the start. For one who's no longer a resident, it's just their fate.
+pub fn losses(person: Person, village: Village) -> List<Text> {
+  if not village.is_resident(person) { return [village.fate(person).name] }
+  start = Village.new()
+  var lost = Quality.all
+    .filter(quality => quality != :fondness and progress(person, quality, start, village) < 0)
+    .map(
+      quality => loss(quality.name, start.amount(person, quality), village.amount(person, quality))
+    )
+  (had, has) = (rooms_owned(person, start), rooms_owned(person, village))
+  if has < had { lost.push(loss("rooms", had, has)) }
+  lost
+}
+
+fn loss(name: Str, was: Int, now: Int) -> Text {
+  "{name} from {was.with_commas()} to {now.with_commas()}"
+}
+
 fn is_happily_married(village: Village) -> Bool {
   spouse = village.spouse else return false
   village.is_resident(spouse) and village.amount(spouse, :fondness) >= love

@@ -161,3 +161,31 @@ test "a marriage is a gain only if it's to a resident who loves me" {
 test "losing the mayor's office isn't paying" {
   expect epilogue(after([:elect(:you)]), 20)[1].ends_with("You have beaten the devil.")
 }
+
+test "someone has a loss to show just when they have paid" {
+  (person, quality) = (each(Person.all), each(Quality.all))
+  was = Village.new().amount(person, quality)
+  for now in max(was - 1, 0)..=was + 1 {
+    var village = Village.new()
+    village.set_amount(person, quality, now)
+    is_loss = if quality is :debt | :age { now > was } else { quality != :fondness and now < was }
+    expect payers(village) == if is_loss { [person] } else { [] }
+    expect losses(person, village).join("")
+      == if is_loss { "{quality.name} from {was} to {now}" } else { "" }
+  }
+}
+
+test "a resident's losses are all given, and anyone else has just their fate" {
+  village = after([
+    :barter(:coins, :you, 500),
+    :barter(:wits, :you, 1),
+    :swap_deeds(:you, :hut),
+    :seize(:dora, :forge),
+    :shrink([0, 0, 0, 0, 3, 0]),
+    :remove(:bram, :transform),
+    :remove(:crane, :kill),
+  ])
+  expect payers(village) == [:you, :bram, :crane]  // Dora has as many rooms as before, in all.
+  expect losses(:you, village) == ["debt from 0 to 1,000", "age from 34 to 41", "rooms from 2 to 1"]
+  expect losses(:bram, village) == ["spaniel"] and losses(:crane, village) == ["dead"]
+}

@@ -397,6 +397,7 @@ test "he accepts a wager, and shows the standing then, on request and after a gr
       "- not met: you are the richest (your 12 coins against Crane's 240)",
       "- not met: your house is bigger than the mill (your 2 rooms against the mill's 6)",
       "- not met: you are mayor (Crane is mayor)",
+      "Nobody has paid.",
     ].join(" ")
 
   story = session.agree_to("I wish I were mayor")
@@ -442,4 +443,24 @@ test "asking for a wager drops a waiting wish, whether he takes it or not" {
   expect session.reply(line).starts_with("He drops the wish that he was asking about.")
   expect session.reply("yes") == nothing_asked
   expect session == Session { ..Session.new(), wager }
+}
+
+test "with every aim met, the game goes on until each loss is made good" {
+  var session = in_wager(1)
+  for wish in ["were the richest", "owned a house bigger than the mill", "were mayor"] {
+    _ = session.agree_to("I wish I {wish}")
+  }
+
+  agnes = "Who has paid: - Agnes: rooms from 6 to 1"
+  dora = "- Dora: coins from 70 to 36"
+  standing = session.reply("wager")
+  expect standing.count("- met:") == 3 and standing.ends_with("{agnes} - Crane: exiled {dora}")
+  for (wish, ending) in [
+    ("Crane came back and nobody leaves, borrows, gets poorer or is harmed", "{agnes} {dora}"),
+    ("Dora had 70 coins and nothing shrinks and nobody loses their house", agnes),
+    ("the mill had 6 rooms", "Nobody has paid."),
+  ] {
+    expect not session.is_over()
+    expect session.agree_to("I wish {wish}").ends_with(ending)
+  }
 }

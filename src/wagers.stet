@@ -1,5 +1,6 @@
 // The three wagers: their terms, and what he says of them.
 import ./aims { Aim }
+import ./life
 import ./page { Page }
 import ./village { Village }
 
@@ -43,5 +44,11 @@ pub fn Wager.show_standing(self, village: Village, edit page: Page) {
     } else {
       page.item("not met: {aim.words} ({aim.facts(village)})")
     }
+  }
+
+  payers = life.payers(village)
+  page.say(if payers.is_empty() { "Nobody has paid." } else { "Who has paid:" })
+  for person in payers {
+    page.item("{person.title}: {life.losses(person, village).join(", ")}")
   }
 }
