@@ -72,7 +72,10 @@ pub fn Session.prompt(self) -> Page {
   left = @game.fingers_left()
   hand = "|".repeat(game.fingers - left) + "o".repeat(left)
   question = if @waiting is none { "What do you wish?" } else { "Is that your wish? (yes or no)" }
-  page.say("[{hand}] {counted(left, "finger")} still curled. {question}")
+  limit = if @wager is some(wager) { " {wager.word_limit}-word limit." } else { "" }
+
+  // At its longest this just fits a terminal, though it's wider than a paragraph.
+  page.verbatim(["[{hand}] {counted(left, "finger")} still curled.{limit} {question}"])
   page
 }
 
@@ -223,10 +226,26 @@ fn Session.hear_wish(edit self, line: Str, edit page: Page) {
     return
   }
 
+  if @wager is some(wager) {
+    count = wagers.word_count(line)
+    if count > wager.word_limit {
+      return page.say(
+        "\"That's {counted(count, "word")},\" he says, \"and the limit is {wager.word_limit}.\" No finger moves."
+      )
+    }
+  }
+
   page.say("He repeats it back, as he means to take it:")
   for term in readback.terms(conditions) { page.item(term) }
+  wish = Wish { conditions, then: @game.village }
+  if @wager is not none and wish.is_true(@game.village) {
+    return page.say(
+      `"That's true already," he says, "and in a wager a wish has to change something. A ban has to ride along with a real wish." No finger moves.`
+    )
+  }
+
   if @game.method_for(conditions) is none {
-    obstacles = loopholes.obstacles(@game.granted, Wish { conditions, then: @game.village })
+    obstacles = loopholes.obstacles(@game.granted, wish)
     page.say("{refusal(obstacles)} No finger moves.")
     return
   }

@@ -464,3 +464,54 @@ test "with every aim met, the game goes on until each loss is made good" {
     expect session.agree_to("I wish {wish}").ends_with(ending)
   }
 }
+
+test "both prompts give the word limit" {
+  (number, limit) = each((1, 16), (2, 12), (3, 9))
+  var session = in_wager(number)
+  hand = "[oooooooo] 8 fingers still curled. {limit}-word limit."
+  expect session.prompt().lines == ["", "{hand} What do you wish?"]
+  _ = session.answer("I wish I were mayor")
+  expect session.prompt().lines == ["", "{hand} Is that your wish? (yes or no)"]
+  expect session.prompt().lines[1].size <= 80
+}
+
+test "a wish may have as many words as the limit, and no more" {
+  (number, limit) = each((1, 16), (2, 12), (3, 9))
+  var session = in_wager(number)
+  for count in 5..20 {
+    _ = session.answer("I wish I were {"very ".repeat(count - 5)}rich")
+    expect session.is_asking() == (count <= limit)
+  }
+}
+
+test "he counts a wish that's too long, whether or not he could grant it" {
+  wish = each(
+    "I wish I were the richest in the whole village",
+    "I wish I were rich,young,strong,wise,healthy,pretty",
+    "I wish I were very wise and richer than me",
+    "I wish Crane were mayor and nobody leaves or dies",
+  )
+
+  var session = in_wager(3)
+  expect session.reply(wish) == `"That's 10 words," he says, "and the limit is 9." No finger moves.`
+  expect session == in_wager(3)
+  _ = session.answer("I wish I had 1,000 coins and nobody borrows")
+  expect session.is_asking()
+}
+
+test "in a wager, a wish that's true already is refused, and drops the one that waited" {
+  var session = in_wager(3)
+  _ = session.answer("I wish I were rich and Crane were mayor")
+  expect session.is_asking()
+  reply = session.reply(each("I wish nobody is harmed", "I wish Crane were mayor"))
+  expect reply.contains("That's true already") and reply.ends_with("No finger moves.")
+  expect session == in_wager(3)
+}
+
+test "a wager leaves his other refusals as they are" {
+  line =
+    each("I wish I were richer than me", "I wish I were the richest wizard in the whole village")
+  var session = in_wager(3), free = Session.new()
+  expect session.reply(line) == free.reply(line)
+  expect session == in_wager(3)
+}

@@ -1,4 +1,5 @@
 // The three wagers: their terms, and what he says of them.
+import unicode
 import ./aims { Aim }
 import ./life
 import ./page { Page }
@@ -19,6 +20,23 @@ table aims_of(wager: Wager) -> List<Aim> {
 fn Wager.number(self) -> Int { Int(self) + 1 }
 
 pub fn numbered(word: Str) -> Wager? { Wager.all.first_where(wager => word == "{wager.number()}") }
+
+// A word is a run of letters, digits and apostrophes, and "1,000" is one.
+pub fn word_count(line: Str) -> Int {
+  chars = line.char_list()
+  var count = 0, was_in_word = false
+  for at, char in chars {
+    is_in_number = char == ','
+      and 0 < at < chars.size - 1
+      and chars[at - 1].is_digit()
+      and chars[at + 1].is_digit()
+    is_in_word = unicode.is_letter(char) or char.is_digit() or char is '\'' | '’' or is_in_number
+    if is_in_word and not was_in_word { count += 1 }
+    was_in_word = is_in_word
+  }
+
+  count
+}
 
 pub fn list(edit page: Page) {
   for wager in Wager.all {
