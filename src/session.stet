@@ -13,7 +13,7 @@ import ./reactions
 import ./readback
 import ./survey
 import ./village { Village, max_amount }
-import ./wagers { Wager }
+import ./wagers { Outcome, Wager }
 import ./wishes { Condition, Wish }
 
 pub type Session {
@@ -50,7 +50,11 @@ spec fn is_one_grant_later(before: Session, after: Session) -> Bool {
 
 pub fn Session.new() -> Session { Session { game: Game.new() } }
 
-pub fn Session.is_over(self) -> Bool { @has_quit or @game.fingers_left() == 0 }
+pub fn Session.is_over(self) -> Bool {
+  @has_quit or @game.fingers_left() == 0 or @outcome() is not none
+}
+
+fn Session.outcome(self) -> Outcome? { (try @wager).outcome(@game) }
 
 pub fn Session.opening(self) -> Page {
   var page = Page.new()
@@ -311,14 +315,20 @@ pub fn Session.closing(self) -> Page {
 
   var page = Page.new()
   left = @game.fingers_left()
-  if left > 0 {
+  if left > 0 and @outcome() is none {
     page.say("You walk away with {counted(left, "finger")} still curled. Behind you, he snores.")
     return page
   }
 
   page.verbatim(survey.survey(@game.village))
   effort = @methods.sum(method => method.effort())
-  for paragraph in life.epilogue(@game.village, effort) { page.say(paragraph) }
+  if @wager is some(wager) {
+    outcome = @outcome() else panic("the eighth grant settles a wager")
+    page.say(wager.settlement(outcome, @game, effort))
+  } else {
+    for paragraph in life.epilogue(@game.village, effort) { page.say(paragraph) }
+  }
+
   page
 }
 

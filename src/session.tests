@@ -463,6 +463,11 @@ test "with every aim met, the game goes on until each loss is made good" {
     expect not session.is_over()
     expect session.agree_to("I wish {wish}").ends_with(ending)
   }
+
+  expect session.is_over()
+  expect session.closing().lines
+    .join(" ")
+    .contains("You have won The Upstart, with 2 fingers to spare. In all, you cost him 161 yawns.")
 }
 
 test "both prompts give the word limit" {

@@ -1,9 +1,11 @@
-// The three wagers: their terms, and what he says of them.
+// The three wagers: their terms, how they're settled, and what he says of them.
 import unicode
 import ./aims { Aim }
+import ./english { counted, listed }
+import ./game { Game }
 import ./life
 import ./page { Page }
-import ./village { Village }
+import ./village { Person, Village }
 
 pub table Wager | title: Str          | word_limit: Int {
   upstart       | "The Upstart"       | 16
@@ -38,6 +40,23 @@ pub fn word_count(line: Str) -> Int {
   count
 }
 
+pub type Outcome = won | neighbor_died | out_of_fingers
+
+// Returns none while the wager is still open.
+pub fn Wager.outcome(self, game: Game) -> Outcome? {
+  if @unmet_aims(game.village).is_empty() and life.payers(game.village).is_empty() { return :won }
+  if not the_dead(game.village).is_empty() { return :neighbor_died }
+  if game.fingers_left() == 0 { :out_of_fingers } else { none }
+}
+
+fn Wager.unmet_aims(self, village: Village) -> List<Aim> {
+  aims_of(self).filter(aim => not aim.is_met(village))
+}
+
+fn the_dead(village: Village) -> List<Person> {
+  Person.all.filter(person => village.fate(person) is :dead)
+}
+
 pub fn list(edit page: Page) {
   for wager in Wager.all {
     page.say(
@@ -69,4 +88,36 @@ pub fn Wager.show_standing(self, village: Village, edit page: Page) {
   for person in payers {
     page.item("{person.title}: {life.losses(person, village).join(", ")}")
   }
+}
+
+// What he says in place of a verdict.
+pub fn Wager.settlement(self, outcome: Outcome, game: Game, effort: Int) -> Text {
+  match outcome {
+    :won => {
+      left = game.fingers_left()
+      spare = if left == 0 { "no finger" } else { counted(left, "finger") }
+      "You have won {@title}, with {spare} to spare. In all, you cost him {counted(effort, "yawn")}. \"Every aim met, and nobody paid but me,\" he says. \"That's the last time I gamble.\""
+    }
+    :neighbor_died => "You have lost {@title}, because {who_has(the_dead(game.village))} died. \"There's no making that good,\" he says, and turns over."
+    :out_of_fingers => "You have lost {@title}, because all eight wishes are spent, and {@shortfall(game.village)}. \"And I never even sat up,\" he says."
+  }
+}
+
+fn Wager.shortfall(self, village: Village) -> Text {
+  (unmet, payers) = (@unmet_aims(village).size, life.payers(village))
+  var reasons = List<Text>()
+  if unmet > 0 {
+    reasons.push(
+      "{unmet} of the {aims_of(self).size} aims {if unmet == 1 { "is" } else { "are" }} not met"
+    )
+  }
+
+  if not payers.is_empty() { reasons.push("{who_has(payers)} paid") }
+  reasons.join(", and ")
+}
+
+// "Bram has" or "you and Bram have".
+fn who_has(people: [Person]) -> Text {
+  verb = if people is [person] and person != :you { "has" } else { "have" }
+  "{listed(people.map(person => Text(person.title)))} {verb}"
 }
