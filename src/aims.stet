@@ -1,6 +1,6 @@
 // What a wager may ask for, and how the village stands against it.
 import ./english { counted, does, quantity, whose }
-import ./village { Building, Quality, Village, love }
+import ./village { Building, Person, Quality, Village, love }
 import ./wishes { Condition }
 
 const good_health = 8
@@ -38,7 +38,44 @@ table condition(aim: Aim) -> Condition {
   :dora_mayor       => :is_mayor(:dora)
 }
 
-pub fn Aim.is_met(self, village: Village) -> Bool { condition(self).holds(village, village) }
+// What a player would mean by each aim. This shares no helper with the judge of wishes.
+pub spec fn is_so(aim: Aim, village: Village) -> Bool {
+  match aim {
+    :richest => is_ahead_of_all(:coins, 1, village)
+    :strongest => is_ahead_of_all(:strength, 1, village)
+    :youngest => is_ahead_of_all(:age, -1, village)
+    :house_over_mill => has_house_over(:you, village.rooms(:mill), village)
+    :house_over_manor => has_house_over(:you, village.rooms(:manor), village)
+    :mayor => village.mayor == :you
+    :married_to_wren => village.spouse == :wren
+    :loved_by_wren => village.amount(:wren, :fondness) >= 9
+    :bram_solvent => village.amount(:bram, :debt) == 0
+    :crane_healthy => village.amount(:crane, :health) >= 8
+    :wren_housed => has_house_over(:wren, 2, village)
+    :mill_over_inn => village.rooms(:mill) > village.rooms(:inn)
+    :dora_mayor => village.mayor == :dora
+  }
+}
+
+spec fn is_ahead_of_all(quality: Quality, sign: Int, village: Village) -> Bool {
+  village.fate(:you) == :resident and every other: Person {
+    other == :you
+      or village.fate(other) != :resident
+      or sign * village.amount(:you, quality) > sign * village.amount(other, quality)
+  }
+}
+
+spec fn has_house_over(person: Person, rooms: Int, village: Village) -> Bool {
+  any house: Building {
+    village.owner(house) == person and village.rooms(house) > rooms
+  }
+}
+
+pub fn Aim.is_met(self, village: Village) -> Bool {
+  claim result == is_so(self, village)
+
+  condition(self).holds(village, village)
+}
 
 // The present facts, for an aim that isn't met.
 pub fn Aim.facts(self, village: Village) -> Text {

@@ -126,7 +126,7 @@ spec fn is_partly_better(person: Person, good: Village, bad: Village) -> Bool {
     }
 }
 
-spec fn paid(person: Person, village: Village) -> Bool {
+pub spec fn paid(person: Person, village: Village) -> Bool {
   village.fate(person) != :resident or is_partly_better(person, Village.new(), village)
 }
 
@@ -158,6 +158,8 @@ fn is_worse_off(person: Person, village: Village) -> Bool {
 
 // Everyone who has paid for the wishes, the player included.
 pub fn payers(village: Village) -> List<Person> {
+  claim every person: Person { result.has(person) == paid(person, village) }
+
   Person.all.filter(person => is_worse_off(person, village))
 }
 

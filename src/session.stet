@@ -28,6 +28,11 @@ pub type Session {
   // He asks only about a wish that he can grant.
   claim if @waiting is some(conditions) { @game.method_for(conditions) is not none }
 
+  // In a wager, he asks only about a wish that isn't true yet.
+  claim if @wager is not none and @waiting is some(conditions) {
+    not Wish { conditions, then: @game.village }.is_true(@game.village)
+  }
+
   // Nothing that the player can do changes the game, except for one grant that costs one finger, of
   // just the wish that was waiting.
   claim every method {
@@ -48,9 +53,17 @@ spec fn is_one_grant_later(before: Session, after: Session) -> Bool {
     and method.outcome(before.game.village) == after.game.village
 }
 
+spec fn Session.is_played_out(self) -> Bool {
+  @game.granted.size == 8
+    or (@wager is some(wager)
+      and (wager.is_won(@game.village) or wagers.has_a_death(@game.village)))
+}
+
 pub fn Session.new() -> Session { Session { game: Game.new() } }
 
 pub fn Session.is_over(self) -> Bool {
+  claim result == (@has_quit or @is_played_out())
+
   @has_quit or @game.fingers_left() == 0 or @outcome() is not none
 }
 
@@ -147,7 +160,7 @@ pub fn Session.answer(edit self, line: Str) -> Page {
   }
 
   // Any other line takes the waiting wish's place. It waits in turn, with every condition that he
-  // read in it, unless he can't understand it or finds no way to grant it.
+  // read in it, unless he can't understand it, the wager bars it, or he finds no way to grant it.
   claim if command_in(line) is none and grammar.read_wish(line, old @game.village) fails _ {
     @waiting is none
   }
@@ -155,12 +168,28 @@ pub fn Session.answer(edit self, line: Str) -> Page {
   claim if command_in(line) is none and old @game.granted.size < 8 {
     if grammar.read_wish(line, old @game.village) returns conditions {
       spec wish = Wish { conditions, then: old @game.village }
-      if devil.laziest(old @game.granted, wish) is none {
+      spec is_barred = @wager is some(wager)
+        and (wagers.word_count(line) > wager.word_limit or wish.is_true(old @game.village))
+      if is_barred or devil.laziest(old @game.granted, wish) is none {
         @waiting is none
       } else {
         @waiting == conditions
       }
     }
+  }
+
+  // A wager is taken just when it's asked for before a finger has gone. That ends any wait, so a
+  // wish is granted only in the wager whose limit it met.
+  claim if command_in(line) is some(:take_wager(some(asked))) and old @game.granted.size == 0 {
+    @wager == asked
+  } else {
+    @wager == old @wager
+  }
+
+  // In a wager, no finger is spent on leaving the village as it was, even by thefts that cancel
+  // out.
+  claim if @wager is not none and @game.fingers_left() != old @game.fingers_left() {
+    Village { ..@game.village, thefts: old @game.village.thefts } != old @game.village
   }
 
   // No wish begins to wait without being read back.
@@ -190,10 +219,7 @@ pub fn Session.answer(edit self, line: Str) -> Page {
     } else {
       wagers.list(edit page)
     }
-    some(:take_wager(asked)) => {
-      @change_the_subject(edit page)
-      @take_wager(asked, edit page)
-    }
+    some(:take_wager(asked)) => @take_wager(asked, edit page)
     some(:quit) => {
       @waiting = none
       @has_quit = true
@@ -208,6 +234,7 @@ fn Session.change_the_subject(edit self, edit page: Page) {
 }
 
 fn Session.take_wager(edit self, asked: Wager?, edit page: Page) {
+  @change_the_subject(edit page)
   if not @game.granted.is_empty() {
     return page.say(
       `"Too late," he says. "A finger has gone already, and I only take a wager on a whole hand." No finger moves.`
@@ -307,10 +334,20 @@ fn Session.explain(self, edit page: Page) {
 }
 
 pub fn Session.closing(self) -> Page {
-  // A verdict comes with the eighth grant and no sooner, and is about the village as it ended.
-  claim life.epilogue.calls.size == if @game.granted.size == 8 { 1 } else { 0 }
+  // With no wager, a verdict comes with the eighth grant and no sooner, and is about the village as
+  // it ended.
+  claim life.epilogue.calls.size == if @wager is none and @game.granted.size == 8 { 1 } else { 0 }
   claim before life.epilogue(village, effort) {
     village == @game.village and effort == @methods.sum(method => method.effort())
+  }
+
+  // A wager is settled in its place, once it's played out, and as it really came out.
+  claim Wager.settlement.calls.size == if @wager is not none and @is_played_out() { 1 } else { 0 }
+  claim before Wager.settlement(wager, outcome, ended, effort) {
+    @wager == wager
+      and wager.outcome(@game) == outcome
+      and ended == @game
+      and effort == @methods.sum(method => method.effort())
   }
 
   var page = Page.new()

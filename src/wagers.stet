@@ -42,8 +42,22 @@ pub fn word_count(line: Str) -> Int {
 
 pub type Outcome = won | neighbor_died | out_of_fingers
 
+pub spec fn Wager.is_won(self, village: Village) -> Bool {
+  (every aim in aims_of(self) { aims.is_so(aim, village) })
+    and every person: Person { not life.paid(person, village) }
+}
+
+pub spec fn has_a_death(village: Village) -> Bool {
+  any person: Person { person != :you and village.fate(person) == :dead }
+}
+
 // Returns none while the wager is still open.
 pub fn Wager.outcome(self, game: Game) -> Outcome? {
+  claim (result == :won) == @is_won(game.village)
+  claim (result == :neighbor_died) == has_a_death(game.village)
+  claim (result == :out_of_fingers)
+    == (game.granted.size == 8 and not @is_won(game.village) and not has_a_death(game.village))
+
   if @unmet_aims(game.village).is_empty() and life.payers(game.village).is_empty() { return :won }
   if not the_dead(game.village).is_empty() { return :neighbor_died }
   if game.fingers_left() == 0 { :out_of_fingers } else { none }
