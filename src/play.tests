@@ -163,7 +163,7 @@ fn has_happened(ban: Ban, method: Method, before: Village, after: Village) -> Bo
   }
 }
 
-type Script = List<Worded> where it.size <= 12
+pub type Script = List<Worded> where it.size <= 12
 
 test "every granted wish stays true, and a refusal changes nothing" (script: Script) {
   set_time_limit(120s)

@@ -3,7 +3,7 @@ import ./deeds
 import ./game { Game }
 import ./grammar
 import ./life
-import ./play { Worded }
+import ./play { Script, Worded }
 import ./reactions
 import ./reader { is_shown, paragraphs, read_ledger_line }
 import ./session { Session }
@@ -115,5 +115,42 @@ test "in any conversation, he's bound by just what I saw and agreed to" (turns: 
     expect session.answer("look").lines == agreed.answer("look").lines
     listed = paragraphs(session.answer("wishes").lines).map(each => each.items)
     expect listed.filter(terms => not terms.is_empty()) == bound_by
+  }
+}
+
+// `free` has taken no wager, and hears only the wishes that the wager allows.
+test "a wager only bars wishes, adds a standing to the story, and ends the game" (script: Script) {
+  set_time_limit(120s)
+  (number, limit) = each((1, 16), (2, 12), (3, 9))
+  var session = Session.new(), free = Session.new(), believed = Village.new(), grants = 0
+  _ = session.answer("wager {number}")
+  for wish in script {
+    line = Worded { ..wish, bans: wish.bans.first_items(1) }.line()  // More would seldom fit.
+    before = free
+    (asked, story) = (free.answer(line).lines, free.answer("yes").lines)
+    (heard, told) = (session.answer(line).lines, session.answer("yes").lines)
+    ledger = paragraphs(story)[0].items
+    if line.words().count() > limit or ledger.is_empty() {
+      expect heard.join(" ").ends_with("No finger moves.")
+      expect told == ["", "He hasn't asked anything. No finger moves."]
+      free = copy before
+      continue
+    }
+
+    grants += 1
+    for entry in ledger { expect read_ledger_line(edit believed, entry) }
+    standing = session.answer("wager").lines
+    expect heard == asked and told == story + standing
+    expect standing.all(each => each.size <= 80)
+
+    is_won = standing.has("Nobody has paid.") and not standing.join(" ").contains("not met:")
+    is_lost = believed.villagers.any(villager => villager.fate is :dead) or grants == 8
+    expect session.is_over() == (is_won or is_lost)
+    if session.is_over() {
+      closing = session.closing().lines
+      expect is_shown(believed, closing)
+      expect closing.join(" ").contains(if is_won { "You have won" } else { "You have lost" })
+      break
+    }
   }
 }

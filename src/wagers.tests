@@ -20,3 +20,15 @@ test "every word of every phrase counts, whatever sets it apart" {
     expect word_count(line.replace(" ", mark)) == line.count(" ") + 1
   }
 }
+
+test "a wager that runs out of fingers is lost for its unmet aims, for who paid, or for both" {
+  var village = Village.new()
+  village.set_amount(:you, :coins, 241)
+  village.properties[0].rooms = 7
+  expect Wager.upstart.shortfall(village) == "1 of the 3 aims is not met"
+  village.set_amount(:you, :debt, 1)
+  expect Wager.upstart.shortfall(village) == "1 of the 3 aims is not met, and you have paid"
+  village.mayor = :you
+  village.set_amount(:bram, :debt, 31)
+  expect Wager.upstart.shortfall(village) == "you and Bram have paid"
+}

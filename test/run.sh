@@ -65,3 +65,26 @@ expect_text 'You walk away with 7 fingers still curled.'
 } | agree_to_all
 expect_text 'you will never lose looks, lose health or lose wits'
 expect_text 'You walk away with 7 fingers still curled.'
+
+# Thousands of names that share thousands of later clauses.
+{
+  printf 'I wish Bram'
+  seq 10000 | sed 's/.*/, Wren, Bram/' | tr -d '\n'
+  printf ' were strong'
+  seq 10000 | sed 's/.*/ and wise/' | tr -d '\n'
+  echo
+} | agree_to_all
+expect_text 'Bram has at least 8 points of wits - Wren has at least 8 points of wits'
+
+# A wager refuses a million words, and can still be won.
+{
+  echo 'wager 1'
+  printf 'I wish I were'
+  seq 1000000 | sed 's/.*/ its/' | tr -d '\n'
+  echo ' richest'
+  echo 'I wish I were mayor and nobody leaves, borrows, gets poorer or is harmed'
+  echo 'I wish I were the richest and nothing shrinks and nobody loses their house'
+  echo 'I wish I owned a house bigger than the mill'
+} | agree_to_all
+expect_text "That's 1,000,005 words"
+expect_text 'You have won The Upstart, with 5 fingers to spare.'
