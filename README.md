@@ -25,6 +25,9 @@ A wish that you drop, or that he can't understand or can't grant, costs no finge
 | `look` | the village as it is now |
 | `wishes` | everything that he's bound by |
 | `why` | the laziest few methods that he found for your last wish |
+| `wagers` | the three wagers, and how one is won |
+| `wager 2` | taking that wager in place of any other, before a finger has gone |
+| `wager` | your standing, or the list if you've taken none |
 | `quit` | the way out |
 
 "Lose", "keep", "gain" and "steal" go on along a list of things, so "without losing my wits, health or looks" protects all three, and "Bram lost his debt and his money" leaves him neither. If he can't understand the verb with one of the things, he refuses the whole wish. "More", "less", "fewer", "the most" and "the least" go on too, but only to the bare name of a quality, as in "more money and health". In a denial, a plain "or debt" means having none.
@@ -33,17 +36,32 @@ After "not", "n't", "never", "no longer" or "without", he won't take a bare desc
 
 A verb ends a denial, so "I wish Wren didn't leave and die" wishes her dead, and "no" denies just its own clause, so "no debt and 100 coins" wishes for the coins. What he reads back is what binds him, so read it before you say yes.
 
+Names that are listed as one subject share each later clause that goes on about them, so "I wish Bram and Wren were rich and wise" makes both wise.
+
 "His" and "her" have to fit the neighbor that they're said of, so "I wish Crane lost her money" is refused. "Their" fits any neighbor.
 
 "Nothing changes", "everything stays the same" and "without touching anything" are refused as too vague. Name buildings or size, as in "no building changes" or "nothing changes size".
+
+## Wagers
+For something to play for, take one of his wagers:
+
+| Wager | Word limit | Aims |
+|-|-|-|
+| 1. The Upstart | 16 | You're the richest. Your house is bigger than the mill. You're mayor. |
+| 2. The Good Neighbor | 12 | Bram has no debt. Crane is healthy. Wren's house has at least 3 rooms. The mill is bigger than the inn. Dora is mayor. |
+| 3. The Paragon | 9 | You're the richest, the strongest and the youngest. Your house is bigger than the manor. You're married to Wren, and she loves you. |
+
+You win at the first grant after which every aim is met and nobody has paid, you included. You lose as soon as a neighbor dies, or if the eighth grant doesn't win. An aim doesn't bind him, so one that's met may come undone. After each grant he shows your standing: which aims are met, and who has paid what. A loss that you make good leaves the list.
+
+In a wager he also refuses, at no cost, a wish that's over the word limit or wholly true already, so a ban has to ride along with a real wish. Every word counts, even "I wish" and "the".
 
 ## What's proved
 These are about a wish as the devil has understood it. Whether he understands your words rightly is only tested. They say nothing of a crash, or of a search that never ends.
 
 **A line that you type**
 - Only a yes to a waiting wish costs a finger, changes the village or binds him to anything. It grants that wish with exactly its conditions, and then no wish is waiting.
-- A wish waits just when he understands it and can grant it. Its conditions are all those that he read in your line, and are the ones that he reads back. The words of the readback and of his question, and printing them, are only tested.
-- A blank line, `help`, `look`, `wishes` and `why` leave the same wish waiting. A no, `quit` or any other line drops it.
+- A wish waits just when he understands it, no wager bars it, and he can grant it. Its conditions are all those that he read in your line, and are the ones that he reads back. The words of the readback and of his question, and printing them, are only tested.
+- A blank line, `help`, `look`, `wishes`, `why`, `wagers` and a lone `wager` leave the same wish waiting. A no, `quit` or any other line drops it.
 - A grant costs exactly one finger, and there are never more than eight. Nothing else changes the village.
 
 **A grant**
@@ -62,16 +80,23 @@ These are about a wish as the devil has understood it. Whether he understands yo
 - One person's amount is compared with a number, with another person's or with their own before the wish, just as you would compare them. So are a named building's rooms with a number.
 - "Somebody loves me" takes a living neighbor whose fondness is 9 or more.
 
+**A wager**
+- It's won exactly when all its aims are met and nobody has paid. It's lost exactly when a neighbor is dead, or eight grants haven't won it. The game counts as over just then, or at `quit`. Only a wager that's won or lost is settled, as it really came out and with his total yawns, and no wager gets a verdict.
+- Each aim is met just when you'd say so. To be the richest, for one, you need strictly more than every other resident.
+- No wish is granted that he counts as over the word limit, or that leaves the village as it was. The counting is only tested.
+- A wager is taken just when you ask for one of the three before a finger has gone. Nothing else changes it, and no wish that was waiting carries over into it.
+
 **The story.** These are about what he chooses to tell. Putting it into words and printing it are only tested.
 - A neighbor tells only of something that happened to them, and everyone to whom more happened than a change of feelings gets a line. That takes in gaining or losing the mayor's office. Only residents speak as onlookers, and they miss or mourn only someone who has just gone in that way.
-- A verdict comes after the eighth grant and no sooner, and is about the village as it ended. It says that you've beaten him exactly when you gained and nobody paid. The other verdicts, and the choice of who is the worse for it, follow the same rules, which are in NOTES.md.
+- With no wager, a verdict comes after the eighth grant and no sooner, and is about the village as it ended. It says that you've beaten him exactly when you gained and nobody paid. The other verdicts, and the choice of who is the worse for it, follow the same rules, which are in NOTES.md.
 
 ## What's only tested
-- Reading English: each form of clause, that an unknown word is refused and not skipped, that a bare description after a denial is never wished for, and that "nothing changes" is refused. So are whom a clause is about, that "his" or "her" fits them, where a list or a "without" ends, that each thing in a list means what it would if it came first, that what you list as not to be lost or stolen isn't wished away, and that a number is read whole. Other wordings may still be misread. Telling a command, a yes or a no from a wish, and passing your lines to him, are only tested too.
+- Reading English: each form of clause, that an unknown word is refused and not skipped, that a bare description after a denial is never wished for, and that "nothing changes" is refused. So are whom a clause is about, that listed names share it, that "his" or "her" fits them, where a list or a "without" ends, that each thing in a list means what it would if it came first, that what you list as not to be lost or stolen isn't wished away, and that a number is read whole. Other wordings may still be misread. Telling a command, a yes or a no from a wish, and passing your lines to him, are only tested too.
 - The meaning of the other kinds of wish, such as those about a whole group. Generated games are judged by a separate plain model, which sees a theft by what was taken, and not by the game's count.
 - That his search finds good methods. It follows what the wish lacks and isn't exhaustive, so a cheaper combination may exist. For a range of wishes, it's compared with every single change to one person.
 - The words of the story. A reader who sees only what's printed follows generated games, and has to end up with the real village. Each kind of deed is compared with what it did, for its names, amounts and direction, and the description of your life is compared with the village. The hints, `why` and the wishes named in a refusal rest mostly on examples.
+- A wager's words: its list of aims and its limit, that an aim is what a wish in the same words is read as, the facts and losses in a standing, and how a win or a loss is told. So is that no line is read after the end. Generated wagers are played beside a game with none, and have to tell the same story.
 - What each change does and costs, apart from the above, and that no input crashes the game.
 
 ## The code
-A line goes through `clauses`, `grammar` and `predicates` to become the conditions in `wishes`. `lists` is the part of `grammar` that reads lists of things. `devil` searches the `changes` that `ideas` suggests, and `game` keeps the result. `session` holds the conversation, with `readback`, `deeds`, `reactions`, `life` and `loopholes` for its words. `promises` and `protections` hold the proofs of what wishes mean. To teach him a synonym, add it to `vocabulary`. Many of the laws in readings.tests try every phrase there, and so will try yours.
+A line goes through `clauses`, `grammar` and `predicates` to become the conditions in `wishes`. `lists` is the part of `grammar` that reads lists of things. `devil` searches the `changes` that `ideas` suggests, and `game` keeps the result. `session` holds the conversation, with `readback`, `deeds`, `reactions`, `life` and `loopholes` for its words. `wagers` has each wager's terms, standing and outcome, and `aims` judges what it asks for. `promises` and `protections` hold the proofs of what wishes mean. To teach him a synonym, add it to `vocabulary`. Many of the laws in readings.tests try every phrase there, and so will try yours.
