@@ -1,6 +1,7 @@
 # Notes
 
 ## Open questions about the spec
+- **Should a "without" reach both of two names before a description?** It does before a word like "dying", or with "or" between them. But "without Bram and Wren dead" ends at Bram, and wishes Wren dead. He could deny it of both.
 - **Should a clause that fits only one of two names be refused?** They share it, so "Wren and I were rich and kept my looks" is refused, as "Wren and I kept my looks" is. He could say it of me alone, as he does "without losing my looks".
 - **Should his hint fit a wager's word limit?** It's the same as with no wager, so the wish may have to be shortened to make room for it.
 

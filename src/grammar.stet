@@ -51,8 +51,13 @@ pub fn read_wish(line: Str, village: Village) -> List<Condition> {
       continue
     }
 
-    is_without =
-      clause.joiner is :without or (is_without and (continues_without(clause) or is_before_or[at]))
+    if clause.joiner is :without {
+      is_without = true
+    } else if is_without and not (continues_without(clause) or is_before_or[at]) {
+      is_without = false
+      sharers = []  // A name that was denied is no part of a subject that isn't.
+    }
+
     if clause.joiner is :afresh or (not is_without and turns_to_me(all[at - 1], clause, main)) {
       main = player
     }
@@ -64,10 +69,6 @@ pub fn read_wish(line: Str, village: Village) -> List<Condition> {
     rest = predicate.filter(token => token is not :negation(_))
     var reading = named else if is_without { implied_by_without(rest, doers, main) } else { main }
     subjects = reading.subjects
-
-    // "Bram and Wren were richer than Dora and Agnes" is three clauses with one subject.
-    is_shared = leads_into_next(typed[at], clause) or all.get(at + 1)?.is_echo == true
-    sharers = if is_shared { subjects } else { [] }
 
     if subjects.any(subject => is_too_vague(clause, subject)) {
       fail Confusion.too_vague(clause.text())
@@ -104,6 +105,8 @@ pub fn read_wish(line: Str, village: Village) -> List<Condition> {
 
     victims = if was_denied { unnamed_victims(clause, reading) } else { none }
     for subject in subjects {
+      // A name that led into this clause was read with its own copy of it.
+      if sharers.has(subject) and not clause.is_echo { continue }
       said = meaning(victims else subject, was_denied, rest, conditions, village)
         else fail Confusion.unclear(clause.text())
       for condition in said { conditions.push_unique(condition) }
@@ -111,6 +114,10 @@ pub fn read_wish(line: Str, village: Village) -> List<Condition> {
     }
 
     if not is_without { main = carried_on(main, reading) }
+
+    // "Bram and Wren were richer than Dora and Agnes" is three clauses with one subject.
+    is_shared = leads_into_next(typed[at], clause) or all.get(at + 1)?.is_echo == true
+    sharers = if is_shared { subjects } else { [] }
 
     if lead_of(clause, all[at + 1..]) is some((lead, word)) {
       is_subject_implied = is_without and named is none

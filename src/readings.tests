@@ -811,3 +811,12 @@ test "a name that went with the clause before it shares nothing of the next" {
     expect heard("I wish {first} and {next}") == apart([first, next])
   }
 }
+
+test "what a without denies of a name isn't also wished on them" {
+  conditions = apart(["I were rich without Bram and Wren dead"])
+  expect conditions.has(:lacks_fate(:bram, :dead)) and not conditions.has(:has_fate(:bram, :dead))
+}
+
+test "a clause that two names share is read once for each" {
+  expect_shared("X don't kill", ["I", "Wren"])
+}
