@@ -1,9 +1,7 @@
 # Notes
 
 ## Open questions about the spec
-- **Should a "without" reach both of two names before a description?** It does before a word like "dying", or with "or" between them. But "without Bram and Wren dead" ends at Bram, and wishes Wren dead. He could deny it of both.
-- **Should a clause that fits only one of two names be refused?** They share it, so "Wren and I were rich and kept my looks" is refused, as "Wren and I kept my looks" is. He could say it of me alone, as he does "without losing my looks".
-- **Should his hint fit a wager's word limit?** It's the same as with no wager, so the wish may have to be shortened to make room for it.
+None.
 
 ## Rules that must always hold
 1. A granted wish is literally true afterward, with all of its conditions.
@@ -20,12 +18,16 @@
 12. Each thing in a list after "lose", "keep", "gain", "steal" or "more" means what it would mean if it came first, apart from debt.
 13. I win a wager exactly when all its aims are met and nobody has paid.
 14. In a wager, no wish is granted that's over the word limit or that changes nothing.
+15. A wish that I build over several lines has exactly the conditions that the same words would have on one line.
+16. An addition that he refuses leaves the same wish waiting, and binds him to nothing.
 
 ## Other rules
 - A wish begins with "I wish", "wish", "I want", "I'd like", "I would like", "make" or "let".
 - He reads back a wish that he can grant, and asks whether it's my wish. He shows nothing yet of his method or its effort. A refusal comes at once.
 - "Yes" or "y" grants the waiting wish, and "no" or "n" drops it. With no wish waiting they cost nothing, and he says that he hasn't asked anything. Capitals and outer spaces don't matter, but "yes." and "yes please" aren't answers.
-- A blank line, `help`, `look`, `wishes`, `why`, `wagers` and a lone `wager` leave a wish waiting, and show nothing of it. `quit` and the end of the input drop it without a word. Any other line drops it, even one that he then refuses, and he says so before he answers that line.
+- A blank line, `help`, `look`, `wishes`, `why`, `wagers` and a lone `wager` leave a wish waiting, and show nothing of it. `quit` and the end of the input drop it without a word. Any other line but an addition drops it, even one that he then refuses, and he says so before he answers that line.
+- An addition is a line whose first word is "and", "but" or "without", in any capitals. Marks around that word don't matter, so "And, nobody leaves" and "... and nobody leaves" are additions. He hears the waiting wish, a space and that line as one wish, reads it all back and asks again, at no cost. With no wish waiting, he says that there's none to add to.
+- If he refuses an addition, he says why and forgets just that line. He then reads back the wish that's still waiting, so that a yes is always for the last one that he read back.
 - A condition binds for the rest of the game: after "without anyone getting poorer", no later grant may leave anyone with fewer coins than they had before it.
 - With no wager, a wish that's already true is asked about, costs a finger, and binds him from then on.
 - A short combination is up to four changes. A wish that needs more is one that he can't satisfy.
@@ -47,7 +49,8 @@
 - After a "without" with no subject, "my" or "her" says whose a thing is, so "Wren were rich without losing her looks or my health" protects both of us. A thing with no owner goes with the one before it.
 - "A hundred and fifty" is one number. Digits that begin with a zero, as in "100 000", are refused, and so is "I want 100" with no unit.
 - A clause with no subject goes on about the subject before it, which is never the victim in "banish Crane". It's about me if it begins with "for", or with a "to" that the other subject didn't have, or is a bare thing outside a list of things, as in "Wren loved me and 100 coins".
-- Names that are listed as one subject, whether of people or of buildings, share each later clause that goes on about that subject. That takes in a "without" that names nobody, the "dying" of "without Bram or Wren leaving or dying", and the "Agnes" of "Bram and Wren were richer than Dora and Agnes". If he can't understand the clause of one of them, he refuses the wish.
+- Names that are listed as one subject, whether of people or of buildings, share each later clause that goes on about that subject. That takes in a "without" that names nobody, the "dying" of "without Bram or Wren leaving or dying", and the "Agnes" of "Bram and Wren were richer than Dora and Agnes". If he can't understand the clause of one of them, he refuses the wish, as he does "Wren and I were rich and kept my looks".
+- A "without" that reaches one name in a list reaches all that share its description, whether people or buildings, as in "without making Agnes, Crane and Dora poorer" and "without harm to Bram and Wren". A name with a clause of its own is in no such list, so "without Crane leaving and Wren were rich" wishes Wren rich.
 - Names make a list only by "and", "or" or commas. "And Wren too" is refused unless it ends such a list. In "I want the manor and the mill doesn't shrink", I'm asking for the manor.
 - A name between two clauses joins the earlier one, so "I were richer than Crane and Wren and I were married" makes me richer than Wren, and married to anyone.
 - "Wren and I weren't married" is said of each of us, and so binds me to marry nobody.
@@ -70,7 +73,7 @@
 - "No" doesn't put what follows in doubt, so "no debt and 100 coins" wishes for the coins, unless they're in a list after a verb. "No more debt and money" bans more of either. "But", "yet", "while", "with" and the like end a denial. "Not poor, weak or ugly", "without being old, weak or ugly", "nobody were poor and sick" and "without stealing and debt" are denied throughout.
 - To be "human" or "not gone", someone has to be alive.
 - Only the player can marry. The player is never exiled, transformed or killed. Exiles and spaniels can be brought back, but the dead can't, and they have nothing but their age and their deeds.
-- After a grant he names a condition that would have stopped his method, if the wish could still have been granted with it.
+- After a grant he names a condition that would have stopped his method, if the wish could still have been granted with it. A wager's word limit makes no difference to that hint.
 - `why` is about the last wish that was granted.
 - With no wager, the game ends at the eighth grant, at `quit` or at the end of the input. Only the first gets a verdict.
 - The verdict compares the end with the start. Someone has paid if they're no longer a resident, own fewer rooms, or are worse off in coins, debt, age, health, strength, wits or looks. Losing fondness or the mayor's office isn't paying. The player has gained if they're better off in any of those amounts or in rooms, are mayor, are married to a resident who loves them, or are liked more by the remaining neighbors in all. No other marriage counts.
@@ -78,7 +81,7 @@
 ### Wagers
 - `wager 2` takes that wager in place of any other, and shows the standing. Capitals and extra spaces don't matter. He refuses once a finger has gone, and refuses anything but 1, 2 or 3 after the word, even "02" or "2.". A refusal says why, and leaves my wager as it was. Taken or refused, it drops a waiting wish.
 - An aim means what its words mean in a wish. It doesn't bind him, so one that's met may come undone.
-- Each prompt gives the word limit. A word is a run of letters, digits and apostrophes, straight or curly. "1,000" is one word, and "debt-free" is two.
+- Each prompt gives the word limit. A word is a run of letters, digits and apostrophes, straight or curly. "1,000" is one word, and "debt-free" is two. The limit is on the whole wish, with all that's been added to it.
 - A wish that he doesn't understand is refused for that, however long it is. One that's over the limit is refused with its count and the limit, and isn't read back, even if it's impossible or true already. One that's wholly true already is read back and refused, so a ban has to ride along with a real wish.
 - The standing ends the story of every grant. It names the wager, marks each aim as met or not, and gives the present facts for an unmet one. For "the richest" and the like, those are my amount and the best of any other resident.
 - The standing then lists everyone who has paid by the verdict's rule, me included, or says that nobody has. Someone who's no longer a resident has just their fate. The others have each loss from the start to now, with the rooms of all their buildings added up. A loss that's been made good leaves the list.
