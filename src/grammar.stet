@@ -29,6 +29,7 @@ pub fn read_wish(line: Str, village: Village) -> List<Condition> {
   var doers = List<Subject>()  // the "anyone" of "without anyone leaving or getting poorer"
   var denial_may_go_on = false, was_about_a_neighbor = false
   var sharers = List<Subject>()  // the names that are listed with the next clause's own
+  var reaches_next_name = false  // as the "without" does after Bram in "without Bram and Wren dead"
   var list: ThingList? = none
   typed = clauses.clauses_of(line)
   all = with_lists_spelled_out(typed)
@@ -51,9 +52,11 @@ pub fn read_wish(line: Str, village: Village) -> List<Condition> {
       continue
     }
 
-    if clause.joiner is :without {
+    // Only the typed clause has the gerund of "making Crane and Dora poorer".
+    if clause.joiner is :without or reaches_next_name {
       is_without = true
-    } else if is_without and not (continues_without(clause) or is_before_or[at]) {
+    } else if is_without
+        and not (continues_without(clause) or continues_without(typed[at]) or is_before_or[at]) {
       is_without = false
       sharers = []  // A name that was denied is no part of a subject that isn't.
     }
@@ -116,10 +119,11 @@ pub fn read_wish(line: Str, village: Village) -> List<Condition> {
     if not is_without { main = carried_on(main, reading) }
 
     // "Bram and Wren were richer than Dora and Agnes" is three clauses with one subject.
-    is_shared = leads_into_next(typed[at], clause) or all.get(at + 1)?.is_echo == true
-    sharers = if is_shared { subjects } else { [] }
+    (leads_on, is_echoed) = (leads_into_next(typed[at], clause), all.get(at + 1)?.is_echo == true)
+    sharers = if leads_on or is_echoed { subjects } else { [] }
+    reaches_next_name = is_without and (leads_on or (is_echoed and reading.is_object))
 
-    if lead_of(clause, all[at + 1..]) is some((lead, word)) {
+    if not reaches_next_name and lead_of(clause, all[at + 1..]) is some((lead, word)) {
       is_subject_implied = is_without and named is none
       list = ThingList { lead, word, subjects, is_denied: was_denied, is_subject_implied }
     }

@@ -820,3 +820,70 @@ test "what a without denies of a name isn't also wished on them" {
 test "a clause that two names share is read once for each" {
   expect_shared("X don't kill", ["I", "Wren"])
 }
+
+test "a without reaches every name that shares a description, however they're listed" {
+  opening = each("without", "without stealing or", "without stealing and", "without killing Bram,")
+  list = each(
+    "A and B",
+    "A, B",
+    "A, B and C",
+    "A, B, and C",
+    "A, B or C",
+    "A and B or C",
+    "A or B and C",
+  )
+  people: List<Text> = ["Agnes", "me", "Dora"]
+  buildings: List<Text> = ["the mill", "my house", "the inn"]
+  for (names, description) in [
+    (people, "poorer"),
+    (people, "get poorer"),
+    (people, "old, weak or ugly"),
+    (people, "poorer than Crane or Wren"),
+    (people, "lose money or health"),
+    (people, "leave, but wise"),
+    (people, "dead and Wren were rich"),
+    (buildings, "smaller"),
+    (buildings, "shrink or grow"),
+    (buildings, "lose rooms"),
+  ] {
+    wish = "I were rich {opening} making X {description}"
+    words = list.replace("A", names[0]).replace("B", names[1]).replace("C", names[2])
+    named = names.first_items(if list.contains("C") { 3 } else { 2 })
+    line = "I wish {wish.replace("X", words)}"
+    expect (line, heard(line)) == (line, apart(named.map(name => wish.replace("X", name))))
+  }
+}
+
+test "any phrase that follows names in a without is denied of each, or refused" {
+  opening = each("without", "without making")
+  names = each<List<Text>>(["Agnes", "Bram", "Wren"], ["the mill", "the inn"])
+  for phrase, token in phrases {
+    // "Wren hut" is a building, and not a name with a description. Several names take either "his"
+    // or "her", where one doesn't.
+    if token is :joiner(_) | :place(:named(_)) | :house or phrase is "his" | "her" { continue }
+    for ending in ["", "me", "looks", "smaller"] {
+      expect_shared("Dora and Crane were wise {opening} X {phrase} {ending}", names)
+    }
+  }
+}
+
+test "a without reaches every name that follows one description" {
+  expect heard("I wish I were rich without harm to Bram {each("and", "and to", ",")} Wren")
+    == apart(["I were rich", "Bram isn't harmed", "Wren isn't harmed"])
+  expect heard("I wish I were rich without exile for Bram and for Wren")
+    == apart(["I were rich", "Bram doesn't leave", "Wren doesn't leave"])
+  expect heard("I wish I were rich without a smaller mill and inn")
+    == apart(["I were rich", "the mill doesn't shrink", "the inn doesn't shrink"])
+}
+
+test "a without doesn't reach names that have a description of their own" {
+  first = each(
+    "I were wise without Crane leaving",
+    "I were wise without making Crane and Dora poorer",
+    "I were wise without losing my looks or my house",
+  )
+
+  for next in ["Wren were rich", "Wren rich", "Bram and Wren rich", "the mill were bigger"] {
+    expect heard("I wish {first} and {next}") == apart([first, next])
+  }
+}

@@ -356,6 +356,26 @@ test "two names share what follows their clause" {
     == rich + ["Bram will never lose looks", "Wren will never lose looks"]
 }
 
+test "a without is read back for each name in its list" {
+  (words, terms) = each<(Text, List<Text>)>(
+    (
+      "making Agnes, Crane and Dora poorer",
+      ["Agnes will never get poorer", "Crane will never get poorer", "Dora will never get poorer"],
+    ),
+    ("Bram and Wren dead", ["Bram is not dead", "Wren is not dead"]),
+    (
+      "making the mill and the inn smaller",
+      ["the mill has no fewer rooms than before", "the inn has no fewer rooms than before"],
+    ),
+    (
+      "Crane leaving and Wren were rich",
+      ["Crane will never leave the village", "Wren has at least 200 coins"],
+    ),
+  )
+
+  expect terms_of("I were the richest without {words}") == terms_of("I were the richest") + terms
+}
+
 test "wagers lists all three, and says how one is won" {
   var session = Session.new()
   expect session.reply("wagers").starts_with(
