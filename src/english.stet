@@ -1,4 +1,5 @@
-// Small pieces of grammar for the text that's printed.
+// Small pieces of grammar for the text that's typed or printed.
+import unicode
 import ./village { Person, Quality }
 
 // "a", "a and b", or "a, b and c".
@@ -33,6 +34,20 @@ pub fn quantity(quality: Quality, count: Int) -> Text {
     :fondness => "{counted(count, "point")} of fondness for you"
     :health | :strength | :wits | :looks => "{counted(count, "point")} of {quality.name}"
   }
+}
+
+pub fn is_word_char(char: Char) -> Bool {
+  unicode.is_letter(char) or char.is_digit() or char is '\'' | '’'
+}
+
+// Leaves out any marks around the word, and is empty if the line has none.
+pub fn first_word(line: Str) -> Text {
+  var word = ""
+  for char in line.chars {
+    if is_word_char(char) { word.push_char(char) } else if not word.is_empty() { break }
+  }
+
+  word
 }
 
 expect listed(["a", "b", "c"], "or") == "a, b or c"

@@ -16,21 +16,24 @@ import ./village { Village, max_amount }
 import ./wagers { Outcome, Wager }
 import ./wishes { Condition, Wish }
 
+// A wish's words, with all that was added to them, and what he takes them to mean.
+data Request { words: Text, conditions: List<Condition> }
+
 pub type Session {
   game: Game,
-  methods: List<Method> = [],        // how each of the game's wishes was granted
-  waiting: List<Condition>? = none,  // the wish that he has read back, and is asking about
+  methods: List<Method> = [],  // how each of the game's wishes was granted
+  waiting: Request? = none,    // the wish that he has read back, and is asking about
   wager: Wager? = none,
   has_quit: Bool = false,
 }
   claim @methods.size == @game.granted.size
 
   // He asks only about a wish that he can grant.
-  claim if @waiting is some(conditions) { @game.method_for(conditions) is not none }
+  claim if @waiting is some(request) { @game.method_for(request.conditions) is not none }
 
   // In a wager, he asks only about a wish that isn't true yet.
-  claim if @wager is not none and @waiting is some(conditions) {
-    not Wish { conditions, then: @game.village }.is_true(@game.village)
+  claim if @wager is not none and @waiting is some(request) {
+    not Wish { conditions: request.conditions, then: @game.village }.is_true(@game.village)
   }
 
   // Nothing that the player can do changes the game, except for one grant that costs one finger, of
@@ -46,7 +49,7 @@ spec fn is_untouched(before: Session, after: Session) -> Bool {
 spec fn is_one_grant_later(before: Session, after: Session) -> Bool {
   after.game.granted.last() is some(wish)
     and after.methods.last() is some(method)
-    and before.waiting == wish.conditions
+    and before.waiting?.conditions == wish.conditions
     and wish.then == before.game.village
     and after.game.granted == before.game.granted + [wish]
     and after.methods == before.methods + [method]
@@ -100,6 +103,7 @@ pub fn Session.prompt(self) -> Page {
 type Command =
   | yes
   | no
+  | add
   | blank
   | help
   | look
@@ -125,7 +129,7 @@ fn command_in(line: Str) -> Command? {
     ["wager", number] => :take_wager(wagers.numbered(number))
     ["wager", ..] => :take_wager(none)
     ["quit" | "exit" | "q"] => :quit
-    else => none
+    else => if english.first_word(plain) is "and" | "but" | "without" { :add } else { none }
   }
 }
 
@@ -135,8 +139,8 @@ pub fn Session.answer(edit self, line: Str) -> Page {
   claim @has_quit == (old @has_quit or command_in(line) == :quit)
 
   // A yes grants the waiting wish whole, in the way that he chose.
-  claim if command_in(line) == :yes and old @waiting is some(conditions) {
-    spec wish = Wish { conditions, then: old @game.village }
+  claim if command_in(line) == :yes and old @waiting is some(request) {
+    spec wish = Wish { conditions: request.conditions, then: old @game.village }
     devil.laziest(old @game.granted, wish) is some(method)
       and @game.granted == old @game.granted + [wish]
       and @methods == old @methods + [method]
@@ -145,13 +149,15 @@ pub fn Session.answer(edit self, line: Str) -> Page {
   // Nobody pays a finger without saying yes, or without getting all that they agreed to.
   claim if @game.fingers_left() != old @game.fingers_left() {
     command_in(line) == :yes
-      and old @waiting is some(conditions)
-      and every condition in conditions { condition.holds(old @game.village, @game.village) }
+      and old @waiting is some(request)
+      and every condition in request.conditions {
+        condition.holds(old @game.village, @game.village)
+      }
   }
 
-  // An answer, `quit` or asking for a wager ends the wait, and the other commands leave the same
-  // wish waiting.
-  claim if command_in(line) is some(command) {
+  // An answer, `quit` or asking for a wager ends the wait, and the other commands, apart from an
+  // addition, leave the same wish waiting.
+  claim if command_in(line) is some(command) and command != :add {
     if command is :yes | :no | :quit | :take_wager(_) {
       @waiting is none
     } else {
@@ -173,7 +179,7 @@ pub fn Session.answer(edit self, line: Str) -> Page {
       if is_barred or devil.laziest(old @game.granted, wish) is none {
         @waiting is none
       } else {
-        @waiting == conditions
+        @waiting is some(request) and request.words == line and request.conditions == conditions
       }
     }
   }
@@ -193,16 +199,17 @@ pub fn Session.answer(edit self, line: Str) -> Page {
   }
 
   // No wish begins to wait without being read back.
-  claim if command_in(line) is none and @waiting is some(conditions) {
-    readback.terms(conditions) returned _
+  claim if command_in(line) is none and @waiting is some(request) {
+    readback.terms(request.conditions) returned _
   }
 
   var page = Page.new()
   match command_in(line) {
     none => {
       @change_the_subject(edit page)
-      @hear_wish(line, edit page)
+      @waiting = @hear_wish(line, edit page)
     }
+    some(:add) => @add_to_waiting_wish(line, edit page)
     some(:yes) => @grant_waiting_wish(edit page)
     some(:no) => @drop_waiting_wish(edit page)
     some(:blank) => {}
@@ -251,18 +258,20 @@ fn Session.take_wager(edit self, asked: Wager?, edit page: Page) {
   wager.show_standing(@game.village, edit page)
 }
 
-fn Session.hear_wish(edit self, line: Str, edit page: Page) {
-  conditions = grammar.read_wish(line, @game.village) catch confusion {
+// Returns none if he refuses the wish.
+fn Session.hear_wish(self, words: Str, edit page: Page) -> Request? {
+  conditions = grammar.read_wish(words, @game.village) catch confusion {
     page.say("{puzzlement(confusion)} No finger moves.")
-    return
+    return none
   }
 
   if @wager is some(wager) {
-    count = wagers.word_count(line)
+    count = wagers.word_count(words)
     if count > wager.word_limit {
-      return page.say(
+      page.say(
         "\"That's {counted(count, "word")},\" he says, \"and the limit is {wager.word_limit}.\" No finger moves."
       )
+      return none
     }
   }
 
@@ -270,18 +279,32 @@ fn Session.hear_wish(edit self, line: Str, edit page: Page) {
   for term in readback.terms(conditions) { page.item(term) }
   wish = Wish { conditions, then: @game.village }
   if @wager is not none and wish.is_true(@game.village) {
-    return page.say(
+    page.say(
       `"That's true already," he says, "and in a wager a wish has to change something. A ban has to ride along with a real wish." No finger moves.`
     )
+    return none
   }
 
   if @game.method_for(conditions) is none {
     obstacles = loopholes.obstacles(@game.granted, wish)
     page.say("{refusal(obstacles)} No finger moves.")
+    return none
+  }
+
+  Request { words, conditions }
+}
+
+fn Session.add_to_waiting_wish(edit self, line: Str, edit page: Page) {
+  request = @waiting
+    else return page.say(`There's no wish to add to. Begin with "I wish". No finger moves.`)
+  if @hear_wish("{request.words} {line}", edit page) is some(longer) {
+    @waiting = longer
     return
   }
 
-  @waiting = conditions
+  // He may have just read back the longer wish, and a yes is always for the last that he read.
+  page.say("He forgets that line, and is still asking about your wish as it stood:")
+  for term in readback.terms(request.conditions) { page.item(term) }
 }
 
 const nothing_asked: Str = "He hasn't asked anything. No finger moves."
@@ -292,9 +315,9 @@ fn Session.drop_waiting_wish(edit self, edit page: Page) {
 }
 
 fn Session.grant_waiting_wish(edit self, edit page: Page) {
-  conditions = @waiting.take() else return page.say(nothing_asked)
+  request = @waiting.take() else return page.say(nothing_asked)
   before = @game.village
-  method = @game.wish(conditions) else panic("he asks only about a wish that he can grant")
+  method = @game.wish(request.conditions) else panic("he asks only about a wish that he can grant")
   @methods.push(method)
   @tell_grant(method, before, edit page)
 }
@@ -423,6 +446,9 @@ fn help(edit page: Page) {
   for condition in example_conditions { page.item("... {condition}") }
   page.say(
     "Before a finger goes, he reads your wish back and asks about it. What he reads back is what binds him. Say yes (or y) to have it, or no (or n) to drop it. Typing another wish drops it too."
+  )
+  page.say(
+    `While he's asking, you can add to the wish with a line that begins with "and", "but" or "without", as often as you like. If he refuses that line, the wish is still waiting as it stood.`
   )
   page.say("These cost no finger, and nor does a wish that he can't grant:")
   page.item("look: the village as it is now")

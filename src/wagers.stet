@@ -1,5 +1,4 @@
 // The three wagers: their terms, how they're settled, and what he says of them.
-import unicode
 import ./aims { Aim }
 import ./english { counted, listed }
 import ./game { Game }
@@ -32,7 +31,7 @@ pub fn word_count(line: Str) -> Int {
       and 0 < at < chars.size - 1
       and chars[at - 1].is_digit()
       and chars[at + 1].is_digit()
-    is_in_word = unicode.is_letter(char) or char.is_digit() or char is '\'' | '’' or is_in_number
+    is_in_word = english.is_word_char(char) or is_in_number
     if is_in_word and not was_in_word { count += 1 }
     was_in_word = is_in_word
   }
