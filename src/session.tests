@@ -694,3 +694,19 @@ test "the help tells of adding, and each of its conditions can be added" {
   expect session.reply(condition) == at_once.reply("I wish I were strong {condition}")
   expect session == at_once
 }
+
+test "wherever a sentence is broken into lines, it ends as the same wish" {
+  parts = each<List<Text>>(
+    ["I wish Bram and Wren were rich", "and wise", "without losing their looks"],
+    ["I wish I keep my looks,", "and my health.", "But the mill shrinks"],
+    ["I wish I had a hundred coins", "and the mill", "and it had 9 rooms"],
+    ["I wish I were wiser than Agnes", "and Dora", "and Wren"],
+    ["Make me rich", "without killing Bram", "and Wren", "and making Crane and Dora weaker"],
+    ["I wish nobody were weak", "and ugly", "and Crane had less money", "and health"],
+  )
+
+  var lines = copy parts[0]
+  for part in parts[1..] { lines += "{each(" ", "\n")}{part}" }
+  session = after_typing(lines.lines().map(line => Text(line)))
+  expect session.is_asking() and session == after_typing([parts.join(" ")])
+}

@@ -3,7 +3,7 @@ import ./deeds
 import ./game { Game }
 import ./grammar
 import ./life
-import ./play { Script, Worded }
+import ./play { Ban, Goal, Script, Worded }
 import ./reactions
 import ./reader { is_shown, paragraphs, read_ledger_line }
 import ./session { Session }
@@ -71,12 +71,26 @@ test "a reader of any game knows the village, the fingers and the effort" (lines
 }
 
 type Aside = help | look | wishes | why | wagers | wager
-type Turn = wish(Worded) | yes | no | blank | aside(Aside) | nonsense
+
+type Turn =
+  | wish(Worded)
+  | add_ban(Ban)
+  | add_goal(Goal)
+  | slip
+  | yes
+  | no
+  | blank
+  | aside(Aside)
+  | nonsense
+
 type Turns = List<Turn> where it.size <= 40
 
 fn Turn.line(self) -> Text {
   match self {
     :wish(worded) => worded.line()
+    :add_ban(ban) => ban.words
+    :add_goal(goal) => "and {goal.words}"
+    :slip => "and nobody sneezes"
     :yes => "yes"
     :no => "no"
     :blank => ""
@@ -85,8 +99,8 @@ fn Turn.line(self) -> Text {
   }
 }
 
-// Rules 9 and 10. `agreed` hears only the wishes that the player says yes to, and `bound_by` has
-// the words in which they were read back.
+// Rules 9, 10, 15 and 16. `agreed` hears only the wishes that the player says yes to, each on one
+// line, and `bound_by` has the words in which they were read back.
 test "in any conversation, he's bound by just what I saw and agreed to" (turns: Turns) {
   set_time_limit(120s)
   var session = Session.new(), agreed = Session.new(), bound_by = List<List<Text>>()
@@ -99,6 +113,19 @@ test "in any conversation, he's bound by just what I saw and agreed to" (turns: 
       :wish(_) => {
         last = told[told.size - 1]
         asked = if last.text.starts_with("He repeats it back") { (line, last.items) } else { none }
+      }
+      :add_ban(_) | :add_goal(_) | :slip => if asked is some((wish, terms)) {
+        var at_once = copy agreed
+        whole = "{wish} {line}"
+        usual = paragraphs(at_once.answer(whole).lines)
+        if at_once.prompt().lines[1].ends_with("(yes or no)") {
+          expect told == usual
+          asked = (whole, usual[0].items)
+        } else {
+          expect told[..told.size - 1] == usual and told[told.size - 1].items == terms
+        }
+      } else {
+        expect told is [only] and only.text.starts_with("There's no wish to add to.")
       }
       :yes => if asked.take() is some((wish, terms)) {
         _ = agreed.answer(wish)

@@ -88,3 +88,21 @@ expect_text 'Bram has at least 8 points of wits - Wren has at least 8 points of 
 } | agree_to_all
 expect_text "That's 1,000,005 words"
 expect_text 'You have won The Upstart, with 5 fingers to spare.'
+
+# Thousands of names that share one description after a "without".
+{
+  printf 'I wish I were the richest without making Agnes'
+  seq 10000 | sed 's/.*/, Crane, Agnes/' | tr -d '\n'
+  echo ' and Dora poorer'
+} | agree_to_all
+expect_text 'Agnes will never get poorer - Crane will never get poorer - Dora will never get poorer ['
+
+# A wish that's built over hundreds of lines, with a slip after each, costs one finger.
+{
+  echo 'I wish I were mayor'
+  seq 200 | awk '{ print "and I had " $0 " coins"; print "and nobody sneezes" }'
+  printf 'and \377\376\nyes\n'
+} | "$PROGRAM" > out
+expect_text 'you: coins 12 -> 200'
+expect_text 'mayor: Crane -> you'
+expect_text 'You walk away with 7 fingers still curled.'
