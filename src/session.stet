@@ -19,6 +19,12 @@ import ./wishes { Condition, Wish }
 // A wish's words, with all that was added to them, and what he takes them to mean.
 data Request { words: Text, conditions: List<Condition> }
 
+fn Request.words_with(self, addition: Str) -> Text {
+  claim result.bytes == @words.bytes + [' '] + addition.bytes
+
+  "{@words} {addition}"
+}
+
 pub type Session {
   game: Game,
   methods: List<Method> = [],  // how each of the game's wishes was granted
@@ -27,6 +33,17 @@ pub type Session {
   has_quit: Bool = false,
 }
   claim @methods.size == @game.granted.size
+
+  // However many lines a wish was built on, it has just the conditions that its words have on one.
+  claim if @waiting is some(request) {
+    grammar.read_wish(request.words, @game.village) returns conditions
+      and conditions == request.conditions
+  }
+
+  // A wager's limit is on all of those words.
+  claim if @wager is some(wager) and @waiting is some(request) {
+    wagers.word_count(request.words) <= wager.word_limit
+  }
 
   // He asks only about a wish that he can grant.
   claim if @waiting is some(request) { @game.method_for(request.conditions) is not none }
@@ -184,6 +201,26 @@ pub fn Session.answer(edit self, line: Str) -> Page {
     }
   }
 
+  // An addition never loses a wish, and never begins one.
+  claim if command_in(line) == :add { (@waiting is none) == (old @waiting is none) }
+
+  // The longer wish waits just when it would have as one line. Otherwise the same wish is waiting.
+  claim if command_in(line) == :add and old @waiting is some(stood) {
+    spec words = stood.words_with(line)
+    if grammar.read_wish(words, old @game.village) returns conditions {
+      spec wish = Wish { conditions, then: old @game.village }
+      spec is_barred = @wager is some(wager)
+        and (wagers.word_count(words) > wager.word_limit or wish.is_true(old @game.village))
+      if is_barred or devil.laziest(old @game.granted, wish) is none {
+        @waiting == stood
+      } else {
+        @waiting is some(request) and request.words == words and request.conditions == conditions
+      }
+    } else {
+      @waiting == stood
+    }
+  }
+
   // A wager is taken just when it's asked for before a finger has gone. That ends any wait, so a
   // wish is granted only in the wager whose limit it met.
   claim if command_in(line) is some(:take_wager(some(asked))) and old @game.granted.size == 0 {
@@ -198,9 +235,9 @@ pub fn Session.answer(edit self, line: Str) -> Page {
     Village { ..@game.village, thefts: old @game.village.thefts } != old @game.village
   }
 
-  // No wish begins to wait without being read back.
-  claim if command_in(line) is none and @waiting is some(request) {
-    readback.terms(request.conditions) returned _
+  // After a wish or an addition, even one that he refuses, he last read back the wish that waits.
+  claim if command_in(line) is none | some(:add) and @waiting is some(request) {
+    last readback.terms(shown) returned _ and shown == request.conditions
   }
 
   var page = Page.new()
@@ -297,7 +334,7 @@ fn Session.hear_wish(self, words: Str, edit page: Page) -> Request? {
 fn Session.add_to_waiting_wish(edit self, line: Str, edit page: Page) {
   request = @waiting
     else return page.say(`There's no wish to add to. Begin with "I wish". No finger moves.`)
-  if @hear_wish("{request.words} {line}", edit page) is some(longer) {
+  if @hear_wish(request.words_with(line), edit page) is some(longer) {
     @waiting = longer
     return
   }
