@@ -15,7 +15,16 @@ You can wish about coins, debt, age, health, strength, wits, looks, love, marria
 
     [oooooooo] 8 fingers still curled. Is that your wish? (yes or no)
 
-`yes` or `y` spends the finger, and only then do you learn his method. `no` or `n` drops the wish. So does any line that isn't blank or a command, so you can simply type a better wording. Quitting grants nothing.
+`yes` or `y` spends the finger, and only then do you learn his method. `no` or `n` drops the wish. So does any line that isn't blank, a command or an addition, so you can simply type a better wording. Quitting grants nothing.
+
+While he's asking, a line whose first word is "and", "but" or "without" adds to the wish:
+
+    I wish I owned a house bigger than the mill
+    but the mill stays the same size
+    without borrowing
+    yes
+
+He hears it as the rest of the same sentence, reads back the whole wish and asks again. Add as often as you like: it costs nothing, and a yes spends one finger for all of it. If he refuses an addition, he says why, forgets just that line, and reads back the wish that's still waiting. With no wish waiting, he says that there's none to add to.
 
 A wish that you drop, or that he can't understand or can't grant, costs no finger, and nor do these:
 
@@ -36,7 +45,7 @@ After "not", "n't", "never", "no longer" or "without", he won't take a bare desc
 
 A verb ends a denial, so "I wish Wren didn't leave and die" wishes her dead, and "no" denies just its own clause, so "no debt and 100 coins" wishes for the coins. What he reads back is what binds him, so read it before you say yes.
 
-Names that are listed as one subject share each later clause that goes on about them, so "I wish Bram and Wren were rich and wise" makes both wise.
+Names that are listed as one subject share each later clause that goes on about them, so "I wish Bram and Wren were rich and wise" makes both wise. A "without" reaches every name in a list that shares one description, so "without making Crane and Dora poorer" protects both, and "without making the mill and the inn smaller" lets neither shrink.
 
 "His" and "her" have to fit the neighbor that they're said of, so "I wish Crane lost her money" is refused. "Their" fits any neighbor.
 
@@ -53,15 +62,17 @@ For something to play for, take one of his wagers:
 
 You win at the first grant after which every aim is met and nobody has paid, you included. You lose as soon as a neighbor dies, or if the eighth grant doesn't win. An aim doesn't bind him, so one that's met may come undone. After each grant he shows your standing: which aims are met, and who has paid what. A loss that you make good leaves the list.
 
-In a wager he also refuses, at no cost, a wish that's over the word limit or wholly true already, so a ban has to ride along with a real wish. Every word counts, even "I wish" and "the".
+In a wager he also refuses, at no cost, a wish that's over the word limit or wholly true already, so a ban has to ride along with a real wish. Every word counts, even "I wish" and "the", and the limit is on the whole wish, with all that you've added.
 
 ## What's proved
 These are about a wish as the devil has understood it. Whether he understands your words rightly is only tested. They say nothing of a crash, or of a search that never ends.
 
 **A line that you type**
 - Only a yes to a waiting wish costs a finger, changes the village or binds him to anything. It grants that wish with exactly its conditions, and then no wish is waiting.
-- A wish waits just when he understands it, no wager bars it, and he can grant it. Its conditions are all those that he read in your line, and are the ones that he reads back. The words of the readback and of his question, and printing them, are only tested.
-- A blank line, `help`, `look`, `wishes`, `why`, `wagers` and a lone `wager` leave the same wish waiting. A no, `quit` or any other line drops it.
+- A wish waits just when he understands it, no wager bars it, and he can grant it. Its conditions are all those that he read in your words, and are the last ones that he reads back in answer to that wish or to an addition. The words of the readback and of his question, and printing them, are only tested.
+- A wish that you build over several lines has exactly the conditions that those lines have as one, with a space between them. He accepts an addition just when he would ask about that one line.
+- An addition that he refuses leaves the same wish waiting, word for word, and binds him to nothing. With no wish waiting, an addition changes nothing.
+- A blank line, `help`, `look`, `wishes`, `why`, `wagers` and a lone `wager` leave the same wish waiting. A no, `quit` or any other line but an addition drops it.
 - A grant costs exactly one finger, and there are never more than eight. Nothing else changes the village.
 
 **A grant**
@@ -83,7 +94,7 @@ These are about a wish as the devil has understood it. Whether he understands yo
 **A wager**
 - It's won exactly when all its aims are met and nobody has paid. It's lost exactly when a neighbor is dead, or eight grants haven't won it. The game counts as over just then, or at `quit`. Only a wager that's won or lost is settled, as it really came out and with his total yawns, and no wager gets a verdict.
 - Each aim is met just when you'd say so. To be the richest, for one, you need strictly more than every other resident.
-- No wish is granted that he counts as over the word limit, or that leaves the village as it was. The counting is only tested.
+- No wish is granted that he counts as over the word limit, additions included, or that leaves the village as it was. The counting is only tested.
 - A wager is taken just when you ask for one of the three before a finger has gone. Nothing else changes it, and no wish that was waiting carries over into it.
 
 **The story.** These are about what he chooses to tell. Putting it into words and printing it are only tested.
@@ -91,7 +102,7 @@ These are about a wish as the devil has understood it. Whether he understands yo
 - With no wager, a verdict comes after the eighth grant and no sooner, and is about the village as it ended. It says that you've beaten him exactly when you gained and nobody paid. The other verdicts, and the choice of who is the worse for it, follow the same rules, which are in NOTES.md.
 
 ## What's only tested
-- Reading English: each form of clause, that an unknown word is refused and not skipped, that a bare description after a denial is never wished for, and that "nothing changes" is refused. So are whom a clause is about, that listed names share it, that "his" or "her" fits them, where a list or a "without" ends, that each thing in a list means what it would if it came first, that what you list as not to be lost or stolen isn't wished away, and that a number is read whole. Other wordings may still be misread. Telling a command, a yes or a no from a wish, and passing your lines to him, are only tested too.
+- Reading English: each form of clause, that an unknown word is refused and not skipped, that a bare description after a denial is never wished for, and that "nothing changes" is refused. So are whom a clause is about, that listed names share it, that "his" or "her" fits them, where a list or a "without" ends, that each thing in a list means what it would if it came first, that what you list as not to be lost or stolen isn't wished away, and that a number is read whole. Other wordings may still be misread. Telling a command, an addition, a yes or a no from a wish, and passing your lines to him, are only tested too.
 - The meaning of the other kinds of wish, such as those about a whole group. Generated games are judged by a separate plain model, which sees a theft by what was taken, and not by the game's count.
 - That his search finds good methods. It follows what the wish lacks and isn't exhaustive, so a cheaper combination may exist. For a range of wishes, it's compared with every single change to one person.
 - The words of the story. A reader who sees only what's printed follows generated games, and has to end up with the real village. Each kind of deed is compared with what it did, for its names, amounts and direction, and the description of your life is compared with the village. The hints, `why` and the wishes named in a refusal rest mostly on examples.

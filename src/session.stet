@@ -116,7 +116,8 @@ pub fn Session.prompt(self) -> Page {
   page
 }
 
-// `take_wager` holds none if what follows the word names no wager.
+// `add` is a line that goes on with the waiting wish. `take_wager` holds none if what follows the
+// word names no wager.
 type Command =
   | yes
   | no
