@@ -65,46 +65,49 @@ You win at the first grant after which every aim is met and nobody has paid, you
 In a wager he also refuses, at no cost, a wish that's over the word limit or wholly true already, so a ban has to ride along with a real wish. Every word counts, even "I wish" and "the", and the limit is on the whole wish, with all that you've added.
 
 ## What's proved
-These are about a wish as the devil has understood it. Whether he understands your words rightly is only tested. They say nothing of a crash, or of a search that never ends.
+These rules are about a wish as the devil has understood it. Understanding your words is only tested, and he can take them for their opposite, so read his readback before you say yes. REVIEWS.md has examples. The proofs don't rule out a crash, or a search that never ends.
 
 **A line that you type**
 - Only a yes to a waiting wish costs a finger, changes the village or binds him to anything. It grants that wish with exactly its conditions, and then no wish is waiting.
-- A wish waits just when he understands it, no wager bars it, and he can grant it. Its conditions are all those that he read in your words, and are the last ones that he reads back in answer to that wish or to an addition. The words of the readback and of his question, and printing them, are only tested.
-- A wish that you build over several lines has exactly the conditions that those lines have as one, with a space between them. He accepts an addition just when he would ask about that one line.
+- He asks about a wish exactly when he understands it, no wager bars it, and he finds a way to grant it.
+- The waiting wish has every condition that he read in your words. When he answers a wish or an addition and then asks, the last wish that he read back is the one that's waiting. The wording of the readback and of his question, and printing them, are only tested.
+- A wish that you build over several lines has exactly the conditions that the same words would have on one. He accepts an addition exactly when he would ask about that one long line.
 - An addition that he refuses leaves the same wish waiting, word for word, and binds him to nothing. With no wish waiting, an addition changes nothing.
-- A blank line, `help`, `look`, `wishes`, `why`, `wagers` and a lone `wager` leave the same wish waiting. A no, `quit` or any other line but an addition drops it.
+- A blank line, `help`, `look`, `wishes`, `why`, `wagers` and a lone `wager` leave the same wish waiting. Apart from a yes or an addition, every other line drops it.
 - A grant costs exactly one finger, and there are never more than eight. Nothing else changes the village.
 
 **A grant**
 - Afterward each condition of that wish holds, and so does every earlier wish. He makes sure by checking each method as the game runs, and it's proved that no grant escapes that check.
-- Of the methods that he found, he takes one that works and costs the least effort. While a finger is left, he refuses only if none of them works.
+- Of the methods that he found, he takes one that works and costs the least effort. He counts a wish as impossible only if none of them works. Finding them is only tested.
 - You are never exiled, transformed or killed, and the dead stay dead.
 
 **Protections** hold in the grant that asks for them, and in every later one. Theft is judged change by change, and the others by the village before and after the whole grant.
-- "Nobody gets poorer" (or weaker, and so on) leaves nobody with less, "nobody gets older" (or goes into debt) leaves nobody with more, and "nobody dies" (or leaves, or turns into a dog) spares everyone. The same goes for one person, or for all of the neighbors.
+- After "nobody gets poorer", nobody ends up with fewer coins, though he may still run up debts. Bans on losing strength, getting older, going into debt and so on each protect their one amount in the same way.
+- "Nobody dies" (or leaves, or turns into a dog) spares everyone that one fate. Any of these bans can also be for one person, or for all of the neighbors.
 - After "nobody loses their house", no building changes hands. After "Wren keeps her house", none of hers does.
-- A building that mustn't shrink, grow or change doesn't. Nor does someone's house, which is the biggest building that they own at the time.
-- After "without stealing", no change is a theft. Any change counts as one if it leaves one person with less of something other than fondness and another with more of it, moves rooms between buildings, or takes a building with neither its price nor another building in return. Stealing fondness counts too.
+- A building that mustn't shrink, grow or change size doesn't. Nor does someone's house, which is the biggest building that they own at the time. This protects only the number of rooms, so even a building that mustn't "change" or be "touched" can change hands.
+- After "without stealing", no change is a theft. A theft is any change that moves coins, health or the like from one person to another, moves rooms between buildings, or takes a building with neither its price nor another building in return. Stealing fondness counts too, but a change of heart doesn't.
 
 **What a wish means**
-- The richest (or wisest, and so on) is a resident with strictly more than every other, and the poorest or youngest has strictly less. If your house is to be bigger than the mill, you own a building with more rooms.
-- One person's amount is compared with a number, with another person's or with their own before the wish, just as you would compare them. So are a named building's rooms with a number.
-- "Somebody loves me" takes a living neighbor whose fondness is 9 or more.
+- The richest (or wisest, and so on) is a resident with strictly more than every other resident, and the poorest or youngest has strictly less. Exiles, spaniels and the dead don't count. If your house is to be bigger than the mill, you own a building with more rooms.
+- "More than", "at least", "exactly", "at most" and "less than" mean what they say, when one person's amount is compared with a number, with another person's or with their own before the wish. So they do when a named building's rooms are compared with a number. He takes a plain number of coins or rooms as "at least", even if it's zero.
+- "Somebody loves me" takes a living neighbor whose fondness is 9 or more. An exile or a spaniel will do.
 
 **A wager**
-- It's won exactly when all its aims are met and nobody has paid. It's lost exactly when a neighbor is dead, or eight grants haven't won it. The game counts as over just then, or at `quit`. Only a wager that's won or lost is settled, as it really came out and with his total yawns, and no wager gets a verdict.
-- Each aim is met just when you'd say so. To be the richest, for one, you need strictly more than every other resident.
-- No wish is granted that he counts as over the word limit, additions included, or that leaves the village as it was. The counting is only tested.
-- A wager is taken just when you ask for one of the three before a finger has gone. Nothing else changes it, and no wish that was waiting carries over into it.
+- It's won exactly when all its aims are met and nobody has paid. It's lost exactly when a neighbor is dead, or eight grants haven't won it. The game counts as over as soon as it's won or lost, or you quit, and no sooner.
+- He settles a wager only once it's won or lost, with the true outcome and his total yawns. That takes the place of the verdict.
+- Each aim is met exactly when the village fits its words. To be the richest, you need strictly more than every other resident. "Healthy" is a health of 8 or more, and "loves you" a fondness of 9 or more.
+- No wish is granted that's over the word limit, additions included, or that leaves the village as it was. Counting the words is only tested.
+- You take a wager exactly when you ask for one of the three before a finger has gone. Nothing else changes your wager, and no wish that was waiting carries over into it.
 
 **The story.** These are about what he chooses to tell. Putting it into words and printing it are only tested.
-- A neighbor tells only of something that happened to them, and everyone to whom more happened than a change of feelings gets a line. That takes in gaining or losing the mayor's office. Only residents speak as onlookers, and they miss or mourn only someone who has just gone in that way.
-- With no wager, a verdict comes after the eighth grant and no sooner, and is about the village as it ended. It says that you've beaten him exactly when you gained and nobody paid. The other verdicts, and the choice of who is the worse for it, follow the same rules, which are in NOTES.md.
+- A neighbor tells only of something that happened to them, and every neighbor to whom more happened than a change of feelings gets a line. That takes in gaining or losing the mayor's office. Only residents speak as onlookers, and they miss or mourn only someone who has just gone in that way.
+- With no wager, a verdict comes after the eighth grant and no sooner, and is about the village as it ended. It says that you've beaten him exactly when you gained and nobody paid. The other verdicts, and who is named as the worse for it, also go by who gained and who paid. NOTES.md says what counts as each.
 
 ## What's only tested
 - Reading English: each form of clause, that an unknown word is refused and not skipped, that a bare description after a denial is never wished for, and that "nothing changes" is refused. So are whom a clause is about, that listed names share it, that "his" or "her" fits them, where a list or a "without" ends, that each thing in a list means what it would if it came first, that what you list as not to be lost or stolen isn't wished away, and that a number is read whole. Other wordings may still be misread. Telling a command, an addition, a yes or a no from a wish, and passing your lines to him, are only tested too.
 - The meaning of the other kinds of wish, such as those about a whole group. Generated games are judged by a separate plain model, which sees a theft by what was taken, and not by the game's count.
-- That his search finds good methods. It follows what the wish lacks and isn't exhaustive, so a cheaper combination may exist. For a range of wishes, it's compared with every single change to one person.
+- That his search finds good methods. It follows what the wish lacks and isn't exhaustive, so a cheaper combination may exist, and he may refuse a wish that could have been granted. For a range of wishes, it's compared with every single change to one person.
 - The words of the story. A reader who sees only what's printed follows generated games, and has to end up with the real village. Each kind of deed is compared with what it did, for its names, amounts and direction, and the description of your life is compared with the village. The hints, `why` and the wishes named in a refusal rest mostly on examples.
 - A wager's words: its list of aims and its limit, that an aim is what a wish in the same words is read as, the facts and losses in a standing, and how a win or a loss is told. So is that no line is read after the end. Generated wagers are played beside a game with none, and have to tell the same story.
 - What each change does and costs, apart from the above, and that no input crashes the game.
