@@ -48,3 +48,58 @@ These follow README.md or NOTES.md, but can hurt a player. Additions make the fi
 - **Should a verb end a denial when it kills?** `I wish Wren didn't leave and die` / `yes` kills her, as README.md warns.
 - **Should "touching" or "changing" a building take in its owner?** `I wish I owned a house bigger than the mill without touching the mill or the inn` / `yes` gives me the inn, and evicts Dora.
 - **Is it all right that he refuses some wishes that he could grant?** After `I wish Crane were dead` / `yes`, he finds no way to grant `I wish Crane owned the cottage`. Yet he grants `I wish I owned the manor` by one swap that gives Crane the cottage. It's rare: in 5,000 random wishes, I found two refusals that a further condition turned into a grant.
+
+## 2027-01-08, a second look at the same code
+The review above looked mostly at denials and additions, so I looked at comparisons, at subjects that aren't names, and at wishes about buildings. I read the code that plays the game, and tried some 100 wordings by hand in the built one. I also played 1,000 random games of up to 14 wishes, many of them about houses and who owns them. None crashed, and the slowest whole game took about a second. I typed 1,949 of his hints back as additions, and he accepted each one and did something else. I didn't check what README.md calls proved again.
+
+These bugs are new, and all are in how he reads a line. The readback shows each misreading, though in 1, 2 and 7 it looks much like what was asked for. Each input starts a new game, and a `/` separates its lines.
+
+### Bugs, worst first
+1. **"As rich as she is" protects nothing.**
+   - Input: `I wish I were the richest` / `and Dora stays as rich as she is` / `yes`.
+   - Right: Dora keeps her 70 coins, or he refuses the addition. SPEC.md says that a granted wish is literally true, with all its conditions.
+   - Seen: he reads "Dora has no fewer coins than Dora", and robs her of 34.
+   - Likewise, `I wish I were strong and stayed as handsome as I am without stealing` takes my looks from 4 to 0. After `I wish the mill stayed as big as it is` / `yes`, he grants `I wish I owned a house bigger than the mill` by shrinking the mill to 1 room, so a later grant breaks an earlier one. `I wish I were richer than I am` is refused as impossible, though "richer" is granted.
+
+2. **Buildings that are to be "the same size" stay unequal, and are frozen for good.**
+   - Input: `I wish the mill and the inn were the same size` / `yes`.
+   - Right: they end with equal rooms, as after "the mill were the same size as the inn", or he refuses. The wish has to be true afterward.
+   - Seen: he reads that each has "the same rooms as before", and spends a finger on "it's true already". The mill has 6 rooms and the inn 7. `I wish the mill were the same size as the inn` is then refused for breaking wish 1.
+   - Likewise, `I wish all houses were the same size` changes nothing, and no building can ever change size again.
+
+3. **"Without borrowing" lets him borrow for a neighbor's building.**
+   - Input: `wager 2` / `I wish Wren's house had 3 rooms without stealing or borrowing` / `yes`.
+   - Right: nothing is borrowed for those rooms. Wren is the only person whom the wish names, and "Wren had a house with 3 rooms without stealing or borrowing" does protect her.
+   - Seen: he reads "you will never owe more", builds on credit and bills Wren 60 coins. The standing lists her as having paid.
+   - Likewise, `I wish the mill were bigger without stealing or a mortgage` bills Agnes 30, and `why` calls that "extend the mill on credit".
+
+4. **"And the inn too" gives me the inn.**
+   - Input: `I wish the manor were smaller` / `and the inn too` / `yes`.
+   - Right: the inn shrinks too, or he refuses the addition. NOTES.md says that "and Wren too" is refused unless it ends a list.
+   - Seen: he reads "you own the inn", and evicts Dora. The inn keeps its 7 rooms.
+   - Likewise, `I wish the manor belonged to Wren, and the inn too` gives the inn to me, and not to Wren.
+
+5. **"My wife", "the mayor" or "my debts" in a list of subjects becomes a wish of its own.**
+   - Input: `I wish I were married to Wren` / `yes` / `I wish my wife and I were rich` / `yes`.
+   - Right: Wren is rich too, or he refuses, as he does "my wife were rich". NOTES.md says that he never skips a part that he didn't understand.
+   - Seen: he reads "you are married" and "you have at least 200 coins". The finger goes, and Wren still has 3 coins.
+   - Likewise, `I wish the mayor and Dora were poor` makes me mayor, and leaves Crane his 240 coins. `I wish my debts and Crane were gone` puts me 1 coin in debt, and binds him to keep me in debt.
+
+6. **"Everything but the hut" takes in the hut.**
+   - Input: `I wish I owned the mill and the cottage` / `yes` / `I wish I owned everything but the hut` / `yes`.
+   - Right: Wren keeps the hut, or he refuses the wish. The words leave it out.
+   - Seen: he reads that I own all six buildings, and seizes the hut with the rest.
+   - Likewise, `I wish everyone loved me but Crane, and I were rich` wishes that Crane loves me too, and that he's rich.
+
+7. **A building that's to be "my house" only has to be mine.**
+   - Input: `I wish I owned the manor` / `yes` / `I wish the hut were my house` / `yes`.
+   - Right: he refuses, or the hut ends as my biggest building, which is what NOTES.md and README.md say that someone's house is.
+   - Seen: he reads "you own the hut" and seizes it, and then says "You have 12 rooms at the manor, and own the hut too".
+   - Likewise, after `I wish the inn were my house` / `yes`, he grants `I wish I owned the manor`, which moves me out of the inn.
+
+### For the owner to decide
+These follow the written rules, but can hurt a player.
+- **Should "yes." or "yes please" throw the wish away?** `I wish I were rich` / `and nobody leaves` / `without stealing` / `yes please` drops all three lines, and he pretends to be asleep. So does a condition that lacks its "and", such as `no stealing`. The ticket leaves other lines as they were, but there's now more typing to lose.
+- **Should someone who keeps their house be left with no rooms?** `I wish the hut were bigger than the forge and Bram keeps his house` / `yes` shrinks the forge to 0 rooms. `I wish my house were the smallest without losing my house` / `yes` has me "sleep in the rubble of the cottage".
+- **Should an addition be able to take away what he has read back?** `I want the manor` is read as owning it. After `and the mill untouched`, the wish is only that neither building changes size, and a yes spends a finger on nothing.
+- **Should "as old as" mean "no younger than"?** `I wish Crane were as old as Wren` / `yes` spends a finger, and leaves him 71 and her 27, though a plain age is exact.
