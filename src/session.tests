@@ -710,3 +710,40 @@ test "wherever a sentence is broken into lines, it ends as the same wish" {
   session = after_typing(lines.lines().map(line => Text(line)))
   expect session.is_asking() and session == after_typing([parts.join(" ")])
 }
+
+// He refuses the ending in these words and at no cost, whether it's on the wish's line or added.
+fn expect_refused(wish: Str, ending: Str, reason: Str) {
+  var session = Session.new()
+  reply = session.reply("I wish {wish} {ending}")
+  expect reply.contains(reason) and reply.ends_with("No finger moves.")
+  expect session == Session.new()
+
+  _ = session.answer("I wish {wish}")
+  before = session
+  expect session.reply(ending).contains(reason)
+  expect session.is_asking() and session == before
+}
+
+test "listing Wren as killed after a without doesn't kill her" {
+  (wish, words) = each(
+    ("I were mayor without Bram being harmed", "Wren killed"),
+    ("I were the richest without making Crane poorer", "Dora poorer"),
+    ("I were rich without making the mill smaller", "the inn smaller"),
+    ("I were rich without making Crane poorer", "everyone sick"),
+    ("Bram weren't harmed", "Wren killed"),
+    ("I were mayor without killing Bram or Dora", "Wren poorer"),
+  )
+
+  expect_refused(wish, "and {words}", "wishing for \"{words.lower_ascii()}\" or against it")
+}
+
+test "a protection that's listed after a without is still one" {
+  expect terms_of("I were mayor without Bram being harmed or Wren killed")
+    == terms_of("I were mayor and Bram isn't harmed and Wren doesn't die")
+  expect terms_of("I were mayor without Bram leaving and Wren dying")
+    == ["you are mayor", "Bram will never leave the village", "Wren will never die"]
+  expect terms_of("I were the richest without making Crane and Dora poorer")[1..]
+    == ["Crane will never get poorer", "Dora will never get poorer"]
+  expect terms_of("I were rich without stealing and the mill untouched")[1..]
+    == ["nothing will ever be stolen", "the mill has the same rooms as before"]
+}
