@@ -149,6 +149,7 @@ const descriptions: List<Text> = [
   "less wise",
   "as old as Crane",
   "uglier than Dora",
+  "uglier than Dora is",
   "ten years older",
   "90 years old",
   "for ever young",

@@ -876,14 +876,111 @@ test "a without reaches every name that follows one description" {
     == apart(["I were rich", "the mill doesn't shrink", "the inn doesn't shrink"])
 }
 
-test "a without doesn't reach names that have a description of their own" {
+test "a without doesn't reach names that have a verb of their own" {
   first = each(
     "I were wise without Crane leaving",
     "I were wise without making Crane and Dora poorer",
     "I were wise without losing my looks or my house",
   )
 
-  for next in ["Wren were rich", "Wren rich", "Bram and Wren rich", "the mill were bigger"] {
+  for next in ["Wren were rich", "Bram and Wren were rich", "the mill were bigger"] {
     expect heard("I wish {first} and {next}") == apart([first, next])
+    expect heard("I wish {first} and {next.replace(" were", "")}") is none
   }
+}
+
+// Each is true already, and ends in a denial that no verb has put a stop to.
+const open_denials: List<Text> = [
+  "I were alive without Bram being harmed",
+  "I were alive without making Crane and Dora poorer",
+  "I were alive without killing Bram or Dora",
+  "I were alive without losing my looks or my house",
+  "I were alive without stealing and the mill untouched",
+  "I were alive without stealing, nobody harmed",
+  "I were alive without stealing, no loans",
+  "Bram weren't harmed",
+  "the mill never shrinks",
+]
+
+test "nothing has to be done for a name and a description that follow a denial" {
+  denial = each(open_denials)
+  for phrase, token in phrases {
+    if token is :joiner(_) | :negation(_) or vocabulary.is_verb(phrase) { continue }
+    for name in [
+      "and Wren", ", me", "and everyone", ", the inn", "and Crane's house", "and Agnes and Wren",
+    ] {
+      line = "I wish {denial} {name} {phrase}"
+      expect (line, is_true_already(line)) != (line, false)
+    }
+  }
+}
+
+test "a longer description of a name is refused after a denial, whichever comes first" {
+  denial = each(open_denials)
+  for words in [
+    "Wren turned into a dog",
+    "Wren made ten years older",
+    "Wren the village's poorest",
+    "Wren married to me",
+    "Wren in love with me",
+    "me hated by everyone",
+    "Dora poorer than I am",
+    "Dora as old as Crane is",
+    "Wren's death",
+    "Wren's mortgage",
+    "Wren's hate for me",
+    "Dora's tiny house",
+    "death for Wren",
+    "a murdered Wren",
+    "a poorer Dora",
+    "a smaller inn",
+    "the inn mine",
+  ] {
+    line = "I wish {denial} and {words}"
+    expect grammar.read_wish(line, start) fails :maybe_denied(words.lower_ascii())
+  }
+}
+
+test "a protection needs no verb after a denial, and doesn't end it" {
+  denial = each(open_denials)
+  for next in [
+    "the inn untouched",
+    "the inn and the hut the same size",
+    "every building unchanged",
+    "Wren alive",
+    "everyone human",
+    "Crane still in the village",
+    "Wren not killed",
+    "nobody exiled",
+    "nothing stolen",
+  ] {
+    expect heard("I wish {denial} and {next}") == apart([denial, next])
+    for last in ["Agnes killed", "poorer", "smaller", "100 coins"] {
+      line = "I wish {denial} and {next} and {last}"
+      expect (line, is_true_already(line)) != (line, false)
+    }
+  }
+}
+
+test "a name with a verb of its own ends a denial, and so does a but" {
+  denial = each(open_denials)
+  for next in [
+    "Wren were killed",
+    "Wren dies",
+    "Wren loves me",
+    "someone loved me",
+    "I married Wren",
+    "I'm rich",
+    "Wren's rich",
+    "Wren's a dog",
+    "Wren's house's bigger",
+    "the inn and the hut were smaller",
+    "murder Wren",
+    "destroy the inn",
+  ] {
+    line = "I wish {denial} and {next} and Agnes poorer"
+    expect (line, heard(line)) == (line, apart([denial, next, "Agnes poorer"]))
+  }
+
+  expect heard("I wish {denial} but Wren killed") == apart([denial, "Wren killed"])
 }
