@@ -11,7 +11,7 @@ None.
 5. Each granted wish costs exactly one finger, and there are only eight.
 6. He never skips a part of my wish that he didn't understand.
 7. The story tells me what really happened.
-8. A bare description that follows a denial by "and" or a comma is never granted as something that I wished for.
+8. A description that follows a denial by "and" or a comma, whether it's bare or has a name with it, is never granted as something that I wished for.
 9. A finger goes only when I say yes, and only for the wish that he last read back, with exactly those conditions.
 10. A wish that I don't agree to changes nothing and binds him to nothing.
 11. A thing that I list as not to be lost or stolen is never read as a wish to have none of it, apart from debt.
@@ -50,7 +50,7 @@ None.
 - "A hundred and fifty" is one number. Digits that begin with a zero, as in "100 000", are refused, and so is "I want 100" with no unit.
 - A clause with no subject goes on about the subject before it, which is never the victim in "banish Crane". It's about me if it begins with "for", or with a "to" that the other subject didn't have, or is a bare thing outside a list of things, as in "Wren loved me and 100 coins".
 - Names that are listed as one subject, whether of people or of buildings, share each later clause that goes on about that subject. That takes in a "without" that names nobody, the "dying" of "without Bram or Wren leaving or dying", and the "Agnes" of "Bram and Wren were richer than Dora and Agnes". If he can't understand the clause of one of them, he refuses the wish, as he does "Wren and I were rich and kept my looks".
-- A "without" that reaches one name in a list reaches all that share its description, whether people or buildings, as in "without making Agnes, Crane and Dora poorer" and "without harm to Bram and Wren". A name with a clause of its own is in no such list, so "without Crane leaving and Wren were rich" wishes Wren rich.
+- A "without" that reaches one name in a list reaches all that share its description, whether people or buildings, as in "without making Agnes, Crane and Dora poorer" and "without harm to Bram and Wren". A name with a verb of its own is in no such list, so "without Crane leaving and Wren were rich" wishes Wren rich.
 - Names make a list only by "and", "or" or commas. "And Wren too" is refused unless it ends such a list. In "I want the manor and the mill doesn't shrink", I'm asking for the manor.
 - A name between two clauses joins the earlier one, so "I were richer than Crane and Wren and I were married" makes me richer than Wren, and married to anyone.
 - "Wren and I weren't married" is said of each of us, and so binds me to marry nobody.
@@ -69,7 +69,8 @@ None.
 - "Nothing", "everything" or "anything" that's said to change, be touched or stay the same is too vague, unless that same clause names a building, buildings, houses or size. So "nothing shrinks or changes" is refused, and "nothing shrinks", "nothing is stolen" and "I owned everything" aren't.
 - "Or" is understood only in a denial, as in "nobody leaves or dies". "He", "she" and "it" are understood only if there's just one thing that they could mean. "We" is the whole village, and is refused once a neighbor has been named. "Nobody else" and "everyone else" leave out only me, and are refused as subjects after a clause about a neighbor.
 - A description is bare if it has no subject, verb or denial of its own. That takes in things ("100 coins", "the mill") and words that may or may not be verbs ("exiled", "dying", "married to Wren"), unless they have an object ("married Wren"). He refuses the whole wish, and quotes the first such description.
-- A verb of its own ends a denial, so "Wren didn't leave and die" wishes her dead, and "I wasn't old and getting weaker" wishes me weaker.
+- He refuses a person, a group or a building with only a description in the same way, as in "Wren killed", "Wren's death" and "a smaller inn". A protection needs no verb: "the mill untouched", "Wren alive", "everyone human", "Crane in the village", or anything with a denial of its own.
+- A verb of its own ends a denial, so "Wren didn't leave and die" wishes her dead, and "I wasn't old and getting weaker" wishes me weaker. "I'm rich", "Wren's rich" and "Wren loves me" each have one, and "uglier than Dora is" doesn't. A clause with no verb leaves the denial going, so "without stealing and nobody harmed and Wren killed" is refused.
 - "No" doesn't put what follows in doubt, so "no debt and 100 coins" wishes for the coins, unless they're in a list after a verb. "No more debt and money" bans more of either. "But", "yet", "while", "with" and the like end a denial. "Not poor, weak or ugly", "without being old, weak or ugly", "nobody were poor and sick" and "without stealing and debt" are denied throughout.
 - To be "human" or "not gone", someone has to be alive.
 - Only the player can marry. The player is never exiled, transformed or killed. Exiles and spaniels can be brought back, but the dead can't, and they have nothing but their age and their deeds.

@@ -180,7 +180,9 @@ pub fn clauses_of(line: Str) -> List<Clause> {
       if is_wanting(phrase) { clause.follows_want = true }
     } else {
       clause.words.extend(words[at..at + count])
-      if is_verb(phrase) { clause.has_verb = true }
+
+      // The "is" of "uglier than Dora is" isn't the clause's own verb.
+      if is_verb(phrase) and clause.tokens is not [.., :than | :like, _] { clause.has_verb = true }
       if token is :he | :she | :that_building {
         clause.add(antecedent(token, mentioned) else fail Confusion.unclear(words[at]))
       } else if token != :filler {

@@ -1,12 +1,13 @@
 // Reads a whole wish: finds each clause's subject, and carries subjects and denials from one
 // clause to the next, as in "nobody dies or leaves".
-part lists
+part descriptions, lists
 
 import ./clauses { Clause, Confusion }
 import ./predicates { Buildings, People }
 import ./village { Village }
 import ./vocabulary {
-  Reach, Token, is_auxiliary, is_deed, is_singular_verb, is_verb, phrases, takes_no_object,
+  Reach, Token, can_be_owned, is_auxiliary, is_deed, is_singular_verb, is_verb, phrases,
+  takes_no_object,
 }
 import ./wishes { Condition, Places, Who }
 
@@ -39,9 +40,7 @@ pub fn read_wish(line: Str, village: Village) -> List<Condition> {
     if list is some(open) and open.ends_at(typed[at - 1], typed[at], all[at..]) { list = none }
     if edit list is some(open) and open.takes(typed[at], clause, is_without) {
       thing = typed[at]
-      if denial_may_go_on and not leads_to_or(all[at..]) {
-        fail Confusion.maybe_denied(thing.text())
-      }
+      if open.needs_or and not leads_to_or(all[at..]) { fail Confusion.maybe_denied(thing.text()) }
 
       // "Wren were rich without losing her looks or my health" speaks of two of us.
       if open.is_subject_implied and thing.tokens[0] is :my | :their {
@@ -93,7 +92,13 @@ pub fn read_wish(line: Str, village: Village) -> List<Condition> {
       fail Confusion.maybe_denied(typed[at].text())
     }
 
-    denial_may_go_on = is_without or reading.negation == :unsettled
+    // Only a verb or a "but" settles that, so the doubt goes on past "and the mill untouched".
+    is_unsettled = is_without or reading.negation == :unsettled
+    denial_may_go_on = is_unsettled
+      or (denial_may_go_on
+        and clause.joiner is not :afresh | :but
+        and has_no_verb(typed[at], clause))
+    may_only_protect = may_be_denied and denial_may_go_on
 
     // "Anyone" has no meaning unless it's denied, and "not everyone" doesn't say who.
     is_definite = was_denied or not (clause.tokens[0] is :any_of(_) | :any_building | :anything)
@@ -110,8 +115,12 @@ pub fn read_wish(line: Str, village: Village) -> List<Condition> {
     for subject in subjects {
       // A name that led into this clause was read with its own copy of it.
       if sharers.has(subject) and not clause.is_echo { continue }
-      said = meaning(victims else subject, was_denied, rest, conditions, village)
-        else fail Confusion.unclear(clause.text())
+      meant = meaning(victims else subject, was_denied, rest, conditions, village)
+      if may_only_protect and meant?.all(condition => is_protection(condition)) != true {
+        fail Confusion.maybe_denied(clause.text())
+      }
+
+      said = meant else fail Confusion.unclear(clause.text())
       for condition in said { conditions.push_unique(condition) }
       if subject is :people(:just(person)) and person != :you { was_about_a_neighbor = true }
     }
@@ -125,7 +134,14 @@ pub fn read_wish(line: Str, village: Village) -> List<Condition> {
 
     if not reaches_next_name and lead_of(clause, all[at + 1..]) is some((lead, word)) {
       is_subject_implied = is_without and named is none
-      list = ThingList { lead, word, subjects, is_denied: was_denied, is_subject_implied }
+      list = ThingList {
+        lead,
+        word,
+        subjects,
+        is_denied: was_denied,
+        needs_or: is_unsettled,
+        is_subject_implied,
+      }
     }
   }
 
@@ -222,34 +238,6 @@ fn is_too_vague(clause: Clause, subject: Subject) -> Bool {
   is_about_things
     and clause.tokens.any(token => token is :altered | :same)
     and not (names_a_building or names_size)
-}
-
-// Whether a clause was typed with no subject or verb of its own. Only the spelled-out list shows
-// whether a name by itself is a subject.
-fn is_bare_description(typed: Clause, spelled_out: Clause) -> Bool {
-  has_subject = spelled_out.tokens is [first, _, ..]
-    and first == typed.tokens[0]
-    and subject_of(first) is not none
-    and not is_someones_spouse(typed)
-
-  // "For the mill" goes back to "I wish".
-  not (has_subject or typed.is_asked_for() or typed.has_verb or has_object(typed))
-}
-
-// "Wren's husband" begins with a name, but describes someone else.
-fn is_someones_spouse(clause: Clause) -> Bool {
-  ["'s wife", "'s husband", "'s spouse"].any(words => clause.text().contains(words))
-}
-
-// An object makes a verb of "married Wren" and "to love me", but "married to Wren" and "in love
-// with me" are descriptions.
-fn has_object(clause: Clause) -> Bool {
-  [deed, object, ..] = clause.tokens else return false
-  start = clause.words.find_where(word => phrases.get(word) is not some(:filler))
-    else panic("a filler makes no token")
-  (is_done_to_someone(deed) or deed is :feels(_) | :marry)
-    and subject_of(object) is not none
-    and not clause.words[start..].any(word => word is "to" | "with")
 }
 
 fn negation_in(predicate: [Token]) -> Reach? {
@@ -466,6 +454,7 @@ fn with_lists_spelled_out(take all: List<Clause>) -> List<Clause> {
       joiner: all[at - 1].joiner,
       tokens: [name] + after.tokens[1..],
       words: after.words,
+      has_verb: after.has_verb,
     }
   }
 

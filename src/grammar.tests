@@ -239,9 +239,9 @@ const settled: List<(Text, Text)> = [
   ("I were not poor and banished Crane", "I were not poor and Crane were banished"),
   ("Wren didn't hate me and loved me", "Wren didn't hate me and Wren loved me"),
   ("Wren not to hate me and to love me", "Wren didn't hate me and Wren loved me"),
-  ("I were not poor and Crane poor", "I were not poor and Crane were poor"),
+  ("I were not poor but Crane poor", "I were not poor and Crane were poor"),
   (
-    "I were not poor and Bram and Dora rich",
+    "I were not poor and Bram and Dora were rich",
     "I were not poor and Bram were rich and Dora were rich",
   ),
   ("the hut weren't small and had 9 rooms", "the hut weren't small and the hut had 9 rooms"),

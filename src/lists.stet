@@ -8,6 +8,7 @@ data ThingList {
   word: Text,               // the verb or the "more", as it was typed
   subjects: List<Subject>,  // there are two in "Bram and Dora lost"
   is_denied: Bool,
+  needs_or: Bool,            // as it does after "not" or "without", but not after "no"
   is_subject_implied: Bool,  // as it is in "without losing"
 }
 

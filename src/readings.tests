@@ -902,17 +902,24 @@ const open_denials: List<Text> = [
   "the mill never shrinks",
 ]
 
-test "nothing has to be done for a name and a description that follow a denial" {
+test "a name and a description that follow a denial are denied, refused or ask for nothing" {
   denial = each(open_denials)
+  var wished = List<Text>()
   for phrase, token in phrases {
     if token is :joiner(_) | :negation(_) or vocabulary.is_verb(phrase) { continue }
     for name in [
       "and Wren", ", me", "and everyone", ", the inn", "and Crane's house", "and Agnes and Wren",
     ] {
+      // To deny "me hating" takes a change, as it does after an "or".
       line = "I wish {denial} {name} {phrase}"
-      expect (line, is_true_already(line)) != (line, false)
+      denied = "I wish {denial} or {name.trim_prefix("and")} {phrase}"
+      if is_true_already(line) == false and heard(line) != heard(denied) {
+        wished.push("{name} {phrase}")
+      }
     }
   }
+
+  expect wished == []
 }
 
 test "a longer description of a name is refused after a denial, whichever comes first" {

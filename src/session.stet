@@ -439,7 +439,7 @@ fn puzzlement(confusion: Confusion) -> Text {
     :too_vague(words) => "He only deals in particulars, and {quoted(words)} isn't one. Name the coins, health, looks or whatever it is that you mean."
     :unclear(words) =>
       "He knows the words, but can't make sense of {quoted(words)}. Type help for some examples."
-    :maybe_denied(words) => "He can't tell whether you're wishing for {quoted(words)} or against it. Join it with \"or\" to deny both, or give it a subject of its own to wish for it."
+    :maybe_denied(words) => "He can't tell whether you're wishing for {quoted(words)} or against it. Join it with \"or\" to deny both, or give it a subject of its own, with a verb, to wish for it."
     :offers_a_choice => `"Or? Choosing is work. Make up your own mind."`
   }
 }

@@ -319,6 +319,13 @@ pub fn is_deed(word: Str) -> Bool {
     or word is "harm" | "harming" | "hurting" | "destroy" | "destroying"
 }
 
+// Whether a word can begin the name of something that's someone's, as in "Wren's new debt".
+pub fn can_be_owned(word: Str) -> Bool {
+  is_deed(word)
+    or word is "age" | "loan" | "loans" | "mortgage" | "new" | "love" | "hate" | "dislike"
+    or phrases.get(word) is some(:noun(_) | :house | :place(_) | :state(:spaniel))
+}
+
 // The openings that take a thing, as "I wish for" does.
 pub fn is_wanting(phrase: Str) -> Bool { phrase is "i want" | "i would like" | "i'd like" }
 

@@ -1,0 +1,66 @@
+// Tells a description from a sentence. A denial may reach the one, as in "not poor and ugly" or
+// "without Bram harmed and Wren killed", while the other ends it.
+part of grammar
+
+// Whether a clause was typed with no subject or verb of its own. Only the spelled-out list shows
+// whether a name by itself is a subject.
+fn is_bare_description(typed: Clause, spelled_out: Clause) -> Bool {
+  has_subject = spelled_out.tokens is [first, _, ..]
+    and first == typed.tokens[0]
+    and subject_of(first) is not none
+    and not is_someones_spouse(typed)
+
+  // "For the mill" goes back to "I wish".
+  not (has_subject or typed.is_asked_for() or typed.has_verb or has_object(typed))
+}
+
+// "Wren's husband" begins with a name, but describes someone else.
+fn is_someones_spouse(clause: Clause) -> Bool {
+  ["'s wife", "'s husband", "'s spouse"].any(words => clause.text().contains(words))
+}
+
+// An object makes a verb of "married Wren" and "to love me", but "married to Wren" and "in love
+// with me" are descriptions.
+fn has_object(clause: Clause) -> Bool {
+  [deed, object, ..] = clause.tokens else return false
+  start = clause.words.find_where(word => phrases.get(word) is not some(:filler))
+    else panic("a filler makes no token")
+  (is_done_to_someone(deed) or deed is :feels(_) | :marry)
+    and subject_of(object) is not none
+    and not clause.words[start..].any(word => word is "to" | "with")
+}
+
+// Whether a clause only describes, with or without a name: "Wren killed", "a smaller inn", "ugly".
+fn has_no_verb(typed: Clause, spelled_out: Clause) -> Bool {
+  not (typed.is_asked_for()
+    or typed.has_verb
+    or spelled_out.has_verb
+    or has_contracted_verb(spelled_out)
+    or acts_on_someone(spelled_out))
+}
+
+// As in "I'm rich" and "Wren's dead", but not "Wren's death" or "Wren's tiny house".
+fn has_contracted_verb(clause: Clause) -> Bool {
+  words = clause.words
+  if words.any(word => word is "i'm" | "i'd" | "i'll") { return true }
+  at = words.find_last_where(word => word.ends_with("'s") and word != "village's") else return false
+  words.get(at + 1) is some(next) and not can_be_owned(next) and not clause.tokens.has(:house)
+}
+
+// As in "Wren loved me" and "murdered Wren", but not "a murdered Wren" or "death for Wren".
+fn acts_on_someone(clause: Clause) -> Bool {
+  [.., deed, object] = clause.tokens else return false
+  words = clause.words
+  at = words.find_where(word => phrases.get(word) == deed) else return false
+  is_adjective = (deed is :adjective(_, _, _) | :size(_, _) and words[at].ends_with("er"))
+    or words[..at] is [.., "a" | "an" | "the"]
+  (is_done_to_someone(deed) or deed is :feels(_) | :marry)
+    and subject_of(object) is not none
+    and not is_adjective
+    and words[at + 1..] is not ["to" | "with" | "for", ..]
+}
+
+// What "the mill untouched", "Wren alive" and "Crane in the village" ask for.
+fn is_protection(condition: Condition) -> Bool {
+  condition.is_ban() or condition is :lacks_fate(_, _) | :has_fate(_, :resident)
+}
