@@ -747,3 +747,25 @@ test "a protection that's listed after a without is still one" {
   expect terms_of("I were rich without stealing and the mill untouched")[1..]
     == ["nothing will ever be stolen", "the mill has the same rooms as before"]
 }
+
+test "Dora isn't robbed while she's to stay as rich as she is" {
+  var session = after_typing(["I wish I were the richest"])
+  reply = session.agree_to("and Dora stays as rich as she is")
+  expect session.game.village.amount(:dora, :coins) == 70
+  expect reply.contains("- Dora has no fewer coins than before A finger uncurls.")
+  expect session.reply("I wish Dora were poorer").contains("would break wish 1,")
+}
+
+test "a mill that's to stay as big as it is isn't shrunk by a later grant" {
+  village = after_typing([
+    "I wish the mill stayed as big as it is",
+    "yes",
+    "I wish I owned a house bigger than the mill",
+    "yes",
+  ]).game.village
+  expect village.rooms(:mill) == 6 and village.owner(:inn) == :you
+}
+
+test "to be richer than I am is to be richer" {
+  expect terms_of("I were richer than I am") == terms_of("I were richer")
+}
