@@ -26,6 +26,11 @@ data Reading {
 const player = Reading { subjects: [:people(:just(:you))] }
 
 pub fn read_wish(line: Str, village: Village) -> List<Condition> {
+  // No condition compares an amount with that very same amount.
+  claim if succeeds {
+    every condition in result { not condition.is_circular() }
+  }
+
   var conditions = List<Condition>(), main = player, is_without = false, was_denied = false
   var doers = List<Subject>()  // the "anyone" of "without anyone leaving or getting poorer"
   var denial_may_go_on = false, was_about_a_neighbor = false

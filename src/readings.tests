@@ -3,7 +3,7 @@
 import ./changes { Change, Removal }
 import ./english { listed }
 import ./grammar
-import ./village { Village }
+import ./village { Person, Village }
 import ./vocabulary { phrases }
 import ./wishes { Condition }
 
@@ -990,4 +990,58 @@ test "a name with a verb of its own ends a denial, and so does a but" {
   }
 
   expect heard("I wish {denial} but Wren killed") == apart([denial, "Wren killed"])
+}
+
+test "whoever is compared with themselves is compared with what they had before" {
+  (person, name, again) = each(
+    (Person.you, "I", "I am"),
+    (Person.you, "I", "myself"),
+    (Person.dora, "Dora", "she is"),
+    (Person.bram, "Bram", "the smith was"),
+  )
+
+  for phrase, token in phrases {
+    :adjective(quality, degree, way) = token else continue
+    if degree is :superlative or quality is :fondness { continue }
+    words = if degree is :plain { "as {phrase} as {again}" } else { "{phrase} than {again}" }
+    var then = start, now = start
+    then.set_amount(person, quality, quality.lowest + 5)
+    for step in -1..=1 {
+      now.set_amount(person, quality, quality.lowest + 5 + step * way.sign())
+      is_so = if degree is :plain { step >= 0 } else { step > 0 }
+      for verb in ["were", "stayed", "weren't"] {
+        holds = apart(["{name} {verb} {words}"]).all(condition => condition.holds(then, now))
+        expect (words, holds) == (words, is_so != (verb == "weren't"))
+      }
+    }
+  }
+}
+
+test "a building that's compared with itself is compared with its size before" {
+  for name, token in phrases {
+    if token is not :place(_) { continue }
+    for again in ["it is", name] {
+      for (words, meant) in [
+        ("were bigger than", "grows"),
+        ("had fewer rooms than", "shrinks"),
+        ("stayed as big as", "doesn't shrink"),
+        ("were as small as", "doesn't grow"),
+        ("were no smaller than", "doesn't shrink"),
+        ("were the same size as", "doesn't change"),
+      ] {
+        expect heard("I wish {name} {words} {again}") == apart(["{name} {meant}"])
+      }
+    }
+  }
+
+  expect heard("I wish I had a house bigger than mine") == apart(["my house grows"])
+}
+
+test "to be as one is protects, even with no verb after a denial" {
+  denial = "I were the richest without stealing"
+  for (name, words) in [("Dora", "as rich as she is"), ("the inn", "as big as it is")] {
+    expect heard("I wish {denial} and {name} {words}") == apart([denial, "{name} stays {words}"])
+  }
+
+  expect heard("I wish {denial} and Dora poorer than she is") is none
 }

@@ -100,6 +100,15 @@ pub fn Condition.holds(self, then: Village, now: Village) -> Bool {
   }
 }
 
+// Such a condition would be always true or always false, whatever he did.
+pub spec fn Condition.is_circular(self) -> Bool {
+  match self {
+    :compares(who, _, _, :rival(rival)) => who == :just(rival)
+    :measures(places, _, :rival(rival)) => places == :one(rival)
+    else => false
+  }
+}
+
 fn is_married(partner: Person?, now: Village) -> Bool {
   now.spouse is not none and (partner is none or now.spouse == partner)
 }
