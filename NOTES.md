@@ -20,6 +20,7 @@ None.
 14. In a wager, no wish is granted that's over the word limit or that changes nothing.
 15. A wish that I build over several lines has exactly the conditions that the same words would have on one line.
 16. An addition that he refuses leaves the same wish waiting, and binds him to nothing.
+17. No condition compares someone's amount with that very same amount.
 
 ## Other rules
 - A wish begins with "I wish", "wish", "I want", "I'd like", "I would like", "make" or "let".
@@ -36,6 +37,7 @@ None.
 - A theft is moving a quality or rooms from one owner to another, or seizing a building. Spoiling, buying and swapping deeds aren't thefts. A swap may give the dead a building, though nothing else can.
 - Between equal efforts, he takes the method with fewer changes.
 - In a comparison, "everyone", "nobody" and "the richest" count only residents, and not exiles, spaniels or the dead. A named person counts wherever they are. A ban such as "nobody gets poorer" protects them all.
+- A building and someone's house aren't the same thing in a comparison, since they may move. So "my house were bigger than the cottage" moves me out of it, while "bigger than it is" needn't.
 - "I have 100 coins" and "10 rooms" mean at least that many, unless the wish says "exactly", "only", "at most" or the like. An age is exact.
 - "I gain 5 coins" means at least 5 more than now, and may be said with "at least" or "more than". A limit on a gain, as in "gained exactly 5 coins" or "doesn't gain 2 rooms", is refused.
 - To lose one's own debt or money ("his", "her", "my" or "their") is to have none. Denied, it bans any loss. "Lost money" and "lost her looks" mean less than now, and "lost 5 coins" at least 5 fewer.

@@ -60,7 +60,10 @@ fn acts_on_someone(clause: Clause) -> Bool {
     and words[at + 1..] is not ["to" | "with" | "for", ..]
 }
 
-// What "the mill untouched", "Wren alive" and "Crane in the village" ask for.
+// What "the mill untouched", "Wren alive", "Crane in the village" and "Dora as rich as she is" ask
+// for.
 fn is_protection(condition: Condition) -> Bool {
-  condition.is_ban() or condition is :lacks_fate(_, _) | :has_fate(_, :resident)
+  condition.is_ban()
+    or condition is :lacks_fate(_, _) | :has_fate(_, :resident)
+    or condition is :compares(_, _, :at_least | :at_most, :before(0))
 }

@@ -9,7 +9,7 @@ import ./vocabulary {
   Reach, Token, can_be_owned, is_auxiliary, is_deed, is_singular_verb, is_verb, phrases,
   takes_no_object,
 }
-import ./wishes { Condition, Places, Who }
+import ./wishes { Condition, Places, Who, none_is_circular }
 
 // `things` is "everything", "nothing" or "anything", which may cover more than the buildings.
 type Subject = people(Who) | buildings(Places) | things | somebody
@@ -27,9 +27,7 @@ const player = Reading { subjects: [:people(:just(:you))] }
 
 pub fn read_wish(line: Str, village: Village) -> List<Condition> {
   // No condition compares an amount with that very same amount.
-  claim if succeeds {
-    every condition in result { not condition.is_circular() }
-  }
+  claim if succeeds { none_is_circular(result) }
 
   var conditions = List<Condition>(), main = player, is_without = false, was_denied = false
   var doers = List<Subject>()  // the "anyone" of "without anyone leaving or getting poorer"
@@ -220,6 +218,8 @@ fn meaning(
   wished: [Condition],
   village: Village,
 ) -> List<Condition>? {
+  claim if succeeds { none_is_circular(result else []) }
+
   said = try conditions_of(subject, denied, tokens, village)
   if denied and takes_a_building(said, wished, village) { none } else { said }
 }
@@ -394,6 +394,8 @@ fn conditions_of(
   tokens: [Token],
   village: Village,
 ) -> List<Condition>? {
+  claim none_is_circular(result else [])
+
   if denied and is_stealing(tokens) { return [:no_theft] }
   match subject {
     :people(who) => predicates.about_people(People { who, denied }, tokens, village)

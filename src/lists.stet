@@ -130,6 +130,8 @@ fn ThingList.takes(self, typed: Clause, spelled_out: Clause, is_without: Bool) -
 
 // What's wished of one more thing. `wished` is the conditions that came before it.
 fn ThingList.read(self, thing: Clause, wished: [Condition], village: Village) -> List<Condition> {
+  claim if succeeds { none_is_circular(result) }
+
   var whole = Clause { ..thing, tokens: @lead, words: [@word] + thing.words }
   for token in thing.tokens { whole.add(token) }
   if has_wrong_owner(thing, @subjects) { fail Confusion.unclear(whole.text()) }

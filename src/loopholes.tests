@@ -29,7 +29,7 @@ test "he understands every objection" (change: Change) {
 test "a refusal names the earlier wishes that are in the way" {
   earlier = [wish("I owned my cottage"), wish("nobody dies")]
   expect obstacles(earlier, wish("Crane were dead")) == [2]
-  expect obstacles(earlier, wish("I were richer than me")) == []
+  expect obstacles(earlier, wish("I were 500 years old")) == []
 }
 
 test "the shortlist begins with what he chose" {

@@ -4,7 +4,7 @@ import ./village {
   Amount, Building, Fate, Person, Quality, Village, Way, hatred, indifference, liking, love,
 }
 import ./vocabulary { Feeling, Token }
-import ./wishes { Condition, Place, Places, Relation, Standard, Who }
+import ./wishes { Condition, Place, Places, Relation, Standard, Who, none_is_circular }
 
 table denial(relation: Relation) -> Relation? {
   :above    => :at_most
@@ -58,7 +58,10 @@ fn People.compares(
   // Only the player's neighbors have feelings about the player.
   if quality is :fondness and @who == :just(:you) { return none }
   who = if quality is :fondness and @who is :everyone { Who.others } else { @who }
-  [:compares(who, quality, if @denied { try denial(relation) } else { relation }, standard)]
+
+  // "As rich as she is" compares her with what she has before the wish.
+  against = if standard is :rival(rival) and who == :just(rival) { :before(0) } else { standard }
+  [:compares(who, quality, if @denied { try denial(relation) } else { relation }, against)]
 }
 
 fn People.goes(self, quality: Quality, way: Way) -> List<Condition>? {
@@ -99,6 +102,8 @@ fn rival_of(token: Token) -> Standard<Person>? {
 }
 
 pub fn about_people(people: People, tokens: [Token], village: Village) -> List<Condition>? {
+  claim none_is_circular(result else [])
+
   if tokens is [.., :here] {
     resides = try people.only_if_affirmed(people.each(person => :has_fate(person, :resident)))
     said = tokens.filter(token => token != :here)
@@ -134,6 +139,8 @@ fn least_gain(relation: Relation, count: Amount) -> Amount? {
 }
 
 fn about_amounts(people: People, tokens: [Token]) -> List<Condition>? {
+  claim none_is_circular(result else [])
+
   match tokens {
     [:gain, :number(count), :noun(quality)] =>
       people.only_if_affirmed(people.compares(quality, :at_least, :before(count)))
@@ -206,6 +213,8 @@ fn People.feel(self, feeling: Feeling) -> List<Condition>? {
 }
 
 fn about_fates(people: People, tokens: [Token], village: Village) -> List<Condition>? {
+  claim none_is_circular(result else [])
+
   People { who, denied } = people
   match tokens {
     [:gain, :event(_) | :harm] => about_fates(people, tokens[1..], village)
@@ -229,6 +238,8 @@ fn about_fates(people: People, tokens: [Token], village: Village) -> List<Condit
 }
 
 fn about_standing(people: People, tokens: [Token]) -> List<Condition>? {
+  claim none_is_circular(result else [])
+
   :just(person) = people.who else return none
   match tokens {
     [:gain | :keep, :marry | :single | :mayor, ..] => about_standing(people, tokens[1..])
@@ -284,7 +295,9 @@ fn owning(who: Who, place: Place, village: Village) -> List<Condition>? {
 pub data Buildings { places: Places, denied: Bool }
 
 fn Buildings.measure(self, relation: Relation, standard: Standard<Place>) -> List<Condition>? {
-  [:measures(@places, if @denied { try denial(relation) } else { relation }, standard)]
+  // "As big as it is" compares it with its size before the wish.
+  against = if standard is :rival(rival) and @places == :one(rival) { :before(0) } else { standard }
+  [:measures(@places, if @denied { try denial(relation) } else { relation }, against)]
 }
 
 fn rival_building(token: Token) -> Standard<Place>? {
@@ -300,6 +313,8 @@ pub fn about_buildings(
   tokens: [Token],
   village: Village,
 ) -> List<Condition>? {
+  claim none_is_circular(result else [])
+
   Buildings { places, denied } = buildings
   match tokens {
     [:gain, :number(_), :rooms] if denied => none
@@ -321,6 +336,8 @@ pub fn about_buildings(
 }
 
 fn about_size(buildings: Buildings, tokens: [Token]) -> List<Condition>? {
+  claim none_is_circular(result else [])
+
   denied = buildings.denied
   match tokens {
     [:size(:plain, way)] => buildings.measure(reaching(way), :number(room_threshold(way)))

@@ -30,7 +30,7 @@ test "only a granted wish costs a finger" {
     "wishes",
     "dance",
     "I wish I could fly",
-    "I wish I were richer than me",
+    "I wish I were 500 years old",
   ] {
     _ = session.answer(line)
     expect session.game == Game.new()
@@ -131,7 +131,7 @@ const idle_lines: List<(Text, Text)> = [
   ("I wish I were rich and the mill loved me", "He knows the words, but"),
   ("I wish I wasn't poor and ugly", "He can't tell whether"),
   ("I wish I were rich or wise", `"Or? Choosing is work.`),
-  ("I wish I were rich and richer than me", "He repeats it back"),
+  ("I wish I were rich and 500 years old", "He repeats it back"),
   ("I wish I were rich and Crane were mayor", "He repeats it back"),
 ]
 
@@ -513,7 +513,7 @@ test "he counts a wish that's too long, whether or not he could grant it" {
   wish = each(
     "I wish I were the richest in the whole village",
     "I wish I were rich,young,strong,wise,healthy,pretty",
-    "I wish I were very wise and richer than me",
+    "I wish I were very wise and 500 years old",
     "I wish Crane were mayor and nobody leaves or dies",
   )
 
@@ -535,7 +535,7 @@ test "in a wager, a wish that's true already is refused, and drops the one that 
 
 test "a wager leaves his other refusals as they are" {
   line =
-    each("I wish I were richer than me", "I wish I were the richest wizard in the whole village")
+    each("I wish I were 500 years old", "I wish I were the richest wizard in the whole village")
   var session = in_wager(3), free = Session.new()
   expect session.reply(line) == free.reply(line)
   expect session == in_wager(3)
@@ -653,7 +653,7 @@ test "with no wish waiting, there's none to add to" {
       ["I wish I were mayor", "yes"],
       ["I wish I were mayor", "and wise", "and sneezing", "no"],
       ["I wish I were mayor", "wager 1"],
-      ["I wish I were richer than me"],
+      ["I wish I were 500 years old"],
     )
   )
 

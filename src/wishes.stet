@@ -101,12 +101,16 @@ pub fn Condition.holds(self, then: Village, now: Village) -> Bool {
 }
 
 // Such a condition would be always true or always false, whatever he did.
-pub spec fn Condition.is_circular(self) -> Bool {
+spec fn Condition.is_circular(self) -> Bool {
   match self {
     :compares(who, _, _, :rival(rival)) => who == :just(rival)
     :measures(places, _, :rival(rival)) => places == :one(rival)
     else => false
   }
+}
+
+pub spec fn none_is_circular(conditions: [Condition]) -> Bool {
+  every condition in conditions { not condition.is_circular() }
 }
 
 fn is_married(partner: Person?, now: Village) -> Bool {
