@@ -1,3 +1,5 @@
+import ./village { Person }
+
 // The answer as one line, whatever its layout.
 fn Session.reply(edit self, line: Str) -> Text {
   @answer(line).lines.join(" ").words().list().join(" ")
@@ -768,4 +770,45 @@ test "a mill that's to stay as big as it is isn't shrunk by a later grant" {
 
 test "to be richer than I am is to be richer" {
   expect terms_of("I were richer than I am") == terms_of("I were richer")
+}
+
+test "nobody ends up owing more after a without borrowing" {
+  lines = each<List<Text>>(
+    ["I wish I were rich without making Crane poorer or borrowing"],
+    ["wager 2", "I wish Wren's house had 3 rooms without stealing or borrowing"],
+    ["I wish the mill were bigger without stealing or a mortgage"],
+    [
+      "I wish I were rich",
+      "and Crane doesn't get poorer",
+      "without stealing, borrowing or losing my looks",
+    ],
+  )
+
+  session = after_typing(lines + ["yes"])
+  expect session.game.fingers_left() == 7
+  expect Person.all.map(person => session.game.village.amount(person, :debt)) == [0, 0, 30, 0, 0, 0]
+}
+
+test "with no credit to build on, Wren swaps houses and the mill is built by hand" {
+  var session = in_wager(2)
+  _ = session.agree_to("I wish Wren's house had 3 rooms without stealing or borrowing")
+  expect session.game.village.owner(:forge) == :wren and session.game.village.owner(:hut) == :bram
+
+  session = after_typing(["I wish the mill were bigger without stealing or a mortgage", "yes"])
+  expect session.game.village.rooms(:mill) == 7
+}
+
+test "a ban on borrowing is read back for everyone, unless it names a borrower" {
+  (words, terms) = each<(Text, List<Text>)>(
+    (
+      "without making Crane poorer or borrowing",
+      ["Crane will never get poorer", "nobody will ever owe more"],
+    ),
+    ("and no borrowing", ["nobody will ever owe more"]),
+    ("without Crane borrowing", ["Crane will never owe more"]),
+    ("and I don't borrow", ["you will never owe more"]),
+    ("without debt", ["you have no debt"]),
+  )
+
+  expect terms_of("I were rich {words}") == ["you have at least 200 coins"] + terms
 }
