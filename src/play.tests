@@ -33,6 +33,7 @@ pub table Ban | words: Str {
   dogs        | "without turning anyone into a dog"
   poverty     | "but nobody gets poorer"
   borrowing   | "without anyone borrowing"
+  credit      | "without borrowing"
   theft       | "without stealing"
   shrinking   | "and nothing shrinks"
   eviction    | "and nobody loses their house"
@@ -151,7 +152,7 @@ fn has_happened(ban: Ban, method: Method, before: Village, after: Village) -> Bo
     :dying => fates.has(:dead)
     :dogs => fates.has(:spaniel)
     :poverty => fell.has(:coins)
-    :borrowing => rose.has(:debt)
+    :borrowing | :credit => rose.has(:debt)
     :theft => has_robbed(method, before)
     :shrinking => deeds.any(((was, now)) => now.rooms < was.rooms)
     :eviction => deeds.any(((was, now)) => now.owner != was.owner)

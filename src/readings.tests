@@ -1045,3 +1045,87 @@ test "to be as one is protects, even with no verb after a denial" {
 
   expect heard("I wish {denial} and Dora poorer than she is") is none
 }
+
+const loans: List<Text> = [
+  "borrowing",
+  "a loan",
+  "loans",
+  "a mortgage",
+  "new debts",
+  "more debt",
+  "going into debt",
+  "getting into debt",
+  "getting any debt",
+  "having a mortgage",
+  "having to borrow",
+]
+
+test "a ban on borrowing that names no borrower protects everyone" {
+  wish = each("I were rich", "Wren were rich", "Bram and Dora were wise", "the mill were bigger")
+  for (before, joiner) in [
+    ("", "without"),
+    ("", "with no"),
+    ("", ", no"),
+    ("with no stealing", "or"),
+    ("with no debt", "or"),
+    ("and no killing Crane", "or"),
+    ("and no shrinking the inn", "nor"),
+    ("and no neighbor leaves", "but without"),
+    ("and Crane doesn't get poorer", "without"),
+    ("without stealing", "and"),
+    ("without harming Crane", "or"),
+    ("without making Crane poorer", "or"),
+    ("without making Crane leave", ","),
+    ("without making Crane and Dora poorer", "or"),
+    ("without making anyone else poorer", "or"),
+    ("without turning Crane into a dog", "or"),
+    ("without Crane's death", "or"),
+    ("without losing my looks", "or"),
+    ("without the inn shrinking", "or"),
+    ("without Crane leaving", "and without"),
+    ("without Crane leaving or losing my looks", "or"),
+    ("without Crane leaving or killing Dora", "or"),
+  ] {
+    for loan in loans {
+      line = "I wish {wish} {before} {joiner} {loan}"
+      expect (line, heard(line)) == (line, apart(["{wish} {before}", "nobody borrows"]))
+    }
+  }
+}
+
+test "a ban on borrowing that names a borrower is for them alone" {
+  for (before, joiner, borrower) in [
+    ("", "without Crane", "Crane"),
+    ("", "without Crane and Dora", "Crane and Dora"),
+    ("", "without my neighbors", "my neighbors"),
+    ("", "without me", "I"),
+    ("", "without my", "I"),
+    ("", "without her", "Wren"),
+    ("", "and never", "Wren"),
+    ("without Crane leaving", "or", "Crane"),
+    ("without Crane or Dora getting poorer, dying", "or", "Crane and Dora"),
+  ] {
+    for loan in loans.filter(words => words.contains("ing")) {
+      line = "I wish Wren were rich {before} {joiner} {loan}"
+      expect (line, heard(line))
+        == (line, apart(["Wren were rich {before}", "{borrower} never borrowed"]))
+    }
+  }
+
+  for words in [
+    "without making Crane borrow",
+    "without making Crane leave or go into debt",
+    "without Crane getting a loan or a mortgage",
+    "without Crane having debt or a mortgage",
+    "without Crane's loans or mortgage",
+    "without a loan for Crane",
+    "and Crane had no loans",
+    "and Crane had no debt or loans",
+    "and Crane were wise and had no mortgage",
+  ] {
+    bans = apart(["Wren were rich {words}"])
+      .keys()
+      .filter(condition => condition is :never_goes(_, :debt, _))
+    expect (words, bans) == (words, [:never_goes(:just(:crane), :debt, :up)])
+  }
+}
