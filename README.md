@@ -47,6 +47,8 @@ A verb ends a denial, so "I wish Wren didn't leave and die" wishes her dead, and
 
 Names that are listed as one subject share each later clause that goes on about them, so "I wish Bram and Wren were rich and wise" makes both wise. A "without" reaches every name in a list that shares one description, so "without making Crane and Dora poorer" protects both, and "without making the mill and the inn smaller" lets neither shrink.
 
+After "without" or "no", a ban on borrowing, a loan, a mortgage or going into debt protects everyone, unless it names a borrower. "Without Crane borrowing" and "I don't borrow" each name one, and "without making Crane poorer or borrowing" doesn't. "Without debt" means that whoever the wish is about has none.
+
 A person or a building that's compared with itself is compared with its amount before the wish. "Richer than I am" is "richer", and after "Dora stays as rich as she is", no grant leaves her with fewer coins than she had then.
 
 "His" and "her" have to fit the neighbor that they're said of, so "I wish Crane lost her money" is refused. "Their" fits any neighbor.

@@ -26,6 +26,13 @@ pub data Clause {
 
 pub fn Clause.text(self) -> Text { @words.join(" ") }
 
+// Leaves out any fillers at the start, such as the "making" of "making Crane poorer".
+pub fn Clause.words_from_first_token(self) -> [Text] {
+  start = @words.find_where(word => phrases.get(word) is not some(:filler))
+    else panic("a filler makes no token")
+  @words[start..]
+}
+
 // As in "I want the mill" and "for the mill".
 pub fn Clause.is_asked_for(self) -> Bool {
   @follows_want or (@words is ["for", next, ..] and next != "ever")

@@ -23,11 +23,9 @@ fn is_someones_spouse(clause: Clause) -> Bool {
 // with me" are descriptions.
 fn has_object(clause: Clause) -> Bool {
   [deed, object, ..] = clause.tokens else return false
-  start = clause.words.find_where(word => phrases.get(word) is not some(:filler))
-    else panic("a filler makes no token")
   (is_done_to_someone(deed) or deed is :feels(_) | :marry)
     and subject_of(object) is not none
-    and not clause.words[start..].any(word => word is "to" | "with")
+    and not clause.words_from_first_token().any(word => word is "to" | "with")
 }
 
 // Whether a clause only describes, with or without a name: "Wren killed", "a smaller inn", "ugly".

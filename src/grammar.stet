@@ -1,6 +1,6 @@
 // Reads a whole wish: finds each clause's subject, and carries subjects and denials from one
 // clause to the next, as in "nobody dies or leaves".
-part descriptions, lists
+part borrowing, descriptions, lists
 
 import ./clauses { Clause, Confusion }
 import ./predicates { Buildings, People }
@@ -38,6 +38,7 @@ pub fn read_wish(line: Str, village: Village) -> List<Condition> {
   typed = clauses.clauses_of(line)
   all = with_lists_spelled_out(typed)
   is_before_or = listed_before_or(typed, all)
+  lacks_borrower = loans_with_no_borrower(all)
   for at, clause in all {
     if clause.joiner is :either and not was_denied { fail Confusion.offers_a_choice }
     if list is some(open) and open.ends_at(typed[at - 1], typed[at], all[at..]) { list = none }
@@ -114,7 +115,15 @@ pub fn read_wish(line: Str, village: Village) -> List<Condition> {
       or (has_wrong_owner(clause, subjects) and not leads_into_next(typed[at], clause))
     if not is_plain or not is_definite or is_doubtful { fail Confusion.unclear(clause.text()) }
 
-    victims = if was_denied { unnamed_victims(clause, reading) } else { none }
+    bans_every_loan = lacks_borrower[at] and (is_without or reading.negation == :own_clause)
+    victims = if bans_every_loan {
+      Subject.people(:everyone)
+    } else if was_denied {
+      unnamed_victims(clause, reading)
+    } else {
+      none
+    }
+
     for subject in subjects {
       // A name that led into this clause was read with its own copy of it.
       if sharers.has(subject) and not clause.is_echo { continue }

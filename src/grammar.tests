@@ -47,7 +47,7 @@ const shorthands: List<(Text, Text)> = [
   ("I were rich without Wren leaving or dying", "I were rich and Wren doesn't leave or die"),
   (
     "I were rich without the mill growing or shrinking or borrowing",
-    "I were rich and the mill doesn't grow or shrink and I don't borrow",
+    "I were rich and the mill doesn't grow or shrink and nobody borrows",
   ),
   ("for the mill", "I owned the mill"),
   (
@@ -65,7 +65,7 @@ const shorthands: List<(Text, Text)> = [
     "I were wise and I had no debt and I keep my looks",
   ),
   ("my house were big without shrinking the mill", "my house were big and the mill doesn't shrink"),
-  ("my house were big without borrowing", "my house were big and I don't borrow"),
+  ("my house were big without borrowing", "my house were big and nobody borrows"),
 ]
 
 test "a shorthand means what it says in full" {

@@ -1067,7 +1067,7 @@ test "a ban on borrowing that names no borrower protects everyone" {
     ("", "with no"),
     ("", ", no"),
     ("with no stealing", "or"),
-    ("with no debt", "or"),
+    ("and Agnes were wise with no debt", "or"),
     ("and no killing Crane", "or"),
     ("and no shrinking the inn", "nor"),
     ("and no neighbor leaves", "but without"),
@@ -1077,7 +1077,7 @@ test "a ban on borrowing that names no borrower protects everyone" {
     ("without making Crane poorer", "or"),
     ("without making Crane leave", ","),
     ("without making Crane and Dora poorer", "or"),
-    ("without making anyone else poorer", "or"),
+    ("without making any neighbor poorer", "or"),
     ("without turning Crane into a dog", "or"),
     ("without Crane's death", "or"),
     ("without losing my looks", "or"),

@@ -1,0 +1,43 @@
+// Tells a ban on borrowing that's for everyone, as in "without making Crane poorer or borrowing",
+// from one that names a borrower, as in "without Crane leaving or borrowing".
+part of grammar
+
+// For each clause, whether it speaks of borrowing, and doesn't say who borrows.
+fn loans_with_no_borrower(all: [Clause]) -> List<Bool> {
+  var lacks_borrower = List<Bool>(), head = 0
+  for at, clause in all {
+    if heads_a_list(clause) { head = at }
+    lacks_borrower.push(is_borrowing(clause.tokens) and not names_borrower(all[head], clause))
+  }
+
+  lacks_borrower
+}
+
+// A loan, a mortgage and going into debt have the same token as borrowing.
+fn is_borrowing(tokens: [Token]) -> Bool {
+  tokens.filter(token => token is not :negation(_)) is [:adjective(:debt, :comparative, :up)]
+    | [:have | :gain, :adjective(:debt, :comparative, :up)]
+    | [:gain, :noun(:debt)]
+}
+
+// Whether a clause begins a denial or turns to someone else, so that no earlier name counts.
+fn heads_a_list(clause: Clause) -> Bool {
+  clause.joiner is :without
+    or clause.tokens.any(token => token is :negation(_) | :my)
+    or take_subject(clause).0 is not none
+}
+
+// Whether the clause that heads a loan's list has a subject for it.
+fn names_borrower(head: Clause, loan: Clause) -> Bool {
+  // "Bram had no debt or loans" does, and "no stealing or loans" doesn't.
+  if negation_in(head.tokens[1..]) is not none { return true }
+  if head.tokens is not [:who(_) | :any_of(_), _, ..] { return false }
+
+  // "Crane leaving or borrowing" does. In "making Crane leave", the gerund comes before the name.
+  if loan.words.any(word => is_gerund(word)) {
+    return head.words_from_first_token().any(word => is_gerund(word))
+  }
+
+  // So do "making Crane leave or borrow" and "Crane getting a loan or a mortgage".
+  loan.has_verb or is_borrowing(head.tokens[1..]) or head.tokens is [_, :have | :gain, :noun(_)]
+}
