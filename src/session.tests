@@ -812,3 +812,22 @@ test "a ban on borrowing is read back for everyone, unless it names a borrower" 
 
   expect terms_of("I were rich {words}") == ["you have at least 200 coins"] + terms
 }
+
+test "wishing that nobody leaves, but healthy, makes nobody ill" {
+  var session = after_typing(["I wish I were rich", "and nobody leaves"])
+  before = session
+  expect session.reply("but healthy").contains(`"healthy" needs a subject`)
+  expect session == before
+  expect session.reply("But I were healthy").ends_with(
+    "- you have at least 200 coins - nobody will ever leave the village - you have at least 8 points of health"
+  )
+}
+
+test "while and with need a subject after nobody" {
+  wish =
+    each("rich and nobody leaves while staying healthy", "mayor and nobody leaves, with 100 coins")
+  var session = Session.new()
+  reply = session.reply("I wish I were {wish}")
+  expect reply.contains("needs a subject") and reply.ends_with("No finger moves.")
+  expect session == Session.new()
+}
