@@ -1129,3 +1129,42 @@ test "a ban on borrowing that names a borrower is for them alone" {
     expect (words, bans) == (words, [:never_goes(:just(:crane), :debt, :up)])
   }
 }
+
+// Each ends in a clause whose subject is a denial.
+const about_nobody: List<Text> = [
+  "I were rich and nobody leaves",
+  "no neighbor dies or gets poorer",
+  "nobody loses money or health",
+  "no one is richer than Crane and Dora",
+  "nobody leaves without stealing",
+  "nothing shrinks",
+  "no building grows",
+]
+
+test "what follows a but is never denied by the nobody before it" {
+  first = each(about_nobody)
+  for phrase, token in phrases {
+    if token is :joiner(_) { continue }
+    for next in [phrase, "had 9 {phrase}", "banish Agnes and {phrase}"] {
+      line = "I wish {first} but {next}"
+      if heard(line) is none { continue }
+      expect (line, heard(line)) == (line, all_or_none([first, next]))
+    }
+  }
+}
+
+test "after nobody, a but and its like need a subject or a without" {
+  first = each(about_nobody)
+  for joiner, token in phrases {
+    if token != :joiner(:but) { continue }
+    for next in ["healthy", "staying young", "100 coins", "not ugly", "bigger", "to be wise"] {
+      expect heard("I wish {first}, {joiner} {next}") is none
+    }
+
+    for next in [
+      "I were healthy", "Wren and Bram wise", "the mill bigger", "nobody ill", "without stealing",
+    ] {
+      expect heard("I wish {first}, {joiner} {next}") == apart([first, next])
+    }
+  }
+}
