@@ -76,6 +76,7 @@ None.
 - He refuses a person, a group or a building with only a description in the same way, as in "Wren killed", "Wren's death" and "a smaller inn". A protection needs no verb: "the mill untouched", "Wren alive", "everyone human", "Crane in the village", or anything with a denial of its own.
 - A verb of its own ends a denial, so "Wren didn't leave and die" wishes her dead, and "I wasn't old and getting weaker" wishes me weaker. "I'm rich", "Wren's rich" and "Wren loves me" each have one, and "uglier than Dora is" doesn't. A clause with no verb leaves the denial going, so "without stealing and nobody harmed and Wren killed" is refused.
 - "No" doesn't put what follows in doubt, so "no debt and 100 coins" wishes for the coins, unless they're in a list after a verb. "No more debt and money" bans more of either. "But", "yet", "while", "with" and the like end a denial. "Not poor, weak or ugly", "without being old, weak or ugly", "nobody were poor and sick" and "without stealing and debt" are denied throughout.
+- "Nothing", "no building" and "no neighbor" are like "nobody" in needing a subject after "but", and "so long as" and "provided" are like "but". "And" still goes on about them, so "nobody is harmed and beautiful" wishes that nobody is beautiful.
 - To be "human" or "not gone", someone has to be alive.
 - Only the player can marry. The player is never exiled, transformed or killed. Exiles and spaniels can be brought back, but the dead can't, and they have nothing but their age and their deeds.
 - After a grant he names a condition that would have stopped his method, if the wish could still have been granted with it. A wager's word limit makes no difference to that hint.

@@ -45,6 +45,8 @@ After "not", "n't", "never", "no longer" or "without", he won't take a bare desc
 
 A verb ends a denial, so "I wish Wren didn't leave and die" wishes her dead, and "no" denies just its own clause, so "no debt and 100 coins" wishes for the coins. What he reads back is what binds him, so read it before you say yes.
 
+After a clause about "nobody", what follows "but", "yet", "while" or "with" needs a subject, unless it's a "without". He refuses "nobody leaves but healthy", so say "but I were healthy".
+
 Names that are listed as one subject share each later clause that goes on about them, so "I wish Bram and Wren were rich and wise" makes both wise. A "without" reaches every name in a list that shares one description, so "without making Crane and Dora poorer" protects both, and "without making the mill and the inn smaller" lets neither shrink.
 
 After "without" or "no", a ban on borrowing, a loan, a mortgage or going into debt protects everyone, unless it names a borrower. "Without Crane borrowing" and "I don't borrow" each name one, and "without making Crane poorer or borrowing" doesn't. "Without debt" means that whoever the wish is about has none.

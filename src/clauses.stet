@@ -12,6 +12,7 @@ pub type Confusion =
   | too_vague(Text)
   | unclear(Text)
   | maybe_denied(Text)
+  | needs_a_subject(Text)
   | offers_a_choice
 
 // `joiner` is what came before the clause.

@@ -19,8 +19,9 @@ data Reading {
   subjects: List<Subject>,  // there are two in "Bram and Dora were rich"
   is_nobody: Bool = false,
   negation: Reach? = none,
-  is_object: Bool = false,       // the Crane of "banish Crane"
+  is_object: Bool = false,  // the Crane of "banish Crane"
   has_infinitive: Bool = false,  // the Wren of "I want Wren to be rich"
+  is_cut_off: Bool = false,  // the "nobody" of "nobody leaves but", which nothing can go on about
 }
 
 const player = Reading { subjects: [:people(:just(:you))] }
@@ -64,7 +65,10 @@ pub fn read_wish(line: Str, village: Village) -> List<Condition> {
       sharers = []  // A name that was denied is no part of a subject that isn't.
     }
 
-    if clause.joiner is :afresh or (not is_without and turns_to_me(all[at - 1], clause, main)) {
+    if clause.joiner is :but and main.is_nobody {
+      main.is_cut_off = true
+    } else if clause.joiner is :afresh
+        or (not is_without and turns_to_me(all[at - 1], clause, main)) {
       main = player
     }
 
@@ -78,6 +82,11 @@ pub fn read_wish(line: Str, village: Village) -> List<Condition> {
 
     if subjects.any(subject => is_too_vague(clause, subject)) {
       fail Confusion.too_vague(clause.text())
+    }
+
+    // It's a description that "nobody leaves but Crane" lacks, and not a subject.
+    if reading.is_cut_off and rest is not [:who(_)] {
+      fail Confusion.needs_a_subject(clause.text())
     }
 
     // "I am not poor, ill or ugly" denies all three.

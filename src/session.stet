@@ -440,6 +440,7 @@ fn puzzlement(confusion: Confusion) -> Text {
     :unclear(words) =>
       "He knows the words, but can't make sense of {quoted(words)}. Type help for some examples."
     :maybe_denied(words) => "He can't tell whether you're wishing for {quoted(words)} or against it. Join it with \"or\" to deny both, or give it a subject of its own, with a verb, to wish for it."
+    :needs_a_subject(words) => "He can't tell who or what you mean, so {quoted(words)} needs a subject of its own, as in \"but I were healthy\"."
     :offers_a_choice => `"Or? Choosing is work. Make up your own mind."`
   }
 }

@@ -132,6 +132,7 @@ const idle_lines: List<(Text, Text)> = [
   ("I wish I were rich and happy", `He only deals in particulars, and "happy"`),
   ("I wish I were rich and the mill loved me", "He knows the words, but"),
   ("I wish I wasn't poor and ugly", "He can't tell whether"),
+  ("I wish nobody leaves but healthy", "He can't tell who or what"),
   ("I wish I were rich or wise", `"Or? Choosing is work.`),
   ("I wish I were rich and 500 years old", "He repeats it back"),
   ("I wish I were rich and Crane were mayor", "He repeats it back"),
