@@ -832,3 +832,16 @@ test "while and with need a subject after nobody" {
   expect reply.contains("needs a subject") and reply.ends_with("No finger moves.")
   expect session == Session.new()
 }
+
+test "wishing for zero debt and 500 coins leaves me owing nothing" {
+  village = after_typing(["I wish I had zero debt and 500 coins", "yes"]).game.village
+  expect village.amount(:you, :debt) == 0 and village.amount(:you, :coins) == 500
+}
+
+test "a wish for 0 of something isn't true already" {
+  var session = after_typing(["wager 2", "I wish Bram had 0 debt", "yes"])
+  expect session.game.village.amount(:bram, :debt) == 0
+
+  session = after_typing(["I wish Crane had 0 coins", "yes"])
+  expect session.game.village.amount(:crane, :coins) == 0
+}
