@@ -1168,3 +1168,42 @@ test "after nobody, a but and its like need a subject or a without" {
     }
   }
 }
+
+test "a plain zero of something is none, and any other number is at least that many" {
+  zero = each("0", "zero")
+  for thing, token in phrases {
+    if token is not :noun(_) or token is :noun(:age) { continue }
+    for subject in ["I", "Bram", "Bram and Dora", "everyone"] {
+      for words in ["had X", "kept X", "gained X", "lost X", "had X more", "had X less"] {
+        wish = "{subject} {words} {thing}"
+        expect (wish, apart([wish.replace("X", zero)])) == (wish, apart([wish.replace("X", "no")]))
+      }
+
+      expect heard("I wish {subject} didn't have {zero} {thing}")
+        == apart(["{subject} had more than 0 {thing}"])
+      expect heard("I wish {subject} had 1 {thing}") == apart(["{subject} had at least 1 {thing}"])
+      expect is_true_already("I wish {subject} had at least {zero} {thing}") == true
+    }
+  }
+
+  expect heard("I wish I were {zero} years older") == apart(["I were no older"])
+  expect heard("I wish the mill were bigger with {zero} borrowing")
+    == apart(["the mill were bigger", "nobody borrows"])
+  expect heard("I wish I gained at least {zero} coins") == apart(["I stay as rich as I am"])
+}
+
+test "a plain zero rooms is none" {
+  subject = each("the mill", "my house", "every building")
+  for (words, meant) in [
+    ("had 0 rooms", "were destroyed"),
+    ("didn't have zero rooms", "weren't destroyed"),
+    ("gained 0 rooms", "doesn't grow"),
+    ("had 0 more rooms", "doesn't grow"),
+    ("lost zero rooms", "doesn't shrink"),
+    ("had 0 fewer rooms", "doesn't shrink"),
+    ("gained at least 0 rooms", "doesn't shrink"),
+    ("had 1 room", "had at least 1 room"),
+  ] {
+    expect heard("I wish {subject} {words}") == apart(["{subject} {meant}"])
+  }
+}
