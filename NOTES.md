@@ -39,7 +39,7 @@ None.
 - Between equal efforts, he takes the method with fewer changes.
 - In a comparison, "everyone", "nobody" and "the richest" count only residents, and not exiles, spaniels or the dead. A named person counts wherever they are. A ban such as "nobody gets poorer" protects them all.
 - A building and someone's house aren't the same thing in a comparison, since they may move. So "my house were bigger than the cottage" moves me out of it, while "bigger than it is" needn't.
-- "I have 100 coins" and "10 rooms" mean at least that many, unless the wish says "exactly", "only", "at most" or the like. An age is exact.
+- "I have 100 coins" and "10 rooms" mean at least that many, unless the wish says "exactly", "only", "at most" or the like. An age is exact. A plain "0" or "zero" is none, so "Dora lost 0 coins" and "zero loans" are bans, as they are with "no".
 - "I gain 5 coins" means at least 5 more than now, and may be said with "at least" or "more than". A limit on a gain, as in "gained exactly 5 coins" or "doesn't gain 2 rooms", is refused.
 - To lose one's own debt or money ("his", "her", "my" or "their") is to have none. Denied, it bans any loss. "Lost money" and "lost her looks" mean less than now, and "lost 5 coins" at least 5 fewer.
 - After "lose", "keep", "gain" or "steal" with a thing, the verb is said of each further thing, with the same subjects and the same denial. If he can't understand it of one, he refuses the wish. A thing is a quality, a number of one, a house or a building, with or without an owner or "the". "Good health", "lots of money", "his big house" and "my wife" count too.

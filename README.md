@@ -96,7 +96,7 @@ These rules are about a wish as the devil has understood it. Understanding your 
 
 **What a wish means**
 - The richest (or wisest, and so on) is a resident with strictly more than every other resident, and the poorest or youngest has strictly less. Exiles, spaniels and the dead don't count. If your house is to be bigger than the mill, you own a building with more rooms.
-- "More than", "at least", "exactly", "at most" and "less than" mean what they say, when one person's amount is compared with a number, with another person's or with their own before the wish. So they do when a named building's rooms are compared with a number. He takes a plain number of coins or rooms as "at least", even if it's zero.
+- "More than", "at least", "exactly", "at most" and "less than" mean what they say, when one person's amount is compared with a number, with another person's or with their own before the wish. So they do when a named building's rooms are compared with a number. He takes a plain number of coins or rooms as "at least", and a plain zero as none, though that's only tested.
 - "Somebody loves me" takes a living neighbor whose fondness is 9 or more. An exile or a spaniel will do.
 
 **A wager**

@@ -20,6 +20,11 @@ fn is_borrowing(tokens: [Token]) -> Bool {
     | [:gain, :noun(:debt)]
 }
 
+// "Zero loans" names no borrower either, though it's no denial.
+fn is_zero_borrowing(clause: Clause) -> Bool {
+  clause.tokens[0] == :number(0) and is_borrowing(clause.tokens[1..])
+}
+
 // Whether a clause begins a denial or turns to someone else, so that no earlier name counts.
 fn heads_a_list(clause: Clause) -> Bool {
   clause.joiner is :without

@@ -124,7 +124,8 @@ pub fn read_wish(line: Str, village: Village) -> List<Condition> {
       or (has_wrong_owner(clause, subjects) and not leads_into_next(typed[at], clause))
     if not is_plain or not is_definite or is_doubtful { fail Confusion.unclear(clause.text()) }
 
-    bans_every_loan = lacks_borrower[at] and (is_without or reading.negation == :own_clause)
+    bans_every_loan = (lacks_borrower[at] and (is_without or reading.negation == :own_clause))
+      or is_zero_borrowing(clause)
     victims = if bans_every_loan {
       Subject.people(:everyone)
     } else if was_denied {

@@ -22,6 +22,11 @@ fn reaching(way: Way) -> Relation {
   if way is :up { :at_least } else { :at_most }
 }
 
+// "100 coins" is at least that many, but "0 coins" is none.
+fn plain_bound(count: Amount) -> Relation {
+  if count == 0 { :at_most } else { :at_least }
+}
+
 // What the devil takes a plain adjective to mean, such as rich or poor.
 table threshold(quality: Quality, way: Way) -> Amount {
   :coins | :up   => 200
@@ -71,6 +76,13 @@ fn People.goes(self, quality: Quality, way: Way) -> List<Condition>? {
   // Death moves fondness to indifference, which isn't a change of heart.
   if quality is :fondness and @who is :just(person) { conditions.push(:lacks_fate(person, :dead)) }
   conditions
+}
+
+// To gain or lose a plain 0 is to gain or lose none.
+fn People.goes_by(self, quality: Quality, way: Way, count: Amount) -> List<Condition>? {
+  if @denied { return none }
+  if count == 0 { return [:never_goes(@who, quality, way)] }
+  @compares(quality, reaching(way), :before(count * way.sign()))
 }
 
 fn People.only_if_affirmed(self, conditions: List<Condition>?) -> List<Condition>? {
@@ -142,12 +154,12 @@ fn about_amounts(people: People, tokens: [Token]) -> List<Condition>? {
   claim none_is_circular(result else [])
 
   match tokens {
-    [:gain, :number(count), :noun(quality)] =>
-      people.only_if_affirmed(people.compares(quality, :at_least, :before(count)))
-    [:gain, :bound(relation), :number(count), :noun(quality)] =>
-      about_amounts(people, [:gain, :number(try least_gain(relation, count)), :noun(quality)])
-    [:lose, :number(count), :noun(quality)] =>
-      people.only_if_affirmed(people.compares(quality, :at_most, :before(-count)))
+    [:gain, :number(count), :noun(quality)] => people.goes_by(quality, :up, count)
+    [:gain, :bound(relation), :number(count), :noun(quality)] => {
+      gain = try least_gain(relation, count)
+      people.only_if_affirmed(people.compares(quality, :at_least, :before(gain)))
+    }
+    [:lose, :number(count), :noun(quality)] => people.goes_by(quality, :down, count)
     [:gain, :noun(quality)] => people.goes(quality, :up)
     [:lose, :noun(quality)] => people.goes(quality, :down)
     [:keep, :noun(quality)] => people.only_if_affirmed([:never_goes(people.who, quality, :down)])
@@ -172,14 +184,14 @@ fn about_a_quality(people: People, tokens: [Token]) -> List<Condition>? {
     [:number(count), :adjective(quality, :comparative, way)]
         | [:number(count), :noun(_), :adjective(quality, :comparative, way)] => {
       if tokens[1] is :noun(unit) and unit != quality { return none }
-      people.only_if_affirmed(people.compares(quality, reaching(way), :before(count * way.sign())))
+      people.goes_by(quality, way, count)
     }
     [:number(years), :noun(:age), :adjective(:age, :plain, :up)] =>
       people.compares(:age, :exactly, :number(years))
     [:bound(relation), :number(years), :noun(:age), :adjective(:age, :plain, :up)] =>
       people.compares(:age, relation, :number(years))
     [:number(count), :noun(quality)] if quality != :age =>
-      people.compares(quality, :at_least, :number(count))
+      people.compares(quality, plain_bound(count), :number(count))
     [:bound(relation), :number(count), :noun(quality)] if quality != :age =>
       people.compares(quality, relation, :number(count))
     [:noun(quality)] if quality != :age => if people.denied {
@@ -300,6 +312,12 @@ fn Buildings.measure(self, relation: Relation, standard: Standard<Place>) -> Lis
   [:measures(@places, if @denied { try denial(relation) } else { relation }, against)]
 }
 
+fn Buildings.go_by(self, way: Way, count: Amount) -> List<Condition>? {
+  if @denied { return none }
+  if count == 0 { return @measure(reaching(way.opposite()), :before(0)) }
+  @measure(reaching(way), :before(count * way.sign()))
+}
+
 fn rival_building(token: Token) -> Standard<Place>? {
   match token {
     :place(place) => :rival(place)
@@ -317,11 +335,11 @@ pub fn about_buildings(
 
   Buildings { places, denied } = buildings
   match tokens {
-    [:gain, :number(_), :rooms] if denied => none
-    [:gain, :number(count), :rooms] => buildings.measure(:at_least, :before(count))
+    [:gain, :number(count), :rooms] => buildings.go_by(:up, count)
+    [:gain, :bound(_), :number(_), :rooms] if denied => none
     [:gain, :bound(relation), :number(count), :rooms] =>
-      about_buildings(buildings, [:gain, :number(try least_gain(relation, count)), :rooms], village)
-    [:lose, :number(count), :rooms] if not denied => buildings.measure(:at_most, :before(-count))
+      buildings.measure(:at_least, :before(try least_gain(relation, count)))
+    [:lose, :number(count), :rooms] => buildings.go_by(:down, count)
     [:gain, :rooms] => buildings.measure(:above, :before(0))
     [:lose, :rooms] => buildings.measure(:below, :before(0))
     [:keep, :rooms] | [:keep, :its | :their, :rooms] if not denied =>
@@ -350,10 +368,9 @@ fn about_size(buildings: Buildings, tokens: [Token]) -> List<Condition>? {
     [:same, :like, rival] => buildings.measure(:exactly, try rival_building(rival))
     [:size(degree, way), :house] if degree != :comparative =>
       about_size(buildings, [:size(degree, way)])
-    [:number(count), :rooms] => buildings.measure(:at_least, :number(count))
+    [:number(count), :rooms] => buildings.measure(plain_bound(count), :number(count))
     [:bound(relation), :number(count), :rooms] => buildings.measure(relation, :number(count))
-    [:number(count), :size(:comparative, way)] if not denied =>
-      buildings.measure(reaching(way), :before(count * way.sign()))
+    [:number(count), :size(:comparative, way)] => buildings.go_by(way, count)
     [:ruined] => buildings.measure(:at_most, :number(0))
     [:same] if not denied => [:measures(buildings.places, :exactly, :before(0))]
     [:altered] if denied => [:measures(buildings.places, :exactly, :before(0))]

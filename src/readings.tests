@@ -1174,11 +1174,12 @@ test "a plain zero of something is none, and any other number is at least that m
   for thing, token in phrases {
     if token is not :noun(_) or token is :noun(:age) { continue }
     for subject in ["I", "Bram", "Bram and Dora", "everyone"] {
-      for words in ["had X", "kept X", "gained X", "lost X", "had X more", "had X less"] {
+      for words in ["had X", "gained X", "lost X", "had X more", "had X less"] {
         wish = "{subject} {words} {thing}"
         expect (wish, apart([wish.replace("X", zero)])) == (wish, apart([wish.replace("X", "no")]))
       }
 
+      expect heard("I wish {subject} kept {zero} {thing}") == apart(["{subject} had no {thing}"])
       expect heard("I wish {subject} didn't have {zero} {thing}")
         == apart(["{subject} had more than 0 {thing}"])
       expect heard("I wish {subject} had 1 {thing}") == apart(["{subject} had at least 1 {thing}"])
