@@ -845,3 +845,14 @@ test "a wish for 0 of something isn't true already" {
   session = after_typing(["I wish Crane had 0 coins", "yes"])
   expect session.game.village.amount(:crane, :coins) == 0
 }
+
+test "he doesn't shrink Crane's manor for Dora's, and says whose it is" {
+  expect_refused("I were mayor", "and Dora's manor were smaller", "The manor belongs to Crane")
+  expect_refused("I were mayor", "and I owned Agnes's inn", "The inn belongs to Dora")
+  expect terms_of(each("Dora's manor were smaller", "I owned Agnes's inn")) == []
+
+  smaller = "the manor has fewer rooms than before"
+  expect terms_of("Crane's manor were smaller") == [smaller]
+  expect terms_of("Dora owned the manor and Dora's manor were smaller")
+    == ["Dora owns the manor", smaller]
+}
