@@ -1,9 +1,9 @@
 // Laws of how English is read. The claims begin where the reading ends, so a wish that's misread is
 // granted with every proof intact. Each test crosses a whole kind of wording with what it means.
 import ./changes { Change, Removal }
-import ./english { listed }
+import ./english { listed, whose }
 import ./grammar
-import ./village { Person, Village }
+import ./village { Building, Person, Village }
 import ./vocabulary { phrases }
 import ./wishes { Condition }
 
@@ -1207,4 +1207,47 @@ test "a plain zero rooms is none" {
   ] {
     expect heard("I wish {subject} {words}") == apart(["{subject} {meant}"])
   }
+}
+
+test "a building is someone's only if they own it now, or the wish has asked that they do" {
+  (person, building) = (each(Person.all), each(Building.all))
+  swapped = Change.swap_deeds(:you, :manor).applied_to(start) else panic("it's possible")
+  (name, named, own): (Text, Text, Text) = if person is :you {
+    ("I", "my", "my")
+  } else {
+    (person.title, whose(person), person.their)
+  }
+
+  for (wish, owner) in [
+    ("X were smaller", named),
+    ("X and Wren's house were bigger", named),
+    ("Wren's house were bigger than Bram's house and X", named),
+    ("Bram were rich without shrinking X", named),
+    ("{name} owned X", named),
+    ("{name} kept {own} looks and X", named),
+    ("{name} kept X", own),
+    ("{name} kept {own} looks and X", own),
+  ] {
+    owned = wish.replace("X", "{owner} {building.name}")
+    plain = wish.replace("X", "the {building.name}")
+
+    // Of "my mill" he makes sense only where I'm the subject.
+    is_known = person != :you or building is :cottage or wish.starts_with("I ")
+    for village in [start, swapped] {
+      is_theirs = village.owner(building) == person
+      expect (owned, heard("I wish {owned}", village))
+        == (owned, if is_known and is_theirs { heard("I wish {plain}", village) } else { none })
+    }
+
+    asking = "{name} owned the {building.name}"
+    if is_known {
+      expect heard("I wish {asking} but {owned}") == apart([asking, plain])
+    }
+
+    if start.owner(building) != person { expect heard("I wish {owned} but {asking}") is none }
+  }
+}
+
+test "to wish for my own mill is to ask for it" {
+  expect heard("I wish I had my own mill") == apart(["I owned the mill"])
 }
