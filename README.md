@@ -53,7 +53,7 @@ After "without" or "no", a ban on borrowing, a loan, a mortgage or going into de
 
 A person or a building that's compared with itself is compared with its amount before the wish. "Richer than I am" is "richer", and after "Dora stays as rich as she is", no grant leaves her with fewer coins than she had then.
 
-"His" and "her" have to fit the neighbor that they're said of, so "I wish Crane lost her money" is refused. "Their" fits any neighbor.
+"His" and "her" have to fit the neighbor that they're said of, so "I wish Crane lost her money" is refused. "Their" fits any neighbor. He also refuses a building with the wrong owner, such as "Dora's manor", and says whose it is, unless the wish has already asked for that person to own it.
 
 "Nothing changes", "everything stays the same" and "without touching anything" are refused as too vague. Name buildings or size, as in "no building changes" or "nothing changes size".
 

@@ -1,6 +1,6 @@
 // Cuts a line into clauses, and each clause into tokens. No word is passed over, apart from the
 // vocabulary's fillers.
-import ./village { Amount, Way, max_amount }
+import ./village { Amount, Building, Person, Way, max_amount }
 import ./vocabulary { Joiner, Token, is_verb, is_wanting, max_phrase_words, phrases }
 
 // Why a line wasn't understood.
@@ -13,6 +13,7 @@ pub type Confusion =
   | unclear(Text)
   | maybe_denied(Text)
   | needs_a_subject(Text)
+  | wrong_owner(Building, true_owner: Person)
   | offers_a_choice
 
 // `joiner` is what came before the clause.
@@ -22,7 +23,8 @@ pub data Clause {
   words: List<Text> = [],
   has_verb: Bool = false,
   follows_want: Bool = false,
-  is_echo: Bool = false,  // a name that was spelled out with the clause before it
+  is_echo: Bool = false,                  // a name that was spelled out with the clause before it
+  owners: List<(Person, Building)> = [],  // what "Dora's manor" takes for granted
 }
 
 pub fn Clause.text(self) -> Text { @words.join(" ") }
@@ -155,6 +157,13 @@ fn antecedent(pronoun: Token, mentioned: [Token]) -> Token? {
   if only != :house { only } else { none }
 }
 
+// Whose the next building is said to be, by a clause that has its words but not yet its token. "My
+// own mill" is one that I'm asking for.
+fn Clause.next_owner(self) -> Person? {
+  if @words is [.., "my", _] | [.., "my", "manor", "house"] { return :you }
+  if @tokens is [.., :who(:just(person))] and person != :you { person } else { none }
+}
+
 fn is_neighbor(token: Token) -> Bool { token is :who(:just(person)) and person != :you }
 
 pub fn clauses_of(line: Str) -> List<Clause> {
@@ -196,6 +205,12 @@ pub fn clauses_of(line: Str) -> List<Clause> {
       } else if token != :filler {
         // "I wish Wren the manor" doesn't speak of Wren's manor.
         is_apart = is_after_filler and token is :place(_) | :house
+        if not is_apart
+            and token is :place(:named(building))
+            and clause.next_owner() is some(owner) {
+          clause.owners.push_unique((owner, building))
+        }
+
         if is_apart { clause.tokens.push(token) } else { clause.add(token) }
         if clause.tokens.last() is some(name) and name is :who(_) | :place(_) | :house {
           mentioned.push_unique(name)

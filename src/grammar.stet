@@ -4,7 +4,7 @@ part borrowing, descriptions, lists
 
 import ./clauses { Clause, Confusion }
 import ./predicates { Buildings, People }
-import ./village { Village }
+import ./village { Building, Person, Village }
 import ./vocabulary {
   Reach, Token, can_be_owned, is_auxiliary, is_deed, is_singular_verb, is_verb, phrases,
   takes_no_object,
@@ -43,6 +43,12 @@ pub fn read_wish(line: Str, village: Village) -> List<Condition> {
   for at, clause in all {
     if clause.joiner is :either and not was_denied { fail Confusion.offers_a_choice }
     if list is some(open) and open.ends_at(typed[at - 1], typed[at], all[at..]) { list = none }
+
+    // A thing in a list means what it would if it came first.
+    is_thing = names_a_thing(typed[at].tokens, typed[at].words)
+    start = if is_thing and list is some(open) { open.start } else { conditions.size }
+    wished = conditions[..start]
+    for (person, building) in typed[at].owners { check_owner(person, building, wished, village) }
     if edit list is some(open) and open.takes(typed[at], clause, is_without) {
       thing = typed[at]
       if open.needs_or and not leads_to_or(all[at..]) { fail Confusion.maybe_denied(thing.text()) }
@@ -52,7 +58,7 @@ pub fn read_wish(line: Str, village: Village) -> List<Condition> {
         open.subjects = implied_by_without(thing.tokens, doers, main).subjects
       }
 
-      for condition in open.read(thing, conditions, village) { conditions.push_unique(condition) }
+      for condition in open.read(thing, wished, village) { conditions.push_unique(condition) }
       continue
     }
 
@@ -163,6 +169,7 @@ pub fn read_wish(line: Str, village: Village) -> List<Condition> {
         is_denied: was_denied,
         needs_or: is_unsettled,
         is_subject_implied,
+        start,
       }
     }
   }
@@ -240,14 +247,27 @@ fn meaning(
   claim if succeeds { none_is_circular(result else []) }
 
   said = try conditions_of(subject, denied, tokens, village)
+  if subject is :people(:just(person)) and tokens is [.., :their, :place(:named(building))] {
+    check_owner(person, building, wished, village)
+  }
+
   if denied and takes_a_building(said, wished, village) { none } else { said }
 }
 
 // "I don't lose the mill" is read as owning it, which is right only if it's mine or wished for.
 fn takes_a_building(said: [Condition], wished: [Condition], village: Village) -> Bool {
-  said is [:owns(person, building)]
-    and village.owner(building) != person
-    and not wished.has(said[0])
+  said is [:owns(person, building)] and not is_theirs(person, building, wished, village)
+}
+
+// Refuses "Dora's manor" and "Dora keeps her manor".
+fn check_owner(person: Person, building: Building, wished: [Condition], village: Village) {
+  if not is_theirs(person, building, wished, village) {
+    fail Confusion.wrong_owner(building, village.owner(building))
+  }
+}
+
+fn is_theirs(person: Person, building: Building, wished: [Condition], village: Village) -> Bool {
+  village.owner(building) == person or wished.has(:owns(person, building))
 }
 
 // "Nothing changes" says far more than that the buildings keep their size.

@@ -10,6 +10,7 @@ data ThingList {
   is_denied: Bool,
   needs_or: Bool,            // as it does after "not" or "without", but not after "no"
   is_subject_implied: Bool,  // as it is in "without losing"
+  start: Int,                // how many of the wish's conditions came before the list
 }
 
 // The lead and the word of the list that a clause begins, if any. `later` is what follows it.

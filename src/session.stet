@@ -3,7 +3,7 @@ import printf
 import ./clauses { Confusion }
 import ./deeds
 import ./devil { Method }
-import ./english { counted, listed }
+import ./english { counted, listed, whose }
 import ./game { Game }
 import ./grammar
 import ./life
@@ -441,6 +441,7 @@ fn puzzlement(confusion: Confusion) -> Text {
       "He knows the words, but can't make sense of {quoted(words)}. Type help for some examples."
     :maybe_denied(words) => "He can't tell whether you're wishing for {quoted(words)} or against it. Join it with \"or\" to deny both, or give it a subject of its own, with a verb, to wish for it."
     :needs_a_subject(words) => "He can't tell who or what you mean, so {quoted(words)} needs a subject of its own, as in \"but I were healthy\"."
+    :wrong_owner(building, owner) => "\"The {building.name} is {if owner is :you { "yours" } else { whose(owner) }},\" he says. \"Even I know that.\""
     :offers_a_choice => `"Or? Choosing is work. Make up your own mind."`
   }
 }

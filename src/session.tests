@@ -847,8 +847,9 @@ test "a wish for 0 of something isn't true already" {
 }
 
 test "he doesn't shrink Crane's manor for Dora's, and says whose it is" {
-  expect_refused("I were mayor", "and Dora's manor were smaller", "The manor belongs to Crane")
-  expect_refused("I were mayor", "and I owned Agnes's inn", "The inn belongs to Dora")
+  expect_refused("I were mayor", "and Dora's manor were smaller", "The manor is Crane's")
+  expect_refused("I were mayor", "and I owned Agnes's inn", "The inn is Dora's")
+  expect_refused("I were mayor", "and Wren keeps her cottage", "The cottage is yours")
   expect terms_of(each("Dora's manor were smaller", "I owned Agnes's inn")) == []
 
   smaller = "the manor has fewer rooms than before"
