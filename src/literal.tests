@@ -142,3 +142,8 @@ test "Bram owes nothing once he has lost his debt" {
 test "Crane has nothing once he has lost his fortune" {
   expect after(["I wish Crane lost his fortune"]).village.amount(:crane, :coins) == 0
 }
+
+test "wishing the mill bigger and mine gets me the mill" {
+  village = after(["I wish the mill were bigger and mine"]).village
+  expect village.owner(:mill) == :you and village.rooms(:mill) == 7
+}
