@@ -1251,3 +1251,29 @@ test "a building is someone's only if they own it now, or the wish has asked tha
 test "to wish for my own mill is to ask for it" {
   expect heard("I wish I had my own mill") == apart(["I owned the mill"])
 }
+
+test "mine means the same of a building, wherever it comes among the descriptions" {
+  subject = each("the mill", "Crane's house", "the mill and the inn", "every building")
+  for words in ["bigger", "small", "the biggest", "grand, with 11 rooms", "the same size"] {
+    for joiner in ["and", ",", "but", "and were", "and also"] {
+      for ending in ["", "and had 9 rooms", "and the hut were bigger", "without stealing"] {
+        line = "I wish {subject} were {words} {joiner} mine {ending}"
+        expect (line, heard(line))
+          == (line, heard("I wish {subject} were mine and {words} {ending}"))
+      }
+    }
+  }
+}
+
+test "mine is still my house in a list of buildings" {
+  wish = each(
+    "the mill and X were bigger",
+    "the mill, X and the inn were bigger",
+    "the mill were smaller and X were bigger",
+    "the hut were bigger than the forge and X",
+    "the mill were smaller and I were rich and X and the inn were bigger",
+    "nothing shrinks and X and the inn were bigger",
+  )
+
+  expect apart([wish.replace("X", "mine")]) == apart([wish.replace("X", "my house")])
+}
