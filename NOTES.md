@@ -65,6 +65,7 @@ None.
 - "Keeps its size" forbids growing too. These are refused: "keep my age", "stays richer", a clause that ends in "any more", "not richer than everyone" (but not "than anyone"), and comparing a neighbor with "everyone but me" or "my neighbors".
 - Said of one named neighbor, "his" has to be Bram's or Crane's, and "her" Agnes's, Dora's or Wren's, or he refuses the wish. "Their" fits any neighbor, and a group takes any of the three. Two names are a group, so "Bram and Wren lost his money" leaves both with none.
 - A name owns only the building that comes straight after it, as in "Wren's house". "I wish Wren the manor" is refused. "My", "his", "her" and "their" name an owner too, so "I keep my mill" is refused while it's Agnes's, but "I had my own mill" asks for it.
+- A lone "mine" after a description of a building asks for that building, as in "the mill were bigger and mine". Straight after a building it's my house, as in "bigger than the inn and mine".
 - Rich, or "lots of money", is 200 coins or more, and poor is 5 or fewer. Young is 25 or under, and old is 70 or over. Healthy, strong, wise and beautiful are 8 or more out of 10, and their opposites 2 or less. A big building has 10 rooms or more, and a small one at most 1.
 - A neighbor's fondness for the player runs from 0 to 10: 9 is love, 7 liking, 4 or less dislike, and 2 or less hatred. To like me more or less, they have to be alive.
 - Ages run from 18 to 120, and no other number goes above a trillion.

@@ -36,7 +36,7 @@ pub fn read_wish(line: Str, village: Village) -> List<Condition> {
   var sharers = List<Subject>()  // the names that are listed with the next clause's own
   var reaches_next_name = false  // as the "without" does after Bram in "without Bram and Wren dead"
   var list: ThingList? = none
-  typed = clauses.clauses_of(line)
+  typed = with_mine_spelled_out(clauses.clauses_of(line))
   all = with_lists_spelled_out(typed)
   is_before_or = listed_before_or(typed, all)
   lacks_borrower = loans_with_no_borrower(all)
@@ -446,6 +446,29 @@ fn conditions_of(
       none
     }
   }
+}
+
+// "Mine" is my house, as in "the mill, mine and the inn". But after a description of a building,
+// as in "the mill were bigger and mine", it says that the building belongs to me.
+fn with_mine_spelled_out(take all: List<Clause>) -> List<Clause> {
+  var is_about_buildings = false
+  for at in 1..all.size {
+    if take_subject(all[at - 1]) is (some(reading), predicate) {
+      is_about_buildings = reading.subjects is [:buildings(_) | :things]
+        and not reading.is_nobody
+        and not is_stealing(predicate)
+    }
+
+    if is_about_buildings
+        and all[at - 1].tokens is not [.., :place(_)]
+        and all[at].joiner != :afresh
+        and all[at].tokens.size == 1
+        and all[at].words.has("mine") {
+      all[at].tokens = [:belong, :who(:just(:you))]
+    }
+  }
+
+  all
 }
 
 fn are_alike(first: Token, second: Token) -> Bool {
