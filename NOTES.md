@@ -74,7 +74,7 @@ None.
 - "Nothing", "everything" or "anything" that's said to change, be touched or stay the same is too vague, unless that same clause names a building, buildings, houses or size. So "nothing shrinks or changes" is refused, and "nothing shrinks", "nothing is stolen" and "I owned everything" aren't.
 - "Or" is understood only in a denial, as in "nobody leaves or dies". "He", "she" and "it" are understood only if there's just one thing that they could mean. "We" is the whole village, and is refused once a neighbor has been named. "Nobody else" and "everyone else" leave out only me, and are refused as subjects after a clause about a neighbor.
 - A description is bare if it has no subject, verb or denial of its own. That takes in things ("100 coins", "the mill") and words that may or may not be verbs ("exiled", "dying", "married to Wren"), unless they have an object ("married Wren"). He refuses the whole wish, and quotes the first such description.
-- He refuses a person, a group or a building with only a description in the same way, as in "Wren killed", "Wren's death" and "a smaller inn". A protection needs no verb: "the mill untouched", "Wren alive", "everyone human", "Crane in the village", or anything with a denial of its own.
+- He refuses a person, a group or a building with only a description in the same way, as in "Wren killed", "Wren's death" and "a smaller inn". A protection needs no verb: "the mill untouched", "Wren alive", "everyone human", "Crane in the village" while he is, or anything with a denial of its own.
 - A verb of its own ends a denial, so "Wren didn't leave and die" wishes her dead, and "I wasn't old and getting weaker" wishes me weaker. "I'm rich", "Wren's rich" and "Wren loves me" each have one, and "uglier than Dora is" doesn't. A clause with no verb leaves the denial going, so "without stealing and nobody harmed and Wren killed" is refused.
 - "No" doesn't put what follows in doubt, so "no debt and 100 coins" wishes for the coins, unless they're in a list after a verb. "No more debt and money" bans more of either. "But", "yet", "while", "with" and the like end a denial. "Not poor, weak or ugly", "without being old, weak or ugly", "nobody were poor and sick" and "without stealing and debt" are denied throughout.
 - "Nothing", "no building" and "no neighbor" are like "nobody" in needing a subject after "but", and "so long as" and "provided" are like "but". "And" still goes on about them, so "nobody is harmed and beautiful" wishes that nobody is beautiful.

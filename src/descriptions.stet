@@ -47,7 +47,8 @@ fn has_contracted_verb(clause: Clause) -> Bool {
 
 // As in "Wren loved me" and "murdered Wren", but not "a murdered Wren" or "death for Wren".
 fn acts_on_someone(clause: Clause) -> Bool {
-  [.., deed, object] = clause.tokens else return false
+  // The "more" of "Wren likes me more" makes no difference.
+  [.., deed, object] = clause.tokens.filter(token => token is not :amount(_, _)) else return false
   words = clause.words
   at = words.find_where(word => phrases.get(word) == deed) else return false
   is_adjective = (deed is :adjective(_, _, _) | :size(_, _) and words[at].ends_with("er"))
@@ -58,10 +59,13 @@ fn acts_on_someone(clause: Clause) -> Bool {
     and words[at + 1..] is not ["to" | "with" | "for", ..]
 }
 
-// What "the mill untouched", "Wren alive", "Crane in the village" and "Dora as rich as she is" ask
-// for.
-fn is_protection(condition: Condition) -> Bool {
-  condition.is_ban()
-    or condition is :lacks_fate(_, _) | :has_fate(_, :resident)
-    or condition is :compares(_, _, :at_least | :at_most, :before(0))
+// Whether these only keep things as they are, as "the mill untouched", "Wren alive" and "Dora as
+// rich as she is" do. "Crane in the village" doesn't once he has left it.
+fn is_protection(conditions: [Condition], village: Village) -> Bool {
+  conditions.all(condition => {
+    protects = condition.is_ban()
+      or condition is :lacks_fate(_, _) | :has_fate(_, :resident)
+      or condition is :compares(_, _, :at_least | :at_most, :before(0))
+    protects and condition.holds(village, village)
+  })
 }

@@ -144,7 +144,7 @@ pub fn read_wish(line: Str, village: Village) -> List<Condition> {
       // A name that led into this clause was read with its own copy of it.
       if sharers.has(subject) and not clause.is_echo { continue }
       meant = meaning(victims else subject, was_denied, rest, conditions, village)
-      if may_only_protect and meant?.all(condition => is_protection(condition)) != true {
+      if may_only_protect and not (meant is some(asked) and is_protection(asked, village)) {
         fail Confusion.maybe_denied(clause.text())
       }
 

@@ -969,12 +969,18 @@ test "a protection needs no verb after a denial, and doesn't end it" {
   }
 }
 
+test "what would bring Crane back is no protection" {
+  line = "I wish I were rich without stealing and Crane {each("back", "human", "in the village")}"
+  expect grammar.read_wish(line, with_crane_removed(:transform)) fails :maybe_denied(_)
+}
+
 test "a name with a verb of its own ends a denial, and so does a but" {
   denial = each(open_denials)
   for next in [
     "Wren were killed",
     "Wren dies",
     "Wren loves me",
+    "Wren likes me more",
     "someone loved me",
     "I married Wren",
     "I'm rich",
