@@ -60,7 +60,7 @@ None.
 - "Crane's money" is refused, and so are a dog that someone is to have, and an object after dying or leaving. "I own Crane's house" means the building that's his when I wish.
 - "In the village" wishes someone a resident, if it stands alone or follows their name or a plain description. There, it can't be denied or said of "someone". Anywhere else it adds nothing.
 - A ban on a deed with no victim, such as "no killing" or "do no harm", protects everyone. Any ban on stealing forbids all theft. A ban about "a building" is refused.
-- A ban on borrowing names a borrower if it shares a subject inside its own denial, as in "without Crane leaving or borrowing", "without Crane being harmed or borrowing", "without making Crane leave or borrow" and "Bram had no debt or loans". "Don't borrow" and "had no loans" go on about the subject before them. "New debt", "more debt" and "getting debt" count as borrowing.
+- A ban on borrowing names a borrower if it shares a subject inside its own denial, as in "without Crane leaving or borrowing", "without making Crane leave or borrow" and "Bram had no debt or loans". In "without Crane being harmed or borrowing", he's only a victim. "Don't borrow" and "had no loans" go on about the subject before them. "New debt", "more debt" and "getting debt" count as borrowing.
 - If a named neighbor has met a fate already, a wish against it ("Crane weren't exiled", "Crane stays alive") has to undo it as well as ban it. "Nobody were exiled" only bans new exiles, while "nobody gets old" makes every resident under 70.
 - "Keeps its size" forbids growing too. These are refused: "keep my age", "stays richer", a clause that ends in "any more", "not richer than everyone" (but not "than anyone"), and comparing a neighbor with "everyone but me" or "my neighbors".
 - Said of one named neighbor, "his" has to be Bram's or Crane's, and "her" Agnes's, Dora's or Wren's, or he refuses the wish. "Their" fits any neighbor, and a group takes any of the three. Two names are a group, so "Bram and Wren lost his money" leaves both with none.

@@ -38,9 +38,11 @@ fn names_borrower(head: Clause, loan: Clause) -> Bool {
   if negation_in(head.tokens[1..]) is not none { return true }
   if head.tokens is not [:who(_) | :any_of(_), _, ..] { return false }
 
-  // "Crane leaving or borrowing" does. In "making Crane leave", the gerund comes before the name.
+  // "Crane leaving or borrowing" does. He's a victim in "making Crane leave" and "Crane being
+  // hurt".
   if loan.words.any(word => is_gerund(word)) {
-    return head.words_from_first_token().any(word => is_gerund(word))
+    words = head.words_from_first_token()
+    return words.any(word => is_gerund(word)) and not words.any(word => is_passive(word))
   }
 
   // So do "making Crane leave or borrow" and "Crane getting a loan or a mortgage".

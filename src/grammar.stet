@@ -6,7 +6,7 @@ import ./clauses { Clause, Confusion }
 import ./predicates { Buildings, People }
 import ./village { Building, Person, Village }
 import ./vocabulary {
-  Reach, Token, can_be_owned, is_auxiliary, is_deed, is_singular_verb, is_verb, phrases,
+  Reach, Token, can_be_owned, is_auxiliary, is_deed, is_passive, is_singular_verb, is_verb, phrases,
   takes_no_object,
 }
 import ./wishes { Condition, Places, Who, none_is_circular }

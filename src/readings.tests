@@ -1086,6 +1086,9 @@ test "a ban on borrowing that names no borrower protects everyone" {
     ("without making any neighbor poorer", "or"),
     ("without turning Crane into a dog", "or"),
     ("without Crane's death", "or"),
+    ("without Crane being harmed", "or"),
+    ("without Crane getting robbed", "or"),
+    ("without Crane being made poorer", "or"),
     ("without losing my looks", "or"),
     ("without the inn shrinking", "or"),
     ("without Crane leaving", "and without"),

@@ -319,6 +319,13 @@ pub fn is_deed(word: Str) -> Bool {
     or word is "harm" | "harming" | "hurting" | "destroy" | "destroying"
 }
 
+// These say that something is done to the subject.
+pub fn is_passive(word: Str) -> Bool {
+  word is "harmed" | "hurt" | "injured" | "killed" | "murdered" | "exiled" | "banished" | "robbed"
+    or word is "made" | "turned" | "transformed" | "impoverished" | "weakened"
+    or word is "upset" | "angered" | "offended"
+}
+
 // Whether a word can begin the name of something that's someone's, as in "Wren's new debt".
 pub fn can_be_owned(word: Str) -> Bool {
   is_deed(word)
