@@ -106,3 +106,23 @@ expect_text 'Agnes will never get poorer - Crane will never get poorer - Dora wi
 expect_text 'you: coins 12 -> 200'
 expect_text 'mayor: Crane -> you'
 expect_text 'You walk away with 7 fingers still curled.'
+
+# Thousands of protections, with a description at the end that the "without" may still reach.
+{
+  printf 'I wish I were mayor without Bram being harmed'
+  seq 20000 | sed "s/.*/ and Agnes's mill untouched and Dora alive/" | tr -d '\n'
+  echo ' and Wren killed'
+} | agree_to_all
+expect_text 'wishing for "wren killed" or against it'
+expect_text 'You walk away with 8 fingers still curled.'
+
+# Thousands of descriptions of one building, and thousands of loans that follow one victim.
+{
+  printf 'I wish the mill were bigger than it is'
+  seq 20000 | sed 's/.*/ and larger and mine/' | tr -d '\n'
+  printf ' without making Crane poorer'
+  seq 20000 | sed 's/.*/ or borrowing or a loan/' | tr -d '\n'
+  echo
+} | agree_to_all
+expect_text 'you own the mill - Crane will never get poorer - nobody will ever owe more ['
+expect_text 'You walk away with 7 fingers still curled.'
