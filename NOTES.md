@@ -1,7 +1,8 @@
 # Notes
 
 ## Open questions about the spec
-None.
+- Is "my house stays as big as the cottage" a building that's compared with itself, while I live there? He takes it that it isn't, since I may move, and "my house were bigger than the cottage" has to end up true. So that wording protects nothing until I move, where "as big as it is" does.
+- Should "no stealing and borrowing" ban borrowing? "No" denies only its own clause, so today it wishes me more debt. "No stealing or borrowing" bans both.
 
 ## Rules that must always hold
 1. A granted wish is literally true afterward, with all of its conditions.
@@ -38,7 +39,6 @@ None.
 - A theft is moving a quality or rooms from one owner to another, or seizing a building. Spoiling, buying and swapping deeds aren't thefts. A swap may give the dead a building, though nothing else can.
 - Between equal efforts, he takes the method with fewer changes.
 - In a comparison, "everyone", "nobody" and "the richest" count only residents, and not exiles, spaniels or the dead. A named person counts wherever they are. A ban such as "nobody gets poorer" protects them all.
-- A building and someone's house aren't the same thing in a comparison, since they may move. So "my house were bigger than the cottage" moves me out of it, while "bigger than it is" needn't.
 - "I have 100 coins" and "10 rooms" mean at least that many, unless the wish says "exactly", "only", "at most" or the like. An age is exact. A plain "0" or "zero" is none, so "Dora lost 0 coins" and "zero loans" are bans, as they are with "no".
 - "I gain 5 coins" means at least 5 more than now, and may be said with "at least" or "more than". A limit on a gain, as in "gained exactly 5 coins" or "doesn't gain 2 rooms", is refused.
 - To lose one's own debt or money ("his", "her", "my" or "their") is to have none. Denied, it bans any loss. "Lost money" and "lost her looks" mean less than now, and "lost 5 coins" at least 5 fewer.

@@ -41,7 +41,7 @@ A wish that you drop, or that he can't understand or can't grant, costs no finge
 
 "Lose", "keep", "gain" and "steal" go on along a list of things, so "without losing my wits, health or looks" protects all three, and "Bram lost his debt and his money" leaves him neither. If he can't understand the verb with one of the things, he refuses the whole wish. "More", "less", "fewer", "the most" and "the least" go on too, but only to the bare name of a quality, as in "more money and health". In a denial, a plain "or debt" means having none.
 
-After "not", "n't", "never", "no longer" or "without", he won't take a bare description that follows "and" or a comma as wished for. "I wish I wasn't poor and ugly" is refused: say "poor or ugly" to deny both, or "and I were ugly" to wish for it. A list with commas that ends in "or" or "nor" is denied throughout.
+After "not", "n't", "never", "no longer" or "without", he won't take a bare description that follows "and" or a comma as wished for. "I wish I wasn't poor and ugly" is refused: say "poor or ugly" to deny both, or "and I were ugly" to wish for it. He refuses a person, a group or a building with only a description in the same way, as in "without Bram being harmed and Wren killed", unless it's a protection, such as "and the mill untouched". A list of bare descriptions with commas that ends in "or" or "nor" is denied throughout.
 
 A verb ends a denial, so "I wish Wren didn't leave and die" wishes her dead, and "no" denies just its own clause, so "no debt and 100 coins" wishes for the coins. What he reads back is what binds him, so read it before you say yes.
 
@@ -54,6 +54,8 @@ After "without" or "no", a ban on borrowing, a loan, a mortgage or going into de
 A person or a building that's compared with itself is compared with its amount before the wish. "Richer than I am" is "richer", and after "Dora stays as rich as she is", no grant leaves her with fewer coins than she had then.
 
 "His" and "her" have to fit the neighbor that they're said of, so "I wish Crane lost her money" is refused. "Their" fits any neighbor. He also refuses a building with the wrong owner, such as "Dora's manor", and says whose it is, unless the wish has already asked for that person to own it.
+
+A plain number of coins, rooms or the like means at least that many, but a plain "0" or "zero" means none.
 
 "Nothing changes", "everything stays the same" and "without touching anything" are refused as too vague. Name buildings or size, as in "no building changes" or "nothing changes size".
 
@@ -70,8 +72,18 @@ You win at the first grant after which every aim is met and nobody has paid, you
 
 In a wager he also refuses, at no cost, a wish that's over the word limit or wholly true already, so a ban has to ride along with a real wish. Every word counts, even "I wish" and "the", and the limit is on the whole wish, with all that you've added.
 
+## Limits
+He still gets these wordings wrong. REVIEWS.md has more on each.
+- "The mill and the inn were the same size" freezes each at its own size. Say "the same size as the inn".
+- "The manor were smaller and the inn too" gives you the inn.
+- "My wife", "the mayor" or "my debts" in a list of subjects becomes a wish of its own, so "my wife and I were rich" makes only you rich.
+- "Everything but the hut" takes in the hut, and "everyone loved me but Crane, and I were rich" takes in Crane.
+- "The hut were my house" only makes it yours, even if you own a bigger one.
+- An addition in single quotes drops the waiting wish, and one that begins "...and" or "(and" is refused.
+- A denied list of names with commas may be refused although it ends in "or", as "without making Bram poorer, Wren poorer or Dora poorer" is. Put "or" between each.
+
 ## What's proved
-These rules are about a wish as the devil has understood it. Understanding your words is only tested, and he can take them for their opposite, so read his readback before you say yes. REVIEWS.md has examples. The proofs don't rule out a crash, or a search that never ends.
+These rules are about a wish as the devil has understood it. Understanding your words is only tested, and he can take them for their opposite, so read his readback before you say yes. "Limits", above, has examples. The proofs don't rule out a crash, or a search that never ends.
 
 **A line that you type**
 - Only a yes to a waiting wish costs a finger, changes the village or binds him to anything. It grants that wish with exactly its conditions, and then no wish is waiting.
@@ -96,7 +108,8 @@ These rules are about a wish as the devil has understood it. Understanding your 
 
 **What a wish means**
 - The richest (or wisest, and so on) is a resident with strictly more than every other resident, and the poorest or youngest has strictly less. Exiles, spaniels and the dead don't count. If your house is to be bigger than the mill, you own a building with more rooms.
-- "More than", "at least", "exactly", "at most" and "less than" mean what they say, when one person's amount is compared with a number, with another person's or with their own before the wish. So they do when a named building's rooms are compared with a number. He takes a plain number of coins or rooms as "at least", and a plain zero as none, though that's only tested.
+- "More than", "at least", "exactly", "at most" and "less than" mean what they say, when one person's amount is compared with a number, with another person's or with their own before the wish. So they do when a named building's rooms are compared with a number.
+- Whatever you type, no condition compares a person, a named building or someone's house with that same person, building or house. That he compares with the amount before the wish instead is only tested.
 - "Somebody loves me" takes a living neighbor whose fondness is 9 or more. An exile or a spaniel will do.
 
 **A wager**
@@ -111,7 +124,7 @@ These rules are about a wish as the devil has understood it. Understanding your 
 - With no wager, a verdict comes after the eighth grant and no sooner, and is about the village as it ended. It says that you've beaten him exactly when you gained and nobody paid. The other verdicts, and who is named as the worse for it, also go by who gained and who paid. NOTES.md says what counts as each.
 
 ## What's only tested
-- Reading English: each form of clause, that an unknown word is refused and not skipped, that a bare description after a denial is never wished for, and that "nothing changes" is refused. So are whom a clause is about, that listed names share it, that "his" or "her" fits them, where a list or a "without" ends, that each thing in a list means what it would if it came first, that what you list as not to be lost or stolen isn't wished away, and that a number is read whole. Other wordings may still be misread. Telling a command, an addition, a yes or a no from a wish, and passing your lines to him, are only tested too.
+- Reading English: each form of clause, that an unknown word is refused and not skipped, that a description after a denial is never wished for, that a plain zero is none, and that "nothing changes", "nobody leaves but healthy" and a building with the wrong owner are refused. So are whom a clause or a ban on borrowing is about, that listed names share it, that "his" or "her" fits them, where a list or a "without" ends, that each thing in a list means what it would if it came first, that what you list as not to be lost or stolen isn't wished away, and that a number is read whole. Other wordings may still be misread. Telling a command, an addition, a yes or a no from a wish, and passing your lines to him, are only tested too.
 - The meaning of the other kinds of wish, such as those about a whole group. Generated games are judged by a separate plain model, which sees a theft by what was taken, and not by the game's count.
 - That his search finds good methods. It follows what the wish lacks and isn't exhaustive, so a cheaper combination may exist, and he may refuse a wish that could have been granted. For a range of wishes, it's compared with every single change to one person.
 - The words of the story. A reader who sees only what's printed follows generated games, and has to end up with the real village. Each kind of deed is compared with what it did, for its names, amounts and direction, and the description of your life is compared with the village. The hints, `why` and the wishes named in a refusal rest mostly on examples.
@@ -119,4 +132,4 @@ These rules are about a wish as the devil has understood it. Understanding your 
 - What each change does and costs, apart from the above, and that no input crashes the game.
 
 ## The code
-A line goes through `clauses`, `grammar` and `predicates` to become the conditions in `wishes`. `lists` is the part of `grammar` that reads lists of things. `devil` searches the `changes` that `ideas` suggests, and `game` keeps the result. `session` holds the conversation, with `readback`, `deeds`, `reactions`, `life` and `loopholes` for its words. `wagers` has each wager's terms, standing and outcome, and `aims` judges what it asks for. `promises` and `protections` hold the proofs of what wishes mean. To teach him a synonym, add it to `vocabulary`. Many of the laws in readings.tests try every phrase there, and so will try yours.
+A line goes through `clauses`, `grammar` and `predicates` to become the conditions in `wishes`. `grammar` has three parts: `lists` reads lists of things, `descriptions` tells a description from a sentence, and `borrowing` finds whether a ban names a borrower. `devil` searches the `changes` that `ideas` suggests, and `game` keeps the result. `session` holds the conversation, with `readback`, `deeds`, `reactions`, `life` and `loopholes` for its words. `wagers` has each wager's terms, standing and outcome, and `aims` judges what it asks for. `promises` and `protections` hold the proofs of what wishes mean. To teach him a synonym, add it to `vocabulary`. Many of the laws in readings.tests try every phrase there, and so will try yours.
