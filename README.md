@@ -109,7 +109,7 @@ These rules are about a wish as the devil has understood it. Understanding your 
 **What a wish means**
 - The richest (or wisest, and so on) is a resident with strictly more than every other resident, and the poorest or youngest has strictly less. Exiles, spaniels and the dead don't count. If your house is to be bigger than the mill, you own a building with more rooms.
 - "More than", "at least", "exactly", "at most" and "less than" mean what they say, when one person's amount is compared with a number, with another person's or with their own before the wish. So they do when a named building's rooms are compared with a number.
-- Whatever you type, no condition compares a person, a named building or someone's house with that same person, building or house. That he compares with the amount before the wish instead is only tested.
+- Whatever you type, no condition about one person, one named building or someone's house compares them with that same person, building or house. Someone's house can still be compared with the building that it happens to be. It's only tested that he uses the amount before the wish instead, and that no member of a group is compared with themselves.
 - "Somebody loves me" takes a living neighbor whose fondness is 9 or more. An exile or a spaniel will do.
 
 **A wager**
