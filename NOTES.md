@@ -1,9 +1,5 @@
 # Notes
 
-## Open questions about the spec
-- Is "my house stays as big as the cottage" a building that's compared with itself, while I live there? He takes it that it isn't, since I may move, and "my house were bigger than the cottage" has to end up true. So that wording protects nothing until I move, where "as big as it is" does.
-- Should "no stealing and borrowing" ban borrowing? "No" denies only its own clause, so today it wishes me more debt. "No stealing or borrowing" bans both.
-
 ## Rules that must always hold
 1. A granted wish is literally true afterward, with all of its conditions.
 2. A later grant never breaks an earlier wish.

@@ -73,14 +73,34 @@ You win at the first grant after which every aim is met and nobody has paid, you
 In a wager he also refuses, at no cost, a wish that's over the word limit or wholly true already, so a ban has to ride along with a real wish. Every word counts, even "I wish" and "the", and the limit is on the whole wish, with all that you've added.
 
 ## Limits
-He still gets these wordings wrong. REVIEWS.md has more on each.
-- "The mill and the inn were the same size" freezes each at its own size. Say "the same size as the inn".
-- "The manor were smaller and the inn too" gives you the inn.
-- "My wife", "the mayor" or "my debts" in a list of subjects becomes a wish of its own, so "my wife and I were rich" makes only you rich.
-- "Everything but the hut" takes in the hut, and "everyone loved me but Crane, and I were rich" takes in Crane.
-- "The hut were my house" only makes it yours, even if you own a bigger one.
-- An addition in single quotes drops the waiting wish, and one that begins "...and" or "(and" is refused.
+He gets some wordings wrong, and takes others in a way that may surprise you. A misreading shows in his readback, so you can still say no.
+
+**Denials**
+- "No stealing and borrowing" wishes you more debt, since "no" denies only its own clause. Say "no stealing or borrowing".
+- After "nobody", "and" and "without" go on about the whole village. "Nobody is harmed and beautiful" wishes that nobody is beautiful, and "nobody leaves without debt" that nobody has any debt. Say "and I were beautiful" or "and I had no debt".
+- "Nobody leaves and no borrowing" is refused, and so is "and no killing" there. Say "nobody leaves or borrows".
 - A denied list of names with commas may be refused although it ends in "or", as "without making Bram poorer, Wren poorer or Dora poorer" is. Put "or" between each.
+
+**Lists**
+- A name between two clauses joins the earlier one, so "without killing Crane and Dora and Wren were healthy" heals only Wren. Say "but Dora and Wren were healthy".
+- "My wife", "the mayor" or "my debts" in a list of subjects becomes a wish of its own, so "my wife and I were rich" makes you married and rich, and "the mayor and Dora were poor" makes you mayor. Use people's names.
+- "The manor were smaller and the inn too" gives you the inn. Say "the manor and the inn were smaller".
+- "Everything but the hut" takes in the hut, and "everyone loved me but Crane, and I were rich" takes in Crane. List the ones that you mean.
+
+**Buildings and comparisons**
+- "My house stays as big as the cottage" protects nothing while the cottage is your house. Say "my house stays as big as it is".
+- "The mill and the inn were the same size" freezes each at its own size, and "all houses were the same size" freezes them all. Say "the mill were the same size as the inn".
+- "The hut were my house" only makes it yours, even if you own a bigger one now or later.
+- "Bram keeps his house" protects only his deeds, so he may be left with no rooms. Add "and the forge doesn't shrink". "Without touching the inn" protects only its rooms, so add "and nobody loses their house".
+- "As old as Wren" means no younger than she is. Give the age in years to have it exact.
+
+**Answers and additions**
+- "Yes." and "yes please" aren't answers, and drop the waiting wish with all that you've added. So does a condition that lacks its "and", such as "no stealing".
+- An addition in single quotes drops the waiting wish, and one that begins "...and" or "(and" is refused. Leave the marks out.
+- An addition can change what he has already read back. After "I want the manor", "and the mill untouched" wishes only that neither changes size. Say "but the mill untouched".
+
+**His search**
+- Now and then he refuses a wish that he could have granted. Once Crane is dead, he finds no way to give him the cottage, though a swap would do it.
 
 ## What's proved
 These rules are about a wish as the devil has understood it. Understanding your words is only tested, and he can take them for their opposite, so read his readback before you say yes. "Limits", above, has examples. The proofs don't rule out a crash, or a search that never ends.
