@@ -33,7 +33,7 @@ A wish that you drop, or that he can't understand or can't grant, costs no finge
 | `help` | examples of wishes and conditions |
 | `look` | the village as it is now |
 | `wishes` | everything that he's bound by |
-| `why` | the laziest few methods that he found for your last wish |
+| `why` | the laziest few methods that he found for your last granted wish |
 | `wagers` | the three wagers, and how one is won |
 | `wager 2` | taking that wager in place of any other, before a finger has gone |
 | `wager` | your standing, or the list if you've taken none |
@@ -78,6 +78,7 @@ He gets some wordings wrong, and takes others in a way that may surprise you. A 
 **Denials**
 - "No stealing and borrowing" wishes you more debt, since "no" denies only its own clause. Say "no stealing or borrowing".
 - After "nobody", "and" and "without" go on about the whole village. "Nobody is harmed and beautiful" wishes that nobody is beautiful, and "nobody leaves without debt" that nobody has any debt. Say "and I were beautiful" or "and I had no debt".
+- A "nobody" doesn't reach a later name, so "nobody leaves and Wren killed" wishes her dead. Say "and Wren isn't killed".
 - "Nobody leaves and no borrowing" is refused, and so is "and no killing" there. Say "nobody leaves or borrows".
 - A denied list of names with commas may be refused although it ends in "or", as "without making Bram poorer, Wren poorer or Dora poorer" is. Put "or" between each.
 

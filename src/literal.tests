@@ -1,4 +1,5 @@
-// Rules 1 and 6, from the player's side. Each test types a wish, and looks at the village.
+// Rules 1 and 7 of NOTES.md, from the player's side. Each test types a wish, and looks at the
+// village.
 import ./game { Game }
 import ./grammar
 

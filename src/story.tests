@@ -1,4 +1,4 @@
-// Rule 7: the story tells what really happened. These tests read it as a player would.
+// Rule 12 of NOTES.md: the story tells what really happened. These tests read it as a player would.
 import ./deeds
 import ./game { Game }
 import ./grammar
@@ -99,7 +99,7 @@ fn Turn.line(self) -> Text {
   }
 }
 
-// Rules 9, 10, 15 and 16. `agreed` hears only the wishes that the player says yes to, each on one
+// Rules 4, 5 and 6. `agreed` hears only the wishes that the player says yes to, each on one
 // line, and `bound_by` has the words in which they were read back.
 test "in any conversation, he's bound by just what I saw and agreed to" (turns: Turns) {
   set_time_limit(120s)
