@@ -1,16 +1,16 @@
 import ./changes { Change }
-import ./grammar
+import ./helpers { read, village_after }
 
 test "an aim means what its words mean in a wish" {
   aim = each(Aim.all)
   words = aim.words.replace("you are", "I'm").replace("your", "my").replace("s you", "s me")
-  expect grammar.read_wish("I wish {words}", Village.new()) == [condition(aim)]
+  expect read("I wish {words}") == [condition(aim)]
 }
 
 test "no aim is met at the start" { expect not each(Aim.all).is_met(Village.new()) }
 
 fn facts_after(aim: Aim, change: Change) -> Text {
-  village = change.applied_to(Village.new()) else panic("it's possible")
+  village = village_after([change])
   expect not aim.is_met(village)
   aim.facts(village)
 }

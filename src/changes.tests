@@ -1,53 +1,52 @@
-const start = Village.new()
+import ./devil { Method }
+import ./helpers { start, village_after }
 
-fn after(changes: [Change]) -> Village? {
-  var village = start
-  for change in changes { village = try change.applied_to(village) }
-  village
-}
+fn is_possible(changes: List<Change>) -> Bool { Method { changes }.outcome(start) is not none }
 
 test "a theft moves exactly what was taken, and the victim resents it" {
-  village = after([:steal(:coins, :crane, :you, 115)]) else panic("it's possible")
+  village = village_after([:steal(:coins, :crane, :you, 115)])
   expect village.amount(:you, :coins) == 127 and village.amount(:crane, :coins) == 125
   expect village.amount(:crane, :fondness) == 0 and village.thefts == 1
 }
 
 test "stealing youth ages the victim" {
-  village = after([:steal(:age, :wren, :you, 4)]) else panic("it's possible")
+  village = village_after([:steal(:age, :wren, :you, 4)])
   expect village.amount(:you, :age) == 30 and village.amount(:wren, :age) == 31
 }
 
 test "a loan costs twice itself" {
-  village = after([:barter(:coins, :you, 100)]) else panic("it's possible")
+  village = village_after([:barter(:coins, :you, 100)])
   expect village.amount(:you, :coins) == 112 and village.amount(:you, :debt) == 200
 }
 
 test "a gift to the player alone is envied, and a shared one isn't" {
-  alone = after([:conjure(:coins, [9, 0, 0, 0, 0, 0])]) else panic("it's possible")
-  shared = after([:conjure(:coins, [9, 9, 0, 0, 0, 0])]) else panic("it's possible")
+  alone = village_after([:conjure(:coins, [9, 0, 0, 0, 0, 0])])
+  shared = village_after([:conjure(:coins, [9, 9, 0, 0, 0, 0])])
   expect Person.all.map(person => alone.amount(person, :fondness)) == [5, 5, 6, 1, 3, 4]
   expect Person.all.map(person => shared.amount(person, :fondness)) == [5, 7, 7, 2, 4, 5]
 }
 
 test "a death ends a marriage and an office" {
-  village = after([:wed(:crane), :remove(:crane, :kill)]) else panic("it's possible")
+  village = village_after([:wed(:crane), :remove(:crane, :kill)])
   expect village.spouse is none and village.mayor is none and village.amount(:crane, :coins) == 0
 }
 
 test "swapping deeds gives away the house" {
-  village = after([:swap_deeds(:you, :mill)]) else panic("it's possible")
+  village = village_after([:swap_deeds(:you, :mill)])
   expect village.home(:you) == :mill and village.home(:agnes) == :cottage
 }
 
 test "some things can't be done" {
-  expect after([:steal(:coins, :wren, :you, 4)]) is none
-  expect after([:barter(:looks, :you, 6)]) is none
-  expect after([:shrink(one_share(Int(Building.mill), 7))]) is none
-  expect after([:remove(:you, each(Removal.all))]) is none
-  expect after([:remove(:wren, :kill), :restore(:wren)]) is none
-  expect after([:remove(:wren, :transform), :spoil(:fondness, one_share(Int(Person.wren), 1))])
-    is none
-  expect after([:wed(:wren), :wed(:bram)]) is none
+  expect not is_possible([:steal(:coins, :wren, :you, 4)])
+  expect not is_possible([:barter(:looks, :you, 6)])
+  expect not is_possible([:shrink(one_share(Int(Building.mill), 7))])
+  expect not is_possible([:remove(:you, each(Removal.all))])
+  expect not is_possible([:remove(:wren, :kill), :restore(:wren)])
+  expect not is_possible([
+    :remove(:wren, :transform),
+    :spoil(:fondness, one_share(Int(Person.wren), 1)),
+  ])
+  expect not is_possible([:wed(:wren), :wed(:bram)])
 }
 
 test "no changes lead to a village that makes no sense" (changes: List<Change>) {
@@ -94,13 +93,13 @@ test feelings {
 }
 
 test "an exile can be killed, and the dead can't" {
-  expect after([:remove(:wren, :exile), :remove(:wren, :kill)]) is not none
-  expect after([:remove(:wren, :kill), :remove(:wren, :kill)]) is none
+  expect is_possible([:remove(:wren, :exile), :remove(:wren, :kill)])
+  expect not is_possible([:remove(:wren, :kill), :remove(:wren, :kill)])
 }
 
 test "an exile can be given a building, and the dead can't" {
-  expect after([:remove(:wren, :exile), :buy(:wren, :inn)]) is not none
-  expect after([:remove(:wren, :kill), :buy(:wren, :inn)]) is none
+  expect is_possible([:remove(:wren, :exile), :buy(:wren, :inn)])
+  expect not is_possible([:remove(:wren, :kill), :buy(:wren, :inn)])
 }
 
 // Each is a different trick from all of the others, by `amount`.

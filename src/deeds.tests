@@ -1,7 +1,6 @@
 import ./changes { one_share }
+import ./helpers { start, village_after }
 import ./reader
-
-const start = Village.new()
 
 test "a method is told change by change, and its ledger has each difference" {
   method = Method { changes: [:remove(:crane, :exile), :steal(:coins, :dora, :you, 34)] }
@@ -35,15 +34,13 @@ test "neighbors who meet the same fate share a sentence" {
 
 // Crane is overseas, Wren is a spaniel, and the player has married Dora and borrowed money.
 fn later() -> Village {
-  changes: List<Change> = [
+  village_after([
     :remove(:crane, :exile),
     :remove(:wren, :transform),
     :wed(:dora),
     :barter(:coins, :you, 40),
     :spoil(:debt, [0, 7, 0, 0, 7, 0]),
-  ]
-
-  Method { changes }.outcome(start) else panic("it works")
+  ])
 }
 
 // Each kind of change, to each person and building, by the given amount.

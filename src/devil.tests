@@ -1,8 +1,7 @@
-import ./grammar
+import ./helpers { read, start }
 import ./village { Person, Quality }
 import ./wishes { Condition }
 
-const start = Village.new()
 const richest: Condition = :compares(:just(:you), :coins, :above, :rest)
 const outgrows_mill: Condition = :measures(:one(:home(:you)), :above, :rival(:named(:mill)))
 
@@ -100,7 +99,7 @@ test "every method that he finds works, so that he loses none by tidying it" {
     "I had more wits than Dora and more looks than Wren",
   )
 
-  wished = [Wish { conditions: grammar.read_wish("I wish {line}", start), then: start }]
+  wished = [Wish { conditions: read("I wish {line}"), then: start }]
   found = methods_found(wished, start)
   expect not found.is_empty() and found.all(method => method.grants(wished, start))
 }

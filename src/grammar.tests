@@ -1,9 +1,7 @@
+import ./helpers { read }
 import ./vocabulary
 
-const start = Village.new()
 const richest: Condition = :compares(:just(:you), :coins, :above, :rest)
-
-fn read(line: Str) -> List<Condition> { read_wish(line, start) }
 
 test "the spec's two wishes" {
   expect read("I wish to be its richest resident") == [richest]

@@ -1,4 +1,4 @@
-const start = Village.new()
+import ./helpers { start }
 
 fn ideas_for(condition: Condition) -> List<Change> { for_condition(condition, start, start) }
 

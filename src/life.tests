@@ -1,20 +1,14 @@
-import ./changes { Change }
-import ./devil { Method }
-import ./grammar
+import ./helpers { read, village_after }
 import ./village { Fate }
 
-fn after(changes: List<Change>) -> Village {
-  Method { changes }.outcome(Village.new()) else panic("it's possible")
-}
-
 test "life at the start" {
-  expect describe(after([]))
+  expect describe(village_after([]))
     == "You are 34. You have 2 rooms at the cottage. Your purse holds 12 coins. "
       + "Bram is glad to see you. Crane spits when you pass."
 }
 
 test "life shows what the wishes cost" {
-  life = describe(after([
+  life = describe(village_after([
     :barter(:coins, :you, 100),
     :barter(:looks, :you, 4),
     :remove(:wren, :transform),
@@ -30,7 +24,7 @@ test "life shows what the wishes cost" {
 
 // Whether he'd take the words to be true already.
 fn is_so(words: Str, village: Village) -> Bool {
-  grammar.read_wish("I wish {words}", village).all(condition => condition.holds(village, village))
+  read("I wish {words}", village).all(condition => condition.holds(village, village))
 }
 
 test "my life calls me strong, wise and so on just when a wish would" {
@@ -103,12 +97,12 @@ test "my life gives my age, rooms, coins and debt as they are" (village: Village
 }
 
 test "the devil is beaten only if the player gains and nobody pays" {
-  expect epilogue(after([:build([5, 0, 0, 0, 0, 0])]), 31)[1]
+  expect epilogue(village_after([:build([5, 0, 0, 0, 0, 0])]), 31)[1]
     .ends_with("You have beaten the devil.")
-  expect epilogue(after([:mortgage(:cottage, 5)]), 18)[1].contains("You paid your own way")
-  expect epilogue(after([]), 0)[1].contains("it was restful")
+  expect epilogue(village_after([:mortgage(:cottage, 5)]), 18)[1].contains("You paid your own way")
+  expect epilogue(village_after([]), 0)[1].contains("it was restful")
 
-  robbery = epilogue(after([:steal_rooms(:manor, :cottage, 5)]), 12)
+  robbery = epilogue(village_after([:steal_rooms(:manor, :cottage, 5)]), 12)
   expect robbery[0].ends_with("12 yawns. Crane is the worse for it.")
   expect robbery[1].contains("all on the neighbors")
 }
@@ -159,7 +153,7 @@ test "a marriage is a gain only if it's to a resident who loves me" {
 }
 
 test "losing the mayor's office isn't paying" {
-  expect epilogue(after([:elect(:you)]), 20)[1].ends_with("You have beaten the devil.")
+  expect epilogue(village_after([:elect(:you)]), 20)[1].ends_with("You have beaten the devil.")
 }
 
 test "someone has a loss to show just when they have paid" {
@@ -176,7 +170,7 @@ test "someone has a loss to show just when they have paid" {
 }
 
 test "a resident's losses are all given, and anyone else has just their fate" {
-  village = after([
+  village = village_after([
     :barter(:coins, :you, 500),
     :barter(:wits, :you, 1),
     :swap_deeds(:you, :hut),

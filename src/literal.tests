@@ -1,19 +1,6 @@
 // Rules 1 and 7 of NOTES.md, from the player's side. Each test types a wish, and looks at the
 // village.
-import ./game { Game }
-import ./grammar
-
-// The game after each line has been granted or refused.
-fn after(lines: [Text]) -> Game {
-  var game = Game.new()
-  for line in lines {
-    _ = game.wish(grammar.read_wish(line, game.village)) catch _ { none }
-  }
-
-  game
-}
-
-fn is_refused(line: Text) -> Bool { after([line]) == Game.new() }
+import ./helpers { game_after, is_refused }
 
 test "wishing Wren rich too doesn't kill her" {
   expect is_refused("I wish I were rich, and Wren too, and Crane were dead")
@@ -26,27 +13,27 @@ test "asking for the manor gets me the manor, whatever I add about the mill" {
     "I wish for the manor with the mill destroyed",
   )
 
-  village = after([line]).village
+  village = game_after([line]).village
   expect village.owner(:manor) == :you and village.rooms(:manor) == 12
 }
 
 test "wishing to stay young without stealing doesn't bind me to be over 25" {
-  village = after(["I wish I were rich without stealing while staying young"]).village
+  village = game_after(["I wish I were rich without stealing while staying young"]).village
   expect village.amount(:you, :age) == 25
 }
 
 test "wishing for Bram's liking without stealing doesn't lose it" {
-  village = after(["I wish I were rich without stealing, with Bram liking me"]).village
+  village = game_after(["I wish I were rich without stealing, with Bram liking me"]).village
   expect village.amount(:you, :coins) == 200 and village.amount(:bram, :fondness) == 7
 }
 
 test "wishing to banish Crane and own the mill doesn't give Crane the mill" {
-  village = after(["I wish to banish Crane and own the mill"]).village
+  village = game_after(["I wish to banish Crane and own the mill"]).village
   expect village.fate(:crane) == :exiled and village.owner(:mill) == :you
 }
 
 test "what I ask for after a wish about Wren is for me" {
-  expect after(["I wish Wren loved me and for the manor"]).village.owner(:manor) == :you
+  expect game_after(["I wish Wren loved me and for the manor"]).village.owner(:manor) == :you
 }
 
 test "wishing to die for Wren doesn't kill her" { expect is_refused("I wish to die for Wren") }
@@ -57,22 +44,22 @@ test "Crane isn't exiled by the wish that he's in the village" {
     "I wish I were the richest with Crane alive in the village",
   )
 
-  game = after([line])
+  game = game_after([line])
   expect game.fingers_left() == 7 and game.village.is_resident(:crane)
 }
 
 test "wishing for no killing doesn't get Crane killed" {
-  game = after(["I wish I were richer than Crane {each("with no killing", "but don't kill")}"])
+  game = game_after(["I wish I were richer than Crane {each("with no killing", "but don't kill")}"])
   expect game.fingers_left() == 7 and game.village.fate(:crane) != :dead
 }
 
 test "the mill is a building" {
-  game = after(["I wish I owned a house bigger than the mill without shrinking a building"])
+  game = game_after(["I wish I owned a house bigger than the mill without shrinking a building"])
   expect game.village.rooms(:mill) == 6
 }
 
 test "nobody else, after a wish about Wren, doesn't leave me to be robbed" {
-  game = after(["I wish Wren had 10 coins and nobody else gets poorer"])
+  game = game_after(["I wish Wren had 10 coins and nobody else gets poorer"])
   expect game.village.amount(:you, :coins) == 12
 }
 
@@ -81,25 +68,25 @@ test "wishing her the richest doesn't make me the richest" {
 }
 
 test "wishing to keep my age doesn't age me" {
-  expect after(["I wish I were wise and kept my age"]).village.amount(:you, :age) == 34
+  expect game_after(["I wish I were wise and kept my age"]).village.amount(:you, :age) == 34
 }
 
 test "a mill that keeps its size doesn't grow later" {
-  game = after(["I wish the mill keeps its size", "I wish the mill were bigger"])
+  game = game_after(["I wish the mill keeps its size", "I wish the mill were bigger"])
   expect game.village.rooms(:mill) == 6 and game.fingers_left() == 7
 }
 
 test "wishing that nobody else comes back sends nobody away" {
-  game = after(["I wish I were the richest", "I wish nobody else comes back"])
+  game = game_after(["I wish I were the richest", "I wish nobody else comes back"])
   expect game.village.neighbors() == [:agnes, :bram, :dora, :wren]
 }
 
 test "wishing not to lose the mill doesn't take it from Agnes" {
-  expect after(["I wish I were rich and I don't lose the mill"]).village.owner(:mill) == :agnes
+  expect game_after(["I wish I were rich and I don't lose the mill"]).village.owner(:mill) == :agnes
 }
 
 test "wishing that Crane weren't exiled doesn't leave him in exile" {
-  game = after(["I wish I were the richest", "I wish Crane weren't exiled"])
+  game = game_after(["I wish I were the richest", "I wish Crane weren't exiled"])
   expect game.fingers_left() == 6 and game.village.fate(:crane) != :exiled
 }
 
@@ -108,12 +95,12 @@ test "no finger goes on a Crane who still hates me" {
 }
 
 test "Crane isn't killed once he has to like me more" {
-  game = after(["I wish Crane liked me more", "I wish I were richer than Crane"])
+  game = game_after(["I wish Crane liked me more", "I wish I were richer than Crane"])
   expect game.fingers_left() == 6 and game.village.fate(:crane) != :dead
 }
 
 test "a hundred and fifty coins doesn't make me a hundred" {
-  village = after(["I want a hundred and fifty coins"]).village
+  village = game_after(["I want a hundred and fifty coins"]).village
   expect village.amount(:you, :age) == 34 and village.amount(:you, :coins) == 150
 }
 
@@ -126,7 +113,7 @@ test "wishing that Wren had a dog doesn't make her one" {
 }
 
 test "Crane needn't die to be without lots of money" {
-  village = after(["I wish Crane didn't have lots of money"]).village
+  village = game_after(["I wish Crane didn't have lots of money"]).village
   expect village.is_resident(:crane) and village.amount(:crane, :coins) == 199
 }
 
@@ -135,16 +122,16 @@ test "Crane needn't be the poorest to stop being richer than everyone" {
 }
 
 test "Bram owes nothing once he has lost his debt" {
-  village = after(["I wish Bram lost his debt"]).village
+  village = game_after(["I wish Bram lost his debt"]).village
   expect village.amount(:bram, :debt) == 0
   expect village.amount(:you, :debt) == 30
 }
 
 test "Crane has nothing once he has lost his fortune" {
-  expect after(["I wish Crane lost his fortune"]).village.amount(:crane, :coins) == 0
+  expect game_after(["I wish Crane lost his fortune"]).village.amount(:crane, :coins) == 0
 }
 
 test "wishing the mill bigger and mine gets me the mill" {
-  village = after(["I wish the mill were bigger and mine"]).village
+  village = game_after(["I wish the mill were bigger and mine"]).village
   expect village.owner(:mill) == :you and village.rooms(:mill) == 7
 }

@@ -1,10 +1,6 @@
-import ./village { Village }
+import ./helpers { read, start }
 
-const start = Village.new()
-
-fn wish(words: Str) -> Wish {
-  Wish { conditions: grammar.read_wish("I wish {words}", start), then: start }
-}
+fn wish(words: Str) -> Wish { Wish { conditions: read("I wish {words}"), then: start } }
 
 // Adds each hint to the wish in turn, until there are no more.
 fn all_hints(words: Str) -> List<Text> {

@@ -3,7 +3,7 @@ import ./changes { Change }
 import ./deeds
 import ./devil { Method }
 import ./game { Game }
-import ./grammar
+import ./helpers { game_after, try_to_grant }
 import ./session { Session }
 import ./village { Building, Person, Quality, Village }
 
@@ -171,7 +171,7 @@ test "every granted wish stays true, and a refusal changes nothing" (script: Scr
   var game = Game.new(), granted = List<Worded>()
   for wish in script {
     before = game.village
-    if game.wish(grammar.read_wish(wish.line(), before)) is some(method) {
+    if try_to_grant(edit game, wish.line()) is some(method) {
       granted.push(wish)
       for kept in granted {
         expect is_reached(kept.goal, game.village)
@@ -195,7 +195,7 @@ test "in a fresh village, each goal is granted despite any one ban that leaves a
   }
 
   var game = Game.new()
-  expect (game.wish(grammar.read_wish(wish.line(), game.village)) is none) == is_hopeless
+  expect (try_to_grant(edit game, wish.line()) is none) == is_hopeless
 }
 
 // With the other bans, a theft is the easiest way that's left to most of the goals.
@@ -203,8 +203,8 @@ test "he steals for no goal once stealing is banned, however few ways are left" 
   goal = each(Goal.all)
   bans = each<List<Ban>>([], [:leaving, :dying, :dogs, :borrowing], [:harm, :borrowing, :shrinking])
   var game = Game.new()
-  _ = game.wish(grammar.read_wish("I wish nothing is stolen", game.village))
-  method = game.wish(grammar.read_wish(Worded { goal, bans }.line(), game.village)) else return
+  _ = try_to_grant(edit game, "I wish nothing is stolen")
+  method = try_to_grant(edit game, Worded { goal, bans }.line()) else return
   expect not has_robbed(method, Village.new())
 }
 
@@ -223,29 +223,30 @@ test "any game can be told, in lines that fit a terminal" (script: Script) {
 }
 
 // Grants both wishes, and returns the ledger of the second.
-fn undoing(first: Str, second: Str) -> Text {
-  var game = Game.new()
-  _ = game.wish(grammar.read_wish("I wish {first}", game.village)) else panic("it can be granted")
+fn second_ledger(first: Str, second: Str) -> Text {
+  var game = game_after(["I wish {first}"])
+  expect game.granted.size == 1
   before = game.village
-  _ = game.wish(grammar.read_wish("I wish {second}", before)) else return "refused"
+  _ = try_to_grant(edit game, "I wish {second}") else return "refused"
   deeds.ledger(before, game.village).join("; ")
 }
 
 test "death isn't a way to be human again, or not gone" {
-  expect undoing("Wren loved me", "Wren were human")
+  expect second_ledger("Wren loved me", "Wren were human")
     == "you: coins 12 -> 2; Bram: fondness 7 -> 0; Wren: resident, fondness 10 -> 9"
-  expect undoing("I were the richest", "Crane were not gone") == "Crane: spaniel, fondness 0 -> 10"
+  expect second_ledger("I were the richest", "Crane were not gone")
+    == "Crane: spaniel, fondness 0 -> 10"
 }
 
 test "the less common wishes" {
-  expect undoing("I were the richest", "Crane were mayor").ends_with("mayor: nobody -> Crane")
-  expect undoing("I were married", "I were single") == "refused"
-  expect undoing("I were married and nobody dies", "I were not married to Crane")
+  expect second_ledger("I were the richest", "Crane were mayor").ends_with("mayor: nobody -> Crane")
+  expect second_ledger("I were married", "I were single") == "refused"
+  expect second_ledger("I were married and nobody dies", "I were not married to Crane")
     == "Crane: fondness 1 -> 0; Dora: fondness 4 -> 3; your spouse: Crane -> Dora"
-  expect undoing("nobody leaves or likes me less", "Crane were not mayor")
+  expect second_ledger("nobody leaves or likes me less", "Crane were not mayor")
     == "Crane: spaniel, fondness 2 -> 10; mayor: Crane -> nobody"
-  expect undoing("nobody turns into a dog", "someone loved me")
+  expect second_ledger("nobody turns into a dog", "someone loved me")
     == "you: coins 12 -> 2; Bram: fondness 7 -> 9"
-  expect undoing("Wren owned the hut and my cottage", "my house had more rooms")
+  expect second_ledger("Wren owned the hut and my cottage", "my house had more rooms")
     == "Bram: fondness 7 -> 3; the forge: owner Bram -> you"
 }

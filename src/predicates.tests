@@ -1,13 +1,13 @@
 import ./clauses
+import ./helpers { start }
 
-const start = Village.new()
 const me = People { who: :just(:you), denied: false }
 const nobody = People { who: :everyone, denied: true }
 
-fn tokens(words: Str) -> List<Token> { clauses.clauses_of("I wish {words}")[0].tokens }
+fn clause_tokens(words: Str) -> List<Token> { clauses.clauses_of("I wish {words}")[0].tokens }
 
 fn said(people: People, words: Str) -> List<Condition>? {
-  about_people(people, tokens(words), start)
+  about_people(people, clause_tokens(words), start)
 }
 
 test said {
@@ -37,9 +37,9 @@ test "words that don't add up say nothing" {
 
 test "a building can be held to its size" {
   mill = Buildings { places: :one(:named(:mill)), denied: true }
-  expect about_buildings(mill, tokens("shrinks"), start)
+  expect about_buildings(mill, clause_tokens("shrinks"), start)
     == [:measures(mill.places, :at_least, :before(0))]
-  expect about_buildings(mill, tokens("is touched"), start)
+  expect about_buildings(mill, clause_tokens("is touched"), start)
     == [:measures(mill.places, :exactly, :before(0))]
 }
 
@@ -54,6 +54,6 @@ test "a gain or a loss is of at least that much" {
   )
 
   expect said(me, "{words} coins") == [:compares(me.who, :coins, relation, :before(offset))]
-  expect about_buildings(mill, tokens("{words} rooms"), start)
+  expect about_buildings(mill, clause_tokens("{words} rooms"), start)
     == [:measures(mill.places, relation, :before(offset))]
 }

@@ -1,14 +1,13 @@
 // The lemmas are about conditions. These tests show that a player's words become those conditions.
-import ./grammar
+import ./helpers { game_after, read }
 import ./wishes { Places }
 
 const mill: Places = :one(:named(:mill))
 
-fn read(words: Str) -> List<Condition> {
-  grammar.read_wish("I wish I were mayor {words}", Village.new())[1..]
-}
+// The conditions that these words add to a wish.
+fn added_by(words: Str) -> List<Condition> { read("I wish I were mayor {words}")[1..] }
 
-test read {
+test added_by {
   "and Wren doesn't get poorer"         => [:never_goes(:just(:wren), :coins, :down)]
   "without getting older"               => [:never_goes(:just(:you), :age, :up)]
   "and nobody else goes into debt"      => [:never_goes(:others, :debt, :up)]
@@ -29,23 +28,19 @@ test read {
   "and my house doesn't shrink"         => [:measures(:one(:home(:you)), :at_least, :before(0))]
 }
 
-// Grants each wish in turn.
-fn after(wishes: [Text]) -> Game {
-  var game = Game.new()
-  for words in wishes {
-    _ = game.wish(grammar.read_wish("I wish {words}", game.village)) else panic("it can be granted")
-  }
-
-  game
-}
-
 test "a ban on shrinking guards a house that came after it" {
-  game = after(["Wren's house doesn't shrink", "Wren owned the inn", "the inn had at most 2 rooms"])
+  game = game_after([
+    "I wish Wren's house doesn't shrink",
+    "I wish Wren owned the inn",
+    "I wish the inn had at most 2 rooms",
+  ])
+
+  expect game.granted.size == 3
   expect game.village.rooms(:inn) == 2 and game.village.home(:wren) == :manor
 }
 
 test "harm is all that's done to a body" {
-  expect read("and nobody is harmed")
+  expect added_by("and nobody is harmed")
     == [Quality.health, :strength, :wits, :looks].map(
       each => Condition.never_goes(:everyone, each, :down)
     ) + [:never_goes(:everyone, :age, :up), :spared(:everyone, :spaniel), :spared(:everyone, :dead)]

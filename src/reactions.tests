@@ -1,29 +1,24 @@
 import ./changes { Change }
-
-const start = Village.new()
-
-fn after(village: Village, change: Change) -> Village {
-  change.applied_to(village) else panic("it's possible")
-}
+import ./helpers { start, village_after }
 
 test "the victim speaks, and so does one onlooker" {
-  expect reactions(start, after(start, :shrink([0, 5, 0, 0, 0, 0])), 1) == [
+  expect reactions(start, village_after([:shrink([0, 5, 0, 0, 0, 0])]), 1) == [
     `"I had stairs," says Agnes, from very near her own ceiling. "I remember stairs."`,
     "Crane looks into whether any of this can be taxed.",
   ]
 }
 
 test "an onlooker remarks on who has gone" {
-  expect reactions(start, after(start, :remove(:crane, :transform)), 0)[1]
+  expect reactions(start, village_after([:remove(:crane, :transform)]), 0)[1]
     .contains("That dog has Crane's eyes")
 }
 
 test "a spaniel and the dead don't talk" {
-  spaniel = after(start, :remove(:agnes, :transform))
-  dead = after(start, :remove(:agnes, :kill))
-  expect reactions(spaniel, after(spaniel, :seize(:you, :mill)), 0)[0]
+  spaniel = village_after([:remove(:agnes, :transform)])
+  dead = village_after([:remove(:agnes, :kill)])
+  expect reactions(spaniel, village_after([:seize(:you, :mill)], spaniel), 0)[0]
     .ends_with("brings you a stick.")
-  expect reactions(dead, after(dead, :seize(:you, :mill)), 0)[0]
+  expect reactions(dead, village_after([:seize(:you, :mill)], dead), 0)[0]
     == "Agnes, being dead, raises no objection."
 }
 
@@ -33,7 +28,7 @@ test "every line names its own speaker" (neighbor: Neighbor, news: News) {
 
 test "every grant gets a reaction, even in an empty village" {
   var empty = start
-  for person in start.neighbors() { empty = after(empty, :remove(person, :exile)) }
+  for person in start.neighbors() { empty = village_after([:remove(person, :exile)], empty) }
   expect reactions(empty, empty, 3) == ["There's nobody in the village to remark on it."]
   expect reactions(start, start, 3) == ["Dora doesn't notice a thing."]
 }

@@ -1,11 +1,8 @@
-import ./grammar
-import ./village { Village }
+import ./helpers { read_back }
 
-fn heard(wish: Str) -> Text {
-  terms(grammar.read_wish("I wish {wish}", Village.new())).join("; ")
-}
+fn read_back_as_line(wish: Str) -> Text { read_back(wish).join("; ") }
 
-test heard {
+test read_back_as_line {
   "I were the richest"                        => "you have more coins than anyone else in the village"
   "I were rich"                               => "you have at least 200 coins"
   "I were 5 years younger"                    => "you are at least 5 years younger than before"
@@ -23,7 +20,7 @@ test heard {
 // every proof would still hold.
 
 // Amounts
-test heard {
+test read_back_as_line {
   "I gained 5 coins"                  => "you have at least 5 coins more than before"
   "Crane lost 5 coins"                => "Crane has at least 5 coins less than before"
   "I gained strength"                 => "you have more strength than before"
@@ -58,7 +55,7 @@ test heard {
 }
 
 // Feelings
-test heard {
+test read_back_as_line {
   "I were loved"           => "somebody loves you"
   "I weren't loved"        => "each neighbor in the village doesn't love you (fondness less than 9)"
   "someone loved me"       => "somebody loves you"
@@ -78,7 +75,7 @@ test heard {
 }
 
 // Fates
-test heard {
+test read_back_as_line {
   "Crane got killed"    => "Crane is dead"
   "Crane weren't dead"  => "Crane is not dead"
   "Crane were gone"     => "Crane is gone from the village"
@@ -92,7 +89,7 @@ test heard {
 }
 
 // Office and marriage
-test heard {
+test read_back_as_line {
   "Bram became mayor"          => "Bram is mayor"
   "Crane weren't mayor"        => "Crane is not mayor"
   "I were single"              => "you are not married"
@@ -106,7 +103,7 @@ test heard {
 }
 
 // Buildings
-test heard {
+test read_back_as_line {
   "Wren had the mill"                      => "Wren owns the mill"
   "I don't lose my cottage"                => "you own the cottage"
   "the mill were mine"                     => "you own the mill"
@@ -135,7 +132,7 @@ test heard {
 }
 
 test "a form that he only knows the other way round, or of someone else, is refused" {
-  expect heard(
+  expect read_back(
     each(
       "the mill weren't mine",
       "the mill didn't belong to Agnes",
@@ -153,8 +150,8 @@ test "a form that he only knows the other way round, or of someone else, is refu
 
 test "a gain is never taken for a total" {
   (subject, unit) = each(("I", "coins"), ("Bram", "strength"), ("the mill", "rooms"))
-  expect heard("{subject} gained at least 3 {unit}") == heard("{subject} gained 3 {unit}")
-  expect heard("{subject} got more than 3 {unit}") == heard("{subject} gained 4 {unit}")
+  expect read_back("{subject} gained at least 3 {unit}") == read_back("{subject} gained 3 {unit}")
+  expect read_back("{subject} got more than 3 {unit}") == read_back("{subject} gained 4 {unit}")
   for words in [
     "gained exactly 3",
     "got at most 3",
@@ -164,6 +161,6 @@ test "a gain is never taken for a total" {
     "didn't get at least 3",
     "gained more than a trillion",
   ] {
-    expect heard("{subject} {words} {unit}") fails :unclear(_)
+    expect read_back("{subject} {words} {unit}") fails :unclear(_)
   }
 }

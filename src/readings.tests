@@ -2,23 +2,11 @@
 // granted with every proof intact. Each test crosses a whole kind of wording with what it means.
 import ./changes { Change, Removal }
 import ./english { listed, whose }
-import ./grammar
+import ./helpers {
+  all_or_none, apart, is_true_already, meaning_of, read, start, village_after, with_crane_removed,
+}
 import ./village { Building, Person, Village }
 import ./vocabulary { phrases }
-import ./wishes { Condition }
-
-const start = Village.new()
-
-// What he takes the line to mean, or none if he refuses it.
-fn heard(line: Str, village: Village = start) -> Set<Condition>? {
-  conditions = grammar.read_wish(line, village) catch _ { return none }
-  Set.of(conditions)
-}
-
-// What these mean when each is wished by itself.
-fn apart(wishes: [Text]) -> Set<Condition> {
-  Set.of(wishes.flat_map(wish => grammar.read_wish("I wish {wish}", start)))
-}
 
 test "a building that I ask for is no part of the sentence that follows" {
   opening = each("I wish for", "I want", "I'd like", "I would like")
@@ -30,7 +18,7 @@ test "a building that I ask for is no part of the sentence that follows" {
     "the forge were destroyed",
     "Wren's house had 3 rooms",
   ] {
-    expect heard("{opening} the manor {joiner} {next}") == apart(["I owned the manor", next])
+    expect meaning_of("{opening} the manor {joiner} {next}") == apart(["I owned the manor", next])
   }
 }
 
@@ -38,18 +26,18 @@ test "a name that's followed by words of its own is in no list" {
   joiner = each("and", ",", "but")
   for words in ["too", "also", "was", "were too", "did too", "could be"] {
     for next in ["Crane were dead", "Bram hated me", "Dora didn't leave"] {
-      expect heard("I wish I were rich and Wren {words} {joiner} {next}") is none
+      expect meaning_of("I wish I were rich and Wren {words} {joiner} {next}") is none
     }
   }
 
   for words in ["was", "were too", "did too", "could be"] {
-    expect heard("I wish I were richer than Agnes {joiner} Wren {words}") is none
+    expect meaning_of("I wish I were richer than Agnes {joiner} Wren {words}") is none
   }
 }
 
 test "names that are only joined share a clause" {
   both = apart(["the mill were bigger", "the inn were bigger"])
-  expect heard(
+  expect meaning_of(
     each(
       "I wish the mill and the inn were bigger",
       "I wish the mill, and also the inn were bigger",
@@ -73,7 +61,7 @@ test "but, while, with and their like end a without" {
       "nobody leaving",
       "the mill growing",
     ] {
-      expect heard("I wish I were rich without {denial} {joiner} {next}")
+      expect meaning_of("I wish I were rich without {denial} {joiner} {next}")
         == apart(["I were rich", banned, next])
     }
   }
@@ -82,15 +70,15 @@ test "but, while, with and their like end a without" {
 test "a whole sentence ends a without, whatever words it has" {
   subject = each("I am", "I'm", "I were getting", "Crane is", "Crane keeps", "the mill was")
   for phrase, token in phrases {
-    if token is :joiner(_) or heard("I wish {subject} {phrase}") is none { continue }
-    expect heard("I wish I were rich without stealing and {subject} {phrase}")
+    if token is :joiner(_) or meaning_of("I wish {subject} {phrase}") is none { continue }
+    expect meaning_of("I wish I were rich without stealing and {subject} {phrase}")
       == apart(["I were rich without stealing", "{subject} {phrase}"])
   }
 }
 
 test "a without goes on over a verb that a gerund governs" {
   next = each("having to be old", "losing my own looks", "anyone being made to get poorer")
-  expect heard("I wish I were rich without stealing and {next}")
+  expect meaning_of("I wish I were rich without stealing and {next}")
     == apart(["I were rich without stealing", "I were rich without {next}"])
 }
 
@@ -98,8 +86,9 @@ test "whoever a deed is done to isn't the subject of what follows" {
   victim = each("Crane", "my neighbors", "nobody")
   (next, meant) = each(("be rich", "I were rich"), ("own the mill", "I owned the mill"))
   for deed, token in phrases {
-    if token is :joiner(_) or heard("I wish to {deed} {victim}") is none { continue }
-    expect heard("I wish to {deed} {victim} and {next}") == apart(["to {deed} {victim}", meant])
+    if token is :joiner(_) or meaning_of("I wish to {deed} {victim}") is none { continue }
+    expect meaning_of("I wish to {deed} {victim} and {next}")
+      == apart(["to {deed} {victim}", meant])
   }
 }
 
@@ -115,12 +104,12 @@ test "what I go on to ask for is for me, whoever came before" {
 
   joiner = each("and", ",")
   for next in ["for the manor", "for 100 coins", "to be young", "not to be old", "a big house"] {
-    expect heard("I wish {first} {joiner} {next}") == apart([first, next])
+    expect meaning_of("I wish {first} {joiner} {next}") == apart([first, next])
   }
 }
 
 test "a neighbor stays the subject of a clause that goes on from hers" {
-  expect heard(
+  expect meaning_of(
     each(
       "I wish Wren owned the mill and had 100 coins",
       "I wish Wren had the mill and 100 coins",
@@ -129,8 +118,8 @@ test "a neighbor stays the subject of a clause that goes on from hers" {
       "I want Wren to own the mill and to have 100 coins",
     )
   ) == apart(["Wren owned the mill", "Wren had 100 coins"])
-  expect heard("I wish Wren were mayor with gold") == apart(["Wren were mayor and rich"])
-  expect heard("I wish Wren good health and wealth") == apart(["Wren were healthy and rich"])
+  expect meaning_of("I wish Wren were mayor with gold") == apart(["Wren were mayor and rich"])
+  expect meaning_of("I wish Wren good health and wealth") == apart(["Wren were healthy and rich"])
 }
 
 test "nobody is the object of dying or leaving" {
@@ -138,12 +127,8 @@ test "nobody is the object of dying or leaving" {
     if token is not :event(:dead | :exiled) { continue }
     takes_object =
       ["kill", "murder", "death", "exil", "banish"].any(stem => phrase.starts_with(stem))
-    expect (heard("I wish to {phrase} Wren") is not none) == takes_object
+    expect (meaning_of("I wish to {phrase} Wren") is not none) == takes_object
   }
-}
-
-fn with_crane_removed(removal: Removal) -> Village {
-  Change.remove(:crane, removal).applied_to(start) else panic("it's possible")
 }
 
 test "no wish that puts Crane in the village is true once he's gone" {
@@ -151,7 +136,7 @@ test "no wish that puts Crane in the village is true once he's gone" {
   gone = with_crane_removed(each(Removal.all))
   for words in ["", "still", "alive", "human", "rich", "old and", "old, still", "staying alive"] {
     for ending in ["", ".", " and Dora were wise", ", but I were alive"] {
-      conditions = grammar.read_wish("I wish Crane were {words} {place}{ending}", start)
+      conditions = read("I wish Crane were {words} {place}{ending}")
       expect conditions.all(condition => condition.holds(start, start))
       expect not conditions.all(condition => condition.holds(start, gone))
     }
@@ -169,10 +154,10 @@ test "in the village adds nothing where it only says among whom" {
     "Crane were back",
     "Crane stays",
   ] {
-    expect heard("I wish {wish} in the village") == apart([wish])
+    expect meaning_of("I wish {wish} in the village") == apart([wish])
   }
 
-  expect heard("I wish someone in the village loved me") is none
+  expect meaning_of("I wish someone in the village loved me") is none
 }
 
 test "no to a deed that names no victim protects all that a without does" {
@@ -182,7 +167,7 @@ test "no to a deed that names no victim protects all that a without does" {
       or deed is "death" | "deaths" | "murder" | "exile" | "harm" | "dogs" | "spaniels"
     if not is_noun or token is not :event(_) | :harm | :size(_, _) | :ruined { continue }
     for no in ["with no", "and no", ", no"] {
-      expect heard("I wish {wish} {no} {deed}") == apart(["{wish} without {deed}"])
+      expect meaning_of("I wish {wish} {no} {deed}") == apart(["{wish} without {deed}"])
     }
   }
 }
@@ -199,7 +184,7 @@ test "what I'm not to do protects everyone, and what's not to befall me protects
     ("without killing me", "I don't die"),
     ("without Wren's murder", "Wren doesn't die"),
   ] {
-    expect heard("I wish I were rich {words}") == apart(["I were rich", meant])
+    expect meaning_of("I wish I were rich {words}") == apart(["I were rich", meant])
   }
 }
 
@@ -211,8 +196,8 @@ test "a building that mustn't be altered is never just mine" {
       "without X house {deed}",
       "but don't {deed} X house",
     ] {
-      expect heard("I wish I were rich {words.replace("X", "a")}") is none
-      conditions = grammar.read_wish("I wish I were rich {words.replace("X", "any")}", start)
+      expect meaning_of("I wish I were rich {words.replace("X", "a")}") is none
+      conditions = read("I wish I were rich {words.replace("X", "any")}")
       expect conditions is [_, :measures(:every_building, _, _)]
     }
   }
@@ -223,9 +208,9 @@ test "else and we are read only where they can't mean a neighbor who came before
     if token is not :who(_) | :none_of(_) | :any_of(_) { continue }
     joiner = if token is :any_of(_) { "without" } else { "and" }
     depends = group.ends_with(" else") or group == "we"
-    expect heard("I wish I were wise {joiner} {group} getting poorer") is not none
+    expect meaning_of("I wish I were wise {joiner} {group} getting poorer") is not none
     for first in ["Wren were wise", "Wren and I were wise", "to banish Crane"] {
-      expect (heard("I wish {first} {joiner} {group} getting poorer") is none) == depends
+      expect (meaning_of("I wish {first} {joiner} {group} getting poorer") is none) == depends
     }
   }
 }
@@ -233,7 +218,7 @@ test "else and we are read only where they can't mean a neighbor who came before
 test "his, her and their are never skipped" {
   pronoun = each("his", "her", "their")
   for phrase, _ in phrases {
-    expect heard("I wish Wren loved me and make {pronoun} the {phrase}") is none
+    expect meaning_of("I wish Wren loved me and make {pronoun} the {phrase}") is none
   }
 }
 
@@ -241,20 +226,15 @@ test "he is never a woman, and she is never a man" {
   (name, is_man) =
     each(("Agnes", false), ("Bram", true), ("Crane", true), ("Dora", false), ("Wren", false))
   for pronoun in ["he", "him", "she"] {
-    expect heard("I wish {name} were poor and {pronoun} gone")
+    expect meaning_of("I wish {name} were poor and {pronoun} gone")
       == if is_man == (pronoun != "she") { apart(["{name} were poor and gone"]) } else { none }
   }
-}
-
-// Whether the line would be true if he did nothing.
-fn is_true_already(line: Str, village: Village = start) -> Bool? {
-  (try heard(line, village)).all(condition => condition.holds(village, village))
 }
 
 test "to keep something is never to have it change" {
   keeper = each("I keep my", "Bram keeps his", "the mill keeps its", "all houses keep their")
   for phrase, _ in phrases {
-    conditions = heard("I wish {keeper} {phrase}") else continue
+    conditions = meaning_of("I wish {keeper} {phrase}") else continue
     for condition in conditions {
       if condition is :compares(_, _, _, :before(_)) | :measures(_, _, :before(_)) {
         expect condition.holds(start, start)
@@ -264,8 +244,8 @@ test "to keep something is never to have it change" {
 }
 
 test "a size is kept both ways" {
-  expect heard("I wish the mill keeps its size") == apart(["the mill doesn't change"])
-  expect heard("I wish all houses kept their size") == apart(["no building changes"])
+  expect meaning_of("I wish the mill keeps its size") == apart(["the mill doesn't change"])
+  expect meaning_of("I wish all houses kept their size") == apart(["no building changes"])
 }
 
 test "a wish that something isn't lost, or doesn't befall anyone, is met by doing nothing" {
@@ -281,7 +261,7 @@ test "a wish that something isn't lost, or doesn't befall anyone, is met by doin
     }
   }
 
-  expect heard("I wish I owned the mill and never lost it") == apart(["I owned the mill"])
+  expect meaning_of("I wish I owned the mill and never lost it") == apart(["I owned the mill"])
 }
 
 test "a wish against the fate that Crane has met is never true already" {
@@ -314,11 +294,11 @@ test "what's true isn't also so no more" {
 
 test "no wish for a neighbor's feelings is true of their corpse" {
   person = each(start.neighbors())
-  buried = Change.remove(person, :kill).applied_to(start) else panic("it's possible")
+  buried = village_after([:remove(person, :kill)])
   for phrase, token in phrases {
     if token is not :feels(_) | :friend | :adjective(:fondness, _, _) { continue }
     for ending in ["", "me", "me more", "me less"] {
-      conditions = heard("I wish {person.title} {phrase} {ending}") else continue
+      conditions = meaning_of("I wish {person.title} {phrase} {ending}") else continue
       expect not conditions.all(condition => condition.holds(start, buried))
     }
   }
@@ -327,20 +307,21 @@ test "no wish for a neighbor's feelings is true of their corpse" {
 test "a number is read whole, or refused" (thousands: u8, units: u8) {
   count = 1000 * (Int(thousands) + 1) + Int(units)
   for mark in ["", ",", " ", ", ", "."] {
-    conditions = heard("I want {count.with_commas().replace(",", mark)} coins")
+    conditions = meaning_of("I want {count.with_commas().replace(",", mark)} coins")
     expect conditions == if mark is "" | "," { apart(["I had {count} coins"]) } else { none }
   }
 }
 
 test "the and of a number is no joiner" {
   opening = each("I want", "I'd like", "I wish for", "I wish I had")
-  expect heard("{opening} a hundred") is none
+  expect meaning_of("{opening} a hundred") is none
   for word, token in phrases {
     :number(count) = token else continue
-    expect heard("{opening} a hundred and {word} coins") == apart(["I had {100 + count} coins"])
+    expect meaning_of("{opening} a hundred and {word} coins")
+      == apart(["I had {100 + count} coins"])
   }
 
-  expect heard("I want to be a hundred and rich") == apart(["I were 100", "I were rich"])
+  expect meaning_of("I want to be a hundred and rich") == apart(["I were 100", "I were rich"])
 }
 
 test "what's someone's isn't wished on them" {
@@ -348,23 +329,23 @@ test "what's someone's isn't wished on them" {
   for thing, token in phrases {
     if token is not :noun(_) { continue }
     for opening in ["I want", "I wish for", "I wish I had the mill and", "Make me rich without"] {
-      expect heard("{opening} {owner} {thing}") is none
-      expect heard("{opening} {owner} 9 {thing}") is none
+      expect meaning_of("{opening} {owner} {thing}") is none
+      expect meaning_of("{opening} {owner} 9 {thing}") is none
     }
   }
 
-  expect heard("I wish Wren's got money and Bram's wise")
+  expect meaning_of("I wish Wren's got money and Bram's wise")
     == apart(["Wren got money", "Bram were wise"])
 }
 
 test "nobody is made what they're wished to have" {
   beast = each("a dog", "a spaniel", "an animal")
   for words in ["had", "had the mill and", "got 5 coins,", "were rich with", "had wits, gold and"] {
-    expect heard("I wish Wren {words} {beast}") is none
+    expect meaning_of("I wish Wren {words} {beast}") is none
   }
 
   for words in ["were rich and", "had gold and were"] {
-    expect heard("I wish Wren {words} {beast}") == apart(["Wren were rich", "Wren were a dog"])
+    expect meaning_of("I wish Wren {words} {beast}") == apart(["Wren were rich", "Wren were a dog"])
   }
 }
 
@@ -400,7 +381,8 @@ test "a neighbor isn't compared with me as one of a group that leaves me out" {
 }
 
 test "debt isn't wished on me by being listed after somebody else" {
-  expect heard("I wish nobody were poor and debt") == apart(["nobody were poor", "nobody had debt"])
+  expect meaning_of("I wish nobody were poor and debt")
+    == apart(["nobody were poor", "nobody had debt"])
 }
 
 // Each kind of subject, with its word for what's its own.
@@ -420,10 +402,11 @@ test "to lose one's own debt or money is to have none, and any other loss is to 
   for thing, token in phrases {
     :noun(quality) = token else continue
     less = apart(["{owner} had less {thing}"])
-    expect heard("I wish {owner} {verb} {thing}") == less
-    expect heard("I wish {owner} {verb} {own} {thing}")
+    expect meaning_of("I wish {owner} {verb} {thing}") == less
+    expect meaning_of("I wish {owner} {verb} {own} {thing}")
       == if quality is :coins | :debt { apart(["{owner} had no {thing}"]) } else { less }
-    expect heard("I wish {owner} {verb} {own} 5 {thing}") == apart(["{owner} had 5 fewer {thing}"])
+    expect meaning_of("I wish {owner} {verb} {own} 5 {thing}")
+      == apart(["{owner} had 5 fewer {thing}"])
   }
 }
 
@@ -432,15 +415,10 @@ test "not to lose what's one's own is to keep all of it" {
   for thing, token in phrases {
     if token is not :noun(_) { continue }
     for denial in ["{owner} didn't lose", "{owner} never lost", "without {owner} losing"] {
-      expect heard("I wish I were wise, {denial} {own} {thing}")
+      expect meaning_of("I wish I were wise, {denial} {own} {thing}")
         == apart(["I were wise", "{owner} kept {own} {thing}"])
     }
   }
-}
-
-// What these mean when each is wished by itself, or none if he refuses any of them.
-fn all_or_none(wishes: [Text]) -> Set<Condition>? {
-  apart(wishes) catch _ { none }
 }
 
 // Each of his words for a quality, a house or a building, and some longer names for them.
@@ -487,7 +465,7 @@ const list_openings: List<(Text, Text, Text)> = [
 test "each thing in a list means what it would if it came first" {
   (opening, first, joiner) = each(list_openings)
   so_far = "{opening} {first.replace(",", " or")}"
-  expect heard("I wish {so_far}") is not none
+  expect meaning_of("I wish {so_far}") is not none
   for owner in ["", "my", "his", "her", "their", "the", "his own"] {
     for thing in things {
       // A denial gives these a meaning of their own, and "no house" is a subject.
@@ -497,7 +475,7 @@ test "each thing in a list means what it would if it came first" {
       }
 
       line = "I wish {opening} {first} {joiner} {owner} {thing}"
-      expect (line, heard(line)) == (line, all_or_none([so_far, "{opening} {owner} {thing}"]))
+      expect (line, meaning_of(line)) == (line, all_or_none([so_far, "{opening} {owner} {thing}"]))
     }
   }
 }
@@ -538,11 +516,12 @@ test "a plain debt in a denied list is none, and the list goes on past it" {
     ("I were rich without anyone losing", "and", "I"),
     ("I were rich without stealing", "or", "I"),
   ] {
-    expect heard("I wish {opening} looks {joiner} {debt} or health")
+    expect meaning_of("I wish {opening} looks {joiner} {debt} or health")
       == apart(["{opening} looks", "{debtor} had no debt", "{opening} health"])
   }
 
-  expect heard("I wish Bram lost looks and {debt}") == apart(["Bram lost looks", "Bram lost debt"])
+  expect meaning_of("I wish Bram lost looks and {debt}")
+    == apart(["Bram lost looks", "Bram lost debt"])
 }
 
 test "a denied list of things that doesn't end in or is refused" {
@@ -550,7 +529,7 @@ test "a denied list of things that doesn't end in or is refused" {
   for thing in things {
     if thing.contains("debt") { continue }
     for list in ["looks and", "looks,", "looks, wits and", "looks or wits and", "looks or wits,"] {
-      expect heard("I wish {opening} {list} {thing}") is none
+      expect meaning_of("I wish {opening} {list} {thing}") is none
     }
   }
 }
@@ -574,18 +553,18 @@ test "a list ends at a subject, a verb, or a no, more or less of its own" {
     "I want money",
     "with money",
   ] {
-    expect heard("I wish {first} and {next}") == apart([first, next])
-    expect heard("I wish {first} and {next} and 20 coins")
+    expect meaning_of("I wish {first} and {next}") == apart([first, next])
+    expect meaning_of("I wish {first} and {next} and 20 coins")
       == all_or_none([first, "{next} and 20 coins"])
   }
 }
 
 test "a list goes on past a description" {
-  expect heard("I wish I keep my looks, a bigger house and my money")
+  expect meaning_of("I wish I keep my looks, a bigger house and my money")
     == apart(["I keep my looks", "for a bigger house", "I keep my money"])
-  expect heard("I wish nobody loses money or age or health")
+  expect meaning_of("I wish nobody loses money or age or health")
     == apart(["nobody loses money", "nobody ages", "nobody loses health"])
-  expect heard("I wish I keep my looks and age") is none
+  expect meaning_of("I wish I keep my looks and age") is none
 }
 
 test "a building that plainly ends a list is no part of the next subject" {
@@ -594,7 +573,7 @@ test "a building that plainly ends a list is no part of the next subject" {
     ("I gained money and the manor", "the mill doesn't shrink"),
     ("Crane doesn't lose his looks or the manor", "the mill were bigger"),
   ] {
-    expect heard("I wish {list} and {next}") == apart([list, next])
+    expect meaning_of("I wish {list} and {next}") == apart([list, next])
   }
 }
 
@@ -614,7 +593,7 @@ test "more and its like are said of each bare quality in a list" {
       if token is not :noun(_) or token is :noun(:debt) { continue }
       listed: List<Text> = ["money", quality] + if joiner.contains("wits") { ["wits"] } else { [] }
       line = "I wish {opening} {amount} money {joiner} {quality}"
-      expect (line, heard(line))
+      expect (line, meaning_of(line))
         == (line, all_or_none(listed.map(name => "{opening} {amount} {name}")))
     }
   }
@@ -625,22 +604,23 @@ test "more goes on to nothing but the bare name of a quality" {
   for next in [
     "the mill", "100 coins", "good health", "my health", "a fortune", "no debt", "wise",
   ] {
-    expect heard("I wish {first} and {next} and looks") == apart([first, "for {next}", "for looks"])
+    expect meaning_of("I wish {first} and {next} and looks")
+      == apart([first, "for {next}", "for looks"])
   }
 }
 
 test "more goes on without its number, and not from an adjective or a comparison" {
-  expect heard("I wish I had 5 fewer coins and health")
+  expect meaning_of("I wish I had 5 fewer coins and health")
     == apart(["I had 5 fewer coins", "I had less health"])
   for first in ["I were more beautiful", "I were richer", "I had more money than Crane"] {
-    expect heard("I wish {first} and health") == apart([first, "I had health"])
+    expect meaning_of("I wish {first} and health") == apart([first, "I had health"])
   }
 }
 
 test "a debt that's listed after less is none only in a denial" {
-  expect heard("I wish Bram had less money and debt")
+  expect meaning_of("I wish Bram had less money and debt")
     == apart(["Bram had less money", "Bram had less debt"])
-  expect heard("I wish Bram had no less money or debt")
+  expect meaning_of("I wish Bram had no less money or debt")
     == apart(["Bram had no less money", "Bram had no debt"])
 }
 
@@ -669,7 +649,7 @@ test "his and her have to fit one named neighbor, and a group takes either" {
     theirs = apart([wish.replace("X", "their")])
     for word in ["his", "her"] {
       line = "I wish {wish.replace("X", word)}"
-      expect (line, heard(line)) == (line, if fitting.contains(word) { theirs } else { none })
+      expect (line, meaning_of(line)) == (line, if fitting.contains(word) { theirs } else { none })
     }
   }
 }
@@ -684,8 +664,8 @@ test "his and her have to fit a neighbor who was named in an earlier clause" {
     "I married Wren and she kept X looks",
   )
 
-  expect heard("I wish {wish.replace("X", "her")}") == apart([wish.replace("X", "their")])
-  expect heard("I wish {wish.replace("X", "his")}") is none
+  expect meaning_of("I wish {wish.replace("X", "her")}") == apart([wish.replace("X", "their")])
+  expect meaning_of("I wish {wish.replace("X", "his")}") is none
 }
 
 test "commas that lead up to an or carry a without as far as ors would" {
@@ -700,23 +680,23 @@ test "commas that lead up to an or carry a without as far as ors would" {
     for (ending, ors) in [("or", "or"), (", nor", "or"), (", borrowing or", "or borrowing or")] {
       line = "I wish {opening}, {phrase} {ending} {last}"
       with_ors = "I wish {opening} or {phrase} {ors} {last}"
-      expect (line, heard(line)) == (line, heard(with_ors))
+      expect (line, meaning_of(line)) == (line, meaning_of(with_ors))
     }
   }
 
-  expect heard("I wish I were rich without being old, weak or ugly")
+  expect meaning_of("I wish I were rich without being old, weak or ugly")
     == apart(["I were rich", "I weren't old", "I weren't weak", "I weren't ugly"])
 }
 
 test "the or of a later denial doesn't carry a without" {
   later = each("nobody dies or leaves", "not weak or ugly", "no debt or loans")
-  expect heard("I wish I were rich without stealing, young, {later}") is none
-  expect heard("I wish I were rich without stealing, {later}")
+  expect meaning_of("I wish I were rich without stealing, young, {later}") is none
+  expect meaning_of("I wish I were rich without stealing, {later}")
     == apart(["I were rich without stealing", later])
 }
 
 test "in a without that names nobody, a thing with no owner goes with the one before it" {
-  expect heard("I wish Wren were rich without losing her looks, wits, my health or strength")
+  expect meaning_of("I wish Wren were rich without losing her looks, wits, my health or strength")
     == apart([
       "Wren were rich",
       "Wren keeps her looks",
@@ -728,16 +708,15 @@ test "in a without that names nobody, a thing with no owner goes with the one be
 
 test "a longer name for what I'm not to lose is refused, and not wished away" {
   thing = each("my wife", "my good health", "lots of money", "my big house", "2 strength")
-  expect grammar.read_wish(
-    "I wish I were rich without losing my looks or {thing}",
-    start,
-  ) fails :unclear("losing {thing}")
+  expect read("I wish I were rich without losing my looks or {thing}") fails :unclear(
+    "losing {thing}"
+  )
 }
 
 // A wish about several names, which stand for its X, has to mean what it does of each by itself.
 fn expect_shared(wish: Str, names: [Text]) {
   line = "I wish {wish.replace("X", listed(names))}"
-  expect (line, heard(line)) == (line, all_or_none(names.map(name => wish.replace("X", name))))
+  expect (line, meaning_of(line)) == (line, all_or_none(names.map(name => wish.replace("X", name))))
 }
 
 test "people who are one subject share each clause that goes on about it" {
@@ -768,7 +747,7 @@ test "people who are one subject share each clause that goes on about it" {
     "Dora were rich without X leaving, but wise",
     "Dora were rich without X leaving and without borrowing",
   ] {
-    expect heard("I wish {wish.replace("X", "Wren")}") is not none
+    expect meaning_of("I wish {wish.replace("X", "Wren")}") is not none
     expect_shared(wish, names)
   }
 }
@@ -783,7 +762,7 @@ test "buildings that are one subject share each clause that goes on about it" {
     "I keep my looks and X were bigger and had 9 rooms",
   )
 
-  expect heard("I wish {wish.replace("X", "the inn")}") is not none
+  expect meaning_of("I wish {wish.replace("X", "the inn")}") is not none
   expect_shared(wish, [each("the mill", "Crane's house"), "the inn"])
 }
 
@@ -798,8 +777,9 @@ test "any phrase that follows two names is said of both, or refused" {
 }
 
 test "two names are still a group for a later his or her" {
-  expect heard("I wish Bram and Wren were rich {each("and kept his", "without losing her")} looks")
-    == apart(["Bram and Wren were rich", "Bram kept his looks", "Wren kept her looks"])
+  expect meaning_of(
+    "I wish Bram and Wren were rich {each("and kept his", "without losing her")} looks"
+  ) == apart(["Bram and Wren were rich", "Bram kept his looks", "Wren kept her looks"])
 }
 
 test "a name that went with the clause before it shares nothing of the next" {
@@ -808,7 +788,7 @@ test "a name that went with the clause before it shares nothing of the next" {
     ("Dora were richer than Crane and Bram", "Wren were wise and strong"),
     ("Bram were as rich as Crane and Bram", "Wren were wise and strong"),
   ] {
-    expect heard("I wish {first} and {next}") == apart([first, next])
+    expect meaning_of("I wish {first} and {next}") == apart([first, next])
   }
 }
 
@@ -850,7 +830,7 @@ test "a without reaches every name that shares a description, however they're li
     words = list.replace("A", names[0]).replace("B", names[1]).replace("C", names[2])
     named = names.first_items(if list.contains("C") { 3 } else { 2 })
     line = "I wish {wish.replace("X", words)}"
-    expect (line, heard(line)) == (line, apart(named.map(name => wish.replace("X", name))))
+    expect (line, meaning_of(line)) == (line, apart(named.map(name => wish.replace("X", name))))
   }
 }
 
@@ -868,11 +848,11 @@ test "any phrase that follows names in a without is denied of each, or refused" 
 }
 
 test "a without reaches every name that follows one description" {
-  expect heard("I wish I were rich without harm to Bram {each("and", "and to", ",")} Wren")
+  expect meaning_of("I wish I were rich without harm to Bram {each("and", "and to", ",")} Wren")
     == apart(["I were rich", "Bram isn't harmed", "Wren isn't harmed"])
-  expect heard("I wish I were rich without exile for Bram and for Wren")
+  expect meaning_of("I wish I were rich without exile for Bram and for Wren")
     == apart(["I were rich", "Bram doesn't leave", "Wren doesn't leave"])
-  expect heard("I wish I were rich without a smaller mill and inn")
+  expect meaning_of("I wish I were rich without a smaller mill and inn")
     == apart(["I were rich", "the mill doesn't shrink", "the inn doesn't shrink"])
 }
 
@@ -884,8 +864,8 @@ test "a without doesn't reach names that have a verb of their own" {
   )
 
   for next in ["Wren were rich", "Bram and Wren were rich", "the mill were bigger"] {
-    expect heard("I wish {first} and {next}") == apart([first, next])
-    expect heard("I wish {first} and {next.replace(" were", "")}") is none
+    expect meaning_of("I wish {first} and {next}") == apart([first, next])
+    expect meaning_of("I wish {first} and {next.replace(" were", "")}") is none
   }
 }
 
@@ -913,7 +893,7 @@ test "a name and a description that follow a denial are denied, refused or ask f
       // To deny "me hating" takes a change, as it does after an "or".
       line = "I wish {denial} {name} {phrase}"
       denied = "I wish {denial} or {name.trim_prefix("and")} {phrase}"
-      if is_true_already(line) == false and heard(line) != heard(denied) {
+      if is_true_already(line) == false and meaning_of(line) != meaning_of(denied) {
         wished.push("{name} {phrase}")
       }
     }
@@ -944,7 +924,7 @@ test "a longer description of a name is refused after a denial, whichever comes 
     "the inn mine",
   ] {
     line = "I wish {denial} and {words}"
-    expect grammar.read_wish(line, start) fails :maybe_denied(words.lower_ascii())
+    expect read(line) fails :maybe_denied(words.lower_ascii())
   }
 }
 
@@ -961,7 +941,7 @@ test "a protection needs no verb after a denial, and doesn't end it" {
     "nobody exiled",
     "nothing stolen",
   ] {
-    expect heard("I wish {denial} and {next}") == apart([denial, next])
+    expect meaning_of("I wish {denial} and {next}") == apart([denial, next])
     for last in ["Agnes killed", "poorer", "smaller", "100 coins"] {
       line = "I wish {denial} and {next} and {last}"
       expect (line, is_true_already(line)) != (line, false)
@@ -971,7 +951,7 @@ test "a protection needs no verb after a denial, and doesn't end it" {
 
 test "what would bring Crane back is no protection" {
   line = "I wish I were rich without stealing and Crane {each("back", "human", "in the village")}"
-  expect grammar.read_wish(line, with_crane_removed(:transform)) fails :maybe_denied(_)
+  expect read(line, with_crane_removed(:transform)) fails :maybe_denied(_)
 }
 
 test "a name with a verb of its own ends a denial, and so does a but" {
@@ -992,10 +972,10 @@ test "a name with a verb of its own ends a denial, and so does a but" {
     "destroy the inn",
   ] {
     line = "I wish {denial} and {next} and Agnes poorer"
-    expect (line, heard(line)) == (line, apart([denial, next, "Agnes poorer"]))
+    expect (line, meaning_of(line)) == (line, apart([denial, next, "Agnes poorer"]))
   }
 
-  expect heard("I wish {denial} but Wren killed") == apart([denial, "Wren killed"])
+  expect meaning_of("I wish {denial} but Wren killed") == apart([denial, "Wren killed"])
 }
 
 test "whoever is compared with themselves is compared with what they had before" {
@@ -1035,21 +1015,22 @@ test "a building that's compared with itself is compared with its size before" {
         ("were no smaller than", "doesn't shrink"),
         ("were the same size as", "doesn't change"),
       ] {
-        expect heard("I wish {name} {words} {again}") == apart(["{name} {meant}"])
+        expect meaning_of("I wish {name} {words} {again}") == apart(["{name} {meant}"])
       }
     }
   }
 
-  expect heard("I wish I had a house bigger than mine") == apart(["my house grows"])
+  expect meaning_of("I wish I had a house bigger than mine") == apart(["my house grows"])
 }
 
 test "to be as one is protects, even with no verb after a denial" {
   denial = "I were the richest without stealing"
   for (name, words) in [("Dora", "as rich as she is"), ("the inn", "as big as it is")] {
-    expect heard("I wish {denial} and {name} {words}") == apart([denial, "{name} stays {words}"])
+    expect meaning_of("I wish {denial} and {name} {words}")
+      == apart([denial, "{name} stays {words}"])
   }
 
-  expect heard("I wish {denial} and Dora poorer than she is") is none
+  expect meaning_of("I wish {denial} and Dora poorer than she is") is none
 }
 
 const loans: List<Text> = [
@@ -1097,7 +1078,7 @@ test "a ban on borrowing that names no borrower protects everyone" {
   ] {
     for loan in loans {
       line = "I wish {wish} {before} {joiner} {loan}"
-      expect (line, heard(line)) == (line, apart(["{wish} {before}", "nobody borrows"]))
+      expect (line, meaning_of(line)) == (line, apart(["{wish} {before}", "nobody borrows"]))
     }
   }
 }
@@ -1116,7 +1097,7 @@ test "a ban on borrowing that names a borrower is for them alone" {
   ] {
     for loan in loans.filter(words => words.contains("ing")) {
       line = "I wish Wren were rich {before} {joiner} {loan}"
-      expect (line, heard(line))
+      expect (line, meaning_of(line))
         == (line, apart(["Wren were rich {before}", "{borrower} never borrowed"]))
     }
   }
@@ -1156,8 +1137,8 @@ test "what follows a but is never denied by the nobody before it" {
     if token is :joiner(_) { continue }
     for next in [phrase, "had 9 {phrase}", "banish Agnes and {phrase}"] {
       line = "I wish {first} but {next}"
-      if heard(line) is none { continue }
-      expect (line, heard(line)) == (line, all_or_none([first, next]))
+      if meaning_of(line) is none { continue }
+      expect (line, meaning_of(line)) == (line, all_or_none([first, next]))
     }
   }
 }
@@ -1167,13 +1148,13 @@ test "after nobody, a but and its like need a subject or a without" {
   for joiner, token in phrases {
     if token != :joiner(:but) { continue }
     for next in ["healthy", "staying young", "100 coins", "not ugly", "bigger", "to be wise"] {
-      expect heard("I wish {first}, {joiner} {next}") is none
+      expect meaning_of("I wish {first}, {joiner} {next}") is none
     }
 
     for next in [
       "I were healthy", "Wren and Bram wise", "the mill bigger", "nobody ill", "without stealing",
     ] {
-      expect heard("I wish {first}, {joiner} {next}") == apart([first, next])
+      expect meaning_of("I wish {first}, {joiner} {next}") == apart([first, next])
     }
   }
 }
@@ -1188,18 +1169,20 @@ test "a plain zero of something is none, and any other number is at least that m
         expect (wish, apart([wish.replace("X", zero)])) == (wish, apart([wish.replace("X", "no")]))
       }
 
-      expect heard("I wish {subject} kept {zero} {thing}") == apart(["{subject} had no {thing}"])
-      expect heard("I wish {subject} didn't have {zero} {thing}")
+      expect meaning_of("I wish {subject} kept {zero} {thing}")
+        == apart(["{subject} had no {thing}"])
+      expect meaning_of("I wish {subject} didn't have {zero} {thing}")
         == apart(["{subject} had more than 0 {thing}"])
-      expect heard("I wish {subject} had 1 {thing}") == apart(["{subject} had at least 1 {thing}"])
+      expect meaning_of("I wish {subject} had 1 {thing}")
+        == apart(["{subject} had at least 1 {thing}"])
       expect is_true_already("I wish {subject} had at least {zero} {thing}") == true
     }
   }
 
-  expect heard("I wish I were {zero} years older") == apart(["I were no older"])
-  expect heard("I wish the mill were bigger with {zero} borrowing")
+  expect meaning_of("I wish I were {zero} years older") == apart(["I were no older"])
+  expect meaning_of("I wish the mill were bigger with {zero} borrowing")
     == apart(["the mill were bigger", "nobody borrows"])
-  expect heard("I wish I gained at least {zero} coins") == apart(["I stay as rich as I am"])
+  expect meaning_of("I wish I gained at least {zero} coins") == apart(["I stay as rich as I am"])
 }
 
 test "a plain zero rooms is none" {
@@ -1214,13 +1197,13 @@ test "a plain zero rooms is none" {
     ("gained at least 0 rooms", "doesn't shrink"),
     ("had 1 room", "had at least 1 room"),
   ] {
-    expect heard("I wish {subject} {words}") == apart(["{subject} {meant}"])
+    expect meaning_of("I wish {subject} {words}") == apart(["{subject} {meant}"])
   }
 }
 
 test "a building is someone's only if they own it now, or the wish has asked that they do" {
   (person, building) = (each(Person.all), each(Building.all))
-  swapped = Change.swap_deeds(:you, :manor).applied_to(start) else panic("it's possible")
+  swapped = village_after([:swap_deeds(:you, :manor)])
   (name, named, own): (Text, Text, Text) = if person is :you {
     ("I", "my", "my")
   } else {
@@ -1244,21 +1227,24 @@ test "a building is someone's only if they own it now, or the wish has asked tha
     is_known = person != :you or building is :cottage or wish.starts_with("I ")
     for village in [start, swapped] {
       is_theirs = village.owner(building) == person
-      expect (owned, heard("I wish {owned}", village))
-        == (owned, if is_known and is_theirs { heard("I wish {plain}", village) } else { none })
+      expect (owned, meaning_of("I wish {owned}", village))
+        == (
+          owned,
+          if is_known and is_theirs { meaning_of("I wish {plain}", village) } else { none },
+        )
     }
 
     asking = "{name} owned the {building.name}"
     if is_known {
-      expect heard("I wish {asking} but {owned}") == apart([asking, plain])
+      expect meaning_of("I wish {asking} but {owned}") == apart([asking, plain])
     }
 
-    if start.owner(building) != person { expect heard("I wish {owned} but {asking}") is none }
+    if start.owner(building) != person { expect meaning_of("I wish {owned} but {asking}") is none }
   }
 }
 
 test "to wish for my own mill is to ask for it" {
-  expect heard("I wish I had my own mill") == apart(["I owned the mill"])
+  expect meaning_of("I wish I had my own mill") == apart(["I owned the mill"])
 }
 
 test "mine means the same of a building, wherever it comes among the descriptions" {
@@ -1267,8 +1253,8 @@ test "mine means the same of a building, wherever it comes among the description
     for joiner in ["and", ",", "but", "and were", "and also"] {
       for ending in ["", "and had 9 rooms", "and the hut were bigger", "without stealing"] {
         line = "I wish {subject} were {words} {joiner} mine {ending}"
-        expect (line, heard(line))
-          == (line, heard("I wish {subject} were mine and {words} {ending}"))
+        expect (line, meaning_of(line))
+          == (line, meaning_of("I wish {subject} were mine and {words} {ending}"))
       }
     }
   }

@@ -1,3 +1,4 @@
+import ./helpers { read, read_back }
 import ./village { Person }
 
 // The answer as one line, whatever its layout.
@@ -170,7 +171,7 @@ test "no wish is taken for a command, whatever word it ends with" {
     "q",
   )
   expect command_in(" {word.upper_ascii()} ") is not none
-  expect grammar.read_wish(word, Village.new()) fails :not_a_wish
+  expect read(word) fails :not_a_wish
   expect command_in("I wish I were rich {word}") is none
 }
 
@@ -274,11 +275,6 @@ test "a happy marriage beats the devil at the eighth yes, and a loveless one doe
   if village.spouse == :wren { expect village.amount(:wren, :fondness) == 4 }
 }
 
-// What he reads back in a new game, which is nothing if he doesn't understand.
-fn terms_of(wish: Str) -> List<Text> {
-  readback.terms(grammar.read_wish("I wish {wish}", Village.new())) catch _ { [] }
-}
-
 test "listing my health as not to be lost doesn't take it" {
   (wish, terms, effort) = each(
     (
@@ -303,14 +299,14 @@ test "listing my health as not to be lost doesn't take it" {
 
 test "a verb is read back with each thing in its list" {
   strong = "you have at least 8 points of strength"
-  expect terms_of("I were strong without anyone losing strength or looks")
+  expect read_back("I were strong without anyone losing strength or looks")
     == [strong, "nobody will ever lose strength or lose looks"]
-  expect terms_of("I were strong and everyone keeps their house and their money")
+  expect read_back("I were strong and everyone keeps their house and their money")
     == [strong, "nobody will ever lose a building or get poorer"]
-  expect terms_of("I were strong without stealing strength or looks")
+  expect read_back("I were strong without stealing strength or looks")
     == [strong, "nothing will ever be stolen"]
-  expect terms_of("Bram lost his debt and his money") == ["Bram has no debt", "Bram has no coins"]
-  expect terms_of("I gained health and strength")
+  expect read_back("Bram lost his debt and his money") == ["Bram has no debt", "Bram has no coins"]
+  expect read_back("I gained health and strength")
     == ["you have more health than before", "you have more strength than before"]
 }
 
@@ -328,8 +324,8 @@ test "a list is refused at no cost if he can't lose one of its things, or if and
 }
 
 test "a verb isn't said of a denied debt, or of a sentence" {
-  expect terms_of("I were rich without losing my looks or debt").has("you have no debt")
-  expect terms_of("I were rich and I keep my looks and my house had 5 rooms")
+  expect read_back("I were rich without losing my looks or debt").has("you have no debt")
+  expect read_back("I were rich and I keep my looks and my house had 5 rooms")
     .has("your house has at least 5 rooms")
 }
 
@@ -339,7 +335,7 @@ test "wishing Crane less money and health doesn't heal him" {
   expect session.game.village.amount(:crane, :health) == 2
   expect session.game.village.amount(:crane, :coins) == 239
   expect reply.contains("(Effort: 6 yawns.)")
-  expect terms_of("I had more health and strength")
+  expect read_back("I had more health and strength")
     == ["you have more health than before", "you have more strength than before"]
 }
 
@@ -348,14 +344,14 @@ test "Crane doesn't lose his money for hers" {
   var session = Session.new()
   expect session.reply("I wish {wish}").ends_with("No finger moves.")
   expect session == Session.new()
-  expect terms_of("Crane lost their money") == ["Crane has no coins"]
+  expect read_back("Crane lost their money") == ["Crane has no coins"]
 }
 
 test "two names share what follows their clause" {
   rich: List<Text> = ["Bram has at least 200 coins", "Wren has at least 200 coins"]
-  expect terms_of("Bram and Wren were rich and wise")
+  expect read_back("Bram and Wren were rich and wise")
     == rich + ["Bram has at least 8 points of wits", "Wren has at least 8 points of wits"]
-  expect terms_of("Bram and Wren were rich without losing their looks")
+  expect read_back("Bram and Wren were rich without losing their looks")
     == rich + ["Bram will never lose looks", "Wren will never lose looks"]
 }
 
@@ -376,7 +372,7 @@ test "a without is read back for each name in its list" {
     ),
   )
 
-  expect terms_of("I were the richest without {words}") == terms_of("I were the richest") + terms
+  expect read_back("I were the richest without {words}") == read_back("I were the richest") + terms
 }
 
 test "wagers lists all three, and says how one is won" {
@@ -741,13 +737,13 @@ test "listing Wren as killed after a without doesn't kill her" {
 }
 
 test "a protection that's listed after a without is still one" {
-  expect terms_of("I were mayor without Bram being harmed or Wren killed")
-    == terms_of("I were mayor and Bram isn't harmed and Wren doesn't die")
-  expect terms_of("I were mayor without Bram leaving and Wren dying")
+  expect read_back("I were mayor without Bram being harmed or Wren killed")
+    == read_back("I were mayor and Bram isn't harmed and Wren doesn't die")
+  expect read_back("I were mayor without Bram leaving and Wren dying")
     == ["you are mayor", "Bram will never leave the village", "Wren will never die"]
-  expect terms_of("I were the richest without making Crane and Dora poorer")[1..]
+  expect read_back("I were the richest without making Crane and Dora poorer")[1..]
     == ["Crane will never get poorer", "Dora will never get poorer"]
-  expect terms_of("I were rich without stealing and the mill untouched")[1..]
+  expect read_back("I were rich without stealing and the mill untouched")[1..]
     == ["nothing will ever be stolen", "the mill has the same rooms as before"]
 }
 
@@ -770,7 +766,7 @@ test "a mill that's to stay as big as it is isn't shrunk by a later grant" {
 }
 
 test "to be richer than I am is to be richer" {
-  expect terms_of("I were richer than I am") == terms_of("I were richer")
+  expect read_back("I were richer than I am") == read_back("I were richer")
 }
 
 test "nobody ends up owing more after a without borrowing" {
@@ -811,7 +807,7 @@ test "a ban on borrowing is read back for everyone, unless it names a borrower" 
     ("without debt", ["you have no debt"]),
   )
 
-  expect terms_of("I were rich {words}") == ["you have at least 200 coins"] + terms
+  expect read_back("I were rich {words}") == ["you have at least 200 coins"] + terms
 }
 
 test "wishing that nobody leaves, but healthy, makes nobody ill" {
@@ -850,10 +846,12 @@ test "he doesn't shrink Crane's manor for Dora's, and says whose it is" {
   expect_refused("I were mayor", "and Dora's manor were smaller", "The manor is Crane's")
   expect_refused("I were mayor", "and I owned Agnes's inn", "The inn is Dora's")
   expect_refused("I were mayor", "and Wren keeps her cottage", "The cottage is yours")
-  expect terms_of(each("Dora's manor were smaller", "I owned Agnes's inn")) == []
+  expect read_back(each("Dora's manor were smaller", "I owned Agnes's inn")) fails :wrong_owner(
+    _, _,
+  )
 
   smaller = "the manor has fewer rooms than before"
-  expect terms_of("Crane's manor were smaller") == [smaller]
-  expect terms_of("Dora owned the manor and Dora's manor were smaller")
+  expect read_back("Crane's manor were smaller") == [smaller]
+  expect read_back("Dora owned the manor and Dora's manor were smaller")
     == ["Dora owns the manor", smaller]
 }

@@ -1,7 +1,7 @@
 // Rule 12 of NOTES.md: the story tells what really happened. These tests read it as a player would.
 import ./deeds
 import ./game { Game }
-import ./grammar
+import ./helpers { try_to_grant }
 import ./life
 import ./play { Ban, Goal, Script, Worded }
 import ./reactions
@@ -39,7 +39,7 @@ test "a reader of any game knows the village, the fingers and the effort" (lines
     if session.is_over() { break }
     before = game.village
     var told = paragraphs(session.answer(line).lines)
-    method = game.wish(grammar.read_wish(line, before)) catch _ { none }
+    method = try_to_grant(edit game, line) catch _ { none }
     if method is some(taken) {
       told += paragraphs(session.answer("yes").lines)
       effort += taken.effort()

@@ -1,4 +1,5 @@
-const start = Village.new()
+import ./helpers { start }
+
 const richest: Condition = :compares(:just(:you), :coins, :above, :rest)
 
 fn with_amount(person: Person, quality: Quality, amount: Amount) -> Village {
