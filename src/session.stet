@@ -1,18 +1,18 @@
 // The conversation: takes each line that the player types, and returns the lines to print.
-import printf
-import ./clauses { Confusion }
 import ./deeds
 import ./devil { Method }
-import ./english { counted, listed, whose }
+import ./english { counted }
 import ./game { Game }
 import ./grammar
+import ./help
 import ./life
 import ./loopholes
 import ./page { Page }
 import ./reactions
 import ./readback
+import ./refusals
 import ./survey
-import ./village { Village, max_amount }
+import ./village { Village }
 import ./wagers { Outcome, Wager }
 import ./wishes { Condition, Wish }
 
@@ -251,7 +251,7 @@ pub fn Session.answer(edit self, line: Str) -> Page {
     some(:yes) => @grant_waiting_wish(edit page)
     some(:no) => @drop_waiting_wish(edit page)
     some(:blank) => {}
-    some(:help) => help(edit page)
+    some(:help) => help.show(edit page)
     some(:look) => {
       page.verbatim(survey.survey(@game.village))
       page.say("Your life: {life.describe(@game.village)}")
@@ -280,15 +280,9 @@ fn Session.change_the_subject(edit self, edit page: Page) {
 
 fn Session.take_wager(edit self, asked: Wager?, edit page: Page) {
   @change_the_subject(edit page)
-  if not @game.granted.is_empty() {
-    return page.say(
-      `"Too late," he says. "A finger has gone already, and I only take a wager on a whole hand." No finger moves.`
-    )
-  }
+  if not @game.granted.is_empty() { return page.say(refusals.too_late_to_wager) }
 
-  wager = asked else return page.say(
-    `"There's no such wager," he says. "It's 1, 2 or 3, in figures." Type wagers to see them. No finger moves.`
-  )
+  wager = asked else return page.say(refusals.no_such_wager)
   @wager = wager
   page.say(
     "He opens one eye. \"{wager.title}? Done. {wager.word_limit} words to a wish, and not one more. I could win this lying down, and I mean to.\""
@@ -299,16 +293,14 @@ fn Session.take_wager(edit self, asked: Wager?, edit page: Page) {
 // Returns none if he refuses the wish.
 fn Session.hear_wish(self, words: Str, edit page: Page) -> Request? {
   conditions = grammar.read_wish(words, @game.village) catch confusion {
-    page.say("{puzzlement(confusion)} No finger moves.")
+    page.say(refusals.not_understood(confusion))
     return none
   }
 
   if @wager is some(wager) {
     count = wagers.word_count(words)
     if count > wager.word_limit {
-      page.say(
-        "\"That's {counted(count, "word")},\" he says, \"and the limit is {wager.word_limit}.\" No finger moves."
-      )
+      page.say(refusals.too_long(count, wager.word_limit))
       return none
     }
   }
@@ -317,15 +309,12 @@ fn Session.hear_wish(self, words: Str, edit page: Page) -> Request? {
   for term in readback.terms(conditions) { page.item(term) }
   wish = Wish { conditions, then: @game.village }
   if @wager is not none and wish.is_true(@game.village) {
-    page.say(
-      `"That's true already," he says, "and in a wager a wish has to change something. A ban has to ride along with a real wish." No finger moves.`
-    )
+    page.say(refusals.true_already)
     return none
   }
 
   if @game.method_for(conditions) is none {
-    obstacles = loopholes.obstacles(@game.granted, wish)
-    page.say("{refusal(obstacles)} No finger moves.")
+    page.say(refusals.no_way(loopholes.obstacles(@game.granted, wish)))
     return none
   }
 
@@ -333,8 +322,7 @@ fn Session.hear_wish(self, words: Str, edit page: Page) -> Request? {
 }
 
 fn Session.add_to_waiting_wish(edit self, line: Str, edit page: Page) {
-  request = @waiting
-    else return page.say(`There's no wish to add to. Begin with "I wish". No finger moves.`)
+  request = @waiting else return page.say(refusals.nothing_to_add_to)
   if @hear_wish(request.words_with(line), edit page) is some(longer) {
     @waiting = longer
     return
@@ -345,15 +333,13 @@ fn Session.add_to_waiting_wish(edit self, line: Str, edit page: Page) {
   for term in readback.terms(request.conditions) { page.item(term) }
 }
 
-const nothing_asked: Str = "He hasn't asked anything. No finger moves."
-
 fn Session.drop_waiting_wish(edit self, edit page: Page) {
-  if @waiting.take() is none { return page.say(nothing_asked) }
+  if @waiting.take() is none { return page.say(refusals.nothing_asked) }
   page.say("He drops it gladly. No finger moves.")
 }
 
 fn Session.grant_waiting_wish(edit self, edit page: Page) {
-  request = @waiting.take() else return page.say(nothing_asked)
+  request = @waiting.take() else return page.say(refusals.nothing_asked)
   before = @game.village
   method = @game.wish(request.conditions) else panic("he asks only about a wish that he can grant")
   @methods.push(method)
@@ -373,15 +359,6 @@ fn Session.tell_grant(self, method: Method, before: Village, edit page: Page) {
   }
 
   if @wager is some(wager) { wager.show_standing(after, edit page) }
-}
-
-fn refusal(obstacles: [Int]) -> Text {
-  if obstacles.is_empty() {
-    return "He tries up to {devil.max_changes} changes at a time, and finds no way to make all of that true. He looks relieved."
-  }
-
-  numbers = listed(obstacles.map(number => "{number}"))
-  "\"The easy way would break {if obstacles.size == 1 { "wish" } else { "wishes" }} {numbers},\" he says, \"and I can't find a hard one.\""
 }
 
 fn Session.explain(self, edit page: Page) {
@@ -430,72 +407,10 @@ pub fn Session.closing(self) -> Page {
   page
 }
 
-fn puzzlement(confusion: Confusion) -> Text {
-  match confusion {
-    :not_a_wish => `He pretends to be asleep. Begin with "I wish", or type help.`
-    :unfinished => `"Go on," he says, but the wish isn't finished.`
-    :unknown_word(word) => "He doesn't know the word {quoted(word)}, and won't be looking it up. Type help to see what he does know."
-    :too_large => "He can't count past {max_amount.with_commas()}."
-    :too_vague(words) => "He only deals in particulars, and {quoted(words)} isn't one. Name the coins, health, looks or whatever it is that you mean."
-    :unclear(words) =>
-      "He knows the words, but can't make sense of {quoted(words)}. Type help for some examples."
-    :maybe_denied(words) => "He can't tell whether you're wishing for {quoted(words)} or against it. Join it with \"or\" to deny both, or give it a subject of its own, with a verb, to wish for it."
-    :needs_a_subject(words) => "He can't tell who or what you mean, so {quoted(words)} needs a subject of its own, as in \"but I were healthy\"."
-    :wrong_owner(building, owner) => "\"The {building.name} is {if owner is :you { "yours" } else { whose(owner) }},\" he says. \"Even I know that.\""
-    :offers_a_choice => `"Or? Choosing is work. Make up your own mind."`
-  }
-}
-
-fn quoted(words: Str) -> Text { "\"{printf.replace_control_chars(words)}\"" }
-
 fn Session.list_wishes(self, edit page: Page) {
   if @game.granted.is_empty() { page.say("You haven't been granted anything yet.") }
   for at, wish in @game.granted {
     page.say("Wish {at + 1}, which still holds:")
     for term in readback.terms(wish.conditions) { page.item(term) }
   }
-}
-
-const example_wishes: List<Text> = [
-  "I wish I were the richest in the village",
-  "I wish I owned a house bigger than the mill",
-  "I wish I were wiser than Dora and ten years younger",
-  "I wish I had 500 coins and my house had 9 rooms",
-  "I wish everyone loved me",
-  "I wish I were married to Wren",
-  "I wish I were mayor and owned the manor",
-  "I wish Bram had no debt",
-]
-
-const example_conditions: List<Text> = [
-  "without anyone leaving or dying",
-  "without stealing, borrowing or losing my looks",
-  "and nobody gets poorer",
-  "but the mill stays the same size",
-  "and nobody is harmed or likes me less",
-]
-
-fn help(edit page: Page) {
-  page.say(
-    "Wish about coins, debt, age, health, strength, wits, looks, love, marriage, the mayor, who lives here, or the buildings and who owns them:"
-  )
-  for wish in example_wishes { page.item(wish) }
-  page.say(
-    "He makes up to {devil.max_changes} changes, in whichever way is the least effort. Close his loopholes by adding conditions, which bind him for the rest of the game:"
-  )
-  for condition in example_conditions { page.item("... {condition}") }
-  page.say(
-    "Before a finger goes, he reads your wish back and asks about it. What he reads back is what binds him. Say yes (or y) to have it, or no (or n) to drop it. Typing another wish drops it too."
-  )
-  page.say(
-    `While he's asking, you can add to the wish with a line that begins with "and", "but" or "without", as often as you like. If he refuses that line, the wish is still waiting as it stood.`
-  )
-  page.say("These cost no finger, and nor does a wish that he can't grant:")
-  page.item("look: the village as it is now")
-  page.item("wishes: all that he's bound by")
-  page.item("why: the ways that he weighed for your last wish")
-  page.item("wagers: three sets of aims to play for, in wishes of a few words")
-  page.item("wager 1, wager 2 or wager 3: take that one, before a finger has gone")
-  page.item("wager: your standing in the one that you took")
-  page.item("quit: walk away")
 }

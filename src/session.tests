@@ -1,3 +1,4 @@
+import ./help { example_conditions, example_wishes }
 import ./helpers { read, read_back }
 import ./village { Person }
 
@@ -460,7 +461,7 @@ test "asking for a wager drops a waiting wish, whether he takes it or not" {
   var session = Session.new()
   _ = session.answer("I wish I owned a house bigger than the mill")
   expect session.reply(line).starts_with("He drops the wish that he was asking about.")
-  expect session.reply("yes") == nothing_asked
+  expect session.reply("yes") == refusals.nothing_asked
   expect session == Session { ..Session.new(), wager }
 }
 
@@ -658,7 +659,7 @@ test "with no wish waiting, there's none to add to" {
 
   before = session
   expect session.reply("and nobody leaves").starts_with("There's no wish to add to.")
-  expect session.reply("yes") == nothing_asked
+  expect session.reply("yes") == refusals.nothing_asked
   expect not session.reply("wishes").contains("leave")
   expect session == before
 }
