@@ -1,10 +1,11 @@
-// The ways to read a wish, play one or change the village that several files of tests share. Those
-// for holding a conversation are in session.tests.
+// What several files of tests share: ways to read a wish, to play one, to change the village and to
+// hold a conversation.
 import ./changes { Change, Removal }
 import ./devil { Method }
 import ./game { Game }
 import ./grammar
 import ./readback
+import ./session { Session }
 import ./village { Village }
 import ./wishes { Condition }
 
@@ -60,3 +61,38 @@ pub fn village_after(changes: List<Change>, before: Village = start) -> Village 
 }
 
 pub fn with_crane_removed(removal: Removal) -> Village { village_after([:remove(:crane, removal)]) }
+
+// The answer as one line, whatever its layout.
+pub fn reply_to(edit session: Session, line: Str) -> Text {
+  session.answer(line).lines.join(" ").words().list().join(" ")
+}
+
+// The answers to a wish, and to the yes that follows it.
+pub fn agree_to(edit session: Session, wish: Str) -> Text {
+  asked = reply_to(edit session, wish)
+  "{asked} {reply_to(edit session, "yes")}"
+}
+
+pub fn is_asking(session: Session) -> Bool {
+  session.prompt().lines[1].ends_with("Is that your wish? (yes or no)")
+}
+
+// A new game in which these lines have been typed.
+pub fn after_typing(lines: [Text]) -> Session {
+  var session = Session.new()
+  for line in lines { _ = session.answer(line) }
+  session
+}
+
+// He refuses the ending in these words and at no cost, whether it's on the wish's line or added.
+pub fn expect_refused(wish: Str, ending: Str, reason: Str) {
+  var session = Session.new()
+  reply = reply_to(edit session, "I wish {wish} {ending}")
+  expect reply.contains(reason) and reply.ends_with("No finger moves.")
+  expect session == Session.new()
+
+  _ = session.answer("I wish {wish}")
+  before = session
+  expect reply_to(edit session, ending).contains(reason)
+  expect is_asking(session) and session == before
+}

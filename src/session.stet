@@ -26,9 +26,9 @@ fn Request.words_with(self, addition: Str) -> Text {
 }
 
 pub type Session {
-  game: Game,
-  methods: List<Method> = [],  // how each of the game's wishes was granted
-  waiting: Request? = none,    // the wish that he has read back, and is asking about
+  pub readonly game: Game,
+  pub readonly methods: List<Method> = [],  // how each of the game's wishes was granted
+  waiting: Request? = none,                 // the wish that he has read back, and is asking about
   wager: Wager? = none,
   has_quit: Bool = false,
 }

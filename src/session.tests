@@ -1,28 +1,17 @@
 import ./help { example_conditions, example_wishes }
-import ./helpers { read, read_back }
+import ./helpers { after_typing, agree_to, expect_refused, is_asking, read, read_back, reply_to }
 import ./village { Person }
-
-// The answer as one line, whatever its layout.
-fn Session.reply(edit self, line: Str) -> Text {
-  @answer(line).lines.join(" ").words().list().join(" ")
-}
-
-// The answers to a wish, and to the yes that follows it.
-fn Session.agree_to(edit self, wish: Str) -> Text {
-  read_back = @reply(wish)
-  "{read_back} {@reply("yes")}"
-}
 
 test "every example in the help is granted" {
   var session = Session.new()
   wish = example_wishes[each(0..example_wishes.size)]
-  expect session.agree_to(wish).contains("A finger uncurls.")
+  expect agree_to(edit session, wish).contains("A finger uncurls.")
 }
 
 test "every condition in the help is understood" {
   var session = Session.new()
   condition = example_conditions[each(0..example_conditions.size)]
-  expect session.agree_to("I wish I were strong {condition}").contains("A finger uncurls.")
+  expect agree_to(edit session, "I wish I were strong {condition}").contains("A finger uncurls.")
 }
 
 test "only a granted wish costs a finger" {
@@ -40,23 +29,23 @@ test "only a granted wish costs a finger" {
     expect session.game == Game.new()
   }
 
-  _ = session.agree_to("I wish I were mayor")
+  _ = agree_to(edit session, "I wish I were mayor")
   expect session.prompt().lines == ["", "[|ooooooo] 7 fingers still curled. What do you wish?"]
-  expect session.reply("wishes") == "Wish 1, which still holds: - you are mayor"
+  expect reply_to(edit session, "wishes") == "Wish 1, which still holds: - you are mayor"
 }
 
 test "the player's control characters aren't printed back" {
   var session = Session.new()
-  expect not session.reply("I wish \u{1b}[2J").contains("\u{1b}")
+  expect not reply_to(edit session, "I wish \u{1b}[2J").contains("\u{1b}")
 }
 
 test "he points out the loophole, explains himself, and names a wish that's in the way" {
   var session = Session.new()
-  expect session.reply("why").contains("hasn't done anything")
-  expect session.agree_to("I wish I owned a house bigger than the mill")
+  expect reply_to(edit session, "why").contains("hasn't done anything")
+  expect agree_to(edit session, "I wish I owned a house bigger than the mill")
     .ends_with("'and nothing shrinks'.\"")
-  expect session.reply("why").contains("- 6 yawns: shrink the mill - 8 yawns:")
-  expect session.reply("I wish the mill were the biggest").contains("would break wish 1,")
+  expect reply_to(edit session, "why").contains("- 6 yawns: shrink the mill - 8 yawns:")
+  expect reply_to(edit session, "I wish the mill were the biggest").contains("would break wish 1,")
 }
 
 test "wishing not to be poor and ugly doesn't make me ugly" {
@@ -68,17 +57,17 @@ test "wishing not to be poor and ugly doesn't make me ugly" {
   )
 
   var session = Session.new()
-  reply = session.reply(wish)
+  reply = reply_to(edit session, wish)
   expect session.game.fingers_left() == 8
   expect session.game == Game.new()
   expect reply.contains("\"{doubtful}\"")
   expect reply.contains(`"or"`) and reply.contains("a subject of its own")
-  expect session.agree_to("I wish I were handsome").contains("A finger uncurls.")
+  expect agree_to(edit session, "I wish I were handsome").contains("A finger uncurls.")
 }
 
 test "or denies both" {
   var session = Session.new()
-  reply = session.agree_to("I wish I wasn't poor or ugly")
+  reply = agree_to(edit session, "I wish I wasn't poor or ugly")
   expect reply.contains("- you have more than 5 coins - you have more than 2 points of looks A")
   expect reply.contains("(Effort: 0 yawns.)")
 }
@@ -86,14 +75,15 @@ test "or denies both" {
 test "but, a subject or a verb ends a denial" {
   var session = Session.new()
   ending = each("but strong", "and I were strong", "and were strong")
-  expect session.agree_to("I wish I were not poor {ending}").contains("(Effort: 10 yawns.)")
+  expect agree_to(edit session, "I wish I were not poor {ending}").contains("(Effort: 10 yawns.)")
   expect session.game.village.amount(:you, :strength) == 8
   expect session.game.village.amount(:bram, :strength) == 5
 }
 
 test "no denies only its own clause" {
   var session = Session.new()
-  expect session.agree_to("I wish I had no debt and 100 coins").contains("(Effort: 12 yawns.)")
+  expect agree_to(edit session, "I wish I had no debt and 100 coins")
+    .contains("(Effort: 12 yawns.)")
   expect session.game.village.amount(:you, :coins) == 100
 }
 
@@ -106,7 +96,7 @@ test "wishing that nothing changes doesn't rob Crane" {
   )
 
   var session = Session.new()
-  reply = session.reply("I wish I were {each("rich", "the richest")} {condition}")
+  reply = reply_to(edit session, "I wish I were {each("rich", "the richest")} {condition}")
   expect session.game.village.amount(:crane, :coins) == 240
   expect session.game == Game.new()
   expect reply.starts_with("He only deals in particulars")
@@ -120,7 +110,7 @@ test "buildings can be kept as they are" {
   )
 
   var session = Session.new()
-  reply = session.agree_to("I wish I were rich {condition}")
+  reply = agree_to(edit session, "I wish I were rich {condition}")
   expect reply.contains("- every building has the same rooms as before")
   expect reply.contains("(Effort: 22 yawns.)")
 }
@@ -143,9 +133,9 @@ const idle_lines: List<(Text, Text)> = [
 test "in the middle of a game, a refusal says that no finger moves, and none does" {
   (line, opening) = each(idle_lines)
   var session = Session.new()
-  _ = session.agree_to("I wish I were mayor")
+  _ = agree_to(edit session, "I wish I were mayor")
   before = session
-  reply = session.reply(line)
+  reply = reply_to(edit session, line)
   expect reply.starts_with(opening) and reply.ends_with("No finger moves.")
   expect session == before
 }
@@ -176,41 +166,38 @@ test "no wish is taken for a command, whatever word it ends with" {
   expect command_in("I wish I were rich {word}") is none
 }
 
-fn Session.is_asking(self) -> Bool {
-  @prompt().lines[1].ends_with("Is that your wish? (yes or no)")
-}
-
 test "he reads a wish back and asks, and a no drops it" {
   var session = Session.new()
-  expect session.reply("I wish Wren didn't leave and die")
+  expect reply_to(edit session, "I wish Wren didn't leave and die")
     == "He repeats it back, as he means to take it: - Wren will never leave the village - Wren is dead"
   expect session.prompt().lines
     == ["", "[oooooooo] 8 fingers still curled. Is that your wish? (yes or no)"]
-  expect session.reply(each("no", "n", " NO ")) == "He drops it gladly. No finger moves."
+  expect reply_to(edit session, each("no", "n", " NO ")) == "He drops it gladly. No finger moves."
   expect session == Session.new()
-  expect session.reply("wishes") == "You haven't been granted anything yet."
-  expect session.reply(each("yes", "y", "no", "n")) == "He hasn't asked anything. No finger moves."
+  expect reply_to(edit session, "wishes") == "You haven't been granted anything yet."
+  expect reply_to(edit session, each("yes", "y", "no", "n"))
+    == "He hasn't asked anything. No finger moves."
   expect session == Session.new()
 }
 
 test "he asks about a wish that's true already" {
   var session = Session.new()
   _ = session.answer("I wish I were alive")
-  expect session.is_asking() and session.game == Game.new()
+  expect is_asking(session) and session.game == Game.new()
 }
 
 test "a wish waits unseen through the commands, and one yes grants it once" {
   var session = Session.new(), unasked = Session.new()
   _ = session.answer("I wish I were the richest")
   for command in ["look", "wishes", "why", "help", "wagers", "", " "] {
-    expect session.reply(command) == unasked.reply(command)
-    expect session.is_asking() and session.game == Game.new()
+    expect reply_to(edit session, command) == reply_to(edit unasked, command)
+    expect is_asking(session) and session.game == Game.new()
   }
 
-  expect session.reply(each(" YES ", "y")).contains("(Effort: 11 yawns.)")
+  expect reply_to(edit session, each(" YES ", "y")).contains("(Effort: 11 yawns.)")
   expect session.game.village.fate(:crane) == :exiled
   expect session.game.village.amount(:you, :coins) == 46
-  expect session.game.fingers_left() == 7 and not session.is_asking()
+  expect session.game.fingers_left() == 7 and not is_asking(session)
   _ = session.answer("yes")
   expect session.game.fingers_left() == 7
 }
@@ -218,40 +205,40 @@ test "a wish waits unseen through the commands, and one yes grants it once" {
 test "a better wording takes the waiting wish's place" {
   var session = Session.new()
   _ = session.answer("I wish Crane were dead")
-  expect session.reply("I wish I were mayor")
+  expect reply_to(edit session, "I wish I were mayor")
     == "He drops the wish that he was asking about. He repeats it back, as he means to take it: - you are mayor"
-  story = session.reply("y")
+  story = reply_to(edit session, "y")
   expect story.contains("(Effort: 4 yawns.)") and story.contains("Crane is no longer mayor")
   expect session.game.village.mayor == :you and session.game.village.is_resident(:crane)
   expect session.game.fingers_left() == 7
-  expect session.reply("wishes") == "Wish 1, which still holds: - you are mayor"
+  expect reply_to(edit session, "wishes") == "Wish 1, which still holds: - you are mayor"
 }
 
 test "a line that he refuses drops the waiting wish too" {
   line =
     each(idle_lines.map(idle => idle.0) + ["I wish I were a wizard", "yes please", "yes, but no"])
   var session = Session.new()
-  _ = session.agree_to("I wish I were mayor")
+  _ = agree_to(edit session, "I wish I were mayor")
   before = session
-  usual = session.reply(line)
+  usual = reply_to(edit session, line)
   _ = session.answer("I wish Crane were dead")
-  expect session.reply(line) == "He drops the wish that he was asking about. {usual}"
-  expect session.reply("yes").starts_with("He hasn't asked anything.")
+  expect reply_to(edit session, line) == "He drops the wish that he was asking about. {usual}"
+  expect reply_to(edit session, "yes").starts_with("He hasn't asked anything.")
   expect session == before
 }
 
 test "a lost debt or fortune is read back as none" {
   var session = Session.new()
-  expect session.reply("I wish Crane lost his fortune").ends_with(": - Crane has no coins")
-  expect session.reply("I wish I were rich and Crane doesn't lose his money")
+  expect reply_to(edit session, "I wish Crane lost his fortune").ends_with(": - Crane has no coins")
+  expect reply_to(edit session, "I wish I were rich and Crane doesn't lose his money")
     .ends_with("- Crane will never get poorer")
-  expect session.reply("I wish Bram lost his debt").ends_with(": - Bram has no debt")
-  expect session.reply("yes").contains("(Effort: 6 yawns.)")
+  expect reply_to(edit session, "I wish Bram lost his debt").ends_with(": - Bram has no debt")
+  expect reply_to(edit session, "yes").contains("(Effort: 6 yawns.)")
 }
 
 test "the new mayor and the old each have a line" {
   var session = Session.new()
-  story = session.agree_to("I wish Dora were mayor and nobody likes me less")
+  story = agree_to(edit session, "I wish Dora were mayor and nobody likes me less")
   expect story.contains("(Effort: 20 yawns.)")
   expect story.contains("Dora is mayor now") and story.contains("Crane is no longer mayor")
 }
@@ -292,7 +279,7 @@ test "listing my health as not to be lost doesn't take it" {
   )
 
   var session = Session.new()
-  reply = session.agree_to("I wish I were {wish}")
+  reply = agree_to(edit session, "I wish I were {wish}")
   expect session.game.village.amount(:you, :health) == 5
   expect session.game.village.neighbors().size == 5
   expect reply.contains("{terms} A finger uncurls.") and reply.contains("(Effort: {effort} yawns.)")
@@ -320,7 +307,7 @@ test "a list is refused at no cost if he can't lose one of its things, or if and
   )
 
   var session = Session.new()
-  expect session.reply("I wish {wish}").ends_with("No finger moves.")
+  expect reply_to(edit session, "I wish {wish}").ends_with("No finger moves.")
   expect session == Session.new()
 }
 
@@ -332,7 +319,7 @@ test "a verb isn't said of a denied debt, or of a sentence" {
 
 test "wishing Crane less money and health doesn't heal him" {
   var session = Session.new()
-  reply = session.agree_to("I wish Crane had less money and health")
+  reply = agree_to(edit session, "I wish Crane had less money and health")
   expect session.game.village.amount(:crane, :health) == 2
   expect session.game.village.amount(:crane, :coins) == 239
   expect reply.contains("(Effort: 6 yawns.)")
@@ -343,7 +330,7 @@ test "wishing Crane less money and health doesn't heal him" {
 test "Crane doesn't lose his money for hers" {
   wish = each("Crane lost her money", "I were rich and Wren keeps his house")
   var session = Session.new()
-  expect session.reply("I wish {wish}").ends_with("No finger moves.")
+  expect reply_to(edit session, "I wish {wish}").ends_with("No finger moves.")
   expect session == Session.new()
   expect read_back("Crane lost their money") == ["Crane has no coins"]
 }
@@ -378,7 +365,7 @@ test "a without is read back for each name in its list" {
 
 test "wagers lists all three, and says how one is won" {
   var session = Session.new()
-  expect session.reply("wagers").starts_with(
+  expect reply_to(edit session, "wagers").starts_with(
     [
       "Wager 1, The Upstart, in wishes of at most 16 words:",
       "- you are the richest - your house is bigger than the mill - you are mayor",
@@ -396,7 +383,7 @@ test "wagers lists all three, and says how one is won" {
 test "the opening and the help tell of wagers" {
   var session = Session.new()
   expect session.opening().lines.join(" ").contains("type wagers")
-  expect session.reply("help").contains(each("- wagers:", "- wager 1,", "- wager:"))
+  expect reply_to(edit session, "help").contains(each("- wagers:", "- wager 1,", "- wager:"))
 }
 
 fn in_wager(number: Int) -> Session {
@@ -407,8 +394,8 @@ fn in_wager(number: Int) -> Session {
 
 test "he accepts a wager, and shows the standing then, on request and after a grant" {
   var session = Session.new()
-  accepted = session.reply("wager 1")
-  standing = session.reply(" Wager ")
+  accepted = reply_to(edit session, "wager 1")
+  standing = reply_to(edit session, " Wager ")
   expect accepted.starts_with(`He opens one eye. "The Upstart? Done.`)
   expect accepted.ends_with(standing)
   expect standing
@@ -420,39 +407,39 @@ test "he accepts a wager, and shows the standing then, on request and after a gr
       "Nobody has paid.",
     ].join(" ")
 
-  story = session.agree_to("I wish I were mayor")
-  expect story.contains("- met: you are mayor") and story.ends_with(session.reply("wager"))
+  story = agree_to(edit session, "I wish I were mayor")
+  expect story.contains("- met: you are mayor") and story.ends_with(reply_to(edit session, "wager"))
 }
 
 test "an aim doesn't bind him, and may come undone" {
   var session = in_wager(1)
-  expect session.agree_to("I wish my house had 7 rooms").contains("- met: your house")
-  expect session.agree_to("I wish the mill had 20 rooms").contains("- not met: your house")
+  expect agree_to(edit session, "I wish my house had 7 rooms").contains("- met: your house")
+  expect agree_to(edit session, "I wish the mill had 20 rooms").contains("- not met: your house")
 }
 
 test "a wager takes another's place, but only if it's 1, 2 or 3" {
   var session = in_wager(3)
-  expect session.reply("WAGER  2").contains("The Good Neighbor? Done.")
+  expect reply_to(edit session, "WAGER  2").contains("The Good Neighbor? Done.")
   for words in ["4", "two", "0", "-1", "+1", "01", "1.", "1 2", "1 please"] {
-    expect session.reply("wager {words}").starts_with(`"There's no such wager,"`)
+    expect reply_to(edit session, "wager {words}").starts_with(`"There's no such wager,"`)
     expect session == Session { ..Session.new(), wager: :good_neighbor }
   }
 }
 
 test "once a finger has gone, no wager is taken" {
   var session = Session { ..Session.new(), wager: each<Wager?>(none, :upstart, :good_neighbor) }
-  _ = session.agree_to("I wish Dora were mayor and nobody borrows or is harmed")
+  _ = agree_to(edit session, "I wish Dora were mayor and nobody borrows or is harmed")
   before = session
-  expect session.reply("wager 1").contains("A finger has gone already")
+  expect reply_to(edit session, "wager 1").contains("A finger has gone already")
   expect session == before
 }
 
 test "asking about wagers leaves a wish waiting" {
   var session = Session.new()
   _ = session.answer("I wish I owned a house bigger than the mill")
-  list = session.reply("wagers")
-  expect session.reply("wager") == list
-  story = session.reply("yes")
+  list = reply_to(edit session, "wagers")
+  expect reply_to(edit session, "wager") == list
+  story = reply_to(edit session, "yes")
   expect story.starts_with("A finger uncurls.") and not story.contains("wager")
 }
 
@@ -460,20 +447,20 @@ test "asking for a wager drops a waiting wish, whether he takes it or not" {
   (line, wager) = each<(Text, Wager?)>(("wager 3", :paragon), ("wager 4", none))
   var session = Session.new()
   _ = session.answer("I wish I owned a house bigger than the mill")
-  expect session.reply(line).starts_with("He drops the wish that he was asking about.")
-  expect session.reply("yes") == refusals.nothing_asked
+  expect reply_to(edit session, line).starts_with("He drops the wish that he was asking about.")
+  expect reply_to(edit session, "yes") == refusals.nothing_asked
   expect session == Session { ..Session.new(), wager }
 }
 
 test "with every aim met, the game goes on until each loss is made good" {
   var session = in_wager(1)
   for wish in ["were the richest", "owned a house bigger than the mill", "were mayor"] {
-    _ = session.agree_to("I wish I {wish}")
+    _ = agree_to(edit session, "I wish I {wish}")
   }
 
   agnes = "Who has paid: - Agnes: rooms from 6 to 1"
   dora = "- Dora: coins from 70 to 36"
-  standing = session.reply("wager")
+  standing = reply_to(edit session, "wager")
   expect standing.count("- met:") == 3 and standing.ends_with("{agnes} - Crane: exiled {dora}")
   for (wish, ending) in [
     ("Crane came back and nobody leaves, borrows, gets poorer or is harmed", "{agnes} {dora}"),
@@ -481,7 +468,7 @@ test "with every aim met, the game goes on until each loss is made good" {
     ("the mill had 6 rooms", "Nobody has paid."),
   ] {
     expect not session.is_over()
-    expect session.agree_to("I wish {wish}").ends_with(ending)
+    expect agree_to(edit session, "I wish {wish}").ends_with(ending)
   }
 
   expect session.is_over()
@@ -505,7 +492,7 @@ test "a wish may have as many words as the limit, and no more" {
   var session = in_wager(number)
   for count in 5..20 {
     _ = session.answer("I wish I were {"very ".repeat(count - 5)}rich")
-    expect session.is_asking() == (count <= limit)
+    expect is_asking(session) == (count <= limit)
   }
 }
 
@@ -518,17 +505,18 @@ test "he counts a wish that's too long, whether or not he could grant it" {
   )
 
   var session = in_wager(3)
-  expect session.reply(wish) == `"That's 10 words," he says, "and the limit is 9." No finger moves.`
+  expect reply_to(edit session, wish)
+    == `"That's 10 words," he says, "and the limit is 9." No finger moves.`
   expect session == in_wager(3)
   _ = session.answer("I wish I had 1,000 coins and nobody borrows")
-  expect session.is_asking()
+  expect is_asking(session)
 }
 
 test "in a wager, a wish that's true already is refused, and drops the one that waited" {
   var session = in_wager(3)
   _ = session.answer("I wish I were rich and Crane were mayor")
-  expect session.is_asking()
-  reply = session.reply(each("I wish nobody is harmed", "I wish Crane were mayor"))
+  expect is_asking(session)
+  reply = reply_to(edit session, each("I wish nobody is harmed", "I wish Crane were mayor"))
   expect reply.contains("That's true already") and reply.ends_with("No finger moves.")
   expect session == in_wager(3)
 }
@@ -537,28 +525,21 @@ test "a wager leaves his other refusals as they are" {
   line =
     each("I wish I were 500 years old", "I wish I were the richest wizard in the whole village")
   var session = in_wager(3), free = Session.new()
-  expect session.reply(line) == free.reply(line)
+  expect reply_to(edit session, line) == reply_to(edit free, line)
   expect session == in_wager(3)
-}
-
-// A new game in which these lines have been typed.
-fn after_typing(lines: [Text]) -> Session {
-  var session = Session.new()
-  for line in lines { _ = session.answer(line) }
-  session
 }
 
 test "an addition is read back with the wish, and one yes grants it all" {
   var session = after_typing(["I wish I owned a house bigger than the mill"])
   terms =
     "- your house has more rooms than the mill - every building has no fewer rooms than before"
-  expect session.reply("and nothing shrinks")
+  expect reply_to(edit session, "and nothing shrinks")
     == "He repeats it back, as he means to take it: {terms}"
-  expect session.is_asking() and session.game == Game.new()
-  expect session.reply("yes").contains("(Effort: 9 yawns.)")
+  expect is_asking(session) and session.game == Game.new()
+  expect reply_to(edit session, "yes").contains("(Effort: 9 yawns.)")
   expect session.game.village.owner(:inn) == :you and session.game.village.owner(:cottage) == :dora
   expect session.game.fingers_left() == 7
-  expect session.reply("wishes") == "Wish 1, which still holds: {terms}"
+  expect reply_to(edit session, "wishes") == "Wish 1, which still holds: {terms}"
 }
 
 test "I can add again and again, with a command in between" {
@@ -570,7 +551,7 @@ test "I can add again and again, with a command in between" {
     "without borrowing",
   ])
 
-  expect session.reply("yes").contains("(Effort: 12 yawns.)")
+  expect reply_to(edit session, "yes").contains("(Effort: 12 yawns.)")
   expect session.methods == [Method { changes: [:steal_rooms(:manor, :cottage, 5)] }]
   expect session.game.fingers_left() == 7
 }
@@ -591,16 +572,17 @@ test "an addition goes on with the same sentence" {
   )
 
   var session = after_typing(["I wish {wish}"])
-  expect session.reply(addition) == "He repeats it back, as he means to take it: - {terms}"
+  expect reply_to(edit session, addition) == "He repeats it back, as he means to take it: - {terms}"
 }
 
 test "a slip in an addition loses nothing" {
   var session = after_typing(["I wish I were the richest in the village"])
-  expect session.reply("and nobody sneezes").starts_with(`He doesn't know the word "sneezes"`)
-  expect session.is_asking()
-  expect session.reply("and").contains("the wish isn't finished")
-  expect session.is_asking()
-  expect session.agree_to("and nobody leaves").contains("(Effort: 13 yawns.)")
+  expect reply_to(edit session, "and nobody sneezes")
+    .starts_with(`He doesn't know the word "sneezes"`)
+  expect is_asking(session)
+  expect reply_to(edit session, "and").contains("the wish isn't finished")
+  expect is_asking(session)
+  expect agree_to(edit session, "and nobody leaves").contains("(Effort: 13 yawns.)")
   expect session.game.village.fate(:crane) == :spaniel
   expect session.methods[0].changes.has(:steal(:coins, :dora, :you, 34))
 }
@@ -624,25 +606,25 @@ test "he says why he refuses an addition, and last reads back the wish that stil
   var session = after_typing(["wager 1", "I wish I were rich", "and wise"])
   before = session
   terms = "- you have at least 200 coins - you have at least 8 points of wits"
-  reply = session.reply(line)
+  reply = reply_to(edit session, line)
   expect reply.contains(reason) and not reply.contains("drops")
   expect reply.ends_with("still asking about your wish as it stood: {terms}")
   expect session == before
   _ = session.answer("yes")
-  expect session.reply("wishes") == "Wish 1, which still holds: {terms}"
+  expect reply_to(edit session, "wishes") == "Wish 1, which still holds: {terms}"
 }
 
 test "an addition that would break an earlier wish is forgotten" {
   var session = after_typing(["I wish I were mayor", "yes", "I wish I were rich"])
   before = session
-  expect session.reply("and Crane were mayor").contains("would break wish 1,")
+  expect reply_to(edit session, "and Crane were mayor").contains("would break wish 1,")
   expect session == before
 }
 
 test "a wager's limit is on the whole wish, and a refused line doesn't count" {
   var session = after_typing(["wager 3", "I wish I were rich", "and wise"])
-  expect session.reply("and nobody leaves").starts_with(`"That's 10 words,"`)
-  expect session.agree_to("and strong").contains("points of strength A finger uncurls.")
+  expect reply_to(edit session, "and nobody leaves").starts_with(`"That's 10 words,"`)
+  expect agree_to(edit session, "and strong").contains("points of strength A finger uncurls.")
 }
 
 test "with no wish waiting, there's none to add to" {
@@ -658,9 +640,9 @@ test "with no wish waiting, there's none to add to" {
   )
 
   before = session
-  expect session.reply("and nobody leaves").starts_with("There's no wish to add to.")
-  expect session.reply("yes") == refusals.nothing_asked
-  expect not session.reply("wishes").contains("leave")
+  expect reply_to(edit session, "and nobody leaves").starts_with("There's no wish to add to.")
+  expect reply_to(edit session, "yes") == refusals.nothing_asked
+  expect not reply_to(edit session, "wishes").contains("leave")
   expect session == before
 }
 
@@ -677,8 +659,10 @@ test "a line adds to a wish just if its first word is and, but or without" {
 
 test "any other line still drops the wish, with all that was added" {
   var session = after_typing(["I wish I were mayor", each("", "and wise")])
-  expect session.reply(each("butter", "or rich", "yet wise", "with 100 coins", "nobody leaves"))
-    .starts_with("He drops the wish that he was asking about. He pretends to be asleep.")
+  expect reply_to(
+    edit session,
+    each("butter", "or rich", "yet wise", "with 100 coins", "nobody leaves"),
+  ).starts_with("He drops the wish that he was asking about. He pretends to be asleep.")
   expect session == Session.new()
 }
 
@@ -690,8 +674,10 @@ test "an addition goes to the wish that took another's place" {
 test "the help tells of adding, and each of its conditions can be added" {
   var session = after_typing(["I wish I were strong"]), at_once = Session.new()
   condition = each(example_conditions)
-  expect session.reply("help").contains(`add to the wish with a line that begins with "and"`)
-  expect session.reply(condition) == at_once.reply("I wish I were strong {condition}")
+  expect reply_to(edit session, "help")
+    .contains(`add to the wish with a line that begins with "and"`)
+  expect reply_to(edit session, condition)
+    == reply_to(edit at_once, "I wish I were strong {condition}")
   expect session == at_once
 }
 
@@ -708,20 +694,7 @@ test "wherever a sentence is broken into lines, it ends as the same wish" {
   var lines = copy parts[0]
   for part in parts[1..] { lines += "{each(" ", "\n")}{part}" }
   session = after_typing(lines.lines().map(line => Text(line)))
-  expect session.is_asking() and session == after_typing([parts.join(" ")])
-}
-
-// He refuses the ending in these words and at no cost, whether it's on the wish's line or added.
-fn expect_refused(wish: Str, ending: Str, reason: Str) {
-  var session = Session.new()
-  reply = session.reply("I wish {wish} {ending}")
-  expect reply.contains(reason) and reply.ends_with("No finger moves.")
-  expect session == Session.new()
-
-  _ = session.answer("I wish {wish}")
-  before = session
-  expect session.reply(ending).contains(reason)
-  expect session.is_asking() and session == before
+  expect is_asking(session) and session == after_typing([parts.join(" ")])
 }
 
 test "listing Wren as killed after a without doesn't kill her" {
@@ -750,10 +723,10 @@ test "a protection that's listed after a without is still one" {
 
 test "Dora isn't robbed while she's to stay as rich as she is" {
   var session = after_typing(["I wish I were the richest"])
-  reply = session.agree_to("and Dora stays as rich as she is")
+  reply = agree_to(edit session, "and Dora stays as rich as she is")
   expect session.game.village.amount(:dora, :coins) == 70
   expect reply.contains("- Dora has no fewer coins than before A finger uncurls.")
-  expect session.reply("I wish Dora were poorer").contains("would break wish 1,")
+  expect reply_to(edit session, "I wish Dora were poorer").contains("would break wish 1,")
 }
 
 test "a mill that's to stay as big as it is isn't shrunk by a later grant" {
@@ -789,7 +762,7 @@ test "nobody ends up owing more after a without borrowing" {
 
 test "with no credit to build on, Wren swaps houses and the mill is built by hand" {
   var session = in_wager(2)
-  _ = session.agree_to("I wish Wren's house had 3 rooms without stealing or borrowing")
+  _ = agree_to(edit session, "I wish Wren's house had 3 rooms without stealing or borrowing")
   expect session.game.village.owner(:forge) == :wren and session.game.village.owner(:hut) == :bram
 
   session = after_typing(["I wish the mill were bigger without stealing or a mortgage", "yes"])
@@ -814,9 +787,9 @@ test "a ban on borrowing is read back for everyone, unless it names a borrower" 
 test "wishing that nobody leaves, but healthy, makes nobody ill" {
   var session = after_typing(["I wish I were rich", "and nobody leaves"])
   before = session
-  expect session.reply("but healthy").contains(`"healthy" needs a subject`)
+  expect reply_to(edit session, "but healthy").contains(`"healthy" needs a subject`)
   expect session == before
-  expect session.reply("But I were healthy").ends_with(
+  expect reply_to(edit session, "But I were healthy").ends_with(
     "- you have at least 200 coins - nobody will ever leave the village - you have at least 8 points of health"
   )
 }
@@ -825,7 +798,7 @@ test "while and with need a subject after nobody" {
   wish =
     each("rich and nobody leaves while staying healthy", "mayor and nobody leaves, with 100 coins")
   var session = Session.new()
-  reply = session.reply("I wish I were {wish}")
+  reply = reply_to(edit session, "I wish I were {wish}")
   expect reply.contains("needs a subject") and reply.ends_with("No finger moves.")
   expect session == Session.new()
 }
