@@ -1,5 +1,4 @@
 import ./helpers { read }
-import ./vocabulary
 
 const richest: Condition = :compares(:just(:you), :coins, :above, :rest)
 

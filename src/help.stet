@@ -2,7 +2,7 @@
 import ./devil
 import ./page { Page }
 
-pub const example_wishes: List<Text> = [
+const example_wishes: List<Text> = [
   "I wish I were the richest in the village",
   "I wish I owned a house bigger than the mill",
   "I wish I were wiser than Dora and ten years younger",
@@ -13,7 +13,7 @@ pub const example_wishes: List<Text> = [
   "I wish Bram had no debt",
 ]
 
-pub const example_conditions: List<Text> = [
+const example_conditions: List<Text> = [
   "without anyone leaving or dying",
   "without stealing, borrowing or losing my looks",
   "and nobody gets poorer",

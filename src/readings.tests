@@ -1,11 +1,11 @@
 // Laws of how English is read. The claims begin where the reading ends, so a wish that's misread is
 // granted with every proof intact. Each test crosses a whole kind of wording with what it means.
-import ./changes { Change, Removal }
+import ./changes { Removal }
 import ./english { listed, whose }
 import ./helpers {
   all_or_none, apart, is_true_already, meaning_of, read, start, village_after, with_crane_removed,
 }
-import ./village { Building, Person, Village }
+import ./village { Building, Person }
 import ./vocabulary { phrases }
 
 test "a building that I ask for is no part of the sentence that follows" {

@@ -1,18 +1,8 @@
-import ./help { example_conditions, example_wishes }
 import ./helpers { after_typing, agree_to, expect_refused, is_asking, read, read_back, reply_to }
 import ./village { Person }
 
-test "every example in the help is granted" {
-  var session = Session.new()
-  wish = example_wishes[each(0..example_wishes.size)]
-  expect agree_to(edit session, wish).contains("A finger uncurls.")
-}
-
-test "every condition in the help is understood" {
-  var session = Session.new()
-  condition = example_conditions[each(0..example_conditions.size)]
-  expect agree_to(edit session, "I wish I were strong {condition}").contains("A finger uncurls.")
-}
+// A session that differs from a new one only in its wager.
+pub fn session_in(wager: Wager?) -> Session { Session { ..Session.new(), wager } }
 
 test "only a granted wish costs a finger" {
   var session = Session.new()
@@ -363,289 +353,6 @@ test "a without is read back for each name in its list" {
   expect read_back("I were the richest without {words}") == read_back("I were the richest") + terms
 }
 
-test "wagers lists all three, and says how one is won" {
-  var session = Session.new()
-  expect reply_to(edit session, "wagers").starts_with(
-    [
-      "Wager 1, The Upstart, in wishes of at most 16 words:",
-      "- you are the richest - your house is bigger than the mill - you are mayor",
-      "Wager 2, The Good Neighbor, in wishes of at most 12 words:",
-      "- Bram has no debt - Crane is healthy - Wren's house has at least 3 rooms",
-      "- the mill is bigger than the inn - Dora is mayor",
-      "Wager 3, The Paragon, in wishes of at most 9 words:",
-      "- you are the richest - you are the strongest - you are the youngest",
-      "- your house is bigger than the manor - you are married to Wren - Wren loves you",
-      "You win at the first grant after which every aim is met and nobody has paid",
-    ].join(" ")
-  )
-}
-
-test "the opening and the help tell of wagers" {
-  var session = Session.new()
-  expect session.opening().lines.join(" ").contains("type wagers")
-  expect reply_to(edit session, "help").contains(each("- wagers:", "- wager 1,", "- wager:"))
-}
-
-fn in_wager(number: Int) -> Session {
-  var session = Session.new()
-  _ = session.answer("wager {number}")
-  session
-}
-
-test "he accepts a wager, and shows the standing then, on request and after a grant" {
-  var session = Session.new()
-  accepted = reply_to(edit session, "wager 1")
-  standing = reply_to(edit session, " Wager ")
-  expect accepted.starts_with(`He opens one eye. "The Upstart? Done.`)
-  expect accepted.ends_with(standing)
-  expect standing
-    == [
-      "Your standing in wager 1, The Upstart:",
-      "- not met: you are the richest (your 12 coins against Crane's 240)",
-      "- not met: your house is bigger than the mill (your 2 rooms against the mill's 6)",
-      "- not met: you are mayor (Crane is mayor)",
-      "Nobody has paid.",
-    ].join(" ")
-
-  story = agree_to(edit session, "I wish I were mayor")
-  expect story.contains("- met: you are mayor") and story.ends_with(reply_to(edit session, "wager"))
-}
-
-test "an aim doesn't bind him, and may come undone" {
-  var session = in_wager(1)
-  expect agree_to(edit session, "I wish my house had 7 rooms").contains("- met: your house")
-  expect agree_to(edit session, "I wish the mill had 20 rooms").contains("- not met: your house")
-}
-
-test "a wager takes another's place, but only if it's 1, 2 or 3" {
-  var session = in_wager(3)
-  expect reply_to(edit session, "WAGER  2").contains("The Good Neighbor? Done.")
-  for words in ["4", "two", "0", "-1", "+1", "01", "1.", "1 2", "1 please"] {
-    expect reply_to(edit session, "wager {words}").starts_with(`"There's no such wager,"`)
-    expect session == Session { ..Session.new(), wager: :good_neighbor }
-  }
-}
-
-test "once a finger has gone, no wager is taken" {
-  var session = Session { ..Session.new(), wager: each<Wager?>(none, :upstart, :good_neighbor) }
-  _ = agree_to(edit session, "I wish Dora were mayor and nobody borrows or is harmed")
-  before = session
-  expect reply_to(edit session, "wager 1").contains("A finger has gone already")
-  expect session == before
-}
-
-test "asking about wagers leaves a wish waiting" {
-  var session = Session.new()
-  _ = session.answer("I wish I owned a house bigger than the mill")
-  list = reply_to(edit session, "wagers")
-  expect reply_to(edit session, "wager") == list
-  story = reply_to(edit session, "yes")
-  expect story.starts_with("A finger uncurls.") and not story.contains("wager")
-}
-
-test "asking for a wager drops a waiting wish, whether he takes it or not" {
-  (line, wager) = each<(Text, Wager?)>(("wager 3", :paragon), ("wager 4", none))
-  var session = Session.new()
-  _ = session.answer("I wish I owned a house bigger than the mill")
-  expect reply_to(edit session, line).starts_with("He drops the wish that he was asking about.")
-  expect reply_to(edit session, "yes") == refusals.nothing_asked
-  expect session == Session { ..Session.new(), wager }
-}
-
-test "with every aim met, the game goes on until each loss is made good" {
-  var session = in_wager(1)
-  for wish in ["were the richest", "owned a house bigger than the mill", "were mayor"] {
-    _ = agree_to(edit session, "I wish I {wish}")
-  }
-
-  agnes = "Who has paid: - Agnes: rooms from 6 to 1"
-  dora = "- Dora: coins from 70 to 36"
-  standing = reply_to(edit session, "wager")
-  expect standing.count("- met:") == 3 and standing.ends_with("{agnes} - Crane: exiled {dora}")
-  for (wish, ending) in [
-    ("Crane came back and nobody leaves, borrows, gets poorer or is harmed", "{agnes} {dora}"),
-    ("Dora had 70 coins and nothing shrinks and nobody loses their house", agnes),
-    ("the mill had 6 rooms", "Nobody has paid."),
-  ] {
-    expect not session.is_over()
-    expect agree_to(edit session, "I wish {wish}").ends_with(ending)
-  }
-
-  expect session.is_over()
-  expect session.closing().lines
-    .join(" ")
-    .contains("You have won The Upstart, with 2 fingers to spare. In all, you cost him 161 yawns.")
-}
-
-test "both prompts give the word limit" {
-  (number, limit) = each((1, 16), (2, 12), (3, 9))
-  var session = in_wager(number)
-  hand = "[oooooooo] 8 fingers still curled. {limit}-word limit."
-  expect session.prompt().lines == ["", "{hand} What do you wish?"]
-  _ = session.answer("I wish I were mayor")
-  expect session.prompt().lines == ["", "{hand} Is that your wish? (yes or no)"]
-  expect session.prompt().lines[1].size <= 80
-}
-
-test "a wish may have as many words as the limit, and no more" {
-  (number, limit) = each((1, 16), (2, 12), (3, 9))
-  var session = in_wager(number)
-  for count in 5..20 {
-    _ = session.answer("I wish I were {"very ".repeat(count - 5)}rich")
-    expect is_asking(session) == (count <= limit)
-  }
-}
-
-test "he counts a wish that's too long, whether or not he could grant it" {
-  wish = each(
-    "I wish I were the richest in the whole village",
-    "I wish I were rich,young,strong,wise,healthy,pretty",
-    "I wish I were very wise and 500 years old",
-    "I wish Crane were mayor and nobody leaves or dies",
-  )
-
-  var session = in_wager(3)
-  expect reply_to(edit session, wish)
-    == `"That's 10 words," he says, "and the limit is 9." No finger moves.`
-  expect session == in_wager(3)
-  _ = session.answer("I wish I had 1,000 coins and nobody borrows")
-  expect is_asking(session)
-}
-
-test "in a wager, a wish that's true already is refused, and drops the one that waited" {
-  var session = in_wager(3)
-  _ = session.answer("I wish I were rich and Crane were mayor")
-  expect is_asking(session)
-  reply = reply_to(edit session, each("I wish nobody is harmed", "I wish Crane were mayor"))
-  expect reply.contains("That's true already") and reply.ends_with("No finger moves.")
-  expect session == in_wager(3)
-}
-
-test "a wager leaves his other refusals as they are" {
-  line =
-    each("I wish I were 500 years old", "I wish I were the richest wizard in the whole village")
-  var session = in_wager(3), free = Session.new()
-  expect reply_to(edit session, line) == reply_to(edit free, line)
-  expect session == in_wager(3)
-}
-
-test "an addition is read back with the wish, and one yes grants it all" {
-  var session = after_typing(["I wish I owned a house bigger than the mill"])
-  terms =
-    "- your house has more rooms than the mill - every building has no fewer rooms than before"
-  expect reply_to(edit session, "and nothing shrinks")
-    == "He repeats it back, as he means to take it: {terms}"
-  expect is_asking(session) and session.game == Game.new()
-  expect reply_to(edit session, "yes").contains("(Effort: 9 yawns.)")
-  expect session.game.village.owner(:inn) == :you and session.game.village.owner(:cottage) == :dora
-  expect session.game.fingers_left() == 7
-  expect reply_to(edit session, "wishes") == "Wish 1, which still holds: {terms}"
-}
-
-test "I can add again and again, with a command in between" {
-  var session = after_typing([
-    "I wish I owned a house bigger than the mill",
-    "BUT the mill stays the same size",
-    "look",
-    "and nobody loses their house",
-    "without borrowing",
-  ])
-
-  expect reply_to(edit session, "yes").contains("(Effort: 12 yawns.)")
-  expect session.methods == [Method { changes: [:steal_rooms(:manor, :cottage, 5)] }]
-  expect session.game.fingers_left() == 7
-}
-
-test "an addition goes on with the same sentence" {
-  (wish, addition, terms) = each(
-    (
-      "I were married to Wren",
-      "and she loved me",
-      "you are married to Wren - Wren loves you (fondness at least 9)",
-    ),
-    (
-      "Bram were rich",
-      "and wise",
-      "Bram has at least 200 coins - Bram has at least 8 points of wits",
-    ),
-    ("I were a hundred", "and five", "you are exactly 105 years old"),
-  )
-
-  var session = after_typing(["I wish {wish}"])
-  expect reply_to(edit session, addition) == "He repeats it back, as he means to take it: - {terms}"
-}
-
-test "a slip in an addition loses nothing" {
-  var session = after_typing(["I wish I were the richest in the village"])
-  expect reply_to(edit session, "and nobody sneezes")
-    .starts_with(`He doesn't know the word "sneezes"`)
-  expect is_asking(session)
-  expect reply_to(edit session, "and").contains("the wish isn't finished")
-  expect is_asking(session)
-  expect agree_to(edit session, "and nobody leaves").contains("(Effort: 13 yawns.)")
-  expect session.game.village.fate(:crane) == :spaniel
-  expect session.methods[0].changes.has(:steal(:coins, :dora, :you, 34))
-}
-
-// An addition for each way of being refused in The Upstart, and words from the reason.
-const refused_additions: List<(Text, Text)> = [
-  ("but", `"Go on," he says`),
-  ("without.", `"Go on," he says`),
-  ("and could fly", `He doesn't know the word "fly"`),
-  ("and had 2,000,000,000,000 coins", "He can't count past"),
-  ("and happy", "He only deals in particulars"),
-  ("and the mill loved me", "He knows the words, but"),
-  ("but not poor and ugly", "He can't tell whether"),
-  ("and young or strong", `"Or? Choosing is work.`),
-  ("and nobody leaves and I were poor", "finds no way"),
-  ("and nobody leaves, dies, borrows, gets poorer or is harmed", "That's 17 words"),
-]
-
-test "he says why he refuses an addition, and last reads back the wish that still waits" {
-  (line, reason) = each(refused_additions)
-  var session = after_typing(["wager 1", "I wish I were rich", "and wise"])
-  before = session
-  terms = "- you have at least 200 coins - you have at least 8 points of wits"
-  reply = reply_to(edit session, line)
-  expect reply.contains(reason) and not reply.contains("drops")
-  expect reply.ends_with("still asking about your wish as it stood: {terms}")
-  expect session == before
-  _ = session.answer("yes")
-  expect reply_to(edit session, "wishes") == "Wish 1, which still holds: {terms}"
-}
-
-test "an addition that would break an earlier wish is forgotten" {
-  var session = after_typing(["I wish I were mayor", "yes", "I wish I were rich"])
-  before = session
-  expect reply_to(edit session, "and Crane were mayor").contains("would break wish 1,")
-  expect session == before
-}
-
-test "a wager's limit is on the whole wish, and a refused line doesn't count" {
-  var session = after_typing(["wager 3", "I wish I were rich", "and wise"])
-  expect reply_to(edit session, "and nobody leaves").starts_with(`"That's 10 words,"`)
-  expect agree_to(edit session, "and strong").contains("points of strength A finger uncurls.")
-}
-
-test "with no wish waiting, there's none to add to" {
-  var session = after_typing(
-    each<List<Text>>(
-      [],
-      ["I wish I were mayor", "no"],
-      ["I wish I were mayor", "yes"],
-      ["I wish I were mayor", "and wise", "and sneezing", "no"],
-      ["I wish I were mayor", "wager 1"],
-      ["I wish I were 500 years old"],
-    )
-  )
-
-  before = session
-  expect reply_to(edit session, "and nobody leaves").starts_with("There's no wish to add to.")
-  expect reply_to(edit session, "yes") == refusals.nothing_asked
-  expect not reply_to(edit session, "wishes").contains("leave")
-  expect session == before
-}
-
 test "a line adds to a wish just if its first word is and, but or without" {
   word = each("and", "but", "without", "AND", "But", "wiThouT")
   for line in ["X", " \tX\tso ", "X, so", "X,so", "X...", "... X so", "“X so”", "X yes"] {
@@ -655,46 +362,6 @@ test "a line adds to a wish just if its first word is and, but or without" {
   for line in ["Xter", "X2", "Xé", "X's", "sX", "so X", "yes X so", "no, X so", "2 X so"] {
     expect command_in(line.replace("X", word)) is none
   }
-}
-
-test "any other line still drops the wish, with all that was added" {
-  var session = after_typing(["I wish I were mayor", each("", "and wise")])
-  expect reply_to(
-    edit session,
-    each("butter", "or rich", "yet wise", "with 100 coins", "nobody leaves"),
-  ).starts_with("He drops the wish that he was asking about. He pretends to be asleep.")
-  expect session == Session.new()
-}
-
-test "an addition goes to the wish that took another's place" {
-  expect after_typing(["I wish I were mayor", "I wish Bram were rich", "and wise"])
-    == after_typing(["I wish Bram were rich and wise"])
-}
-
-test "the help tells of adding, and each of its conditions can be added" {
-  var session = after_typing(["I wish I were strong"]), at_once = Session.new()
-  condition = each(example_conditions)
-  expect reply_to(edit session, "help")
-    .contains(`add to the wish with a line that begins with "and"`)
-  expect reply_to(edit session, condition)
-    == reply_to(edit at_once, "I wish I were strong {condition}")
-  expect session == at_once
-}
-
-test "wherever a sentence is broken into lines, it ends as the same wish" {
-  parts = each<List<Text>>(
-    ["I wish Bram and Wren were rich", "and wise", "without losing their looks"],
-    ["I wish I keep my looks,", "and my health.", "But the mill shrinks"],
-    ["I wish I had a hundred coins", "and the mill", "and it had 9 rooms"],
-    ["I wish I were wiser than Agnes", "and Dora", "and Wren"],
-    ["Make me rich", "without killing Bram", "and Wren", "and making Crane and Dora weaker"],
-    ["I wish nobody were weak", "and ugly", "and Crane had less money", "and health"],
-  )
-
-  var lines = copy parts[0]
-  for part in parts[1..] { lines += "{each(" ", "\n")}{part}" }
-  session = after_typing(lines.lines().map(line => Text(line)))
-  expect is_asking(session) and session == after_typing([parts.join(" ")])
 }
 
 test "listing Wren as killed after a without doesn't kill her" {
@@ -761,7 +428,7 @@ test "nobody ends up owing more after a without borrowing" {
 }
 
 test "with no credit to build on, Wren swaps houses and the mill is built by hand" {
-  var session = in_wager(2)
+  var session = after_typing(["wager 2"])
   _ = agree_to(edit session, "I wish Wren's house had 3 rooms without stealing or borrowing")
   expect session.game.village.owner(:forge) == :wren and session.game.village.owner(:hut) == :bram
 
