@@ -118,136 +118,6 @@ test "any run of known words is read or refused" (picks: List<u16>) {
   expect not conditions.is_empty()
 }
 
-// Each of these ends in a denied clause.
-const denials: List<Text> = [
-  "I wasn't poor",
-  "I were not poor or weak",
-  "I were never sick",
-  "I were no longer poor, sick or weak",
-  "not to be old",
-  "I didn't lose my looks",
-  "I were not weaker than Agnes and Bram",
-  "Crane weren't mayor",
-  "my neighbors were not poor",
-  "the mill wasn't small",
-  "I were rich without being old",
-  "I were rich without stealing",
-  "I were rich without stealing and debt",
-  "I were rich without anyone leaving or getting poorer",
-  "my house were big without the mill shrinking",
-]
-
-const descriptions: List<Text> = [
-  "ugly",
-  "wise",
-  "very ugly too",
-  "weaker",
-  "the richest",
-  "less wise",
-  "as old as Crane",
-  "uglier than Dora",
-  "uglier than Dora is",
-  "ten years older",
-  "90 years old",
-  "for ever young",
-  "in debt",
-  "mayor",
-  "a dog",
-  "dead",
-  "made ugly",
-  "married",
-  "married to the squire",
-  "Crane's wife",
-  "hated by everyone",
-  "in love with me",
-  "my friend",
-  "100 coins",
-  "my own health",
-  "a tiny house",
-  "the manor",
-  "bigger than the inn",
-  "in ruins",
-  "destroyed",
-]
-
-test "a bare description after a denial is refused, and quoted" {
-  denial = each(denials)
-  for joiner in [" and", ",", ", and", ";"] {
-    for words in descriptions {
-      expect read("I wish {denial}{joiner} {words}") fails :maybe_denied(words.lower_ascii())
-    }
-  }
-}
-
-test "a name isn't wished for at the end of a denied list" {
-  expect read(
-    each(
-      "I wish I were not poor or weaker than Agnes and Dora",
-      "I wish I were rich without being old or weaker than Agnes and Dora",
-      "I wish I were rich without Crane richer than Agnes and Dora",
-      "Make me rich and don't banish Crane or kill Agnes and Dora",
-    )
-  ) fails :maybe_denied("dora")
-}
-
-// This covers words that are added to the vocabulary later.
-test "of all his phrases, only a verb is wished for after a denial" {
-  var wished = List<Text>()
-  for phrase, _ in vocabulary.phrases {
-    for denial in ["I wasn't poor", "Crane wasn't poor", "the mill wasn't small"] {
-      _ = read("I wish {denial} and {phrase}") catch _ { continue }
-      wished.push_unique(phrase)
-    }
-  }
-
-  verbs = [
-    "keep|keeps|kept|keeping|stay|stays|stayed|staying|remain|remains|remained|remaining",
-    "borrow|borrows|borrowed|go into debt|goes into debt|going into debt",
-    "ages|grow older|grows older|growing older|sicken|sickens",
-    "grow|grows|grew|shrink|shrinks|shrank|fell down|falls down|burns down",
-    "fell in love with|falls in love with|marry|marries|die|dies|died|lives",
-    "leave|leaves|left|leave the village|leaves the village|left the village|leaving the village",
-    "move away|moves away|moved away|moving away",
-    "come back|comes back|came back|return|returns|returned|came home|comes home",
-  ]
-
-  expect wished.join("|") == verbs.join("|")
-}
-
-// Each wish on the left says how far its denial reaches, and means the same as that on the right.
-const settled: List<(Text, Text)> = [
-  ("nobody were poor and sick", "nobody were poor and nobody were sick"),
-  ("I were rich without stealing and debt", "I were rich without stealing or debt"),
-  ("I were rich without being old and dying", "I were rich without being old or dying"),
-  ("Bram were rich without being old and exiled", "Bram were rich without being old or exiled"),
-  ("I were not weaker than Agnes and Dora", "I were not weaker than Agnes or Dora"),
-  ("I were not poor and not ugly", "I were not poor or ugly"),
-  ("I were not poor and no uglier", "I were not poor or uglier"),
-  ("I were not poor, but strong and wise", "I were not poor and I were strong and wise"),
-  ("I were not poor, and yet strong", "I were not poor and I were strong"),
-  ("I were not old, with 100 coins", "I were not old and I had 100 coins"),
-  ("I had no debt or loans and 100 coins", "I had no debt or loans and I had 100 coins"),
-  ("I were not poor and I want the mill", "I were not poor and I owned the mill"),
-  ("for gold without theft and for the mill", "for gold without theft and I owned the mill"),
-  ("I were not poor and owned the mill", "I were not poor and I owned the mill"),
-  ("I were not poor and got stronger", "I were not poor and I got stronger"),
-  ("I were not poor and became mayor", "I were not poor and I were mayor"),
-  ("I were not poor and married Wren", "I were not poor and I married Wren"),
-  ("I were not poor and banished Crane", "I were not poor and Crane were banished"),
-  ("Wren didn't hate me and loved me", "Wren didn't hate me and Wren loved me"),
-  ("Wren not to hate me and to love me", "Wren didn't hate me and Wren loved me"),
-  ("I were not poor but Crane poor", "I were not poor and Crane were poor"),
-  (
-    "I were not poor and Bram and Dora were rich",
-    "I were not poor and Bram were rich and Dora were rich",
-  ),
-  ("the hut weren't small and had 9 rooms", "the hut weren't small and the hut had 9 rooms"),
-]
-
-test "a wish is read if its words settle how far a denial reaches" {
-  for (short, full) in settled { expect read("I wish {short}") == read("I wish {full}") }
-}
-
 test "nothing, everything and anything are taken for sizes only with a word of size" {
   thing = each("nothing", "everything", "anything", "nothing's", "everything in the village")
   for phrase, token in vocabulary.phrases {

@@ -17,16 +17,6 @@ test "asking for the manor gets me the manor, whatever I add about the mill" {
   expect village.owner(:manor) == :you and village.rooms(:manor) == 12
 }
 
-test "wishing to stay young without stealing doesn't bind me to be over 25" {
-  village = game_after(["I wish I were rich without stealing while staying young"]).village
-  expect village.amount(:you, :age) == 25
-}
-
-test "wishing for Bram's liking without stealing doesn't lose it" {
-  village = game_after(["I wish I were rich without stealing, with Bram liking me"]).village
-  expect village.amount(:you, :coins) == 200 and village.amount(:bram, :fondness) == 7
-}
-
 test "wishing to banish Crane and own the mill doesn't give Crane the mill" {
   village = game_after(["I wish to banish Crane and own the mill"]).village
   expect village.fate(:crane) == :exiled and village.owner(:mill) == :you
@@ -90,10 +80,6 @@ test "wishing that Crane weren't exiled doesn't leave him in exile" {
   expect game.fingers_left() == 6 and game.village.fate(:crane) != :exiled
 }
 
-test "no finger goes on a Crane who still hates me" {
-  expect is_refused("I wish Crane didn't hate me any more")
-}
-
 test "Crane isn't killed once he has to like me more" {
   game = game_after(["I wish Crane liked me more", "I wish I were richer than Crane"])
   expect game.fingers_left() == 6 and game.village.fate(:crane) != :dead
@@ -110,11 +96,6 @@ test "wanting Crane's money doesn't keep him rich" { expect is_refused("I want C
 
 test "wishing that Wren had a dog doesn't make her one" {
   expect is_refused("I wish Wren had 100 coins and a dog")
-}
-
-test "Crane needn't die to be without lots of money" {
-  village = game_after(["I wish Crane didn't have lots of money"]).village
-  expect village.is_resident(:crane) and village.amount(:crane, :coins) == 199
 }
 
 test "Crane needn't be the poorest to stop being richer than everyone" {

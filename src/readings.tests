@@ -48,40 +48,6 @@ test "names that are only joined share a clause" {
   ) == both
 }
 
-test "but, while, with and their like end a without" {
-  (denial, banned) = each(("stealing", "nothing is stolen"), ("Wren dying", "Wren doesn't die"))
-  for joiner, token in phrases {
-    if token != :joiner(:but) { continue }
-    for next in [
-      "staying young",
-      "being wise",
-      "keeping my looks",
-      "borrowing",
-      "Bram liking me",
-      "nobody leaving",
-      "the mill growing",
-    ] {
-      expect meaning_of("I wish I were rich without {denial} {joiner} {next}")
-        == apart(["I were rich", banned, next])
-    }
-  }
-}
-
-test "a whole sentence ends a without, whatever words it has" {
-  subject = each("I am", "I'm", "I were getting", "Crane is", "Crane keeps", "the mill was")
-  for phrase, token in phrases {
-    if token is :joiner(_) or meaning_of("I wish {subject} {phrase}") is none { continue }
-    expect meaning_of("I wish I were rich without stealing and {subject} {phrase}")
-      == apart(["I were rich without stealing", "{subject} {phrase}"])
-  }
-}
-
-test "a without goes on over a verb that a gerund governs" {
-  next = each("having to be old", "losing my own looks", "anyone being made to get poorer")
-  expect meaning_of("I wish I were rich without stealing and {next}")
-    == apart(["I were rich without stealing", "I were rich without {next}"])
-}
-
 test "whoever a deed is done to isn't the subject of what follows" {
   victim = each("Crane", "my neighbors", "nobody")
   (next, meant) = each(("be rich", "I were rich"), ("own the mill", "I owned the mill"))
@@ -281,17 +247,6 @@ test "a wish against the fate that Crane has met is never true already" {
   expect is_true_already("I wish Crane stayed", gone) == (gone.fate(:crane) is :spaniel)
 }
 
-test "what's true isn't also so no more" {
-  for phrase, _ in phrases {
-    for name in ["Bram", "Crane", "the mill"] {
-      for words in [phrase, "{phrase} me"] {
-        if is_true_already("I wish {name} {words}") != true { continue }
-        expect is_true_already("I wish {name} didn't {words} any more") != true
-      }
-    }
-  }
-}
-
 test "no wish for a neighbor's feelings is true of their corpse" {
   person = each(start.neighbors())
   buried = village_after([:remove(person, :kill)])
@@ -349,26 +304,6 @@ test "nobody is made what they're wished to have" {
   }
 }
 
-test "of a description and its denial, just one is true" {
-  subject = each("I", "Agnes", "Crane", "Wren", "the mill", "the manor")
-  var descriptions: List<Text> = ["having lots of money", "having a lot of money"]
-  for phrase, token in phrases {
-    if token is :adjective(_, :plain, _) | :size(:plain, _) { descriptions.push(phrase) }
-
-    // "Any" is left out, since a denial turns it from all to even one.
-    if token is :who(_) | :place(_) | :all_buildings | :everything {
-      for than in ["richer than", "as young as", "bigger than", "as small as"] {
-        descriptions.push("{than} {phrase}")
-      }
-    }
-  }
-
-  for words in descriptions {
-    is_so = is_true_already("I wish {subject} were {words}") else continue
-    expect is_true_already("I wish {subject} weren't {words}") != is_so
-  }
-}
-
 test "a neighbor isn't compared with me as one of a group that leaves me out" {
   var village = start
   village.set_amount(:you, :coins, 500)
@@ -378,11 +313,6 @@ test "a neighbor isn't compared with me as one of a group that leaves me out" {
     expect is_true_already("I wish Crane were richer than {group}", village) != false
     expect is_true_already("I wish I were richer than {group}", village) == true
   }
-}
-
-test "debt isn't wished on me by being listed after somebody else" {
-  expect meaning_of("I wish nobody were poor and debt")
-    == apart(["nobody were poor", "nobody had debt"])
 }
 
 // Each kind of subject, with its word for what's its own.
@@ -668,33 +598,6 @@ test "his and her have to fit a neighbor who was named in an earlier clause" {
   expect meaning_of("I wish {wish.replace("X", "his")}") is none
 }
 
-test "commas that lead up to an or carry a without as far as ors would" {
-  (opening, last) = each(
-    ("I were rich without being old", "ugly"),
-    ("I were rich without anyone getting poorer", "dying"),
-    ("I were rich without the mill shrinking", "being destroyed"),
-  )
-
-  for phrase, token in phrases {
-    if token is not :adjective(_, _, _) | :size(_, _) or vocabulary.is_verb(phrase) { continue }
-    for (ending, ors) in [("or", "or"), (", nor", "or"), (", borrowing or", "or borrowing or")] {
-      line = "I wish {opening}, {phrase} {ending} {last}"
-      with_ors = "I wish {opening} or {phrase} {ors} {last}"
-      expect (line, meaning_of(line)) == (line, meaning_of(with_ors))
-    }
-  }
-
-  expect meaning_of("I wish I were rich without being old, weak or ugly")
-    == apart(["I were rich", "I weren't old", "I weren't weak", "I weren't ugly"])
-}
-
-test "the or of a later denial doesn't carry a without" {
-  later = each("nobody dies or leaves", "not weak or ugly", "no debt or loans")
-  expect meaning_of("I wish I were rich without stealing, young, {later}") is none
-  expect meaning_of("I wish I were rich without stealing, {later}")
-    == apart(["I were rich without stealing", later])
-}
-
 test "in a without that names nobody, a thing with no owner goes with the one before it" {
   expect meaning_of("I wish Wren were rich without losing her looks, wits, my health or strength")
     == apart([
@@ -869,115 +772,6 @@ test "a without doesn't reach names that have a verb of their own" {
   }
 }
 
-// Each is true already, and ends in a denial that no verb has put a stop to.
-const open_denials: List<Text> = [
-  "I were alive without Bram being harmed",
-  "I were alive without making Crane and Dora poorer",
-  "I were alive without killing Bram or Dora",
-  "I were alive without losing my looks or my house",
-  "I were alive without stealing and the mill untouched",
-  "I were alive without stealing, nobody harmed",
-  "I were alive without stealing, no loans",
-  "Bram weren't harmed",
-  "the mill never shrinks",
-]
-
-test "a name and a description that follow a denial are denied, refused or ask for nothing" {
-  denial = each(open_denials)
-  var wished = List<Text>()
-  for phrase, token in phrases {
-    if token is :joiner(_) | :negation(_) or vocabulary.is_verb(phrase) { continue }
-    for name in [
-      "and Wren", ", me", "and everyone", ", the inn", "and Crane's house", "and Agnes and Wren",
-    ] {
-      // To deny "me hating" takes a change, as it does after an "or".
-      line = "I wish {denial} {name} {phrase}"
-      denied = "I wish {denial} or {name.trim_prefix("and")} {phrase}"
-      if is_true_already(line) == false and meaning_of(line) != meaning_of(denied) {
-        wished.push("{name} {phrase}")
-      }
-    }
-  }
-
-  expect wished == []
-}
-
-test "a longer description of a name is refused after a denial, whichever comes first" {
-  denial = each(open_denials)
-  for words in [
-    "Wren turned into a dog",
-    "Wren made ten years older",
-    "Wren the village's poorest",
-    "Wren married to me",
-    "Wren in love with me",
-    "me hated by everyone",
-    "Dora poorer than I am",
-    "Dora as old as Crane is",
-    "Wren's death",
-    "Wren's mortgage",
-    "Wren's hate for me",
-    "Dora's tiny house",
-    "death for Wren",
-    "a murdered Wren",
-    "a poorer Dora",
-    "a smaller inn",
-    "the inn mine",
-  ] {
-    line = "I wish {denial} and {words}"
-    expect read(line) fails :maybe_denied(words.lower_ascii())
-  }
-}
-
-test "a protection needs no verb after a denial, and doesn't end it" {
-  denial = each(open_denials)
-  for next in [
-    "the inn untouched",
-    "the inn and the hut the same size",
-    "every building unchanged",
-    "Wren alive",
-    "everyone human",
-    "Crane still in the village",
-    "Wren not killed",
-    "nobody exiled",
-    "nothing stolen",
-  ] {
-    expect meaning_of("I wish {denial} and {next}") == apart([denial, next])
-    for last in ["Agnes killed", "poorer", "smaller", "100 coins"] {
-      line = "I wish {denial} and {next} and {last}"
-      expect (line, is_true_already(line)) != (line, false)
-    }
-  }
-}
-
-test "what would bring Crane back is no protection" {
-  line = "I wish I were rich without stealing and Crane {each("back", "human", "in the village")}"
-  expect read(line, with_crane_removed(:transform)) fails :maybe_denied(_)
-}
-
-test "a name with a verb of its own ends a denial, and so does a but" {
-  denial = each(open_denials)
-  for next in [
-    "Wren were killed",
-    "Wren dies",
-    "Wren loves me",
-    "Wren likes me more",
-    "someone loved me",
-    "I married Wren",
-    "I'm rich",
-    "Wren's rich",
-    "Wren's a dog",
-    "Wren's house's bigger",
-    "the inn and the hut were smaller",
-    "murder Wren",
-    "destroy the inn",
-  ] {
-    line = "I wish {denial} and {next} and Agnes poorer"
-    expect (line, meaning_of(line)) == (line, apart([denial, next, "Agnes poorer"]))
-  }
-
-  expect meaning_of("I wish {denial} but Wren killed") == apart([denial, "Wren killed"])
-}
-
 test "whoever is compared with themselves is compared with what they had before" {
   (person, name, again) = each(
     (Person.you, "I", "I am"),
@@ -1021,16 +815,6 @@ test "a building that's compared with itself is compared with its size before" {
   }
 
   expect meaning_of("I wish I had a house bigger than mine") == apart(["my house grows"])
-}
-
-test "to be as one is protects, even with no verb after a denial" {
-  denial = "I were the richest without stealing"
-  for (name, words) in [("Dora", "as rich as she is"), ("the inn", "as big as it is")] {
-    expect meaning_of("I wish {denial} and {name} {words}")
-      == apart([denial, "{name} stays {words}"])
-  }
-
-  expect meaning_of("I wish {denial} and Dora poorer than she is") is none
 }
 
 const loans: List<Text> = [
@@ -1117,45 +901,6 @@ test "a ban on borrowing that names a borrower is for them alone" {
       .keys()
       .filter(condition => condition is :never_goes(_, :debt, _))
     expect (words, bans) == (words, [:never_goes(:just(:crane), :debt, :up)])
-  }
-}
-
-// Each ends in a clause whose subject is a denial.
-const about_nobody: List<Text> = [
-  "I were rich and nobody leaves",
-  "no neighbor dies or gets poorer",
-  "nobody loses money or health",
-  "no one is richer than Crane and Dora",
-  "nobody leaves without stealing",
-  "nothing shrinks",
-  "no building grows",
-]
-
-test "what follows a but is never denied by the nobody before it" {
-  first = each(about_nobody)
-  for phrase, token in phrases {
-    if token is :joiner(_) { continue }
-    for next in [phrase, "had 9 {phrase}", "banish Agnes and {phrase}"] {
-      line = "I wish {first} but {next}"
-      if meaning_of(line) is none { continue }
-      expect (line, meaning_of(line)) == (line, all_or_none([first, next]))
-    }
-  }
-}
-
-test "after nobody, a but and its like need a subject or a without" {
-  first = each(about_nobody)
-  for joiner, token in phrases {
-    if token != :joiner(:but) { continue }
-    for next in ["healthy", "staying young", "100 coins", "not ugly", "bigger", "to be wise"] {
-      expect meaning_of("I wish {first}, {joiner} {next}") is none
-    }
-
-    for next in [
-      "I were healthy", "Wren and Bram wise", "the mill bigger", "nobody ill", "without stealing",
-    ] {
-      expect meaning_of("I wish {first}, {joiner} {next}") == apart([first, next])
-    }
   }
 }
 

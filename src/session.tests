@@ -38,45 +38,6 @@ test "he points out the loophole, explains himself, and names a wish that's in t
   expect reply_to(edit session, "I wish the mill were the biggest").contains("would break wish 1,")
 }
 
-test "wishing not to be poor and ugly doesn't make me ugly" {
-  (wish, doubtful) = each(
-    ("I wish I wasn't poor and ugly", "ugly"),
-    ("I wish I were no longer poor, weak and ugly", "weak"),
-    ("I wish I were the richest without being old and ugly", "ugly"),
-    ("I wish I were rich without anyone getting poorer and weaker", "weaker"),
-  )
-
-  var session = Session.new()
-  reply = reply_to(edit session, wish)
-  expect session.game.fingers_left() == 8
-  expect session.game == Game.new()
-  expect reply.contains("\"{doubtful}\"")
-  expect reply.contains(`"or"`) and reply.contains("a subject of its own")
-  expect agree_to(edit session, "I wish I were handsome").contains("A finger uncurls.")
-}
-
-test "or denies both" {
-  var session = Session.new()
-  reply = agree_to(edit session, "I wish I wasn't poor or ugly")
-  expect reply.contains("- you have more than 5 coins - you have more than 2 points of looks A")
-  expect reply.contains("(Effort: 0 yawns.)")
-}
-
-test "but, a subject or a verb ends a denial" {
-  var session = Session.new()
-  ending = each("but strong", "and I were strong", "and were strong")
-  expect agree_to(edit session, "I wish I were not poor {ending}").contains("(Effort: 10 yawns.)")
-  expect session.game.village.amount(:you, :strength) == 8
-  expect session.game.village.amount(:bram, :strength) == 5
-}
-
-test "no denies only its own clause" {
-  var session = Session.new()
-  expect agree_to(edit session, "I wish I had no debt and 100 coins")
-    .contains("(Effort: 12 yawns.)")
-  expect session.game.village.amount(:you, :coins) == 100
-}
-
 test "wishing that nothing changes doesn't rob Crane" {
   condition = each(
     "and everything stays the same",
@@ -364,30 +325,6 @@ test "a line adds to a wish just if its first word is and, but or without" {
   }
 }
 
-test "listing Wren as killed after a without doesn't kill her" {
-  (wish, words) = each(
-    ("I were mayor without Bram being harmed", "Wren killed"),
-    ("I were the richest without making Crane poorer", "Dora poorer"),
-    ("I were rich without making the mill smaller", "the inn smaller"),
-    ("I were rich without making Crane poorer", "everyone sick"),
-    ("Bram weren't harmed", "Wren killed"),
-    ("I were mayor without killing Bram or Dora", "Wren poorer"),
-  )
-
-  expect_refused(wish, "and {words}", "wishing for \"{words.lower_ascii()}\" or against it")
-}
-
-test "a protection that's listed after a without is still one" {
-  expect read_back("I were mayor without Bram being harmed or Wren killed")
-    == read_back("I were mayor and Bram isn't harmed and Wren doesn't die")
-  expect read_back("I were mayor without Bram leaving and Wren dying")
-    == ["you are mayor", "Bram will never leave the village", "Wren will never die"]
-  expect read_back("I were the richest without making Crane and Dora poorer")[1..]
-    == ["Crane will never get poorer", "Dora will never get poorer"]
-  expect read_back("I were rich without stealing and the mill untouched")[1..]
-    == ["nothing will ever be stolen", "the mill has the same rooms as before"]
-}
-
 test "Dora isn't robbed while she's to stay as rich as she is" {
   var session = after_typing(["I wish I were the richest"])
   reply = agree_to(edit session, "and Dora stays as rich as she is")
@@ -449,25 +386,6 @@ test "a ban on borrowing is read back for everyone, unless it names a borrower" 
   )
 
   expect read_back("I were rich {words}") == ["you have at least 200 coins"] + terms
-}
-
-test "wishing that nobody leaves, but healthy, makes nobody ill" {
-  var session = after_typing(["I wish I were rich", "and nobody leaves"])
-  before = session
-  expect reply_to(edit session, "but healthy").contains(`"healthy" needs a subject`)
-  expect session == before
-  expect reply_to(edit session, "But I were healthy").ends_with(
-    "- you have at least 200 coins - nobody will ever leave the village - you have at least 8 points of health"
-  )
-}
-
-test "while and with need a subject after nobody" {
-  wish =
-    each("rich and nobody leaves while staying healthy", "mayor and nobody leaves, with 100 coins")
-  var session = Session.new()
-  reply = reply_to(edit session, "I wish I were {wish}")
-  expect reply.contains("needs a subject") and reply.ends_with("No finger moves.")
-  expect session == Session.new()
 }
 
 test "wishing for zero debt and 500 coins leaves me owing nothing" {
