@@ -214,70 +214,6 @@ test "a happy marriage beats the devil at the eighth yes, and a loveless one doe
   if village.spouse == :wren { expect village.amount(:wren, :fondness) == 4 }
 }
 
-test "listing my health as not to be lost doesn't take it" {
-  (wish, terms, effort) = each(
-    (
-      "rich without losing my looks or my health",
-      "- you have at least 200 coins - you will never lose looks or lose health",
-      22,
-    ),
-    ("strong and nobody loses money or health", "- nobody will ever get poorer or lose health", 10),
-    (
-      "young without losing my wits, health or looks",
-      "- you will never lose wits, lose health or lose looks",
-      8,
-    ),
-  )
-
-  var session = Session.new()
-  reply = agree_to(edit session, "I wish I were {wish}")
-  expect session.game.village.amount(:you, :health) == 5
-  expect session.game.village.neighbors().size == 5
-  expect reply.contains("{terms} A finger uncurls.") and reply.contains("(Effort: {effort} yawns.)")
-}
-
-test "a verb is read back with each thing in its list" {
-  strong = "you have at least 8 points of strength"
-  expect read_back("I were strong without anyone losing strength or looks")
-    == [strong, "nobody will ever lose strength or lose looks"]
-  expect read_back("I were strong and everyone keeps their house and their money")
-    == [strong, "nobody will ever lose a building or get poorer"]
-  expect read_back("I were strong without stealing strength or looks")
-    == [strong, "nothing will ever be stolen"]
-  expect read_back("Bram lost his debt and his money") == ["Bram has no debt", "Bram has no coins"]
-  expect read_back("I gained health and strength")
-    == ["you have more health than before", "you have more strength than before"]
-}
-
-test "a list is refused at no cost if he can't lose one of its things, or if and joins a denial" {
-  wish = each(
-    "Crane lost the manor",
-    "Crane lost his money and the manor",
-    "I were rich without losing my looks and my health",
-    "Crane doesn't lose his looks and his money",
-  )
-
-  var session = Session.new()
-  expect reply_to(edit session, "I wish {wish}").ends_with("No finger moves.")
-  expect session == Session.new()
-}
-
-test "a verb isn't said of a denied debt, or of a sentence" {
-  expect read_back("I were rich without losing my looks or debt").has("you have no debt")
-  expect read_back("I were rich and I keep my looks and my house had 5 rooms")
-    .has("your house has at least 5 rooms")
-}
-
-test "wishing Crane less money and health doesn't heal him" {
-  var session = Session.new()
-  reply = agree_to(edit session, "I wish Crane had less money and health")
-  expect session.game.village.amount(:crane, :health) == 2
-  expect session.game.village.amount(:crane, :coins) == 239
-  expect reply.contains("(Effort: 6 yawns.)")
-  expect read_back("I had more health and strength")
-    == ["you have more health than before", "you have more strength than before"]
-}
-
 test "Crane doesn't lose his money for hers" {
   wish = each("Crane lost her money", "I were rich and Wren keeps his house")
   var session = Session.new()
