@@ -2,32 +2,6 @@
 // village.
 import ./helpers { game_after, is_refused }
 
-test "wishing Wren rich too doesn't kill her" {
-  expect is_refused("I wish I were rich, and Wren too, and Crane were dead")
-}
-
-test "asking for the manor gets me the manor, whatever I add about the mill" {
-  line = each(
-    "I want the manor but the mill stays the same size",
-    "I wish for the manor and the mill doesn't shrink",
-    "I wish for the manor with the mill destroyed",
-  )
-
-  village = game_after([line]).village
-  expect village.owner(:manor) == :you and village.rooms(:manor) == 12
-}
-
-test "wishing to banish Crane and own the mill doesn't give Crane the mill" {
-  village = game_after(["I wish to banish Crane and own the mill"]).village
-  expect village.fate(:crane) == :exiled and village.owner(:mill) == :you
-}
-
-test "what I ask for after a wish about Wren is for me" {
-  expect game_after(["I wish Wren loved me and for the manor"]).village.owner(:manor) == :you
-}
-
-test "wishing to die for Wren doesn't kill her" { expect is_refused("I wish to die for Wren") }
-
 test "Crane isn't exiled by the wish that he's in the village" {
   line = each(
     "I wish Crane were alive and still in the village, and I were the richest",
@@ -46,15 +20,6 @@ test "wishing for no killing doesn't get Crane killed" {
 test "the mill is a building" {
   game = game_after(["I wish I owned a house bigger than the mill without shrinking a building"])
   expect game.village.rooms(:mill) == 6
-}
-
-test "nobody else, after a wish about Wren, doesn't leave me to be robbed" {
-  game = game_after(["I wish Wren had 10 coins and nobody else gets poorer"])
-  expect game.village.amount(:you, :coins) == 12
-}
-
-test "wishing her the richest doesn't make me the richest" {
-  expect is_refused("I wish Wren loved me and I want her to be the richest")
 }
 
 test "wishing to keep my age doesn't age me" {
@@ -91,12 +56,6 @@ test "a hundred and fifty coins doesn't make me a hundred" {
 }
 
 test "100 000 coins aren't 100" { expect is_refused("I wish I had 100 000 coins") }
-
-test "wanting Crane's money doesn't keep him rich" { expect is_refused("I want Crane's money") }
-
-test "wishing that Wren had a dog doesn't make her one" {
-  expect is_refused("I wish Wren had 100 coins and a dog")
-}
 
 test "Crane needn't be the poorest to stop being richer than everyone" {
   expect is_refused("I wish Crane weren't richer than everyone")

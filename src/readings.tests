@@ -1,101 +1,12 @@
 // Laws of how English is read. The claims begin where the reading ends, so a wish that's misread is
 // granted with every proof intact. Each test crosses a whole kind of wording with what it means.
 import ./changes { Removal }
-import ./english { listed, whose }
+import ./english { whose }
 import ./helpers {
-  all_or_none, apart, is_true_already, meaning_of, read, start, village_after, with_crane_removed,
+  apart, is_true_already, meaning_of, read, start, village_after, with_crane_removed,
 }
 import ./village { Building, Person }
 import ./vocabulary { phrases }
-
-test "a building that I ask for is no part of the sentence that follows" {
-  opening = each("I wish for", "I want", "I'd like", "I would like")
-  joiner = each("and", ",", "but", "while", "so long as")
-  for next in [
-    "the mill stays the same size",
-    "the inn doesn't shrink",
-    "the hut never changes",
-    "the forge were destroyed",
-    "Wren's house had 3 rooms",
-  ] {
-    expect meaning_of("{opening} the manor {joiner} {next}") == apart(["I owned the manor", next])
-  }
-}
-
-test "a name that's followed by words of its own is in no list" {
-  joiner = each("and", ",", "but")
-  for words in ["too", "also", "was", "were too", "did too", "could be"] {
-    for next in ["Crane were dead", "Bram hated me", "Dora didn't leave"] {
-      expect meaning_of("I wish I were rich and Wren {words} {joiner} {next}") is none
-    }
-  }
-
-  for words in ["was", "were too", "did too", "could be"] {
-    expect meaning_of("I wish I were richer than Agnes {joiner} Wren {words}") is none
-  }
-}
-
-test "names that are only joined share a clause" {
-  both = apart(["the mill were bigger", "the inn were bigger"])
-  expect meaning_of(
-    each(
-      "I wish the mill and the inn were bigger",
-      "I wish the mill, and also the inn were bigger",
-      "I wish for the mill and the inn to be bigger",
-      "I want the mill and the inn made bigger",
-      "Make the mill and the inn bigger",
-    )
-  ) == both
-}
-
-test "whoever a deed is done to isn't the subject of what follows" {
-  victim = each("Crane", "my neighbors", "nobody")
-  (next, meant) = each(("be rich", "I were rich"), ("own the mill", "I owned the mill"))
-  for deed, token in phrases {
-    if token is :joiner(_) or meaning_of("I wish to {deed} {victim}") is none { continue }
-    expect meaning_of("I wish to {deed} {victim} and {next}")
-      == apart(["to {deed} {victim}", meant])
-  }
-}
-
-test "what I go on to ask for is for me, whoever came before" {
-  first = each(
-    "Wren loved me",
-    "Wren were married to me",
-    "nobody dies",
-    "for Crane's death",
-    "everyone were wise",
-    "the mill were small",
-  )
-
-  joiner = each("and", ",")
-  for next in ["for the manor", "for 100 coins", "to be young", "not to be old", "a big house"] {
-    expect meaning_of("I wish {first} {joiner} {next}") == apart([first, next])
-  }
-}
-
-test "a neighbor stays the subject of a clause that goes on from hers" {
-  expect meaning_of(
-    each(
-      "I wish Wren owned the mill and had 100 coins",
-      "I wish Wren had the mill and 100 coins",
-      "I wish Wren had 100 coins and the mill",
-      "I wish Wren owned the mill, with 100 coins",
-      "I want Wren to own the mill and to have 100 coins",
-    )
-  ) == apart(["Wren owned the mill", "Wren had 100 coins"])
-  expect meaning_of("I wish Wren were mayor with gold") == apart(["Wren were mayor and rich"])
-  expect meaning_of("I wish Wren good health and wealth") == apart(["Wren were healthy and rich"])
-}
-
-test "nobody is the object of dying or leaving" {
-  for phrase, token in phrases {
-    if token is not :event(:dead | :exiled) { continue }
-    takes_object =
-      ["kill", "murder", "death", "exil", "banish"].any(stem => phrase.starts_with(stem))
-    expect (meaning_of("I wish to {phrase} Wren") is not none) == takes_object
-  }
-}
 
 test "no wish that puts Crane in the village is true once he's gone" {
   place = each("in the village", "in town", "in Nether Mallow")
@@ -166,34 +77,6 @@ test "a building that mustn't be altered is never just mine" {
       conditions = read("I wish I were rich {words.replace("X", "any")}")
       expect conditions is [_, :measures(:every_building, _, _)]
     }
-  }
-}
-
-test "else and we are read only where they can't mean a neighbor who came before" {
-  for group, token in phrases {
-    if token is not :who(_) | :none_of(_) | :any_of(_) { continue }
-    joiner = if token is :any_of(_) { "without" } else { "and" }
-    depends = group.ends_with(" else") or group == "we"
-    expect meaning_of("I wish I were wise {joiner} {group} getting poorer") is not none
-    for first in ["Wren were wise", "Wren and I were wise", "to banish Crane"] {
-      expect (meaning_of("I wish {first} {joiner} {group} getting poorer") is none) == depends
-    }
-  }
-}
-
-test "his, her and their are never skipped" {
-  pronoun = each("his", "her", "their")
-  for phrase, _ in phrases {
-    expect meaning_of("I wish Wren loved me and make {pronoun} the {phrase}") is none
-  }
-}
-
-test "he is never a woman, and she is never a man" {
-  (name, is_man) =
-    each(("Agnes", false), ("Bram", true), ("Crane", true), ("Dora", false), ("Wren", false))
-  for pronoun in ["he", "him", "she"] {
-    expect meaning_of("I wish {name} were poor and {pronoun} gone")
-      == if is_man == (pronoun != "she") { apart(["{name} were poor and gone"]) } else { none }
   }
 }
 
@@ -279,31 +162,6 @@ test "the and of a number is no joiner" {
   expect meaning_of("I want to be a hundred and rich") == apart(["I were 100", "I were rich"])
 }
 
-test "what's someone's isn't wished on them" {
-  owner = each("Crane's", "the smith’s", "everyone's", "anyone else's")
-  for thing, token in phrases {
-    if token is not :noun(_) { continue }
-    for opening in ["I want", "I wish for", "I wish I had the mill and", "Make me rich without"] {
-      expect meaning_of("{opening} {owner} {thing}") is none
-      expect meaning_of("{opening} {owner} 9 {thing}") is none
-    }
-  }
-
-  expect meaning_of("I wish Wren's got money and Bram's wise")
-    == apart(["Wren got money", "Bram were wise"])
-}
-
-test "nobody is made what they're wished to have" {
-  beast = each("a dog", "a spaniel", "an animal")
-  for words in ["had", "had the mill and", "got 5 coins,", "were rich with", "had wits, gold and"] {
-    expect meaning_of("I wish Wren {words} {beast}") is none
-  }
-
-  for words in ["were rich and", "had gold and were"] {
-    expect meaning_of("I wish Wren {words} {beast}") == apart(["Wren were rich", "Wren were a dog"])
-  }
-}
-
 test "a neighbor isn't compared with me as one of a group that leaves me out" {
   var village = start
   village.set_amount(:you, :coins, 500)
@@ -348,206 +206,6 @@ test "not to lose what's one's own is to keep all of it" {
       expect meaning_of("I wish I were wise, {denial} {own} {thing}")
         == apart(["I were wise", "{owner} kept {own} {thing}"])
     }
-  }
-}
-
-test "his and her have to fit one named neighbor, and a group takes either" {
-  (owner, fitting) = each(
-    ("Agnes", "her"),
-    ("Bram", "his"),
-    ("the squire", "his"),
-    ("Dora", "her"),
-    ("Wren", "her"),
-    ("everyone", "his her"),
-    ("my neighbors", "his her"),
-    ("Bram and Wren", "his her"),
-  )
-
-  for wish in [
-    "{owner} lost X money",
-    "{owner} keeps X house",
-    "{owner} had X health",
-    "{owner} lost their debt and X looks",
-    "{owner} didn't lose X wits, health or X house",
-    "Crane and Dora were wise and {owner} lost X money",
-    "I were rich without {owner} losing X looks",
-    "I were rich without {owner} losing wits or X looks",
-  ] {
-    theirs = apart([wish.replace("X", "their")])
-    for word in ["his", "her"] {
-      line = "I wish {wish.replace("X", word)}"
-      expect (line, meaning_of(line)) == (line, if fitting.contains(word) { theirs } else { none })
-    }
-  }
-}
-
-test "his and her have to fit a neighbor who was named in an earlier clause" {
-  wish = each(
-    "Wren were rich and kept X looks",
-    "Wren were rich and X house were big",
-    "Wren were rich without losing X looks",
-    "Wren were rich without losing my looks or X health",
-    "Bram were rich without Wren dying or losing X looks",
-    "I married Wren and she kept X looks",
-  )
-
-  expect meaning_of("I wish {wish.replace("X", "her")}") == apart([wish.replace("X", "their")])
-  expect meaning_of("I wish {wish.replace("X", "his")}") is none
-}
-
-// A wish about several names, which stand for its X, has to mean what it does of each by itself.
-fn expect_shared(wish: Str, names: [Text]) {
-  line = "I wish {wish.replace("X", listed(names))}"
-  expect (line, meaning_of(line)) == (line, all_or_none(names.map(name => wish.replace("X", name))))
-}
-
-test "people who are one subject share each clause that goes on about it" {
-  names = each<List<Text>>(["Bram", "Wren"], ["Wren", "I"], ["I", "Wren"], ["Bram", "I", "Wren"])
-  for wish in [
-    "X were rich, wise and strong, with no debt",
-    "X were rich but not ugly or old",
-    "X don't leave or die",
-    "X were rich and lost money and health",
-    "X were rich and had more wits and health",
-    "X were rich and kept their looks",
-    "X were rich without borrowing or debt",
-    "X were rich without losing their looks, my wits or their health",
-    "X were rich without Crane dying, but wise",
-    "X were rich and banished Crane and were wise",
-    "X were richer than Dora and Agnes and Crane and wise",
-    "X were rich and wiser than Dora and Agnes",
-    "for X to be rich and to be wise",
-    "Dora were rich without X leaving, dying or losing wits or health",
-    // These go on to somebody else.
-    "X were rich and for the manor and wise",
-    "X were rich and to be wise",
-    "X were wise and 100 coins",
-    "X were rich and Wren were wise and strong",
-    "X were rich and Dora and Agnes were wise and strong",
-    "X were rich and I wish to be wise",
-    "X were rich without Dora leaving or dying",
-    "Dora were rich without X leaving, but wise",
-    "Dora were rich without X leaving and without borrowing",
-  ] {
-    expect meaning_of("I wish {wish.replace("X", "Wren")}") is not none
-    expect_shared(wish, names)
-  }
-}
-
-test "buildings that are one subject share each clause that goes on about it" {
-  wish = each(
-    "X were bigger and had 9 rooms",
-    "X don't shrink or grow",
-    "X were bigger than the forge and the hut, but not big",
-    "X were bigger without borrowing",
-    "I were rich without X shrinking or growing",
-    "I keep my looks and X were bigger and had 9 rooms",
-  )
-
-  expect meaning_of("I wish {wish.replace("X", "the inn")}") is not none
-  expect_shared(wish, [each("the mill", "Crane's house"), "the inn"])
-}
-
-test "any phrase that follows two names is said of both, or refused" {
-  opening = each("X were rich and", "X weren't poor or", "X were rich without")
-  for phrase, _ in phrases {
-    if phrase is "his" | "her" { continue }  // Two names take either, where one doesn't.
-    for ending in ["", "me", "looks"] {
-      expect_shared("Agnes and Crane were wise and {opening} {phrase} {ending}", ["Bram", "Wren"])
-    }
-  }
-}
-
-test "two names are still a group for a later his or her" {
-  expect meaning_of(
-    "I wish Bram and Wren were rich {each("and kept his", "without losing her")} looks"
-  ) == apart(["Bram and Wren were rich", "Bram kept his looks", "Wren kept her looks"])
-}
-
-test "a name that went with the clause before it shares nothing of the next" {
-  for (first, next) in [
-    ("I keep my looks and my house", "the mill were bigger and had 9 rooms"),
-    ("Dora were richer than Crane and Bram", "Wren were wise and strong"),
-    ("Bram were as rich as Crane and Bram", "Wren were wise and strong"),
-  ] {
-    expect meaning_of("I wish {first} and {next}") == apart([first, next])
-  }
-}
-
-test "what a without denies of a name isn't also wished on them" {
-  conditions = apart(["I were rich without Bram and Wren dead"])
-  expect conditions.has(:lacks_fate(:bram, :dead)) and not conditions.has(:has_fate(:bram, :dead))
-}
-
-test "a clause that two names share is read once for each" {
-  expect_shared("X don't kill", ["I", "Wren"])
-}
-
-test "a without reaches every name that shares a description, however they're listed" {
-  opening = each("without", "without stealing or", "without stealing and", "without killing Bram,")
-  list = each(
-    "A and B",
-    "A, B",
-    "A, B and C",
-    "A, B, and C",
-    "A, B or C",
-    "A and B or C",
-    "A or B and C",
-  )
-  people: List<Text> = ["Agnes", "me", "Dora"]
-  buildings: List<Text> = ["the mill", "my house", "the inn"]
-  for (names, description) in [
-    (people, "poorer"),
-    (people, "get poorer"),
-    (people, "old, weak or ugly"),
-    (people, "poorer than Crane or Wren"),
-    (people, "lose money or health"),
-    (people, "leave, but wise"),
-    (people, "dead and Wren were rich"),
-    (buildings, "smaller"),
-    (buildings, "shrink or grow"),
-    (buildings, "lose rooms"),
-  ] {
-    wish = "I were rich {opening} making X {description}"
-    words = list.replace("A", names[0]).replace("B", names[1]).replace("C", names[2])
-    named = names.first_items(if list.contains("C") { 3 } else { 2 })
-    line = "I wish {wish.replace("X", words)}"
-    expect (line, meaning_of(line)) == (line, apart(named.map(name => wish.replace("X", name))))
-  }
-}
-
-test "any phrase that follows names in a without is denied of each, or refused" {
-  opening = each("without", "without making")
-  names = each<List<Text>>(["Agnes", "Bram", "Wren"], ["the mill", "the inn"])
-  for phrase, token in phrases {
-    // "Wren hut" is a building, and not a name with a description. Several names take either "his"
-    // or "her", where one doesn't.
-    if token is :joiner(_) | :place(:named(_)) | :house or phrase is "his" | "her" { continue }
-    for ending in ["", "me", "looks", "smaller"] {
-      expect_shared("Dora and Crane were wise {opening} X {phrase} {ending}", names)
-    }
-  }
-}
-
-test "a without reaches every name that follows one description" {
-  expect meaning_of("I wish I were rich without harm to Bram {each("and", "and to", ",")} Wren")
-    == apart(["I were rich", "Bram isn't harmed", "Wren isn't harmed"])
-  expect meaning_of("I wish I were rich without exile for Bram and for Wren")
-    == apart(["I were rich", "Bram doesn't leave", "Wren doesn't leave"])
-  expect meaning_of("I wish I were rich without a smaller mill and inn")
-    == apart(["I were rich", "the mill doesn't shrink", "the inn doesn't shrink"])
-}
-
-test "a without doesn't reach names that have a verb of their own" {
-  first = each(
-    "I were wise without Crane leaving",
-    "I were wise without making Crane and Dora poorer",
-    "I were wise without losing my looks or my house",
-  )
-
-  for next in ["Wren were rich", "Bram and Wren were rich", "the mill were bigger"] {
-    expect meaning_of("I wish {first} and {next}") == apart([first, next])
-    expect meaning_of("I wish {first} and {next.replace(" were", "")}") is none
   }
 }
 

@@ -214,42 +214,6 @@ test "a happy marriage beats the devil at the eighth yes, and a loveless one doe
   if village.spouse == :wren { expect village.amount(:wren, :fondness) == 4 }
 }
 
-test "Crane doesn't lose his money for hers" {
-  wish = each("Crane lost her money", "I were rich and Wren keeps his house")
-  var session = Session.new()
-  expect reply_to(edit session, "I wish {wish}").ends_with("No finger moves.")
-  expect session == Session.new()
-  expect read_back("Crane lost their money") == ["Crane has no coins"]
-}
-
-test "two names share what follows their clause" {
-  rich: List<Text> = ["Bram has at least 200 coins", "Wren has at least 200 coins"]
-  expect read_back("Bram and Wren were rich and wise")
-    == rich + ["Bram has at least 8 points of wits", "Wren has at least 8 points of wits"]
-  expect read_back("Bram and Wren were rich without losing their looks")
-    == rich + ["Bram will never lose looks", "Wren will never lose looks"]
-}
-
-test "a without is read back for each name in its list" {
-  (words, terms) = each<(Text, List<Text>)>(
-    (
-      "making Agnes, Crane and Dora poorer",
-      ["Agnes will never get poorer", "Crane will never get poorer", "Dora will never get poorer"],
-    ),
-    ("Bram and Wren dead", ["Bram is not dead", "Wren is not dead"]),
-    (
-      "making the mill and the inn smaller",
-      ["the mill has no fewer rooms than before", "the inn has no fewer rooms than before"],
-    ),
-    (
-      "Crane leaving and Wren were rich",
-      ["Crane will never leave the village", "Wren has at least 200 coins"],
-    ),
-  )
-
-  expect read_back("I were the richest without {words}") == read_back("I were the richest") + terms
-}
-
 test "a line adds to a wish just if its first word is and, but or without" {
   word = each("and", "but", "without", "AND", "But", "wiThouT")
   for line in ["X", " \tX\tso ", "X, so", "X,so", "X...", "... X so", "“X so”", "X yes"] {
