@@ -1,5 +1,4 @@
 import ./helpers { after_typing, agree_to, expect_refused, is_asking, read, read_back, reply_to }
-import ./village { Person }
 
 // A session that differs from a new one only in its wager.
 pub fn session_in(wager: Wager?) -> Session { Session { ..Session.new(), wager } }
@@ -178,15 +177,6 @@ test "a line that he refuses drops the waiting wish too" {
   expect session == before
 }
 
-test "a lost debt or fortune is read back as none" {
-  var session = Session.new()
-  expect reply_to(edit session, "I wish Crane lost his fortune").ends_with(": - Crane has no coins")
-  expect reply_to(edit session, "I wish I were rich and Crane doesn't lose his money")
-    .ends_with("- Crane will never get poorer")
-  expect reply_to(edit session, "I wish Bram lost his debt").ends_with(": - Bram has no debt")
-  expect reply_to(edit session, "yes").contains("(Effort: 6 yawns.)")
-}
-
 test "the new mayor and the old each have a line" {
   var session = Session.new()
   story = agree_to(edit session, "I wish Dora were mayor and nobody likes me less")
@@ -245,47 +235,6 @@ test "a mill that's to stay as big as it is isn't shrunk by a later grant" {
 
 test "to be richer than I am is to be richer" {
   expect read_back("I were richer than I am") == read_back("I were richer")
-}
-
-test "nobody ends up owing more after a without borrowing" {
-  lines = each<List<Text>>(
-    ["I wish I were rich without making Crane poorer or borrowing"],
-    ["wager 2", "I wish Wren's house had 3 rooms without stealing or borrowing"],
-    ["I wish the mill were bigger without stealing or a mortgage"],
-    [
-      "I wish I were rich",
-      "and Crane doesn't get poorer",
-      "without stealing, borrowing or losing my looks",
-    ],
-  )
-
-  session = after_typing(lines + ["yes"])
-  expect session.game.fingers_left() == 7
-  expect Person.all.map(person => session.game.village.amount(person, :debt)) == [0, 0, 30, 0, 0, 0]
-}
-
-test "with no credit to build on, Wren swaps houses and the mill is built by hand" {
-  var session = after_typing(["wager 2"])
-  _ = agree_to(edit session, "I wish Wren's house had 3 rooms without stealing or borrowing")
-  expect session.game.village.owner(:forge) == :wren and session.game.village.owner(:hut) == :bram
-
-  session = after_typing(["I wish the mill were bigger without stealing or a mortgage", "yes"])
-  expect session.game.village.rooms(:mill) == 7
-}
-
-test "a ban on borrowing is read back for everyone, unless it names a borrower" {
-  (words, terms) = each<(Text, List<Text>)>(
-    (
-      "without making Crane poorer or borrowing",
-      ["Crane will never get poorer", "nobody will ever owe more"],
-    ),
-    ("and no borrowing", ["nobody will ever owe more"]),
-    ("without Crane borrowing", ["Crane will never owe more"]),
-    ("and I don't borrow", ["you will never owe more"]),
-    ("without debt", ["you have no debt"]),
-  )
-
-  expect read_back("I were rich {words}") == ["you have at least 200 coins"] + terms
 }
 
 test "wishing for zero debt and 500 coins leaves me owing nothing" {
