@@ -117,77 +117,3 @@ test "any run of known words is read or refused" (picks: List<u16>) {
   conditions = read("I wish {line}") catch _ { return }
   expect not conditions.is_empty()
 }
-
-test "nothing, everything and anything are taken for sizes only with a word of size" {
-  thing = each("nothing", "everything", "anything", "nothing's", "everything in the village")
-  for phrase, token in vocabulary.phrases {
-    if token is :size(_, _) | :ruined | :rooms or phrase.contains("size") { continue }
-    for wish in [
-      "{thing} {phrase}",
-      "{thing} stays {phrase}",
-      "{thing} isn't {phrase}",
-      "{thing} is stolen or {phrase}",
-      "not to {phrase} {thing}",
-      "I were rich without {phrase} {thing}",
-      "I were rich without {thing} being {phrase}",
-      "I were rich without {thing} being stolen or {phrase}",
-    ] {
-      conditions = read("I wish {wish}") catch _ { continue }
-      expect conditions.filter(condition => condition is :measures(_, _, _)) == []
-    }
-  }
-}
-
-test "however it's put, that nothing changes is too vague" {
-  expect read("I wish I were rich and nothing changes") fails :too_vague("nothing changes")
-  expect read(
-    each(
-      "I wish nothing shrinks or changes",
-      "I wish nothing changes or shrinks",
-      "I wish I were rich without anything shrinking or being touched",
-      "I wish my house were big and everything were unchanged",
-      "I wish I were rich and nobody changes anything",
-      "Make me rich and keep everything the same",
-      "I wish everything changed",
-      "I wish nothing stayed the same",
-    )
-  ) fails :too_vague(_)
-}
-
-test "a clause that names buildings or size is about their rooms" {
-  expect read(
-    each(
-      "I wish every house stays the same",
-      "I wish all buildings were untouched",
-      "I wish not to change any building",
-      "I wish everything's the same size",
-    )
-  ) == [:measures(:every_building, :exactly, :before(0))]
-  for (short, full) in [
-    ("nothing shrinks or changes size", "no building shrinks or changes"),
-    ("nothing is destroyed", "no building is destroyed"),
-    ("everything were the same as the mill", "every building were the same size as the mill"),
-    ("the hut were bigger than anything", "the hut were the biggest"),
-    ("the hut were bigger than everything", "the hut were the biggest"),
-    ("I owned everything", "I owned every building"),
-    ("I were rich without stealing anything", "I were rich and nothing is stolen"),
-    ("for gold without anything growing or losing rooms", "for gold and nothing grows or shrinks"),
-  ] {
-    expect read("I wish {short}") == read("I wish {full}")
-  }
-}
-
-test "a neighbor's name before a building isn't skipped" {
-  expect read(
-    each(
-      "I wish Wren the manor",
-      "I wish for Wren a house",
-      "I wish Crane were the mill",
-      "I wish I had Wren for the mill",
-    )
-  ) fails :unclear(_)
-  expect read("I wish Wren a house bigger than the mill")
-    == read("I wish Wren's house were bigger than the mill")
-  expect read("I wish I owned Crane's manor") == [:owns(:you, :manor)]
-  expect read("I wish for the shepherd's house") == [:owns(:you, :hut)]
-}

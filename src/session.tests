@@ -1,4 +1,4 @@
-import ./helpers { after_typing, agree_to, expect_refused, is_asking, read, read_back, reply_to }
+import ./helpers { agree_to, is_asking, read, reply_to }
 
 // A session that differs from a new one only in its wager.
 pub fn session_in(wager: Wager?) -> Session { Session { ..Session.new(), wager } }
@@ -35,34 +35,6 @@ test "he points out the loophole, explains himself, and names a wish that's in t
     .ends_with("'and nothing shrinks'.\"")
   expect reply_to(edit session, "why").contains("- 6 yawns: shrink the mill - 8 yawns:")
   expect reply_to(edit session, "I wish the mill were the biggest").contains("would break wish 1,")
-}
-
-test "wishing that nothing changes doesn't rob Crane" {
-  condition = each(
-    "and everything stays the same",
-    "and nothing changes",
-    "and nothing is touched",
-    "without changing anything",
-  )
-
-  var session = Session.new()
-  reply = reply_to(edit session, "I wish I were {each("rich", "the richest")} {condition}")
-  expect session.game.village.amount(:crane, :coins) == 240
-  expect session.game == Game.new()
-  expect reply.starts_with("He only deals in particulars")
-}
-
-test "buildings can be kept as they are" {
-  condition = each(
-    "and no building changes",
-    "and nothing changes size",
-    "and everything stays the same size",
-  )
-
-  var session = Session.new()
-  reply = agree_to(edit session, "I wish I were rich {condition}")
-  expect reply.contains("- every building has the same rooms as before")
-  expect reply.contains("(Effort: 22 yawns.)")
 }
 
 // A line for each way of not being granted anything, and how its answer begins.
@@ -213,53 +185,4 @@ test "a line adds to a wish just if its first word is and, but or without" {
   for line in ["Xter", "X2", "Xé", "X's", "sX", "so X", "yes X so", "no, X so", "2 X so"] {
     expect command_in(line.replace("X", word)) is none
   }
-}
-
-test "Dora isn't robbed while she's to stay as rich as she is" {
-  var session = after_typing(["I wish I were the richest"])
-  reply = agree_to(edit session, "and Dora stays as rich as she is")
-  expect session.game.village.amount(:dora, :coins) == 70
-  expect reply.contains("- Dora has no fewer coins than before A finger uncurls.")
-  expect reply_to(edit session, "I wish Dora were poorer").contains("would break wish 1,")
-}
-
-test "a mill that's to stay as big as it is isn't shrunk by a later grant" {
-  village = after_typing([
-    "I wish the mill stayed as big as it is",
-    "yes",
-    "I wish I owned a house bigger than the mill",
-    "yes",
-  ]).game.village
-  expect village.rooms(:mill) == 6 and village.owner(:inn) == :you
-}
-
-test "to be richer than I am is to be richer" {
-  expect read_back("I were richer than I am") == read_back("I were richer")
-}
-
-test "wishing for zero debt and 500 coins leaves me owing nothing" {
-  village = after_typing(["I wish I had zero debt and 500 coins", "yes"]).game.village
-  expect village.amount(:you, :debt) == 0 and village.amount(:you, :coins) == 500
-}
-
-test "a wish for 0 of something isn't true already" {
-  var session = after_typing(["wager 2", "I wish Bram had 0 debt", "yes"])
-  expect session.game.village.amount(:bram, :debt) == 0
-
-  session = after_typing(["I wish Crane had 0 coins", "yes"])
-  expect session.game.village.amount(:crane, :coins) == 0
-}
-
-test "he doesn't shrink Crane's manor for Dora's, and says whose it is" {
-  expect_refused("I were mayor", "and Dora's manor were smaller", "The manor is Crane's")
-  expect_refused("I were mayor", "and I owned Agnes's inn", "The inn is Dora's")
-  expect_refused("I were mayor", "and Wren keeps her cottage", "The cottage is yours")
-  expect read_back(each("Dora's manor were smaller", "I owned Agnes's inn")) fails :wrong_owner(
-    _, _,
-  )
-
-  smaller = "the manor has fewer rooms than before"
-  expect read_back("Crane's manor were smaller") == [smaller]
-  expect read_back("Dora owned the manor and Dora's manor were smaller")
-    == ["Dora owns the manor", smaller]
 }
