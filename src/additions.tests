@@ -151,3 +151,20 @@ test "wherever a sentence is broken into lines, it ends as the same wish" {
   session = after_typing(lines.lines().map(line => Text(line)))
   expect is_asking(session) and session == after_typing([parts.join(" ")])
 }
+
+// README.md lists the next two among the limits.
+test "a single quote before the and drops the wish, and dots that touch it are refused" {
+  var session = after_typing(["I wish I were the richest"])
+  before = session
+  expect reply_to(edit session, "...and nobody leaves")
+    .starts_with(`He doesn't know the word "...and"`)
+  expect is_asking(session) and session == before
+  expect reply_to(edit session, "'and nobody leaves'").starts_with("He drops the wish")
+  expect session == Session.new()
+}
+
+test "an addition can take away what he had read back" {
+  var session = after_typing(["I want the manor"])
+  expect reply_to(edit session, "and the mill untouched")
+    .ends_with(": - the manor has the same rooms as before - the mill has the same rooms as before")
+}

@@ -186,3 +186,16 @@ test "a line adds to a wish just if its first word is and, but or without" {
     expect command_in(line.replace("X", word)) is none
   }
 }
+
+test "a line with two things wrong gets one refusal" {
+  (wager, line, refusal) = each<(Wager?, Text, Text)>(
+    (none, "I were rich or Dora's manor were smaller", `"Or? Choosing is work.`),
+    (none, "I were rich and Dora's manor were smaller and happy", "He only deals in particulars"),
+    (:paragon, "I were the richest and Dora's manor were smaller", `"The manor is Crane's,"`),
+  )
+
+  var session = session_in(wager)
+  reply = reply_to(edit session, "I wish {line}")
+  expect reply.starts_with(refusal) and reply.count("No finger moves.") == 1
+  expect not reply.contains("words") and session == session_in(wager)
+}

@@ -129,3 +129,12 @@ test "a ban on borrowing is read back for everyone, unless it names a borrower" 
 
   expect read_back("I were rich {words}") == ["you have at least 200 coins"] + terms
 }
+
+// README.md lists this among the limits.
+test "no stealing and borrowing wishes me more debt, where an or bans it" {
+  first: List<Text> = ["you have at least 200 coins", "nothing will ever be stolen"]
+  expect read_back("I were rich and no stealing and borrowing")
+    == first + ["you have more debt than before"]
+  expect read_back("I were rich and no stealing or borrowing")
+    == first + ["nobody will ever owe more"]
+}

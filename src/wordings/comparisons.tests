@@ -3,7 +3,7 @@ import ../helpers {
   after_typing, agree_to, apart, is_refused, is_true_already, meaning_of, read_back, reply_to,
   start,
 }
-import ../village { Person }
+import ../village { Building, Person }
 import ../vocabulary { phrases }
 
 test "whoever is compared with themselves is compared with what they had before" {
@@ -86,4 +86,18 @@ test "a neighbor isn't compared with me as one of a group that leaves me out" {
 
 test "Crane needn't be the poorest to stop being richer than everyone" {
   expect is_refused("I wish Crane weren't richer than everyone")
+}
+
+// README.md lists this among the limits.
+test "as big as the cottage doesn't protect my house while I live there, and as it is does" {
+  (rival, effort, cottager, home) = each(
+    ("the cottage", 2, Person.you, Building.cottage),
+    ("it is", 11, Person.bram, Building.forge),
+  )
+  var session = after_typing(["I wish my house stays as big as {rival}", "yes"])
+  expect agree_to(edit session, "I wish the cottage were smaller")
+    .contains("(Effort: {effort} yawns.)")
+  village = session.game.village
+  expect village.rooms(:cottage) == 1 and village.owner(:cottage) == cottager
+  expect village.home(:you) == home
 }

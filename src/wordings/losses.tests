@@ -1,5 +1,5 @@
 // Keeping and losing one thing. Lists of them are in things.tests.
-import ../helpers { apart, game_after, is_true_already, meaning_of, reply_to, start }
+import ../helpers { agree_to, apart, game_after, is_true_already, meaning_of, reply_to, start }
 import ../session { Session }
 import ../vocabulary { phrases }
 
@@ -102,4 +102,14 @@ test "Bram owes nothing once he has lost his debt" {
 
 test "Crane has nothing once he has lost his fortune" {
   expect game_after(["I wish Crane lost his fortune"]).village.amount(:crane, :coins) == 0
+}
+
+// README.md lists this among the limits.
+test "Bram keeps his house, even with no rooms left in it" {
+  var session = Session.new()
+  expect agree_to(
+    edit session,
+    "I wish the hut were bigger than the forge and Bram keeps his house",
+  ).contains("(Effort: 4 yawns.)")
+  expect session.game.village.owner(:forge) == :bram and session.game.village.rooms(:forge) == 0
 }

@@ -241,3 +241,12 @@ test "a without is read back for each name in its list" {
 
   expect read_back("I were the richest without {words}") == read_back("I were the richest") + terms
 }
+
+// README.md lists these among the limits.
+test "some lists are read as a wish for each part" {
+  expect read_back("the mill and the inn were the same size")
+    == ["the mill has the same rooms as before", "the inn has the same rooms as before"]
+  expect read_back("the manor were smaller and the inn too")
+    == ["the manor has fewer rooms than before", "you own the inn"]
+  expect read_back("my wife and I were rich") == ["you are married", "you have at least 200 coins"]
+}

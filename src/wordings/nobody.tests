@@ -1,5 +1,5 @@
 // What follows a clause about "nobody".
-import ../helpers { after_typing, all_or_none, apart, meaning_of, reply_to }
+import ../helpers { after_typing, all_or_none, apart, expect_refused, meaning_of, reply_to }
 import ../session { Session }
 import ../vocabulary { phrases }
 
@@ -64,4 +64,10 @@ test "while and with need a subject after nobody" {
 test "debt isn't wished on me by being listed after somebody else" {
   expect meaning_of("I wish nobody were poor and debt")
     == apart(["nobody were poor", "nobody had debt"])
+}
+
+test "he can't make sense of a no or a lone name after nobody" {
+  wish = "I were rich and nobody leaves"
+  expect_refused(wish, "and no borrowing", `can't make sense of "no borrowing"`)
+  expect_refused(wish, "but Crane", `can't make sense of "crane"`)
 }
