@@ -1,8 +1,9 @@
 // The state of the player's life, after each grant and at the end.
 import ./english { capitalized, counted, listed }
-import ./reactions { progress }
 import ./survey { feeling }
-import ./village { Building, Person, Quality, Village, hatred, liking, love }
+import ./village {
+  Building, Person, Quality, Village, hatred, liking, love, own_qualities, progress,
+}
 
 pub fn describe(village: Village) -> Text {
   [body(village), lodging(village), purse(village), company(village)].join(" ")
@@ -105,8 +106,7 @@ fn rooms_owned(person: Person, village: Village) -> Int {
 // How each part of someone's lot has gone since the start. Positive is for the better.
 fn fortunes(person: Person, village: Village) -> List<Int> {
   start = Village.new()
-  qualities = Quality.all.filter(quality => quality != :fondness)
-  qualities.map(quality => progress(person, quality, start, village))
+  own_qualities.map(quality => progress(person, quality, start, village))
     + [rooms_owned(person, village) - rooms_owned(person, start)]
 }
 
@@ -167,8 +167,8 @@ pub fn payers(village: Village) -> List<Person> {
 pub fn losses(person: Person, village: Village) -> List<Text> {
   if not village.is_resident(person) { return [village.fate(person).name] }
   start = Village.new()
-  var lost = Quality.all
-    .filter(quality => quality != :fondness and progress(person, quality, start, village) < 0)
+  var lost = own_qualities
+    .filter(quality => progress(person, quality, start, village) < 0)
     .map(
       quality => loss(quality.name, start.amount(person, quality), village.amount(person, quality))
     )
@@ -207,15 +207,6 @@ table verdict(has_gained: Bool, has_paid: Bool, others_paid: Bool) -> Str {
   false | false | false => `"Eight wishes, and nothing for yourself," he says. "I don't understand it, but it was restful."`
 }
 
-// The neighbors who have paid for the wishes.
-fn victims_in(village: Village) -> List<Person> {
-  claim every person: Person {
-    result.has(person) == (person != :you and paid(person, village))
-  }
-
-  Person.all.filter(person => person != :you and is_worse_off(person, village))
-}
-
 // The paragraphs that end a game in which all eight wishes were granted.
 pub fn epilogue(village: Village, effort: Int) -> List<Text> {
   claim result.size == 3
@@ -225,7 +216,16 @@ pub fn epilogue(village: Village, effort: Int) -> List<Text> {
   claim (result[1] == victory)
     == (gained(village) and every person: Person { not paid(person, village) })
 
-  victims = victims_in(village)
+  // Those who are named as the worse for it are just the neighbors who paid.
+  claim before they(named, _, _) {
+    every person: Person {
+      named.has(person) == (person != :you and paid(person, village))
+    }
+  }
+
+  claim they.calls.size == if a_neighbor_paid(village) { 1 } else { 0 }
+
+  victims = payers(village).filter(person => person != :you)
   toll = if victims.is_empty() {
     "No neighbor is the worse for it."
   } else {

@@ -1,6 +1,6 @@
 // What the neighbors make of a grant. Each reaction is chosen by comparing the village before and
 // after, and mentions nobody whom that comparison doesn't vouch for.
-import ./village { Building, Fate, Person, Quality, Village }
+import ./village { Building, Fate, Person, Quality, Village, own_qualities, progress }
 
 type Neighbor = agnes | bram | crane | dora | wren
 
@@ -87,13 +87,12 @@ fn news_for(person: Person, before: Village, after: Village) -> News? {
   if owned.any(building => after.owner(building) != person) { return :evicted }
   if owned.any(building => after.rooms(building) < before.rooms(building)) { return :cramped }
 
-  belongings = Quality.all.filter(quality => quality != :fondness)
-  if belongings.first_where(quality => progress(person, quality, before, after) < 0)
+  if own_qualities.first_where(quality => progress(person, quality, before, after) < 0)
       is some(quality) {
     return :lost(quality)
   }
 
-  if belongings.any(quality => progress(person, quality, before, after) > 0) { return :lucky }
+  if own_qualities.any(quality => progress(person, quality, before, after) > 0) { return :lucky }
   if Building.all.any(
     building => after.owner(building) == person
       and after.properties[Int(building)] != before.properties[Int(building)]
@@ -103,11 +102,6 @@ fn news_for(person: Person, before: Village, after: Village) -> News? {
 
   warmth = progress(person, :fondness, before, after)
   if warmth == 0 { none } else if warmth > 0 { :warmer } else { :colder }
-}
-
-// Positive if the quality got better.
-pub fn progress(person: Person, quality: Quality, before: Village, after: Village) -> Int {
-  (after.amount(person, quality) - before.amount(person, quality)) * quality.better.sign()
 }
 
 // Everyone who was touched speaks, and so does one onlooker. `turn` varies who that is.

@@ -1,5 +1,7 @@
 // The tables that `look` prints.
-import ./village { Building, Person, Quality, Village, hatred, indifference, liking, love }
+import ./village {
+  Building, Person, Quality, Village, hatred, indifference, liking, love, own_qualities,
+}
 
 pub fn feeling(fondness: Int) -> Str {
   if fondness >= love { return "loves you" }
@@ -31,11 +33,12 @@ fn columns(rows: [List<Text>]) -> List<Text> {
 }
 
 pub fn survey(village: Village) -> List<Text> {
-  shown = Quality.all.filter(quality => quality != :fondness)
-  var people: List<List<Text>> = [[""] + shown.map(quality => "{quality.name}") + ["fondness"]]
+  var people: List<List<Text>> = [
+    [""] + own_qualities.map(quality => "{quality.name}") + ["fondness"],
+  ]
   for person in Person.all {
     label = if person is :you { "you" } else { "{person.title}, {person.role}" }
-    amounts = shown.map(quality => village.amount(person, quality).with_commas())
+    amounts = own_qualities.map(quality => village.amount(person, quality).with_commas())
     people.push([label] + amounts + [remarks(village, person)])
   }
 

@@ -39,6 +39,9 @@ pub table Quality | lowest: Amount | highest: Amount | better: Way {
   fondness        | 0              | 10              | :up
 }
 
+// The qualities that make up someone's own lot. Fondness says more about the player.
+pub const own_qualities = Quality.all.filter(quality => quality != :fondness)
+
 // Fondness at which a neighbor loves, likes, doesn't care about and hates the player.
 pub const love = 9
 pub const liking = 7
@@ -120,6 +123,11 @@ pub fn Village.home(self, person: Person) -> Building? {
   }
 
   home
+}
+
+// Positive if the quality got better.
+pub fn progress(person: Person, quality: Quality, before: Village, after: Village) -> Int {
+  (after.amount(person, quality) - before.amount(person, quality)) * quality.better.sign()
 }
 
 // The residents other than the player.
