@@ -1,7 +1,8 @@
-// What the commonest wishes guarantee, in the player's terms. A game's claims say that its wishes
-// hold, and these say that holding is what a player would mean by it.
-import ./village { Amount, Building, Fate, Person, Quality, Village, Way }
-import ./wishes { Condition, Offset, Places, Relation, Who }
+// What the commonest wishes ask for, in the player's terms. A game's claims say that its wishes
+// hold, and each lemma here says that one condition's holding is what a player would mean by it.
+// All that's proved of bans, which forbid something in every grant, is in protections.stet.
+import ./village { Amount, Building, Person, Quality, Village }
+import ./wishes { Condition, Offset, Relation }
 
 // "The richest", "the youngest" and so on are residents, and tie with no other resident.
 pub proof fn the_most_is_strictly_the_most(
@@ -96,44 +97,4 @@ pub proof fn somebody_living_loves_me(then: Village, now: Village) {
   claim Condition.loved.holds(then, now) == any neighbor in now.villagers[1..] {
     neighbor.fate != :dead and neighbor.amounts[Int(Quality.fondness)] >= 9
   }
-}
-
-// "Nobody gets poorer" and the like cover everyone, even those who are no longer in the village.
-pub proof fn nobody_loses(person: Person, quality: Quality, then: Village, now: Village) {
-  require Condition.never_goes(:everyone, quality, :down).holds(then, now)
-
-  claim now.villagers[Int(person)].amounts[Int(quality)]
-    >= then.villagers[Int(person)].amounts[Int(quality)]
-}
-
-// "Nobody dies", "nobody leaves" and "nobody turns into a dog".
-pub proof fn nobody_meets_a_banned_fate(person: Person, fate: Fate, then: Village, now: Village) {
-  require Condition.spared(:everyone, fate).holds(then, now)
-  require then.villagers[Int(person)].fate != fate
-
-  claim now.villagers[Int(person)].fate != fate
-}
-
-// Every protection counts as a ban, which a game holds to across every later grant. What that comes
-// to is in protections.stet.
-pub proof fn protections_are_bans(
-  who: Who,
-  quality: Quality,
-  way: Way,
-  fate: Fate,
-  places: Places,
-) {
-  claim Condition.never_goes(who, quality, way).is_ban() and Condition.spared(who, fate).is_ban()
-  claim Condition.no_theft.is_ban() and Condition.keeps_property(who).is_ban()
-  claim every relation in [Relation.at_least, :at_most, :exactly] {
-    Condition.measures(places, relation, :before(0)).is_ban()
-  }
-}
-
-// A ban is met by doing nothing. Were "the mill is bigger" taken for one, it would have to grow
-// again in every later grant.
-pub proof fn a_ban_asks_for_no_change(ban: Condition, then: Village, now: Village) {
-  require ban.is_ban(), ban.holds(then, now)
-
-  claim ban.holds(now, now)
 }

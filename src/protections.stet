@@ -1,10 +1,34 @@
-// What each kind of protection guarantees, in the player's terms. Each lemma is about any grant in
-// any game: the one that asked for the protection, or any later one.
+// What each kind of ban guarantees, in the player's terms. The first two lemmas say which
+// conditions are bans. Each of the rest is about any grant in any game: the one that asked for the
+// protection, or any later one. What other wishes ask for is in promises.stet.
 import ./changes { is_theft }
 import ./devil { Method }
 import ./game { Game }
 import ./village { Building, Fate, Person, Quality, Village, Way }
-import ./wishes { Condition, Place, Relation, Who }
+import ./wishes { Condition, Places, Relation, Who }
+
+// Every protection counts as a ban, which a game holds to across every later grant.
+pub proof fn protections_are_bans(
+  who: Who,
+  quality: Quality,
+  way: Way,
+  fate: Fate,
+  places: Places,
+) {
+  claim Condition.never_goes(who, quality, way).is_ban() and Condition.spared(who, fate).is_ban()
+  claim Condition.no_theft.is_ban() and Condition.keeps_property(who).is_ban()
+  claim every relation in [Relation.at_least, :at_most, :exactly] {
+    Condition.measures(places, relation, :before(0)).is_ban()
+  }
+}
+
+// A ban is met by doing nothing. Were "the mill is bigger" taken for one, it would have to grow
+// again in every later grant.
+pub proof fn a_ban_asks_for_no_change(ban: Condition, then: Village, now: Village) {
+  require ban.is_ban(), ban.holds(then, now)
+
+  claim ban.holds(now, now)
+}
 
 data Grant { before: Village, method: Method, after: Village }
 

@@ -1,6 +1,5 @@
 // The lemmas are about conditions. These tests show that a player's words become those conditions.
 import ./helpers { game_after, read }
-import ./wishes { Places }
 
 const mill: Places = :one(:named(:mill))
 
