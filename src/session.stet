@@ -1,4 +1,6 @@
 // The conversation: takes each line that the player types, and returns the lines to print.
+part session_rules
+
 import ./deeds
 import ./devil { Method }
 import ./english { counted }
@@ -58,26 +60,6 @@ pub type Session {
   claim every method {
     is_untouched(old self, self) or is_one_grant_later(old self, self)
   }
-
-spec fn is_untouched(before: Session, after: Session) -> Bool {
-  identical(after.game, before.game) and identical(after.methods, before.methods)
-}
-
-spec fn is_one_grant_later(before: Session, after: Session) -> Bool {
-  after.game.granted.last() is some(wish)
-    and after.methods.last() is some(method)
-    and before.waiting?.conditions == wish.conditions
-    and wish.then == before.game.village
-    and after.game.granted == before.game.granted + [wish]
-    and after.methods == before.methods + [method]
-    and method.outcome(before.game.village) == after.game.village
-}
-
-spec fn Session.is_played_out(self) -> Bool {
-  @game.granted.size == 8
-    or (@wager is some(wager)
-      and (wager.is_won(@game.village) or wagers.has_a_death(@game.village)))
-}
 
 pub fn Session.new() -> Session { Session { game: Game.new() } }
 
@@ -152,89 +134,11 @@ fn command_in(line: Str) -> Command? {
 }
 
 pub fn Session.answer(edit self, line: Str) -> Page {
-  // Only a yes to a waiting wish changes the game, and only `quit` walks away.
-  claim if command_in(line) != :yes or old @waiting is none { is_untouched(old self, self) }
+  claim only_a_yes_grants(old self, line, self)
+  claim no_finger_is_wasted(old self, line, self)
+  claim @waiting == (old self).waiting_after(line)
+  claim @wager == (old self).wager_after(line)
   claim @has_quit == (old @has_quit or command_in(line) == :quit)
-
-  // A yes grants the waiting wish whole, in the way that he chose.
-  claim if command_in(line) == :yes and old @waiting is some(request) {
-    spec wish = Wish { conditions: request.conditions, then: old @game.village }
-    devil.laziest(old @game.granted, wish) is some(method)
-      and @game.granted == old @game.granted + [wish]
-      and @methods == old @methods + [method]
-  }
-
-  // Nobody pays a finger without saying yes, or without getting all that they agreed to.
-  claim if @game.fingers_left() != old @game.fingers_left() {
-    command_in(line) == :yes
-      and old @waiting is some(request)
-      and every condition in request.conditions {
-        condition.holds(old @game.village, @game.village)
-      }
-  }
-
-  // An answer, `quit` or asking for a wager ends the wait, and the other commands, apart from an
-  // addition, leave the same wish waiting.
-  claim if command_in(line) is some(command) and command != :add {
-    if command is :yes | :no | :quit | :take_wager(_) {
-      @waiting is none
-    } else {
-      @waiting == old @waiting
-    }
-  }
-
-  // Any other line takes the waiting wish's place. It waits in turn, with every condition that he
-  // read in it, unless he can't understand it, the wager bars it, or he finds no way to grant it.
-  claim if command_in(line) is none and grammar.read_wish(line, old @game.village) fails _ {
-    @waiting is none
-  }
-
-  claim if command_in(line) is none and old @game.granted.size < 8 {
-    if grammar.read_wish(line, old @game.village) returns conditions {
-      spec wish = Wish { conditions, then: old @game.village }
-      spec is_barred = @wager is some(wager)
-        and (wagers.word_count(line) > wager.word_limit or wish.is_true(old @game.village))
-      if is_barred or devil.laziest(old @game.granted, wish) is none {
-        @waiting is none
-      } else {
-        @waiting is some(request) and request.words == line and request.conditions == conditions
-      }
-    }
-  }
-
-  // An addition never loses a wish, and never begins one.
-  claim if command_in(line) == :add { (@waiting is none) == (old @waiting is none) }
-
-  // The longer wish waits just when it would have as one line. Otherwise the same wish is waiting.
-  claim if command_in(line) == :add and old @waiting is some(stood) {
-    spec words = stood.words_with(line)
-    if grammar.read_wish(words, old @game.village) returns conditions {
-      spec wish = Wish { conditions, then: old @game.village }
-      spec is_barred = @wager is some(wager)
-        and (wagers.word_count(words) > wager.word_limit or wish.is_true(old @game.village))
-      if is_barred or devil.laziest(old @game.granted, wish) is none {
-        @waiting == stood
-      } else {
-        @waiting is some(request) and request.words == words and request.conditions == conditions
-      }
-    } else {
-      @waiting == stood
-    }
-  }
-
-  // A wager is taken just when it's asked for before a finger has gone. That ends any wait, so a
-  // wish is granted only in the wager whose limit it met.
-  claim if command_in(line) is some(:take_wager(some(asked))) and old @game.granted.size == 0 {
-    @wager == asked
-  } else {
-    @wager == old @wager
-  }
-
-  // In a wager, no finger is spent on leaving the village as it was, even by thefts that cancel
-  // out.
-  claim if @wager is not none and @game.fingers_left() != old @game.fingers_left() {
-    Village { ..@game.village, thefts: old @game.village.thefts } != old @game.village
-  }
 
   // After a wish or an addition, even one that he refuses, he last read back the wish that waits.
   claim if command_in(line) is none | some(:add) and @waiting is some(request) {
