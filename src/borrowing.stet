@@ -40,9 +40,10 @@ fn names_borrower(head: Clause, loan: Clause) -> Bool {
 
   // "Crane leaving or borrowing" does. He's a victim in "making Crane leave" and "Crane being
   // hurt".
-  if loan.words.any(word => is_gerund(word)) {
+  if loan.words.any(word => vocabulary.is_gerund(word)) {
     words = head.words_from_first_token()
-    return words.any(word => is_gerund(word)) and not words.any(word => is_passive(word))
+    return words.any(word => vocabulary.is_gerund(word))
+      and not words.any(word => vocabulary.is_passive(word))
   }
 
   // So do "making Crane leave or borrow" and "Crane getting a loan or a mortgage".

@@ -1,7 +1,7 @@
 // Cuts a line into clauses, and each clause into tokens. No word is passed over, apart from the
 // vocabulary's fillers.
 import ./village { Amount, Building, Person, Way, max_amount }
-import ./vocabulary { Joiner, Token, is_verb, is_wanting, max_phrase_words, phrases }
+import ./vocabulary { Joiner, Token, max_phrase_words, phrases }
 
 // Why a line wasn't understood.
 pub type Confusion =
@@ -37,9 +37,7 @@ pub fn Clause.words_from_first_token(self) -> [Text] {
 }
 
 // As in "I want the mill" and "for the mill".
-pub fn Clause.is_asked_for(self) -> Bool {
-  @follows_want or (@words is ["for", next, ..] and next != "ever")
-}
+pub fn Clause.is_asked_for(self) -> Bool { @follows_want or vocabulary.begins_by_asking(@words) }
 
 // Lower-case words, with "," for any mark that ends a clause.
 fn words_of(line: Str) -> List<Text> {
@@ -82,7 +80,8 @@ fn first_token(words: [Text]) -> (Token, Int) {
 
   for count in reverse 1..=min(max_phrase_words, words.size) {
     phrase = words[..count].join(" ")
-    if (phrases.get(phrase) else phrases.get(phrase.trim_suffix("'s"))) is some(token) {
+    if (phrases.get(phrase) else phrases.get(vocabulary.without_apostrophe_s(phrase)))
+        is some(token) {
       return (token, count)
     }
   }
@@ -157,10 +156,9 @@ fn antecedent(pronoun: Token, mentioned: [Token]) -> Token? {
   if only != :house { only } else { none }
 }
 
-// Whose the next building is said to be, by a clause that has its words but not yet its token. "My
-// own mill" is one that I'm asking for.
+// Whose the next building is said to be, by a clause that has its words but not yet its token.
 fn Clause.next_owner(self) -> Person? {
-  if @words is [.., "my", _] | [.., "my", "manor", "house"] { return :you }
+  if vocabulary.ends_in_my_building(@words) { return :you }
   if @tokens is [.., :who(:just(person))] and person != :you { person } else { none }
 }
 
@@ -181,7 +179,7 @@ pub fn clauses_of(line: Str) -> List<Clause> {
     if token is :vague { fail Confusion.too_vague(phrase) }
 
     // "We" is the whole village, unless it could be just me and a neighbor.
-    if phrase == "we" and mentioned.any(name => is_neighbor(name)) {
+    if vocabulary.is_we(phrase) and mentioned.any(name => is_neighbor(name)) {
       fail Confusion.unclear(phrase)
     }
 
@@ -194,12 +192,15 @@ pub fn clauses_of(line: Str) -> List<Clause> {
         if clause.joiner != :afresh or joiner is :without { clause.joiner = joiner }
       }
 
-      if is_wanting(phrase) { clause.follows_want = true }
+      if vocabulary.is_wanting(phrase) { clause.follows_want = true }
     } else {
       clause.words.extend(words[at..at + count])
 
       // The "is" of "uglier than Dora is" isn't the clause's own verb.
-      if is_verb(phrase) and clause.tokens is not [.., :than | :like, _] { clause.has_verb = true }
+      if vocabulary.is_verb(phrase) and clause.tokens is not [.., :than | :like, _] {
+        clause.has_verb = true
+      }
+
       if token is :he | :she | :that_building {
         clause.add(antecedent(token, mentioned) else fail Confusion.unclear(words[at]))
       } else if token != :filler {

@@ -5,10 +5,7 @@ part borrowing, descriptions, lists
 import ./clauses { Clause, Confusion }
 import ./predicates { Buildings, People }
 import ./village { Building, Person, Village }
-import ./vocabulary {
-  Reach, Token, can_be_owned, is_auxiliary, is_deed, is_passive, is_singular_verb, is_verb, phrases,
-  takes_no_object,
-}
+import ./vocabulary { Reach, Token, phrases }
 import ./wishes { Condition, Places, Who, none_is_circular }
 
 // `things` is "everything", "nothing" or "anything", which may cover more than the buildings.
@@ -123,8 +120,8 @@ pub fn read_wish(line: Str, village: Village) -> List<Condition> {
     is_definite = was_denied or not (clause.tokens[0] is :any_of(_) | :any_building | :anything)
 
     // "Nobody else" leaves me out, which is wrong after "Wren were rich and".
-    says_else = subjects is [:people(:others)] and clause.words.has("else")
-    is_doubtful = (says_else and was_about_a_neighbor)
+    is_else = subjects is [:people(:others)] and vocabulary.says_else(clause.words)
+    is_doubtful = (is_else and was_about_a_neighbor)
       or has_two_meanings(clause, all[..at])
       or subjects.any(subject => overreaches(clause, subject, was_denied))
       or (has_wrong_owner(clause, subjects) and not leads_into_next(typed[at], clause))
@@ -189,7 +186,7 @@ fn carried_on(take main: Reading, take reading: Reading) -> Reading {
 fn turns_to_me(before: Clause, clause: Clause, main: Reading) -> Bool {
   if main.subjects == player.subjects or clause.joiner is :either { return false }
   if clause.is_asked_for() { return true }
-  if clause.words is ["to", ..] | ["not" | "never", "to", ..] { return not main.has_infinitive }
+  if vocabulary.begins_with_infinitive(clause.words) { return not main.has_infinitive }
   is_thing = not clause.has_verb
     and clause.tokens != [:noun(:debt)]
     and clause.tokens is [:noun(_)] | [:number(_), :noun(_)] | [:place(_)] | [:size(_, _), :house]
@@ -207,12 +204,13 @@ fn lists_things(clause: Clause) -> Bool {
 fn has_two_meanings(clause: Clause, earlier: [Clause]) -> Bool {
   match clause.tokens {
     // A number by itself is an age in "I wish to be 25", but not in "I wish for 100".
-    [:number(_)] => clause.words.has("for") or (clause.follows_want and not clause.has_verb)
+    [:number(_)] => clause.words.any(word => vocabulary.is_for(word))
+      or (clause.follows_want and not clause.has_verb)
     // "Doesn't hate me any more" is "no longer" as well as "no more than now".
-    [.., :amount(_, _)] => clause.text().contains("any more")
+    [.., :amount(_, _)] => vocabulary.says_any_more(clause.text())
     // "I want Crane's money" isn't a wish that he has some.
     [owner, :noun(_)] | [owner, :number(_), :noun(_)] =>
-      subject_of(owner) is not none and clause.words.any(word => word.ends_with("'s"))
+      subject_of(owner) is not none and clause.words.any(word => vocabulary.has_apostrophe_s(word))
     // "Wren had gold and a dog" isn't a wish that she is one.
     [:state(:spaniel)] if not clause.has_verb =>
       clause.joiner is :but or (earlier.last() is some(before) and lists_things(before))
@@ -226,14 +224,14 @@ fn overreaches(clause: Clause, subject: Subject, is_denied: Bool) -> Bool {
   [.., :than | :like, rival] = clause.tokens else return false
   is_all = rival is :who(:everyone | :others) | :all_buildings | :everything
   leaves_me_out = rival is :who(:others) | :any_of(:others)
-    and not clause.words.any(word => word is "else" | "others")
+    and not clause.words.any(word => vocabulary.is_relative_group(word))
   (is_denied and is_all) or (leaves_me_out and subject != :people(:just(:you)))
 }
 
 // "Crane lost her money" doesn't say whose money is meant.
 fn has_wrong_owner(clause: Clause, subjects: [Subject]) -> Bool {
   subjects is [:people(:just(person))]
-    and clause.words.any(word => word is "his" | "her" and word != person.their)
+    and clause.words.any(word => vocabulary.is_his_or_her(word) and word != person.their)
 }
 
 // `wished` is the conditions that came earlier in the line.
@@ -278,7 +276,8 @@ fn is_too_vague(clause: Clause, subject: Subject) -> Bool {
     token is :place(_) | :house | :all_buildings | :no_building | :any_building
   })
 
-  names_size = clause.words.has("size") or clause.tokens.any(token => token is :rooms | :size(_, _))
+  names_size =
+    vocabulary.says_size(clause.words) or clause.tokens.any(token => token is :rooms | :size(_, _))
   is_about_things
     and clause.tokens.any(token => token is :altered | :same)
     and not (names_a_building or names_size)
@@ -307,8 +306,9 @@ fn leads_to_or(rest: [Clause]) -> Bool {
 fn continues_without(clause: Clause) -> Bool {
   if clause.joiner is :either { return true }
   if clause.joiner is :afresh | :but { return false }
-  verb = clause.words.first_where(word => is_auxiliary(word) or is_gerund(word))
-  if verb is some(word) { return is_gerund(word) }
+  verb =
+    clause.words.first_where(word => vocabulary.is_auxiliary(word) or vocabulary.is_gerund(word))
+  if verb is some(word) { return vocabulary.is_gerund(word) }
   clause.tokens
     is [:theft | :harm | :event(_) | :noun(:debt) | :adjective(:debt, :comparative, :up)]
 }
@@ -326,10 +326,6 @@ fn listed_before_or(typed: [Clause], all: [Clause]) -> List<Bool> {
   }
 
   is_listed
-}
-
-fn is_gerund(word: Str) -> Bool {
-  word.ends_with("ing") and not word.ends_with("thing") and word != "building" and word != "looking"
 }
 
 // A clause of a "without" that names nobody keeps the subject of an earlier one, where that makes
@@ -352,7 +348,7 @@ fn implied_by_without(predicate: [Token], doers: [Subject], main: Reading) -> Re
 // "No killing" and "I don't kill" name no victim, and so protect everyone.
 fn unnamed_victims(clause: Clause, reading: Reading) -> Subject? {
   is_open = clause.words.any(word => {
-    is_deed(word) or (is_gerund(word) and reading.negation == :own_clause)
+    vocabulary.is_deed(word) or (vocabulary.is_gerund(word) and reading.negation == :own_clause)
   })
 
   doer = clause.tokens[..clause.tokens.size - 1]
@@ -389,16 +385,17 @@ fn leading_subject(clause: Clause, sharers: [Subject]) -> Reading? {
 fn take_subject(clause: Clause, sharers: [Subject] = []) -> (Reading?, List<Token>) {
   tokens = clause.tokens[..]
   if tokens.size > 1 and leading_subject(clause, sharers) is some(reading) {
-    has_infinitive =
-      clause.words.find("to") is some(at) and clause.words[at + 1..] is not ["me", ..]
-    return (Reading { ..reading, has_infinitive }, tokens[1..])
+    return (
+      Reading { ..reading, has_infinitive: vocabulary.has_infinitive(clause.words) },
+      tokens[1..],
+    )
   }
 
   if tokens is [:place(_)] { return (none, [:have] + tokens) }  // "I wish for the mill."
   verb_at = if tokens[0] is :negation(_) { 1 } else { 0 }
   if tokens.size == verb_at + 2
       and is_done_to_someone(tokens[verb_at])
-      and not clause.words.any(word => takes_no_object(word))
+      and not clause.words.any(word => vocabulary.takes_no_object(word))
       and subject_of(tokens[verb_at + 1]) is some(reading) {
     return (Reading { ..reading, is_object: true }, tokens[..=verb_at])
   }
@@ -463,7 +460,7 @@ fn with_mine_spelled_out(take all: List<Clause>) -> List<Clause> {
         and all[at - 1].tokens is not [.., :place(_)]
         and all[at].joiner != :afresh
         and all[at].tokens.size == 1
-        and all[at].words.has("mine") {
+        and vocabulary.says_mine(all[at].words) {
       all[at].tokens = [:belong, :who(:just(:you))]
     }
   }
@@ -482,8 +479,8 @@ fn are_alike(first: Token, second: Token) -> Bool {
 // Crane were dead", or in "I want the manor and the mill doesn't shrink".
 fn can_lead_into(name: Clause, next: Clause) -> Bool {
   trails_off = phrases.get(name.words[name.words.size - 1]) is some(:filler)
-  is_sentence = not next.words.has("to")
-    and next.words.any(word => is_verb(word) or word.ends_with("n't") or word == "never")
+  is_sentence = not vocabulary.says_to(next.words)
+    and next.words.any(word => vocabulary.is_verb(word) or vocabulary.denies_a_verb(word))
   not (trails_off or (name.tokens is [:place(_)] and name.is_asked_for() and is_sentence))
 }
 

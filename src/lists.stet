@@ -34,15 +34,16 @@ fn verb_lead(clause: Clause, later: [Clause]) -> (List<Token>, Text)? {
   // These begin a list only before an "or", since "nobody steals anything and 100 coins" isn't one.
   is_loose = verb is :lose | :theft and object is [:rooms | :any_building | :anything]
   if not (names_a_thing(object, clause.words) or (is_loose and leads_to_or(later))) { return none }
-  word = clause.words.last_where(typed => phrases.get(typed.trim_suffix("'s")) == verb)
-    else panic("each of these verbs begins with a word that means the same")
+  word = clause.words.last_where(
+    typed => phrases.get(vocabulary.without_apostrophe_s(typed)) == verb
+  ) else panic("each of these verbs begins with a word that means the same")
   (clause.tokens[..=at], word)
 }
 
 // A quality, a number of one, a house or a building, whoever it's said to belong to.
 fn names_a_thing(tokens: [Token], words: [Text]) -> Bool {
   match tokens {
-    [:their, :have, ..] => words.has("own") and is_a_thing(tokens[2..], words)
+    [:their, :have, ..] => vocabulary.says_own(words) and is_a_thing(tokens[2..], words)
     [:my | :their, ..] => is_a_thing(tokens[1..], words)
     else => is_a_thing(tokens, words)
   }
@@ -53,9 +54,8 @@ fn is_a_thing(tokens: [Token], words: [Text]) -> Bool {
     [:noun(_)] | [:number(_), :noun(_)] | [:bound(_), :number(_), :noun(_)] => true
     [:house] | [:size(:plain, _), :house] | [:place(_)] => true
     // "Age", "good health", "lots of money" and "my wife" share their tokens with descriptions.
-    [:adjective(_, _, _)] => words.any(word => word is "age" | "health" | "money")
-      and not words.has("in")
-      and not says_more_or_less(words)
+    [:adjective(_, _, _)] =>
+      vocabulary.is_adjective_a_thing(words) and not vocabulary.says_more_or_less(words)
     [:marry] => has_possessive(words)
     else => false
   }
@@ -65,15 +65,10 @@ fn has_possessive(words: [Text]) -> Bool {
   words.any(word => phrases.get(word) is some(:my | :their))
 }
 
-// This takes in "the most" and "the least", but not "at most" or "at least".
-fn says_more_or_less(words: [Text]) -> Bool {
-  words.any(word => phrases.get(word) is some(:amount(_, _))) and not words.has("at")
-}
-
 fn is_bare_quality(clause: Clause) -> Bool {
-  is_age = clause.tokens is [_] and clause.words.has("age")
+  is_age = clause.tokens is [_] and vocabulary.says_age(clause.words)
   (clause.tokens is [:noun(_)] or is_age)
-    and not clause.words.any(word => word is "a" | "an" | "the")
+    and not clause.words.any(word => vocabulary.is_article(word))
 }
 
 // A list ends at a clause that has a subject, a verb, or a "no", "more" or "less" of its own.
@@ -86,16 +81,16 @@ fn ThingList.ends_at(self, before: Clause, typed: Clause, spelled_out: [Clause])
     subject_of(typed.tokens[0]) is not none
   }
 
-  is_his_own = typed.tokens is [:their, :have, ..] and typed.words.has("own")
+  is_his_own = typed.tokens is [:their, :have, ..] and vocabulary.says_own(typed.words)
   has_verb = (typed.has_verb and not is_his_own)
     or has_object(typed)
-    or typed.words.any(word => is_gerund(word) or word is "made" | "turned")
+    or typed.words.any(word => vocabulary.is_gerund(word) or vocabulary.is_making(word))
   has_subject
     or has_verb
     or typed.joiner is :afresh | :but | :without
     or typed.is_asked_for()
     or negation_in(typed.tokens) is not none
-    or says_more_or_less(typed.words)
+    or vocabulary.says_more_or_less(typed.words)
 }
 
 // In "I keep my looks and the mill and the inn don't shrink", I'm not asking to keep the mill. An
@@ -103,8 +98,8 @@ fn ThingList.ends_at(self, before: Clause, typed: Clause, spelled_out: [Clause])
 fn begins_next_subject(before: Clause, building: Clause, spelled_out: [Clause]) -> Bool {
   leads_into_next(building, spelled_out[0])
     and not leads_to_or(spelled_out)
-    and not (before.words.has("my") and building.words.has("my"))
-    and not spelled_out[0].words.any(word => is_singular_verb(word))
+    and not (vocabulary.says_my(before.words) and vocabulary.says_my(building.words))
+    and not spelled_out[0].words.any(word => vocabulary.is_singular_verb(word))
 }
 
 // Whether a name by itself was spelled out with the clause after it.

@@ -1,4 +1,7 @@
-// Every word and phrase that the devil knows.
+// Every word and phrase that the devil knows, and the token that it stands for. Where a token isn't
+// enough, the part word_kinds sorts the words by their spelling.
+part word_kinds
+
 import ./village { Amount, Fate, Quality, Way }
 import ./wishes { Place, Relation, Who }
 
@@ -275,67 +278,6 @@ const entries: List<(Text, Token)> = [
   ("catch|tricks|loopholes|side effects|consequences|downside|downsides", :vague),
 ]
 
-// The phrases above that are verbs, although their tokens don't say so. Those that can also be a
-// description, such as "married", "dying" or "love", are left out.
-const verb_spellings: List<Text> = [
-  "be|am|is|are|was|were|been|being|become|becomes|became|becoming|making",
-  "do|does|did|would|will|could|can|shall|should|may|must|has to|having to|turns|turning",
-  "borrow|borrows|borrowed|go into debt|goes into debt|going into debt",
-  "ages|grow older|grows older|growing older|sicken|sickens",
-  "grow|grows|grew|shrink|shrinks|shrank|fell down|falls down|burns down",
-  "fell in love with|falls in love with|marry|marries|die|dies|died|lives",
-  "leave|leaves|left|leave the village|leaves the village|left the village|leaving the village",
-  "move away|moves away|moved away|moving away",
-  "come back|comes back|came back|return|returns|returned|came home|comes home",
-]
-
-const verbs = Set.of(verb_spellings.join("|").split('|').map(phrase => "{phrase}"))
-
-pub fn is_verb(phrase: Str) -> Bool {
-  verbs.has(phrase) or phrases.get(phrase) is some(:have | :gain | :lose | :keep | :belong)
-}
-
-// As in "is", "doesn't" and "shrinks", whose subject can't be a list.
-pub fn is_singular_verb(word: Str) -> Bool {
-  verb = word.trim_suffix("n't")
-  (verb.ends_with("s") and is_verb(verb)) or verb is "changes" | "falls" | "burns"
-}
-
-// The words that make a sentence of a gerund or a participle, as in "Wren is leaving".
-pub fn is_auxiliary(word: Str) -> Bool {
-  word is "am" | "i'm" | "is" | "are" | "was" | "were" | "will" | "would"
-    or word is "get" | "gets" | "got" | "keep" | "keeps" | "kept"
-}
-
-// Dying and leaving share their tokens with killing and banishing, but aren't done to anyone.
-pub fn takes_no_object(word: Str) -> Bool {
-  word is "die" | "dies" | "died" | "dying" | "leave" | "leaves" | "left" | "leaving" | "away"
-}
-
-// These tell of a deed and leave its victim open, where "killed" or "dies" makes it the subject.
-pub fn is_deed(word: Str) -> Bool {
-  word is "kill" | "killing" | "murder" | "murdering" | "death" | "deaths" | "dogs" | "spaniels"
-    or word is "exile" | "exiling" | "banish" | "banishing" | "transforming"
-    or word is "harm" | "harming" | "hurting" | "destroy" | "destroying"
-}
-
-// These say that something is done to the subject.
-pub fn is_passive(word: Str) -> Bool {
-  word is "harmed" | "hurt" | "injured" | "killed" | "murdered" | "exiled" | "banished" | "robbed"
-    or word is "made" | "turned" | "transformed" | "impoverished" | "weakened"
-    or word is "upset" | "angered" | "offended"
-}
-
-// Whether a word can begin the name of something that's someone's, as in "Wren's new debt".
-pub fn can_be_owned(word: Str) -> Bool {
-  is_deed(word)
-    or word is "age" | "loan" | "loans" | "mortgage" | "new" | "love" | "hate" | "dislike"
-    or phrases.get(word) is some(:noun(_) | :house | :place(_) | :state(:spaniel))
-}
-
-// The openings that take a thing, as "I wish for" does.
-pub fn is_wanting(phrase: Str) -> Bool { phrase is "i want" | "i would like" | "i'd like" }
-
 const small_numbers = "zero one two three four five six seven eight nine ten eleven twelve thirteen fourteen fifteen sixteen seventeen eighteen nineteen"
 const tens = "twenty thirty forty fifty sixty seventy eighty ninety"
 
@@ -361,8 +303,4 @@ test "no phrase has two meanings, or is too long to be found" {
       seen.add(phrase)
     }
   }
-}
-
-test "each verb is a phrase that he knows" {
-  for verb in verbs { expect phrases.has(verb) }
 }
