@@ -1,5 +1,5 @@
-// Cuts a line into clauses, and each clause into tokens. No word is passed over, apart from the
-// vocabulary's fillers.
+// Reads a line as clauses of tokens, with each pronoun replaced by what it means. No word is passed
+// over, apart from the vocabulary's fillers.
 import ./village { Amount, Building, Person, Way, max_amount }
 import ./vocabulary { Joiner, Token, max_phrase_words, phrases }
 
@@ -145,9 +145,36 @@ pub fn Clause.add(edit self, token: Token) {
   @tokens.push(if whole is :scale(scale) { :number(scale) } else { whole })
 }
 
+fn Clause.add_words(edit self, words: [Text], is_verb: Bool) {
+  @words.extend(words)
+
+  // The "is" of "uglier than Dora is" isn't the clause's own verb.
+  if is_verb and @tokens is not [.., :than | :like, _] { @has_verb = true }
+}
+
+// Notes whose a building is said to be, in a clause that has its words but not yet its token.
+fn Clause.note_owner(edit self, building: Building) {
+  if vocabulary.ends_in_my_building(@words) {
+    @owners.push_unique((:you, building))
+  } else if @tokens is [.., :who(:just(person))] and person != :you {
+    @owners.push_unique((person, building))
+  }
+}
+
+// The people and buildings that a line has named so far, which a pronoun may mean.
+data Mentions { names: List<Token> = [] }
+
+fn Mentions.note(edit self, token: Token) {
+  if token is :who(_) | :place(_) | :house { @names.push_unique(token) }
+}
+
+fn Mentions.has_a_neighbor(self) -> Bool { @names.any(name => is_neighbor(name)) }
+
+fn is_neighbor(token: Token) -> Bool { token is :who(:just(person)) and person != :you }
+
 // A pronoun is understood only if there's just one neighbor, or one building, that it could mean.
-fn antecedent(pronoun: Token, mentioned: [Token]) -> Token? {
-  candidates = mentioned.filter(token => {
+fn Mentions.antecedent(self, pronoun: Token) -> Token? {
+  candidates = @names.filter(token => {
     if pronoun is :he | :she { is_neighbor(token) } else { token is :place(_) | :house }
   })
 
@@ -156,74 +183,77 @@ fn antecedent(pronoun: Token, mentioned: [Token]) -> Token? {
   if only != :house { only } else { none }
 }
 
-// Whose the next building is said to be, by a clause that has its words but not yet its token.
-fn Clause.next_owner(self) -> Person? {
-  if vocabulary.ends_in_my_building(@words) { return :you }
-  if @tokens is [.., :who(:just(person))] and person != :you { person } else { none }
+// A line is read in one pass, so that he objects to the first thing that's wrong with it.
+data LineSoFar {
+  finished: List<Clause> = [],
+  clause: Clause = Clause { joiner: :afresh },
+  mentions: Mentions = Mentions {},
+  is_after_filler: Bool = false,
 }
 
-fn is_neighbor(token: Token) -> Bool { token is :who(:just(person)) and person != :you }
-
-pub fn clauses_of(line: Str) -> List<Clause> {
+pub fn read_clauses(line: Str) -> List<Clause> {
   words = words_of(line)
   if words.is_empty()
       or (first_token(words) catch _ { fail Confusion.not_a_wish }).0 != :joiner(:afresh) {
     fail Confusion.not_a_wish
   }
 
-  var clauses = List<Clause>(), clause = Clause { joiner: :afresh }, at = 0
-  var mentioned = List<Token>(), is_after_filler = false
+  var so_far = LineSoFar {}, at = 0
   while at < words.size {
     (token, count) = first_token(words[at..])
-    phrase = words[at..at + count].join(" ")
-    if token is :vague { fail Confusion.too_vague(phrase) }
-
-    // "We" is the whole village, unless it could be just me and a neighbor.
-    if vocabulary.is_we(phrase) and mentioned.any(name => is_neighbor(name)) {
-      fail Confusion.unclear(phrase)
-    }
-
-    if token is :joiner(joiner) {
-      if not clause.tokens.is_empty() {
-        clauses.push(replace(edit clause, Clause { joiner }))
-      } else if joiner != :comma {
-        // Of two in a row, as in "and without", the second counts, unless that would drop a denial.
-        if clause.joiner is :without | :either { fail Confusion.unfinished }
-        if clause.joiner != :afresh or joiner is :without { clause.joiner = joiner }
-      }
-
-      if vocabulary.is_wanting(phrase) { clause.follows_want = true }
-    } else {
-      clause.words.extend(words[at..at + count])
-
-      // The "is" of "uglier than Dora is" isn't the clause's own verb.
-      if vocabulary.is_verb(phrase) and clause.tokens is not [.., :than | :like, _] {
-        clause.has_verb = true
-      }
-
-      if token is :he | :she | :that_building {
-        clause.add(antecedent(token, mentioned) else fail Confusion.unclear(words[at]))
-      } else if token != :filler {
-        // "I wish Wren the manor" doesn't speak of Wren's manor.
-        is_apart = is_after_filler and token is :place(_) | :house
-        if not is_apart
-            and token is :place(:named(building))
-            and clause.next_owner() is some(owner) {
-          clause.owners.push_unique((owner, building))
-        }
-
-        if is_apart { clause.tokens.push(token) } else { clause.add(token) }
-        if clause.tokens.last() is some(name) and name is :who(_) | :place(_) | :house {
-          mentioned.push_unique(name)
-        }
-      }
-    }
-
-    is_after_filler = token is :filler
+    so_far.add_phrase(token, words[at..at + count])
     at += count
   }
 
-  if not clause.tokens.is_empty() { return clauses + [clause] }
-  if clause.joiner != :comma or clauses.is_empty() { fail Confusion.unfinished }
-  clauses
+  so_far.finish()
+}
+
+fn LineSoFar.add_phrase(edit self, token: Token, words: [Text]) {
+  phrase = words.join(" ")
+  if token is :vague { fail Confusion.too_vague(phrase) }
+
+  // "We" is the whole village, unless it could be just me and a neighbor.
+  if vocabulary.is_we(phrase) and @mentions.has_a_neighbor() { fail Confusion.unclear(phrase) }
+  if token is :joiner(joiner) {
+    @cut_at(joiner)
+    if vocabulary.is_wanting(phrase) { @clause.follows_want = true }
+  } else {
+    @clause.add_words(words, is_verb: vocabulary.is_verb(phrase))
+    if token is :he | :she | :that_building {
+      @clause.add(@mentions.antecedent(token) else fail Confusion.unclear(words[0]))
+    } else if token != :filler {
+      @add_token(token)
+    }
+  }
+
+  @is_after_filler = token is :filler
+}
+
+fn LineSoFar.cut_at(edit self, joiner: Joiner) {
+  if not @clause.tokens.is_empty() {
+    @finished.push(replace(edit @clause, Clause { joiner }))
+  } else if joiner != :comma {
+    // Of two in a row, as in "and without", the second counts, unless that would drop a denial.
+    if @clause.joiner is :without | :either { fail Confusion.unfinished }
+    if @clause.joiner != :afresh or joiner is :without { @clause.joiner = joiner }
+  }
+}
+
+fn LineSoFar.add_token(edit self, token: Token) {
+  // "I wish Wren the manor" doesn't speak of Wren's manor.
+  if @is_after_filler and token is :place(_) | :house {
+    @clause.tokens.push(token)
+  } else {
+    if token is :place(:named(building)) { @clause.note_owner(building) }
+    @clause.add(token)
+  }
+
+  if @clause.tokens.last() is some(last) { @mentions.note(last) }
+}
+
+fn LineSoFar.finish(take self) -> List<Clause> {
+  LineSoFar { finished, clause, .. } = take self
+  if not clause.tokens.is_empty() { return finished + [clause] }
+  if clause.joiner != :comma or finished.is_empty() { fail Confusion.unfinished }
+  finished
 }

@@ -1,7 +1,7 @@
-fn tokens(line: Str) -> List<Token> { clauses_of(line).flat_map(clause => clause.tokens) }
+fn tokens(line: Str) -> List<Token> { read_clauses(line).flat_map(clause => clause.tokens) }
 
 test "a line is cut at its joiners" {
-  clauses = clauses_of("I wish I were rich, wise, and without debt or theft.")
+  clauses = read_clauses("I wish I were rich, wise, and without debt or theft.")
   expect clauses.map(clause => clause.joiner) == [:afresh, :comma, :without, :either]
   expect clauses.map(clause => clause.text()) == ["i were rich", "wise", "debt", "theft"]
 }

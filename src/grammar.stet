@@ -33,7 +33,7 @@ pub fn read_wish(line: Str, village: Village) -> List<Condition> {
   var sharers = List<Subject>()  // the names that are listed with the next clause's own
   var reaches_next_name = false  // as the "without" does after Bram in "without Bram and Wren dead"
   var list: ThingList? = none
-  typed = with_mine_spelled_out(clauses.clauses_of(line))
+  typed = with_mine_spelled_out(clauses.read_clauses(line))
   all = with_lists_spelled_out(typed)
   is_before_or = listed_before_or(typed, all)
   lacks_borrower = loans_with_no_borrower(all)
@@ -124,7 +124,7 @@ pub fn read_wish(line: Str, village: Village) -> List<Condition> {
     is_doubtful = (is_else and was_about_a_neighbor)
       or has_two_meanings(clause, all[..at])
       or subjects.any(subject => overreaches(clause, subject, was_denied))
-      or (has_wrong_owner(clause, subjects) and not leads_into_next(typed[at], clause))
+      or (has_unfitting_pronoun(clause, subjects) and not leads_into_next(typed[at], clause))
     if not is_plain or not is_definite or is_doubtful { fail Confusion.unclear(clause.text()) }
 
     bans_every_loan = (lacks_borrower[at] and (is_without or reading.negation == :own_clause))
@@ -229,7 +229,7 @@ fn overreaches(clause: Clause, subject: Subject, is_denied: Bool) -> Bool {
 }
 
 // "Crane lost her money" doesn't say whose money is meant.
-fn has_wrong_owner(clause: Clause, subjects: [Subject]) -> Bool {
+fn has_unfitting_pronoun(clause: Clause, subjects: [Subject]) -> Bool {
   subjects is [:people(:just(person))]
     and clause.words.any(word => vocabulary.is_his_or_her(word) and word != person.their)
 }

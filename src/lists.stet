@@ -130,7 +130,7 @@ fn ThingList.read(self, thing: Clause, wished: [Condition], village: Village) ->
 
   var whole = Clause { ..thing, tokens: @lead, words: [@word] + thing.words }
   for token in thing.tokens { whole.add(token) }
-  if has_wrong_owner(thing, @subjects) { fail Confusion.unclear(whole.text()) }
+  if has_unfitting_pronoun(thing, @subjects) { fail Confusion.unclear(whole.text()) }
   (_, predicate) = take_subject(if @needs_no_lead(thing) { thing } else { whole })
   rest = predicate.filter(token => token is not :negation(_))
   @subjects.flat_map(subject => {

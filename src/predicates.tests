@@ -4,7 +4,7 @@ import ./helpers { start }
 const me = People { who: :just(:you), denied: false }
 const nobody = People { who: :everyone, denied: true }
 
-fn clause_tokens(words: Str) -> List<Token> { clauses.clauses_of("I wish {words}")[0].tokens }
+fn clause_tokens(words: Str) -> List<Token> { clauses.read_clauses("I wish {words}")[0].tokens }
 
 fn said(people: People, words: Str) -> List<Condition>? {
   about_people(people, clause_tokens(words), start)
