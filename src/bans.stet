@@ -1,6 +1,21 @@
-// Tells a ban on borrowing that's for everyone, as in "without making Crane poorer or borrowing",
-// from one that names a borrower, as in "without Crane leaving or borrowing".
+// Tells a ban that's for everyone, as in "no killing" and "without making Crane poorer or
+// borrowing", from one that names someone, as in "without Crane leaving or borrowing".
 part of grammar
+
+// "No killing" and "I don't kill" name no victim, and so protect everyone.
+fn unnamed_victims(clause: Clause, reading: Reading) -> Subject? {
+  is_open = clause.words.any(word => {
+    vocabulary.is_deed(word) or (vocabulary.is_gerund(word) and reading.negation == :own_clause)
+  })
+
+  doer = clause.tokens[..clause.tokens.size - 1]
+  if not is_open or not doer.all(token => token is :negation(_) | :who(:just(:you))) { return none }
+  match clause.tokens[doer.size] {
+    :event(_) | :harm => :people(:everyone)
+    :size(_, _) | :ruined => :buildings(:every_building)
+    else => none
+  }
+}
 
 // For each clause, whether it speaks of borrowing, and doesn't say who borrows.
 fn loans_with_no_borrower(all: [Clause]) -> List<Bool> {
