@@ -17,15 +17,14 @@ fn unnamed_victims(clause: Clause, reading: Reading) -> Subject? {
   }
 }
 
-// For each clause, whether it speaks of borrowing, and doesn't say who borrows.
-fn loans_with_no_borrower(all: [Clause]) -> List<Bool> {
-  var lacks_borrower = List<Bool>(), head = 0
-  for at, clause in all {
+fn mark_loans_with_no_borrower(edit passages: List<Passage>) {
+  var head = 0
+  for at in 0..passages.size {
+    clause = passages[at].spelled_out
     if heads_a_list(clause) { head = at }
-    lacks_borrower.push(is_borrowing(clause.tokens) and not names_borrower(all[head], clause))
+    passages[at].lacks_borrower =
+      is_borrowing(clause.tokens) and not names_borrower(passages[head].spelled_out, clause)
   }
-
-  lacks_borrower
 }
 
 // A loan, a mortgage and going into debt have the same token as borrowing.

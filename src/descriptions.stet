@@ -4,7 +4,8 @@ part of grammar
 
 // Whether a clause was typed with no subject or verb of its own. Only the spelled-out list shows
 // whether a name by itself is a subject.
-fn is_bare_description(typed: Clause, spelled_out: Clause) -> Bool {
+fn is_bare_description(passage: Passage) -> Bool {
+  Passage { typed, spelled_out, .. } = passage
   has_subject = spelled_out.tokens is [first, _, ..]
     and first == typed.tokens[0]
     and subject_of(first) is not none
@@ -25,7 +26,8 @@ fn has_object(clause: Clause) -> Bool {
 }
 
 // Whether a clause only describes, with or without a name: "Wren killed", "a smaller inn", "ugly".
-fn has_no_verb(typed: Clause, spelled_out: Clause) -> Bool {
+fn has_no_verb(passage: Passage) -> Bool {
+  Passage { typed, spelled_out, .. } = passage
   not (typed.is_asked_for()
     or typed.has_verb
     or spelled_out.has_verb

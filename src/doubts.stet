@@ -17,7 +17,7 @@ fn is_too_vague(clause: Clause, subject: Subject) -> Bool {
 }
 
 // Wordings whose tokens say one thing, when the player may well mean another.
-fn has_two_meanings(clause: Clause, earlier: [Clause]) -> Bool {
+fn has_two_meanings(clause: Clause, earlier: [Passage]) -> Bool {
   match clause.tokens {
     // A number by itself is an age in "I wish to be 25", but not in "I wish for 100".
     [:number(_)] => clause.words.any(word => vocabulary.is_for(word))
@@ -29,7 +29,7 @@ fn has_two_meanings(clause: Clause, earlier: [Clause]) -> Bool {
       subject_of(owner) is not none and clause.words.any(word => vocabulary.has_apostrophe_s(word))
     // "Wren had gold and a dog" isn't a wish that she is one.
     [:state(:spaniel)] if not clause.has_verb =>
-      clause.joiner is :but or (earlier.last() is some(before) and lists_things(before))
+      clause.joiner is :but or (earlier.last() is some(before) and lists_things(before.spelled_out))
     else => false
   }
 }

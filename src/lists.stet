@@ -14,8 +14,8 @@ data ThingList {
 }
 
 // The lead and the word of the list that a clause begins, if any. `later` is what follows it.
-fn lead_of(clause: Clause, later: [Clause]) -> (List<Token>, Text)? {
-  amount_lead(clause) else verb_lead(clause, later)
+fn lead_of(clause: Clause, later: [Passage]) -> (List<Token>, Text)? {
+  amount_lead(clause) else verb_lead(clause, is_before_or: later.first()?.leads_to_or == true)
 }
 
 // "More money" has the same token as "richer", so only the words tell them apart.
@@ -26,14 +26,14 @@ fn amount_lead(clause: Clause) -> (List<Token>, Text)? {
   ([:amount(degree, way)], clause.words[at])
 }
 
-fn verb_lead(clause: Clause, later: [Clause]) -> (List<Token>, Text)? {
+fn verb_lead(clause: Clause, is_before_or: Bool) -> (List<Token>, Text)? {
   at = try clause.tokens.find_last_where(token => token is :lose | :keep | :gain | :theft)
   verb = clause.tokens[at]
   object = without_victim(clause.tokens[at + 1..]).filter(token => token is not :negation(_))
 
   // These begin a list only before an "or", since "nobody steals anything and 100 coins" isn't one.
   is_loose = verb is :lose | :theft and object is [:rooms | :any_building | :anything]
-  if not (names_a_thing(object, clause.words) or (is_loose and leads_to_or(later))) { return none }
+  if not (names_a_thing(object, clause.words) or (is_loose and is_before_or)) { return none }
   word = clause.words.last_where(
     typed => phrases.get(vocabulary.without_apostrophe_s(typed)) == verb
   ) else panic("each of these verbs begins with a word that means the same")
@@ -72,11 +72,11 @@ fn is_bare_quality(clause: Clause) -> Bool {
 }
 
 // A list ends at a clause that has a subject, a verb, or a "no", "more" or "less" of its own.
-// `spelled_out` begins with that clause.
-fn ThingList.ends_at(self, before: Clause, typed: Clause, spelled_out: [Clause]) -> Bool {
+fn ThingList.ends_at(self, passage: Passage, before: Passage) -> Bool {
+  typed = passage.typed
   if @lead is [:amount(_, _)] and not is_bare_quality(typed) { return true }
   has_subject = if typed.tokens is [:place(_)] {
-    begins_next_subject(before, typed, spelled_out)
+    begins_next_subject(passage, before)
   } else {
     subject_of(typed.tokens[0]) is not none
   }
@@ -95,19 +95,11 @@ fn ThingList.ends_at(self, before: Clause, typed: Clause, spelled_out: [Clause])
 
 // In "I keep my looks and the mill and the inn don't shrink", I'm not asking to keep the mill. An
 // "or", a second "my" or a singular verb shows that a building is in the list after all.
-fn begins_next_subject(before: Clause, building: Clause, spelled_out: [Clause]) -> Bool {
-  leads_into_next(building, spelled_out[0])
-    and not leads_to_or(spelled_out)
-    and not (vocabulary.says_my(before.words) and vocabulary.says_my(building.words))
-    and not spelled_out[0].words.any(word => vocabulary.is_singular_verb(word))
-}
-
-// Whether a name by itself was spelled out with the clause after it.
-fn leads_into_next(typed: Clause, spelled_out: Clause) -> Bool {
-  typed.tokens is [name]
-    and spelled_out.tokens is [first, _, ..]
-    and first == name
-    and not spelled_out.is_echo
+fn begins_next_subject(building: Passage, before: Passage) -> Bool {
+  building.leads_into_next()
+    and not building.leads_to_or
+    and not (vocabulary.says_my(before.typed.words) and vocabulary.says_my(building.typed.words))
+    and not building.spelled_out.words.any(word => vocabulary.is_singular_verb(word))
 }
 
 // In a denial, "or debt" means having none and "or age" means getting no older, whatever the verb.
@@ -117,8 +109,9 @@ fn ThingList.needs_no_lead(self, thing: Clause) -> Bool {
 
 // What a list doesn't take is read as any other clause. So is a building that was spelled out with
 // the one before it, and a debt in a "without", which is about whoever the wish is about.
-fn ThingList.takes(self, typed: Clause, spelled_out: Clause, is_without: Bool) -> Bool {
-  has_the_verb = spelled_out.tokens != typed.tokens and not leads_into_next(typed, spelled_out)
+fn ThingList.takes(self, passage: Passage, is_without: Bool) -> Bool {
+  typed = passage.typed
+  has_the_verb = passage.spelled_out.tokens != typed.tokens and not passage.leads_into_next()
   names_a_thing(typed.tokens, typed.words)
     and not has_the_verb
     and not (is_without and @needs_no_lead(typed))

@@ -71,9 +71,9 @@ fn is_done_to_someone(token: Token) -> Bool {
 
 // A clause of a "without" that names nobody keeps the subject of an earlier one, where that makes
 // sense. Otherwise "killing" spares everyone, and "borrowing" is about whoever the wish is about.
-fn implied_by_without(predicate: [Token], doers: [Subject], main: Reading) -> Reading {
+fn implied_by_without(predicate: [Token], doers: [Subject], topic: Reading) -> Reading {
   if predicate.has(:my) { return player }
-  owners = if main.subjects is [:people(_), ..] { main.subjects } else { player.subjects }
+  owners = if topic.subjects is [:people(_), ..] { topic.subjects } else { player.subjects }
   subjects: List<Subject> = match (predicate, doers) {
     ([:size(_, _) | :ruined | :altered] | [_, :rooms], [:buildings(_) | :things, ..]) => doers
     ([:size(_, _) | :ruined], _) => [:buildings(:every_building)]
@@ -88,17 +88,17 @@ fn implied_by_without(predicate: [Token], doers: [Subject], main: Reading) -> Re
 
 // What the next clause inherits. "Banish Crane and own the mill" doesn't go on about Crane, though
 // "a bigger mill with 9 rooms" does go on about the mill.
-fn carried_on(take main: Reading, take reading: Reading) -> Reading {
+fn carried_on(take topic: Reading, take reading: Reading) -> Reading {
   is_victim = reading.is_object and reading.subjects is [:people(_)]
-  if is_victim { Reading { ..main, negation: reading.negation } } else { reading }
+  if is_victim { Reading { ..topic, negation: reading.negation } } else { reading }
 }
 
 // Whether a clause goes back to "I wish", and not to the subject before it, as "for the manor",
 // "to be rich" and "100 coins" each do after "Wren loved me and".
-fn turns_to_me(before: Clause, clause: Clause, main: Reading) -> Bool {
-  if main.subjects == player.subjects or clause.joiner is :either { return false }
+fn turns_to_me(before: Clause, clause: Clause, topic: Reading) -> Bool {
+  if topic.subjects == player.subjects or clause.joiner is :either { return false }
   if clause.is_asked_for() { return true }
-  if vocabulary.begins_with_infinitive(clause.words) { return not main.has_infinitive }
+  if vocabulary.begins_with_infinitive(clause.words) { return not topic.has_infinitive }
   is_thing = not clause.has_verb
     and clause.tokens != [:noun(:debt)]
     and clause.tokens is [:noun(_)] | [:number(_), :noun(_)] | [:place(_)] | [:size(_, _), :house]
