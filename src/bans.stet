@@ -2,6 +2,16 @@
 // borrowing", from one that names someone, as in "without Crane leaving or borrowing".
 part of grammar
 
+// Everyone or every building, if the statement is a ban that doesn't say whom it protects.
+fn general_ban(statement: Statement, passage: Passage, is_without: Bool) -> Subject? {
+  is_no_or_without = is_without or statement.reading.negation == :own_clause
+  if (is_no_or_without and passage.lacks_borrower) or is_zero_borrowing(passage.spelled_out) {
+    return :people(:everyone)
+  }
+
+  if statement.is_denied { unnamed_victims(passage.spelled_out, statement.reading) } else { none }
+}
+
 // "No killing" and "I don't kill" name no victim, and so protect everyone.
 fn unnamed_victims(clause: Clause, reading: Reading) -> Subject? {
   is_open = clause.words.any(word => {

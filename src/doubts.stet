@@ -1,6 +1,46 @@
 // Wordings that he refuses although he could read them, since the player may mean something else.
 part of grammar
 
+fn Context.refuse_if_doubtful(self, statement: Statement, passage: Passage, earlier: [Passage]) {
+  clause = passage.spelled_out
+  if statement.reading.subjects.any(subject => is_too_vague(clause, subject)) {
+    fail Confusion.too_vague(clause.text())
+  }
+
+  // It's a description that "nobody leaves but Crane" lacks, and not a subject.
+  if statement.reading.is_cut_off and statement.predicate is not [:who(_)] {
+    fail Confusion.needs_a_subject(clause.text())
+  }
+
+  // "Nobody dies or I am rich" has a denial before its "or", but none after.
+  if clause.joiner is :either and not statement.is_denied { fail Confusion.offers_a_choice }
+
+  // "I am not poor and ugly" doesn't say whether I'm to be ugly.
+  if statement.may_be_denied and is_bare_description(passage) {
+    fail Confusion.maybe_denied(passage.typed.text())
+  }
+
+  if @is_unclear(statement, passage, earlier) { fail Confusion.unclear(clause.text()) }
+}
+
+fn Context.is_unclear(self, statement: Statement, passage: Passage, earlier: [Passage]) -> Bool {
+  clause = passage.spelled_out
+  subjects = statement.reading.subjects
+
+  // "Anyone" has no meaning unless it's denied.
+  is_indefinite =
+    not statement.is_denied and clause.tokens[0] is :any_of(_) | :any_building | :anything
+
+  // "Nobody else" leaves me out, which is wrong after "Wren were rich and".
+  says_else = subjects is [:people(:others)] and vocabulary.says_else(clause.words)
+  statement.is_denial_garbled
+    or is_indefinite
+    or (says_else and @was_about_a_neighbor)
+    or has_two_meanings(clause, earlier)
+    or subjects.any(subject => overreaches(clause, subject, statement.is_denied))
+    or (has_unfitting_pronoun(clause, subjects) and not passage.leads_into_next())
+}
+
 // "Nothing changes" says far more than that the buildings keep their size.
 fn is_too_vague(clause: Clause, subject: Subject) -> Bool {
   is_about_things =

@@ -117,6 +117,16 @@ fn ThingList.takes(self, passage: Passage, is_without: Bool) -> Bool {
     and not (is_without and @needs_no_lead(typed))
 }
 
+// Makes the list ready for one more thing, and refuses it if the list's denial may not reach it.
+fn ThingList.go_on_to(edit self, thing: Passage, doers: [Subject], topic: Reading) {
+  if @needs_or and not thing.leads_to_or { fail Confusion.maybe_denied(thing.typed.text()) }
+
+  // "Wren were rich without losing her looks or my health" speaks of two of us.
+  if @is_subject_implied and thing.typed.tokens[0] is :my | :their {
+    @subjects = implied_by_without(thing.typed.tokens, doers, topic).subjects
+  }
+}
+
 // What's wished of one more thing. `wished` is the conditions that came before it.
 fn ThingList.read(self, thing: Clause, wished: [Condition], village: Village) -> List<Condition> {
   claim if succeeds { none_is_circular(result) }

@@ -4,6 +4,8 @@ part of grammar
 // `things` is "everything", "nothing" or "anything", which may cover more than the buildings.
 type Subject = people(Who) | buildings(Places) | things | somebody
 
+fn Subject.is_a_neighbor(self) -> Bool { self is :people(:just(person)) and person != :you }
+
 // How a clause was read. `is_nobody` is for a subject that denies, such as nobody or nothing.
 data Reading {
   subjects: List<Subject>,  // there are two in "Bram and Dora were rich"
@@ -86,11 +88,11 @@ fn implied_by_without(predicate: [Token], doers: [Subject], topic: Reading) -> R
   Reading { subjects }
 }
 
-// What the next clause inherits. "Banish Crane and own the mill" doesn't go on about Crane, though
-// "a bigger mill with 9 rooms" does go on about the mill.
-fn carried_on(take topic: Reading, take reading: Reading) -> Reading {
-  is_victim = reading.is_object and reading.subjects is [:people(_)]
-  if is_victim { Reading { ..topic, negation: reading.negation } } else { reading }
+// Makes this the topic that the next clause inherits. "Banish Crane and own the mill" doesn't go on
+// about Crane, though "a bigger mill with 9 rooms" does go on about the mill.
+fn Reading.move_on_to(edit self, take next: Reading) {
+  is_victim = next.is_object and next.subjects is [:people(_)]
+  if is_victim { @negation = next.negation } else { self = next }
 }
 
 // Whether a clause goes back to "I wish", and not to the subject before it, as "for the manor",
