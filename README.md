@@ -153,4 +153,4 @@ These rules are about a wish as the devil has understood it. Understanding your 
 - What each change does and costs, apart from the above, and that no input crashes the game.
 
 ## The code
-A line goes through `clauses`, `grammar` and `predicates` to become the conditions in `wishes`. `grammar` has the parts `passages`, `subjects`, `lists`, `descriptions`, `bans`, `doubts` and `meanings`. `devil` searches the `changes` that `ideas` suggests, and `game` keeps the result. `session` holds the conversation, with `readback`, `refusals`, `help`, `deeds`, `reactions`, `life` and `loopholes` for its words. The rules that it's proved to follow are in its part `session_rules`. `wagers` has each wager's terms, standing and outcome, and `aims` judges what it asks for. `promises` proves what the commonest wishes mean, and `protections` what each ban guarantees. To teach him a synonym, add it to `vocabulary`, and to any kind of word that it belongs to in that module's part `word_kinds`. The tests of wordings are in src/wordings/, by subject. Many of them try every phrase there, and so will try yours.
+A line goes through `clauses`, `grammar` and `predicates` to become the conditions in `wishes`. `grammar` has the parts `passages`, `subjects`, `lists`, `descriptions`, `bans`, `verbs`, `doubts` and `meanings`. `devil` searches the `changes` that `ideas` suggests, and `game` keeps the result. `session` holds the conversation, with `readback`, `refusals`, `help`, `deeds`, `reactions`, `life` and `loopholes` for its words. The rules that it's proved to follow are in its part `session_rules`. `wagers` has each wager's terms, standing and outcome, and `aims` judges what it asks for. `promises` proves what the commonest wishes mean, and `protections` what each ban guarantees. To teach him a synonym, add it to `vocabulary`, and to any kind of word that it belongs to in that module's part `word_kinds`. The tests of wordings are in src/wordings/, by subject. Many of them try every phrase there, and so will try yours.

@@ -1,6 +1,6 @@
 // Reads a whole wish, a clause at a time. A clause that leaves out its subject, its verb or its
 // "not" takes it from the clauses before, as in "nobody dies or leaves".
-part bans, descriptions, doubts, lists, meanings, passages, subjects
+part bans, descriptions, doubts, lists, meanings, passages, subjects, verbs
 
 import ./clauses { Clause, Confusion }
 import ./predicates { Buildings, People }
@@ -147,7 +147,9 @@ fn Context.statement_in(self, passage: Passage) -> Statement {
   // Only a verb or a "but" ends a denial, so it goes on past "and the mill untouched".
   is_unsettled = @without.is_open or reading.negation == :unsettled
   leaves_denial_open = is_unsettled
-    or (@is_denial_open and clause.joiner is not :afresh | :but and has_no_verb(passage))
+    or (@is_denial_open
+      and clause.joiner is not :afresh | :but
+      and not has_verb_to_end_a_denial(passage))
 
   Statement {
     reading,
@@ -243,9 +245,7 @@ fn negation_in(predicate: [Token]) -> Reach? {
 fn continues_without(clause: Clause) -> Bool {
   if clause.joiner is :either { return true }
   if clause.joiner is :afresh | :but { return false }
-  verb =
-    clause.words.first_where(word => vocabulary.is_auxiliary(word) or vocabulary.is_gerund(word))
-  if verb is some(word) { return vocabulary.is_gerund(word) }
+  if first_verb_form(clause) is some(form) { return form is :gerund }
   clause.tokens
     is [:theft | :harm | :event(_) | :noun(:debt) | :adjective(:debt, :comparative, :up)]
 }

@@ -42,11 +42,12 @@ fn verb_lead(clause: Clause, is_before_or: Bool) -> (List<Token>, Text)? {
 
 // A quality, a number of one, a house or a building, whoever it's said to belong to.
 fn names_a_thing(tokens: [Token], words: [Text]) -> Bool {
-  match tokens {
-    [:their, :have, ..] => vocabulary.says_own(words) and is_a_thing(tokens[2..], words)
-    [:my | :their, ..] => is_a_thing(tokens[1..], words)
-    else => is_a_thing(tokens, words)
-  }
+  if begins_with_their_own(tokens, words) { return is_a_thing(tokens[2..], words) }
+  is_a_thing(if tokens is [:my | :their, ..] { tokens[1..] } else { tokens }, words)
+}
+
+fn begins_with_their_own(tokens: [Token], words: [Text]) -> Bool {
+  tokens is [:their, :have, ..] and vocabulary.says_own(words)
 }
 
 fn is_a_thing(tokens: [Token], words: [Text]) -> Bool {
@@ -81,14 +82,9 @@ fn ThingList.ends_at(self, passage: Passage, before: Passage) -> Bool {
     subject_of(typed.tokens[0]) is not none
   }
 
-  is_his_own = typed.tokens is [:their, :have, ..] and vocabulary.says_own(typed.words)
-  has_verb = (typed.has_verb and not is_his_own)
-    or has_object(typed)
-    or typed.words.any(word => vocabulary.is_gerund(word) or vocabulary.is_making(word))
   has_subject
-    or has_verb
+    or has_verb_to_end_a_list(typed)
     or typed.joiner is :afresh | :but | :without
-    or typed.is_asked_for()
     or negation_in(typed.tokens) is not none
     or vocabulary.says_more_or_less(typed.words)
 }

@@ -111,9 +111,8 @@ fn are_alike(first: Token, second: Token) -> Bool {
 // Crane were dead", or in "I want the manor and the mill doesn't shrink".
 fn can_lead_into(name: Clause, next: Clause) -> Bool {
   trails_off = phrases.get(name.words[name.words.size - 1]) is some(:filler)
-  is_sentence = not vocabulary.says_to(next.words)
-    and next.words.any(word => vocabulary.is_verb(word) or vocabulary.denies_a_verb(word))
-  not (trails_off or (name.tokens is [:place(_)] and name.is_asked_for() and is_sentence))
+  is_asked_for = name.tokens is [:place(_)] and name.is_asked_for()
+  not (trails_off or (is_asked_for and has_finite_verb(next)))
 }
 
 // Finds the clauses that commas list before an "or", such as "weak" in "without being old, weak or
