@@ -80,10 +80,9 @@ fn first_token(words: [Text]) -> (Token, Int) {
 
   for count in reverse 1..=min(max_phrase_words, words.size) {
     phrase = words[..count].join(" ")
-    if (phrases.get(phrase) else phrases.get(vocabulary.without_apostrophe_s(phrase)))
-        is some(token) {
-      return (token, count)
-    }
+    if phrases.get(phrase) is some(token) { return (token, count) }
+    stem = vocabulary.without_apostrophe_s(phrase)
+    if stem.size < phrase.size and phrases.get(stem) is some(token) { return (token, count) }
   }
 
   number = number_in(words[0]) else fail Confusion.unknown_word(words[0])
