@@ -152,3 +152,17 @@ test "with no wager, wishing to be mayor eight times still beats the devil" with
     expect told.contains("you cost him 4 yawns") and told.contains("You have beaten the devil.")
   })
 }
+
+const readme: [u8] = embed "../README.md"
+
+test "the short game in README.md runs as shown" with scenarios {
+  [_, rest] = readme.utf8_lossy().split_text("```text\n") else panic("it shows one game")
+  shown = rest.cut_text("```").0.lines()
+  typed = shown.filter_map(line => line.strip_prefix("> "))
+  printed = shown.filter(line => not line.starts_with("> "))
+  expect typed.has("yes")
+  with_game(() => {
+    expect run_command("", input: typed.join("\n")).stdout
+      .ends_with("three to offer.\n\n{printed.join("\n")}\n")
+  })
+}
